@@ -1,0 +1,55 @@
+// A slow and obvious version of the model, which shares no arithmetic with the real one. Nothing is
+// forgotten, so a history has one explanation for each moment at which the skill could have been
+// learned. This weighs them all, in logarithms so that nothing overflows.
+
+import ./model { Answer, Rates }
+
+// Reads "1" as a right answer and "0" as a wrong one.
+pub fn answers(marks: Str) -> List<Answer> {
+  marks.bytes.map(mark => if mark == '1' { Answer.right } else { Answer.wrong })
+}
+
+// Turns any four bytes into rates, and reaches both ends of each rate's range.
+pub fn rates_from(bytes: [u8; 4]) -> Rates {
+  guess = 1 + Int(bytes[2]) * 997 / 255
+  Rates {
+    prior: F64(1 + Int(bytes[0]) * 998 / 255) / 1000.0,
+    learn: F64(1 + Int(bytes[1]) * 998 / 255) / 1000.0,
+    guess: F64(guess) / 1000.0,
+    slip: F64(1 + Int(bytes[3]) * (998 - guess) / 255) / 1000.0,
+  }
+}
+
+// Item n is the log of the chance of this history with the skill learned after just n answers. One
+// more item, at the end, is for not having learned it at all.
+fn explanations(rates: Rates, history: [Answer]) -> List<F64> {
+  List.filled_by(history.size + 2, learned_after => {
+    var log = if learned_after == 0 { rates.prior.ln() } else { (1.0 - rates.prior).ln() }
+    for at, answer in history {
+      chance_right = if at >= learned_after { 1.0 - rates.slip } else { rates.guess }
+      log += if answer is :right { chance_right.ln() } else { (1.0 - chance_right).ln() }
+      if at + 1 < learned_after { log += (1.0 - rates.learn).ln() }
+      if at + 1 == learned_after { log += rates.learn.ln() }
+    }
+
+    log
+  })
+}
+
+fn log_of_sum(logs: [F64]) -> F64 {
+  var top = logs[0], sum = 0.0
+  for log in logs { top = max(top, log) }
+  for log in logs { sum += (log - top).exp() }
+  top + sum.ln()
+}
+
+// How likely each explanation is, given the history.
+fn weights(rates: Rates, history: [Answer]) -> List<F64> {
+  logs = explanations(rates, history)
+  total = log_of_sum(logs)
+  logs.map(log => (log - total).exp())
+}
+
+pub fn chance_known(rates: Rates, history: [Answer]) -> F64 {
+  1.0 - weights(rates, history)[history.size + 1]
+}
