@@ -37,11 +37,27 @@ pub data Gains { start: F64, right: F64, wrong: F64, lift: F64 }
   where 0.0 <= start <= 1e4 and 0.0 <= lift <= 1e4 and 9e-4 <= wrong <= right <= 1e6
 
 pub fn Gains.new(rates: Rates) -> Gains {
+  claim never panics
+
+  right_evidence = (1.0 - rates.slip) / rates.guess
+  wrong_evidence = rates.slip / (1.0 - rates.guess)
+  prove rates.guess <= 1.0 - rates.slip
+  prove rates.slip <= 1.0 - rates.guess
+  prove wrong_evidence <= 1.0 <= right_evidence
+
   stay = 1.0 - rates.learn
+  prove wrong_evidence / stay <= right_evidence / stay
+  prove 9e-4 <= wrong_evidence / stay
+  prove right_evidence / stay <= 1e6
   Gains {
     start: rates.prior / (1.0 - rates.prior),
-    right: (1.0 - rates.slip) / rates.guess / stay,
-    wrong: rates.slip / (1.0 - rates.guess) / stay,
+    right: right_evidence / stay,
+    wrong: wrong_evidence / stay,
     lift: rates.learn / stay,
   }
+}
+
+pub fn Gains.apply(self, odds: F64, answer: Answer) -> F64 {
+  gain = if answer is :right { @right } else { @wrong }
+  odds * gain + @lift
 }

@@ -14,16 +14,28 @@ const level_ratio = 1099511627776.0  // 2^40
 const level_bottom = level_ratio * level_ratio
 const level_top = level_bottom * level_ratio
 
+// An answer adds at most one level, and no list is longer than this.
+const max_level = 1 << 56
+
 // The chance that the student knows the skill, after these answers.
 pub fn chance_known(rates: Rates, history: [Answer]) -> F64 {
   claim 0.0 <= result <= 1.0
+  claim identical(result, odds_after(Gains(rates), history).chance())
+  claim never panics
 
   follow(Gains(rates), history).chance()
 }
 
 fn follow(gains: Gains, history: [Answer]) -> Odds {
+  claim identical(result, odds_after(gains, history))
+
   var odds = Odds { level: 0, scaled: gains.start }
-  for answer in history { odds = odds.after(gains, answer) }
+  for at, answer in history {
+    invariant identical(odds, odds_after(gains, history[..at]))
+
+    odds = odds.after(gains, answer)
+  }
+
   odds
 }
 
@@ -31,21 +43,99 @@ fn follow(gains: Gains, history: [Answer]) -> Odds {
 // that reaches its level's bottom. Neither `min` changes a value, but showing that would take a
 // proof that scaling is exact.
 fn Odds.after(self, gains: Gains, answer: Answer) -> Odds {
-  gain = if answer is :right { gains.right } else { gains.wrong }
+  require @level < max_level
 
-  above = @scaled / level_ratio * gain + gains.lift
+  claim never panics
+
+  above = gains.apply(@scaled / level_ratio, answer)
   if above >= level_bottom { return Odds { level: @level + 1, scaled: above } }
 
-  here = @scaled * gain + gains.lift
+  here = gains.apply(@scaled, answer)
   if here >= level_bottom or @level == 0 {
     return Odds { level: @level, scaled: min(here, level_top) }
   }
 
-  below = @scaled * level_ratio * gain + gains.lift
+  below = gains.apply(@scaled * level_ratio, answer)
   Odds { level: @level - 1, scaled: min(below, level_top) }
 }
 
 // Unlike `odds / (1 + odds)`, this never rounds larger odds to a smaller chance.
 fn Odds.chance(self) -> F64 {
   if @level > 0 { 1.0 } else { 1.0 - 1.0 / (1.0 + @scaled) }
+}
+
+// Each answer is applied once, to the odds that the earlier answers left.
+spec fn odds_after(gains: Gains, history: [Answer]) -> Odds {
+  require history.size <= max_level
+
+  claim result.level <= history.size
+
+  last = history.last() else return Odds { level: 0, scaled: gains.start }
+  odds_after(gains, history[..history.size - 1]).after(gains, last)
+}
+
+// Whether `better` is `history` with any number of its wrong answers made right.
+pub spec fn is_as_good(better: [Answer], history: [Answer]) -> Bool {
+  better.size == history.size
+    and every at, answer in history { answer is :wrong or better[at] is :right }
+}
+
+// This holds however many answers follow the changed ones, and it includes rounding.
+pub proof fn right_answers_never_hurt(rates: Rates, better: [Answer], history: [Answer]) {
+  require is_as_good(better, history)
+
+  claim chance_known(rates, better) >= chance_known(rates, history)
+
+  gains = Gains(rates)
+  odds_stay_ahead(gains, better, history)
+  chance_keeps_order(odds_after(gains, better), odds_after(gains, history))
+}
+
+spec fn Odds.is_at_least(self, other: Odds) -> Bool {
+  @level > other.level or (@level == other.level and @scaled >= other.scaled)
+}
+
+proof fn odds_stay_ahead(gains: Gains, better: [Answer], history: [Answer]) {
+  require is_as_good(better, history), history.size <= max_level
+
+  claim odds_after(gains, better).is_at_least(odds_after(gains, history))
+
+  if history.size > 0 {
+    last = history.size - 1
+    odds_stay_ahead(gains, better[..last], history[..last])
+    ahead = odds_after(gains, better[..last])
+    behind = odds_after(gains, history[..last])
+    step_keeps_order(gains, ahead, better[last], behind, history[last])
+  }
+}
+
+proof fn step_keeps_order(gains: Gains, ahead: Odds, better: Answer, behind: Odds, answer: Answer) {
+  require ahead.level < max_level, ahead.is_at_least(behind), answer is :wrong or better is :right
+
+  claim ahead.after(gains, better).is_at_least(behind.after(gains, answer))
+
+  // Compare the two at each level that both can reach.
+  (high, low) = (ahead.scaled, behind.scaled)
+  if ahead.level == behind.level {
+    gains_keep_order(gains, high / level_ratio, better, low / level_ratio, answer)
+    gains_keep_order(gains, high, better, low, answer)
+    gains_keep_order(gains, high * level_ratio, better, low * level_ratio, answer)
+  } else if ahead.level == behind.level + 1 {
+    gains_keep_order(gains, high, better, low / level_ratio, answer)
+    gains_keep_order(gains, high * level_ratio, better, low, answer)
+  } else {
+    gains_keep_order(gains, high * level_ratio, better, low / level_ratio, answer)
+  }
+}
+
+proof fn gains_keep_order(gains: Gains, high: F64, better: Answer, low: F64, answer: Answer) {
+  require 0.0 <= low <= high <= 1e50, answer is :wrong or better is :right
+
+  claim gains.apply(high, better) >= gains.apply(low, answer)
+}
+
+proof fn chance_keeps_order(ahead: Odds, behind: Odds) {
+  require ahead.is_at_least(behind)
+
+  claim ahead.chance() >= behind.chance()
 }
