@@ -2,6 +2,7 @@
 // forgotten, so a history has one explanation for each moment at which the skill could have been
 // learned. This weighs them all, in logarithms so that nothing overflows.
 
+import ./expecting { Expected, Tally }
 import ./model { Answer, Rates }
 
 // Reads "1" as a right answer and "0" as a wrong one.
@@ -52,4 +53,30 @@ fn weights(rates: Rates, history: [Answer]) -> List<F64> {
 
 pub fn chance_known(rates: Rates, history: [Answer]) -> F64 {
   1.0 - weights(rates, history)[history.size + 1]
+}
+
+fn note(edit tally: Tally, happened: Bool, weight: F64) {
+  tally.chances += weight
+  if happened { tally.times += weight }
+}
+
+pub fn expected(rates: Rates, histories: [List<Answer>]) -> Expected {
+  var total = Expected {}
+  for history in histories {
+    if history.is_empty() { continue }
+    total.log_likelihood += log_of_sum(explanations(rates, history))
+    for learned_after, weight in weights(rates, history) {
+      note(edit total.prior, learned_after == 0, weight)
+      for at, answer in history {
+        if at >= learned_after {
+          note(edit total.slip, answer is :wrong, weight)
+        } else {
+          note(edit total.guess, answer is :right, weight)
+          if at + 1 < history.size { note(edit total.learn, at + 1 == learned_after, weight) }
+        }
+      }
+    }
+  }
+
+  total
 }
