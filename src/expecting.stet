@@ -32,6 +32,8 @@ pub fn Sample.new(histories: [List<Answer>]) -> Sample {
   }
 }
 
+pub fn Sample.answers(self) -> Int { @rights + @wrongs }
+
 pub fn Sample.expected(self, rates: Rates) -> Expected {
   gains = Gains(rates)
   var sums = Sums {}

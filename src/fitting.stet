@@ -1,0 +1,113 @@
+// Fits one skill's rates to its histories, by expectation-maximization (Baum-Welch).
+
+import ./expecting { Expected, Sample, Tally }
+import ./model { Answer, Rate, Rates, max_rate, min_rate }
+
+// The rates of a skill that nobody has practiced.
+pub const typical_rates = Rates { prior: 0.3, learn: 0.1, guess: 0.2, slip: 0.1 }
+
+// Each rate is fitted as if it had been seen this many more times, at its typical value. Otherwise
+// a skill's only answer, if right, would show that everybody knows it already.
+const typical_weight = 5.0
+
+// A climb can end on a peak that isn't the highest, so there are several.
+const starts = [
+  typical_rates,
+  Rates { prior: 0.8, learn: 0.02, guess: 0.05, slip: 0.25 },
+  Rates { prior: 0.05, learn: 0.02, guess: 0.45, slip: 0.02 },
+  Rates { prior: 0.1, learn: 0.6, guess: 0.1, slip: 0.25 },
+]
+
+pub data FitOptions {
+  // Without these two, coin flips could be explained as mastery with many slips.
+  max_guess: Rate = 0.5,
+  max_slip: Rate = 0.3,
+
+  // A climb ends once a round moves no rate by more than `tolerance`, or after `max_rounds`.
+  tolerance: F64 = 1e-6,
+  max_rounds: Size = 1000,
+} where max_guess + max_slip < 1.0 and tolerance >= 0.0
+
+pub data Fit {
+  rates: Rates,
+  answers: Int,         // How many answers the rates were fitted to.
+  log_likelihood: F64,  // The natural log of the chance of those answers, at these rates.
+  converged: Bool,      // This is false if the rates were still moving at `max_rounds`.
+}
+
+// Some rates, and what the passes found with them.
+type Point { rates: Rates, expected: Expected }
+
+pub fn fit(histories: [List<Answer>], options: FitOptions = FitOptions {}) -> Fit {
+  sample = Sample(histories)
+  peaks = starts.map(start => climb(sample, start, options))
+  best = peaks.max_by(peak => peak.score()) else panic("there is a peak for each start")
+  Fit {
+    rates: best.rates,
+    answers: sample.answers(),
+    log_likelihood: best.expected.log_likelihood,
+    converged: best.has_settled(options),
+  }
+}
+
+fn climb(sample: Sample, start: Rates, options: FitOptions) -> Point {
+  var point = Point(sample, nearest_allowed(as_vector(start), options))
+  for _ in 0..options.max_rounds {
+    if point.has_settled(options) { break }
+    point = Point(sample, point.better_rates(options))
+  }
+
+  point
+}
+
+fn Point.new(sample: Sample, rates: Rates) -> Point {
+  Point { rates, expected: sample.expected(rates) }
+}
+
+fn Point.has_settled(self, options: FitOptions) -> Bool {
+  (now, next) = (as_vector(@rates), as_vector(@better_rates(options)))
+  for i in 0..4 {
+    if (next[i] - now[i]).abs() > options.tolerance { return false }
+  }
+
+  true
+}
+
+// The rates that best explain the expected counts. Each has a single peak, whatever the others are,
+// so the best one that's allowed is the nearest.
+fn Point.better_rates(self, options: FitOptions) -> Rates {
+  best = [
+    estimate(@expected.prior, typical_rates.prior),
+    estimate(@expected.learn, typical_rates.learn),
+    estimate(@expected.guess, typical_rates.guess),
+    estimate(@expected.slip, typical_rates.slip),
+  ]
+
+  nearest_allowed(best, options)
+}
+
+fn estimate(tally: Tally, typical: F64) -> F64 {
+  (tally.times + typical_weight * typical) / (tally.chances + typical_weight)
+}
+
+// What a climb maximizes: the log of the chance of the answers, and of the typical observations.
+fn Point.score(self) -> F64 {
+  rates = as_vector(@rates)
+  var score = @expected.log_likelihood
+  for i, typical in as_vector(typical_rates) {
+    score += typical_weight * (typical * rates[i].ln() + (1.0 - typical) * (1.0 - rates[i]).ln())
+  }
+
+  score
+}
+
+fn as_vector(rates: Rates) -> [F64; 4] { [rates.prior, rates.learn, rates.guess, rates.slip] }
+
+fn nearest_allowed(vector: [F64; 4], options: FitOptions) -> Rates {
+  Rates {
+    prior: vector[0].clamp(min_rate, max_rate),
+    learn: vector[1].clamp(min_rate, max_rate),
+    guess: vector[2].clamp(min_rate, options.max_guess),
+    slip: vector[3].clamp(min_rate, options.max_slip),
+  }
+}
