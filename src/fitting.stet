@@ -1,5 +1,7 @@
 // Fits one skill's rates to its histories, by expectation-maximization (Baum-Welch).
 
+import arrays
+import math
 import ./expecting { Expected, Sample, Tally }
 import ./model { Answer, Rate, Rates, max_rate, min_rate }
 
@@ -17,6 +19,9 @@ const starts = [
   Rates { prior: 0.05, learn: 0.02, guess: 0.45, slip: 0.02 },
   Rates { prior: 0.1, learn: 0.6, guess: 0.1, slip: 0.25 },
 ]
+
+// How much further a climb may leap after a good leap, and how much less far after a bad one.
+const reach_growth = 4.0
 
 pub data FitOptions {
   // Without these two, coin flips could be explained as mastery with many slips.
@@ -50,14 +55,55 @@ pub fn fit(histories: [List<Answer>], options: FitOptions = FitOptions {}) -> Fi
   }
 }
 
+// Plain steps crawl along a ridge when the histories are short or noisy. So each round looks two
+// steps ahead and leaps along the curve that they begin (SQUAREM, by Varadhan and Roland). It keeps
+// the leap only if that beats a plain step, so the score never falls.
 fn climb(sample: Sample, start: Rates, options: FitOptions) -> Point {
-  var point = Point(sample, nearest_allowed(as_vector(start), options))
+  var point = Point(sample, nearest_allowed(as_vector(start), options)), reach = reach_growth
   for _ in 0..options.max_rounds {
     if point.has_settled(options) { break }
-    point = Point(sample, point.better_rates(options))
+
+    next = Point(sample, point.better_rates(options))
+    curve = Curve(point.rates, next.rates, next.better_rates(options))
+    length = curve.leap_length(reach)
+    landing = Point(sample, nearest_allowed(curve.at(length), options))
+
+    // A leap lands beside the ridge, and a plain step brings it back.
+    steadied = Point(sample, landing.better_rates(options))
+    if steadied.score() >= next.score() {
+      point = steadied
+      reach = max(reach, length * reach_growth)
+    } else {
+      point = next
+      reach = max(1.0, length / reach_growth)
+    }
   }
 
   point
+}
+
+// A parabola through three successive sets of rates.
+type Curve { origin: [F64; 4], slope: [F64; 4], bend: [F64; 4] }
+
+fn Curve.new(first: Rates, second: Rates, third: Rates) -> Curve {
+  (a, b, c) = (as_vector(first), as_vector(second), as_vector(third))
+  Curve {
+    origin: a,
+    slope: arrays.filled_by(i => b[i] - a[i]),
+    bend: arrays.filled_by(i => (c[i] - b[i]) - (b[i] - a[i])),
+  }
+}
+
+// A length of 0 gives the first rates, and 1 gives the third.
+fn Curve.at(self, length: F64) -> [F64; 4] {
+  arrays.filled_by(i => @origin[i] + length * (2.0 * @slope[i] + length * @bend[i]))
+}
+
+// Where the steps would end if they went on shrinking as they are, but no further than `reach`.
+fn Curve.leap_length(self, reach: F64) -> F64 {
+  slope = math.dot(@slope, @slope).sqrt()
+  bend = math.dot(@bend, @bend).sqrt()
+  if slope >= bend * reach { reach } else { max(1.0, slope / bend) }
 }
 
 fn Point.new(sample: Sample, rates: Rates) -> Point {

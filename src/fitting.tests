@@ -64,3 +64,9 @@ test "a class that gets worse with practice doesn't turn the model upside down" 
 test "a fit that's cut short says so" {
   expect not fit(class_of(50, typical_rates), FitOptions { max_rounds: 1 }).converged
 }
+
+test "short histories, on which plain steps crawl, settle in a few rounds" {
+  var rng = random.new(7)
+  histories = simulating.histories(edit rng, typical_rates, 5000, 3)
+  expect fit(histories, FitOptions { max_rounds: 30 }).converged
+}
