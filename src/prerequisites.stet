@@ -1,0 +1,104 @@
+// Which skills depend on which, and so which ones a student is ready to practice.
+
+import graph
+
+pub data Skill { name: Text, needs: List<Text> = [] }
+
+pub data UnknownSkill { name: Text }
+pub data DuplicateSkill { name: Text }
+
+// Each of these skills needs the next, and the last needs the first.
+pub data PrerequisiteCycle { skills: List<Text> }
+
+UnknownSkill is Shown {
+  fn text(self) -> Text { "the course has no skill named \"{@name}\"" }
+}
+
+DuplicateSkill is Shown {
+  fn text(self) -> Text { "the skill \"{@name}\" is listed twice" }
+}
+
+PrerequisiteCycle is Shown {
+  fn text(self) -> Text { "the prerequisites form a cycle: {@skills.join(", ")}" }
+}
+
+// A skill that isn't mastered is ready once everything beneath it is, and locked until then.
+pub type Status = locked | ready | mastered
+
+// The skills, numbered so that each comes after those that it needs.
+pub type Syllabus { pub readonly names: Set<Text>, pub readonly needs: List<List<Int>> }
+  where needs.size == names.size and every skill, list in needs {
+    every need in list { 0 <= need < skill }
+  }
+
+pub fn Syllabus.new(skills: [Skill]) -> Syllabus {
+  var listed = Set<Text>(), edges = List<(Text, Text)>()
+  for skill in skills {
+    if not listed.add(skill.name) { fail DuplicateSkill { name: skill.name } }
+  }
+
+  for skill in skills {
+    for need in skill.needs {
+      if not listed.has(need) { fail UnknownSkill { name: need } }
+      edges.push((skill.name, need))
+    }
+  }
+
+  names = match graph.dependency_order(listed.keys(), edges) {
+    :sorted(order) => Set.of(order)
+    :cycle(cycle) => fail PrerequisiteCycle { skills: cycle }
+  }
+
+  var needs = List.filled(names.size, List<Int>())
+  for (skill, need) in edges { needs[number_in(names, skill)].push(number_in(names, need)) }
+
+  Syllabus { names, needs }
+}
+
+fn number_in(names: Set<Text>, name: Str) -> Int {
+  names.position(name) else panic("sorting keeps every skill")
+}
+
+pub fn Syllabus.number(self, name: Str) -> Int {
+  @names.position(name) else fail UnknownSkill { name }
+}
+
+// Each skill's status, for a student who has mastered the flagged ones.
+pub fn Syllabus.statuses(self, is_mastered: [Bool]) -> List<Status> {
+  require is_mastered.size == @needs.size
+
+  claim result.size == is_mastered.size
+  claim every skill, status in result { (status is :mastered) == is_mastered[skill] }
+  claim every skill, status in result {
+    (status is :ready) == (not is_mastered[skill] and @is_unlocked(is_mastered, skill))
+  }
+
+  // A skill is solid if it's mastered, and so is everything beneath it.
+  var statuses = List<Status>(), is_solid = List<Bool>()
+  for skill, needs in @needs {
+    invariant statuses.size == skill and is_solid.size == skill
+    invariant every i in 0..skill {
+      is_solid[i] == (is_mastered[i] and @is_unlocked(is_mastered, i))
+    }
+
+    invariant every i in 0..skill { (statuses[i] is :mastered) == is_mastered[i] }
+    invariant every i in 0..skill {
+      (statuses[i] is :ready) == (not is_mastered[i] and @is_unlocked(is_mastered, i))
+    }
+
+    is_open = needs.all(need => is_solid[need])
+    prove is_open == @is_unlocked(is_mastered, skill)
+    statuses.push(if is_mastered[skill] { :mastered } else if is_open { :ready } else { :locked })
+    is_solid.push(is_mastered[skill] and is_open)
+  }
+
+  statuses
+}
+
+// Whether the skill's prerequisites are mastered, and theirs, all the way down.
+pub spec fn Syllabus.is_unlocked(self, is_mastered: [Bool], skill: Int) -> Bool {
+  require is_mastered.size == @needs.size, 0 <= skill < @needs.size
+  decreases skill
+
+  every need in @needs[skill] { is_mastered[need] and @is_unlocked(is_mastered, need) }
+}
