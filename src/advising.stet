@@ -1,0 +1,143 @@
+// Decides when practice on a skill can stop, and what to practice next.
+
+import ./model { Answer, Rates }
+import ./prerequisites { Status, Syllabus }
+import ./tracing
+
+// What it takes to have mastered a skill.
+pub data Bar {
+  chance: F64 = 0.95,
+
+  // If a skill's prior or learning rate is high, the chance alone can pass a student who has never
+  // once been right.
+  right_answers: Size = 1,
+} where 0.0 < chance < 1.0
+
+// What one history shows.
+pub data Evidence { chance: F64, answers: Int, right_answers: Int }
+
+pub fn Evidence.new(rates: Rates, history: [Answer]) -> Evidence {
+  Evidence {
+    chance: tracing.chance_known(rates, history),
+    answers: history.size,
+    right_answers: history.count(answer => answer is :right),
+  }
+}
+
+pub fn Evidence.meets(self, bar: Bar) -> Bool {
+  @chance >= bar.chance and @right_answers >= bar.right_answers
+}
+
+// Where a student stands on one skill. `chance` is their chance of having mastered it.
+pub data Standing { skill: Text, chance: F64, answers: Int, status: Status }
+
+// `evidence` has an item for each skill, in the syllabus's order, and so does the result.
+pub fn standings(syllabus: Syllabus, bar: Bar, evidence: [Evidence]) -> List<Standing> {
+  require evidence.size == syllabus.needs.size
+
+  claim result.size == evidence.size
+  claim every skill, standing in result {
+    (standing.status is :mastered) == evidence[skill].meets(bar)
+  }
+
+  claim respects_prerequisites(syllabus, result)
+  claim has_no_dead_end(result)
+
+  is_mastered = evidence.map(item => item.meets(bar))
+  statuses = syllabus.statuses(is_mastered)
+  proof first_gap_is_unlocked(syllabus, is_mastered)
+
+  List.filled_by(evidence.size, skill => Standing {
+    skill: syllabus.names.key_at(skill),
+    chance: evidence[skill].chance,
+    answers: evidence[skill].answers,
+    status: statuses[skill],
+  })
+}
+
+// Picks the ready skill that's closest to being mastered, and the first of those if there's a tie.
+pub fn choose(standings: [Standing]) -> Int? {
+  claim if result is some(skill) {
+    0 <= skill < standings.size and standings[skill].status is :ready
+  } else {
+    every standing in standings { standing.status is not :ready }
+  }
+
+  var best: Int? = none
+  for skill, standing in standings {
+    if standing.status is not :ready { continue }
+    if best is some(leader) and standings[leader].chance >= standing.chance { continue }
+    best = skill
+  }
+
+  best
+}
+
+// No skill is ready while one that it needs isn't mastered.
+pub spec fn respects_prerequisites(syllabus: Syllabus, standings: [Standing]) -> Bool {
+  standings.size == syllabus.needs.size and every skill, standing in standings {
+    if standing.status is :ready {
+      every need in syllabus.needs[skill] { standings[need].status is :mastered }
+    }
+  }
+}
+
+// A student who hasn't mastered everything has something to practice.
+pub spec fn has_no_dead_end(standings: [Standing]) -> Bool {
+  (every standing in standings { standing.status is :mastered })
+    or any standing in standings { standing.status is :ready }
+}
+
+proof fn first_gap_is_unlocked(syllabus: Syllabus, is_mastered: [Bool]) {
+  require is_mastered.size == syllabus.needs.size
+
+  claim if is_mastered.find(false) is some(gap) { syllabus.is_unlocked(is_mastered, gap) }
+
+  if is_mastered.find(false) is some(gap) { unlocked_up_to(syllabus, is_mastered, gap) }
+}
+
+proof fn unlocked_up_to(syllabus: Syllabus, is_mastered: [Bool], last: Int) {
+  require is_mastered.size == syllabus.needs.size, 0 <= last < is_mastered.size
+  require every skill in 0..last { is_mastered[skill] }
+
+  claim every skill in 0..=last { syllabus.is_unlocked(is_mastered, skill) }
+
+  if last > 0 { unlocked_up_to(syllabus, is_mastered, last - 1) }
+}
+
+// Making any wrong answers right never takes mastery away.
+pub proof fn right_answers_keep_mastery(
+  rates: Rates,
+  bar: Bar,
+  better: [Answer],
+  history: [Answer],
+) {
+  require tracing.is_as_good(better, history)
+
+  claim if Evidence(rates, history).meets(bar) { Evidence(rates, better).meets(bar) }
+
+  tracing.right_answers_never_hurt(rates, better, history)
+  has_as_many_right(better, history)
+}
+
+proof fn has_as_many_right(better: [Answer], history: [Answer]) {
+  require tracing.is_as_good(better, history)
+
+  claim better.count(answer => answer is :right) >= history.count(answer => answer is :right)
+
+  if history.size > 0 {
+    has_as_many_right(better[..history.size - 1], history[..history.size - 1])
+  }
+}
+
+// Mastering more skills never locks one, among the first `count`.
+pub proof fn mastery_never_locks(syllabus: Syllabus, more: [Bool], fewer: [Bool], count: Size) {
+  require more.size == syllabus.needs.size, fewer.size == more.size, count <= more.size
+  require every skill, is_mastered in fewer { not is_mastered or more[skill] }
+
+  claim every skill in 0..count {
+    if syllabus.is_unlocked(fewer, skill) { syllabus.is_unlocked(more, skill) }
+  }
+
+  if count > 0 { mastery_never_locks(syllabus, more, fewer, count - 1) }
+}
