@@ -1,0 +1,120 @@
+import random
+import ./src/plain { answers, rates_from }
+import ./src/simulating
+
+// The skills are listed out of order, so that a mix-up of their numbers would show.
+fn arithmetic(bar: Bar = Bar {}) -> Course {
+  skills = [
+    Skill { name: "multiply", needs: ["add"] },
+    Skill { name: "count" },
+    Skill { name: "add", needs: ["count"] },
+  ]
+
+  Course(skills, bar)
+}
+
+test "a student who keeps answering right is led through the course, and then told to stop" {
+  var course = arithmetic(), path = List<Text>()
+  while course.progress("ann").next is some(skill) {
+    course.record("ann", skill, [:right])
+    path.push(skill)
+  }
+
+  expect path.join(" ") == "count count count add add add multiply multiply multiply"
+}
+
+test "a higher bar takes more practice" {
+  var course = arithmetic(each(Bar { chance: 0.99 }, Bar { right_answers: 4 }))
+  course.record("ann", "count", answers("111"))
+  expect course.progress("ann").next == "count"
+  course.record("ann", "count", [:right])
+  expect course.progress("ann").next == "add"
+}
+
+test "wrong answers on a mastered skill lock the later ones again" {
+  var course = arithmetic()
+  course.record("ann", "count", answers("111"))
+  course.record("ann", "add", answers("111"))
+  expect course.progress("ann").next == "multiply"
+  course.record("ann", "count", answers("00"))
+  expect course.progress("ann").next == "count"
+  expect course.progress("ann").skills.map(standing => standing.status)
+    == [:ready, :mastered, :locked]
+}
+
+test "a skill that the course doesn't have is refused" {
+  var course = arithmetic()
+  expect course.record("ann", "Count", [:right]) fails UnknownSkill { name: "Count" }
+  expect course.chance("ann", "divide") fails UnknownSkill { name: "divide" }
+  expect course.set_rates("divide", course.rates("add")) fails UnknownSkill { name: "divide" }
+  expect course.students().is_empty()
+}
+
+test "a course with no skills has nothing to practice" {
+  var course = Course([])
+  expect course.fit().is_empty() and course.report().is_empty()
+  expect course.progress("ann").next is none
+}
+
+test "each skill is fitted to its own answers, and its chances follow the new rates" {
+  var course = arithmetic(), rng = random.new(3)
+  for (skill, guess) in [("count", 0.45), ("multiply", 0.05)] {
+    truth = Rates { prior: 0.2, learn: 0.1, guess, slip: 0.1 }
+    for student, history in simulating.histories(edit rng, truth, 1000, 20) {
+      course.record("{student}", skill, history)
+    }
+
+    course.record("ann", skill, answers("011"))
+  }
+
+  fits = course.fit()
+  expect (fits["count"].rates.guess - 0.45).abs() < 0.05
+  expect (fits["multiply"].rates.guess - 0.05).abs() < 0.05
+  expect fits["add"].answers == 0
+  expect fits.all((skill, fit) => course.rates(skill) == fit.rates)
+  expect course.chance("ann", "count") < 0.6 and course.chance("ann", "multiply") > 0.95
+  expect course.fit() == fits
+}
+
+type Student = ann | bo
+type Topic = count | add | multiply
+type Action = record(Student, Topic, List<Answer>) | set_rates(Topic, [u8; 4]) | fit
+data Entry { student: Text, skill: Text, answer: Answer }
+
+test "a course agrees with one plain log of answers" (actions: List<Action>) {
+  var course = arithmetic(), log = List<Entry>(), students = List<Text>()
+  for action in actions {
+    match action {
+      :record(student, topic, given) => {
+        course.record(student.name, topic.name, given)
+        students.push_unique(student.name)
+        for answer in given {
+          log.push(Entry { student: student.name, skill: topic.name, answer })
+        }
+      }
+      :set_rates(topic, bytes) => {
+        course.set_rates(topic.name, rates_from(bytes))
+        expect course.rates(topic.name) == rates_from(bytes)
+      }
+      :fit => {
+        for skill, fit in course.fit() {
+          expect fit.answers == log.count(entry => entry.skill == skill)
+        }
+      }
+    }
+  }
+
+  expect course.students() == students
+  expect course.report().map(progress => progress.student) == students
+  for progress in course.report() {
+    for standing in progress.skills {
+      own = log.filter(entry => entry.student == progress.student and entry.skill == standing.skill)
+      history = own.map(entry => entry.answer)
+      expect course.history(progress.student, standing.skill) == history
+      expect standing.answers == history.size
+      expect standing.chance == course.chance(progress.student, standing.skill)
+      expect (standing.chance - plain.chance_known(course.rates(standing.skill), history)).abs()
+        < 1e-9
+    }
+  }
+}
