@@ -9,6 +9,7 @@ import parallel
 import ./src/advising { Evidence }
 import ./src/fitting
 import ./src/model
+import ./src/practicing { Practice }
 import ./src/prerequisites { Syllabus }
 import ./src/tracing
 
@@ -32,13 +33,6 @@ pub data Progress {
   next: Text?,             // The skill to practice, or none if they're all mastered.
 }
 
-// One skill's rates, and the history of each student who has tried it.
-type Practice { rates: Rates, histories: Map<Text, List<Answer>> }
-
-fn Practice.history(self, student: Str) -> [Answer] {
-  if @histories.get(student) is some(history) { history } else { [] }
-}
-
 // A course's skills, and all of its students' answers.
 pub type Course { syllabus: Syllabus, bar: Bar, practice: List<Practice>, roster: Set<Text> }
   claim @practice.size == @syllabus.needs.size
@@ -48,8 +42,7 @@ pub type Course { syllabus: Syllabus, bar: Bar, practice: List<Practice>, roster
 pub fn Course.new(skills: [Skill], bar: Bar = Bar {}) -> Course
     fails DuplicateSkill | PrerequisiteCycle | UnknownSkill {
   syllabus = Syllabus(skills)
-  untried = Practice { rates: fitting.typical_rates, histories: Map() }
-  practice = List.filled(syllabus.needs.size, untried)
+  practice = List.filled(syllabus.needs.size, Practice(fitting.typical_rates))
   Course { syllabus, bar, practice, roster: Set() }
 }
 
@@ -70,9 +63,7 @@ pub fn Course.record(edit self, student: Str, skill: Str, answers: [Answer]) fai
   }
 
   number = @syllabus.number(skill)
-  edit history = @practice[number].histories.get_or_insert(student, [])
-  if history.is_empty() { @roster.add(student) }
-  history.extend(answers)
+  if @practice[number].record(student, answers) { @roster.add(student) }
 }
 
 // The student's answers for this skill, oldest first.
@@ -80,38 +71,44 @@ pub fn Course.history(self, student: Str, skill: Str) -> [Answer] fails UnknownS
   @practice[@syllabus.number(skill)].history(student)
 }
 
-// Fits each skill's rates to all of its answers, and uses them from now on. Returns the fits by
-// skill. They don't depend on the earlier rates, or on how many cores do the work.
+// Fits each skill's rates to its answers, which changes every chance. Returns the fits by skill.
+// They don't depend on the earlier rates, or on how many cores do the work.
 pub fn Course.fit(edit self, options: FitOptions = FitOptions {}) -> ignorable Map<Text, Fit> {
-  fits = parallel.map(@practice, practice => fitting.fit(practice.histories.values(), options))
+  refits = parallel.map(@practice, practice => practice.refit(options))
   var by_skill = Map<Text, Fit>()
-  for number, fit in fits {
-    @practice[number].rates = fit.rates
-    by_skill[@syllabus.names.key_at(number)] = fit
+  for number, refit in refits {
+    @practice[number].adopt(refit)
+    by_skill[@syllabus.names.key_at(number)] = refit.overall
   }
 
   by_skill
 }
 
-// The rates that are in use for this skill.
+// The skill's rates, from the last `fit` or `set_rates`.
 pub fn Course.rates(self, skill: Str) -> Rates fails UnknownSkill {
   @practice[@syllabus.number(skill)].rates
 }
 
-// Uses these rates, such as last term's, until the next `fit`.
+// The rates that this student is judged by. After a `fit` they're near the skill's, but leave out
+// the student's own answers, so that a right answer can't move the rates against its giver.
+pub fn Course.rates_for(self, student: Str, skill: Str) -> Rates fails UnknownSkill {
+  @practice[@syllabus.number(skill)].rates_for(student)
+}
+
+// Judges every student by these rates, such as last term's, until the next `fit`.
 pub fn Course.set_rates(edit self, skill: Str, rates: Rates) fails UnknownSkill {
-  @practice[@syllabus.number(skill)].rates = rates
+  @practice[@syllabus.number(skill)].set_rates(rates)
 }
 
 // The chance that the student has mastered the skill, after all of their answers so far.
 pub fn Course.chance(self, student: Str, skill: Str) -> F64 fails UnknownSkill {
   claim fails == not @syllabus.names.has(skill)
   claim if succeeds {
-    identical(result, tracing.chance_known(@rates(skill), @history(student, skill)))
+    identical(result, tracing.chance_known(@rates_for(student, skill), @history(student, skill)))
   }
 
   practice = @practice[@syllabus.number(skill)]
-  tracing.chance_known(practice.rates, practice.history(student))
+  tracing.chance_known(practice.rates_for(student), practice.history(student))
 }
 
 // Where the student stands on every skill, and what to practice next. A student who has no answers
@@ -124,7 +121,8 @@ pub fn Course.progress(self, student: Str) -> Progress {
     every standing in result.skills { standing.status is :mastered }
   }
 
-  evidence = @practice.map(practice => Evidence(practice.rates, practice.history(student)))
+  evidence =
+    @practice.map(practice => Evidence(practice.rates_for(student), practice.history(student)))
   skills = advising.standings(@syllabus, @bar, evidence)
   next = advising.choose(skills).map(number => skills[number].skill)
   Progress { student, skills, next }

@@ -76,6 +76,29 @@ test "each skill is fitted to its own answers, and its chances follow the new ra
   expect course.fit() == fits
 }
 
+// Ann's chance at counting, after a fit to her answers and her classmates'.
+fn chance_after_fit(own: [Answer], classmates: [List<Answer>]) -> F64 {
+  var course = Course([Skill { name: "count" }])
+  course.record("ann", "count", own)
+  for student, history in classmates { course.record("{student}", "count", history) }
+  course.fit()
+  course.chance("ann", "count")
+}
+
+test "a right answer does no harm through a fit" (
+  before: List<Answer>,
+  after: List<Answer>,
+  classmates: List<List<Answer>>,
+) {
+  right = chance_after_fit(before + [:right] + after, classmates)
+  expect right >= chance_after_fit(before + [:wrong] + after, classmates)
+}
+
+test "a lucky first answer doesn't cost a student their mastery" {
+  // By rates that were fitted to these histories themselves, the chances would be 0.71 and 0.96.
+  expect chance_after_fit(answers("10001101"), []) >= chance_after_fit(answers("00001101"), [])
+}
+
 type Student = ann | bo
 type Topic = count | add | multiply
 type Action = record(Student, Topic, List<Answer>) | set_rates(Topic, [u8; 4]) | fit
@@ -95,6 +118,7 @@ test "a course agrees with one plain log of answers" (actions: List<Action>) {
       :set_rates(topic, bytes) => {
         course.set_rates(topic.name, rates_from(bytes))
         expect course.rates(topic.name) == rates_from(bytes)
+        expect course.rates_for("bo", topic.name) == rates_from(bytes)
       }
       :fit => {
         for skill, fit in course.fit() {
@@ -110,11 +134,11 @@ test "a course agrees with one plain log of answers" (actions: List<Action>) {
     for standing in progress.skills {
       own = log.filter(entry => entry.student == progress.student and entry.skill == standing.skill)
       history = own.map(entry => entry.answer)
+      rates = course.rates_for(progress.student, standing.skill)
       expect course.history(progress.student, standing.skill) == history
       expect standing.answers == history.size
       expect standing.chance == course.chance(progress.student, standing.skill)
-      expect (standing.chance - plain.chance_known(course.rates(standing.skill), history)).abs()
-        < 1e-9
+      expect (standing.chance - plain.chance_known(rates, history)).abs() < 1e-9
     }
   }
 }
