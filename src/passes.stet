@@ -93,13 +93,13 @@ inline fn forward(
   for stretch in 0..block.size.ceil_div(stretch_steps) {
     start = stretch * stretch_steps
     for at in start..min(start + stretch_steps, block.size) {
-      step = block[at]
+      step = widen(block[at])
       edit before = trail.odds[at]
       for k in 0..lanes { before[k] = odds[k] }
       for k in 0..lanes {
-        gain = if step[k] is :right { gains.right } else { gains.wrong }
+        gain = if step[k] == right { gains.right } else { gains.wrong }
         next = odds[k].mul_add(gain, gains.lift)
-        odds[k] = if step[k] is :padding { odds[k] } else { next }
+        odds[k] = if step[k] == padding { odds[k] } else { next }
       }
     }
 
@@ -134,23 +134,34 @@ inline fn backward(
 
     start = stretch * stretch_steps
     for at in reverse start..min(start + stretch_steps, block.size) {
-      step = block[at]
+      step = widen(block[at])
       odds = trail.odds[at]
       for k in 0..lanes {
-        weight[k] *= if step[k] is :right {
+        weight[k] *= if step[k] == right {
           gains.right
-        } else if step[k] is :wrong {
+        } else if step[k] == wrong {
           gains.wrong
         } else {
           1.0
         }
 
         known = odds[k] * weight[k]
-        known_right[k] += if step[k] is :right { known } else { 0.0 }
-        known_wrong[k] += if step[k] is :wrong { known } else { 0.0 }
+        known_right[k] += if step[k] == right { known } else { 0.0 }
+        known_wrong[k] += if step[k] == wrong { known } else { 0.0 }
       }
     }
   }
+}
+
+const padding = Int(Cell.padding)
+const wrong = Int(Cell.wrong)
+const right = Int(Cell.right)
+
+// Makes the cells as wide as the floats, which is cheaper than widening each comparison's result.
+inline fn widen(step: Step) -> [Int; lanes] {
+  var wide = [0; lanes]
+  for k in 0..lanes { wide[k] = Int(step[k]) }
+  wide
 }
 
 const fraction_bits = 52
