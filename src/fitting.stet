@@ -1,6 +1,5 @@
 // Fits one skill's rates to its histories, by expectation-maximization (Baum-Welch).
 
-import arrays
 import math
 import ./expecting { Expected, Sample, Tally }
 import ./model { Answer, Rate, Rates, max_rate, min_rate }
@@ -87,16 +86,20 @@ type Curve { origin: [F64; 4], slope: [F64; 4], bend: [F64; 4] }
 
 fn Curve.new(first: Rates, second: Rates, third: Rates) -> Curve {
   (a, b, c) = (as_vector(first), as_vector(second), as_vector(third))
-  Curve {
-    origin: a,
-    slope: arrays.filled_by(i => b[i] - a[i]),
-    bend: arrays.filled_by(i => (c[i] - b[i]) - (b[i] - a[i])),
+  var slope = [0.0; 4], bend = [0.0; 4]
+  for i in 0..4 {
+    slope[i] = b[i] - a[i]
+    bend[i] = c[i] - b[i] - slope[i]
   }
+
+  Curve { origin: a, slope, bend }
 }
 
 // A length of 0 gives the first rates, and 1 gives the third.
 fn Curve.at(self, length: F64) -> [F64; 4] {
-  arrays.filled_by(i => @origin[i] + length * (2.0 * @slope[i] + length * @bend[i]))
+  var vector = @origin
+  for i in 0..4 { vector[i] += length * (2.0 * @slope[i] + length * @bend[i]) }
+  vector
 }
 
 // Where the steps would end if they went on shrinking as they are, but no further than `reach`.

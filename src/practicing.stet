@@ -5,7 +5,6 @@
 // So the students are split into groups, and each group's rates are fitted to everybody else's
 // answers.
 
-import arrays
 import fnv
 import parallel
 import ./fitting { Fit, FitOptions }
@@ -48,21 +47,18 @@ pub fn Practice.set_rates(edit self, rates: Rates) {
   @group_rates = [rates; groups]
 }
 
-pub type Refit { pub readonly overall: Fit, group_rates: [Rates; groups] }
+pub type Refit { pub readonly overall: Fit, by_group: List<Fit> }
 
 // Each fit starts afresh. Starting from the overall rates, or from the last ones, would be faster,
 // but would let a student's own answers back in.
 pub fn Practice.refit(self, options: FitOptions) -> Refit {
-  fits = parallel.filled_by(groups, group => fitting.fit(@histories_outside(group), options))
-  Refit {
-    overall: fitting.fit(@histories.values(), options),
-    group_rates: arrays.filled_by(group => fits[group].rates),
-  }
+  by_group = parallel.filled_by(groups, group => fitting.fit(@histories_outside(group), options))
+  Refit { overall: fitting.fit(@histories.values(), options), by_group }
 }
 
 pub fn Practice.adopt(edit self, refit: Refit) {
   @rates = refit.overall.rates
-  @group_rates = refit.group_rates
+  for group, fit in refit.by_group { @group_rates[group] = fit.rates }
 }
 
 fn Practice.histories_outside(self, group: Int) -> List<List<Answer>> {
