@@ -115,6 +115,7 @@ pub fn Course.chance(self, student: Str, skill: Str) -> F64 fails UnknownSkill {
 // is a beginner, and needn't be recorded first.
 pub fn Course.progress(self, student: Str) -> Progress {
   claim advising.respects_prerequisites(@syllabus, result.skills)
+  claim every number, standing in result.skills { standing.skill == @syllabus.names.key_at(number) }
   claim if result.next is some(skill) {
     any standing in result.skills { standing.skill == skill and standing.status is :ready }
   } else {

@@ -35,9 +35,20 @@ pub data Standing { skill: Text, chance: F64, answers: Int, status: Status }
 pub fn standings(syllabus: Syllabus, bar: Bar, evidence: [Evidence]) -> List<Standing> {
   require evidence.size == syllabus.needs.size
 
+  spec met = evidence.map(item => item.meets(bar))
+
   claim result.size == evidence.size
   claim every skill, standing in result {
     (standing.status is :mastered) == evidence[skill].meets(bar)
+  }
+
+  claim every skill, standing in result {
+    (standing.status is :ready) == (not met[skill] and syllabus.is_unlocked(met, skill))
+  }
+
+  claim every skill, standing in result {
+    standing.skill == syllabus.names.key_at(skill)
+      and identical(standing.chance, evidence[skill].chance)
   }
 
   claim respects_prerequisites(syllabus, result)
