@@ -53,7 +53,11 @@ pub type Refit { pub readonly overall: Fit, by_group: List<Fit> }
 // but would let a student's own answers back in.
 pub fn Practice.refit(self, options: FitOptions) -> Refit {
   by_group = parallel.filled_by(groups, group => fitting.fit(@histories_outside(group), options))
-  Refit { overall: fitting.fit(@histories.values(), options), by_group }
+  var overall = fitting.fit(@histories.values(), options)
+
+  // Students are judged by the groups' fits, so the caller has to hear if one was cut short.
+  overall.converged = overall.converged and by_group.all(fit => fit.converged)
+  Refit { overall, by_group }
 }
 
 pub fn Practice.adopt(edit self, refit: Refit) {

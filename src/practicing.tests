@@ -14,3 +14,16 @@ test "numbered students are spread evenly over the groups" {
   for number in 0..1000 { sizes[group_of("student{number}")] += 1 }
   expect sizes.all(size => 150 < size < 250)
 }
+
+test "a skill has converged only if each group's fit has too" {
+  // Together these two answers move no rate by 0.02, but the right one alone moves the prior by
+  // 0.06.
+  options = FitOptions { tolerance: 0.03, max_rounds: 0 }
+  expect fitting.fit([answers("1"), answers("0")], options).converged
+  expect group_of("ann") != group_of("bo")
+
+  var practice = Practice(fitting.typical_rates)
+  _ = practice.record("ann", answers("1"))
+  _ = practice.record("bo", answers("0"))
+  expect not practice.refit(options).overall.converged
+}
