@@ -1,5 +1,10 @@
 # Notes
 
+## Open questions
+- **Does "a right answer never leaves a student worse off" have to hold across a new fit?** It's taken to. If everyone shares one fit, it doesn't: in simulated classes of 30, making one wrong answer right lowered that student's chance 15% of the time. So each student is judged by a fit that leaves out their fifth of the class. The price is five times the work, and that students with the same answers can have different chances. A caller who prefers one set of rates can pass a fit's rates to `set_rates`, which gives up this part of the rule.
+- **What counts as mastered?** SPEC.md doesn't say. It's a chance of at least 0.95 and at least one right answer, and the caller can change both.
+- **Can a skill be forgotten?** SPEC.md names no rate for that, so the model has none. After a long run of right answers, it takes a long run of wrong ones to lose mastery.
+
 ## Rules that must always hold
 1. Every answer that I give is used exactly once, and in the order that I gave it.
 2. Padding never counts as an answer, whoever's history is in the lane beside mine.
@@ -7,3 +12,12 @@
 4. I'm never told to practice a skill before I've mastered its prerequisites.
 5. I'm told to stop only when I've mastered every skill. Until then I have something to practice.
 6. My chance of mastery is a number from 0 to 1, however long or odd my history is.
+
+## Other rules
+- A chance includes the chance of having learned from the latest answer, so even a wrong answer can raise it.
+- Mastery isn't permanent. Wrong answers or a new fit can take it away, and lock the later skills that aren't mastered.
+- Answers to a locked skill count, and can master it.
+- Skills are reported in the order given, except that prerequisites move ahead. A tie for the next skill goes to the first.
+- A student who was never recorded is a beginner, and isn't in the report. Recording no answers puts them in it.
+- Names are compared exactly. An answer has no id, so one that's recorded twice is two answers.
+- Until it's fitted, a skill has typical rates: prior 0.3, learn 0.1, guess 0.2 and slip 0.1. A fit gives each of those the weight of five observations, so a few answers can't make a rate extreme.
