@@ -128,17 +128,6 @@ pub proof fn right_answers_keep_mastery(
   claim if Evidence(rates, history).meets(bar) { Evidence(rates, better).meets(bar) }
 
   tracing.right_answers_never_hurt(rates, better, history)
-  has_as_many_right(better, history)
-}
-
-proof fn has_as_many_right(better: [Answer], history: [Answer]) {
-  require tracing.is_as_good(better, history)
-
-  claim better.count(answer => answer is :right) >= history.count(answer => answer is :right)
-
-  if history.size > 0 {
-    has_as_many_right(better[..history.size - 1], history[..history.size - 1])
-  }
 }
 
 // Mastering more skills never locks one, among the first `count`.

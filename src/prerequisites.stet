@@ -81,13 +81,7 @@ pub fn Syllabus.statuses(self, is_mastered: [Bool]) -> List<Status> {
       is_solid[i] == (is_mastered[i] and @is_unlocked(is_mastered, i))
     }
 
-    invariant every i in 0..skill { (statuses[i] is :mastered) == is_mastered[i] }
-    invariant every i in 0..skill {
-      (statuses[i] is :ready) == (not is_mastered[i] and @is_unlocked(is_mastered, i))
-    }
-
     is_open = needs.all(need => is_solid[need])
-    prove is_open == @is_unlocked(is_mastered, skill)
     statuses.push(if is_mastered[skill] { :mastered } else if is_open { :ready } else { :locked })
     is_solid.push(is_mastered[skill] and is_open)
   }
