@@ -1,0 +1,176 @@
+// Times a term of a large online course. Answers are recorded one at a time, as a log has them.
+// There's a fit and a report after each quarter, and toward the end each answer is followed by its
+// student's progress. Only the course's calls are timed, and not making up the log.
+
+import mastery { Answer, Course, Progress, Rates, Skill }
+import random { Rng }
+
+const skill_count = 60
+const quarters = 4
+
+// The last one in 40 answers is followed by its student's progress.
+const watched_share = 40
+
+// The log is made and read this many lines at a time, so that it takes no memory to speak of.
+const page_lines = 4096
+
+// In a `steady` log a student finishes one skill before starting the next. A `restless` one has the
+// same answers, but each student switches among all of their skills at random.
+type Order = steady | restless
+
+// A student's work on one skill.
+data Run { skill: u8, left: u16, knows: Bool }
+
+// Makes up the log. Each line is from any student who has answers left to give.
+type Term {
+  rng: Rng,
+  order: Order,
+  truths: List<Rates>,
+  runs: List<List<Run>>,  // Each student's unfinished runs, with the earliest skill last.
+  active: List<Int>,
+  answers: Int,
+}
+
+fn Term.new(students: Size, order: Order) -> Term {
+  var rng = random.new(1), runs = List<List<Run>>(), answers = 0
+  truths = List.filled_by(skill_count, _ => Rates {
+    prior: 0.05 + 0.6 * rng.float(),
+    learn: 0.02 + 0.3 * rng.float(),
+    guess: 0.05 + 0.4 * rng.float(),
+    slip: 0.02 + 0.2 * rng.float(),
+  })
+
+  for _ in 0..students {
+    var own = List<Run>()
+    for skill, truth in truths {
+      length = if rng.below(200) == 0 { 200 + rng.below(400) } else { 3 + rng.below(28) }
+      own.push(Run { skill: u8(skill), left: u16(length), knows: rng.chance(truth.prior) })
+      answers += length
+      if rng.chance(0.043) { break }  // The student drops out.
+    }
+
+    runs.push(own.reversed())
+  }
+
+  Term { rng, order, truths, runs, active: List.filled_by(students, student => student), answers }
+}
+
+// Adds a line such as "student12,skill3,+".
+fn Term.write_line(edit self, edit page: Text, prefix: Str) {
+  place = @rng.below(@active.size)
+  student = @active[place]
+  edit runs = @runs[student]
+  at = if @order is :steady { runs.size - 1 } else { @rng.below(runs.size) }
+  edit run = runs[at]
+  truth = @truths[run.skill]
+  is_right = @rng.chance(if run.knows { 1.0 - truth.slip } else { truth.guess })
+  page.add("{prefix}{student},skill{run.skill},{if is_right { "+" } else { "-" }}\n")
+
+  run.knows = run.knows or @rng.chance(truth.learn)
+  run.left -= 1
+  if run.left == 0 { runs.swap_remove(at) }
+  if runs.is_empty() { @active.swap_remove(place) }
+}
+
+data Line { student: Str, skill: Str, answer: Answer }
+
+fn read_line(line: Str) -> Line {
+  (student, rest) = line.cut(',')
+  (skill, mark) = (rest else panic("a line has three parts")).cut(',')
+  Line { student, skill, answer: if mark == "+" { :right } else { :wrong } }
+}
+
+// Each skill needs up to three of the six before it.
+fn syllabus() -> List<Skill> {
+  var rng = random.new(2)
+  List.filled_by(skill_count, number => {
+    var needs = List<Text>()
+    for _ in 0..min(number, rng.below(4)) {
+      needs.push_unique("skill{number - 1 - rng.below(min(number, 6))}")
+    }
+
+    Skill { name: "skill{number}", needs }
+  })
+}
+
+// Sums up what the course said, so that two builds can be compared.
+type Digest { chances: F64 = 0.0, advice: u64 = 0 }
+
+fn Digest.add(edit self, progress: Progress) {
+  var chances = 0.0, advice = u64(progress.next?.size else 0)
+  for standing in progress.skills {
+    chances += standing.chance
+    advice = advice.rotate_left(3) ^ u64(standing.answers * 3 + Int(standing.status))
+  }
+
+  @chances += chances
+  @advice = @advice *% 31 +% advice
+}
+
+type Times {
+  record: Duration = 0s,
+  fit: Duration = 0s,
+  report: Duration = 0s,
+  watch: Duration = 0s,
+}
+
+fn run_term(students: Size, order: Order, prefix: Str) {
+  var term = Term(students, order), course = Course(syllabus())
+  var times = Times {}, digest = Digest {}, done = 0
+  first_watched = term.answers - term.answers / watched_share
+  for quarter in 1..=quarters {
+    end = term.answers * quarter / quarters
+    while done < end {
+      is_watched = done >= first_watched
+      count = min(page_lines, (if is_watched { end } else { min(end, first_watched) }) - done)
+      var page = ""
+      for _ in 0..count { term.write_line(edit page, prefix) }
+      lines = page.lines().map(line => read_line(line))
+      done += count
+
+      start = Clock.monotonic()
+      for line in lines {
+        course.record(line.student, line.skill, [line.answer])
+        if is_watched { digest.add(course.progress(line.student)) }
+      }
+
+      spent = Clock.monotonic() - start
+      if is_watched { times.watch += spent } else { times.record += spent }
+    }
+
+    start = Clock.monotonic()
+    fits = course.fit()
+    fitted = Clock.monotonic()
+    for progress in course.report() { digest.add(progress) }
+    times.fit += fitted - start
+    times.report += Clock.monotonic() - fitted
+
+    guesses = fits.values().sum(fit => fit.rates.guess)
+    Console.print("quarter {quarter}: the guess rates add up to {guesses.to_fixed(9)}")
+  }
+
+  Console.print("{done} answers, chances {digest.chances.to_fixed(3)}, advice {digest.advice}")
+  Log.line("record {times.record.ms()} ms, fit {times.fit.ms()} ms, report {times.report.ms()} ms")
+  total = times.record + times.fit + times.report + times.watch
+  Log.line("record with progress {times.watch.ms()} ms, total {total.ms()} ms")
+}
+
+fn main() -> u8 {
+  arguments = Env.args()
+  students = arguments.first()?.to_int() else return usage()
+  if Size.of(students) is none { return usage() }
+
+  order: Order = if arguments.any(word => word == "restless") { :restless } else { :steady }
+  has_long_names = arguments.any(word => word == "long-names")
+  run_term(
+    students,
+    order,
+    if has_long_names { "an.address.at.some.school.example/" } else { "student" },
+  )
+  0
+}
+
+fn usage() -> u8 {
+  Log.line("usage: term STUDENTS [restless] [long-names]")
+  2
+}
