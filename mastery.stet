@@ -6,10 +6,11 @@
 pub module
 
 import parallel
-import ./src/advising { Evidence }
+import ./src/advising
 import ./src/fitting
+import ./src/gradebook { Gradebook }
 import ./src/model
-import ./src/practicing { Practice }
+import ./src/practicing
 import ./src/prerequisites { Syllabus }
 import ./src/tracing
 
@@ -34,96 +35,102 @@ pub data Progress {
 }
 
 // A course's skills, and all of its students' answers.
-pub type Course { syllabus: Syllabus, bar: Bar, practice: List<Practice>, roster: Set<Text> }
-  claim @practice.size == @syllabus.needs.size
+pub type Course { syllabus: Syllabus, bar: Bar, book: Gradebook, roster: Set<Text> }
+  tested claim @book.practice.size == @syllabus.needs.size
 
 // Fails if a skill is listed twice, needs one that isn't listed, or depends on itself. Every skill
 // has the same typical rates until you call `fit` or `set_rates`.
 pub fn Course.new(skills: [Skill], bar: Bar = Bar {}) -> Course
     fails DuplicateSkill | PrerequisiteCycle | UnknownSkill {
   syllabus = Syllabus(skills)
-  practice = List.filled(syllabus.needs.size, Practice(fitting.typical_rates))
-  Course { syllabus, bar, practice, roster: Set() }
+  Course { syllabus, bar, book: Gradebook(syllabus.needs.size), roster: Set() }
 }
 
 // Adds answers, oldest first, after those that the student has already given for this skill.
 pub fn Course.record(edit self, student: Str, skill: Str, answers: [Answer]) fails UnknownSkill {
-  claim fails == not @syllabus.names.has(skill)
-  claim if fails { identical(self, old self) }
-  claim if succeeds {
+  tested claim fails == not @syllabus.names.has(skill)
+  tested claim if fails { identical(self, old self) }
+  tested claim if succeeds {
     @history(student, skill) == (old self).history(student, skill) + answers
   }
 
   // No other history changes.
-  claim every number, practice in @practice {
+  tested claim every number in 0..@syllabus.names.size {
     every other: Text {
       (other == student and @syllabus.names.position(skill) == number)
-        or practice.history(other) == (old @practice)[number].history(other)
+        or @history_at(other, number) == (old self).history_at(other, number)
     }
   }
 
   number = @syllabus.number(skill)
-  if @practice[number].record(student, answers) { @roster.add(student) }
+  seat = @roster.position(student) else {
+    @roster.add(student)
+    @book.enroll(practicing.group_of(student), number)
+    @roster.size - 1
+  }
+
+  @book.record(seat, number, answers)
 }
 
 // The student's answers for this skill, oldest first.
 pub fn Course.history(self, student: Str, skill: Str) -> [Answer] fails UnknownSkill {
-  @practice[@syllabus.number(skill)].history(student)
+  @history_at(student, @syllabus.number(skill))
+}
+
+fn Course.history_at(self, student: Str, skill: Size) -> [Answer] {
+  seat = @roster.position(student) else return []
+  @book.history(seat, skill)
 }
 
 // Fits each skill's rates to its answers, which changes every chance. Returns the fits by skill.
 // They don't depend on the earlier rates, or on how many cores do the work.
 pub fn Course.fit(edit self, options: FitOptions = FitOptions {}) -> ignorable Map<Text, Fit> {
-  refits = parallel.map(@practice, practice => practice.refit(options))
   var by_skill = Map<Text, Fit>()
-  for number, refit in refits {
-    @practice[number].adopt(refit)
-    by_skill[@syllabus.names.key_at(number)] = refit.overall
-  }
-
+  for number, fit in @book.fit(options) { by_skill[@syllabus.names.key_at(number)] = fit }
   by_skill
 }
 
 // The skill's rates, from the last `fit` or `set_rates`.
 pub fn Course.rates(self, skill: Str) -> Rates fails UnknownSkill {
-  @practice[@syllabus.number(skill)].rates
+  @book.practice[@syllabus.number(skill)].rates
 }
 
 // The rates that this student is judged by. After a `fit` they're near the skill's, but leave out
 // the student's own answers, so that a right answer can't move the rates against its giver.
 pub fn Course.rates_for(self, student: Str, skill: Str) -> Rates fails UnknownSkill {
-  @practice[@syllabus.number(skill)].rates_for(student)
+  @book.practice[@syllabus.number(skill)].rates_for(student)
 }
 
 // Judges every student by these rates, such as last term's, until the next `fit`.
 pub fn Course.set_rates(edit self, skill: Str, rates: Rates) fails UnknownSkill {
-  @practice[@syllabus.number(skill)].set_rates(rates)
+  @book.set_rates(@syllabus.number(skill), rates)
 }
 
 // The chance that the student has mastered the skill, after all of their answers so far.
 pub fn Course.chance(self, student: Str, skill: Str) -> F64 fails UnknownSkill {
-  claim fails == not @syllabus.names.has(skill)
-  claim if succeeds {
+  tested claim fails == not @syllabus.names.has(skill)
+  tested claim if succeeds {
     identical(result, tracing.chance_known(@rates_for(student, skill), @history(student, skill)))
   }
 
-  practice = @practice[@syllabus.number(skill)]
-  tracing.chance_known(practice.rates_for(student), practice.history(student))
+  tracing.chance_known(@rates_for(student, skill), @history(student, skill))
 }
 
 // Where the student stands on every skill, and what to practice next. A student who has no answers
 // is a beginner, and needn't be recorded first.
 pub fn Course.progress(self, student: Str) -> Progress {
-  claim advising.respects_prerequisites(@syllabus, result.skills)
-  claim every number, standing in result.skills { standing.skill == @syllabus.names.key_at(number) }
-  claim if result.next is some(skill) {
+  tested claim advising.respects_prerequisites(@syllabus, result.skills)
+  tested claim every number, standing in result.skills {
+    standing.skill == @syllabus.names.key_at(number)
+  }
+
+  tested claim if result.next is some(skill) {
     any standing in result.skills { standing.skill == skill and standing.status is :ready }
   } else {
     every standing in result.skills { standing.status is :mastered }
   }
 
-  evidence =
-    @practice.map(practice => Evidence(practice.rates_for(student), practice.history(student)))
+  evidence = @book.evidence(@roster.position(student), practicing.group_of(student))
   skills = advising.standings(@syllabus, @bar, evidence)
   next = advising.choose(skills).map(number => skills[number].skill)
   Progress { student, skills, next }

@@ -142,3 +142,87 @@ test "a course agrees with one plain log of answers" (actions: List<Action>) {
     }
   }
 }
+
+// A course with nothing clever in it. It keeps a list for each history, and traces them all afresh.
+type PlainCourse { syllabus: Syllabus, histories: Map<(Text, Text), List<Answer>> = Map() }
+
+fn PlainCourse.history(self, student: Str, skill: Str) -> [Answer] {
+  if @histories.get(("{student}", "{skill}")) is some(history) { history } else { [] }
+}
+
+// A fit to this skill's histories, apart from those of one group.
+fn PlainCourse.fit(self, skill: Str, left_out: u8?, options: FitOptions) -> Fit {
+  kept = @histories.filter_map(((student, topic), history) => {
+    if topic == skill and practicing.group_of(student) != left_out { history.list() } else { none }
+  })
+
+  fitting.fit(kept, options)
+}
+
+// Checks all that the course says about a student, to the last bit, at the course's own rates.
+fn PlainCourse.expect_same(self, course: Course, student: Str) {
+  progress = course.progress(student)
+  names = @syllabus.names.keys()
+  chances = names.map(skill => {
+    tracing.chance_known(course.rates_for(student, skill), @history(student, skill))
+  })
+
+  statuses = @syllabus.statuses(List.filled_by(names.size, number => {
+    chances[number] >= course.bar.chance
+      and @history(student, names[number]).count(answer => answer is :right)
+        >= course.bar.right_answers
+  }))
+
+  skills = List.filled_by(names.size, number => Standing {
+    skill: names[number],
+    chance: chances[number],
+    answers: @history(student, names[number]).size,
+    status: statuses[number],
+  })
+
+  ready = skills.filter(standing => standing.status is :ready)
+  next = ready.sorted_by(standing => -standing.chance).first()?.skill
+  expect progress == Progress { student, skills, next }
+  for skill in names {
+    expect course.history(student, skill) == @history(student, skill)
+  }
+}
+
+test "a course agrees with a plain one, as students move among many skills" (seed: u32) {
+  set_time_limit(120s)
+
+  var rng = random.new(seed)
+  skills = List.filled_by(1 + rng.below(20), number => Skill {
+    name: "s{number}",
+    needs: List.filled_by(rng.below(min(number, 3) + 1), _ => "s{rng.below(number)}"),
+  })
+
+  bar = Bar { chance: 0.05 + 0.9 * rng.float(), right_answers: rng.below(4) }
+  var course = Course(skills, bar), model = PlainCourse { syllabus: Syllabus(skills) }
+  var skill = "s0"
+  for _ in 0..60 {
+    student = "student{rng.below(4)}"
+    if rng.chance(0.6) { skill = "s{rng.below(skills.size)}" }
+    match rng.below(30) {
+      0 => {
+        options = FitOptions { max_rounds: 0 }
+        expect course.fit(options)[skill].answers == model.fit(skill, none, options).answers
+        expect course.rates_for(student, skill)
+          == model.fit(skill, practicing.group_of(student), options).rates
+      }
+      1..=2 => course.set_rates(skill, rates_from(u32.wrap(rng.next()).le_bytes()))
+      else => {
+        size = rng.choice([0, 1, 1, 1, 2, 15, 30, 31, 32]) else 0
+        right_share = rng.float()
+        given =
+          List.filled_by(size, _ => if rng.chance(right_share) { Answer.right } else { :wrong })
+        course.record(student, skill, given)
+        model.histories.get_or_insert((student, skill), []).extend(given)
+      }
+    }
+
+    if rng.chance(0.2) { model.expect_same(course, student) }
+  }
+
+  for number in 0..=4 { model.expect_same(course, "student{number}") }
+}

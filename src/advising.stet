@@ -1,6 +1,6 @@
 // Decides when practice on a skill can stop, and what to practice next.
 
-import ./model { Answer, Rates }
+import ./model { Answer, Gains, Rates }
 import ./prerequisites { Status, Syllabus }
 import ./tracing
 
@@ -16,9 +16,9 @@ pub data Bar {
 // What one history shows.
 pub data Evidence { chance: F64, answers: Int, right_answers: Int }
 
-pub fn Evidence.new(rates: Rates, history: [Answer]) -> Evidence {
+pub fn Evidence.new(gains: Gains, history: [Answer]) -> Evidence {
   Evidence {
-    chance: tracing.chance_known(rates, history),
+    chance: tracing.chance_after(gains, history),
     answers: history.size,
     right_answers: history.count(answer => answer is :right),
   }
@@ -125,7 +125,7 @@ pub proof fn right_answers_keep_mastery(
 ) {
   require tracing.is_as_good(better, history)
 
-  claim if Evidence(rates, history).meets(bar) { Evidence(rates, better).meets(bar) }
+  claim if Evidence(Gains(rates), history).meets(bar) { Evidence(Gains(rates), better).meets(bar) }
 
   tracing.right_answers_never_hurt(rates, better, history)
 }

@@ -3,12 +3,13 @@ import ./prerequisites { Skill }
 
 test "the same streak is mastery only where guessing is hard" {
   typed = Rates { prior: 0.2, learn: 0.1, guess: 0.05, slip: 0.1 }
-  expect Evidence(typed, answers("011")).meets(Bar {})
-  expect not Evidence(Rates { ..typed, guess: 0.5 }, answers("011")).meets(Bar {})
+  expect Evidence(Gains(typed), answers("011")).meets(Bar {})
+  expect not Evidence(Gains(Rates { ..typed, guess: 0.5 }), answers("011")).meets(Bar {})
 }
 
 test "wrong answers alone aren't mastery, however quickly others learn" {
-  evidence = Evidence(Rates { prior: 0.5, learn: 0.9, guess: 0.3, slip: 0.2 }, answers("000"))
+  quick = Rates { prior: 0.5, learn: 0.9, guess: 0.3, slip: 0.2 }
+  evidence = Evidence(Gains(quick), answers("000"))
   expect evidence.chance > 0.95
   expect not evidence.meets(Bar {})
   expect evidence.meets(Bar { right_answers: 0 })

@@ -1,4 +1,4 @@
-// One skill's histories, and the rates that each student is judged by.
+// The rates that each student is judged by, on one skill.
 //
 // A student must not be judged by rates that were fitted to their own answers. An early right
 // answer can raise the fitted guess rate, and so leave them worse off than a wrong one would have.
@@ -8,67 +8,50 @@
 import fnv
 import parallel
 import ./fitting { Fit, FitOptions }
-import ./model { Answer, Rates }
+import ./model { Answer, Gains, Rates }
 
 // More groups would bring their rates closer together, and each would cost another fit.
-const groups = 5
+pub const groups = 5
 
-type Group = Int where 0 <= it < groups
+pub type Group = u8 where it < groups
 
 // This goes by the name alone, so it survives a restart, and no answer can change it.
-fn group_of(student: Str) -> Group { Int(fnv.hash_32(student)) % groups }
+pub fn group_of(student: Str) -> Group { u8(fnv.hash_32(student) % groups) }
 
 pub type Practice {
   pub readonly rates: Rates,
-  group_rates: [Rates; groups],
-  histories: Map<Text, List<Answer>>,
+  pub readonly group_rates: [Rates; groups],
+  pub readonly gains: [Gains; groups],  // These are worked out from `group_rates`.
 }
 
+// Judges everyone by the same rates.
 pub fn Practice.new(rates: Rates) -> Practice {
-  Practice { rates, group_rates: [rates; groups], histories: Map() }
-}
-
-// Returns true if the student had no answers before these.
-pub fn Practice.record(edit self, student: Str, answers: [Answer]) -> Bool {
-  edit history = @histories.get_or_insert(student, [])
-  was_empty = history.is_empty()
-  history.extend(answers)
-  was_empty
-}
-
-pub fn Practice.history(self, student: Str) -> [Answer] {
-  if @histories.get(student) is some(history) { history } else { [] }
+  Practice { rates, group_rates: [rates; groups], gains: [Gains(rates); groups] }
 }
 
 pub fn Practice.rates_for(self, student: Str) -> Rates { @group_rates[group_of(student)] }
 
-pub fn Practice.set_rates(edit self, rates: Rates) {
-  @rates = rates
-  @group_rates = [rates; groups]
-}
-
-pub type Refit { pub readonly overall: Fit, by_group: List<Fit> }
+pub data Refit { overall: Fit, practice: Practice }
 
 // Each fit starts afresh. Starting from the overall rates, or from the last ones, would be faster,
 // but would let a student's own answers back in.
-pub fn Practice.refit(self, options: FitOptions) -> Refit {
-  by_group = parallel.filled_by(groups, group => fitting.fit(@histories_outside(group), options))
-  var overall = fitting.fit(@histories.values(), options)
+pub fn refit(histories: [(Group, [Answer])], options: FitOptions) -> Refit {
+  // The last fit leaves nobody out.
+  fits = parallel.filled_by(groups + 1, left_out => {
+    fitting.fit(histories_outside(histories, left_out), options)
+  })
 
   // Students are judged by the groups' fits, so the caller has to hear if one was cut short.
-  overall.converged = overall.converged and by_group.all(fit => fit.converged)
-  Refit { overall, by_group }
+  overall = Fit { ..fits[groups], converged: fits.all(fit => fit.converged) }
+  var practice = Practice(overall.rates)
+  for group in 0..groups {
+    practice.group_rates[group] = fits[group].rates
+    practice.gains[group] = Gains(fits[group].rates)
+  }
+
+  Refit { overall, practice }
 }
 
-pub fn Practice.adopt(edit self, refit: Refit) {
-  @rates = refit.overall.rates
-  for group, fit in refit.by_group { @group_rates[group] = fit.rates }
-}
-
-fn Practice.histories_outside(self, group: Int) -> List<List<Answer>> {
-  @histories.filter_map((student, history) => if group_of(student) != group {
-    history
-  } else {
-    none
-  })
+fn histories_outside(histories: [(Group, [Answer])], left_out: Int) -> List<List<Answer>> {
+  histories.filter_map(((group, history)) => if group != left_out { history.list() } else { none })
 }

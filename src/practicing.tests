@@ -1,9 +1,8 @@
 import ./plain { answers }
 
 test "a student's answers go into every group's rates but their own" {
-  var practice = Practice(fitting.typical_rates)
-  _ = practice.record("ann", answers("00111"))
-  practice.adopt(practice.refit(FitOptions {}))
+  history = answers("00111")
+  practice = refit([(group_of("ann"), history[..])], FitOptions {}).practice
   expect practice.rates != fitting.typical_rates
   expect practice.rates_for("ann") == fitting.typical_rates
   expect practice.group_rates.count(rates => rates == practice.rates) == groups - 1
@@ -22,8 +21,7 @@ test "a skill has converged only if each group's fit has too" {
   expect fitting.fit([answers("1"), answers("0")], options).converged
   expect group_of("ann") != group_of("bo")
 
-  var practice = Practice(fitting.typical_rates)
-  _ = practice.record("ann", answers("1"))
-  _ = practice.record("bo", answers("0"))
-  expect not practice.refit(options).overall.converged
+  both = answers("10")
+  histories = [(group_of("ann"), both[..1]), (group_of("bo"), both[1..])]
+  expect not refit(histories, options).overall.converged
 }

@@ -4,7 +4,7 @@ import ./model { Answer, Gains, Rates }
 
 // A few hundred right answers take the odds past what a float can hold, and enough wrong ones have
 // to bring them back. So the odds are `scaled * level_ratio ^ level`.
-type Odds { level: Size, scaled: F64 }
+pub type Odds { level: Size, scaled: F64 }
   claim 0.0 <= @scaled <= level_top
   claim @level == 0 or @scaled >= level_bottom
 
@@ -23,13 +23,25 @@ pub fn chance_known(rates: Rates, history: [Answer]) -> F64 {
   claim identical(result, odds_after(Gains(rates), history).chance())
   claim never panics
 
-  follow(Gains(rates), history).chance()
+  chance_after(Gains(rates), history)
 }
 
-fn follow(gains: Gains, history: [Answer]) -> Odds {
+// The same, for a caller that keeps the rates' gains.
+pub fn chance_after(gains: Gains, history: [Answer]) -> F64 {
+  claim 0.0 <= result <= 1.0
+  claim identical(result, odds_after(gains, history).chance())
+  claim never panics
+
+  follow(gains, history).chance()
+}
+
+// The odds before any answer.
+pub fn Odds.new(gains: Gains) -> Odds { Odds { level: 0, scaled: gains.start } }
+
+pub fn follow(gains: Gains, history: [Answer]) -> Odds {
   claim identical(result, odds_after(gains, history))
 
-  var odds = Odds { level: 0, scaled: gains.start }
+  var odds = Odds(gains)
   for at, answer in history {
     invariant identical(odds, odds_after(gains, history[..at]))
 
@@ -42,7 +54,7 @@ fn follow(gains: Gains, history: [Answer]) -> Odds {
 // Works out the new odds at the level above, then this one, then the one below, and keeps the first
 // that reaches its level's bottom. Neither `min` changes a value, but showing that would take a
 // proof that scaling is exact.
-fn Odds.after(self, gains: Gains, answer: Answer) -> Odds {
+pub fn Odds.after(self, gains: Gains, answer: Answer) -> Odds {
   require @level < max_level
 
   claim never panics
@@ -60,7 +72,7 @@ fn Odds.after(self, gains: Gains, answer: Answer) -> Odds {
 }
 
 // Unlike `odds / (1 + odds)`, this never rounds larger odds to a smaller chance.
-fn Odds.chance(self) -> F64 {
+pub fn Odds.chance(self) -> F64 {
   if @level > 0 { 1.0 } else { 1.0 - 1.0 / (1.0 + @scaled) }
 }
 
