@@ -5,6 +5,7 @@
 
 pub module
 
+import hint
 import parallel
 import ./src/advising
 import ./src/fitting
@@ -12,6 +13,7 @@ import ./src/gradebook { Gradebook }
 import ./src/model
 import ./src/practicing
 import ./src/prerequisites { Syllabus }
+import ./src/roster { Roster }
 import ./src/tracing
 
 pub type Answer = model.Answer
@@ -35,7 +37,7 @@ pub data Progress {
 }
 
 // A course's skills, and all of its students' answers.
-pub type Course { syllabus: Syllabus, bar: Bar, book: Gradebook, roster: Set<Text> }
+pub type Course { syllabus: Syllabus, bar: Bar, book: Gradebook, roster: Roster }
   tested claim @book.practice.size == @syllabus.needs.size
 
 // Fails if a skill is listed twice, needs one that isn't listed, or depends on itself. Every skill
@@ -43,7 +45,7 @@ pub type Course { syllabus: Syllabus, bar: Bar, book: Gradebook, roster: Set<Tex
 pub fn Course.new(skills: [Skill], bar: Bar = Bar {}) -> Course
     fails DuplicateSkill | PrerequisiteCycle | UnknownSkill {
   syllabus = Syllabus(skills)
-  Course { syllabus, bar, book: Gradebook(syllabus.needs.size), roster: Set() }
+  Course { syllabus, bar, book: Gradebook(syllabus.needs.size), roster: Roster() }
 }
 
 // Adds answers, oldest first, after those that the student has already given for this skill.
@@ -62,11 +64,22 @@ pub fn Course.record(edit self, student: Str, skill: Str, answers: [Answer]) fai
     }
   }
 
+  // Usually the student is known, and is still on the same skill.
+  if @roster.quick_number(student) is some(seat) {
+    is_same_skill = @syllabus.names.key_at(@book.last_skill(seat)) == skill
+    if is_same_skill and @book.add_at_desk(seat, answers) { return }
+  }
+
+  @record_any(student, skill, answers)
+}
+
+fn Course.record_any(edit self, student: Str, skill: Str, answers: [Answer]) fails UnknownSkill {
+  hint.no_inline()
+
   number = @syllabus.number(skill)
-  seat = @roster.position(student) else {
-    @roster.add(student)
+  seat = @roster.number(student) else {
     @book.enroll(practicing.group_of(student), number)
-    @roster.size - 1
+    @roster.add(student)
   }
 
   @book.record(seat, number, answers)
@@ -78,7 +91,7 @@ pub fn Course.history(self, student: Str, skill: Str) -> [Answer] fails UnknownS
 }
 
 fn Course.history_at(self, student: Str, skill: Size) -> [Answer] {
-  seat = @roster.position(student) else return []
+  seat = @roster.number(student) else return []
   @book.history(seat, skill)
 }
 
@@ -130,16 +143,16 @@ pub fn Course.progress(self, student: Str) -> Progress {
     every standing in result.skills { standing.status is :mastered }
   }
 
-  evidence = @book.evidence(@roster.position(student), practicing.group_of(student))
+  evidence = @book.evidence(@roster.number(student), practicing.group_of(student))
   skills = advising.standings(@syllabus, @bar, evidence)
   next = advising.choose(skills).map(number => skills[number].skill)
   Progress { student, skills, next }
 }
 
 // The students, in the order that they were first recorded.
-pub fn Course.students(self) -> List<Text> { @roster.keys() }
+pub fn Course.students(self) -> List<Text> { @roster.names.keys() }
 
 // Every student's progress, in that order.
 pub fn Course.report(self) -> List<Progress> {
-  parallel.filled_by(@roster.size, number => @progress(@roster.key_at(number)))
+  parallel.filled_by(@roster.names.size, number => @progress(@roster.names.key_at(number)))
 }

@@ -11,8 +11,10 @@ const quarters = 4
 // The last one in 40 answers is followed by its student's progress.
 const watched_share = 40
 
-// The log is made and read this many lines at a time, so that it takes no memory to speak of.
-const page_lines = 4096
+// The log is made up in batches, so that it takes little memory, and seldom pushes the course's own
+// data out of the caches. It's written out and read back a page at a time, as a file would be.
+const batch_lines = 1 << 20
+const page_lines = 1024
 
 // In a `steady` log a student finishes one skill before starting the next. A `restless` one has the
 // same answers, but each student switches among all of their skills at random.
@@ -55,8 +57,9 @@ fn Term.new(students: Size, order: Order) -> Term {
   Term { rng, order, truths, runs, active: List.filled_by(students, student => student), answers }
 }
 
-// Adds a line such as "student12,skill3,+".
-fn Term.write_line(edit self, edit page: Text, prefix: Str) {
+data Event { student: u32, skill: u8, is_right: Bool }
+
+fn Term.next(edit self) -> Event {
   place = @rng.below(@active.size)
   student = @active[place]
   edit runs = @runs[student]
@@ -64,12 +67,27 @@ fn Term.write_line(edit self, edit page: Text, prefix: Str) {
   edit run = runs[at]
   truth = @truths[run.skill]
   is_right = @rng.chance(if run.knows { 1.0 - truth.slip } else { truth.guess })
-  page.add("{prefix}{student},skill{run.skill},{if is_right { "+" } else { "-" }}\n")
+  event = Event { student: u32(student), skill: run.skill, is_right }
 
   run.knows = run.knows or @rng.chance(truth.learn)
   run.left -= 1
   if run.left == 0 { runs.swap_remove(at) }
   if runs.is_empty() { @active.swap_remove(place) }
+  event
+}
+
+fn Term.batch(edit self, count: Size) -> List<Event> { List.filled_by(count, _ => @next()) }
+
+// Each line is like "student12,skill3,+".
+fn write_page(events: [Event], prefix: Str) -> Text {
+  var page = ""
+  for event in events {
+    page.add(
+      "{prefix}{event.student},skill{event.skill},{if event.is_right { "+" } else { "-" }}\n"
+    )
+  }
+
+  page
 }
 
 data Line { student: Str, skill: Str, answer: Answer }
@@ -114,6 +132,18 @@ type Times {
   watch: Duration = 0s,
 }
 
+// Returns the time that the course took.
+fn record_page(edit course: Course, page: Str, is_watched: Bool, edit digest: Digest) -> Duration {
+  lines = page.lines().map(line => read_line(line))
+  start = Clock.monotonic()
+  for line in lines {
+    course.record(line.student, line.skill, [line.answer])
+    if is_watched { digest.add(course.progress(line.student)) }
+  }
+
+  Clock.monotonic() - start
+}
+
 fn run_term(students: Size, order: Order, prefix: Str) {
   var term = Term(students, order), course = Course(syllabus())
   var times = Times {}, digest = Digest {}, done = 0
@@ -122,20 +152,14 @@ fn run_term(students: Size, order: Order, prefix: Str) {
     end = term.answers * quarter / quarters
     while done < end {
       is_watched = done >= first_watched
-      count = min(page_lines, (if is_watched { end } else { min(end, first_watched) }) - done)
-      var page = ""
-      for _ in 0..count { term.write_line(edit page, prefix) }
-      lines = page.lines().map(line => read_line(line))
+      count = min(batch_lines, (if is_watched { end } else { min(end, first_watched) }) - done)
       done += count
-
-      start = Clock.monotonic()
-      for line in lines {
-        course.record(line.student, line.skill, [line.answer])
-        if is_watched { digest.add(course.progress(line.student)) }
+      batch = term.batch(count)
+      for at in 0..count by page_lines {
+        page = write_page(batch[at..].first_items(page_lines), prefix)
+        spent = record_page(edit course, page, is_watched, edit digest)
+        if is_watched { times.watch += spent } else { times.record += spent }
       }
-
-      spent = Clock.monotonic() - start
-      if is_watched { times.watch += spent } else { times.record += spent }
     }
 
     start = Clock.monotonic()

@@ -61,12 +61,20 @@ pub fn Gradebook.enroll(edit self, group: Group, skill: Size) {
   @desks[student].place = @shelf_or_new(student, skill / shelf_size)
 }
 
+// The skill that the student last recorded answers for.
+pub inline fn Gradebook.last_skill(self, student: Size) -> Size { @desks[student].skill }
+
+// Adds answers for that skill if they fit on the student's sheet, and otherwise returns false.
+pub inline fn Gradebook.add_at_desk(edit self, student: Size, answers: [Answer]) -> Bool {
+  edit desk = @desks[student]
+  not desk.is_long and desk.sheet.add(answers)
+}
+
 pub fn Gradebook.record(edit self, student: Size, skill: Size, answers: [Answer]) {
-  if @desks[student].skill != skill { @turn_to(student, skill) }
+  if @last_skill(student) != skill { @turn_to(student, skill) }
+  if @add_at_desk(student, answers) { return }
 
   edit desk = @desks[student]
-  if not desk.is_long and desk.sheet.add(answers) { return }
-
   gains = @practice[skill].gains[desk.group]
   edit unit = @units[skill / shelf_size]
   slot = skill % shelf_size

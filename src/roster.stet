@@ -1,0 +1,98 @@
+// Numbers students by name, in the order that they're added.
+//
+// A Set of the names has the last word. In front of it is a smaller table that finds nearly all of
+// them without reading a name's text. A name that doesn't fit there costs only a lookup in the Set,
+// so names that were chosen to collide do no harm.
+
+const bucket_size = 4
+
+// The table has at least this many slots for each name, so that few buckets overflow.
+const slots_per_name = 2
+
+// A name of up to this many bytes is all in its key.
+const max_packed = 15
+
+type Key { head: u64, tail: u64 }
+
+// A slot holds a name's number in its low bits, and the rest of its bits are from the name's hash.
+type Bucket = [u32; bucket_size]
+
+const vacant = u32.max_value()
+
+pub type Roster {
+  pub readonly names: Set<Text>,
+  keys: List<Key>,
+  buckets: List<Bucket>,
+  number_mask: u32,  // A slot's low bits.
+}
+
+pub fn Roster.new() -> Roster {
+  Roster { names: Set(), keys: [], buckets: [], number_mask: 0 }
+}
+
+// Returns the name's number if it's quick to find. If not, the name may still be on the roster.
+pub inline fn Roster.quick_number(self, name: Str) -> Size? {
+  key = Key(name)
+  (bucket, tag) = @home(key)
+  slots = try @buckets.get(bucket)
+
+  // This clears the high bits of a slot that has the same tag, which makes it the smallest.
+  number = Int(min(min(slots[0] ^ tag, slots[1] ^ tag), min(slots[2] ^ tag, slots[3] ^ tag)))
+  if try @keys.get(number) != key { return none }
+  if name.size > max_packed and @names.key_at(number) != name { return none }
+  number
+}
+
+pub fn Roster.number(self, name: Str) -> Size? { @quick_number(name) else @names.position(name) }
+
+// Adds a new name, and returns its number.
+pub fn Roster.add(edit self, name: Str) -> Size {
+  require not @names.has(name)
+
+  @names.add(name)
+  @keys.push(Key(name))
+  if @keys.size * slots_per_name <= @buckets.size * bucket_size {
+    @place(@keys.size - 1)
+  } else {
+    @buckets = List.filled(max(1, 2 * @buckets.size), [vacant; bucket_size])
+    @number_mask = u32(@buckets.size * bucket_size / slots_per_name - 1)
+    for number in 0..@keys.size { @place(number) }
+  }
+
+  @keys.size - 1
+}
+
+fn Roster.place(edit self, number: Size) {
+  (bucket, tag) = @home(@keys[number])
+  if edit @buckets[bucket].first_where(slot => slot == vacant) is some(slot) {
+    slot = tag | u32(number)
+  }
+}
+
+// The key's bucket, and the high bits of its slot.
+inline fn Roster.home(self, key: Key) -> (Int, u32) {
+  hash = mix(key.head, key.tail)
+  (Int(hash >> 32) & (@buckets.size - 1), u32.wrap(hash) & ~@number_mask)
+}
+
+// The tail has the name's size, or 0xff if it's long, and its last seven bytes if it has eight or
+// more. The head has the rest of a short name, or a hash of the rest of a long one.
+inline fn Key.new(name: [u8]) -> Key {
+  if name.size < 8 {
+    return Key { head: name.load_le64_padded(), tail: u64(name.size) }
+  }
+
+  last_seven = name.load_le64(name.size - 8) & ~u64(0xff)
+  if name.size <= max_packed {
+    return Key { head: name.load_le64(0), tail: last_seven | u64(name.size) }
+  }
+
+  var head = u64(name.size)
+  for at in 0..name.size - 7 by 8 { head = mix(head, name.load_le64(at)) }
+  Key { head, tail: last_seven | 0xff }
+}
+
+inline fn mix(a: u64, b: u64) -> u64 {
+  (x, y) = (a ^ 0x9e37_79b9_7f4a_7c15, b ^ 0xd1b5_4a32_d192_ed03)
+  x.mul_high(y) ^ (x *% y)
+}
