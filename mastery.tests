@@ -156,7 +156,7 @@ fn PlainCourse.fit(self, skill: Str, left_out: u8?, options: FitOptions) -> Fit 
     if topic == skill and practicing.group_of(student) != left_out { history.list() } else { none }
   })
 
-  fitting.fit(kept, options)
+  fitting.fit(plain.sample_of(kept), options)
 }
 
 // Checks all that the course says about a student, to the last bit, at the course's own rates.

@@ -1,16 +1,9 @@
 // Counts how often students are expected to have guessed, slipped and learned, if the rates are
 // right.
 
-import parallel
-import ./model { Answer, Gains, Rates }
-import ./packing { Block }
-import ./passes { Sums }
-
-// Sums of floats depend on how the work is split, so this mustn't come from the number of cores.
-const blocks_per_job = 256
-
-// All the histories for one skill, ready for any number of passes.
-pub type Sample { blocks: List<Block>, histories: Int, rights: Int, wrongs: Int }
+import ./model { Gains, Rates }
+import ./packing { Sample }
+import ./passes
 
 // Something happened `times` out of `chances`.
 pub data Tally { times: F64 = 0.0, chances: F64 = 0.0 }
@@ -23,27 +16,10 @@ pub data Expected {
   log_likelihood: F64 = 0.0,
 }
 
-pub fn Sample.new(histories: [List<Answer>]) -> Sample {
-  Sample {
-    blocks: packing.pack(histories),
-    histories: histories.count(history => not history.is_empty()),
-    rights: histories.sum(history => history.count(answer => answer is :right)),
-    wrongs: histories.sum(history => history.count(answer => answer is :wrong)),
-  }
-}
-
-pub fn Sample.answers(self) -> Int { @rights + @wrongs }
-
-pub fn Sample.expected(self, rates: Rates) -> Expected {
-  gains = Gains(rates)
-  var sums = Sums {}
-  for part in parallel.map(@blocks.chunks(blocks_per_job).list(), job => passes.run(job, gains)) {
-    sums.add(part)
-  }
-
-  (histories, rights, wrongs) = (F64(@histories), F64(@rights), F64(@wrongs))
-  known = sums.known_right + sums.known_wrong
-  unknown = rights + wrongs - known
+pub fn expected(sample: Sample, rates: Rates) -> Expected {
+  sums = passes.run(sample, Gains(rates))
+  (histories, rights, wrongs) = (F64(sample.histories), F64(sample.rights), F64(sample.wrongs))
+  unknown = rights + wrongs - sums.known
 
   // No answer shows whether a student learned after their last one, so that chance isn't counted.
   unknown_first = histories - sums.known_first
@@ -59,7 +35,7 @@ pub fn Sample.expected(self, rates: Rates) -> Expected {
     prior: Tally { times: sums.known_first, chances: histories },
     learn: Tally { times: unknown_first - unknown_last, chances: unknown - unknown_last },
     guess: Tally { times: rights - sums.known_right, chances: unknown },
-    slip: Tally { times: sums.known_wrong, chances: known },
+    slip: Tally { times: sums.known - sums.known_right, chances: sums.known },
     log_likelihood: never_learned + sums.surprise,
   }
 }

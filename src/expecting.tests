@@ -1,10 +1,13 @@
-import ./plain { answers, rates_from }
+import random
+import ./model { Answer }
+import ./plain { answers, rates_from, sample_of }
+import ./simulating
 
 const usual = Rates { prior: 0.3, learn: 0.1, guess: 0.2, slip: 0.1 }
 
-fn numbers(expected: Expected) -> List<F64> {
-  var all: List<F64> = [expected.log_likelihood]
-  for tally in [expected.prior, expected.learn, expected.guess, expected.slip] {
+fn numbers(counts: Expected) -> List<F64> {
+  var all: List<F64> = [counts.log_likelihood]
+  for tally in [counts.prior, counts.learn, counts.guess, counts.slip] {
     all.extend([tally.times, tally.chances])
   }
 
@@ -12,7 +15,7 @@ fn numbers(expected: Expected) -> List<F64> {
 }
 
 fn expect_agreement(rates: Rates, histories: [List<Answer>]) {
-  found = numbers(Sample(histories).expected(rates))
+  found = numbers(expected(sample_of(histories), rates))
   for at, wanted in numbers(plain.expected(rates, histories)) {
     expect (found[at] - wanted).abs() <= 1e-9 * (1.0 + wanted.abs())
   }
@@ -23,9 +26,9 @@ test "the passes agree with the plain model" (bytes: [u8; 4], histories: List<Li
 }
 
 test "padding and empty lanes count for nothing" {
-  // These have every length from 0 up, so they end at every point of a stretch.
+  // These have every length from 0 up, so they end at every point of a digit and of a stretch.
   histories =
-    List.filled_by(each(0, 1, 2, 17, 18, 35), size => answers("00101101".repeat(5)[..size]))
+    List.filled_by(each(0, 1, 2, 17, 18, 35, 53), size => answers("00101101".repeat(7)[..size]))
   expect_agreement(usual, histories)
 }
 
@@ -39,7 +42,22 @@ test "each lane is scaled by itself, up and back down, at the most extreme rates
   ])
 }
 
-test "no block is lost or repeated when the work is split into jobs" {
-  histories = List.filled(blocks_per_job * packing.lanes + 1, answers("01"))
+test "no history is lost when there are too many alike for one lane" {
+  histories = List.filled(each(255, 256, 4097), answers("01"))
   expect_agreement(usual, histories)
+}
+
+test "full blocks agree with the plain model, for every number of digits" {
+  var rng = random.new(5)
+  expect_agreement(usual, simulating.histories(edit rng, usual, 500, 36))
+}
+
+test "the longest short histories don't overflow, at the most extreme rates" {
+  rates = rates_from([each(0, 255), each(0, 255), each(0, 255), each(0, 255)])
+  var histories = List.filled(3, answers("1".repeat(31))) + List.filled(3, answers("0".repeat(31)))
+  for wrongs in 1..=17 {
+    histories.push(answers("1".repeat(31 - wrongs) + "0".repeat(wrongs)))
+  }
+
+  expect_agreement(rates, histories)
 }

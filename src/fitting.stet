@@ -1,8 +1,9 @@
 // Fits one skill's rates to its histories, by expectation-maximization (Baum-Welch).
 
 import math
-import ./expecting { Expected, Sample, Tally }
-import ./model { Answer, Rate, Rates, max_rate, min_rate }
+import ./expecting { Expected, Tally }
+import ./model { Rate, Rates, max_rate, min_rate }
+import ./packing { Sample }
 
 // The rates of a skill that nobody has practiced.
 pub const typical_rates = Rates { prior: 0.3, learn: 0.1, guess: 0.2, slip: 0.1 }
@@ -42,13 +43,12 @@ pub data Fit {
 // Some rates, and what the passes found with them.
 type Point { rates: Rates, expected: Expected }
 
-pub fn fit(histories: [List<Answer>], options: FitOptions = FitOptions {}) -> Fit {
-  sample = Sample(histories)
+pub fn fit(sample: Sample, options: FitOptions = FitOptions {}) -> Fit {
   peaks = starts.map(start => climb(sample, start, options))
   best = peaks.max_by(peak => peak.score()) else panic("there is a peak for each start")
   Fit {
     rates: best.rates,
-    answers: sample.answers(),
+    answers: sample.rights + sample.wrongs,
     log_likelihood: best.expected.log_likelihood,
     converged: best.has_settled(options),
   }
@@ -110,7 +110,7 @@ fn Curve.leap_length(self, reach: F64) -> F64 {
 }
 
 fn Point.new(sample: Sample, rates: Rates) -> Point {
-  Point { rates, expected: sample.expected(rates) }
+  Point { rates, expected: expecting.expected(sample, rates) }
 }
 
 fn Point.has_settled(self, options: FitOptions) -> Bool {

@@ -9,6 +9,7 @@ import ./advising { Evidence }
 import ./filing { Card, File, Sheet, max_short }
 import ./fitting { Fit, FitOptions }
 import ./model { Answer, Rates }
+import ./packing { Census }
 import ./practicing { Group, Practice, groups }
 
 const shelf_size = 8
@@ -188,7 +189,7 @@ pub fn Gradebook.fit(edit self, options: FitOptions) -> List<Fit> {
   }
 
   refits = parallel.filled_by(@practice.size, skill => {
-    practicing.refit(@histories(skill, at_desks[skill]), options)
+    practicing.refit(@census(skill, at_desks[skill]), options)
   })
 
   @practice = refits.map(refit => refit.practice)
@@ -201,19 +202,19 @@ pub fn Gradebook.fit(edit self, options: FitOptions) -> List<Fit> {
 }
 
 // All the histories for a skill, given the students who have it on their sheets.
-fn Gradebook.histories(self, skill: Size, at_desks: [u32]) -> List<(Group, [Answer])> {
+fn Gradebook.census(self, skill: Size, at_desks: [u32]) -> Census {
   unit = @units[skill / shelf_size]
   slot = skill % shelf_size
-  var all = List<(Group, [Answer])>()
+  var census = Census()
   for number, shelf in unit.shelves {
-    all.push((unit.owners[number], unit.files[slot].history(shelf[slot])))
+    census.add(unit.owners[number], unit.files[slot].history(shelf[slot]))
   }
 
   for student in at_desks {
-    all.push((@desks[student].group, @desks[student].sheet.answers()))
+    census.add(@desks[student].group, @desks[student].sheet.answers())
   }
 
-  all
+  census
 }
 
 fn Unit.retrace(edit self, slot: Size, practice: Practice) {

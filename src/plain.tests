@@ -4,10 +4,18 @@
 
 import ./expecting { Expected, Tally }
 import ./model { Answer, Rates }
+import ./packing { Census, Sample }
 
 // Reads "1" as a right answer and "0" as a wrong one.
 pub fn answers(marks: Str) -> List<Answer> {
   marks.bytes.map(mark => if mark == '1' { Answer.right } else { Answer.wrong })
+}
+
+pub fn sample_of(histories: [List<Answer>]) -> Sample {
+  var census = Census()
+  for history in histories { census.add(0, history) }
+  census.sort()
+  census.pack(none)
 }
 
 // Turns any four bytes into rates, and reaches both ends of each rate's range.

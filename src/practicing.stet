@@ -8,7 +8,8 @@
 import fnv
 import parallel
 import ./fitting { Fit, FitOptions }
-import ./model { Answer, Gains, Rates }
+import ./model { Gains, Rates }
+import ./packing { Census }
 
 // More groups would bring their rates closer together, and each would cost another fit.
 pub const groups = 5
@@ -35,10 +36,12 @@ pub data Refit { overall: Fit, practice: Practice }
 
 // Each fit starts afresh. Starting from the overall rates, or from the last ones, would be faster,
 // but would let a student's own answers back in.
-pub fn refit(histories: [(Group, [Answer])], options: FitOptions) -> Refit {
+pub fn refit(take census: Census, options: FitOptions) -> Refit {
+  census.sort()
+
   // The last fit leaves nobody out.
   fits = parallel.filled_by(groups + 1, left_out => {
-    fitting.fit(histories_outside(histories, left_out), options)
+    fitting.fit(census.pack(Group.of(left_out)), options)
   })
 
   // Students are judged by the groups' fits, so the caller has to hear if one was cut short.
@@ -50,8 +53,4 @@ pub fn refit(histories: [(Group, [Answer])], options: FitOptions) -> Refit {
   }
 
   Refit { overall, practice }
-}
-
-fn histories_outside(histories: [(Group, [Answer])], left_out: Int) -> List<List<Answer>> {
-  histories.filter_map(((group, history)) => if group != left_out { history.list() } else { none })
 }

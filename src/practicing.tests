@@ -1,8 +1,9 @@
-import ./plain { answers }
+import ./plain { answers, sample_of }
 
 test "a student's answers go into every group's rates but their own" {
-  history = answers("00111")
-  practice = refit([(group_of("ann"), history[..])], FitOptions {}).practice
+  var census = Census()
+  census.add(group_of("ann"), answers("00111"))
+  practice = refit(census, FitOptions {}).practice
   expect practice.rates != fitting.typical_rates
   expect practice.rates_for("ann") == fitting.typical_rates
   expect practice.group_rates.count(rates => rates == practice.rates) == groups - 1
@@ -18,10 +19,11 @@ test "a skill has converged only if each group's fit has too" {
   // Together these two answers move no rate by 0.02, but the right one alone moves the prior by
   // 0.06.
   options = FitOptions { tolerance: 0.03, max_rounds: 0 }
-  expect fitting.fit([answers("1"), answers("0")], options).converged
+  expect fitting.fit(sample_of([answers("1"), answers("0")]), options).converged
   expect group_of("ann") != group_of("bo")
 
-  both = answers("10")
-  histories = [(group_of("ann"), both[..1]), (group_of("bo"), both[1..])]
-  expect not refit(histories, options).overall.converged
+  var census = Census()
+  census.add(group_of("ann"), answers("1"))
+  census.add(group_of("bo"), answers("0"))
+  expect not refit(census, options).overall.converged
 }
