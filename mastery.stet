@@ -11,9 +11,7 @@ import ./src/advising
 import ./src/fitting
 import ./src/gradebook { Gradebook }
 import ./src/model
-import ./src/practicing
 import ./src/prerequisites { Syllabus }
-import ./src/roster { Roster }
 import ./src/tracing
 
 pub type Answer = model.Answer
@@ -37,15 +35,16 @@ pub data Progress {
 }
 
 // A course's skills, and all of its students' answers.
-pub type Course { syllabus: Syllabus, bar: Bar, book: Gradebook, roster: Roster }
+pub type Course { syllabus: Syllabus, bar: Bar, book: Gradebook }
   tested claim @book.practice.size == @syllabus.needs.size
+  tested claim @book.is_sound()
 
 // Fails if a skill is listed twice, needs one that isn't listed, or depends on itself. Every skill
 // has the same typical rates until you call `fit` or `set_rates`.
 pub fn Course.new(skills: [Skill], bar: Bar = Bar {}) -> Course
     fails DuplicateSkill | PrerequisiteCycle | UnknownSkill {
   syllabus = Syllabus(skills)
-  Course { syllabus, bar, book: Gradebook(syllabus.needs.size), roster: Roster() }
+  Course { syllabus, bar, book: Gradebook(syllabus.needs.size) }
 }
 
 // Adds answers, oldest first, after those that the student has already given for this skill.
@@ -60,39 +59,32 @@ pub fn Course.record(edit self, student: Str, skill: Str, answers: [Answer]) fai
   tested claim every number in 0..@syllabus.names.size {
     every other: Text {
       (other == student and @syllabus.names.position(skill) == number)
-        or @history_at(other, number) == (old self).history_at(other, number)
+        or @book.history(other, number) == (old self).book.history(other, number)
     }
   }
 
-  // Usually the student is known, and is still on the same skill.
-  if @roster.quick_number(student) is some(seat) {
-    is_same_skill = @syllabus.names.key_at(@book.last_skill(seat)) == skill
-    if is_same_skill and @book.add_at_desk(seat, answers) { return }
+  // Usually the student is known, and is going on with the skill that they began last.
+  known = @book.quick_seat(student)
+  if known is some(seat) and @syllabus.names.key_at(@book.open_skill(seat)) == skill {
+    if @book.record_at_desk(seat, answers) { return }
   }
 
-  @record_any(student, skill, answers)
+  @record_any(student, known, skill, answers)
 }
 
-fn Course.record_any(edit self, student: Str, skill: Str, answers: [Answer]) fails UnknownSkill {
+// This is out of line, to keep the usual case short in a caller's loop.
+fn Course.record_any(edit self, student: Str, known: Size?, skill: Str, answers: [Answer])
+    fails UnknownSkill {
   hint.no_inline()
 
+  if known is some(seat) { @book.prefetch(seat) }
   number = @syllabus.number(skill)
-  seat = @roster.number(student) else {
-    @book.enroll(practicing.group_of(student), number)
-    @roster.add(student)
-  }
-
-  @book.record(seat, number, answers)
+  @book.record(known else @book.enroll(student, number), number, answers)
 }
 
 // The student's answers for this skill, oldest first.
 pub fn Course.history(self, student: Str, skill: Str) -> [Answer] fails UnknownSkill {
-  @history_at(student, @syllabus.number(skill))
-}
-
-fn Course.history_at(self, student: Str, skill: Size) -> [Answer] {
-  seat = @roster.number(student) else return []
-  @book.history(seat, skill)
+  @book.history(student, @syllabus.number(skill))
 }
 
 // Fits each skill's rates to its answers, which changes every chance. Returns the fits by skill.
@@ -143,16 +135,16 @@ pub fn Course.progress(self, student: Str) -> Progress {
     every standing in result.skills { standing.status is :mastered }
   }
 
-  evidence = @book.evidence(@roster.number(student), practicing.group_of(student))
+  evidence = @book.evidence(student)
   skills = advising.standings(@syllabus, @bar, evidence)
   next = advising.choose(skills).map(number => skills[number].skill)
   Progress { student, skills, next }
 }
 
 // The students, in the order that they were first recorded.
-pub fn Course.students(self) -> List<Text> { @roster.names.keys() }
+pub fn Course.students(self) -> List<Text> { @book.students().keys() }
 
 // Every student's progress, in that order.
 pub fn Course.report(self) -> List<Progress> {
-  parallel.filled_by(@roster.names.size, number => @progress(@roster.names.key_at(number)))
+  parallel.filled_by(@book.students().size, number => @progress(@book.students().key_at(number)))
 }

@@ -1,5 +1,6 @@
 import random
 import ./src/plain { answers, rates_from }
+import ./src/practicing
 import ./src/simulating
 
 // The skills are listed out of order, so that a mix-up of their numbers would show.
@@ -192,17 +193,18 @@ test "a course agrees with a plain one, as students move among many skills" (see
   set_time_limit(120s)
 
   var rng = random.new(seed)
-  skills = List.filled_by(1 + rng.below(20), number => Skill {
+  skills = List.filled_by(if rng.chance(0.1) { 80 } else { 1 + rng.below(20) }, number => Skill {
     name: "s{number}",
     needs: List.filled_by(rng.below(min(number, 3) + 1), _ => "s{rng.below(number)}"),
   })
 
   bar = Bar { chance: 0.05 + 0.9 * rng.float(), right_answers: rng.below(4) }
   var course = Course(skills, bar), model = PlainCourse { syllabus: Syllabus(skills) }
+  favorites = List.filled_by(1 + rng.below(12), _ => "s{rng.below(skills.size)}")
   var skill = "s0"
   for _ in 0..60 {
     student = "student{rng.below(4)}"
-    if rng.chance(0.6) { skill = "s{rng.below(skills.size)}" }
+    if rng.chance(0.6) { skill = rng.choice(favorites) else "s0" }
     match rng.below(30) {
       0 => {
         options = FitOptions { max_rounds: 0 }
@@ -224,5 +226,6 @@ test "a course agrees with a plain one, as students move among many skills" (see
     if rng.chance(0.2) { model.expect_same(course, student) }
   }
 
+  claim course.book.is_sound()
   for number in 0..=4 { model.expect_same(course, "student{number}") }
 }

@@ -1,132 +1,276 @@
-// Stores one skill's histories. Short ones lie end to end in one list, and each long one has a list
-// of its own. A card says where a history is, and what it shows.
+// Stores histories. A card says where one is, and what it shows.
+//
+// A new history is *open* until it's closed. Adding to it only moves its end, which the caller
+// keeps, and its card catches up when it's settled. A closed one is added to through its card.
 
 import ./advising { Evidence }
 import ./model { Answer, Gains }
 import ./tracing { Odds }
 
-// Most histories have no more answers than this.
-pub const max_short = 31
+// A history that has room to grow is in a block. A block's size is this times a power of two, and
+// is always more than its history's.
+const min_block = tracing.max_short + 1
 
-pub type ShortSize = u8 where it <= max_short
+fn block_size(answers: Size) -> Size { max(min_block, 1 << u64(answers).bit_width()) }
 
-// A short history that can grow.
-pub data Sheet { size: ShortSize = 0, marks: [Answer; max_short] = [:wrong; max_short] }
+// Most students never come back to a skill. So when a short history is closed, it gives up its
+// block and is `snug`, with no room to spare. If it's added to again, it's `roomy` for good.
+type Room = unfiled | roomy | snug | long
 
-pub fn Sheet.answers(self) -> [Answer] { @marks[..@size] }
+// This is 16 bytes, so that a student's cards are quick to read. A long history's card only has
+// the number of its Long, as its place.
+pub type Card {
+  odds: F64,
+  bits: u64,  // From the low end, six bits each for the size and the rights, then room and place.
+}
 
-// Returns false, and adds nothing, if the answers don't all fit.
-pub inline fn Sheet.add(edit self, answers: [Answer]) -> Bool {
-  if answers.size > max_short - @size { return false }
+pub fn Card.blank(gains: Gains) -> Card { Card { odds: gains.start, bits: 0 } }
 
-  for at, answer in answers { @marks[@size + at] = answer }
-  @size += u8(answers.size)
+pub fn Card.is_blank(self) -> Bool { @bits == 0 }
+
+fn Card.size(self) -> Size { Int(@bits & 63) }
+fn Card.rights(self) -> Size { Int((@bits >> 6) & 63) }
+fn Card.has(self, room: Room) -> Bool { Int((@bits >> 12) & 15) == Int(room) }
+fn Card.place(self) -> Size { Int(@bits >> 16) }
+
+fn Card.move_to(edit self, room: Room, place: Size) {
+  @bits = (@bits & 0xfff) | u64(Int(room) << 12) | (u64(place) << 16)
+}
+
+// Takes account of a short history's next answers.
+inline fn Card.advance(edit self, gains: Gains, answers: [Answer]) {
+  require @size() + answers.size < min_block
+
+  var odds = @odds, rights = 0
+  for answer in answers {
+    odds = gains.apply(odds, answer)
+    rights += Int(answer is :right)
+  }
+
+  (@odds, @bits) = (odds, @bits + u64(answers.size | (rights << 6)))
+}
+
+inline fn Card.evidence(self) -> Evidence {
+  Evidence { chance: tracing.plain_chance(@odds), answers: @size(), right_answers: @rights() }
+}
+
+pub type Long { place: Size, size: Size, rights: Size, odds: Odds }
+
+fn Long.after(self, gains: Gains, answers: [Answer]) -> Long {
+  var odds = @odds
+  for answer in answers { odds = odds.after(gains, answer) }
+  rights = @rights + answers.count(answer => answer is :right)
+  Long { place: @place, size: @size + answers.size, rights, odds }
+}
+
+fn Long.evidence(self) -> Evidence {
+  Evidence { chance: @odds.chance(), answers: @size, right_answers: @rights }
+}
+
+pub type Archive {
+  snug: List<Answer>,
+  blocks: List<Answer>,
+  spare: Map<Size, List<Size>>,  // The places of the blocks that are free, by their size.
+  spare_smallest: List<Size>,    // The same for the smallest size, which changes hands most.
+  long: List<Long>,
+}
+
+pub fn Archive.new() -> Archive {
+  Archive { snug: [], blocks: [], spare: Map(), spare_smallest: [], long: [] }
+}
+
+// A history as of when it was last settled.
+pub inline fn Archive.history(self, card: Card) -> [Answer] {
+  if card.has(:long) {
+    long = @long[card.place()]
+    return @blocks[long.place..long.place + long.size]
+  }
+
+  answers = if card.has(:snug) { @snug[..] } else { @blocks[..] }
+  answers[card.place()..card.place() + card.size()]
+}
+
+// Starts fetching a history that will be read soon.
+pub inline fn Archive.prefetch(self, card: Card) {
+  answers = if card.has(:snug) { @snug[..] } else { @blocks[..] }
+  answers.prefetch(card.place())
+  answers.prefetch(card.place() + card.size())
+}
+
+pub inline fn Archive.prefetch_open(self, end: Size) { @blocks.prefetch(end) }
+
+pub inline fn Archive.evidence(self, card: Card) -> Evidence {
+  if card.has(:long) { @long[card.place()].evidence() } else { card.evidence() }
+}
+
+// Gives a blank card an open history, and returns its end.
+pub fn Archive.open(edit self, edit card: Card) -> Size {
+  require card.is_blank()
+
+  card.move_to(:roomy, @new_block(min_block))
+  card.place()
+}
+
+// Adds to an open history, unless that would bring its size to a multiple of the smallest block.
+// Then it returns false, and the caller has to settle the history and use `add`.
+pub inline fn Archive.add_to_open(edit self, edit end: Size, answers: [Answer]) -> Bool {
+  start = end
+  if start % min_block + answers.size >= min_block { return false }
+
+  for at, answer in answers { @blocks[start + at] = answer }
+  end = start + answers.size
   true
 }
 
-// Most students never come back to a skill, so a history is first filed with no room to spare. If
-// it's filed again it moves, just once, to a place that has room for any short history.
-type Room = unfiled | snug | roomy | long
+pub fn Archive.open_history(self, card: Card, end: Size) -> [Answer] { @blocks[@start(card)..end] }
 
-// This is 16 bytes, so that a student's cards are quick to read.
-pub type Card {
-  chance: F64,
-  size: ShortSize = 0,
-  rights: ShortSize = 0,
-  room: Room = :unfiled,
+pub fn Archive.open_evidence(self, card: Card, end: Size, gains: Gains) -> Evidence {
+  news = @blocks[@end(card)..end]
+  if card.has(:long) { return @long[card.place()].after(gains, news).evidence() }
 
-  // The two parts of `place()`.
-  place_low: u8 = 0,
-  place_high: u32 = 0,
+  var settled = card
+  settled.advance(gains, news)
+  settled.evidence()
 }
 
-pub fn Card.blank(gains: Gains) -> Card { Card { chance: tracing.chance_after(gains, []) } }
-
-// Where a short history begins, or a long one's number. There are under 2^32 students, and each
-// takes up at most two places of `max_short` answers, so 40 bits are enough.
-fn Card.place(self) -> Int { Int(@place_high) * 256 + @place_low }
-
-fn Card.move_to(edit self, room: Room, place: Int) {
-  (@room, @place_high, @place_low) = (room, u32(place / 256), u8(place % 256))
+// Brings an open history's card up to date.
+pub inline fn Archive.settle(edit self, edit card: Card, end: Size, gains: Gains) {
+  advance(edit card, edit @long, gains, @blocks[@end(card)..end])
 }
 
-pub fn Card.long_number(self) -> u32? {
-  if @room is :long { u32(@place()) } else { none }
-}
-
-// A long history keeps its odds up to date, since tracing it again would take too long.
-type Long { answers: List<Answer>, rights: Size, odds: Odds }
-
-pub type File { short: List<Answer>, long: List<Long> }
-
-pub fn File.new() -> File { File { short: [], long: [] } }
-
-pub fn File.history(self, card: Card) -> [Answer] {
-  if card.room is :long { return @long[card.place()].answers }
-  @short[card.place()..card.place() + card.size]
-}
-
-pub inline fn File.evidence(self, card: Card) -> Evidence {
-  if card.room is not :long {
-    return Evidence { chance: card.chance, answers: card.size, right_answers: card.rights }
-  }
-
-  long = @long[card.place()]
-  Evidence { chance: long.odds.chance(), answers: long.answers.size, right_answers: long.rights }
-}
-
-// Moves a short history to a sheet. The card keeps its place, but has no answers until `put`.
-pub fn File.take_out(self, edit card: Card) -> Sheet {
-  var sheet = Sheet {}
-  _ = sheet.add(@history(card))
-  card.size = 0
-  sheet
-}
-
-// Files the sheet as the card's history.
-pub fn File.put(edit self, edit card: Card, sheet: Sheet, gains: Gains) {
-  require card.room is not :long
-
-  match card.room {
-    :unfiled => {
-      card.move_to(:snug, @short.size)
-      @short.extend(sheet.answers())
-    }
-    :snug => {
-      card.move_to(:roomy, @short.size)
-      @short.extend(sheet.marks)
-    }
-    else => @short[card.place()..card.place() + max_short].copy_from(sheet.marks)
-  }
-
-  evidence = Evidence(gains, sheet.answers())
-  (card.chance, card.size, card.rights) = (evidence.chance, sheet.size, u8(evidence.right_answers))
-}
-
-// Files the sheet as the start of a long history, and returns that history's number.
-pub fn File.put_long(edit self, edit card: Card, sheet: Sheet, gains: Gains) -> u32 {
-  number = u32(@long.size)
-  card.move_to(:long, number)
-  @long.push(Long { answers: [], rights: 0, odds: Odds(gains) })
-  @add_to_long(number, sheet.answers(), gains)
-  number
-}
-
-pub fn File.add_to_long(edit self, number: u32, answers: [Answer], gains: Gains) {
-  edit long = @long[number]
-  for answer in answers {
-    long.answers.push(answer)
-    long.rights += Int(answer is :right)
-    long.odds = long.odds.after(gains, answer)
-  }
-}
-
-// Works out what a card's history shows at new gains.
-pub fn File.retrace(edit self, edit card: Card, gains: Gains) {
-  if card.long_number() is some(number) {
-    edit long = @long[number]
-    long.odds = tracing.follow(gains, long.answers)
+inline fn advance(edit card: Card, edit long: [Long], gains: Gains, answers: [Answer]) {
+  if card.has(:long) {
+    long[card.place()] = long[card.place()].after(gains, answers)
   } else {
-    card.chance = tracing.chance_after(gains, @history(card))
+    card.advance(gains, answers)
   }
+}
+
+pub fn Archive.close(edit self, edit card: Card, end: Size, gains: Gains) {
+  @settle(edit card, end, gains)
+  if card.has(:long) { return }
+
+  start = card.place()
+  card.move_to(:snug, @snug.size)
+  @snug.extend(@blocks[start..end])
+  @spare_smallest.push(start)
+}
+
+// Adds to a history that's closed or has just been settled.
+pub inline fn Archive.add(edit self, edit card: Card, answers: [Answer], gains: Gains) {
+  if not card.has(:roomy) or card.size() + answers.size >= min_block {
+    @make_room(edit card, answers.size, gains)
+  }
+
+  end = @end(card)
+  for at, answer in answers { @blocks[end + at] = answer }
+  advance(edit card, edit @long, gains, answers)
+}
+
+// Where a history that's in a block begins.
+inline fn Archive.start(self, card: Card) -> Size {
+  if card.has(:long) { @long[card.place()].place } else { card.place() }
+}
+
+// Where it ended when it was last settled.
+pub inline fn Archive.end(self, card: Card) -> Size {
+  @start(card) + if card.has(:long) { @long[card.place()].size } else { card.size() }
+}
+
+fn Archive.make_room(edit self, edit card: Card, more: Size, gains: Gains) {
+  size = @history(card).size
+  if card.has(:snug) {
+    place = @new_block(min_block)
+    @blocks[place..place + size].copy_from(@snug[card.place()..card.place() + size])
+    card.move_to(:roomy, place)
+  }
+
+  if size + more < block_size(size) { return }
+
+  if not card.has(:long) {
+    empty = Long { place: card.place(), size: 0, rights: 0, odds: Odds(gains) }
+    @long.push(empty.after(gains, @history(card)))
+    card.move_to(:long, @long.size - 1)
+  }
+
+  (start, place) = (@start(card), @new_block(block_size(size + more)))
+  @blocks.copy_items(start, place, size)
+  @spares(block_size(size)).push(start)
+  @long[card.place()].place = place
+}
+
+fn Archive.spares(edit self, size: Size) -> edit List<Size> {
+  if size == min_block { @spare_smallest } else { @spare.get_or_insert(size, []) }
+}
+
+fn Archive.new_block(edit self, size: Size) -> Size {
+  if @spares(size).pop() is some(place) { return place }
+
+  @blocks.grow_by(size, :wrong)
+  @blocks.size - size
+}
+
+// A long history's number, and its odds at new gains.
+pub type Retraced { number: Size, odds: Odds }
+
+// Works out what a settled history shows at new gains. This doesn't change the archive, so that
+// many can be done at once, and what it adds to `changes` has to be passed to `adopt`.
+pub inline fn Archive.retrace(self, edit card: Card, gains: Gains, edit changes: List<Retraced>) {
+  if card.has(:long) {
+    changes.push(Retraced { number: card.place(), odds: tracing.follow(gains, @history(card)) })
+  } else {
+    card.odds = tracing.plain_odds(gains, gains.start, @history(card))
+  }
+}
+
+pub fn Archive.adopt(edit self, changes: [Retraced]) {
+  for change in changes { @long[change.number].odds = change.odds }
+}
+
+// Whether these are all of the archive's cards, and no two histories share any room.
+pub spec fn Archive.is_sound(self, cards: [Card]) -> Bool {
+  var snug = List<(Int, Int)>(), blocks = List<(Int, Int)>(), long = List<(Int, Int)>()
+  for card in cards {
+    if card.has(:long) {
+      own = @long.get(card.place()) else return false
+      long.push((card.place(), 1))
+      blocks.push((own.place, block_size(own.size)))
+    } else if card.has(:roomy) and card.size() < min_block {
+      blocks.push((card.place(), min_block))
+    } else if card.has(:snug) and card.size() < min_block {
+      snug.push((card.place(), card.size()))
+    } else if card.bits != 0 {
+      return false
+    }
+  }
+
+  for place in @spare_smallest { blocks.push((place, min_block)) }
+  for size, places in @spare {
+    if size <= min_block or not size.is_power_of_two() { return false }
+    for place in places { blocks.push((place, size)) }
+  }
+
+  cover(blocks, @blocks.size) and cover(long, @long.size) and are_apart(snug, @snug.size)
+}
+
+// Whether these places and sizes lie within `room`, and don't overlap.
+spec fn are_apart(parts: [(Int, Int)], room: Int) -> Bool {
+  var end = 0
+  for (place, size) in parts.sorted() {
+    if place < end or size > room - place { return false }
+    end = place + size
+  }
+
+  true
+}
+
+spec fn cover(parts: [(Int, Int)], room: Int) -> Bool {
+  are_apart(parts, room) and parts.sum(part => part.1) == room
+}
+
+// Whether an open history with this card can end here.
+pub spec fn Archive.can_end_at(self, card: Card, end: Size) -> Bool {
+  (card.has(:roomy) or card.has(:long))
+    and @end(card) <= end
+    and end / min_block == @end(card) / min_block
 }

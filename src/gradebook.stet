@@ -1,25 +1,30 @@
-// Every student's answers, by the student's number and the skill's, and what they show.
+// Every student's answers by skill, and what they show.
 //
 // A log takes students in any order, so recording is mostly a wait for memory. To keep that memory
-// small, each student has a desk, which holds the history that they last added to. Their other
-// histories are filed, with cards that lie side by side on shelves.
+// small, each student has a desk beside their name, with the end of the history that they began
+// last, which is open. The cards for all their histories lie side by side on shelves.
 
 import parallel
 import ./advising { Evidence }
-import ./filing { Card, File, Sheet, max_short }
+import ./filing { Archive, Card, Retraced }
 import ./fitting { Fit, FitOptions }
 import ./model { Answer, Rates }
 import ./packing { Census }
 import ./practicing { Group, Practice, groups }
+import ./roster { Roster }
 
 const shelf_size = 8
+
+// A loop over shelves fetches the answers for the one that's this far ahead.
+const look_ahead = 8
+
+const shelves_per_job = 512
 
 // One student's cards for the skills of one unit.
 type Shelf = [Card; shelf_size]
 
 // A run of `shelf_size` skills. Only the students who have begun one of them have a shelf.
 type Unit {
-  files: [File; shelf_size],
   shelves: List<Shelf> = [],
   owners: List<Group> = [],  // The group of each shelf's student.
   blanks: [Shelf; groups],   // The cards of a student who has no shelf.
@@ -28,146 +33,170 @@ type Unit {
   is_stale: [Bool; shelf_size] = [false; shelf_size],
 }
 
-// A short history is on the sheet, and `place` is the number of its card's shelf. A long one stays
-// in its file, and `place` is its number there.
-type Desk { skill: u32, place: u32, is_long: Bool, group: Group, sheet: Sheet }
+// A student's open history. Its card is on the shelf with this number.
+type Desk { end: Size, skill: u32, shelf: u32 }
 
-type ShelfAt { unit: u32, number: u32 }
+// Every student has a place for the numbers of their shelves in this many units. Any others are in
+// a Map, so that a course with very many skills needs no memory for those that aren't begun.
+const near_units = 8
+const no_shelf = u32.max_value()
 
 pub type Gradebook {
   pub readonly practice: List<Practice>,
   units: List<Unit>,
-  desks: List<Desk> = [],
-  shelves_of: List<List<ShelfAt>> = [],  // Each student's shelves, in order of unit.
+  archive: Archive,
+  desks: Roster<Desk>,
+  near_shelves: List<[u32; near_units]> = [],
+  far_shelves: Map<(Size, Size), u32> = Map(),  // By student and unit.
 }
 
 pub fn Gradebook.new(skills: Size) -> Gradebook {
   typical = Practice(fitting.typical_rates)
-  unit = Unit {
-    files: [File(); shelf_size],
-    blanks: [[Card.blank(typical.gains[0]); shelf_size]; groups],
-  }
-
+  unit = Unit { blanks: [[Card.blank(typical.gains[0]); shelf_size]; groups] }
   Gradebook {
     practice: List.filled(skills, typical),
     units: List.filled(skills.ceil_div(shelf_size), unit),
+    archive: Archive(),
+    desks: Roster(),
   }
 }
 
-// Adds a student, who takes the next number, and begins with this skill on their desk.
-pub fn Gradebook.enroll(edit self, group: Group, skill: Size) {
-  student = @desks.size
-  @desks.push(Desk { skill: u32(skill), place: 0, is_long: false, group, sheet: Sheet {} })
-  @shelves_of.push([])
-  @desks[student].place = @shelf_or_new(student, skill / shelf_size)
+// In the order that they were first recorded.
+pub fn Gradebook.students(self) -> read Set<Text> { @desks.names }
+
+// Returns the student's number if it's quick to find.
+pub inline fn Gradebook.quick_seat(self, student: Str) -> Size? { @desks.quick_number(student) }
+
+pub inline fn Gradebook.open_skill(self, seat: Size) -> Size { @desks.at(seat).skill }
+
+// Adds answers for the student's open skill, or returns false if that would take any more work.
+pub inline fn Gradebook.record_at_desk(edit self, seat: Size, answers: [Answer]) -> Bool {
+  @archive.add_to_open(edit @desks.at(seat).end, answers)
 }
 
-// The skill that the student last recorded answers for.
-pub inline fn Gradebook.last_skill(self, student: Size) -> Size { @desks[student].skill }
+// Returns the student's number. A student who is new begins with this skill open.
+pub fn Gradebook.enroll(edit self, student: Str, skill: Size) -> Size {
+  if @desks.number(student) is some(seat) { return seat }
 
-// Adds answers for that skill if they fit on the student's sheet, and otherwise returns false.
-pub inline fn Gradebook.add_at_desk(edit self, student: Size, answers: [Answer]) -> Bool {
-  edit desk = @desks[student]
-  not desk.is_long and desk.sheet.add(answers)
+  @near_shelves.push([no_shelf; near_units])
+  shelf = @new_shelf(@near_shelves.size - 1, practicing.group_of(student), skill / shelf_size)
+  @desks.add(student, @open(shelf, skill))
 }
 
-pub fn Gradebook.record(edit self, student: Size, skill: Size, answers: [Answer]) {
-  if @last_skill(student) != skill { @turn_to(student, skill) }
-  if @add_at_desk(student, answers) { return }
+// Starts fetching what `record` is likely to need.
+pub inline fn Gradebook.prefetch(self, seat: Size) { @near_shelves.prefetch(seat) }
 
-  edit desk = @desks[student]
-  gains = @practice[skill].gains[desk.group]
+pub inline fn Gradebook.record(edit self, seat: Size, skill: Size, answers: [Answer]) {
+  // A student who moves on to the next skill closes their open history.
+  desk = @desks.at(seat)
+  if desk.skill + 1 == skill {
+    @units[desk.skill / shelf_size].shelves[desk.shelf].prefetch(desk.skill % shelf_size)
+    @archive.prefetch_open(desk.end)
+  }
+
+  if @open_skill(seat) != skill and @shelf(seat, skill / shelf_size) is some(shelf) {
+    edit unit = @units[skill / shelf_size]
+    edit card = unit.shelves[shelf][skill % shelf_size]
+    if not card.is_blank() {
+      @archive.add(edit card, answers, @practice[skill].gains[unit.owners[shelf]])
+      return
+    }
+  }
+
+  @record_in_open(seat, skill, answers)
+}
+
+// The skill is the student's open one, or one that they haven't begun.
+fn Gradebook.record_in_open(edit self, seat: Size, skill: Size, answers: [Answer]) {
+  if @open_skill(seat) != skill { @begin(seat, skill) }
+  if @record_at_desk(seat, answers) { return }
+
+  edit desk = @desks.at(seat)
   edit unit = @units[skill / shelf_size]
-  slot = skill % shelf_size
-  if not desk.is_long {
-    desk.place = unit.files[slot].put_long(edit unit.shelves[desk.place][slot], desk.sheet, gains)
-    desk.is_long = true
-  }
-
-  unit.files[slot].add_to_long(desk.place, answers, gains)
+  edit card = unit.shelves[desk.shelf][skill % shelf_size]
+  gains = @practice[skill].gains[unit.owners[desk.shelf]]
+  @archive.settle(edit card, desk.end, gains)
+  @archive.add(edit card, answers, gains)
+  desk.end = @archive.end(card)
 }
 
-// Files what's on the student's desk, and takes out their history for this skill.
-fn Gradebook.turn_to(edit self, student: Size, skill: Size) {
-  desk = copy @desks[student]
-  last = Int(desk.skill)
-  is_same_shelf = not desk.is_long and last / shelf_size == skill / shelf_size
-  shelf = if is_same_shelf { desk.place } else { @shelf_or_new(student, skill / shelf_size) }
+// Closes the student's open history, and opens a new one for this skill.
+fn Gradebook.begin(edit self, seat: Size, skill: Size) {
+  Desk { end, skill: last, shelf: last_shelf } = @desks.at(seat)
+  edit unit = @units[last / shelf_size]
+  group = unit.owners[last_shelf]
+  gains = @practice[last].gains[group]
+  @archive.close(edit unit.shelves[last_shelf][last % shelf_size], end, gains)
 
-  edit unit = @units[skill / shelf_size]
-  edit card = unit.shelves[shelf][skill % shelf_size]
-  @desks[student] = if card.long_number() is some(place) {
-    Desk { ..desk, skill: u32(skill), place, is_long: true }
-  } else {
-    sheet = unit.files[skill % shelf_size].take_out(edit card)
-    Desk { ..desk, skill: u32(skill), place: shelf, is_long: false, sheet }
-  }
-
-  if not desk.is_long {
-    edit last_unit = @units[last / shelf_size]
-    slot = last % shelf_size
-    gains = @practice[last].gains[desk.group]
-    last_unit.files[slot].put(edit last_unit.shelves[desk.place][slot], desk.sheet, gains)
-  }
+  shelf = @shelf(seat, skill / shelf_size) else @new_shelf(seat, group, skill / shelf_size)
+  desk = @open(shelf, skill)
+  @desks.at(seat) = desk
 }
 
-fn Gradebook.shelf(self, student: Size, unit: Size) -> u32? {
-  shelves = @shelves_of[student]
-  found = try shelves.get(shelves.partition_point(shelf => shelf.unit < unit))
-  if found.unit == unit { found.number } else { none }
+fn Gradebook.open(edit self, shelf: u32, skill: Size) -> Desk {
+  end = @archive.open(edit @units[skill / shelf_size].shelves[shelf][skill % shelf_size])
+  Desk { end, skill: u32(skill), shelf }
 }
 
-fn Gradebook.shelf_or_new(edit self, student: Size, unit: Size) -> u32 {
-  if @shelf(student, unit) is some(number) { return number }
+inline fn Gradebook.shelf(self, seat: Size, unit: Size) -> u32? {
+  number = @near_shelves[seat].get(unit) else return @far_shelves.get((seat, unit))
+  if number == no_shelf { none } else { number }
+}
 
-  group = @desks[student].group
+fn Gradebook.new_shelf(edit self, seat: Size, group: Group, unit: Size) -> u32 {
   number = u32(@units[unit].shelves.size)
   @units[unit].shelves.push(@units[unit].blanks[group])
   @units[unit].owners.push(group)
-
-  edit shelves = @shelves_of[student]
-  shelves.insert(shelves.partition_point(shelf => shelf.unit < unit), ShelfAt {
-    unit: u32(unit),
-    number,
-  })
+  if unit < near_units {
+    @near_shelves[seat][unit] = number
+  } else {
+    @far_shelves[(seat, unit)] = number
+  }
 
   number
 }
 
-pub fn Gradebook.history(self, student: Size, skill: Size) -> [Answer] {
-  desk = @desks[student]
-  if desk.skill == skill and not desk.is_long { return desk.sheet.answers() }
-
-  shelf = @shelf(student, skill / shelf_size) else return []
-  unit = @units[skill / shelf_size]
-  unit.files[skill % shelf_size].history(unit.shelves[shelf][skill % shelf_size])
+pub fn Gradebook.history(self, student: Str, skill: Size) -> [Answer] {
+  seat = @desks.number(student) else return []
+  shelf = @shelf(seat, skill / shelf_size) else return []
+  card = @units[skill / shelf_size].shelves[shelf][skill % shelf_size]
+  desk = @desks.at(seat)
+  if desk.skill == skill { @archive.open_history(card, desk.end) } else { @archive.history(card) }
 }
 
-// What each of a student's histories shows, in order of skill. If `student` is none, it's for a
-// beginner in this group.
-pub fn Gradebook.evidence(self, student: Size?, group: Group) -> List<Evidence> {
-  shelves: [ShelfAt] = if student is some(number) { @shelves_of[number] } else { [] }
-  var all = List<Evidence>(), next = 0
-  all.reserve_exact(@practice.size)
-  for number, unit in @units {
-    has_shelf = next < shelves.size and shelves[next].unit == number
-    cards = if has_shelf { unit.shelves[shelves[next].number] } else { unit.blanks[group] }
-    next += Int(has_shelf)
-    for slot in 0..min(shelf_size, @practice.size - number * shelf_size) {
-      file = unit.files[slot]
-      all.push(
-        if unit.is_stale[slot] {
-          Evidence(@practice[all.size].gains[group], file.history(cards[slot]))
-        } else {
-          file.evidence(cards[slot])
-        }
-      )
+// What each of a student's histories shows, in order of skill.
+pub fn Gradebook.evidence(self, student: Str) -> List<Evidence> {
+  seat = @desks.number(student)
+  if seat is some(number) {
+    for unit, shelf in @near_shelves[number] {
+      if shelf != no_shelf { @units[unit].shelves.prefetch(shelf) }
     }
   }
 
-  if student is some(number) and not @desks[number].is_long {
-    desk = @desks[number]
-    all[desk.skill] = Evidence(@practice[desk.skill].gains[group], desk.sheet.answers())
+  group = practicing.group_of(student)
+  var all = List<Evidence>()
+  all.reserve_exact(@units.size * shelf_size)
+  for number, unit in @units {
+    shelf = if seat is some(own) { @shelf(own, number) } else { none }
+    cards = if shelf is some(own) { unit.shelves[own] } else { unit.blanks[group] }
+    for card in cards { all.push(@archive.evidence(card)) }
+  }
+
+  all.truncate(@practice.size)
+  if seat is some(number) {
+    Desk { end, skill, shelf } = @desks.at(number)
+    card = @units[skill / shelf_size].shelves[shelf][skill % shelf_size]
+    all[skill] = @archive.open_evidence(card, end, @practice[skill].gains[group])
+  }
+
+  for number, unit in @units {
+    if unit.is_stale == [false; shelf_size] { continue }
+    for slot, is_stale in unit.is_stale {
+      skill = number * shelf_size + slot
+      if is_stale {
+        all[skill] = Evidence(@practice[skill].gains[group], @history(student, skill))
+      }
+    }
   }
 
   all
@@ -177,51 +206,98 @@ pub fn Gradebook.evidence(self, student: Size?, group: Group) -> List<Evidence> 
 pub fn Gradebook.set_rates(edit self, skill: Size, rates: Rates) {
   @practice[skill] = Practice(rates)
   edit unit = @units[skill / shelf_size]
-  unit.is_stale[skill % shelf_size] = true
-  if unit.shelves.is_empty() { unit.retrace(skill % shelf_size, @practice[skill]) }
+  unit.renew_blanks(skill % shelf_size, @practice[skill])
+  unit.is_stale[skill % shelf_size] = not unit.shelves.is_empty()
+}
+
+fn Unit.renew_blanks(edit self, slot: Size, practice: Practice) {
+  for group, gains in practice.gains { @blanks[group][slot] = Card.blank(gains) }
 }
 
 // Fits every skill, and returns the fits to all of its students' answers.
 pub fn Gradebook.fit(edit self, options: FitOptions) -> List<Fit> {
-  var at_desks = List.filled(@practice.size, List<u32>())
-  for student, desk in @desks {
-    if not desk.is_long { at_desks[desk.skill].push(u32(student)) }
+  for seat in 0..@near_shelves.size {
+    Desk { end, skill, shelf } = @desks.at(seat)
+    edit unit = @units[skill / shelf_size]
+    gains = @practice[skill].gains[unit.owners[shelf]]
+    @archive.settle(edit unit.shelves[shelf][skill % shelf_size], end, gains)
   }
 
-  refits = parallel.filled_by(@practice.size, skill => {
-    practicing.refit(@census(skill, at_desks[skill]), options)
-  })
-
+  refits = parallel.filled_by(@practice.size, skill => practicing.refit(@census(skill), options))
   @practice = refits.map(refit => refit.practice)
-  practice = @practice
-  @units.parallel_each((number, edit unit) => {
-    for slot, own in practice.chunk_up_to(number, shelf_size) { unit.retrace(slot, own) }
-  })
+  for number, edit unit in @units {
+    @archive.adopt(unit.retrace(@archive, @practice.chunk_up_to(number, shelf_size)))
+  }
 
   refits.map(refit => refit.overall)
 }
 
-// All the histories for a skill, given the students who have it on their sheets.
-fn Gradebook.census(self, skill: Size, at_desks: [u32]) -> Census {
+fn Gradebook.census(self, skill: Size) -> Census {
   unit = @units[skill / shelf_size]
   slot = skill % shelf_size
   var census = Census()
   for number, shelf in unit.shelves {
-    census.add(unit.owners[number], unit.files[slot].history(shelf[slot]))
-  }
-
-  for student in at_desks {
-    census.add(@desks[student].group, @desks[student].sheet.answers())
+    if unit.shelves.get(number + 2 * look_ahead) is some(far) { far.prefetch(slot) }
+    if unit.shelves.get(number + look_ahead) is some(near) { @archive.prefetch(near[slot]) }
+    census.add(unit.owners[number], @archive.history(shelf[slot]))
   }
 
   census
 }
 
-fn Unit.retrace(edit self, slot: Size, practice: Practice) {
-  for group, gains in practice.gains { @blanks[group][slot] = Card.blank(gains) }
-  for number in 0..@shelves.size {
-    @files[slot].retrace(edit @shelves[number][slot], practice.gains[@owners[number]])
+// Works out every card again, at its skill's new rates.
+fn Unit.retrace(edit self, archive: Archive, skills: [Practice]) -> List<Retraced> {
+  for slot, practice in skills { @renew_blanks(slot, practice) }
+  @is_stale = [false; shelf_size]
+
+  (count, owners) = (@shelves.size, @owners[..])
+  bounds =
+    List.filled_by(count.ceil_div(shelves_per_job) + 1, job => min(job * shelves_per_job, count))
+  parallel
+    .map_parts(edit @shelves, bounds, (job, edit shelves) => {
+      var changes = List<Retraced>()
+      for number in 0..shelves.size {
+        if shelves.get(number + 1) is some(next) {
+          for card in next { archive.prefetch(card) }
+        }
+
+        group = owners[bounds[job] + number]
+        for slot, practice in skills {
+          archive.retrace(edit shelves[number][slot], practice.gains[group], edit changes)
+        }
+      }
+
+      changes
+    })
+    .flatten()
+}
+
+// Whether each history has one card and a place of its own, which is what `record` relies on.
+pub spec fn Gradebook.is_sound(self) -> Bool {
+  students = @near_shelves.size
+  if not @desks.is_sound() or students != @desks.names.size { return false }
+  if @units.size != @practice.size.ceil_div(shelf_size) { return false }
+  if @far_shelves.any(((seat, _), _) => seat >= students) { return false }
+
+  var cards = List<Card>()
+  for number, unit in @units {
+    var owned = List<Int>()
+    for seat in 0..students {
+      if @shelf(seat, number) is some(shelf) { owned.push(shelf) }
+    }
+
+    if owned.sorted() != List.filled_by(unit.shelves.size, shelf => shelf) { return false }
+    if unit.owners.size != unit.shelves.size { return false }
+    if unit.blanks.any(shelf => shelf.any(card => not card.is_blank())) { return false }
+    for shelf in unit.shelves { cards.extend(shelf) }
   }
 
-  @is_stale[slot] = false
+  @archive.is_sound(cards) and every seat in 0..students { @is_sound_desk(seat) }
+}
+
+spec fn Gradebook.is_sound_desk(self, seat: Size) -> Bool {
+  Desk { end, skill, shelf } = @desks.at(seat)
+  skill < @practice.size
+    and @shelf(seat, skill / shelf_size) == shelf
+    and @archive.can_end_at(@units[skill / shelf_size].shelves[shelf][skill % shelf_size], end)
 }

@@ -58,6 +58,7 @@ pub fn Gains.new(rates: Rates) -> Gains {
 }
 
 pub fn Gains.apply(self, odds: F64, answer: Answer) -> F64 {
-  gain = if answer is :right { @right } else { @wrong }
+  // An `if` would be a branch that's hard to predict.
+  gain = [@wrong, @right][Int(answer is :right)]
   odds * gain + @lift
 }

@@ -1,10 +1,13 @@
-// Numbers students by name, in the order that they're added.
+// Numbers students by name, in the order that they're added, and keeps a value for each.
 //
 // A Set of the names has the last word. In front of it is a smaller table that finds nearly all of
 // them without reading a name's text. A name that doesn't fit there costs only a lookup in the Set,
 // so names that were chosen to collide do no harm.
 
 const bucket_size = 4
+
+// A name can be in this many buckets, which share a cache line.
+const probes = 4
 
 // The table has at least this many slots for each name, so that few buckets overflow.
 const slots_per_name = 2
@@ -19,53 +22,65 @@ type Bucket = [u32; bucket_size]
 
 const vacant = u32.max_value()
 
-pub type Roster {
+// The value is beside the key, so that one read from memory brings both.
+type Entry<T: Plain> { key: Key, value: T }
+
+pub type Roster<T: Plain> {
   pub readonly names: Set<Text>,
-  keys: List<Key>,
+  entries: List<Entry<T>>,
   buckets: List<Bucket>,
   number_mask: u32,  // A slot's low bits.
 }
 
-pub fn Roster.new() -> Roster {
-  Roster { names: Set(), keys: [], buckets: [], number_mask: 0 }
+pub fn Roster.new() -> Roster<T> {
+  Roster { names: Set(), entries: [], buckets: [], number_mask: 0 }
 }
 
 // Returns the name's number if it's quick to find. If not, the name may still be on the roster.
 pub inline fn Roster.quick_number(self, name: Str) -> Size? {
   key = Key(name)
   (bucket, tag) = @home(key)
-  slots = try @buckets.get(bucket)
+  for probe in 0..probes {
+    slots = try @buckets.get(bucket ^ probe)
 
-  // This clears the high bits of a slot that has the same tag, which makes it the smallest.
-  number = Int(min(min(slots[0] ^ tag, slots[1] ^ tag), min(slots[2] ^ tag, slots[3] ^ tag)))
-  if try @keys.get(number) != key { return none }
-  if name.size > max_packed and @names.key_at(number) != name { return none }
-  number
+    // This clears the high bits of a slot that has the same tag, which makes it the smallest.
+    number = Int(min(min(slots[0] ^ tag, slots[1] ^ tag), min(slots[2] ^ tag, slots[3] ^ tag)))
+    entry = @entries.get(number) else continue
+    is_same = entry.key == key and (name.size <= max_packed or @names.key_at(number) == name)
+    return if is_same { number } else { none }
+  }
+
+  none
 }
 
 pub fn Roster.number(self, name: Str) -> Size? { @quick_number(name) else @names.position(name) }
 
+pub inline fn Roster.at(self, number: Size) -> edit T { @entries[number].value }
+
 // Adds a new name, and returns its number.
-pub fn Roster.add(edit self, name: Str) -> Size {
+pub fn Roster.add(edit self, name: Str, value: T) -> Size {
   require not @names.has(name)
 
   @names.add(name)
-  @keys.push(Key(name))
-  if @keys.size * slots_per_name <= @buckets.size * bucket_size {
-    @place(@keys.size - 1)
+  @entries.push(Entry { key: Key(name), value })
+  if @entries.size * slots_per_name <= @buckets.size * bucket_size {
+    @place(@entries.size - 1)
   } else {
     @buckets = List.filled(max(1, 2 * @buckets.size), [vacant; bucket_size])
     @number_mask = u32(@buckets.size * bucket_size / slots_per_name - 1)
-    for number in 0..@keys.size { @place(number) }
+    for number in 0..@entries.size { @place(number) }
   }
 
-  @keys.size - 1
+  @entries.size - 1
 }
 
 fn Roster.place(edit self, number: Size) {
-  (bucket, tag) = @home(@keys[number])
-  if edit @buckets[bucket].first_where(slot => slot == vacant) is some(slot) {
-    slot = tag | u32(number)
+  (bucket, tag) = @home(@entries[number].key)
+  for probe in 0..min(probes, @buckets.size) {
+    if edit @buckets[bucket ^ probe].first_where(slot => slot == vacant) is some(slot) {
+      slot = tag | u32(number)
+      return
+    }
   }
 }
 
@@ -95,4 +110,10 @@ inline fn Key.new(name: [u8]) -> Key {
 inline fn mix(a: u64, b: u64) -> u64 {
   (x, y) = (a ^ 0x9e37_79b9_7f4a_7c15, b ^ 0xd1b5_4a32_d192_ed03)
   x.mul_high(y) ^ (x *% y)
+}
+
+// The buckets are left out, since whatever they suggest is checked against its key.
+pub spec fn Roster.is_sound(self) -> Bool {
+  @entries.size == @names.size
+    and every number, entry in @entries { entry.key == Key(@names.key_at(number)) }
 }

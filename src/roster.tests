@@ -1,11 +1,12 @@
 fn expect_agreement(added: [Text], others: [Text]) {
-  var roster = Roster(), plain = Set<Text>()
+  var roster = Roster<Int>(), plain = Set<Text>()
   for name in added {
     expect roster.number(name) == plain.position(name)
-    if plain.add(name) { expect roster.add(name) == plain.size - 1 }
+    if plain.add(name) { expect roster.add(name, name.size) == plain.size - 1 }
   }
 
   for name in added + others { expect roster.number(name) == plain.position(name) }
+  for number in 0..plain.size { expect roster.at(number) == plain.key_at(number).size }
 }
 
 test "a roster agrees with a Set" (added: List<Text>, others: List<Text>) {
@@ -24,16 +25,16 @@ test "names that differ in one byte, or only in size, are told apart" {
 }
 
 test "a long name isn't mistaken for another with the same key" {
-  var roster = Roster()
-  _ = roster.add("a name of over 15 bytes")
-  roster.keys[0] = Key("another of over 15 bytes")
+  var roster = Roster<Int>()
+  _ = roster.add("a name of over 15 bytes", 0)
+  roster.entries[0].key = Key("another of over 15 bytes")
   roster.place(0)
   expect roster.number("another of over 15 bytes") is none
 }
 
 test "nearly all numbered names are quick to find" {
-  var roster = Roster()
+  var roster = Roster<Int>()
   prefix = each("", "student", "somebody.at.a.school.example/")
-  for number in 0..1500 { _ = roster.add("{prefix}{number}") }
-  expect roster.names.count(name => roster.quick_number(name) is none) < 50
+  for number in 0..1500 { _ = roster.add("{prefix}{number}", 0) }
+  expect roster.names.count(name => roster.quick_number(name) is none) < 5
 }

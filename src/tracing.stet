@@ -73,8 +73,21 @@ pub fn Odds.after(self, gains: Gains, answer: Answer) -> Odds {
 
 // Unlike `odds / (1 + odds)`, this never rounds larger odds to a smaller chance.
 pub fn Odds.chance(self) -> F64 {
-  if @level > 0 { 1.0 } else { 1.0 - 1.0 / (1.0 + @scaled) }
+  if @level > 0 { 1.0 } else { plain_chance(@scaled) }
 }
+
+// A history of up to this many answers can't take the odds past 2^640, so they need no levels.
+pub const max_short = 31
+
+// Follows a short history with plain odds. Levels only scale the odds by powers of two, so
+// `plain_chance` of these is exactly what `chance_after` gives.
+pub inline fn plain_odds(gains: Gains, before: F64, answers: [Answer]) -> F64 {
+  var odds = before
+  for answer in answers { odds = gains.apply(odds, answer) }
+  odds
+}
+
+pub inline fn plain_chance(odds: F64) -> F64 { 1.0 - 1.0 / (1.0 + odds) }
 
 // Each answer is applied once, to the odds that the earlier answers left.
 spec fn odds_after(gains: Gains, history: [Answer]) -> Odds {

@@ -26,3 +26,17 @@ test "no answer is lost in a streak whose odds don't fit in a float" {
   history = answers("1".repeat(150) + "0".repeat(each(0, 149, 150, 151, 200)))
   expect (chance_known(sharp, history) - plain.chance_known(sharp, history)).abs() < 1e-9
 }
+
+test "a short history's plain odds give exactly the same chance" (bytes: [u8; 4], bits: u32) {
+  gains = Gains(rates_from(bytes))
+  marks = List.filled_by(max_short, at => if (bits >> at) & 1 == 1 { "1" } else { "0" }).join("")
+
+  // A streak at the start takes the odds up through the levels, and the rest may bring them down.
+  for streak in [0, 8, 16, max_short] {
+    history = answers("1".repeat(streak) + marks[streak..])
+    for size in 0..=max_short {
+      odds = plain_odds(gains, gains.start, history[..size])
+      expect plain_chance(odds) == chance_after(gains, history[..size])
+    }
+  }
+}
