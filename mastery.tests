@@ -168,17 +168,27 @@ fn PlainCourse.expect_same(self, course: Course, student: Str) {
     tracing.chance_known(course.rates_for(student, skill), @history(student, skill))
   })
 
-  statuses = @syllabus.statuses(List.filled_by(names.size, number => {
-    chances[number] >= course.bar.chance
-      and @history(student, names[number]).count(answer => answer is :right)
-        >= course.bar.right_answers
-  }))
+  is_mastered = List.filled_by(names.size, number => {
+    rights = @history(student, names[number]).count(answer => answer is :right)
+    chances[number] >= course.bar.chance and rights >= course.bar.right_answers
+  })
+
+  var is_open = List<Bool>()
+  for needs in @syllabus.needs {
+    is_open.push(needs.all(need => is_mastered[need] and is_open[need]))
+  }
 
   skills = List.filled_by(names.size, number => Standing {
     skill: names[number],
     chance: chances[number],
     answers: @history(student, names[number]).size,
-    status: statuses[number],
+    status: if is_mastered[number] {
+      :mastered
+    } else if is_open[number] {
+      :ready
+    } else {
+      :locked
+    },
   })
 
   ready = skills.filter(standing => standing.status is :ready)

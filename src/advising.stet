@@ -25,7 +25,7 @@ pub fn Evidence.new(gains: Gains, history: [Answer]) -> Evidence {
 }
 
 pub fn Evidence.meets(self, bar: Bar) -> Bool {
-  @chance >= bar.chance and @right_answers >= bar.right_answers
+  (@chance >= bar.chance) & (@right_answers >= bar.right_answers)
 }
 
 // Where a student stands on one skill. `chance` is their chance of having mastered it.
@@ -37,48 +37,64 @@ pub fn standings(syllabus: Syllabus, bar: Bar, evidence: [Evidence]) -> List<Sta
 
   spec met = evidence.map(item => item.meets(bar))
 
-  claim result.size == evidence.size
-  claim every skill, standing in result {
+  tested claim result.size == evidence.size
+  tested claim every skill, standing in result {
     (standing.status is :mastered) == evidence[skill].meets(bar)
   }
 
-  claim every skill, standing in result {
+  tested claim every skill, standing in result {
     (standing.status is :ready) == (not met[skill] and syllabus.is_unlocked(met, skill))
   }
 
-  claim every skill, standing in result {
+  tested claim every skill, standing in result {
     standing.skill == syllabus.names.key_at(skill)
       and identical(standing.chance, evidence[skill].chance)
   }
 
-  claim respects_prerequisites(syllabus, result)
-  claim has_no_dead_end(result)
+  tested claim respects_prerequisites(syllabus, result)
+  tested claim has_no_dead_end(result)
 
-  is_mastered = evidence.map(item => item.meets(bar))
-  statuses = syllabus.statuses(is_mastered)
-  proof first_gap_is_unlocked(syllabus, is_mastered)
+  proof first_gap_is_unlocked(syllabus, met)
 
-  List.filled_by(evidence.size, skill => Standing {
-    skill: syllabus.names.key_at(skill),
-    chance: evidence[skill].chance,
-    answers: evidence[skill].answers,
-    status: statuses[skill],
-  })
+  // A skill is solid if it's mastered, and so is everything beneath it.
+  var all = List<Standing>(), is_solid = List.filled(evidence.size, false)
+  all.reserve_exact(evidence.size)
+  for skill, item in evidence {
+    var is_open = true
+    for need in syllabus.needs[skill] { is_open &= is_solid[need] }
+
+    is_mastered = item.meets(bar)
+    is_solid[skill] = is_mastered & is_open
+    all.push(Standing {
+      skill: syllabus.names.key_at(skill),
+      chance: item.chance,
+      answers: item.answers,
+      status: status_of(is_mastered, is_open),
+    })
+  }
+
+  all
+}
+
+// This looks the status up, because a branch would be hard to predict.
+fn status_of(is_mastered: Bool, is_open: Bool) -> Status {
+  [Status.locked, :ready, :mastered, :mastered][2 * Int(is_mastered) + Int(is_open)]
 }
 
 // Picks the ready skill that's closest to being mastered, and the first of those if there's a tie.
 pub fn choose(standings: [Standing]) -> Int? {
-  claim if result is some(skill) {
+  tested claim if result is some(skill) {
     0 <= skill < standings.size and standings[skill].status is :ready
   } else {
     every standing in standings { standing.status is not :ready }
   }
 
-  var best: Int? = none
+  // There's only one branch, and it's seldom taken.
+  var best: Int? = none, top = 0.0
   for skill, standing in standings {
-    if standing.status is not :ready { continue }
-    if best is some(leader) and standings[leader].chance >= standing.chance { continue }
-    best = skill
+    if (standing.status is :ready) & ((best is none) | (standing.chance > top)) {
+      (best, top) = (skill, standing.chance)
+    }
   }
 
   best

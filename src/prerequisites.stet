@@ -63,32 +63,6 @@ pub fn Syllabus.number(self, name: Str) -> Int {
   @names.position(name) else fail UnknownSkill { name }
 }
 
-// Each skill's status, for a student who has mastered the flagged ones.
-pub fn Syllabus.statuses(self, is_mastered: [Bool]) -> List<Status> {
-  require is_mastered.size == @needs.size
-
-  claim result.size == is_mastered.size
-  claim every skill, status in result { (status is :mastered) == is_mastered[skill] }
-  claim every skill, status in result {
-    (status is :ready) == (not is_mastered[skill] and @is_unlocked(is_mastered, skill))
-  }
-
-  // A skill is solid if it's mastered, and so is everything beneath it.
-  var statuses = List<Status>(), is_solid = List<Bool>()
-  for skill, needs in @needs {
-    invariant statuses.size == skill and is_solid.size == skill
-    invariant every i in 0..skill {
-      is_solid[i] == (is_mastered[i] and @is_unlocked(is_mastered, i))
-    }
-
-    is_open = needs.all(need => is_solid[need])
-    statuses.push(if is_mastered[skill] { :mastered } else if is_open { :ready } else { :locked })
-    is_solid.push(is_mastered[skill] and is_open)
-  }
-
-  statuses
-}
-
 // Whether the skill's prerequisites are mastered, and theirs, all the way down.
 pub spec fn Syllabus.is_unlocked(self, is_mastered: [Bool], skill: Int) -> Bool {
   require is_mastered.size == @needs.size, 0 <= skill < @needs.size

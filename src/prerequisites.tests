@@ -1,3 +1,11 @@
+import ./advising { Bar, Evidence }
+
+// Each skill's status, for a student who has mastered the flagged ones.
+fn Syllabus.statuses(self, is_mastered: [Bool]) -> List<Status> {
+  evidence = is_mastered.map(flag => Evidence { chance: 1.0, answers: 1, right_answers: Int(flag) })
+  advising.standings(self, Bar {}, evidence).map(standing => standing.status)
+}
+
 fn skill(name: Str, needs: Str = "") -> Skill {
   Skill { name, needs: needs.words().map(word => "{word}") }
 }
