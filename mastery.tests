@@ -1,6 +1,6 @@
 import random
 import ./src/plain { answers, rates_from }
-import ./src/practicing
+import ./src/grouping
 import ./src/simulating
 
 // The skills are listed out of order, so that a mix-up of their numbers would show.
@@ -154,7 +154,7 @@ fn PlainCourse.history(self, student: Str, skill: Str) -> [Answer] {
 // A fit to this skill's histories, apart from those of one group.
 fn PlainCourse.fit(self, skill: Str, left_out: u8?, options: FitOptions) -> Fit {
   kept = @histories.filter_map(((student, topic), history) => {
-    if topic == skill and practicing.group_of(student) != left_out { history.list() } else { none }
+    if topic == skill and grouping.group_of(student) != left_out { history.list() } else { none }
   })
 
   fitting.fit(plain.sample_of(kept), options)
@@ -220,7 +220,7 @@ test "a course agrees with a plain one, as students move among many skills" (see
         options = FitOptions { max_rounds: 0 }
         expect course.fit(options)[skill].answers == model.fit(skill, none, options).answers
         expect course.rates_for(student, skill)
-          == model.fit(skill, practicing.group_of(student), options).rates
+          == model.fit(skill, grouping.group_of(student), options).rates
       }
       1..=2 => course.set_rates(skill, rates_from(u32.wrap(rng.next()).le_bytes()))
       else => {

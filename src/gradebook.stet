@@ -8,9 +8,10 @@ import parallel
 import ./advising { Evidence }
 import ./filing { Archive, Card, Retraced }
 import ./fitting { Fit, FitOptions }
+import ./grouping { Group, group_of, groups }
 import ./model { Answer, Rates }
 import ./packing { Census }
-import ./practicing { Group, Practice, groups }
+import ./practicing { Practice }
 import ./roster { Roster }
 
 const shelf_size = 8
@@ -79,7 +80,7 @@ pub fn Gradebook.enroll(edit self, student: Str, skill: Size) -> Size {
   if @desks.number(student) is some(seat) { return seat }
 
   @near_shelves.push([no_shelf; near_units])
-  shelf = @new_shelf(@near_shelves.size - 1, practicing.group_of(student), skill / shelf_size)
+  shelf = @new_shelf(@near_shelves.size - 1, group_of(student), skill / shelf_size)
   @desks.add(student, @open(shelf, skill))
 }
 
@@ -173,7 +174,7 @@ pub fn Gradebook.evidence(self, student: Str) -> List<Evidence> {
     }
   }
 
-  group = practicing.group_of(student)
+  group = group_of(student)
   var all = List<Evidence>()
   all.reserve_exact(@units.size * shelf_size)
   for number, unit in @units {

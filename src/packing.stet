@@ -5,6 +5,7 @@
 // bits, and then a 1 to mark their end.
 
 import sorted/numbers
+import ./grouping { Group, groups }
 import ./model { Answer }
 
 pub const lanes = 8
@@ -37,11 +38,13 @@ pub data LongBlock {
 }
 
 pub data Sample {
-  batches: [Batch; max_short_digits + 1],  // By their number of digits.
-  long: List<LongBlock>,
-  histories: Int,
-  rights: Int,
-  wrongs: Int,
+  // The short histories, by their number of digits.
+  batches: [Batch; max_short_digits + 1] = [Batch {}; max_short_digits + 1],
+
+  long: List<LongBlock> = [],
+  histories: Int = 0,
+  rights: Int = 0,
+  wrongs: Int = 0,
 }
 
 // One skill's histories as digits, each with its student's group.
@@ -51,25 +54,26 @@ pub type Census {
   long: List<Long>,
 }
 
-type Long { group: u8, lead: u8, digits: Size, stretches: List<u16>, rights: Int }
+type Long { group: Group, lead: u8, digits: Size, stretches: List<u16>, rights: Int }
 
 pub fn Census.new() -> Census { Census { short: [], long: [] } }
 
 // An empty history is left out.
-pub fn Census.add(edit self, group: u8, history: [Answer]) {
+pub fn Census.add(edit self, group: Group, history: [Answer]) {
   if history.is_empty() { return }
 
   digits = history.size / digit_size
   lead_size = history.size % digit_size
-  lead = bits_of(history[..lead_size]) | (1 << lead_size)
-  rest = history[lead_size..]
+  first = bits_of(history.first_items(32))
+  lead = (first & ((1 << lead_size) - 1)) | (1 << lead_size)
   if digits <= max_short_digits {
-    word = lead | (bits_of(rest) << digit_size)
+    word = lead | ((first >> lead_size) << digit_size)
     @short.push((u64(digits) << 40) | (u64(word) << 8) | group)
     return
   }
 
-  stretches = rest.chunks(stretch_digits * digit_size).map(part => u16(bits_of(part)))
+  parts = history[lead_size..].chunks(stretch_digits * digit_size)
+  stretches = parts.map(part => u16(bits_of(part)))
   rights = history.count(answer => answer is :right)
   @long.push(Long { group, lead: u8(lead), digits, stretches, rights })
 }
@@ -82,48 +86,50 @@ fn bits_of(answers: [Answer]) -> u32 {
   bits
 }
 
-// Brings equal short histories together, and long ones of like length.
-pub fn Census.sort(edit self) {
+// A short history, and how many students in each group have it.
+type Kind { word: u32, students: [u32; groups] }
+
+// A census that's ready to be packed, with any group left out.
+pub type Sorted {
+  short: [List<Kind>; max_short_digits + 1],  // By their number of digits.
+  long: List<Long>,                           // The longest come first.
+}
+
+pub fn Census.sorted(take self) -> Sorted {
   numbers.sort_u64s(edit @short)
   @long.sort_by_int(long => -long.digits)
+
+  var short = [List<Kind>(); max_short_digits + 1], rest = @short[..]
+  for digits, edit kinds in short {
+    count = rest.partition_point(entry => entry >> 40 <= digits)
+    kinds = count_kinds(rest[..count])
+    rest = rest[count..]
+  }
+
+  Sorted { short, long: take @long }
+}
+
+// Whether the next entry is of a new kind is hard to predict, so this has no branch for it.
+fn count_kinds(entries: [u64]) -> List<Kind> {
+  var kinds = List.filled(entries.size, Kind { word: 0, students: [0; groups] })
+  var count = 0, last: u32 = 0  // No word is 0, since every lead has a 1.
+  for entry in entries {
+    word = u32.wrap(entry >> 8)
+    count += Int(word != last)
+    last = word
+    kinds[count - 1].word = word
+    kinds[count - 1].students[u8.wrap(entry)] += 1
+  }
+
+  kinds.truncate(count)
+  kinds
 }
 
 // Packs every history but those of one group. What's left out has no effect on the result, not even
 // on the order of the lanes, which would change how their sums are rounded.
-pub fn Census.pack(self, left_out: u8?) -> Sample {
-  var sample = Sample {
-    batches: [Batch {}; max_short_digits + 1],
-    long: [],
-    histories: 0,
-    rights: 0,
-    wrongs: 0,
-  }
-
-  var singles = List<u32>(), repeated = List<(u32, u8)>(), at = 0
-  for digits in 0..=max_short_digits {
-    while at < @short.size and @short[at] >> 40 == digits {
-      history = @short[at] >> 8
-      var repeats = 0
-      while at < @short.size and @short[at] >> 8 == history and repeats < max_repeats {
-        repeats += Int(u8.wrap(@short[at]) != left_out)
-        at += 1
-      }
-
-      word = u32.wrap(history)
-      if repeats == 1 {
-        singles.push(word)
-      } else if repeats > 1 {
-        repeated.push((word, u8(repeats)))
-      }
-
-      size = digits * digit_size + u64(word & 15).bit_width() - 1
-      sample.count(repeats, size, word.count_ones() - 1)
-    }
-
-    sample.batches[digits] = pack_short(singles, edit repeated)
-    singles.clear()
-    repeated.clear()
-  }
+pub fn Sorted.pack(self, left_out: Group?) -> Sample {
+  var sample = Sample {}
+  for digits, kinds in @short { sample.add_short(digits, kinds, left_out) }
 
   var kept = List<read Long>()
   for long in @long {
@@ -142,23 +148,44 @@ fn Sample.count(edit self, repeats: Int, size: Int, rights: Int) {
   @wrongs += repeats * (size - rights)
 }
 
-// Singles that don't fill a block go with the repeated ones, so that only those need padding.
-fn pack_short(singles: [u32], edit repeated: List<(u32, u8)>) -> Batch {
-  full = singles.size / lanes
-  for word in singles[full * lanes..] { repeated.push((word, 1)) }
+fn Sample.add_short(edit self, digits: Size, kinds: [Kind], left_out: Group?) {
+  // Each kind is written to both lists, and kept in at most one, to avoid branches.
+  var singles = List.filled(kinds.size + 1, u32(0)), single_count = 0
+  var repeated = List.filled(kinds.size + 1, (u32(0), 0)), repeated_count = 0
+  for kind in kinds {
+    var repeats = kind.students.sum(count => Int(count))
+    if left_out is some(group) { repeats -= kind.students[group] }
 
-  var batch = Batch {
-    blocks: List.filled(full, [0; lanes]),
-    repeated: List.filled(repeated.size.ceil_div(lanes), RepeatedBlock {}),
+    size = digits * digit_size + u64(kind.word & 15).bit_width() - 1
+    @count(repeats, size, kind.word.count_ones() - 1)
+    singles[single_count] = kind.word
+    single_count += Int(repeats == 1)
+    repeated[repeated_count] = (kind.word, repeats)
+    repeated_count += Int(repeats > 1)
   }
 
-  for number, edit block in batch.blocks { block.copy_from(singles.chunk(number, lanes)) }
-  for at, (word, repeats) in repeated {
-    batch.repeated[at / lanes].words[at % lanes] = word
-    batch.repeated[at / lanes].repeats[at % lanes] = repeats
+  // Singles that don't fill a block go with the repeated ones, so that only those need padding.
+  repeated.truncate(repeated_count)
+  full = single_count / lanes
+  for word in singles[full * lanes..single_count] { repeated.push((word, 1)) }
+
+  var blocks = List.filled(full, [u32(0); lanes])
+  for number, edit block in blocks { block.copy_from(singles.chunk(number, lanes)) }
+  @batches[digits] = Batch { blocks, repeated: pack_repeated(repeated) }
+}
+
+fn pack_repeated(kinds: [(u32, Int)]) -> List<RepeatedBlock> {
+  var blocks = List<RepeatedBlock>(), used = 0
+  for (word, repeats) in kinds {
+    for done in 0..repeats by max_repeats {
+      if used % lanes == 0 { blocks.push(RepeatedBlock {}) }
+      blocks[used / lanes].words[used % lanes] = word
+      blocks[used / lanes].repeats[used % lanes] = u8(min(repeats - done, max_repeats))
+      used += 1
+    }
   }
 
-  batch
+  blocks
 }
 
 fn pack_long(group: [read Long]) -> LongBlock {

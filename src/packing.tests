@@ -83,7 +83,5 @@ test "leaving a group out gives exactly the lanes that its absence would" {
     if group != 1 { others.add(group, history) }
   }
 
-  all.sort()
-  others.sort()
-  expect all.pack(1) == others.pack(none)
+  expect all.sorted().pack(1) == others.sorted().pack(none)
 }

@@ -14,8 +14,7 @@ pub fn answers(marks: Str) -> List<Answer> {
 pub fn sample_of(histories: [List<Answer>]) -> Sample {
   var census = Census()
   for history in histories { census.add(0, history) }
-  census.sort()
-  census.pack(none)
+  census.sorted().pack(none)
 }
 
 // Turns any four bytes into rates, and reaches both ends of each rate's range.

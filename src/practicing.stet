@@ -5,19 +5,11 @@
 // So the students are split into groups, and each group's rates are fitted to everybody else's
 // answers.
 
-import fnv
 import parallel
 import ./fitting { Fit, FitOptions }
+import ./grouping { Group, group_of, groups }
 import ./model { Gains, Rates }
 import ./packing { Census }
-
-// More groups would bring their rates closer together, and each would cost another fit.
-pub const groups = 5
-
-pub type Group = u8 where it < groups
-
-// This goes by the name alone, so it survives a restart, and no answer can change it.
-pub fn group_of(student: Str) -> Group { u8(fnv.hash_32(student) % groups) }
 
 pub type Practice {
   pub readonly rates: Rates,
@@ -37,11 +29,11 @@ pub data Refit { overall: Fit, practice: Practice }
 // Each fit starts afresh. Starting from the overall rates, or from the last ones, would be faster,
 // but would let a student's own answers back in.
 pub fn refit(take census: Census, options: FitOptions) -> Refit {
-  census.sort()
+  sorted = census.sorted()
 
   // The last fit leaves nobody out.
   fits = parallel.filled_by(groups + 1, left_out => {
-    fitting.fit(census.pack(Group.of(left_out)), options)
+    fitting.fit(sorted.pack(Group.of(left_out)), options)
   })
 
   // Students are judged by the groups' fits, so the caller has to hear if one was cut short.
