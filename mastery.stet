@@ -36,7 +36,7 @@ pub data Progress {
 
 // A course's skills, and all of its students' answers.
 pub type Course { syllabus: Syllabus, bar: Bar, book: Gradebook }
-  tested claim @book.practice.size == @syllabus.needs.size
+  claim @book.practice.size == @syllabus.needs.size
   tested claim @book.is_sound()
 
 // Fails if a skill is listed twice, needs one that isn't listed, or depends on itself. Every skill
@@ -49,8 +49,8 @@ pub fn Course.new(skills: [Skill], bar: Bar = Bar {}) -> Course
 
 // Adds answers, oldest first, after those that the student has already given for this skill.
 pub fn Course.record(edit self, student: Str, skill: Str, answers: [Answer]) fails UnknownSkill {
-  tested claim fails == not @syllabus.names.has(skill)
-  tested claim if fails { identical(self, old self) }
+  claim fails == not @syllabus.names.has(skill)
+  claim if fails { identical(self, old self) }
   tested claim if succeeds {
     @history(student, skill) == (old self).history(student, skill) + answers
   }
@@ -113,8 +113,8 @@ pub fn Course.set_rates(edit self, skill: Str, rates: Rates) fails UnknownSkill 
 
 // The chance that the student has mastered the skill, after all of their answers so far.
 pub fn Course.chance(self, student: Str, skill: Str) -> F64 fails UnknownSkill {
-  tested claim fails == not @syllabus.names.has(skill)
-  tested claim if succeeds {
+  claim fails == not @syllabus.names.has(skill)
+  claim if succeeds {
     identical(result, tracing.chance_known(@rates_for(student, skill), @history(student, skill)))
   }
 
@@ -124,12 +124,10 @@ pub fn Course.chance(self, student: Str, skill: Str) -> F64 fails UnknownSkill {
 // Where the student stands on every skill, and what to practice next. A student who has no answers
 // is a beginner, and needn't be recorded first.
 pub fn Course.progress(self, student: Str) -> Progress {
-  tested claim advising.respects_prerequisites(@syllabus, result.skills)
-  tested claim every number, standing in result.skills {
-    standing.skill == @syllabus.names.key_at(number)
-  }
+  claim advising.respects_prerequisites(@syllabus, result.skills)
+  claim every number, standing in result.skills { standing.skill == @syllabus.names.key_at(number) }
 
-  tested claim if result.next is some(skill) {
+  claim if result.next is some(skill) {
     any standing in result.skills { standing.skill == skill and standing.status is :ready }
   } else {
     every standing in result.skills { standing.status is :mastered }

@@ -37,22 +37,22 @@ pub fn standings(syllabus: Syllabus, bar: Bar, evidence: [Evidence]) -> List<Sta
 
   spec met = evidence.map(item => item.meets(bar))
 
-  tested claim result.size == evidence.size
-  tested claim every skill, standing in result {
+  claim result.size == evidence.size
+  claim every skill, standing in result {
     (standing.status is :mastered) == evidence[skill].meets(bar)
   }
 
-  tested claim every skill, standing in result {
+  claim every skill, standing in result {
     (standing.status is :ready) == (not met[skill] and syllabus.is_unlocked(met, skill))
   }
 
-  tested claim every skill, standing in result {
+  claim every skill, standing in result {
     standing.skill == syllabus.names.key_at(skill)
       and identical(standing.chance, evidence[skill].chance)
   }
 
-  tested claim respects_prerequisites(syllabus, result)
-  tested claim has_no_dead_end(result)
+  claim respects_prerequisites(syllabus, result)
+  claim has_no_dead_end(result)
 
   proof first_gap_is_unlocked(syllabus, met)
 
@@ -60,8 +60,12 @@ pub fn standings(syllabus: Syllabus, bar: Bar, evidence: [Evidence]) -> List<Sta
   var all = List<Standing>(), is_solid = List.filled(evidence.size, false)
   all.reserve_exact(evidence.size)
   for skill, item in evidence {
-    var is_open = true
-    for need in syllabus.needs[skill] { is_open &= is_solid[need] }
+    invariant every i in 0..skill { is_solid[i] == (met[i] and syllabus.is_unlocked(met, i)) }
+    invariant every i, standing in all {
+      (standing.status is :ready) == (not met[i] and syllabus.is_unlocked(met, i))
+    }
+
+    is_open = are_all_set(is_solid, syllabus.needs[skill])
 
     is_mastered = item.meets(bar)
     is_solid[skill] = is_mastered & is_open
@@ -76,6 +80,15 @@ pub fn standings(syllabus: Syllabus, bar: Bar, evidence: [Evidence]) -> List<Sta
   all
 }
 
+// Unlike `all`, this doesn't stop early, which would be hard to predict.
+fn are_all_set(flags: [Bool], places: [Int]) -> Bool {
+  claim result == every place in places { flags[place] }
+
+  var is_set = true
+  for place in places { is_set &= flags[place] }
+  is_set
+}
+
 // This looks the status up, because a branch would be hard to predict.
 fn status_of(is_mastered: Bool, is_open: Bool) -> Status {
   [Status.locked, :ready, :mastered, :mastered][2 * Int(is_mastered) + Int(is_open)]
@@ -83,7 +96,7 @@ fn status_of(is_mastered: Bool, is_open: Bool) -> Status {
 
 // Picks the ready skill that's closest to being mastered, and the first of those if there's a tie.
 pub fn choose(standings: [Standing]) -> Int? {
-  tested claim if result is some(skill) {
+  claim if result is some(skill) {
     0 <= skill < standings.size and standings[skill].status is :ready
   } else {
     every standing in standings { standing.status is not :ready }
