@@ -1,11 +1,12 @@
 // Runs sizes that are too slow for the ordinary tests, in a built program and on real threads.
 
-import mastery { Answer, Course, Rates, Skill }
+import mastery { Answer, Course, Fit, Rates, Skill }
 import random
 import ../src/simulating
 
 fn main() {
   large_class()
+  interleaved_log()
   long_streaks()
   deep_course()
 }
@@ -29,8 +30,49 @@ fn large_class() {
   check((fit.rates.learn - truth.learn).abs() < 0.005, "the learning rate is found")
   check((fit.rates.guess - truth.guess).abs() < 0.005, "the guess rate is found")
   check((fit.rates.slip - truth.slip).abs() < 0.005, "the slip rate is found")
+  check(is_as_before_tuning(fit), "the fit is what passes over single answers gave")
   check(course.fit() == fits, "a second fit gives exactly the same numbers")
   check(course.report().size == 100_000, "every student is reported")
+}
+
+fn is_as_before_tuning(fit: Fit) -> Bool {
+  fit.rates.prior.is_near(0.15103145492266143, 1e-7)
+    and fit.rates.learn.is_near(0.08054922158970823, 1e-7)
+    and fit.rates.guess.is_near(0.3293545880627494, 1e-7)
+    and fit.rates.slip.is_near(0.06025870290438613, 1e-7)
+    and (fit.log_likelihood + 923661.4040634735).abs() < 1e-4
+}
+
+// `chance` traces a history afresh, so it checks what `progress` and `report` have kept.
+fn interleaved_log() {
+  (students, skills) = (3000, 70)
+  var course = Course(List.filled_by(skills, number => Skill { name: "skill{number}" }))
+  var rng = random.new(2), given = Map<(Text, Text), List<Answer>>()
+  var current = List.filled(students, 0)
+  for round in 0..3 {
+    for _ in 0..500_000 {
+      number = rng.below(students)
+      if rng.chance(0.06) { current[number] = rng.below(1 + rng.below(skills)) }
+
+      student = if number % 2 == 0 { "s{number}" } else { "someone.at.a.school.example/{number}" }
+      skill = "skill{current[number]}"
+      answer: Answer = if rng.chance(F64(number) / F64(students)) { :right } else { :wrong }
+      course.record(student, skill, [answer])
+      given.get_or_insert((student, skill), []).push(answer)
+    }
+
+    if round == 0 { course.fit() }
+    if round == 1 { course.set_rates("skill3", course.rates("skill4")) }
+    for progress in course.report() {
+      for standing in progress.skills {
+        (student, skill) = (progress.student, standing.skill)
+        history = given.get((student, skill)) else []
+        check(course.history(student, skill) == history, "each history is whole and in order")
+        check(standing.answers == history.size, "a report counts every answer")
+        check(standing.chance == course.chance(student, skill), "a report has the exact chance")
+      }
+    }
+  }
 }
 
 fn long_streaks() {
