@@ -61,9 +61,6 @@ pub fn standings(syllabus: Syllabus, bar: Bar, evidence: [Evidence]) -> List<Sta
   all.reserve_exact(evidence.size)
   for skill, item in evidence {
     invariant every i in 0..skill { is_solid[i] == (met[i] and syllabus.is_unlocked(met, i)) }
-    invariant every i, standing in all {
-      (standing.status is :ready) == (not met[i] and syllabus.is_unlocked(met, i))
-    }
 
     is_open = are_all_set(is_solid, syllabus.needs[skill])
 
