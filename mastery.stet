@@ -5,7 +5,6 @@
 
 pub module
 
-import hint
 import parallel
 import ./src/advising
 import ./src/fitting
@@ -68,14 +67,6 @@ pub fn Course.record(edit self, student: Str, skill: Str, answers: [Answer]) fai
   if known is some(seat) and @syllabus.names.key_at(@book.open_skill(seat)) == skill {
     if @book.record_at_desk(seat, answers) { return }
   }
-
-  @record_any(student, known, skill, answers)
-}
-
-// This is out of line, to keep the usual case short in a caller's loop.
-fn Course.record_any(edit self, student: Str, known: Size?, skill: Str, answers: [Answer])
-    fails UnknownSkill {
-  hint.no_inline()
 
   if known is some(seat) { @book.prefetch(seat) }
   number = @syllabus.number(skill)
