@@ -111,7 +111,10 @@ pub fn Census.sorted(take self) -> Sorted {
 
 // Whether the next entry is of a new kind is hard to predict, so this has no branch for it.
 fn count_kinds(entries: [u64]) -> List<Kind> {
-  var kinds = List.filled(entries.size, Kind { word: 0, students: [0; groups] })
+  var size = min(entries.size, 1)
+  for at in 1..entries.size { size += Int(entries[at] >> 8 != entries[at - 1] >> 8) }
+
+  var kinds = List.filled(size, Kind { word: 0, students: [0; groups] })
   var count = 0, last: u32 = 0  // No word is 0, since every lead has a 1.
   for entry in entries {
     word = u32.wrap(entry >> 8)
@@ -121,7 +124,6 @@ fn count_kinds(entries: [u64]) -> List<Kind> {
     kinds[count - 1].students[u8.wrap(entry)] += 1
   }
 
-  kinds.truncate(count)
   kinds
 }
 
@@ -151,7 +153,7 @@ fn Sample.count(edit self, repeats: Int, size: Int, rights: Int) {
 fn Sample.add_short(edit self, digits: Size, kinds: [Kind], left_out: Group?) {
   // Each kind is written to both lists, and kept in at most one, to avoid branches.
   var singles = List.filled(kinds.size + 1, u32(0)), single_count = 0
-  var repeated = List.filled(kinds.size + 1, (u32(0), 0)), repeated_count = 0
+  var repeated = List.filled(kinds.size + 1, (u32(0), u32(0))), repeated_count = 0
   for kind in kinds {
     var repeats = kind.students.sum(count => Int(count))
     if left_out is some(group) { repeats -= kind.students[group] }
@@ -160,7 +162,7 @@ fn Sample.add_short(edit self, digits: Size, kinds: [Kind], left_out: Group?) {
     @count(repeats, size, kind.word.count_ones() - 1)
     singles[single_count] = kind.word
     single_count += Int(repeats == 1)
-    repeated[repeated_count] = (kind.word, repeats)
+    repeated[repeated_count] = (kind.word, u32(repeats))
     repeated_count += Int(repeats > 1)
   }
 
@@ -174,10 +176,10 @@ fn Sample.add_short(edit self, digits: Size, kinds: [Kind], left_out: Group?) {
   @batches[digits] = Batch { blocks, repeated: pack_repeated(repeated) }
 }
 
-fn pack_repeated(kinds: [(u32, Int)]) -> List<RepeatedBlock> {
+fn pack_repeated(kinds: [(u32, u32)]) -> List<RepeatedBlock> {
   var blocks = List<RepeatedBlock>(), used = 0
   for (word, repeats) in kinds {
-    for done in 0..repeats by max_repeats {
+    for done in 0..Int(repeats) by max_repeats {
       if used % lanes == 0 { blocks.push(RepeatedBlock {}) }
       blocks[used / lanes].words[used % lanes] = word
       blocks[used / lanes].repeats[used % lanes] = u8(min(repeats - done, max_repeats))
