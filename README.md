@@ -1,7 +1,7 @@
 # mastery
 A Stet package that tells a lucky guess from real understanding. Give it each student's right and wrong answers by skill, and which skills depend on which. It returns each skill's guessing, slipping and learning rates, every student's chance of mastery, and what each should practice next.
 
-The method is Bayesian knowledge tracing: a hidden two-state model, fitted by forward and backward passes that run 16 histories at a time in SIMD lanes, on all cores. It uses no files, clock or network.
+The method is Bayesian knowledge tracing: a hidden two-state model, fitted by forward and backward passes that run 8 histories at a time in SIMD lanes, on all cores. It uses no files, clock or network.
 
 ## Using it
 Add it to your project with `stet add PATH/TO/THIS/FOLDER school/mastery`.
@@ -48,19 +48,37 @@ A call that names a skill fails with `UnknownSkill` if the course doesn't have i
 **Nobody is judged by rates that were fitted to their own answers.** Otherwise a right answer could raise the guess rate and cost a student their mastery. Students fall into five groups by name, and each group is judged by a fit to the other four. So two students with the same answers can have different chances, most of all in a small class.
 
 ## What's proved
-- Recording puts answers at the end of that student's history for that skill, and changes no other history. A chance comes from applying each answer in the history once, in order. That each step is the model's formula is only tested.
+- `chance` comes from applying each answer in the student's history once, in order. That each step is the model's formula is only tested.
+- `record` fails only if the skill is unknown, and then changes nothing.
 - At the same rates, making any of a student's wrong answers right never lowers their chance, even by a rounding error, and never takes mastery away. Mastering more skills never locks one.
-- A chance is always from 0 to 1, and working it out from a history never panics.
+- A chance that's worked out from a history is always from 0 to 1, and working it out never panics.
 - A suggested skill is a ready one, and a skill is ready only if its prerequisites are mastered, and theirs, all the way down. There's a suggestion unless every skill is mastered. Turning your list of skills into that graph is only tested.
-- When histories are packed into a block, each lane holds its whole history in order, and then only padding.
+
+What's proved about chances is for tracing a whole history, as `chance` does. `progress` and `report` use odds that were kept from earlier, and it's only tested that those give the same chances.
 
 ## What's only tested
-- Each history goes into exactly one lane, and the SIMD passes count each answer once and padding never. They're compared with a plain model that weighs every moment at which a student could have learned (src/plain.tests).
+- Recording puts answers at the end of that student's history for that skill, and changes no other history.
+- Each history is counted in exactly one lane, whole and in order, and the SIMD passes count each answer once and padding never. They're compared with a plain model that weighs every moment at which a student could have learned (src/plain.tests).
 - A fit leaves out the student's own answers, so a right answer does no harm through a fit either.
 - A fit finds the rates that simulated answers came from. It climbs from four starts, and could still miss the best rates.
-- `progress` and `report` use the right history and rates for each student and skill, and choose the ready skill with the highest chance.
+- `progress` and `report` give exactly the chances that `chance` does, count the right history's answers, and choose the ready skill with the highest chance. They're compared with a plain course that traces every history afresh (mastery.tests).
 
 The ranges of `Rates`, `Bar` and `FitOptions` are checked at run time, and building one that's out of range panics. Each rate is from 0.001 to 0.999, and guess and slip add up to less than 1.
 
 ## Speed
-Build the benchmark with `stet build bench/main.stet -o tmp/bench`, and run `tmp/bench 100000`. That's 100,000 students, 20 skills and 40 million answers. On four cores with AVX-512, it records them in 0.7 s, fits in 3 s and reports in 0.7 s, in under 400 MB.
+bench/term.stet is a term of a large course: 100,000 students, 60 skills and 40 million answers, recorded one at a time with the students interleaved. Build it with `stet build bench/term.stet -o tmp/term`, and run `tmp/term 100000`. On four cores with AVX-512:
+
+| Part | Time |
+|-|-|
+| Recording 39 million answers | 3.1 s |
+| Four fits | 1.4 s |
+| Four reports, with reading and dropping them | 0.9 s |
+| The last million answers, each followed by `progress` | 2.4 s |
+
+Its peak is 545 MB, of which about 410 MB is one report. To do without that, call `progress` for each of `students()`.
+
+- Recording is quickest for the skill that the student began last, and for names of up to 15 bytes. It takes 11 s if students switch among all their skills at random (add `restless`), and 7 s with names of about 40 bytes (add `long-names`).
+- With only AVX2, the fits take 14 s.
+- If a skill already has answers, `set_rates` makes `progress` trace it afresh until the next fit, which is slower.
+
+bench/main.stet records whole histories, and says how near a fit comes to the true rates.
