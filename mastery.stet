@@ -33,15 +33,26 @@ pub data Progress {
   next: Text?,             // The skill to practice, or none if they're all mastered.
 }
 
+spec fn Progress.has_mastered(self, skill: Str) -> Bool {
+  any standing in @skills { standing.skill == skill and standing.status is :mastered }
+}
+
 // A course's skills, and all of its students' answers.
 pub type Course { syllabus: Syllabus, bar: Bar, book: Gradebook }
   claim @book.practice.size == @syllabus.needs.size
   tested claim @book.is_sound()
+  claim every method {
+    identical(@syllabus, old @syllabus) and identical(@bar, old @bar)
+  }
 
 // Fails if a skill is listed twice, needs one that isn't listed, or depends on itself. Every skill
 // has the same typical rates until you call `fit` or `set_rates`.
 pub fn Course.new(skills: [Skill], bar: Bar = Bar {}) -> Course
     fails DuplicateSkill | PrerequisiteCycle | UnknownSkill {
+  claim if succeeds {
+    result.syllabus.follows(skills) and identical(result.bar, bar)
+  }
+
   syllabus = Syllabus(skills)
   Course { syllabus, bar, book: Gradebook(syllabus.needs.size) }
 }
@@ -122,6 +133,18 @@ pub fn Course.progress(self, student: Str) -> Progress {
     any standing in result.skills { standing.skill == skill and standing.status is :ready }
   } else {
     every standing in result.skills { standing.status is :mastered }
+  }
+
+  // In the words of the list that the course was made from, all that the next skill needs is
+  // mastered.
+  claim every skills: List<Skill> {
+    if @syllabus.follows(skills) {
+      every skill in skills {
+        if result.next == skill.name {
+          every need in skill.needs { result.has_mastered(need) }
+        }
+      }
+    }
   }
 
   evidence = @book.evidence(student)

@@ -32,8 +32,12 @@ pub type Syllabus { pub readonly names: Set<Text>, pub readonly needs: List<List
   }
 
 pub fn Syllabus.new(skills: [Skill]) -> Syllabus {
+  claim if succeeds { result.follows(skills) }
+
   var listed = Set<Text>(), edges = List<(Text, Text)>()
-  for skill in skills {
+  for at, skill in skills {
+    invariant listed.size == at and every i in 0..at { listed.key_at(i) == skills[i].name }
+
     if not listed.add(skill.name) { fail DuplicateSkill { name: skill.name } }
   }
 
@@ -49,10 +53,34 @@ pub fn Syllabus.new(skills: [Skill]) -> Syllabus {
     :cycle(cycle) => fail PrerequisiteCycle { skills: cycle }
   }
 
-  var needs = List.filled(names.size, List<Int>())
-  for (skill, need) in edges { needs[number_in(names, skill)].push(number_in(names, need)) }
+  if not names.has_all(listed) { panic("sorting keeps every skill") }
+
+  needs = List.filled_by(names.size, number => {
+    numbers_in(names, skills[number_in(listed, names.key_at(number))].needs)
+  })
 
   Syllabus { names, needs }
+}
+
+// Whether this has just the listed skills, and each one needs just what the list says.
+pub spec fn Syllabus.follows(self, skills: [Skill]) -> Bool {
+  (every name in @names {
+    any skill in skills { skill.name == name }
+  })
+    and every skill in skills {
+      @names.position(skill.name) is some(number)
+        and are_numbers_of(@names, @needs[number], skill.needs)
+    }
+}
+
+spec fn are_numbers_of(names: Set<Text>, numbers: [Int], wanted: [Text]) -> Bool {
+  numbers.size == wanted.size and every at, name in wanted { names.position(name) == numbers[at] }
+}
+
+fn numbers_in(names: Set<Text>, wanted: [Text]) -> List<Int> {
+  claim are_numbers_of(names, result, wanted)
+
+  wanted.map(name => number_in(names, name))
 }
 
 fn number_in(names: Set<Text>, name: Str) -> Int {
