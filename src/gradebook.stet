@@ -276,7 +276,7 @@ fn Unit.retrace(edit self, archive: Archive, skills: [Practice]) -> List<Retrace
 // Whether each history has one card and a place of its own, which is what `record` relies on.
 pub spec fn Gradebook.is_sound(self) -> Bool {
   students = @near_shelves.size
-  if not @desks.is_sound() or students != @desks.names.size { return false }
+  if students != @desks.names.size { return false }
   if @units.size != @practice.size.ceil_div(shelf_size) { return false }
   if @far_shelves.any(((seat, _), _) => seat >= students) { return false }
 

@@ -31,6 +31,9 @@ pub type Roster<T: Plain> {
   buckets: List<Bucket>,
   number_mask: u32,  // A slot's low bits.
 }
+  // The buckets are left out, since whatever they suggest is checked against its key.
+  claim @entries.size == @names.size
+  claim every number, entry in @entries { entry.key.fits(@names.key_at(number)) }
 
 pub fn Roster.new() -> Roster<T> {
   Roster { names: Set(), entries: [], buckets: [], number_mask: 0 }
@@ -38,6 +41,8 @@ pub fn Roster.new() -> Roster<T> {
 
 // Returns the name's number if it's quick to find. If not, the name may still be on the roster.
 pub inline fn Roster.quick_number(self, name: Str) -> Size? {
+  claim if result is some(number) { @names.position(name) == number }
+
   key = Key(name)
   (bucket, tag) = @home(key)
   for probe in 0..probes {
@@ -46,6 +51,7 @@ pub inline fn Roster.quick_number(self, name: Str) -> Size? {
     // This clears the high bits of a slot that has the same tag, which makes it the smallest.
     number = Int(min(min(slots[0] ^ tag, slots[1] ^ tag), min(slots[2] ^ tag, slots[3] ^ tag)))
     entry = @entries.get(number) else continue
+    proof keys_tell_names_apart(key, name, @names.key_at(number))
     is_same = entry.key == key and (name.size <= max_packed or @names.key_at(number) == name)
     return if is_same { number } else { none }
   }
@@ -53,13 +59,24 @@ pub inline fn Roster.quick_number(self, name: Str) -> Size? {
   none
 }
 
-pub fn Roster.number(self, name: Str) -> Size? { @quick_number(name) else @names.position(name) }
+pub fn Roster.number(self, name: Str) -> Size? {
+  claim result == @names.position(name)
+
+  @quick_number(name) else @names.position(name)
+}
 
 pub inline fn Roster.at(self, number: Size) -> edit T { @entries[number].value }
 
 // Adds a new name, and returns its number.
 pub fn Roster.add(edit self, name: Str, value: T) -> Size {
   require not @names.has(name)
+
+  claim result == old @names.size and @names.size == result + 1
+  claim @names.key_at(result) == name and identical(@at(result), value)
+  claim every number in 0..result {
+    @names.key_at(number) == (old @names).key_at(number)
+      and identical(@at(number), (old self).at(number))
+  }
 
   @names.add(name)
   @entries.push(Entry { key: Key(name), value })
@@ -93,6 +110,8 @@ inline fn Roster.home(self, key: Key) -> (Int, u32) {
 // The tail has the name's size, or 0xff if it's long, and its last seven bytes if it has eight or
 // more. The head has the rest of a short name, or a hash of the rest of a long one.
 inline fn Key.new(name: [u8]) -> Key {
+  claim result.fits(name)
+
   if name.size < 8 {
     return Key { head: name.load_le64_padded(), tail: u64(name.size) }
   }
@@ -112,8 +131,17 @@ inline fn mix(a: u64, b: u64) -> u64 {
   x.mul_high(y) ^ (x *% y)
 }
 
-// The buckets are left out, since whatever they suggest is checked against its key.
-pub spec fn Roster.is_sound(self) -> Bool {
-  @entries.size == @names.size
-    and every number, entry in @entries { entry.key == Key(@names.key_at(number)) }
+// Whether the key spells out this name, or else says that the name is too long for that.
+spec fn Key.fits(self, name: [u8]) -> Bool {
+  if name.size > max_packed { return u8.wrap(@tail) == 0xff }
+
+  u8.wrap(@tail) == name.size
+    and (every at in 0..8 { at >= name.size or name[at] == u8.wrap(@head >> (8 * at)) })
+    and every at in 1..8 {
+      name.size < 8 or name[name.size - 8 + at] == u8.wrap(@tail >> (8 * at))
+    }
+}
+
+proof fn keys_tell_names_apart(key: Key, a: [u8], b: [u8]) {
+  claim if key.fits(a) and key.fits(b) and a.size <= max_packed { a == b }
 }
