@@ -219,7 +219,7 @@ pub inline fn Archive.retrace(self, edit card: Card, gains: Gains, edit changes:
   if card.has(:long) {
     changes.push(Retraced { number: card.place(), odds: tracing.follow(gains, @history(card)) })
   } else {
-    card.odds = tracing.plain_odds(gains, gains.start, @history(card))
+    card.odds = tracing.follow_short(gains, @history(card))
   }
 }
 

@@ -20,7 +20,7 @@ const max_level = 1 << 56
 // The chance that the student knows the skill, after these answers.
 pub fn chance_known(rates: Rates, history: [Answer]) -> F64 {
   claim 0.0 <= result <= 1.0
-  claim identical(result, odds_after(Gains(rates), history).chance())
+  claim identical(result, traced_chance(Gains(rates), history))
   claim never panics
 
   chance_after(Gains(rates), history)
@@ -29,10 +29,14 @@ pub fn chance_known(rates: Rates, history: [Answer]) -> F64 {
 // The same, for a caller that keeps the rates' gains.
 pub fn chance_after(gains: Gains, history: [Answer]) -> F64 {
   claim 0.0 <= result <= 1.0
-  claim identical(result, odds_after(gains, history).chance())
+  claim identical(result, traced_chance(gains, history))
   claim never panics
 
-  follow(gains, history).chance()
+  if history.size <= max_short {
+    plain_chance(follow_short(gains, history))
+  } else {
+    follow(gains, history).chance()
+  }
 }
 
 // The odds before any answer.
@@ -79,18 +83,44 @@ pub fn Odds.chance(self) -> F64 {
 // A history of up to this many answers can't take the odds past 2^640, so they need no levels.
 pub const max_short = 31
 
-// Follows a short history with plain odds. Levels only scale the odds by powers of two, so
-// `plain_chance` of these is exactly what `chance_after` gives.
-pub inline fn plain_odds(gains: Gains, before: F64, answers: [Answer]) -> F64 {
-  var odds = before
-  for answer in answers { odds = gains.apply(odds, answer) }
+// Follows a short history with plain odds. Levels only scale the odds by powers of two, so `follow`
+// would give the same chance. That's only tested, and no proof relies on it.
+pub inline fn follow_short(gains: Gains, history: [Answer]) -> F64 {
+  claim identical(result, plain_odds_after(gains, history))
+
+  var odds = gains.start
+  for at, answer in history {
+    invariant identical(odds, plain_odds_after(gains, history[..at]))
+
+    odds = gains.apply(odds, answer)
+  }
+
   odds
 }
 
 pub inline fn plain_chance(odds: F64) -> F64 { 1.0 - 1.0 / (1.0 + odds) }
 
+// The chance that a whole history gives.
+pub spec fn traced_chance(gains: Gains, history: [Answer]) -> F64 {
+  require history.size <= max_level
+
+  if history.size <= max_short {
+    plain_chance(plain_odds_after(gains, history))
+  } else {
+    odds_after(gains, history).chance()
+  }
+}
+
 // Each answer is applied once, to the odds that the earlier answers left.
-spec fn odds_after(gains: Gains, history: [Answer]) -> Odds {
+pub spec fn plain_odds_after(gains: Gains, history: [Answer]) -> F64 {
+  claim result >= 0.0
+
+  last = history.last() else return gains.start
+  gains.apply(plain_odds_after(gains, history[..history.size - 1]), last)
+}
+
+// The same with levels.
+pub spec fn odds_after(gains: Gains, history: [Answer]) -> Odds {
   require history.size <= max_level
 
   claim result.level <= history.size
@@ -112,8 +142,30 @@ pub proof fn right_answers_never_hurt(rates: Rates, better: [Answer], history: [
   claim chance_known(rates, better) >= chance_known(rates, history)
 
   gains = Gains(rates)
+  plain_odds_stay_ahead(gains, better, history)
+  plain_chance_keeps_order(plain_odds_after(gains, better), plain_odds_after(gains, history))
   odds_stay_ahead(gains, better, history)
   chance_keeps_order(odds_after(gains, better), odds_after(gains, history))
+}
+
+proof fn plain_odds_stay_ahead(gains: Gains, better: [Answer], history: [Answer]) {
+  require is_as_good(better, history)
+
+  claim plain_odds_after(gains, better) >= plain_odds_after(gains, history)
+
+  if history.size > 0 {
+    last = history.size - 1
+    plain_odds_stay_ahead(gains, better[..last], history[..last])
+    ahead = plain_odds_after(gains, better[..last])
+    behind = plain_odds_after(gains, history[..last])
+    gains_keep_order(gains, ahead, better[last], behind, history[last])
+  }
+}
+
+proof fn plain_chance_keeps_order(high: F64, low: F64) {
+  require 0.0 <= low <= high
+
+  claim plain_chance(high) >= plain_chance(low)
 }
 
 spec fn Odds.is_at_least(self, other: Odds) -> Bool {
@@ -154,9 +206,17 @@ proof fn step_keeps_order(gains: Gains, ahead: Odds, better: Answer, behind: Odd
 }
 
 proof fn gains_keep_order(gains: Gains, high: F64, better: Answer, low: F64, answer: Answer) {
-  require 0.0 <= low <= high <= 1e50, answer is :wrong or better is :right
+  require 0.0 <= low <= high, answer is :wrong or better is :right
 
   claim gains.apply(high, better) >= gains.apply(low, answer)
+
+  // The odds can be too large for the prover to follow their rounding, so this goes a step at a
+  // time.
+  more = if better is :right { gains.right } else { gains.wrong }
+  less = if answer is :right { gains.right } else { gains.wrong }
+  prove low * less <= high * less
+  prove high * less <= high * more
+  prove low * less + gains.lift <= high * more + gains.lift
 }
 
 proof fn chance_keeps_order(ahead: Odds, behind: Odds) {

@@ -35,8 +35,7 @@ test "a short history's plain odds give exactly the same chance" (bytes: [u8; 4]
   for streak in [0, 8, 16, max_short] {
     history = answers("1".repeat(streak) + marks[streak..])
     for size in 0..=max_short {
-      odds = plain_odds(gains, gains.start, history[..size])
-      expect plain_chance(odds) == chance_after(gains, history[..size])
+      expect chance_after(gains, history[..size]) == follow(gains, history[..size]).chance()
     }
   }
 }
