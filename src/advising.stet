@@ -1,6 +1,6 @@
 // Decides when practice on a skill can stop, and what to practice next.
 
-import ./model { Answer, Gains, Rates }
+import ./model { Answer, Gains, Rates, rights_in }
 import ./prerequisites { Status, Syllabus }
 import ./tracing
 
@@ -16,7 +16,17 @@ pub data Bar {
 // What one history shows.
 pub data Evidence { chance: F64, answers: Int, right_answers: Int }
 
+// Whether this is what tracing the whole history gives.
+pub spec fn Evidence.is_from(self, gains: Gains, history: [Answer]) -> Bool {
+  @answers == history.size
+    and history.size <= tracing.max_level
+    and @right_answers == rights_in(history)
+    and identical(@chance, tracing.traced_chance(gains, history))
+}
+
 pub fn Evidence.new(gains: Gains, history: [Answer]) -> Evidence {
+  claim result.is_from(gains, history)
+
   Evidence {
     chance: tracing.chance_after(gains, history),
     answers: history.size,

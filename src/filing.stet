@@ -3,15 +3,19 @@
 // A new history is *open* until it's closed. Adding to it only moves its end, which the caller
 // keeps, and its card catches up when it's settled. A closed one is added to through its card.
 
+import parallel
 import ./advising { Evidence }
-import ./model { Answer, Gains }
-import ./tracing { Odds }
+import ./lending { Label, Pool, appears_in, min_block }
+import ./model { Answer, Gains, rights_in }
+import ./practicing { Practice }
+import ./tracing { Odds, max_level, odds_after, plain_odds_after }
 
-// A history that has room to grow is in a block. A block's size is this times a power of two, and
-// is always more than its history's.
-const min_block = tracing.max_short + 1
+// A history that has room to grow is in a block, whose size is a power of two.
+fn block_size(answers: Size) -> Size {
+  claim result > answers and result % min_block == 0
 
-fn block_size(answers: Size) -> Size { max(min_block, 1 << u64(answers).bit_width()) }
+  max(min_block, 1 << u64(answers).bit_width())
+}
 
 // Most students never come back to a skill. So when a short history is closed, it gives up its
 // block and is `snug`, with no room to spare. If it's added to again, it's `roomy` for good.
@@ -30,141 +34,483 @@ pub fn Card.is_blank(self) -> Bool { @bits == 0 }
 
 fn Card.size(self) -> Size { Int(@bits & 63) }
 fn Card.rights(self) -> Size { Int((@bits >> 6) & 63) }
-fn Card.has(self, room: Room) -> Bool { Int((@bits >> 12) & 15) == Int(room) }
+fn Card.room(self) -> Int { Int((@bits >> 12) & 15) }
+fn Card.has(self, room: Room) -> Bool { @room() == Int(room) }
 fn Card.place(self) -> Size { Int(@bits >> 16) }
 
 fn Card.move_to(edit self, room: Room, place: Size) {
+  claim @has(room) and @place() == place
+  claim @size() == (old self).size() and @rights() == (old self).rights()
+  claim identical(@odds, old @odds)
+
   @bits = (@bits & 0xfff) | u64(Int(room) << 12) | (u64(place) << 16)
 }
 
-// Takes account of a short history's next answers.
-inline fn Card.advance(edit self, gains: Gains, answers: [Answer]) {
+// Takes account of a short history's next answers, which follow the `earlier` ones.
+inline fn Card.advance(
+  edit self,
+  gains: Gains,
+  earlier: ProofOnly<List<Answer>>,
+  answers: [Answer],
+) {
   require @size() + answers.size < min_block
+  proved require @size() == earlier.size and @rights() == rights_in(earlier)
+
+  claim @room() == (old self).room() and @place() == (old self).place()
+  claim @size() == earlier.size + answers.size and @rights() == rights_in(earlier + answers)
+  claim if identical(old @odds, plain_odds_after(gains, earlier)) {
+    identical(@odds, plain_odds_after(gains, earlier + answers))
+  }
 
   var odds = @odds, rights = 0
-  for answer in answers {
+  for at, answer in answers {
+    invariant rights == rights_in(answers[..at])
+    invariant if identical(@odds, plain_odds_after(gains, earlier)) {
+      identical(odds, plain_odds_after(gains, earlier + answers[..at]))
+    }
+
     odds = gains.apply(odds, answer)
     rights += Int(answer is :right)
   }
 
-  (@odds, @bits) = (odds, @bits + u64(answers.size | (rights << 6)))
+  @odds = odds
+  @count(answers.size, rights)
+}
+
+inline fn Card.count(edit self, answers: Size, rights: Size) {
+  proved require @size() + answers < 64 and @rights() + rights < 64
+
+  claim @room() == (old self).room() and @place() == (old self).place()
+  claim @size() == (old self).size() + answers and @rights() == (old self).rights() + rights
+  claim identical(@odds, old @odds)
+
+  @bits += u64(answers | (rights << 6))
 }
 
 inline fn Card.evidence(self) -> Evidence {
   Evidence { chance: tracing.plain_chance(@odds), answers: @size(), right_answers: @rights() }
 }
 
-pub type Long { place: Size, size: Size, rights: Size, odds: Odds }
+// A long history, in a block that has `room` for more than its size.
+type Long { label: Label, place: Size, room: Size, size: Size, rights: Size, odds: Odds }
 
-fn Long.after(self, gains: Gains, answers: [Answer]) -> Long {
+fn Long.after(self, gains: Gains, earlier: ProofOnly<List<Answer>>, answers: [Answer]) -> Long {
+  proved require @size == earlier.size and @rights == rights_in(earlier)
+  proved require earlier.size + answers.size <= max_level
+
+  claim result.label == @label and result.place == @place and result.room == @room
+  claim result.size == @size + answers.size and result.rights == rights_in(earlier + answers)
+  claim if identical(@odds, odds_after(gains, earlier)) {
+    identical(result.odds, odds_after(gains, earlier + answers))
+  }
+
   var odds = @odds
-  for answer in answers { odds = odds.after(gains, answer) }
+  for at, answer in answers {
+    invariant if identical(@odds, odds_after(gains, earlier)) {
+      identical(odds, odds_after(gains, earlier + answers[..at]))
+    }
+
+    odds = odds.after(gains, answer)
+  }
+
   rights = @rights + answers.count(answer => answer is :right)
-  Long { place: @place, size: @size + answers.size, rights, odds }
+  Long { ..self, size: @size + answers.size, rights, odds }
 }
 
 fn Long.evidence(self) -> Evidence {
   Evidence { chance: @odds.chance(), answers: @size, right_answers: @rights }
 }
 
-pub type Archive {
-  snug: List<Answer>,
-  blocks: List<Answer>,
-  spare: Map<Size, List<Size>>,  // The places of the blocks that are free, by their size.
-  spare_smallest: List<Size>,    // The same for the smallest size, which changes hands most.
-  long: List<Long>,
+pub type Archive { snug: List<Answer>, pool: Pool, long: List<Long> }
+
+pub fn Archive.new() -> Archive { Archive { snug: [], pool: Pool(), long: [] } }
+
+// A history as proofs see it.
+pub spec data File {
+  answers: List<Answer>,
+  settled: Int,  // How many of the answers its card has taken account of.
+  odds: KeptOdds,
+  end: Int?,  // Where its next answer goes, if it's in a block.
 }
 
-pub fn Archive.new() -> Archive {
-  Archive { snug: [], blocks: [], spare: Map(), spare_smallest: [], long: [] }
+pub spec type KeptOdds = plain(F64) | leveled(Odds)
+
+pub spec fn File.is_settled(self) -> Bool { @settled == @answers.size }
+
+// Whether its odds are what its settled answers give, at these gains.
+pub spec fn File.is_traced(self, gains: Gains) -> Bool {
+  0 <= @settled <= @answers.size <= max_level and match @odds {
+    :plain(odds) => identical(odds, plain_odds_after(gains, @answers[..@settled]))
+    :leveled(odds) => identical(odds, odds_after(gains, @answers[..@settled]))
+  }
+}
+
+// Whether this is `before` with more answers, and its odds are still right if they were.
+pub spec fn File.extends(self, before: File, answers: [Answer], gains: Gains) -> Bool {
+  @answers == before.answers + answers and (@is_traced(gains) or not before.is_traced(gains))
+}
+
+// The history that a card stands for. This is none if the card's counts are wrong, or if its room
+// is anybody else's.
+pub spec fn Archive.file(self, label: Label, card: Card) -> File? {
+  opaque
+
+  claim if result is some(file) { 0 <= file.settled <= file.answers.size <= max_level }
+
+  if card.is_blank() {
+    return File { answers: [], settled: 0, odds: :plain(card.odds), end: none }
+  }
+
+  if card.has(:long) {
+    long = try @long.get(card.place())
+    loan = try @pool.loans.get(long.place)
+    is_valid = long.label == label
+      and loan.label == label
+      and loan.size == long.room
+      and long.room % min_block == 0
+      and min_block <= long.size <= loan.answers.size < long.room
+      and long.rights == rights_in(loan.answers[..long.size])
+    if not is_valid { return none }
+    return File {
+      answers: loan.answers,
+      settled: long.size,
+      odds: :leveled(long.odds),
+      end: long.place + loan.answers.size,
+    }
+  }
+
+  if card.has(:roomy) {
+    loan = try @pool.loans.get(card.place())
+    is_valid = loan.label == label
+      and loan.size == min_block
+      and card.size() <= loan.answers.size < min_block
+      and card.rights() == rights_in(loan.answers[..card.size()])
+    if not is_valid { return none }
+    return File {
+      answers: loan.answers,
+      settled: card.size(),
+      odds: :plain(card.odds),
+      end: card.place() + loan.answers.size,
+    }
+  }
+
+  if not card.has(:snug) or card.size() >= min_block or card.place() + card.size() > @snug.size {
+    return none
+  }
+
+  answers = @snug[card.place()..card.place() + card.size()]
+  if card.rights() != rights_in(answers) { return none }
+  File { answers, settled: card.size(), odds: :plain(card.odds), end: none }
+}
+
+// Whether every other history is just as it was before.
+pub spec fn Archive.keeps_others(self, before: Archive, label: Label) -> Bool {
+  every other: Label {
+    every card: Card {
+      other == label
+        or before.file(other, card) is none
+        or identical(@file(other, card), before.file(other, card))
+    }
+  }
+}
+
+proof fn others_are_kept(after: Archive, before: Archive, label: Label) {
+  require after.pool.keeps_others(before.pool, label), before.snug.is_prefix_of(after.snug)
+  require before.long.size <= after.long.size
+  require every at, long in before.long { long.label == label or identical(after.long[at], long) }
+
+  claim after.keeps_others(before, label)
+}
+
+pub proof fn blank_is_empty(archive: Archive, label: Label, gains: Gains) {
+  claim archive.file(label, Card.blank(gains)) is some(file)
+    and file.answers.is_empty()
+    and file.is_traced(gains)
 }
 
 // A history as of when it was last settled.
 pub inline fn Archive.history(self, card: Card) -> [Answer] {
-  if card.has(:long) {
-    long = @long[card.place()]
-    return @blocks[long.place..long.place + long.size]
+  claim every label: Label {
+    if @file(label, card) is some(file) { result == file.answers[..file.settled] }
   }
 
-  answers = if card.has(:snug) { @snug[..] } else { @blocks[..] }
+  if card.has(:long) {
+    long = @long[card.place()]
+    return @pool.cells[long.place..long.place + long.size]
+  }
+
+  answers = if card.has(:snug) { @snug[..] } else { @pool.cells[..] }
   answers[card.place()..card.place() + card.size()]
 }
 
 // Starts fetching a history that will be read soon.
 pub inline fn Archive.prefetch(self, card: Card) {
-  answers = if card.has(:snug) { @snug[..] } else { @blocks[..] }
+  answers = if card.has(:snug) { @snug[..] } else { @pool.cells[..] }
   answers.prefetch(card.place())
   answers.prefetch(card.place() + card.size())
 }
 
-pub inline fn Archive.prefetch_open(self, end: Size) { @blocks.prefetch(end) }
+pub inline fn Archive.prefetch_open(self, end: Size) { @pool.cells.prefetch(end) }
+
+// Whether this is what the card's history shows, provided that its odds are up to date.
+pub spec fn Archive.shows(self, card: Card, evidence: Evidence) -> Bool {
+  every label: Label {
+    every gains: Gains {
+      if @file(label, card) is some(file) and file.is_settled() and file.is_traced(gains) {
+        evidence.is_from(gains, file.answers)
+      }
+    }
+  }
+}
 
 pub inline fn Archive.evidence(self, card: Card) -> Evidence {
+  claim @shows(card, result)
+
   if card.has(:long) { @long[card.place()].evidence() } else { card.evidence() }
 }
 
 // Gives a blank card an open history, and returns its end.
-pub fn Archive.open(edit self, edit card: Card) -> Size {
+pub fn Archive.open(edit self, label: Label, edit card: Card) -> Size {
   require card.is_blank()
 
-  card.move_to(:roomy, @new_block(min_block))
+  claim @keeps_others(old self, label)
+  claim (old self).file(label, old card) is some(before)
+    and identical(@file(label, card), File { ..before, end: result })
+
+  card.move_to(:roomy, @pool.lend(min_block, label))
+  proof others_are_kept(self, old self, label)
   card.place()
 }
 
 // Adds to an open history, unless that would bring its size to a multiple of the smallest block.
 // Then it returns false, and the caller has to settle the history and use `add`.
-pub inline fn Archive.add_to_open(edit self, edit end: Size, answers: [Answer]) -> Bool {
+pub inline fn Archive.add_to_open(
+  edit self,
+  label: ProofOnly<Label>,
+  card: ProofOnly<Card>,
+  edit end: Size,
+  answers: [Answer],
+) -> Bool {
+  proved require @file(label, card) is some(file) and file.end == end
+
+  claim if not result { identical(self, old self) and end == old end }
+  claim @keeps_others(old self, label)
+  claim if result and (old self).file(label, card) is some(before) {
+    identical(@file(label, card), File { ..before, answers: before.answers + answers, end })
+  }
+
   start = end
   if start % min_block + answers.size >= min_block { return false }
 
-  for at, answer in answers { @blocks[start + at] = answer }
+  @pool.append(proof_only(@start(card)), start, answers)
   end = start + answers.size
+  proof others_are_kept(self, old self, label)
   true
 }
 
-pub fn Archive.open_history(self, card: Card, end: Size) -> [Answer] { @blocks[@start(card)..end] }
+pub fn Archive.open_history(self, card: Card, end: Size) -> [Answer] {
+  claim every label: Label {
+    if @file(label, card) is some(file) and file.end == end { result == file.answers }
+  }
 
-pub fn Archive.open_evidence(self, card: Card, end: Size, gains: Gains) -> Evidence {
-  news = @blocks[@end(card)..end]
-  if card.has(:long) { return @long[card.place()].after(gains, news).evidence() }
+  @pool.cells[@start(card)..end]
+}
+
+pub fn Archive.open_evidence(
+  self,
+  label: ProofOnly<Label>,
+  card: Card,
+  end: Size,
+  gains: Gains,
+) -> Evidence {
+  proved require @file(label, card) is some(file) and file.end == end
+
+  claim if @file(label, card) is some(file) and file.is_traced(gains) {
+    result.is_from(gains, file.answers)
+  }
+
+  spec earlier = @pool.cells[@start(card)..@end(card)]
+  news = @pool.cells[@end(card)..end]
+  prove @file(label, card) is some(file)
+    and earlier == file.answers[..file.settled]
+    and earlier + news == file.answers
+  if card.has(:long) {
+    return @long[card.place()].after(gains, proof_only(earlier), news).evidence()
+  }
 
   var settled = card
-  settled.advance(gains, news)
+  settled.advance(gains, proof_only(earlier), news)
   settled.evidence()
 }
 
 // Brings an open history's card up to date.
-pub inline fn Archive.settle(edit self, edit card: Card, end: Size, gains: Gains) {
-  advance(edit card, edit @long, gains, @blocks[@end(card)..end])
-}
+pub inline fn Archive.settle(
+  edit self,
+  label: ProofOnly<Label>,
+  edit card: Card,
+  end: Size,
+  gains: Gains,
+) {
+  proved require @file(label, card) is some(file) and file.end == end
 
-inline fn advance(edit card: Card, edit long: [Long], gains: Gains, answers: [Answer]) {
+  claim @keeps_others(old self, label)
+  claim (old self).file(label, old card) is some(before)
+    and @file(label, card) is some(file)
+    and file.extends(before, [], gains)
+    and file.is_settled()
+    and file.end == end
+
+  spec earlier = @pool.cells[@start(card)..@end(card)]
+  news = @pool.cells[@end(card)..end]
+  prove @file(label, card) is some(file)
+    and earlier == file.answers[..file.settled]
+    and earlier + news == file.answers
   if card.has(:long) {
-    long[card.place()] = long[card.place()].after(gains, answers)
+    @long[card.place()] = @long[card.place()].after(gains, proof_only(earlier), news)
   } else {
-    card.advance(gains, answers)
+    card.advance(gains, proof_only(earlier), news)
   }
+
+  proof others_are_kept(self, old self, label)
 }
 
-pub fn Archive.close(edit self, edit card: Card, end: Size, gains: Gains) {
-  @settle(edit card, end, gains)
-  if card.has(:long) { return }
+pub fn Archive.close(edit self, label: ProofOnly<Label>, edit card: Card, end: Size, gains: Gains) {
+  proved require @file(label, card) is some(file) and file.end == end
+
+  claim @keeps_others(old self, label)
+  claim (old self).file(label, old card) is some(before)
+    and @file(label, card) is some(file)
+    and file.extends(before, [], gains)
+    and file.is_settled()
+
+  @settle(label, edit card, end, gains)
+  if not card.has(:long) { @tighten(label, edit card) }
+}
+
+// Moves a short history out of its block.
+inline fn Archive.tighten(edit self, label: ProofOnly<Label>, edit card: Card) {
+  proved require @file(label, card) is some(file) and file.is_settled() and card.has(:roomy)
+
+  claim @keeps_others(old self, label)
+  claim (old self).file(label, old card) is some(before)
+    and identical(@file(label, card), File { ..before, end: none })
 
   start = card.place()
   card.move_to(:snug, @snug.size)
-  @snug.extend(@blocks[start..end])
-  @spare_smallest.push(start)
+  @snug.extend(@pool.cells[start..start + card.size()])
+  prove @snug[card.place()..card.place() + card.size()] == @pool.loans[start].answers
+  @pool.give_back(start, min_block)
+  proof others_are_kept(self, old self, label)
+}
+
+// Moves a snug history back to a block.
+fn Archive.loosen(edit self, label: Label, edit card: Card) {
+  proved require @file(label, card) is not none and card.has(:snug)
+
+  claim @keeps_others(old self, label) and card.has(:roomy)
+  claim (old self).file(label, old card) is some(before)
+    and before.is_settled()
+    and identical(@file(label, card), File { ..before, end: card.place() + card.size() })
+
+  place = @pool.lend(min_block, label)
+  @pool.append(proof_only(place), place, @snug[card.place()..card.place() + card.size()])
+  card.move_to(:roomy, place)
+  proof others_are_kept(self, old self, label)
+}
+
+// Whether `card` now stands for a settled history, in a block, that has these answers added.
+spec fn Archive.has_added(
+  self,
+  card: Card,
+  before: Archive,
+  earlier: Card,
+  label: Label,
+  answers: [Answer],
+  gains: Gains,
+) -> Bool {
+  @keeps_others(before, label)
+    and before.file(label, earlier) is some(was)
+    and @file(label, card) is some(file)
+    and file.extends(was, answers, gains)
+    and file.is_settled()
+    and file.end is not none
 }
 
 // Adds to a history that's closed or has just been settled.
-pub inline fn Archive.add(edit self, edit card: Card, answers: [Answer], gains: Gains) {
-  if not card.has(:roomy) or card.size() + answers.size >= min_block {
-    @make_room(edit card, answers.size, gains)
+pub inline fn Archive.add(
+  edit self,
+  label: Label,
+  edit card: Card,
+  answers: [Answer],
+  gains: Gains,
+) {
+  proved require @file(label, card) is some(file) and file.is_settled() and not card.is_blank()
+
+  claim @has_added(card, old self, old card, label, answers, gains)
+
+  if card.has(:snug) { @loosen(label, edit card) }
+  if card.has(:long) {
+    @add_to_long(label, card, answers, gains)
+  } else if card.size() + answers.size >= min_block {
+    @make_long(label, edit card, answers, gains)
+  } else {
+    @add_to_short(label, edit card, answers, gains)
+  }
+}
+
+inline fn Archive.add_to_short(
+  edit self,
+  label: Label,
+  edit card: Card,
+  answers: [Answer],
+  gains: Gains,
+) {
+  proved require @file(label, card) is some(file) and file.is_settled() and card.has(:roomy)
+  proved require card.size() + answers.size < min_block
+
+  claim @has_added(card, old self, old card, label, answers, gains)
+
+  spec earlier = @pool.loans[card.place()].answers
+  @pool.append(proof_only(card.place()), card.place() + card.size(), answers)
+  card.advance(gains, proof_only(earlier), answers)
+  proof others_are_kept(self, old self, label)
+}
+
+fn Archive.make_long(edit self, label: Label, edit card: Card, answers: [Answer], gains: Gains) {
+  proved require @file(label, card) is some(file) and file.is_settled() and card.has(:roomy)
+  proved require card.size() + answers.size >= min_block
+
+  claim @has_added(card, old self, old card, label, answers, gains)
+
+  size = card.size() + answers.size
+  room = block_size(size)
+  place = @pool.enlarge(card.place(), min_block, card.size(), room, label)
+  @pool.append(proof_only(place), place + card.size(), answers)
+
+  history = @pool.cells[place..place + size]
+  prove history == @pool.loans[place].answers
+  rights = history.count(answer => answer is :right)
+  @long.push(Long { label, place, room, size, rights, odds: tracing.follow(gains, history) })
+  card.move_to(:long, @long.size - 1)
+  proof others_are_kept(self, old self, label)
+}
+
+fn Archive.add_to_long(edit self, label: Label, card: Card, answers: [Answer], gains: Gains) {
+  proved require @file(label, card) is some(file) and file.is_settled() and card.has(:long)
+
+  claim @has_added(card, old self, card, label, answers, gains)
+
+  edit long = @long[card.place()]
+  spec earlier = @pool.loans[long.place].answers
+  if long.size + answers.size >= long.room {
+    room = block_size(long.size + answers.size)
+    long.place = @pool.enlarge(long.place, long.room, long.size, room, label)
+    long.room = room
   }
 
-  end = @end(card)
-  for at, answer in answers { @blocks[end + at] = answer }
-  advance(edit card, edit @long, gains, answers)
+  @pool.append(proof_only(long.place), long.place + long.size, answers)
+  long = long.after(gains, proof_only(earlier), answers)
+  proof others_are_kept(self, old self, label)
 }
 
 // Where a history that's in a block begins.
@@ -174,103 +520,55 @@ inline fn Archive.start(self, card: Card) -> Size {
 
 // Where it ended when it was last settled.
 pub inline fn Archive.end(self, card: Card) -> Size {
-  @start(card) + if card.has(:long) { @long[card.place()].size } else { card.size() }
-}
-
-fn Archive.make_room(edit self, edit card: Card, more: Size, gains: Gains) {
-  size = @history(card).size
-  if card.has(:snug) {
-    place = @new_block(min_block)
-    @blocks[place..place + size].copy_from(@snug[card.place()..card.place() + size])
-    card.move_to(:roomy, place)
-  }
-
-  if size + more < block_size(size) { return }
-
-  if not card.has(:long) {
-    empty = Long { place: card.place(), size: 0, rights: 0, odds: Odds(gains) }
-    @long.push(empty.after(gains, @history(card)))
-    card.move_to(:long, @long.size - 1)
-  }
-
-  (start, place) = (@start(card), @new_block(block_size(size + more)))
-  @blocks.copy_items(start, place, size)
-  @spares(block_size(size)).push(start)
-  @long[card.place()].place = place
-}
-
-fn Archive.spares(edit self, size: Size) -> edit List<Size> {
-  if size == min_block { @spare_smallest } else { @spare.get_or_insert(size, []) }
-}
-
-fn Archive.new_block(edit self, size: Size) -> Size {
-  if @spares(size).pop() is some(place) { return place }
-
-  @blocks.grow_by(size, :wrong)
-  @blocks.size - size
-}
-
-// A long history's number, and its odds at new gains.
-pub type Retraced { number: Size, odds: Odds }
-
-// Works out what a settled history shows at new gains. This doesn't change the archive, so that
-// many can be done at once, and what it adds to `changes` has to be passed to `adopt`.
-pub inline fn Archive.retrace(self, edit card: Card, gains: Gains, edit changes: List<Retraced>) {
-  if card.has(:long) {
-    changes.push(Retraced { number: card.place(), odds: tracing.follow(gains, @history(card)) })
-  } else {
-    card.odds = tracing.follow_short(gains, @history(card))
-  }
-}
-
-pub fn Archive.adopt(edit self, changes: [Retraced]) {
-  for change in changes { @long[change.number].odds = change.odds }
-}
-
-// Whether these are all of the archive's cards, and no two histories share any room.
-pub spec fn Archive.is_sound(self, cards: [Card]) -> Bool {
-  var snug = List<(Int, Int)>(), blocks = List<(Int, Int)>(), long = List<(Int, Int)>()
-  for card in cards {
-    if card.has(:long) {
-      own = @long.get(card.place()) else return false
-      long.push((card.place(), 1))
-      blocks.push((own.place, block_size(own.size)))
-    } else if card.has(:roomy) and card.size() < min_block {
-      blocks.push((card.place(), min_block))
-    } else if card.has(:snug) and card.size() < min_block {
-      snug.push((card.place(), card.size()))
-    } else if card.bits != 0 {
-      return false
+  claim every label: Label {
+    if @file(label, card) is some(file) and file.is_settled() and file.end is some(end) {
+      result == end
     }
   }
 
-  for place in @spare_smallest { blocks.push((place, min_block)) }
-  for size, places in @spare {
-    if size <= min_block or not size.is_power_of_two() { return false }
-    for place in places { blocks.push((place, size)) }
+  @start(card) + if card.has(:long) { @long[card.place()].size } else { card.size() }
+}
+
+// Whether this is `before`, but for its odds.
+pub spec fn File.is_retraced(self, before: File) -> Bool {
+  @answers == before.answers and @settled == before.settled and @end == before.end
+}
+
+// Whether this card's odds are right at these gains, if they're kept in the archive.
+pub spec fn Archive.is_ready_to_retrace(self, label: Label, card: Card, gains: Gains) -> Bool {
+  @file(label, card) is some(file) and (file.odds is :plain(_) or file.is_traced(gains))
+}
+
+// Works out what the long histories show at new rates. Their cards needn't change.
+pub fn Archive.retrace_long(edit self, practice: [Practice]) {
+  claim every label: Label {
+    every card: Card {
+      if (old self).file(label, card) is some(before) and label.skill < practice.size {
+        @file(label, card) is some(file)
+          and file.is_retraced(before)
+          and @is_ready_to_retrace(label, card, practice[label.skill].gains[label.group])
+      }
+    }
   }
 
-  cover(blocks, @blocks.size) and cover(long, @long.size) and are_apart(snug, @snug.size)
+  @long = parallel.map(@long, long => {
+    gains = practice[long.label.skill].gains[long.label.group]
+    Long { ..long, odds: tracing.follow(gains, @pool.cells[long.place..long.place + long.size]) }
+  })
 }
 
-// Whether these places and sizes lie within `room`, and don't overlap.
-spec fn are_apart(parts: [(Int, Int)], room: Int) -> Bool {
-  var end = 0
-  for (place, size) in parts.sorted() {
-    if place < end or size > room - place { return false }
-    end = place + size
+// Whether `card` is `before`, brought up to date at these gains.
+pub spec fn Archive.has_retraced(self, card: Card, before: Card, gains: Gains) -> Bool {
+  every label: Label {
+    if @is_ready_to_retrace(label, before, gains) and @file(label, before) is some(was) {
+      @file(label, card) is some(file) and file.is_retraced(was) and file.is_traced(gains)
+    }
   }
-
-  true
 }
 
-spec fn cover(parts: [(Int, Int)], room: Int) -> Bool {
-  are_apart(parts, room) and parts.sum(part => part.1) == room
-}
+// Works out what a short history shows at new gains.
+pub inline fn Archive.retrace(self, edit card: Card, gains: Gains) {
+  claim @has_retraced(card, old card, gains)
 
-// Whether an open history with this card can end here.
-pub spec fn Archive.can_end_at(self, card: Card, end: Size) -> Bool {
-  (card.has(:roomy) or card.has(:long))
-    and @end(card) <= end
-    and end / min_block == @end(card) / min_block
+  if not card.has(:long) { card.odds = tracing.follow_short(gains, @history(card)) }
 }

@@ -6,9 +6,10 @@
 
 import parallel
 import ./advising { Evidence }
-import ./filing { Archive, Card, Retraced }
+import ./filing { Archive, Card }
 import ./fitting { Fit, FitOptions }
 import ./grouping { Group, group_of, groups }
+import ./lending { Label }
 import ./model { Answer, Rates }
 import ./packing { Census }
 import ./practicing { Practice }
@@ -72,7 +73,11 @@ pub inline fn Gradebook.open_skill(self, seat: Size) -> Size { @desks.at(seat).s
 
 // Adds answers for the student's open skill, or returns false if that would take any more work.
 pub inline fn Gradebook.record_at_desk(edit self, seat: Size, answers: [Answer]) -> Bool {
-  @archive.add_to_open(edit @desks.at(seat).end, answers)
+  spec desk = @desks.at(seat)
+  spec unit = @units[desk.skill / shelf_size]
+  spec label = Label { seat, skill: desk.skill, group: unit.owners[desk.shelf] }
+  spec card = unit.shelves[desk.shelf][desk.skill % shelf_size]
+  @archive.add_to_open(proof_only(label), proof_only(card), edit @desks.at(seat).end, answers)
 }
 
 // Returns the student's number. A student who is new begins with this skill open.
@@ -81,7 +86,7 @@ pub fn Gradebook.enroll(edit self, student: Str, skill: Size) -> Size {
 
   @near_shelves.push([no_shelf; near_units])
   shelf = @new_shelf(@near_shelves.size - 1, group_of(student), skill / shelf_size)
-  @desks.add(student, @open(shelf, skill))
+  @desks.add(student, @open(@near_shelves.size - 1, shelf, skill))
 }
 
 // Starts fetching what `record` is likely to need.
@@ -99,7 +104,8 @@ pub inline fn Gradebook.record(edit self, seat: Size, skill: Size, answers: [Ans
     edit unit = @units[skill / shelf_size]
     edit card = unit.shelves[shelf][skill % shelf_size]
     if not card.is_blank() {
-      @archive.add(edit card, answers, @practice[skill].gains[unit.owners[shelf]])
+      group = unit.owners[shelf]
+      @archive.add(Label { seat, skill, group }, edit card, answers, @practice[skill].gains[group])
       return
     }
   }
@@ -115,9 +121,10 @@ fn Gradebook.record_in_open(edit self, seat: Size, skill: Size, answers: [Answer
   edit desk = @desks.at(seat)
   edit unit = @units[skill / shelf_size]
   edit card = unit.shelves[desk.shelf][skill % shelf_size]
-  gains = @practice[skill].gains[unit.owners[desk.shelf]]
-  @archive.settle(edit card, desk.end, gains)
-  @archive.add(edit card, answers, gains)
+  label = Label { seat, skill, group: unit.owners[desk.shelf] }
+  gains = @practice[skill].gains[label.group]
+  @archive.settle(proof_only(label), edit card, desk.end, gains)
+  @archive.add(label, edit card, answers, gains)
   desk.end = @archive.end(card)
 }
 
@@ -127,15 +134,17 @@ fn Gradebook.begin(edit self, seat: Size, skill: Size) {
   edit unit = @units[last / shelf_size]
   group = unit.owners[last_shelf]
   gains = @practice[last].gains[group]
-  @archive.close(edit unit.shelves[last_shelf][last % shelf_size], end, gains)
+  spec label = Label { seat, skill: last, group }
+  @archive.close(proof_only(label), edit unit.shelves[last_shelf][last % shelf_size], end, gains)
 
   shelf = @shelf(seat, skill / shelf_size) else @new_shelf(seat, group, skill / shelf_size)
-  desk = @open(shelf, skill)
+  desk = @open(seat, shelf, skill)
   @desks.at(seat) = desk
 }
 
-fn Gradebook.open(edit self, shelf: u32, skill: Size) -> Desk {
-  end = @archive.open(edit @units[skill / shelf_size].shelves[shelf][skill % shelf_size])
+fn Gradebook.open(edit self, seat: Size, shelf: u32, skill: Size) -> Desk {
+  label = Label { seat, skill, group: @units[skill / shelf_size].owners[shelf] }
+  end = @archive.open(label, edit @units[skill / shelf_size].shelves[shelf][skill % shelf_size])
   Desk { end, skill: u32(skill), shelf }
 }
 
@@ -187,7 +196,8 @@ pub fn Gradebook.evidence(self, student: Str) -> List<Evidence> {
   if seat is some(number) {
     Desk { end, skill, shelf } = @desks.at(number)
     card = @units[skill / shelf_size].shelves[shelf][skill % shelf_size]
-    all[skill] = @archive.open_evidence(card, end, @practice[skill].gains[group])
+    spec label = Label { seat: number, skill, group }
+    all[skill] = @archive.open_evidence(proof_only(label), card, end, @practice[skill].gains[group])
   }
 
   for number, unit in @units {
@@ -221,13 +231,15 @@ pub fn Gradebook.fit(edit self, options: FitOptions) -> List<Fit> {
     Desk { end, skill, shelf } = @desks.at(seat)
     edit unit = @units[skill / shelf_size]
     gains = @practice[skill].gains[unit.owners[shelf]]
-    @archive.settle(edit unit.shelves[shelf][skill % shelf_size], end, gains)
+    spec label = Label { seat, skill, group: unit.owners[shelf] }
+    @archive.settle(proof_only(label), edit unit.shelves[shelf][skill % shelf_size], end, gains)
   }
 
   refits = parallel.filled_by(@practice.size, skill => practicing.refit(@census(skill), options))
   @practice = refits.map(refit => refit.practice)
+  @archive.retrace_long(@practice)
   for number, edit unit in @units {
-    @archive.adopt(unit.retrace(@archive, @practice.chunk_up_to(number, shelf_size)))
+    unit.retrace(@archive, @practice.chunk_up_to(number, shelf_size))
   }
 
   refits.map(refit => refit.overall)
@@ -247,30 +259,25 @@ fn Gradebook.census(self, skill: Size) -> Census {
 }
 
 // Works out every card again, at its skill's new rates.
-fn Unit.retrace(edit self, archive: Archive, skills: [Practice]) -> List<Retraced> {
+fn Unit.retrace(edit self, archive: Archive, skills: [Practice]) {
   for slot, practice in skills { @renew_blanks(slot, practice) }
   @is_stale = [false; shelf_size]
 
   (count, owners) = (@shelves.size, @owners[..])
   bounds =
     List.filled_by(count.ceil_div(shelves_per_job) + 1, job => min(job * shelves_per_job, count))
-  parallel
-    .map_parts(edit @shelves, bounds, (job, edit shelves) => {
-      var changes = List<Retraced>()
-      for number in 0..shelves.size {
-        if shelves.get(number + 1) is some(next) {
-          for card in next { archive.prefetch(card) }
-        }
-
-        group = owners[bounds[job] + number]
-        for slot, practice in skills {
-          archive.retrace(edit shelves[number][slot], practice.gains[group], edit changes)
-        }
+  parallel.parts(edit @shelves, bounds, (job, edit shelves) => {
+    for number in 0..shelves.size {
+      if shelves.get(number + 1) is some(next) {
+        for card in next { archive.prefetch(card) }
       }
 
-      changes
-    })
-    .flatten()
+      group = owners[bounds[job] + number]
+      for slot, practice in skills {
+        archive.retrace(edit shelves[number][slot], practice.gains[group])
+      }
+    }
+  })
 }
 
 // Whether each history has one card and a place of its own, which is what `record` relies on.
@@ -280,7 +287,6 @@ pub spec fn Gradebook.is_sound(self) -> Bool {
   if @units.size != @practice.size.ceil_div(shelf_size) { return false }
   if @far_shelves.any(((seat, _), _) => seat >= students) { return false }
 
-  var cards = List<Card>()
   for number, unit in @units {
     var owned = List<Int>()
     for seat in 0..students {
@@ -290,15 +296,12 @@ pub spec fn Gradebook.is_sound(self) -> Bool {
     if owned.sorted() != List.filled_by(unit.shelves.size, shelf => shelf) { return false }
     if unit.owners.size != unit.shelves.size { return false }
     if unit.blanks.any(shelf => shelf.any(card => not card.is_blank())) { return false }
-    for shelf in unit.shelves { cards.extend(shelf) }
   }
 
-  @archive.is_sound(cards) and every seat in 0..students { @is_sound_desk(seat) }
+  every seat in 0..students { @is_sound_desk(seat) }
 }
 
 spec fn Gradebook.is_sound_desk(self, seat: Size) -> Bool {
   Desk { end, skill, shelf } = @desks.at(seat)
-  skill < @practice.size
-    and @shelf(seat, skill / shelf_size) == shelf
-    and @archive.can_end_at(@units[skill / shelf_size].shelves[shelf][skill % shelf_size], end)
+  skill < @practice.size and @shelf(seat, skill / shelf_size) == shelf
 }

@@ -3,6 +3,8 @@
 
 pub type Answer = wrong | right
 
+pub spec fn rights_in(history: [Answer]) -> Int { history.count(answer => answer is :right) }
+
 // No rate is 0 or 1, since that would make some history impossible.
 pub const min_rate = 0.001
 pub const max_rate = 0.999

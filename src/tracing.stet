@@ -15,7 +15,7 @@ const level_bottom = level_ratio * level_ratio
 const level_top = level_bottom * level_ratio
 
 // An answer adds at most one level, and no list is longer than this.
-const max_level = 1 << 56
+pub const max_level = 1 << 56
 
 // The chance that the student knows the skill, after these answers.
 pub fn chance_known(rates: Rates, history: [Answer]) -> F64 {
