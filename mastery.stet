@@ -40,7 +40,6 @@ spec fn Progress.has_mastered(self, skill: Str) -> Bool {
 // A course's skills, and all of its students' answers.
 pub type Course { syllabus: Syllabus, bar: Bar, book: Gradebook }
   claim @book.practice.size == @syllabus.needs.size
-  tested claim @book.is_sound()
   claim every method {
     identical(@syllabus, old @syllabus) and identical(@bar, old @bar)
   }

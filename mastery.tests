@@ -236,6 +236,5 @@ test "a course agrees with a plain one, as students move among many skills" (see
     if rng.chance(0.2) { model.expect_same(course, student) }
   }
 
-  claim course.book.is_sound()
   for number in 0..=4 { model.expect_same(course, "student{number}") }
 }

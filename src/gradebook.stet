@@ -6,65 +6,49 @@
 
 import parallel
 import ./advising { Evidence }
-import ./filing { Archive, Card }
+import ./filing { Archive }
 import ./fitting { Fit, FitOptions }
-import ./grouping { Group, group_of, groups }
+import ./grouping { Group, group_of }
 import ./lending { Label }
 import ./model { Answer, Rates }
 import ./packing { Census }
 import ./practicing { Practice }
 import ./roster { Roster }
-
-const shelf_size = 8
+import ./shelving { Shelving, shelf_size }
 
 // A loop over shelves fetches the answers for the one that's this far ahead.
 const look_ahead = 8
 
-const shelves_per_job = 512
-
-// One student's cards for the skills of one unit.
-type Shelf = [Card; shelf_size]
-
-// A run of `shelf_size` skills. Only the students who have begun one of them have a shelf.
-type Unit {
-  shelves: List<Shelf> = [],
-  owners: List<Group> = [],  // The group of each shelf's student.
-  blanks: [Shelf; groups],   // The cards of a student who has no shelf.
-
-  // A skill is stale if it has had new rates since its cards were worked out.
-  is_stale: [Bool; shelf_size] = [false; shelf_size],
-}
-
 // A student's open history. Its card is on the shelf with this number.
 type Desk { end: Size, skill: u32, shelf: u32 }
 
-// Every student has a place for the numbers of their shelves in this many units. Any others are in
-// a Map, so that a course with very many skills needs no memory for those that aren't begun.
-const near_units = 8
-const no_shelf = u32.max_value()
-
 pub type Gradebook {
   pub readonly practice: List<Practice>,
-  units: List<Unit>,
+  shelving: Shelving,
   archive: Archive,
   desks: Roster<Desk>,
-  near_shelves: List<[u32; near_units]> = [],
-  far_shelves: Map<(Size, Size), u32> = Map(),  // By student and unit.
+  stale: Set<Size>,  // The skills that have had new rates since their cards were worked out.
 }
 
 pub fn Gradebook.new(skills: Size) -> Gradebook {
   typical = Practice(fitting.typical_rates)
-  unit = Unit { blanks: [[Card.blank(typical.gains[0]); shelf_size]; groups] }
   Gradebook {
     practice: List.filled(skills, typical),
-    units: List.filled(skills.ceil_div(shelf_size), unit),
+    shelving: Shelving(skills, typical.gains[0]),
     archive: Archive(),
     desks: Roster(),
+    stale: Set(),
   }
 }
 
 // In the order that they were first recorded.
 pub fn Gradebook.students(self) -> read Set<Text> { @desks.names }
+
+spec fn label_of(shelving: Shelving, seat: Int, skill: Int) -> Label {
+  require shelving.has(seat, skill)
+
+  Label { seat, skill, group: shelving.seat_groups[seat] }
+}
 
 // Returns the student's number if it's quick to find.
 pub inline fn Gradebook.quick_seat(self, student: Str) -> Size? { @desks.quick_number(student) }
@@ -73,10 +57,8 @@ pub inline fn Gradebook.open_skill(self, seat: Size) -> Size { @desks.at(seat).s
 
 // Adds answers for the student's open skill, or returns false if that would take any more work.
 pub inline fn Gradebook.record_at_desk(edit self, seat: Size, answers: [Answer]) -> Bool {
-  spec desk = @desks.at(seat)
-  spec unit = @units[desk.skill / shelf_size]
-  spec label = Label { seat, skill: desk.skill, group: unit.owners[desk.shelf] }
-  spec card = unit.shelves[desk.shelf][desk.skill % shelf_size]
+  spec label = label_of(@shelving, seat, @open_skill(seat))
+  spec card = @shelving.card(seat, label.skill)
   @archive.add_to_open(proof_only(label), proof_only(card), edit @desks.at(seat).end, answers)
 }
 
@@ -84,28 +66,38 @@ pub inline fn Gradebook.record_at_desk(edit self, seat: Size, answers: [Answer])
 pub fn Gradebook.enroll(edit self, student: Str, skill: Size) -> Size {
   if @desks.number(student) is some(seat) { return seat }
 
-  @near_shelves.push([no_shelf; near_units])
-  shelf = @new_shelf(@near_shelves.size - 1, group_of(student), skill / shelf_size)
-  @desks.add(student, @open(@near_shelves.size - 1, shelf, skill))
+  label = Label { seat: @desks.names.size, skill, group: group_of(student) }
+  @shelving.add_student(proof_only(label.group))
+  @desks.add(student, open(edit @shelving, edit @archive, label))
+}
+
+// Opens a history for a skill that the student hasn't begun.
+fn open(edit shelving: Shelving, edit archive: Archive, label: Label) -> Desk {
+  Label { seat, skill, group } = label
+  shelf = shelving.shelf(seat, skill / shelf_size) else shelving.add_shelf(seat, group, skill)
+  var card = shelving.get(shelf, skill)
+  end = archive.open(label, edit card)
+  shelving.put(proof_only(seat), shelf, skill, card)
+  Desk { end, skill: u32(skill), shelf }
 }
 
 // Starts fetching what `record` is likely to need.
-pub inline fn Gradebook.prefetch(self, seat: Size) { @near_shelves.prefetch(seat) }
+pub inline fn Gradebook.prefetch(self, seat: Size) { @shelving.prefetch_numbers(seat) }
 
 pub inline fn Gradebook.record(edit self, seat: Size, skill: Size, answers: [Answer]) {
   // A student who moves on to the next skill closes their open history.
   desk = @desks.at(seat)
   if desk.skill + 1 == skill {
-    @units[desk.skill / shelf_size].shelves[desk.shelf].prefetch(desk.skill % shelf_size)
+    @shelving.prefetch_card(desk.shelf, desk.skill)
     @archive.prefetch_open(desk.end)
   }
 
-  if @open_skill(seat) != skill and @shelf(seat, skill / shelf_size) is some(shelf) {
-    edit unit = @units[skill / shelf_size]
-    edit card = unit.shelves[shelf][skill % shelf_size]
+  if @open_skill(seat) != skill and @shelving.shelf(seat, skill / shelf_size) is some(shelf) {
+    var card = @shelving.get(shelf, skill)
     if not card.is_blank() {
-      group = unit.owners[shelf]
+      group = @shelving.owner(shelf, skill)
       @archive.add(Label { seat, skill, group }, edit card, answers, @practice[skill].gains[group])
+      @shelving.put(proof_only(seat), shelf, skill, card)
       return
     }
   }
@@ -118,58 +110,41 @@ fn Gradebook.record_in_open(edit self, seat: Size, skill: Size, answers: [Answer
   if @open_skill(seat) != skill { @begin(seat, skill) }
   if @record_at_desk(seat, answers) { return }
 
-  edit desk = @desks.at(seat)
-  edit unit = @units[skill / shelf_size]
-  edit card = unit.shelves[desk.shelf][skill % shelf_size]
-  label = Label { seat, skill, group: unit.owners[desk.shelf] }
-  gains = @practice[skill].gains[label.group]
-  @archive.settle(proof_only(label), edit card, desk.end, gains)
-  @archive.add(label, edit card, answers, gains)
-  desk.end = @archive.end(card)
+  @settle(seat)
+  shelf = @desks.at(seat).shelf
+  group = @shelving.owner(shelf, skill)
+  var card = @shelving.get(shelf, skill)
+  @archive.add(Label { seat, skill, group }, edit card, answers, @practice[skill].gains[group])
+  @shelving.put(proof_only(seat), shelf, skill, card)
+  @desks.at(seat).end = @archive.end(card)
+}
+
+// Brings the card of the student's open history up to date.
+inline fn Gradebook.settle(edit self, seat: Size) {
+  Desk { end, skill, shelf } = @desks.at(seat)
+  var card = @shelving.get(shelf, skill)
+  gains = @practice[skill].gains[@shelving.owner(shelf, skill)]
+  @archive.settle(proof_only(label_of(@shelving, seat, skill)), edit card, end, gains)
+  @shelving.put(proof_only(seat), shelf, skill, card)
 }
 
 // Closes the student's open history, and opens a new one for this skill.
 fn Gradebook.begin(edit self, seat: Size, skill: Size) {
-  Desk { end, skill: last, shelf: last_shelf } = @desks.at(seat)
-  edit unit = @units[last / shelf_size]
-  group = unit.owners[last_shelf]
-  gains = @practice[last].gains[group]
+  Desk { end, skill: last, shelf } = @desks.at(seat)
+  group = @shelving.owner(shelf, last)
+  var card = @shelving.get(shelf, last)
   spec label = Label { seat, skill: last, group }
-  @archive.close(proof_only(label), edit unit.shelves[last_shelf][last % shelf_size], end, gains)
+  @archive.close(proof_only(label), edit card, end, @practice[last].gains[group])
+  @shelving.put(proof_only(seat), shelf, last, card)
 
-  shelf = @shelf(seat, skill / shelf_size) else @new_shelf(seat, group, skill / shelf_size)
-  desk = @open(seat, shelf, skill)
+  desk = open(edit @shelving, edit @archive, Label { seat, skill, group })
   @desks.at(seat) = desk
-}
-
-fn Gradebook.open(edit self, seat: Size, shelf: u32, skill: Size) -> Desk {
-  label = Label { seat, skill, group: @units[skill / shelf_size].owners[shelf] }
-  end = @archive.open(label, edit @units[skill / shelf_size].shelves[shelf][skill % shelf_size])
-  Desk { end, skill: u32(skill), shelf }
-}
-
-inline fn Gradebook.shelf(self, seat: Size, unit: Size) -> u32? {
-  number = @near_shelves[seat].get(unit) else return @far_shelves.get((seat, unit))
-  if number == no_shelf { none } else { number }
-}
-
-fn Gradebook.new_shelf(edit self, seat: Size, group: Group, unit: Size) -> u32 {
-  number = u32(@units[unit].shelves.size)
-  @units[unit].shelves.push(@units[unit].blanks[group])
-  @units[unit].owners.push(group)
-  if unit < near_units {
-    @near_shelves[seat][unit] = number
-  } else {
-    @far_shelves[(seat, unit)] = number
-  }
-
-  number
 }
 
 pub fn Gradebook.history(self, student: Str, skill: Size) -> [Answer] {
   seat = @desks.number(student) else return []
-  shelf = @shelf(seat, skill / shelf_size) else return []
-  card = @units[skill / shelf_size].shelves[shelf][skill % shelf_size]
+  shelf = @shelving.shelf(seat, skill / shelf_size) else return []
+  card = @shelving.get(shelf, skill)
   desk = @desks.at(seat)
   if desk.skill == skill { @archive.open_history(card, desk.end) } else { @archive.history(card) }
 }
@@ -177,76 +152,62 @@ pub fn Gradebook.history(self, student: Str, skill: Size) -> [Answer] {
 // What each of a student's histories shows, in order of skill.
 pub fn Gradebook.evidence(self, student: Str) -> List<Evidence> {
   seat = @desks.number(student)
-  if seat is some(number) {
-    for unit, shelf in @near_shelves[number] {
-      if shelf != no_shelf { @units[unit].shelves.prefetch(shelf) }
-    }
-  }
+  if seat is some(number) { @shelving.prefetch_shelves(number) }
 
   group = group_of(student)
-  var all = List<Evidence>()
-  all.reserve_exact(@units.size * shelf_size)
-  for number, unit in @units {
-    shelf = if seat is some(own) { @shelf(own, number) } else { none }
-    cards = if shelf is some(own) { unit.shelves[own] } else { unit.blanks[group] }
-    for card in cards { all.push(@archive.evidence(card)) }
-  }
-
-  all.truncate(@practice.size)
+  var all = @read_cards(seat, group)
   if seat is some(number) {
     Desk { end, skill, shelf } = @desks.at(number)
-    card = @units[skill / shelf_size].shelves[shelf][skill % shelf_size]
     spec label = Label { seat: number, skill, group }
+    card = @shelving.get(shelf, skill)
     all[skill] = @archive.open_evidence(proof_only(label), card, end, @practice[skill].gains[group])
   }
 
-  for number, unit in @units {
-    if unit.is_stale == [false; shelf_size] { continue }
-    for slot, is_stale in unit.is_stale {
-      skill = number * shelf_size + slot
-      if is_stale {
-        all[skill] = Evidence(@practice[skill].gains[group], @history(student, skill))
-      }
-    }
+  for skill in @stale {
+    all[skill] = Evidence(@practice[skill].gains[group], @history(student, skill))
   }
 
+  all
+}
+
+// What the student's cards say, which is out of date for a skill that's open or stale.
+inline fn Gradebook.read_cards(self, seat: Size?, group: Group) -> List<Evidence> {
+  var all = List<Evidence>()
+  all.reserve_exact(@shelving.units.size * shelf_size)
+  for unit in 0..@shelving.units.size {
+    for card in @shelving.cards(seat, group, unit) { all.push(@archive.evidence(card)) }
+  }
+
+  all.truncate(@practice.size)
   all
 }
 
 // This takes no time for each student, since it leaves their cards stale until the next fit.
 pub fn Gradebook.set_rates(edit self, skill: Size, rates: Rates) {
   @practice[skill] = Practice(rates)
-  edit unit = @units[skill / shelf_size]
-  unit.renew_blanks(skill % shelf_size, @practice[skill])
-  unit.is_stale[skill % shelf_size] = not unit.shelves.is_empty()
-}
-
-fn Unit.renew_blanks(edit self, slot: Size, practice: Practice) {
-  for group, gains in practice.gains { @blanks[group][slot] = Card.blank(gains) }
+  @shelving.renew_blanks(skill, @practice[skill].gains)
+  if not @shelving.units[skill / shelf_size].shelves.is_empty() { @stale.add(skill) }
 }
 
 // Fits every skill, and returns the fits to all of its students' answers.
 pub fn Gradebook.fit(edit self, options: FitOptions) -> List<Fit> {
-  for seat in 0..@near_shelves.size {
-    Desk { end, skill, shelf } = @desks.at(seat)
-    edit unit = @units[skill / shelf_size]
-    gains = @practice[skill].gains[unit.owners[shelf]]
-    spec label = Label { seat, skill, group: unit.owners[shelf] }
-    @archive.settle(proof_only(label), edit unit.shelves[shelf][skill % shelf_size], end, gains)
-  }
+  for seat in 0..@desks.names.size { @settle(seat) }
 
   refits = parallel.filled_by(@practice.size, skill => practicing.refit(@census(skill), options))
-  @practice = refits.map(refit => refit.practice)
-  @archive.retrace_long(@practice)
-  for number, edit unit in @units {
-    unit.retrace(@archive, @practice.chunk_up_to(number, shelf_size))
-  }
-
+  @adopt(refits.map(refit => refit.practice))
   refits.map(refit => refit.overall)
 }
 
+// Judges everyone by new rates, and works out every card again.
+fn Gradebook.adopt(edit self, take practice: List<Practice>) {
+  @practice = practice
+  @archive.retrace_long(@practice)
+  @shelving.retrace(@archive, @practice)
+  @stale.clear()
+}
+
 fn Gradebook.census(self, skill: Size) -> Census {
-  unit = @units[skill / shelf_size]
+  unit = @shelving.units[skill / shelf_size]
   slot = skill % shelf_size
   var census = Census()
   for number, shelf in unit.shelves {
@@ -256,52 +217,4 @@ fn Gradebook.census(self, skill: Size) -> Census {
   }
 
   census
-}
-
-// Works out every card again, at its skill's new rates.
-fn Unit.retrace(edit self, archive: Archive, skills: [Practice]) {
-  for slot, practice in skills { @renew_blanks(slot, practice) }
-  @is_stale = [false; shelf_size]
-
-  (count, owners) = (@shelves.size, @owners[..])
-  bounds =
-    List.filled_by(count.ceil_div(shelves_per_job) + 1, job => min(job * shelves_per_job, count))
-  parallel.parts(edit @shelves, bounds, (job, edit shelves) => {
-    for number in 0..shelves.size {
-      if shelves.get(number + 1) is some(next) {
-        for card in next { archive.prefetch(card) }
-      }
-
-      group = owners[bounds[job] + number]
-      for slot, practice in skills {
-        archive.retrace(edit shelves[number][slot], practice.gains[group])
-      }
-    }
-  })
-}
-
-// Whether each history has one card and a place of its own, which is what `record` relies on.
-pub spec fn Gradebook.is_sound(self) -> Bool {
-  students = @near_shelves.size
-  if students != @desks.names.size { return false }
-  if @units.size != @practice.size.ceil_div(shelf_size) { return false }
-  if @far_shelves.any(((seat, _), _) => seat >= students) { return false }
-
-  for number, unit in @units {
-    var owned = List<Int>()
-    for seat in 0..students {
-      if @shelf(seat, number) is some(shelf) { owned.push(shelf) }
-    }
-
-    if owned.sorted() != List.filled_by(unit.shelves.size, shelf => shelf) { return false }
-    if unit.owners.size != unit.shelves.size { return false }
-    if unit.blanks.any(shelf => shelf.any(card => not card.is_blank())) { return false }
-  }
-
-  every seat in 0..students { @is_sound_desk(seat) }
-}
-
-spec fn Gradebook.is_sound_desk(self, seat: Size) -> Bool {
-  Desk { end, skill, shelf } = @desks.at(seat)
-  skill < @practice.size and @shelf(seat, skill / shelf_size) == shelf
 }
