@@ -44,6 +44,15 @@ pub type Course { syllabus: Syllabus, bar: Bar, book: Gradebook }
     identical(@syllabus, old @syllabus) and identical(@bar, old @bar)
   }
 
+// Whether the same students have the same histories.
+spec fn Course.keeps_histories(self, before: Course) -> Bool {
+  identical(@book.students(), before.book.students()) and every student: Text {
+    every number in 0..@syllabus.names.size {
+      @book.given(student, number) == before.book.given(student, number)
+    }
+  }
+}
+
 // Fails if a skill is listed twice, needs one that isn't listed, or depends on itself. Every skill
 // has the same typical rates until you call `fit` or `set_rates`.
 pub fn Course.new(skills: [Skill], bar: Bar = Bar {}) -> Course
@@ -51,6 +60,8 @@ pub fn Course.new(skills: [Skill], bar: Bar = Bar {}) -> Course
   claim if succeeds {
     result.syllabus.follows(skills) and identical(result.bar, bar)
   }
+
+  claim if succeeds { result.book.students().is_empty() }
 
   syllabus = Syllabus(skills)
   Course { syllabus, bar, book: Gradebook(syllabus.needs.size) }
@@ -60,17 +71,20 @@ pub fn Course.new(skills: [Skill], bar: Bar = Bar {}) -> Course
 pub fn Course.record(edit self, student: Str, skill: Str, answers: [Answer]) fails UnknownSkill {
   claim fails == not @syllabus.names.has(skill)
   claim if fails { identical(self, old self) }
-  tested claim if succeeds {
+  claim if succeeds {
     @history(student, skill) == (old self).history(student, skill) + answers
   }
 
-  // No other history changes.
-  tested claim every number in 0..@syllabus.names.size {
+  // No other history changes, and nor do any rates.
+  claim every number in 0..@syllabus.names.size {
     every other: Text {
       (other == student and @syllabus.names.position(skill) == number)
-        or @book.history(other, number) == (old self).book.history(other, number)
+        or @book.given(other, number) == (old self).book.given(other, number)
     }
   }
+
+  claim identical(@book.practice, old @book.practice)
+  claim if succeeds { @book.has_enrolled(old @book, student) }
 
   // Usually the student is known, and is going on with the skill that they began last.
   known = @book.quick_seat(student)
@@ -85,12 +99,21 @@ pub fn Course.record(edit self, student: Str, skill: Str, answers: [Answer]) fai
 
 // The student's answers for this skill, oldest first.
 pub fn Course.history(self, student: Str, skill: Str) -> [Answer] fails UnknownSkill {
+  claim fails == not @syllabus.names.has(skill)
+  claim if succeeds and @syllabus.names.position(skill) is some(number) {
+    result == @book.given(student, number)
+  }
+
+  claim never panics
+
   @book.history(student, @syllabus.number(skill))
 }
 
 // Fits each skill's rates to its answers, which changes every chance. Returns the fits by skill.
 // They don't depend on the earlier rates, or on how many cores do the work.
 pub fn Course.fit(edit self, options: FitOptions = FitOptions {}) -> ignorable Map<Text, Fit> {
+  claim @keeps_histories(old self)
+
   var by_skill = Map<Text, Fit>()
   for number, fit in @book.fit(options) { by_skill[@syllabus.names.key_at(number)] = fit }
   by_skill
@@ -109,6 +132,19 @@ pub fn Course.rates_for(self, student: Str, skill: Str) -> Rates fails UnknownSk
 
 // Judges every student by these rates, such as last term's, until the next `fit`.
 pub fn Course.set_rates(edit self, skill: Str, rates: Rates) fails UnknownSkill {
+  claim fails == not @syllabus.names.has(skill)
+  claim if fails { identical(self, old self) }
+  claim @keeps_histories(old self)
+  claim if succeeds {
+    identical(@rates(skill), rates)
+      and every student: Text { identical(@rates_for(student, skill), rates) }
+  }
+
+  // No other skill's rates change.
+  claim every number, practice in @book.practice {
+    @syllabus.names.position(skill) == number or identical(practice, (old @book.practice)[number])
+  }
+
   @book.set_rates(@syllabus.number(skill), rates)
 }
 

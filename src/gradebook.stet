@@ -6,11 +6,11 @@
 
 import parallel
 import ./advising { Evidence }
-import ./filing { Archive }
+import ./filing { Archive, File }
 import ./fitting { Fit, FitOptions }
 import ./grouping { Group, group_of }
 import ./lending { Label }
-import ./model { Answer, Rates }
+import ./model { Answer, Gains, Rates }
 import ./packing { Census }
 import ./practicing { Practice }
 import ./roster { Roster }
@@ -29,8 +29,103 @@ pub type Gradebook {
   desks: Roster<Desk>,
   stale: Set<Size>,  // The skills that have had new rates since their cards were worked out.
 }
+  claim @is_sound()
+
+// Whether each history has one card and a place of its own, and each card's counts and odds are
+// right.
+spec fn Gradebook.is_sound(self) -> Bool {
+  @practice.size <= @shelving.skills()
+    and @shelving.seat_groups.size == @desks.names.size
+    and (every seat, group in @shelving.seat_groups {
+      group == group_of(@desks.names.key_at(seat))
+    })
+    and (every skill, practice in @practice { @shelving.has_blanks(skill, practice.gains) })
+    and (every seat in 0..@desks.names.size { @is_sound_desk(seat) })
+    and every seat in 0..@desks.names.size {
+      every skill in 0..@practice.size { @is_sound_file(seat, skill) }
+    }
+}
+
+spec fn Gradebook.is_sound_desk(self, seat: Int) -> Bool {
+  require 0 <= seat < @desks.names.size
+
+  Desk { end: _, skill, shelf } = @desks.at(seat)
+  skill < @practice.size
+    and @shelving.has(seat, skill)
+    and @shelving.shelf_for(seat, skill) == shelf
+}
+
+// Only an open history can have answers that its card doesn't count. Only a stale skill's cards can
+// have odds that its rates don't give.
+spec fn Gradebook.is_sound_file(self, seat: Int, skill: Int) -> Bool {
+  require @has(seat, skill)
+
+  desk = @desks.at(seat)
+  file_at(@shelving, @archive, seat, skill) is some(file)
+    and (if desk.skill == skill { file.end == desk.end } else { file.is_settled() })
+    and (@stale.has(skill) or file.is_traced(@practice[skill].gains[@shelving.seat_groups[seat]]))
+}
+
+spec fn label_of(shelving: Shelving, seat: Int, skill: Int) -> Label {
+  require shelving.has(seat, skill)
+
+  Label { seat, skill, group: shelving.seat_groups[seat] }
+}
+
+spec fn file_at(shelving: Shelving, archive: Archive, seat: Int, skill: Int) -> File? {
+  opaque
+
+  if not shelving.has(seat, skill) { return none }
+  archive.file(label_of(shelving, seat, skill), shelving.card(seat, skill))
+}
+
+pub spec fn Gradebook.has(self, seat: Int, skill: Int) -> Bool {
+  0 <= seat < @desks.names.size and 0 <= skill < @practice.size and @shelving.has(seat, skill)
+}
+
+spec fn Gradebook.answers_at(self, seat: Int, skill: Int) -> [Answer] {
+  if file_at(@shelving, @archive, seat, skill) is some(file) { file.answers } else { [] }
+}
+
+// What `history` returns, in a form that proofs can use anywhere.
+pub spec fn Gradebook.given(self, student: Str, skill: Int) -> [Answer] {
+  if @desks.names.position(student) is some(seat) { @answers_at(seat, skill) } else { [] }
+}
+
+// Whether the same students have the same histories, but for these answers at the end of one.
+pub spec fn Gradebook.has_added(
+  self,
+  before: Gradebook,
+  seat: Int,
+  skill: Int,
+  answers: [Answer],
+) -> Bool {
+  identical(@desks.names, before.desks.names)
+    and @practice.size == before.practice.size
+    and every other_seat in 0..@desks.names.size {
+      every other_skill in 0..@practice.size {
+        @answers_at(other_seat, other_skill)
+          == before.answers_at(other_seat, other_skill)
+            + if other_seat == seat and other_skill == skill { answers } else { [] }
+      }
+    }
+}
+
+pub spec fn Gradebook.keeps_histories(self, before: Gradebook) -> Bool {
+  @has_added(before, 0, 0, [])
+}
+
+// Whether the students are those from before, and then this one if they're new.
+pub spec fn Gradebook.has_enrolled(self, before: Gradebook, student: Str) -> Bool {
+  (now, earlier) = (@desks.names, before.desks.names)
+  now.has(student)
+    and now.size == earlier.size + Int(not earlier.has(student))
+    and every seat in 0..earlier.size { now.key_at(seat) == earlier.key_at(seat) }
+}
 
 pub fn Gradebook.new(skills: Size) -> Gradebook {
+  claim result.practice.size == skills and result.students().is_empty()
+
   typical = Practice(fitting.typical_rates)
   Gradebook {
     practice: List.filled(skills, typical),
@@ -44,19 +139,27 @@ pub fn Gradebook.new(skills: Size) -> Gradebook {
 // In the order that they were first recorded.
 pub fn Gradebook.students(self) -> read Set<Text> { @desks.names }
 
-spec fn label_of(shelving: Shelving, seat: Int, skill: Int) -> Label {
-  require shelving.has(seat, skill)
-
-  Label { seat, skill, group: shelving.seat_groups[seat] }
-}
-
 // Returns the student's number if it's quick to find.
-pub inline fn Gradebook.quick_seat(self, student: Str) -> Size? { @desks.quick_number(student) }
+pub inline fn Gradebook.quick_seat(self, student: Str) -> Size? {
+  claim if result is some(seat) { @students().position(student) == seat }
+
+  @desks.quick_number(student)
+}
 
 pub inline fn Gradebook.open_skill(self, seat: Size) -> Size { @desks.at(seat).skill }
 
 // Adds answers for the student's open skill, or returns false if that would take any more work.
 pub inline fn Gradebook.record_at_desk(edit self, seat: Size, answers: [Answer]) -> Bool {
+  proved require seat < @students().size
+
+  claim if result {
+    @has_added(old self, seat, (old self).open_skill(seat), answers)
+  } else {
+    identical(self, old self)
+  }
+
+  claim identical(@practice, old @practice) and @open_skill(seat) == (old self).open_skill(seat)
+
   spec label = label_of(@shelving, seat, @open_skill(seat))
   spec card = @shelving.card(seat, label.skill)
   @archive.add_to_open(proof_only(label), proof_only(card), edit @desks.at(seat).end, answers)
@@ -64,15 +167,67 @@ pub inline fn Gradebook.record_at_desk(edit self, seat: Size, answers: [Answer])
 
 // Returns the student's number. A student who is new begins with this skill open.
 pub fn Gradebook.enroll(edit self, student: Str, skill: Size) -> Size {
+  proved require skill < @practice.size
+
+  claim @has_enrolled(old self, student)
+  claim @students().position(student) == result and identical(@practice, old @practice)
+  claim every other: Text {
+    every number in 0..@practice.size { @given(other, number) == (old self).given(other, number) }
+  }
+
   if @desks.number(student) is some(seat) { return seat }
 
   label = Label { seat: @desks.names.size, skill, group: group_of(student) }
   @shelving.add_student(proof_only(label.group))
+  proof blanks_are_empty(@shelving, @archive, @practice)
   @desks.add(student, open(edit @shelving, edit @archive, label))
+}
+
+proof fn blanks_are_empty(shelving: Shelving, archive: Archive, practice: [Practice]) {
+  require every skill, own in practice { shelving.has_blanks(skill, own.gains) }
+
+  claim every seat, group in shelving.seat_groups {
+    every skill, own in practice {
+      if shelving.shelf_for(seat, skill) is none {
+        file_at(shelving, archive, seat, skill) is some(file)
+          and file.answers.is_empty()
+          and file.is_traced(own.gains[group])
+      }
+    }
+  }
 }
 
 // Opens a history for a skill that the student hasn't begun.
 fn open(edit shelving: Shelving, edit archive: Archive, label: Label) -> Desk {
+  proved require shelving.has(label.seat, label.skill)
+    and label == label_of(shelving, label.seat, label.skill)
+
+  claim result.skill == label.skill and shelving.keeps_blanks(old shelving)
+  claim shelving.seat_groups == old shelving.seat_groups
+  claim shelving.shelf_for(label.seat, label.skill) == result.shelf
+  claim every seat in 0..shelving.seat_groups.size {
+    every skill in 0..shelving.skills() {
+      if (old shelving).shelf_for(seat, skill) is some(shelf) {
+        shelving.shelf_for(seat, skill) == shelf
+      }
+    }
+  }
+
+  claim every seat in 0..shelving.seat_groups.size {
+    every skill in 0..shelving.skills() {
+      if file_at(old shelving, old archive, seat, skill) is some(before) {
+        identical(
+          file_at(shelving, archive, seat, skill),
+          if seat == label.seat and skill == label.skill {
+            File { ..before, end: result.end }
+          } else {
+            before
+          },
+        )
+      }
+    }
+  }
+
   Label { seat, skill, group } = label
   shelf = shelving.shelf(seat, skill / shelf_size) else shelving.add_shelf(seat, group, skill)
   var card = shelving.get(shelf, skill)
@@ -85,6 +240,10 @@ fn open(edit shelving: Shelving, edit archive: Archive, label: Label) -> Desk {
 pub inline fn Gradebook.prefetch(self, seat: Size) { @shelving.prefetch_numbers(seat) }
 
 pub inline fn Gradebook.record(edit self, seat: Size, skill: Size, answers: [Answer]) {
+  proved require @has(seat, skill)
+
+  claim @has_added(old self, seat, skill, answers) and identical(@practice, old @practice)
+
   // A student who moves on to the next skill closes their open history.
   desk = @desks.at(seat)
   if desk.skill + 1 == skill {
@@ -107,6 +266,10 @@ pub inline fn Gradebook.record(edit self, seat: Size, skill: Size, answers: [Ans
 
 // The skill is the student's open one, or one that they haven't begun.
 fn Gradebook.record_in_open(edit self, seat: Size, skill: Size, answers: [Answer]) {
+  proved require @has(seat, skill)
+
+  claim @has_added(old self, seat, skill, answers) and identical(@practice, old @practice)
+
   if @open_skill(seat) != skill { @begin(seat, skill) }
   if @record_at_desk(seat, answers) { return }
 
@@ -119,8 +282,24 @@ fn Gradebook.record_in_open(edit self, seat: Size, skill: Size, answers: [Answer
   @desks.at(seat).end = @archive.end(card)
 }
 
+// Whether the card of the student's open history is up to date.
+spec fn Gradebook.is_settled(self, seat: Int) -> Bool {
+  require 0 <= seat < @desks.names.size
+
+  file_at(@shelving, @archive, seat, @open_skill(seat)) is some(file) and file.is_settled()
+}
+
 // Brings the card of the student's open history up to date.
 inline fn Gradebook.settle(edit self, seat: Size) {
+  proved require seat < @students().size
+
+  claim @keeps_histories(old self)
+    and identical(@practice, old @practice)
+    and identical(@desks, old @desks)
+  claim every other in 0..@students().size {
+    if other == seat or (old self).is_settled(other) { @is_settled(other) }
+  }
+
   Desk { end, skill, shelf } = @desks.at(seat)
   var card = @shelving.get(shelf, skill)
   gains = @practice[skill].gains[@shelving.owner(shelf, skill)]
@@ -130,18 +309,58 @@ inline fn Gradebook.settle(edit self, seat: Size) {
 
 // Closes the student's open history, and opens a new one for this skill.
 fn Gradebook.begin(edit self, seat: Size, skill: Size) {
-  Desk { end, skill: last, shelf } = @desks.at(seat)
-  group = @shelving.owner(shelf, last)
-  var card = @shelving.get(shelf, last)
-  spec label = Label { seat, skill: last, group }
-  @archive.close(proof_only(label), edit card, end, @practice[last].gains[group])
-  @shelving.put(proof_only(seat), shelf, last, card)
+  proved require @has(seat, skill) and @open_skill(seat) != skill
 
-  desk = open(edit @shelving, edit @archive, Label { seat, skill, group })
-  @desks.at(seat) = desk
+  claim @keeps_histories(old self)
+    and identical(@practice, old @practice)
+    and @open_skill(seat) == skill
+
+  desk = @desks.at(seat)
+  label = Label { seat, skill: desk.skill, group: @shelving.owner(desk.shelf, desk.skill) }
+  close(edit @shelving, edit @archive, label, desk, @practice[desk.skill].gains[label.group])
+  next = open(edit @shelving, edit @archive, Label { ..label, skill })
+  @desks.at(seat) = next
+}
+
+inline fn close(
+  edit shelving: Shelving,
+  edit archive: Archive,
+  label: Label,
+  desk: Desk,
+  gains: Gains,
+) {
+  proved require shelving.has(label.seat, label.skill)
+    and label == label_of(shelving, label.seat, label.skill)
+  proved require shelving.shelf_for(label.seat, label.skill) == desk.shelf
+  proved require file_at(shelving, archive, label.seat, label.skill) is some(file)
+    and file.end == desk.end
+
+  claim shelving.keeps_layout(old shelving) and shelving.keeps_blanks(old shelving)
+  claim every seat in 0..shelving.seat_groups.size {
+    every skill in 0..shelving.skills() {
+      if file_at(old shelving, old archive, seat, skill) is some(before) {
+        file_at(shelving, archive, seat, skill) is some(file)
+          and if seat == label.seat and skill == label.skill {
+            file.extends(before, [], gains) and file.is_settled()
+          } else {
+            identical(file, before)
+          }
+      }
+    }
+  }
+
+  var card = shelving.get(desk.shelf, label.skill)
+  archive.close(proof_only(label), edit card, desk.end, gains)
+  shelving.put(proof_only(label.seat), desk.shelf, label.skill, card)
 }
 
 pub fn Gradebook.history(self, student: Str, skill: Size) -> [Answer] {
+  require skill < @practice.size
+
+  claim result == @given(student, skill)
+  claim never panics
+
+  proof blanks_are_empty(@shelving, @archive, @practice)
   seat = @desks.number(student) else return []
   shelf = @shelving.shelf(seat, skill / shelf_size) else return []
   card = @shelving.get(shelf, skill)
@@ -151,6 +370,11 @@ pub fn Gradebook.history(self, student: Str, skill: Size) -> [Answer] {
 
 // What each of a student's histories shows, in order of skill.
 pub fn Gradebook.evidence(self, student: Str) -> List<Evidence> {
+  claim result.size == @practice.size
+  claim every skill, evidence in result {
+    evidence.is_from(@practice[skill].gains[group_of(student)], @given(student, skill))
+  }
+
   seat = @desks.number(student)
   if seat is some(number) { @shelving.prefetch_shelves(number) }
 
@@ -164,18 +388,57 @@ pub fn Gradebook.evidence(self, student: Str) -> List<Evidence> {
   }
 
   for skill in @stale {
+    invariant all.size == @practice.size and every number, evidence in all {
+      _rest.has(number) or evidence.is_from(@practice[number].gains[group], @given(student, number))
+    }
+
     all[skill] = Evidence(@practice[skill].gains[group], @history(student, skill))
   }
 
   all
 }
 
+spec fn Gradebook.is_on_card(
+  self,
+  evidence: Evidence,
+  seat: Size?,
+  group: Group,
+  skill: Int,
+) -> Bool {
+  if not (0 <= skill < @practice.size) { return true }
+  own = seat else return evidence.is_from(@practice[skill].gains[group], [])
+  @has(own, skill) and @archive.shows(@shelving.card(own, skill), evidence)
+}
+
 // What the student's cards say, which is out of date for a skill that's open or stale.
 inline fn Gradebook.read_cards(self, seat: Size?, group: Group) -> List<Evidence> {
+  proved require seat is not some(own)
+    or (own < @students().size and group == @shelving.seat_groups[own])
+
+  claim result.size == @practice.size
+  claim every skill, evidence in result { @is_on_card(evidence, seat, group, skill) }
+
   var all = List<Evidence>()
   all.reserve_exact(@shelving.units.size * shelf_size)
   for unit in 0..@shelving.units.size {
-    for card in @shelving.cards(seat, group, unit) { all.push(@archive.evidence(card)) }
+    invariant all.size == unit * shelf_size
+    invariant every skill, evidence in all { @is_on_card(evidence, seat, group, skill) }
+
+    for slot, card in @shelving.cards(seat, group, unit) {
+      invariant all.size == unit * shelf_size + slot
+      invariant every skill, evidence in all { @is_on_card(evidence, seat, group, skill) }
+
+      all.push(@archive.evidence(card))
+      proof if seat is none and all.size <= @practice.size {
+        filing.blank_is_empty(
+          @archive,
+          Label { seat: 0, skill: 0, group },
+          @practice[all.size - 1].gains[group],
+        )
+      }
+
+      prove @is_on_card(all[all.size - 1], seat, group, all.size - 1)
+    }
   }
 
   all.truncate(@practice.size)
@@ -184,14 +447,35 @@ inline fn Gradebook.read_cards(self, seat: Size?, group: Group) -> List<Evidence
 
 // This takes no time for each student, since it leaves their cards stale until the next fit.
 pub fn Gradebook.set_rates(edit self, skill: Size, rates: Rates) {
+  claim @keeps_histories(old self)
+  claim identical(@practice, (old @practice).with_item_at(skill, Practice(rates)))
+
+  proof blanks_are_empty(@shelving, @archive, @practice)
   @practice[skill] = Practice(rates)
   @shelving.renew_blanks(skill, @practice[skill].gains)
+  proof blanks_are_empty(@shelving, @archive, @practice)
+  prove every seat in 0..@desks.names.size {
+    every other in 0..@practice.size {
+      (other == skill and @shelving.shelf_for(seat, other) is none)
+        or identical(
+          file_at(@shelving, @archive, seat, other),
+          file_at(old @shelving, @archive, seat, other),
+        )
+    }
+  }
+
   if not @shelving.units[skill / shelf_size].shelves.is_empty() { @stale.add(skill) }
 }
 
 // Fits every skill, and returns the fits to all of its students' answers.
 pub fn Gradebook.fit(edit self, options: FitOptions) -> List<Fit> {
-  for seat in 0..@desks.names.size { @settle(seat) }
+  claim @keeps_histories(old self)
+
+  for seat in 0..@desks.names.size {
+    invariant @keeps_histories(old self) and every done in 0..seat { @is_settled(done) }
+
+    @settle(seat)
+  }
 
   refits = parallel.filled_by(@practice.size, skill => practicing.refit(@census(skill), options))
   @adopt(refits.map(refit => refit.practice))
@@ -200,10 +484,15 @@ pub fn Gradebook.fit(edit self, options: FitOptions) -> List<Fit> {
 
 // Judges everyone by new rates, and works out every card again.
 fn Gradebook.adopt(edit self, take practice: List<Practice>) {
+  proved require practice.size == @practice.size
+
+  claim @keeps_histories(old self) and identical(@practice, practice)
+
   @practice = practice
   @archive.retrace_long(@practice)
   @shelving.retrace(@archive, @practice)
   @stale.clear()
+  proof blanks_are_empty(@shelving, @archive, @practice)
 }
 
 fn Gradebook.census(self, skill: Size) -> Census {

@@ -223,6 +223,15 @@ pub inline fn Shelving.put(edit self, seat: ProofOnly<Size>, shelf: u32, skill: 
 
 // The student's cards for one unit. A student who has no seat is a beginner.
 pub inline fn Shelving.cards(self, seat: Size?, group: Group, unit: Size) -> read Shelf {
+  claim every slot, card in result {
+    if seat is some(own) {
+      @has(own, unit * shelf_size + slot)
+        and (group != @seat_groups[own] or identical(card, @card(own, unit * shelf_size + slot)))
+    } else {
+      unit < @units.size and identical(card, @units[unit].blanks[group][slot])
+    }
+  }
+
   shelf = if seat is some(own) { @shelf(own, unit) } else { none }
   if shelf is some(own) { @units[unit].shelves[own] } else { @units[unit].blanks[group] }
 }
@@ -243,14 +252,16 @@ pub inline fn Shelving.prefetch_shelves(self, seat: Size) {
 // Makes a skill's blank cards for new gains, and leaves the shelves as they are.
 pub fn Shelving.renew_blanks(edit self, skill: Size, gains: [Gains; groups]) {
   claim @keeps_layout(old self) and @has_blanks(skill, gains)
-  claim every number, unit in @units { identical(unit.shelves, (old @units)[number].shelves) }
   claim every other in 0..@skills() {
-    every group in 0..groups {
-      other == skill
-        or identical(
-          @units[other / shelf_size].blanks[group][other % shelf_size],
-          (old @units)[other / shelf_size].blanks[group][other % shelf_size],
-        )
+    every others: [Gains; groups] {
+      if other != skill and (old self).has_blanks(other, others) { @has_blanks(other, others) }
+    }
+  }
+
+  claim every seat in 0..@seat_groups.size {
+    every other in 0..@skills() {
+      (other == skill and @shelf_for(seat, other) is none)
+        or identical(@card(seat, other), (old self).card(seat, other))
     }
   }
 
