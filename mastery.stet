@@ -9,7 +9,7 @@ import parallel
 import ./src/advising
 import ./src/fitting
 import ./src/gradebook { Gradebook }
-import ./src/model
+import ./src/model { Gains }
 import ./src/prerequisites { Syllabus }
 import ./src/tracing
 
@@ -161,6 +161,17 @@ pub fn Course.chance(self, student: Str, skill: Str) -> F64 fails UnknownSkill {
 // Where the student stands on every skill, and what to practice next. A student who has no answers
 // is a beginner, and needn't be recorded first.
 pub fn Course.progress(self, student: Str) -> Progress {
+  claim @is_progress_of(student, result)
+
+  // These are the chances and the histories that the other calls give.
+  claim every standing in result.skills {
+    if @chance(student, standing.skill) returns chance { identical(standing.chance, chance) }
+  }
+
+  claim every standing in result.skills {
+    standing.answers == @history(student, standing.skill).size
+  }
+
   claim advising.respects_prerequisites(@syllabus, result.skills)
   claim every number, standing in result.skills { standing.skill == @syllabus.names.key_at(number) }
 
@@ -184,14 +195,66 @@ pub fn Course.progress(self, student: Str) -> Progress {
 
   evidence = @book.evidence(student)
   skills = advising.standings(@syllabus, @bar, evidence)
+  prove evidence.map(item => item.meets(@bar))
+    == skills.map(standing => standing.status is :mastered)
   next = advising.choose(skills).map(number => skills[number].skill)
   Progress { student, skills, next }
 }
 
+// The chance that comes from tracing the student's whole history for a skill, at their rates.
+spec fn Course.traced_chance(self, student: Str, number: Int) -> F64 {
+  require 0 <= number < @book.practice.size
+
+  tracing.traced_chance(
+    Gains(@book.practice[number].rates_for(student)),
+    @book.given(student, number),
+  )
+}
+
+// Whether that chance and the student's right answers both reach the bar.
+spec fn Course.is_mastered(self, student: Str, number: Int) -> Bool {
+  require 0 <= number < @book.practice.size
+
+  @traced_chance(student, number) >= @bar.chance
+    and model.rights_in(@book.given(student, number)) >= @bar.right_answers
+}
+
+// All that a Progress says, in terms of the student's histories, their rates and the bar.
+spec fn Course.is_progress_of(self, student: Str, progress: Progress) -> Bool {
+  mastered = progress.skills.map(standing => standing.status is :mastered)
+  progress.student == student
+    and progress.skills.size == @syllabus.needs.size
+    and (every number, standing in progress.skills {
+      standing.skill == @syllabus.names.key_at(number)
+        and standing.answers == @book.given(student, number).size
+        and identical(standing.chance, @traced_chance(student, number))
+        and mastered[number] == @is_mastered(student, number)
+        and (standing.status is :ready)
+          == (not mastered[number] and @syllabus.is_unlocked(mastered, number))
+    })
+    and if progress.next is some(skill) {
+      any number, standing in progress.skills {
+        standing.skill == skill
+          and standing.status is :ready
+          and advising.is_closest(progress.skills, number)
+      }
+    } else {
+      every is_mastered in mastered { is_mastered }
+    }
+}
+
 // The students, in the order that they were first recorded.
-pub fn Course.students(self) -> List<Text> { @book.students().keys() }
+pub fn Course.students(self) -> List<Text> {
+  claim result.size == @book.students().size
+  claim every seat, student in result { student == @book.students().key_at(seat) }
+
+  @book.students().keys()
+}
 
 // Every student's progress, in that order.
 pub fn Course.report(self) -> List<Progress> {
+  claim result.size == @book.students().size
+  claim every seat, progress in result { @is_progress_of(@book.students().key_at(seat), progress) }
+
   parallel.filled_by(@book.students().size, number => @progress(@book.students().key_at(number)))
 }

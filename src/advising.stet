@@ -59,6 +59,7 @@ pub fn standings(syllabus: Syllabus, bar: Bar, evidence: [Evidence]) -> List<Sta
   claim every skill, standing in result {
     standing.skill == syllabus.names.key_at(skill)
       and identical(standing.chance, evidence[skill].chance)
+      and standing.answers == evidence[skill].answers
   }
 
   claim respects_prerequisites(syllabus, result)
@@ -109,15 +110,39 @@ pub fn choose(standings: [Standing]) -> Int? {
     every standing in standings { standing.status is not :ready }
   }
 
+  claim if result is some(skill) and every standing in standings { standing.chance >= 0.0 } {
+    is_closest(standings, skill)
+  }
+
   // There's only one branch, and it's seldom taken.
   var best: Int? = none, top = 0.0
   for skill, standing in standings {
+    invariant if best is some(leader) {
+      0 <= leader < skill and identical(top, standings[leader].chance)
+    } else {
+      every at in 0..skill { standings[at].status is not :ready }
+    }
+
+    invariant if best is some(leader) and every each in standings { each.chance >= 0.0 } {
+      is_closest(standings[..skill], leader)
+    }
+
     if (standing.status is :ready) & ((best is none) | (standing.chance > top)) {
       (best, top) = (skill, standing.chance)
     }
   }
 
   best
+}
+
+// No ready skill has a higher chance than this one, and no earlier one ties with it.
+pub spec fn is_closest(standings: [Standing], skill: Int) -> Bool {
+  0 <= skill < standings.size and every other, standing in standings {
+    if standing.status is :ready {
+      standing.chance <= standings[skill].chance
+        and (other >= skill or standing.chance < standings[skill].chance)
+    }
+  }
 }
 
 // No skill is ready while one that it needs isn't mastered.

@@ -229,7 +229,16 @@ pub proof fn blank_is_empty(archive: Archive, label: Label, gains: Gains) {
 }
 
 // A history as of when it was last settled.
-pub inline fn Archive.history(self, card: Card) -> [Answer] {
+pub inline fn Archive.history(self, label: ProofOnly<Label>, card: Card) -> [Answer] {
+  proved require @file(label, card) is not none
+
+  claim @file(label, card) is some(file) and result == file.answers[..file.settled]
+  claim never panics
+
+  @settled_answers(card)
+}
+
+inline fn Archive.settled_answers(self, card: Card) -> [Answer] {
   claim every label: Label {
     if @file(label, card) is some(file) { result == file.answers[..file.settled] }
   }
@@ -308,10 +317,11 @@ pub inline fn Archive.add_to_open(
   true
 }
 
-pub fn Archive.open_history(self, card: Card, end: Size) -> [Answer] {
-  claim every label: Label {
-    if @file(label, card) is some(file) and file.end == end { result == file.answers }
-  }
+pub fn Archive.open_history(self, label: ProofOnly<Label>, card: Card, end: Size) -> [Answer] {
+  proved require @file(label, card) is some(file) and file.end == end
+
+  claim @file(label, card) is some(file) and result == file.answers
+  claim never panics
 
   @pool.cells[@start(card)..end]
 }
@@ -570,5 +580,7 @@ pub spec fn Archive.has_retraced(self, card: Card, before: Card, gains: Gains) -
 pub inline fn Archive.retrace(self, edit card: Card, gains: Gains) {
   claim @has_retraced(card, old card, gains)
 
-  if not card.has(:long) { card.odds = tracing.follow_short(gains, @history(card)) }
+  if not card.has(:long) {
+    card.odds = tracing.follow_short(gains, @settled_answers(card))
+  }
 }

@@ -15,6 +15,7 @@ import ./packing { Census }
 import ./practicing { Practice }
 import ./roster { Roster }
 import ./shelving { Shelving, shelf_size }
+import ./tracing
 
 // A loop over shelves fetches the answers for the one that's this far ahead.
 const look_ahead = 8
@@ -89,6 +90,8 @@ spec fn Gradebook.answers_at(self, seat: Int, skill: Int) -> [Answer] {
 
 // What `history` returns, in a form that proofs can use anywhere.
 pub spec fn Gradebook.given(self, student: Str, skill: Int) -> [Answer] {
+  claim result.size <= tracing.max_level
+
   if @desks.names.position(student) is some(seat) { @answers_at(seat, skill) } else { [] }
 }
 
@@ -365,7 +368,12 @@ pub fn Gradebook.history(self, student: Str, skill: Size) -> [Answer] {
   shelf = @shelving.shelf(seat, skill / shelf_size) else return []
   card = @shelving.get(shelf, skill)
   desk = @desks.at(seat)
-  if desk.skill == skill { @archive.open_history(card, desk.end) } else { @archive.history(card) }
+  spec label = label_of(@shelving, seat, skill)
+  if desk.skill == skill {
+    @archive.open_history(proof_only(label), card, desk.end)
+  } else {
+    @archive.history(proof_only(label), card)
+  }
 }
 
 // What each of a student's histories shows, in order of skill.
@@ -496,13 +504,21 @@ fn Gradebook.adopt(edit self, take practice: List<Practice>) {
 }
 
 fn Gradebook.census(self, skill: Size) -> Census {
+  proved require skill < @practice.size
+
   unit = @shelving.units[skill / shelf_size]
   slot = skill % shelf_size
   var census = Census()
   for number, shelf in unit.shelves {
     if unit.shelves.get(number + 2 * look_ahead) is some(far) { far.prefetch(slot) }
     if unit.shelves.get(number + look_ahead) is some(near) { @archive.prefetch(near[slot]) }
-    census.add(unit.owners[number], @archive.history(shelf[slot]))
+    spec seat = unit.seats[number]
+    prove @shelving.shelf_for(seat, skill) == number
+      and identical(shelf[slot], @shelving.card(seat, skill))
+    census.add(
+      unit.owners[number],
+      @archive.history(proof_only(label_of(@shelving, seat, skill)), shelf[slot]),
+    )
   }
 
   census

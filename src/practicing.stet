@@ -14,8 +14,9 @@ import ./packing { Census }
 pub type Practice {
   pub readonly rates: Rates,
   pub readonly group_rates: [Rates; groups],
-  pub readonly gains: [Gains; groups],  // These are worked out from `group_rates`.
+  pub readonly gains: [Gains; groups],
 }
+  claim every group, rates in @group_rates { identical(@gains[group], Gains(rates)) }
 
 // Judges everyone by the same rates.
 pub fn Practice.new(rates: Rates) -> Practice {

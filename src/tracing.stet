@@ -104,6 +104,8 @@ pub inline fn plain_chance(odds: F64) -> F64 { 1.0 - 1.0 / (1.0 + odds) }
 pub spec fn traced_chance(gains: Gains, history: [Answer]) -> F64 {
   require history.size <= max_level
 
+  claim 0.0 <= result <= 1.0
+
   if history.size <= max_short {
     plain_chance(plain_odds_after(gains, history))
   } else {
