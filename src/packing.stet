@@ -1,21 +1,11 @@
 // Lays separate histories side by side, one in each SIMD lane.
-//
-// The passes take answers four at a time, as a digit whose lowest bit is 1 if the first of them is
-// right. What's left over comes first, as the lead: a digit with zero to three answers in its low
-// bits, and then a 1 to mark their end.
 
 import sorted/numbers
+import ./encoding { digit_size, max_short_digits }
 import ./grouping { Group, groups }
 import ./model { Answer }
 
 pub const lanes = 8
-pub const digit_size = 4
-
-// A history with no more digits than this after its lead is short, and fits in a u32.
-pub const max_short_digits = 7
-
-// A long history's digits come in stretches of this many, which fit in a u16.
-pub const stretch_digits = 4
 
 // A history that's repeated more often than this takes several lanes.
 pub const repeat_bits = 8
@@ -63,27 +53,14 @@ pub fn Census.add(edit self, group: Group, history: [Answer]) {
   if history.is_empty() { return }
 
   digits = history.size / digit_size
-  lead_size = history.size % digit_size
-  first = bits_of(history.first_items(32))
-  lead = (first & ((1 << lead_size) - 1)) | (1 << lead_size)
   if digits <= max_short_digits {
-    word = lead | ((first >> lead_size) << digit_size)
-    @short.push((u64(digits) << 40) | (u64(word) << 8) | group)
+    @short.push((u64(digits) << 40) | (u64(encoding.word_of(history)) << 8) | group)
     return
   }
 
-  parts = history[lead_size..].chunks(stretch_digits * digit_size)
-  stretches = parts.map(part => u16(bits_of(part)))
+  long = encoding.Long(history)
   rights = history.count(answer => answer is :right)
-  @long.push(Long { group, lead: u8(lead), digits, stretches, rights })
-}
-
-fn bits_of(answers: [Answer]) -> u32 {
-  require answers.size <= 32
-
-  var bits: u32 = 0
-  for at, answer in answers { bits |= u32(answer is :right) << at }
-  bits
+  @long.push(Long { group, lead: long.lead, digits, stretches: long.stretches, rights })
 }
 
 // A short history, and how many students in each group have it.

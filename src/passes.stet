@@ -8,8 +8,9 @@
 // Both take a digit of four answers at a time, and look up what it does in tables of 16 floats,
 // which is a single instruction with AVX-512.
 
+import ./encoding { digit_size, stretch_digits }
 import ./model { Gains }
-import ./packing { Batch, LongBlock, Sample, digit_size, lanes, repeat_bits, stretch_digits }
+import ./packing { Batch, LongBlock, Sample, lanes, repeat_bits }
 
 type Row = [F64; lanes]
 type Digits = [u64; lanes]  // Each lane's next digit is in its low bits.
