@@ -6,12 +6,12 @@
 
 import parallel
 import ./advising { Evidence }
+import ./counting { Census }
 import ./filing { Archive, File }
 import ./fitting { Fit, FitOptions }
 import ./grouping { Group, group_of }
 import ./lending { Label }
 import ./model { Answer, Gains, Rates }
-import ./packing { Census }
 import ./practicing { Practice }
 import ./roster { Roster }
 import ./shelving { Shelving, shelf_size }

@@ -1,4 +1,7 @@
 import random
+import ./counting { Census }
+import ./encoding { digit_size }
+import ./model { Answer }
 import ./plain { sample_of }
 
 fn marks(history: [Answer]) -> Text {
@@ -83,5 +86,5 @@ test "leaving a group out gives exactly the lanes that its absence would" {
     if group != 1 { others.add(group, history) }
   }
 
-  expect all.sorted().pack(1) == others.sorted().pack(none)
+  expect pack(all.sorted().without(1)) == pack(others.sorted().without(none))
 }

@@ -2,9 +2,10 @@
 // forgotten, so a history has one explanation for each moment at which the skill could have been
 // learned. This weighs them all, in logarithms so that nothing overflows.
 
+import ./counting { Census }
 import ./expecting { Expected, Tally }
 import ./model { Answer, Rates }
-import ./packing { Census, Sample }
+import ./packing { Sample }
 
 // Reads "1" as a right answer and "0" as a wrong one.
 pub fn answers(marks: Str) -> List<Answer> {
@@ -14,7 +15,7 @@ pub fn answers(marks: Str) -> List<Answer> {
 pub fn sample_of(histories: [List<Answer>]) -> Sample {
   var census = Census()
   for history in histories { census.add(0, history) }
-  census.sorted().pack(none)
+  packing.pack(census.sorted().without(none))
 }
 
 // Turns any four bytes into rates, and reaches both ends of each rate's range.

@@ -6,10 +6,11 @@
 // answers.
 
 import parallel
+import ./counting { Census }
 import ./fitting { Fit, FitOptions }
 import ./grouping { Group, group_of, groups }
 import ./model { Gains, Rates }
-import ./packing { Census }
+import ./packing
 
 pub type Practice {
   pub readonly rates: Rates,
@@ -34,7 +35,7 @@ pub fn refit(take census: Census, options: FitOptions) -> Refit {
 
   // The last fit leaves nobody out.
   fits = parallel.filled_by(groups + 1, left_out => {
-    fitting.fit(sorted.pack(Group.of(left_out)), options)
+    fitting.fit(packing.pack(sorted.without(Group.of(left_out))), options)
   })
 
   // Students are judged by the groups' fits, so the caller has to hear if one was cut short.
