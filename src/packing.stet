@@ -1,7 +1,8 @@
 // Lays separate histories side by side, one in each SIMD lane.
 
-import ./counting { Counts, Repeated, Roll, batches }
+import ./counting { Counts, Repeated, Roll, batches, has_word, students_with }
 import ./encoding { Long }
+import ./model { Answer }
 
 pub const lanes = 8
 
@@ -35,64 +36,278 @@ pub data Sample {
   wrongs: Int = 0,
 }
 
+// How many students the lanes with this word stand for.
+pub spec fn Batch.students_with(self, word: u32) -> Int {
+  lanes_with(@blocks, word) + repeats_of(@repeated, word)
+}
+
+spec fn lanes_with(blocks: [Block], word: u32) -> Int {
+  blocks.sum(block => block.count(each => each == word))
+}
+
+spec fn repeats_of(blocks: [RepeatedBlock], word: u32) -> Int {
+  blocks.sum(block => block.repeats_of(word))
+}
+
+spec fn RepeatedBlock.repeats_of(self, word: u32) -> Int {
+  range_list(0, lanes).sum(lane => if @words[lane] == word { @repeats[lane] } else { 0 })
+}
+
+// Whether this lane has the whole of a long history in order, and then only padding.
+spec fn LongBlock.has(self, lane: Int, long: Long) -> Bool {
+  0 <= lane < lanes
+    and @leads[lane] == long.lead
+    and @digits[lane] == long.digits
+    and long.stretches.size <= @stretches.size
+    and every at, stretch in @stretches { stretch[lane] == (long.stretches.get(at) else 0) }
+}
+
+// Whether the first lanes have these histories, one each, and the rest are padding.
+spec fn have_in_turn(blocks: [LongBlock], longs: [Long]) -> Bool {
+  blocks.size == longs.size.ceil_div(lanes) and every number, block in blocks {
+    every lane in 0..lanes {
+      if longs.get(number * lanes + lane) is some(long) {
+        block.has(lane, long)
+      } else {
+        block.digits[lane] == 0
+      }
+    }
+  }
+}
+
+spec fn hold_each_once(blocks: [LongBlock], longs: [Long]) -> Bool {
+  any order: List<Long> { is_permutation(order, longs) and have_in_turn(blocks, order) }
+}
+
+// Whether each of these histories is counted in exactly one lane, and no lane counts anything else.
+pub spec fn Sample.holds(self, histories: [List<Answer>]) -> Bool {
+  Counts { histories: @histories, rights: @rights, wrongs: @wrongs }.are_of(histories)
+    and (every digits, batch in @batches {
+      every word: u32 {
+        batch.students_with(word) == histories.count(history => has_word(history, digits, word))
+      }
+    })
+    and any longs: List<Long> {
+      counting.are_made_of(longs, histories) and hold_each_once(@long, longs)
+    }
+}
+
 pub fn pack(take roll: Roll) -> Sample {
+  claim every histories: List<List<Answer>> {
+    if roll.is_of(histories) { result.holds(histories) }
+  }
+
   var short = [Batch {}; batches]
-  for digits in 0..batches { short[digits] = pack_short(roll.short[digits]) }
+  for digits in 0..batches {
+    invariant every done in 0..digits {
+      every word: u32 {
+        short[done].students_with(word) == students_with(roll.short[done], word)
+      }
+    }
+
+    short[digits] = pack_short(roll.short[digits])
+  }
 
   Counts { histories, rights, wrongs } = roll.counts
   Sample { batches: short, long: pack_long(take roll.long), histories, rights, wrongs }
 }
 
 fn pack_short(kinds: [Repeated]) -> Batch {
+  claim every word: u32 { result.students_with(word) == students_with(kinds, word) }
+
+  var (singles, repeated) = split(kinds)
+
+  // Singles that don't fill a block go with the repeated ones, so that only those need padding.
+  full = singles.size / lanes * lanes
+  for at in full..singles.size {
+    invariant every word: u32 {
+      students_with(repeated, word)
+          + singles[..full].count(each => each == word)
+          + singles[at..].count(each => each == word)
+        == students_with(kinds, word)
+    }
+
+    repeated.push(Repeated { word: singles[at], students: 1 })
+  }
+
+  Batch { blocks: pack_singles(singles[..full]), repeated: pack_repeated(repeated) }
+}
+
+// Returns the words that just one student has, and then the others.
+fn split(kinds: [Repeated]) -> (List<u32>, List<Repeated>) {
+  claim every word: u32 {
+    result.0.count(each => each == word) + students_with(result.1, word)
+      == students_with(kinds, word)
+  }
+
   // Each kind is written to both lists, and kept in at most one, to avoid branches.
   var singles = List.filled(kinds.size, u32(0)), single_count = 0
   var repeated = List.filled(kinds.size, Repeated { word: 0, students: 0 }), repeated_count = 0
-  for kind in kinds {
+  for at, kind in kinds {
+    invariant 0 <= single_count <= at and 0 <= repeated_count <= at
+    invariant every word: u32 {
+      singles[..single_count].count(each => each == word)
+          + students_with(repeated[..repeated_count], word)
+        == students_with(kinds[..at], word)
+    }
+
+    spec (earlier_singles, earlier_repeated) = (singles[..single_count], repeated[..repeated_count])
     singles[single_count] = kind.word
     single_count += Int(kind.students == 1)
     repeated[repeated_count] = kind
     repeated_count += Int(kind.students > 1)
+    prove singles[..single_count]
+      == earlier_singles + if kind.students == 1 { [kind.word] } else { [] }
+    prove repeated[..repeated_count]
+      == earlier_repeated + if kind.students > 1 { [kind] } else { [] }
   }
 
-  // Singles that don't fill a block go with the repeated ones, so that only those need padding.
+  singles.truncate(single_count)
   repeated.truncate(repeated_count)
-  full = single_count / lanes
-  for word in singles[full * lanes..single_count] { repeated.push(Repeated { word, students: 1 }) }
+  (singles, repeated)
+}
 
-  var blocks = List.filled(full, [u32(0); lanes])
-  for number, edit block in blocks { block.copy_from(singles.chunk(number, lanes)) }
-  Batch { blocks, repeated: pack_repeated(repeated) }
+fn pack_singles(words: [u32]) -> List<Block> {
+  proved require words.size % lanes == 0
+
+  claim every word: u32 {
+    lanes_with(result, word) == words.count(each => each == word)
+  }
+
+  var blocks = List<Block>()
+  blocks.reserve_exact(words.size / lanes)
+  for number in 0..words.size / lanes {
+    invariant every word: u32 {
+      lanes_with(blocks, word) == words[..number * lanes].count(each => each == word)
+    }
+
+    var block = [u32(0); lanes]
+    block.copy_from(words[number * lanes..(number + 1) * lanes])
+    prove words[..(number + 1) * lanes] == words[..number * lanes] + block
+    blocks.push(block)
+  }
+
+  blocks
 }
 
 fn pack_repeated(kinds: [Repeated]) -> List<RepeatedBlock> {
-  var blocks = List<RepeatedBlock>(), used = 0
-  for kind in kinds {
-    for done in 0..Int(kind.students) by max_repeats {
-      if used % lanes == 0 { blocks.push(RepeatedBlock {}) }
-      blocks[used / lanes].words[used % lanes] = kind.word
-      blocks[used / lanes].repeats[used % lanes] = u8(min(kind.students - done, max_repeats))
+  claim every word: u32 { repeats_of(result, word) == students_with(kinds, word) }
+
+  var blocks = List<RepeatedBlock>(), used: Size = 0
+  for at, kind in kinds {
+    invariant are_padding_from(blocks, used)
+    invariant every word: u32 { repeats_of(blocks, word) == students_with(kinds[..at], word) }
+
+    var left = kind.students
+    while left > 0 {
+      invariant are_padding_from(blocks, used)
+      invariant every word: u32 {
+        repeats_of(blocks, word)
+          == students_with(kinds[..at], word)
+            + if word == kind.word { kind.students - left } else { 0 }
+      }
+
+      repeats = u8(min(left, max_repeats))
+      fill_lane(edit blocks, used, kind.word, repeats)
       used += 1
+      left -= repeats
     }
   }
 
   blocks
 }
 
+spec fn are_padding_from(blocks: [RepeatedBlock], used: Int) -> Bool {
+  0 <= used
+    and blocks.size == used.ceil_div(lanes)
+    and (used % lanes == 0
+      or every lane in used % lanes..lanes { blocks[used / lanes].repeats[lane] == 0 })
+}
+
+inline fn fill_lane(edit blocks: List<RepeatedBlock>, used: Size, word: u32, repeats: u8) {
+  proved require are_padding_from(blocks, used)
+
+  claim are_padding_from(blocks, used + 1)
+  claim every other: u32 {
+    repeats_of(blocks, other)
+      == repeats_of(old blocks, other) + if other == word { repeats } else { 0 }
+  }
+
+  if used % lanes == 0 { blocks.push(RepeatedBlock {}) }
+  blocks[used / lanes].fill(used % lanes, word, repeats)
+}
+
+inline fn RepeatedBlock.fill(edit self, lane: Size, word: u32, repeats: u8) {
+  proved require lane < lanes and @repeats[lane] == 0
+
+  claim every other in 0..lanes { other == lane or @repeats[other] == (old @repeats)[other] }
+  claim every other: u32 {
+    @repeats_of(other) == (old self).repeats_of(other) + if other == word { repeats } else { 0 }
+  }
+
+  @words[lane] = word
+  @repeats[lane] = repeats
+}
+
 // Histories of like length share a block, so that there's little padding.
 fn pack_long(take longs: List<Long>) -> List<LongBlock> {
+  claim hold_each_once(result, longs)
+
   longs.sort_by_int(long => -long.digits)
-  longs.chunks(lanes).map(group => pack_block(group))
+  List.filled_by(longs.size.ceil_div(lanes), number => {
+    pack_block(longs[number * lanes..min((number + 1) * lanes, longs.size)])
+  })
 }
 
 fn pack_block(group: [Long]) -> LongBlock {
   require group.size <= lanes
 
+  claim every lane in 0..lanes {
+    if group.get(lane) is some(long) { result.has(lane, long) } else { result.digits[lane] == 0 }
+  }
+
   var block = LongBlock {}
   for lane, long in group {
-    (block.leads[lane], block.digits[lane]) = (long.lead, long.digits)
-    block.stretches.grow_to(long.stretches.size, [0; lanes])
-    for at, stretch in long.stretches { block.stretches[at][lane] = stretch }
+    invariant every done in 0..lane { block.has(done, group[done]) }
+    invariant every later in lane..lanes {
+      block.digits[later] == 0 and every stretch in block.stretches { stretch[later] == 0 }
+    }
+
+    block.fill(lane, long)
   }
 
   block
+}
+
+inline fn LongBlock.fill(edit self, lane: Size, long: Long) {
+  proved require lane < lanes
+
+  claim @leads == (old @leads).with_item_at(lane, long.lead)
+    and @digits == (old @digits).with_item_at(lane, long.digits)
+  claim @stretches.size == max(old @stretches.size, long.stretches.size)
+  claim every at, stretch in @stretches {
+    every k in 0..lanes {
+      stretch[k]
+        == if k == lane and at < long.stretches.size {
+          long.stretches[at]
+        } else if at < old @stretches.size {
+          (old @stretches)[at][k]
+        } else {
+          0
+        }
+    }
+  }
+
+  (@leads[lane], @digits[lane]) = (long.lead, long.digits)
+  @stretches.grow_to(long.stretches.size, [0; lanes])
+  spec grown = @stretches
+  for at, stretch in long.stretches {
+    invariant @stretches.size == grown.size and every number, row in @stretches {
+      every k in 0..lanes {
+        row[k] == if k == lane and number < at { long.stretches[number] } else { grown[number][k] }
+      }
+    }
+
+    @stretches[at][lane] = stretch
+  }
 }
