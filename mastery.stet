@@ -86,6 +86,12 @@ pub fn Course.record(edit self, student: Str, skill: Str, answers: [Answer]) fai
   claim identical(@book.practice, old @book.practice)
   claim if succeeds { @book.has_enrolled(old @book, student) }
 
+  // The order in which a fit takes the students doesn't depend on what they answered.
+  claim if @syllabus.names.position(skill) is some(number)
+      and @book.students().position(student) is some(seat) {
+    @book.has_seated(old @book, seat, number)
+  }
+
   // Usually the student is known, and is going on with the skill that they began last.
   known = @book.quick_seat(student)
   if known is some(seat) and @syllabus.names.key_at(@book.open_skill(seat)) == skill {
@@ -112,7 +118,12 @@ pub fn Course.history(self, student: Str, skill: Str) -> [Answer] fails UnknownS
 // Fits each skill's rates to its answers, which changes every chance. Returns the fits by skill.
 // They don't depend on the earlier rates, or on how many cores do the work.
 pub fn Course.fit(edit self, options: FitOptions = FitOptions {}) -> ignorable Map<Text, Fit> {
-  claim @keeps_histories(old self)
+  claim @keeps_histories(old self) and @book.keeps_takers(old @book)
+
+  // Each group's rates are fitted to every history from the other groups, and none from their own.
+  claim every number, practice in @book.practice {
+    practice.is_fitted_to((old @book).entries(number), options)
+  }
 
   var by_skill = Map<Text, Fit>()
   for number, fit in @book.fit(options) { by_skill[@syllabus.names.key_at(number)] = fit }
@@ -134,7 +145,7 @@ pub fn Course.rates_for(self, student: Str, skill: Str) -> Rates fails UnknownSk
 pub fn Course.set_rates(edit self, skill: Str, rates: Rates) fails UnknownSkill {
   claim fails == not @syllabus.names.has(skill)
   claim if fails { identical(self, old self) }
-  claim @keeps_histories(old self)
+  claim @keeps_histories(old self) and @book.keeps_takers(old @book)
   claim if succeeds {
     identical(@rates(skill), rates)
       and every student: Text { identical(@rates_for(student, skill), rates) }

@@ -169,7 +169,7 @@ pub type Sorted {
   }
 
 pub fn Census.sorted(take self) -> Sorted {
-  claim result.entries == @entries
+  claim identical(result.entries, @entries)
 
   var short = [List<Kind>(); batches]
   for digits in 0..batches {

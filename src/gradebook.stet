@@ -6,13 +6,13 @@
 
 import parallel
 import ./advising { Evidence }
-import ./counting { Census }
+import ./counting { Census, Entry }
 import ./filing { Archive, File }
 import ./fitting { Fit, FitOptions }
 import ./grouping { Group, group_of }
 import ./lending { Label }
 import ./model { Answer, Gains, Rates }
-import ./practicing { Practice }
+import ./practicing { Practice, Refit }
 import ./roster { Roster }
 import ./shelving { Shelving, shelf_size }
 import ./tracing
@@ -118,6 +118,48 @@ pub spec fn Gradebook.keeps_histories(self, before: Gradebook) -> Bool {
   @has_added(before, 0, 0, [])
 }
 
+// The students who have a card for this skill, in the order that a fit takes them.
+pub spec fn Gradebook.takers(self, skill: Int) -> [Size] {
+  if 0 <= skill < @practice.size { @shelving.takers(skill) } else { [] }
+}
+
+// What a fit of this skill is given.
+pub spec fn Gradebook.entries(self, skill: Int) -> [Entry] {
+  claim result.size == @takers(skill).size
+  claim every at, seat in @takers(skill) {
+    seat < @students().size
+      and result[at].group == group_of(@students().key_at(seat))
+      and result[at].history == @given(@students().key_at(seat), skill)
+  }
+
+  @takers(skill)
+    .map(seat => Entry { group: @shelving.seat_groups[seat], history: @answers_at(seat, skill) })
+}
+
+// So a fit is given every student who has any answers, and each just once.
+pub proof fn everybody_is_taken_once(book: Gradebook, skill: Size) {
+  require skill < book.practice.size
+
+  claim every seat in 0..book.students().size {
+    book.given(book.students().key_at(seat), skill).is_empty() or book.takers(skill).has(seat)
+  }
+
+  claim every at, seat in book.takers(skill) {
+    every earlier in 0..at { book.takers(skill)[earlier] != seat }
+  }
+
+  blanks_are_empty(book.shelving, book.archive, book.practice)
+}
+
+pub spec fn Gradebook.keeps_takers(self, before: Gradebook) -> Bool {
+  @shelving.keeps_layout(before.shelving)
+}
+
+// Whether this student has joined the takers of this skill's unit, unless they already had.
+pub spec fn Gradebook.has_seated(self, before: Gradebook, seat: Int, skill: Int) -> Bool {
+  @shelving.has_seated(before.shelving, seat, skill)
+}
+
 // Whether the students are those from before, and then this one if they're new.
 pub spec fn Gradebook.has_enrolled(self, before: Gradebook, student: Str) -> Bool {
   (now, earlier) = (@desks.names, before.desks.names)
@@ -161,6 +203,7 @@ pub inline fn Gradebook.record_at_desk(edit self, seat: Size, answers: [Answer])
     identical(self, old self)
   }
 
+  claim @has_seated(old self, seat, (old self).open_skill(seat)) and @keeps_takers(old self)
   claim identical(@practice, old @practice) and @open_skill(seat) == (old self).open_skill(seat)
 
   spec label = label_of(@shelving, seat, @open_skill(seat))
@@ -173,17 +216,31 @@ pub fn Gradebook.enroll(edit self, student: Str, skill: Size) -> Size {
   proved require skill < @practice.size
 
   claim @has_enrolled(old self, student)
+  claim identical(self, old self) or @has_seated(old self, result, skill)
   claim @students().position(student) == result and identical(@practice, old @practice)
   claim every other: Text {
     every number in 0..@practice.size { @given(other, number) == (old self).given(other, number) }
   }
 
-  if @desks.number(student) is some(seat) { return seat }
+  if @desks.number(student) is some(known) { return known }
 
   label = Label { seat: @desks.names.size, skill, group: group_of(student) }
   @shelving.add_student(proof_only(label.group))
   proof blanks_are_empty(@shelving, @archive, @practice)
-  @desks.add(student, open(edit @shelving, edit @archive, label))
+  seat = @desks.add(student, open(edit @shelving, edit @archive, label))
+  prove every other_seat in 0..=seat {
+    every number in 0..@practice.size {
+      @answers_at(other_seat, number)
+        == if other_seat == seat { [] } else { (old self).answers_at(other_seat, number) }
+    }
+  }
+
+  prove every other: Text {
+    @desks.names.position(other)
+      == if other == student { seat } else { (old @desks.names).position(other) }
+  }
+
+  seat
 }
 
 proof fn blanks_are_empty(shelving: Shelving, archive: Archive, practice: [Practice]) {
@@ -207,6 +264,7 @@ fn open(edit shelving: Shelving, edit archive: Archive, label: Label) -> Desk {
 
   claim result.skill == label.skill and shelving.keeps_blanks(old shelving)
   claim shelving.seat_groups == old shelving.seat_groups
+  claim shelving.has_seated(old shelving, label.seat, label.skill)
   claim shelving.shelf_for(label.seat, label.skill) == result.shelf
   claim every seat in 0..shelving.seat_groups.size {
     every skill in 0..shelving.skills() {
@@ -246,6 +304,7 @@ pub inline fn Gradebook.record(edit self, seat: Size, skill: Size, answers: [Ans
   proved require @has(seat, skill)
 
   claim @has_added(old self, seat, skill, answers) and identical(@practice, old @practice)
+  claim @has_seated(old self, seat, skill)
 
   // A student who moves on to the next skill closes their open history.
   desk = @desks.at(seat)
@@ -272,6 +331,7 @@ fn Gradebook.record_in_open(edit self, seat: Size, skill: Size, answers: [Answer
   proved require @has(seat, skill)
 
   claim @has_added(old self, seat, skill, answers) and identical(@practice, old @practice)
+  claim @has_seated(old self, seat, skill)
 
   if @open_skill(seat) != skill { @begin(seat, skill) }
   if @record_at_desk(seat, answers) { return }
@@ -299,6 +359,7 @@ inline fn Gradebook.settle(edit self, seat: Size) {
   claim @keeps_histories(old self)
     and identical(@practice, old @practice)
     and identical(@desks, old @desks)
+  claim @keeps_takers(old self)
   claim every other in 0..@students().size {
     if other == seat or (old self).is_settled(other) { @is_settled(other) }
   }
@@ -317,6 +378,7 @@ fn Gradebook.begin(edit self, seat: Size, skill: Size) {
   claim @keeps_histories(old self)
     and identical(@practice, old @practice)
     and @open_skill(seat) == skill
+  claim @has_seated(old self, seat, skill)
 
   desk = @desks.at(seat)
   label = Label { seat, skill: desk.skill, group: @shelving.owner(desk.shelf, desk.skill) }
@@ -455,7 +517,7 @@ inline fn Gradebook.read_cards(self, seat: Size?, group: Group) -> List<Evidence
 
 // This takes no time for each student, since it leaves their cards stale until the next fit.
 pub fn Gradebook.set_rates(edit self, skill: Size, rates: Rates) {
-  claim @keeps_histories(old self)
+  claim @keeps_histories(old self) and @keeps_takers(old self)
   claim identical(@practice, (old @practice).with_item_at(skill, Practice(rates)))
 
   proof blanks_are_empty(@shelving, @archive, @practice)
@@ -477,15 +539,22 @@ pub fn Gradebook.set_rates(edit self, skill: Size, rates: Rates) {
 
 // Fits every skill, and returns the fits to all of its students' answers.
 pub fn Gradebook.fit(edit self, options: FitOptions) -> List<Fit> {
-  claim @keeps_histories(old self)
+  claim @keeps_histories(old self) and @keeps_takers(old self)
+  claim result.size == @practice.size
+  claim every skill, practice in @practice {
+    practice.is_fitted_to((old self).entries(skill), options)
+      and identical(result[skill].rates, practice.rates)
+  }
 
   for seat in 0..@desks.names.size {
+    invariant @keeps_takers(old self)
     invariant @keeps_histories(old self) and every done in 0..seat { @is_settled(done) }
 
     @settle(seat)
   }
 
-  refits = parallel.filled_by(@practice.size, skill => practicing.refit(@census(skill), options))
+  prove every skill in 0..@practice.size { @entries(skill) == (old self).entries(skill) }
+  refits = parallel.filled_by(@practice.size, skill => @refit(skill, options))
   @adopt(refits.map(refit => refit.practice))
   refits.map(refit => refit.overall)
 }
@@ -494,7 +563,7 @@ pub fn Gradebook.fit(edit self, options: FitOptions) -> List<Fit> {
 fn Gradebook.adopt(edit self, take practice: List<Practice>) {
   proved require practice.size == @practice.size
 
-  claim @keeps_histories(old self) and identical(@practice, practice)
+  claim @keeps_histories(old self) and @keeps_takers(old self) and identical(@practice, practice)
 
   @practice = practice
   @archive.retrace_long(@practice)
@@ -503,13 +572,26 @@ fn Gradebook.adopt(edit self, take practice: List<Practice>) {
   proof blanks_are_empty(@shelving, @archive, @practice)
 }
 
+fn Gradebook.refit(self, skill: Size, options: FitOptions) -> Refit {
+  proved require skill < @practice.size and every seat in 0..@students().size { @is_settled(seat) }
+
+  claim result.practice.is_fitted_to(@entries(skill), options)
+  claim identical(result.overall.rates, result.practice.rates)
+
+  practicing.refit(@census(skill), options)
+}
+
 fn Gradebook.census(self, skill: Size) -> Census {
-  proved require skill < @practice.size
+  proved require skill < @practice.size and every seat in 0..@students().size { @is_settled(seat) }
+
+  claim result.entries == @entries(skill)
 
   unit = @shelving.units[skill / shelf_size]
   slot = skill % shelf_size
   var census = Census()
   for number, shelf in unit.shelves {
+    invariant census.entries == @entries(skill)[..number]
+
     if unit.shelves.get(number + 2 * look_ahead) is some(far) { far.prefetch(slot) }
     if unit.shelves.get(number + look_ahead) is some(near) { @archive.prefetch(near[slot]) }
     spec seat = unit.seats[number]

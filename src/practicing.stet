@@ -6,10 +6,10 @@
 // answers.
 
 import parallel
-import ./counting { Census }
+import ./counting { Census, Entry, Roll, Sorted, histories_without }
 import ./fitting { Fit, FitOptions }
 import ./grouping { Group, group_of, groups }
-import ./model { Gains, Rates }
+import ./model { Answer, Gains, Rates }
 import ./packing
 
 pub type Practice {
@@ -28,23 +28,88 @@ pub fn Practice.rates_for(self, student: Str) -> Rates { @group_rates[group_of(s
 
 pub data Refit { overall: Fit, practice: Practice }
 
+fn fit_to(take roll: Roll, options: FitOptions) -> Fit { fitting.fit(packing.pack(roll), options) }
+
+// Whether these rates come from a fit that was given each of these histories once, and nothing
+// else.
+pub spec fn are_fitted_to(rates: Rates, histories: [List<Answer>], options: FitOptions) -> Bool {
+  opaque
+
+  any roll: Roll { roll.is_of(histories) and is_fit_to(rates, roll, options) }
+}
+
+spec fn is_fit_to(rates: Rates, roll: Roll, options: FitOptions) -> Bool {
+  fit_to(roll, options) returns _ and identical(rates, fit_to(roll, options).rates)
+}
+
+pub proof fn same_histories_give_same_rates(
+  a: Rates,
+  b: Rates,
+  histories: [List<Answer>],
+  options: FitOptions,
+) {
+  require are_fitted_to(a, histories, options), are_fitted_to(b, histories, options)
+
+  claim identical(a, b)
+
+  prove every one: Roll {
+    every other: Roll {
+      if one.is_of(histories) and other.is_of(histories) { identical(one, other) }
+    }
+  } by {
+    counting.histories_have_one_roll(one, other, histories)
+  }
+}
+
+// Whether each group's rates are fitted to all the other groups, and the skill's to everybody.
+pub spec fn Practice.is_fitted_to(self, entries: [Entry], options: FitOptions) -> Bool {
+  are_fitted_to(@rates, histories_without(entries, none), options)
+    and every group, rates in @group_rates {
+      are_fitted_to(rates, histories_without(entries, u8(group)), options)
+    }
+}
+
 // Each fit starts afresh. Starting from the overall rates, or from the last ones, would be faster,
 // but would let a student's own answers back in.
 pub fn refit(take census: Census, options: FitOptions) -> Refit {
+  claim result.practice.is_fitted_to(census.entries, options)
+  claim identical(result.overall.rates, result.practice.rates)
+
   sorted = census.sorted()
 
   // The last fit leaves nobody out.
-  fits = parallel.filled_by(groups + 1, left_out => {
-    fitting.fit(packing.pack(sorted.without(Group.of(left_out))), options)
-  })
+  fits =
+    parallel.filled_by(groups + 1, left_out => fit_without(sorted, Group.of(left_out), options))
 
   // Students are judged by the groups' fits, so the caller has to hear if one was cut short.
   overall = Fit { ..fits[groups], converged: fits.all(fit => fit.converged) }
-  var practice = Practice(overall.rates)
-  for group in 0..groups {
-    practice.group_rates[group] = fits[group].rates
-    practice.gains[group] = Gains(fits[group].rates)
+  practice = Practice.by_group(overall.rates, fits[..groups])
+  prove are_fitted_to(practice.rates, histories_without(sorted.entries, none), options)
+  prove every group, rates in practice.group_rates {
+    are_fitted_to(rates, histories_without(sorted.entries, u8(group)), options)
   }
 
+  prove practice.is_fitted_to(sorted.entries, options)
   Refit { overall, practice }
+}
+
+fn Practice.by_group(rates: Rates, fits: [Fit]) -> Practice {
+  require fits.size == groups
+
+  claim identical(result.rates, rates)
+  claim every group, own in result.group_rates { identical(own, fits[group].rates) }
+
+  var practice = Practice(rates)
+  for group, fit in fits {
+    practice.group_rates[group] = fit.rates
+    practice.gains[group] = Gains(fit.rates)
+  }
+
+  practice
+}
+
+fn fit_without(sorted: Sorted, left_out: Group?, options: FitOptions) -> Fit {
+  claim are_fitted_to(result.rates, histories_without(sorted.entries, left_out), options)
+
+  fit_to(sorted.without(left_out), options)
 }

@@ -125,6 +125,15 @@ pub spec fn Shelving.keeps_layout(self, before: Shelving) -> Bool {
     and every number, unit in @units { unit.seats == before.units[number].seats }
 }
 
+// Whether this student now has a shelf for this skill, which is the last if it's new.
+pub spec fn Shelving.has_seated(self, before: Shelving, seat: Int, skill: Int) -> Bool {
+  @units.size == before.units.size and every number, unit in @units {
+    earlier = before.units[number].seats
+    unit.seats
+      == earlier + if number == skill / shelf_size and not earlier.has(seat) { [seat] } else { [] }
+  }
+}
+
 pub spec fn Shelving.keeps_blanks(self, before: Shelving) -> Bool {
   @units.size == before.units.size
     and every number, unit in @units { identical(unit.blanks, before.units[number].blanks) }
@@ -163,10 +172,7 @@ pub fn Shelving.add_shelf(edit self, seat: Size, group: Group, skill: Size) -> u
   claim @seat_groups == old @seat_groups
     and @keeps_cards(old self)
     and @shelf_for(seat, skill) == result
-  claim every number, unit in @units {
-    unit.seats
-      == (old @units)[number].seats + if number == skill / shelf_size { [seat] } else { [] }
-  }
+  claim @has_seated(old self, seat, skill)
 
   number = skill / shelf_size
   edit unit = @units[number]
