@@ -5,6 +5,8 @@
 
 pub module
 
+part fairness
+
 import parallel
 import ./src/advising
 import ./src/fitting

@@ -16,6 +16,23 @@ pub spec fn histories_without(entries: [Entry], left_out: Group?) -> [List<Answe
   entries.filter(entry => entry.group != left_out).map(entry => entry.history)
 }
 
+// Whether these are the same, apart from one group's histories.
+pub spec fn differ_only_in(a: [Entry], b: [Entry], group: Group) -> Bool {
+  a.size == b.size and every at, entry in a {
+    entry.group == b[at].group and (entry.group == group or entry.history == b[at].history)
+  }
+}
+
+pub proof fn left_out_histories_are_ignored(a: [Entry], b: [Entry], left_out: Group) {
+  require differ_only_in(a, b, left_out)
+
+  claim histories_without(a, left_out) == histories_without(b, left_out)
+
+  if a.size > 0 {
+    left_out_histories_are_ignored(a[..a.size - 1], b[..b.size - 1], left_out)
+  }
+}
+
 // Whether this history is short, and has this word and number of digits. An empty one has none.
 pub spec fn has_word(history: [Answer], digits: Int, word: u32) -> Bool {
   opaque

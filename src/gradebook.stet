@@ -160,6 +160,13 @@ pub spec fn Gradebook.has_seated(self, before: Gradebook, seat: Int, skill: Int)
   @shelving.has_seated(before.shelving, seat, skill)
 }
 
+// Whether the same students are in the same order.
+pub spec fn Gradebook.has_students_of(self, other: Gradebook) -> Bool {
+  @students().size == other.students().size and every seat in 0..@students().size {
+    @students().key_at(seat) == other.students().key_at(seat)
+  }
+}
+
 // Whether the students are those from before, and then this one if they're new.
 pub spec fn Gradebook.has_enrolled(self, before: Gradebook, student: Str) -> Bool {
   (now, earlier) = (@desks.names, before.desks.names)

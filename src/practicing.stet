@@ -42,7 +42,7 @@ spec fn is_fit_to(rates: Rates, roll: Roll, options: FitOptions) -> Bool {
   fit_to(roll, options) returns _ and identical(rates, fit_to(roll, options).rates)
 }
 
-pub proof fn same_histories_give_same_rates(
+proof fn same_histories_give_same_rates(
   a: Rates,
   b: Rates,
   histories: [List<Answer>],
@@ -67,6 +67,29 @@ pub spec fn Practice.is_fitted_to(self, entries: [Entry], options: FitOptions) -
     and every group, rates in @group_rates {
       are_fitted_to(rates, histories_without(entries, u8(group)), options)
     }
+}
+
+// Nothing that a group's students answer can change the rates that they're judged by.
+pub proof fn own_group_has_no_say(
+  a: Practice,
+  a_entries: [Entry],
+  b: Practice,
+  b_entries: [Entry],
+  group: Group,
+  options: FitOptions,
+) {
+  require a.is_fitted_to(a_entries, options), b.is_fitted_to(b_entries, options)
+  require counting.differ_only_in(a_entries, b_entries, group)
+
+  claim identical(a.group_rates[group], b.group_rates[group])
+
+  counting.left_out_histories_are_ignored(a_entries, b_entries, group)
+  same_histories_give_same_rates(
+    a.group_rates[group],
+    b.group_rates[group],
+    histories_without(a_entries, group),
+    options,
+  )
 }
 
 // Each fit starts afresh. Starting from the overall rates, or from the last ones, would be faster,

@@ -1,6 +1,6 @@
 // Follows one student's chance of knowing one skill through their answers.
 
-import ./model { Answer, Gains, Rates }
+import ./model { Answer, Gains, Rates, rights_in }
 
 // A few hundred right answers take the odds past what a float can hold, and enough wrong ones have
 // to bring them back. So the odds are `scaled * level_ratio ^ level`.
@@ -143,7 +143,15 @@ pub proof fn right_answers_never_hurt(rates: Rates, better: [Answer], history: [
 
   claim chance_known(rates, better) >= chance_known(rates, history)
 
-  gains = Gains(rates)
+  better_history_is_no_worse(Gains(rates), better, history)
+}
+
+pub proof fn better_history_is_no_worse(gains: Gains, better: [Answer], history: [Answer]) {
+  require is_as_good(better, history), history.size <= max_level
+
+  claim traced_chance(gains, better) >= traced_chance(gains, history)
+  claim rights_in(better) >= rights_in(history)
+
   plain_odds_stay_ahead(gains, better, history)
   plain_chance_keeps_order(plain_odds_after(gains, better), plain_odds_after(gains, history))
   odds_stay_ahead(gains, better, history)

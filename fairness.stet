@@ -1,0 +1,185 @@
+// Rule 3 for a whole course: whatever else happens, and however often it's fitted, a right answer
+// never leaves a student worse off than a wrong one would.
+
+part of mastery
+
+import ./src/counting
+import ./src/grouping
+import ./src/practicing
+
+// Every call that can change a course.
+type Call = record(Text, Text, List<Answer>) | set_rates(Text, Rates) | fit(FitOptions)
+
+// Whether these calls are the same, except that any of this student's wrong answers may be right.
+spec fn is_as_good(better: Call, call: Call, student: Str) -> Bool {
+  identical(better, call)
+    or (better is :record(name, skill, improved)
+      and call is :record(same_name, same_skill, answers)
+      and name == student
+      and same_name == student
+      and skill == same_skill
+      and tracing.is_as_good(improved, answers))
+}
+
+// Makes each list of calls on its own copy of a course, and returns the student's progress in both.
+fn progress_both_ways(
+  course: Course,
+  better: [Call],
+  calls: [Call],
+  student: Str,
+) -> (Progress, Progress) {
+  proved require better.size == calls.size
+    and every at, call in calls { is_as_good(better[at], call, student) }
+
+  claim is_no_worse(result.0, result.1)
+
+  var ahead = copy course, behind = copy course
+  for at, call in calls {
+    invariant ahead.is_ahead_of(behind, student)
+
+    run_both(edit ahead, better[at], edit behind, call, student)
+  }
+
+  (more, less) = (ahead.progress(student), behind.progress(student))
+  proof ahead_is_no_worse(ahead, more, behind, less, student)
+  (more, less)
+}
+
+// No chance is lower, no mastery is lost, and no skill is locked that wasn't.
+spec fn is_no_worse(better: Progress, progress: Progress) -> Bool {
+  better.skills.size == progress.skills.size and every number, standing in progress.skills {
+    other = better.skills[number]
+    other.skill == standing.skill
+      and other.chance >= standing.chance
+      and (other.status is :mastered or standing.status is not :mastered)
+      and (other.status is not :locked or standing.status is :locked)
+  }
+}
+
+// Whether two courses differ only in this student's answers, and in rates that aren't theirs.
+spec fn Course.is_ahead_of(self, other: Course, student: Str) -> Bool {
+  identical(@syllabus, other.syllabus)
+    and identical(@bar, other.bar)
+    and @book.has_students_of(other.book)
+    and every number in 0..@syllabus.needs.size {
+      @book.takers(number) == other.book.takers(number)
+        and identical(
+          @book.practice[number].rates_for(student),
+          other.book.practice[number].rates_for(student),
+        )
+        and tracing.is_as_good(@book.given(student, number), other.book.given(student, number))
+        and every name: Text {
+          name == student or @book.given(name, number) == other.book.given(name, number)
+        }
+    }
+}
+
+fn run_both(edit ahead: Course, better: Call, edit behind: Course, call: Call, student: Str) {
+  proved require ahead.is_ahead_of(behind, student) and is_as_good(better, call, student)
+
+  claim ahead.is_ahead_of(behind, student)
+
+  match (better, call) {
+    (:record(name, skill, improved), :record(_, _, answers)) =>
+      record_both(edit ahead, improved, edit behind, answers, name, skill, student)
+    (_, :set_rates(skill, rates)) => set_both(edit ahead, edit behind, skill, rates, student)
+    (_, :fit(options)) => fit_both(edit ahead, edit behind, options, student)
+    else => panic("the calls are of the same kind")
+  }
+}
+
+fn record_both(
+  edit ahead: Course,
+  improved: [Answer],
+  edit behind: Course,
+  answers: [Answer],
+  name: Str,
+  skill: Str,
+  student: Str,
+) {
+  proved require ahead.is_ahead_of(behind, student)
+  proved require improved == answers or (name == student and tracing.is_as_good(improved, answers))
+
+  claim ahead.is_ahead_of(behind, student)
+
+  ahead.record(name, skill, improved) catch _ {}
+  behind.record(name, skill, answers) catch _ {}
+  prove ahead.book.has_students_of(behind.book)
+  prove ahead.book.students().position(name) == behind.book.students().position(name)
+  prove every number in 0..ahead.syllabus.needs.size {
+    ahead.book.takers(number) == behind.book.takers(number)
+  }
+}
+
+fn set_both(edit ahead: Course, edit behind: Course, skill: Str, rates: Rates, student: Str) {
+  proved require ahead.is_ahead_of(behind, student)
+
+  claim ahead.is_ahead_of(behind, student)
+
+  ahead.set_rates(skill, rates) catch _ {}
+  behind.set_rates(skill, rates) catch _ {}
+}
+
+fn fit_both(edit ahead: Course, edit behind: Course, options: FitOptions, student: Str) {
+  proved require ahead.is_ahead_of(behind, student)
+
+  claim ahead.is_ahead_of(behind, student)
+
+  prove every number in 0..ahead.syllabus.needs.size {
+    counting.differ_only_in(
+      ahead.book.entries(number),
+      behind.book.entries(number),
+      grouping.group_of(student),
+    )
+  }
+
+  ahead.fit(options)
+  behind.fit(options)
+  prove every number in 0..ahead.syllabus.needs.size {
+    identical(
+      ahead.book.practice[number].rates_for(student),
+      behind.book.practice[number].rates_for(student),
+    )
+  } by {
+    practicing.own_group_has_no_say(
+      ahead.book.practice[number],
+      (old ahead).book.entries(number),
+      behind.book.practice[number],
+      (old behind).book.entries(number),
+      grouping.group_of(student),
+      options,
+    )
+  }
+}
+
+proof fn ahead_is_no_worse(
+  ahead: Course,
+  more: Progress,
+  behind: Course,
+  less: Progress,
+  student: Str,
+) {
+  require ahead.is_ahead_of(behind, student)
+  require ahead.is_progress_of(student, more), behind.is_progress_of(student, less)
+
+  claim is_no_worse(more, less)
+
+  prove every number in 0..more.skills.size {
+    ahead.traced_chance(student, number) >= behind.traced_chance(student, number)
+      and model.rights_in(ahead.book.given(student, number))
+        >= model.rights_in(behind.book.given(student, number))
+  } by {
+    tracing.better_history_is_no_worse(
+      Gains(ahead.book.practice[number].rates_for(student)),
+      ahead.book.given(student, number),
+      behind.book.given(student, number),
+    )
+  }
+
+  advising.mastery_never_locks(
+    ahead.syllabus,
+    more.skills.map(standing => standing.status is :mastered),
+    less.skills.map(standing => standing.status is :mastered),
+    more.skills.size,
+  )
+}
