@@ -1,0 +1,236 @@
+// What the passes do in one lane, said of plain lists of answers. Only proofs use this.
+//
+// There's no padding here, and no other lane. Each answer is in one step of its history's path, and
+// each pass takes each step once: the forward one in order, and the backward one in reverse.
+
+import ./encoding { digit_size, stretch_digits }
+import ./model { Answer, Gains }
+import ./passes { high, low, product_shift, product_top, shift, shift_bits }
+
+// What a few answers do together. See `Steps` in passes.stet.
+pub data Step { gain: F64, odds: F64, known: F64, known_right: F64, rights: F64 }
+
+pub spec fn step_of(gains: Gains, start: F64, answers: [Answer]) -> Step {
+  last = answers.last()
+    else return Step { gain: 1.0, odds: start, known: 0.0, known_right: 0.0, rights: 0.0 }
+  step_of(gains, start, answers[..answers.size - 1]).after(gains, last)
+}
+
+pub spec fn Step.after(self, gains: Gains, answer: Answer) -> Step {
+  factor = if answer is :right { gains.right } else { gains.wrong }
+  Step {
+    gain: @gain * factor,
+    odds: @odds * factor + gains.lift,
+    known: (@known + @odds / digit_size) * factor,
+    known_right: (if answer is :right { @known_right + @odds } else { @known_right }) * factor,
+    rights: if answer is :right { @rights + 1.0 } else { @rights },
+  }
+}
+
+// A history as a step for its lead, and then one for each digit.
+pub spec data Path { start: F64, lead: Step, steps: List<Step> }
+
+pub spec fn path_of(gains: Gains, history: [Answer]) -> Path {
+  opaque
+
+  claim result.steps.size == history.size / digit_size
+
+  first = history.size % digit_size
+  Path {
+    start: gains.start,
+    lead: step_of(gains, gains.start, history[..first]),
+    steps: range_list(0, history.size / digit_size).map(at => {
+      step_of(gains, 0.0, history[first + at * digit_size..first + (at + 1) * digit_size])
+    }),
+  }
+}
+
+// The forward pass over a short history: the odds after this many steps.
+pub spec fn Path.odds(self, steps: Int) -> F64 {
+  require 0 <= steps <= @steps.size
+
+  if steps == 0 { return @lead.odds }
+  @odds(steps - 1).mul_add(@steps[steps - 1].gain, @steps[steps - 1].odds)
+}
+
+// What the backward pass carries.
+pub data Back { weight: F64, known_first: F64, known: F64, known_right: F64 }
+
+pub spec fn Back.before(self, odds: F64, step: Step) -> Back {
+  Back {
+    weight: @weight * step.gain,
+    known_first: @known_first,
+    known: @weight.mul_add(odds.mul_add(step.gain, step.known), @known),
+    known_right: @weight.mul_add(
+      odds.mul_add(step.rights * step.gain, step.known_right),
+      @known_right,
+    ),
+  }
+}
+
+pub spec fn Back.before_lead(self, start: F64, lead: Step) -> Back {
+  Back {
+    weight: @weight,
+    known_first: @weight.mul_add(lead.gain * start, @known_first),
+    known: @weight.mul_add(lead.known, @known),
+    known_right: @weight.mul_add(lead.known_right, @known_right),
+  }
+}
+
+// The backward pass over a short history, when it has this many steps left.
+pub spec fn Path.back(self, left: Int) -> Back {
+  require 0 <= left <= @steps.size
+  decreases @steps.size - left
+
+  if left == @steps.size {
+    return Back { weight: 1.0, known_first: 0.0, known: -0.0, known_right: -0.0 }
+  }
+
+  @back(left + 1).before(@odds(left), @steps[left])
+}
+
+// A long history's odds, which have been divided by `shift` this many times.
+pub data Scaled { odds: F64, shifts: F64 }
+
+pub spec fn Scaled.scale(self) -> F64 {
+  if @odds >= high { 1.0 / shift } else if @odds < low and @shifts > 0.0 { shift } else { 1.0 }
+}
+
+pub spec fn Scaled.rescaled(self) -> Scaled {
+  change = if @odds >= high { 1.0 } else if @odds < low and @shifts > 0.0 { -1.0 } else { 0.0 }
+  Scaled { odds: @odds * @scale(), shifts: @shifts + change }
+}
+
+pub spec fn Path.ends_stretch(self, steps: Int) -> Bool {
+  steps > 0 and (steps % stretch_digits == 0 or steps == @steps.size)
+}
+
+// The forward pass over a long history: the odds after this many steps, before any rescaling there.
+pub spec fn Path.unscaled(self, steps: Int) -> Scaled {
+  require 0 <= steps <= @steps.size
+
+  if steps == 0 { return Scaled { odds: @lead.odds, shifts: 0.0 } }
+  earlier = @unscaled(steps - 1)
+  before = if @ends_stretch(steps - 1) { earlier.rescaled() } else { earlier }
+  Scaled {
+    odds: before.odds.mul_add(@steps[steps - 1].gain, @steps[steps - 1].odds),
+    shifts: before.shifts,
+  }
+}
+
+// The same, after it.
+pub spec fn Path.scaled(self, steps: Int) -> Scaled {
+  require 0 <= steps <= @steps.size
+
+  if @ends_stretch(steps) { @unscaled(steps).rescaled() } else { @unscaled(steps) }
+}
+
+// The backward pass over a long history, when it has this many steps left.
+pub spec fn Path.long_back(self, last: Back, left: Int) -> Back {
+  require 0 <= left <= @steps.size
+  decreases @steps.size - left
+
+  if left == @steps.size { return last }
+  @unwound(@long_back(last, left + 1), left + 1).before(@scaled(left).odds, @steps[left])
+}
+
+// Takes back any rescaling that followed this many steps.
+pub spec fn Path.unwound(self, back: Back, steps: Int) -> Back {
+  require 0 <= steps <= @steps.size
+
+  if @ends_stretch(steps) {
+    Back { ..back, weight: back.weight * @unscaled(steps).scale() }
+  } else {
+    back
+  }
+}
+
+// A running product, as scaled * 2^exponent.
+pub data Running { scaled: F64 = 1.0, exponent: F64 = 0.0 }
+
+pub spec fn Running.times(self, factor: F64) -> Running {
+  scaled = @scaled * factor
+  if scaled > product_top {
+    Running { scaled: scaled * product_shift, exponent: @exponent + 700.0 }
+  } else {
+    Running { scaled, exponent: @exponent }
+  }
+}
+
+pub spec fn Running.times_power(self, factor: F64, count: u8) -> Running {
+  product = @times(power(passes.mantissa_of(factor), count, 8))
+  Running { ..product, exponent: passes.exponent_of(factor).mul_add(F64(count), product.exponent) }
+}
+
+// The base to the power of the count's lowest bits.
+pub spec fn power(base: F64, count: Int, bits: Int) -> F64 {
+  require 0 <= bits <= 8, 0 <= count < 256
+
+  if bits == 0 { return 1.0 }
+  lower = power(base, count, bits - 1)
+  if count & (1 << (bits - 1)) != 0 { lower * squared(base, bits - 1) } else { lower }
+}
+
+pub spec fn squared(base: F64, times: Int) -> F64 {
+  if times <= 0 { base } else { squared(base, times - 1) * squared(base, times - 1) }
+}
+
+// One lane's totals.
+pub data Share {
+  known_first: F64 = 0.0,
+  unknown_after: F64 = 0.0,
+  known: F64 = 0.0,
+  known_right: F64 = 0.0,
+  product: Running = Running {},
+}
+
+// Adds a short history to every total but the product.
+pub spec fn Share.plus_sums(self, path: Path, students: F64) -> Share {
+  share = students / path.total()
+  own = path.back(0).before_lead(path.start, path.lead)
+  Share {
+    known_first: share.mul_add(own.known_first, @known_first),
+    unknown_after: @unknown_after + share,
+    known: share.mul_add(own.known, @known),
+    known_right: share.mul_add(own.known_right, @known_right),
+    product: @product,
+  }
+}
+
+pub spec fn Path.total(self) -> F64 { 1.0 + @odds(@steps.size) }
+
+pub spec fn Share.plus_single(self, path: Path) -> Share {
+  opaque
+
+  Share { ..@plus_sums(path, 1.0), product: @product.times(path.total()) }
+}
+
+pub spec fn Share.plus_repeated(self, path: Path, students: u8) -> Share {
+  opaque
+
+  Share { ..@plus_sums(path, F64(students)), product: @product.times_power(path.total(), students) }
+}
+
+pub spec fn Share.plus_long(self, path: Path) -> Share {
+  opaque
+
+  end = path.scaled(path.steps.size)
+  total = 1.0 + end.odds
+  last = Back {
+    weight: 1.0 / total,
+    known_first: @known_first,
+    known: @known,
+    known_right: @known_right,
+  }
+
+  first = path.long_back(last, 0).before_lead(path.start, path.lead)
+  Share {
+    known_first: first.known_first,
+    unknown_after: @unknown_after + last.weight,
+    known: first.known,
+    known_right: first.known_right,
+    product: Running { ..@product, exponent: @product.exponent + end.shifts * shift_bits }.times(
+      total
+    ),
+  }
+}
