@@ -93,7 +93,12 @@ fn bits_of(answers: [Answer]) -> u32 {
   bits
 }
 
-pub data Long { lead: u8, digits: Size, stretches: List<u16> }
+pub type Long {
+  pub readonly lead: u8,
+  pub readonly digits: Size,
+  pub readonly stretches: List<u16>,
+}
+  claim @stretches.size == @digits.ceil_div(stretch_digits)
 
 pub spec fn Long.history(self) -> [Answer] { long_history(@lead, @digits, @stretches) }
 

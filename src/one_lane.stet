@@ -101,6 +101,9 @@ pub spec fn Scaled.rescaled(self) -> Scaled {
   Scaled { odds: @odds * @scale(), shifts: @shifts + change }
 }
 
+// How many steps it has among a lane's first places.
+pub spec fn Path.steps_in(self, places: Int) -> Int { min(places, @steps.size) }
+
 pub spec fn Path.ends_stretch(self, steps: Int) -> Bool {
   steps > 0 and (steps % stretch_digits == 0 or steps == @steps.size)
 }

@@ -1,7 +1,7 @@
 // Lays separate histories side by side, one in each SIMD lane.
 
 import ./counting { Counts, Repeated, Roll, batches, has_word, students_with }
-import ./encoding { Long }
+import ./encoding { Long, long_history, stretch_digits }
 import ./model { Answer }
 
 pub const lanes = 8
@@ -20,10 +20,18 @@ pub data RepeatedBlock { words: Block = [0; lanes], repeats: [u8; lanes] = [0; l
 pub data Batch { blocks: List<Block> = [], repeated: List<RepeatedBlock> = [] }
 
 // A lane has `digits` digits after its lead, and then padding. If it has none, it's all padding.
-pub data LongBlock {
-  leads: [u8; lanes] = [0; lanes],
-  digits: [Int; lanes] = [0; lanes],
-  stretches: List<[u16; lanes]> = [],
+pub type LongBlock {
+  pub readonly leads: [u8; lanes] = [0; lanes],
+  pub readonly digits: [Int; lanes] = [0; lanes],
+  pub readonly stretches: List<[u16; lanes]> = [],
+}
+  claim every count in @digits { 0 <= count <= @stretches.size * stretch_digits }
+
+// Reads a lane's lead and digits, and none of its padding.
+pub spec fn LongBlock.history(self, lane: Int) -> [Answer] {
+  require 0 <= lane < lanes
+
+  long_history(@leads[lane], @digits[lane], @stretches.map(stretch => stretch[lane]))
 }
 
 pub data Sample {
@@ -54,12 +62,22 @@ spec fn RepeatedBlock.repeats_of(self, word: u32) -> Int {
 }
 
 // Whether this lane has the whole of a long history in order, and then only padding.
-spec fn LongBlock.has(self, lane: Int, long: Long) -> Bool {
+pub spec fn LongBlock.has(self, lane: Int, long: Long) -> Bool {
   0 <= lane < lanes
     and @leads[lane] == long.lead
     and @digits[lane] == long.digits
     and long.stretches.size <= @stretches.size
     and every at, stretch in @stretches { stretch[lane] == (long.stretches.get(at) else 0) }
+}
+
+// So the history that the passes read from a lane is the one that was put there.
+pub proof fn lane_reads_back(block: LongBlock, lane: Int, long: Long, history: [Answer]) {
+  require block.has(lane, long), long.is_made_of(history)
+
+  claim block.history(lane) == history
+
+  encoding.long_reads_back(long, history)
+  prove block.history(lane) == long.history()
 }
 
 // Whether the first lanes have these histories, one each, and the rest are padding.
