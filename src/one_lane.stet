@@ -7,7 +7,7 @@ import ./encoding { digit_size, stretch_digits }
 import ./model { Answer, Gains }
 import ./passes { high, low, product_shift, product_top, shift, shift_bits }
 
-// What a few answers do together. See `Steps` in passes.stet.
+// What a few answers do together. See `Steps` in tables.stet.
 pub data Step { gain: F64, odds: F64, known: F64, known_right: F64, rights: F64 }
 
 pub spec fn step_of(gains: Gains, start: F64, answers: [Answer]) -> Step {
