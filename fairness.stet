@@ -3,8 +3,6 @@
 
 part of mastery
 
-import ./src/counting
-import ./src/grouping
 import ./src/practicing
 
 // Every call that can change a course.

@@ -9,8 +9,10 @@ part fairness
 
 import parallel
 import ./src/advising
+import ./src/counting
 import ./src/fitting
 import ./src/gradebook { Gradebook }
+import ./src/grouping
 import ./src/model { Gains }
 import ./src/prerequisites { Syllabus }
 import ./src/tracing
@@ -45,6 +47,11 @@ pub type Course { syllabus: Syllabus, bar: Bar, book: Gradebook }
   claim every method {
     identical(@syllabus, old @syllabus) and identical(@bar, old @bar)
   }
+  // Only recording changes a history, and only these two change any rates.
+  claim every method except [record] {
+    @keeps_histories(old self) and @book.keeps_takers(old @book)
+  }
+  claim every method except [fit, set_rates] { identical(@book.practice, old @book.practice) }
 
 // Whether the same students have the same histories.
 spec fn Course.keeps_histories(self, before: Course) -> Bool {
@@ -77,7 +84,7 @@ pub fn Course.record(edit self, student: Str, skill: Str, answers: [Answer]) fai
     @history(student, skill) == (old self).history(student, skill) + answers
   }
 
-  // No other history changes, and nor do any rates.
+  // No other history changes.
   claim every number in 0..@syllabus.names.size {
     every other: Text {
       (other == student and @syllabus.names.position(skill) == number)
@@ -85,7 +92,6 @@ pub fn Course.record(edit self, student: Str, skill: Str, answers: [Answer]) fai
     }
   }
 
-  claim identical(@book.practice, old @book.practice)
   claim if succeeds { @book.has_enrolled(old @book, student) }
 
   // The order in which a fit takes the students doesn't depend on what they answered.
@@ -120,26 +126,49 @@ pub fn Course.history(self, student: Str, skill: Str) -> [Answer] fails UnknownS
 // Fits each skill's rates to its answers, which changes every chance. Returns the fits by skill.
 // They don't depend on the earlier rates, or on how many cores do the work.
 pub fn Course.fit(edit self, options: FitOptions = FitOptions {}) -> ignorable Map<Text, Fit> {
-  claim @keeps_histories(old self) and @book.keeps_takers(old @book)
-
   // Each group's rates are fitted to every history from the other groups, and none from their own.
   claim every number, practice in @book.practice {
     practice.is_fitted_to((old @book).entries(number), options)
   }
 
+  // Each skill's fit has its new rates, and has counted each of its answers once.
+  claim every number, practice in @book.practice {
+    result.get(@syllabus.names.key_at(number)) is some(fit)
+      and identical(fit.rates, practice.rates)
+      and fit.answers == counting.answers_in((old @book).entries(number))
+  }
+
   var by_skill = Map<Text, Fit>()
-  for number, fit in @book.fit(options) { by_skill[@syllabus.names.key_at(number)] = fit }
+  fits = @book.fit(options)
+  for number, fit in fits {
+    invariant every done in 0..number {
+      identical(by_skill.get(@syllabus.names.key_at(done)), fits[done])
+    }
+
+    by_skill[@syllabus.names.key_at(number)] = fit
+  }
+
   by_skill
 }
 
 // The skill's rates, from the last `fit` or `set_rates`.
 pub fn Course.rates(self, skill: Str) -> Rates fails UnknownSkill {
+  claim fails == not @syllabus.names.has(skill)
+  claim if succeeds and @syllabus.names.position(skill) is some(number) {
+    identical(result, @book.practice[number].rates)
+  }
+
   @book.practice[@syllabus.number(skill)].rates
 }
 
 // The rates that this student is judged by. After a `fit` they're near the skill's, but leave out
 // the student's own answers, so that a right answer can't move the rates against its giver.
 pub fn Course.rates_for(self, student: Str, skill: Str) -> Rates fails UnknownSkill {
+  claim fails == not @syllabus.names.has(skill)
+  claim if succeeds and @syllabus.names.position(skill) is some(number) {
+    identical(result, @book.practice[number].group_rates[grouping.group_of(student)])
+  }
+
   @book.practice[@syllabus.number(skill)].rates_for(student)
 }
 
@@ -147,7 +176,6 @@ pub fn Course.rates_for(self, student: Str, skill: Str) -> Rates fails UnknownSk
 pub fn Course.set_rates(edit self, skill: Str, rates: Rates) fails UnknownSkill {
   claim fails == not @syllabus.names.has(skill)
   claim if fails { identical(self, old self) }
-  claim @keeps_histories(old self) and @book.keeps_takers(old @book)
   claim if succeeds {
     identical(@rates(skill), rates)
       and every student: Text { identical(@rates_for(student, skill), rates) }
@@ -167,6 +195,9 @@ pub fn Course.chance(self, student: Str, skill: Str) -> F64 fails UnknownSkill {
   claim if succeeds {
     identical(result, tracing.chance_known(@rates_for(student, skill), @history(student, skill)))
   }
+
+  claim if succeeds { 0.0 <= result <= 1.0 }
+  claim never panics
 
   tracing.chance_known(@rates_for(student, skill), @history(student, skill))
 }

@@ -103,6 +103,32 @@ test "a lucky first answer doesn't cost a student their mastery" {
 type Student = ann | bo
 type Topic = count | add | multiply
 type Action = record(Student, Topic, List<Answer>) | set_rates(Topic, [u8; 4]) | fit
+
+fn as_call(action: Action, is_improved: Bool) -> Call {
+  match action {
+    :record(student, topic, given) => {
+      var own = copy given
+      if is_improved and student is :ann and own.find(:wrong) is some(at) { own[at] = :right }
+      :record(student.name, topic.name, own)
+    }
+    :set_rates(topic, bytes) => :set_rates(topic.name, rates_from(bytes))
+    :fit => :fit(FitOptions { max_rounds: 3 })
+  }
+}
+
+type FewActions = List<Action> where it.size <= 30
+
+// The proof of this is about calls that return, so this shows that they do.
+test "right answers do no harm, whatever calls come between them" (actions: FewActions) {
+  (better, calls) =
+    (actions.map(each => as_call(each, true)), actions.map(each => as_call(each, false)))
+  (more, less) = progress_both_ways(arithmetic(), better, calls, "ann")
+  for number, standing in less.skills {
+    expect more.skills[number].chance >= standing.chance
+    expect Int(more.skills[number].status) >= Int(standing.status)
+  }
+}
+
 data Entry { student: Text, skill: Text, answer: Answer }
 
 test "a course agrees with one plain log of answers" (actions: List<Action>) {

@@ -16,6 +16,10 @@ pub spec fn histories_without(entries: [Entry], left_out: Group?) -> [List<Answe
   entries.filter(entry => entry.group != left_out).map(entry => entry.history)
 }
 
+pub spec fn answers_in(entries: [Entry]) -> Int {
+  histories_without(entries, none).sum(history => history.size)
+}
+
 // Whether these are the same, apart from one group's histories.
 pub spec fn differ_only_in(a: [Entry], b: [Entry], group: Group) -> Bool {
   a.size == b.size and every at, entry in a {
@@ -50,6 +54,12 @@ pub spec fn Counts.are_of(self, histories: [List<Answer>]) -> Bool {
   @histories == histories.count(history => history.size > 0)
     and @rights == histories.sum(history => rights_in(history))
     and @wrongs == histories.sum(history => history.size - rights_in(history))
+}
+
+pub proof fn answers_are_right_or_wrong(counts: Counts, histories: [List<Answer>]) {
+  require counts.are_of(histories)
+
+  claim counts.rights + counts.wrongs == histories.sum(history => history.size)
 }
 
 // A short history's word, with its student's group in the byte below.

@@ -44,6 +44,8 @@ pub data Fit {
 type Point { rates: Rates, expected: Expected }
 
 pub fn fit(sample: Sample, options: FitOptions = FitOptions {}) -> Fit {
+  claim result.answers == sample.rights + sample.wrongs
+
   peaks = starts.map(start => climb(sample, start, options))
   best = peaks.max_by(peak => peak.score()) else panic("there is a peak for each start")
   Fit {

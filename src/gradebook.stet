@@ -551,6 +551,7 @@ pub fn Gradebook.fit(edit self, options: FitOptions) -> List<Fit> {
   claim every skill, practice in @practice {
     practice.is_fitted_to((old self).entries(skill), options)
       and identical(result[skill].rates, practice.rates)
+      and result[skill].answers == counting.answers_in((old self).entries(skill))
   }
 
   for seat in 0..@desks.names.size {
@@ -584,6 +585,7 @@ fn Gradebook.refit(self, skill: Size, options: FitOptions) -> Refit {
 
   claim result.practice.is_fitted_to(@entries(skill), options)
   claim identical(result.overall.rates, result.practice.rates)
+  claim result.overall.answers == counting.answers_in(@entries(skill))
 
   practicing.refit(@census(skill), options)
 }

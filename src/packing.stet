@@ -111,6 +111,7 @@ pub spec fn Sample.holds(self, histories: [List<Answer>]) -> Bool {
 }
 
 pub fn pack(take roll: Roll) -> Sample {
+  claim result.rights == roll.counts.rights and result.wrongs == roll.counts.wrongs
   claim every histories: List<List<Answer>> {
     if roll.is_of(histories) { result.holds(histories) }
   }

@@ -28,8 +28,6 @@ pub fn Practice.rates_for(self, student: Str) -> Rates { @group_rates[group_of(s
 
 pub data Refit { overall: Fit, practice: Practice }
 
-fn fit_to(take roll: Roll, options: FitOptions) -> Fit { fitting.fit(packing.pack(roll), options) }
-
 // Whether these rates come from a fit that was given each of these histories once, and nothing
 // else.
 pub spec fn are_fitted_to(rates: Rates, histories: [List<Answer>], options: FitOptions) -> Bool {
@@ -39,7 +37,9 @@ pub spec fn are_fitted_to(rates: Rates, histories: [List<Answer>], options: FitO
 }
 
 spec fn is_fit_to(rates: Rates, roll: Roll, options: FitOptions) -> Bool {
-  fit_to(roll, options) returns _ and identical(rates, fit_to(roll, options).rates)
+  packing.pack(roll) returns _
+    and fitting.fit(packing.pack(roll), options) returns _
+    and identical(rates, fitting.fit(packing.pack(roll), options).rates)
 }
 
 proof fn same_histories_give_same_rates(
@@ -97,6 +97,7 @@ pub proof fn own_group_has_no_say(
 pub fn refit(take census: Census, options: FitOptions) -> Refit {
   claim result.practice.is_fitted_to(census.entries, options)
   claim identical(result.overall.rates, result.practice.rates)
+  claim result.overall.answers == counting.answers_in(census.entries)
 
   sorted = census.sorted()
 
@@ -134,5 +135,12 @@ fn Practice.by_group(rates: Rates, fits: [Fit]) -> Practice {
 fn fit_without(sorted: Sorted, left_out: Group?, options: FitOptions) -> Fit {
   claim are_fitted_to(result.rates, histories_without(sorted.entries, left_out), options)
 
-  fit_to(sorted.without(left_out), options)
+  claim result.answers == histories_without(sorted.entries, left_out).sum(history => history.size)
+
+  roll = sorted.without(left_out)
+  proof counting.answers_are_right_or_wrong(
+    roll.counts,
+    histories_without(sorted.entries, left_out),
+  )
+  fitting.fit(packing.pack(roll), options)
 }
