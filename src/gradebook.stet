@@ -321,11 +321,9 @@ pub inline fn Gradebook.record(edit self, seat: Size, skill: Size, answers: [Ans
   }
 
   if @open_skill(seat) != skill and @shelving.shelf(seat, skill / shelf_size) is some(shelf) {
-    var card = @shelving.get(shelf, skill)
-    if not card.is_blank() {
-      group = @shelving.owner(shelf, skill)
-      @archive.add(Label { seat, skill, group }, edit card, answers, @practice[skill].gains[group])
-      @shelving.put(proof_only(seat), shelf, skill, card)
+    if not @shelving.get(shelf, skill).is_blank() {
+      label = Label { seat, skill, group: @shelving.owner(shelf, skill) }
+      add(edit @shelving, edit @archive, label, shelf, answers, @practice[skill].gains[label.group])
       return
     }
   }
@@ -344,12 +342,71 @@ fn Gradebook.record_in_open(edit self, seat: Size, skill: Size, answers: [Answer
   if @record_at_desk(seat, answers) { return }
 
   @settle(seat)
+  @record_in_settled(seat, skill, answers)
+}
+
+inline fn Gradebook.record_in_settled(edit self, seat: Size, skill: Size, answers: [Answer]) {
+  proved require @has(seat, skill) and @open_skill(seat) == skill and @is_settled(seat)
+
+  claim @has_added(old self, seat, skill, answers) and identical(@practice, old @practice)
+  claim @keeps_takers(old self)
+
   shelf = @desks.at(seat).shelf
-  group = @shelving.owner(shelf, skill)
-  var card = @shelving.get(shelf, skill)
-  @archive.add(Label { seat, skill, group }, edit card, answers, @practice[skill].gains[group])
-  @shelving.put(proof_only(seat), shelf, skill, card)
-  @desks.at(seat).end = @archive.end(card)
+  label = Label { seat, skill, group: @shelving.owner(shelf, skill) }
+  add(edit @shelving, edit @archive, label, shelf, answers, @practice[skill].gains[label.group])
+  @desks.at(seat).end = @archive.end(@shelving.get(shelf, skill))
+}
+
+// Adds to a history that's closed or has just been settled.
+inline fn add(
+  edit shelving: Shelving,
+  edit archive: Archive,
+  label: Label,
+  shelf: u32,
+  answers: [Answer],
+  gains: Gains,
+) {
+  proved require is_on_shelf(shelving, label, shelf)
+    and not shelving.card(label.seat, label.skill).is_blank()
+  proved require file_at(shelving, archive, label.seat, label.skill) is some(file)
+    and file.is_settled()
+
+  claim keeps_other_files(shelving, archive, old shelving, old archive, label)
+  claim file_at(old shelving, old archive, label.seat, label.skill) is some(before)
+    and file_at(shelving, archive, label.seat, label.skill) is some(file)
+    and file.extends(before, answers, gains)
+    and file.is_settled()
+    and file.end is not none
+
+  var card = shelving.get(shelf, label.skill)
+  archive.add(label, edit card, answers, gains)
+  shelving.put(proof_only(label.seat), shelf, label.skill, card)
+}
+
+spec fn is_on_shelf(shelving: Shelving, label: Label, shelf: u32) -> Bool {
+  shelving.has(label.seat, label.skill)
+    and label == label_of(shelving, label.seat, label.skill)
+    and shelving.shelf_for(label.seat, label.skill) == shelf
+}
+
+// Whether nothing has changed but the history with this label.
+spec fn keeps_other_files(
+  shelving: Shelving,
+  archive: Archive,
+  old_shelving: Shelving,
+  old_archive: Archive,
+  label: Label,
+) -> Bool {
+  shelving.keeps_layout(old_shelving)
+    and shelving.keeps_blanks(old_shelving)
+    and every seat in 0..shelving.seat_groups.size {
+      every skill in 0..shelving.skills() {
+        before = file_at(old_shelving, old_archive, seat, skill)
+        (seat == label.seat and skill == label.skill)
+          or before is none
+          or identical(file_at(shelving, archive, seat, skill), before)
+      }
+    }
 }
 
 // Whether the card of the student's open history is up to date.
@@ -374,8 +431,15 @@ inline fn Gradebook.settle(edit self, seat: Size) {
   Desk { end, skill, shelf } = @desks.at(seat)
   var card = @shelving.get(shelf, skill)
   gains = @practice[skill].gains[@shelving.owner(shelf, skill)]
-  @archive.settle(proof_only(label_of(@shelving, seat, skill)), edit card, end, gains)
+  spec label = label_of(@shelving, seat, skill)
+  @archive.settle(proof_only(label), edit card, end, gains)
   @shelving.put(proof_only(seat), shelf, skill, card)
+  prove keeps_other_files(@shelving, @archive, old @shelving, old @archive, label)
+  prove file_at(old @shelving, old @archive, seat, skill) is some(before)
+    and file_at(@shelving, @archive, seat, skill) is some(file)
+    and file.extends(before, [], gains)
+    and file.is_settled()
+    and file.end == end
 }
 
 // Closes the student's open history, and opens a new one for this skill.
@@ -401,25 +465,15 @@ inline fn close(
   desk: Desk,
   gains: Gains,
 ) {
-  proved require shelving.has(label.seat, label.skill)
-    and label == label_of(shelving, label.seat, label.skill)
-  proved require shelving.shelf_for(label.seat, label.skill) == desk.shelf
+  proved require is_on_shelf(shelving, label, desk.shelf)
   proved require file_at(shelving, archive, label.seat, label.skill) is some(file)
     and file.end == desk.end
 
-  claim shelving.keeps_layout(old shelving) and shelving.keeps_blanks(old shelving)
-  claim every seat in 0..shelving.seat_groups.size {
-    every skill in 0..shelving.skills() {
-      if file_at(old shelving, old archive, seat, skill) is some(before) {
-        file_at(shelving, archive, seat, skill) is some(file)
-          and if seat == label.seat and skill == label.skill {
-            file.extends(before, [], gains) and file.is_settled()
-          } else {
-            identical(file, before)
-          }
-      }
-    }
-  }
+  claim keeps_other_files(shelving, archive, old shelving, old archive, label)
+  claim file_at(old shelving, old archive, label.seat, label.skill) is some(before)
+    and file_at(shelving, archive, label.seat, label.skill) is some(file)
+    and file.extends(before, [], gains)
+    and file.is_settled()
 
   var card = shelving.get(desk.shelf, label.skill)
   archive.close(proof_only(label), edit card, desk.end, gains)
@@ -573,11 +627,21 @@ fn Gradebook.adopt(edit self, take practice: List<Practice>) {
 
   claim @keeps_histories(old self) and @keeps_takers(old self) and identical(@practice, practice)
 
+  proof blanks_are_empty(@shelving, @archive, @practice)
   @practice = practice
   @archive.retrace_long(@practice)
   @shelving.retrace(@archive, @practice)
   @stale.clear()
   proof blanks_are_empty(@shelving, @archive, @practice)
+  prove every seat, group in @shelving.seat_groups {
+    every skill, own in @practice {
+      @shelving.shelf_for(seat, skill) is none
+        or (file_at(old @shelving, old @archive, seat, skill) is some(before)
+          and file_at(@shelving, @archive, seat, skill) is some(file)
+          and file.is_retraced(before)
+          and file.is_traced(own.gains[group]))
+    }
+  }
 }
 
 fn Gradebook.refit(self, skill: Size, options: FitOptions) -> Refit {
