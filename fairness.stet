@@ -33,6 +33,7 @@ fn progress_both_ways(
 
   var ahead = copy course, behind = copy course
   for at, call in calls {
+    // The two courses never come to differ in anything else that this student is judged by.
     invariant ahead.is_ahead_of(behind, student)
 
     run_both(edit ahead, better[at], edit behind, call, student)
@@ -123,6 +124,7 @@ fn fit_both(edit ahead: Course, edit behind: Course, options: FitOptions, studen
 
   claim ahead.is_ahead_of(behind, student)
 
+  // The two fits are given the same histories, apart from some in this student's group.
   prove every number in 0..ahead.syllabus.needs.size {
     counting.differ_only_in(
       ahead.book.entries(number),

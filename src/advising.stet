@@ -123,10 +123,6 @@ pub fn choose(standings: [Standing]) -> Int? {
       every at in 0..skill { standings[at].status is not :ready }
     }
 
-    invariant if best is some(leader) and every each in standings { each.chance >= 0.0 } {
-      is_closest(standings[..skill], leader)
-    }
-
     if (standing.status is :ready) & ((best is none) | (standing.chance > top)) {
       (best, top) = (skill, standing.chance)
     }

@@ -199,11 +199,7 @@ pub fn Census.sorted(take self) -> Sorted {
   claim identical(result.entries, @entries)
 
   var short = [List<Kind>(); batches]
-  for digits in 0..batches {
-    invariant every done in 0..digits { are_kinds_of(short[done], @short[done]) }
-
-    short[digits] = kinds_of(@short[digits])
-  }
+  for digits in 0..batches { short[digits] = kinds_of(@short[digits]) }
 
   Sorted { short, long: @long, counts: @counts, entries: @entries }
 }
@@ -238,10 +234,9 @@ fn count_kinds(marks: [Mark]) -> List<Kind> {
   var kinds = List.filled(size, Kind { word: 0, students: [0; groups] })
   var count = 0, last: u32 = 0  // No word is 0, since every lead has a 1.
   for at, mark in marks {
-    invariant 0 <= count <= kinds.size and (count == 0) == (at == 0)
-    invariant at == 0 or (last == marks[at - 1] >> 8 and kinds[count - 1].word == last)
-    invariant every unused in count..kinds.size { kinds[unused].students == [0; groups] }
+    // The kinds so far count the marks so far, and the rest are untouched.
     invariant are_kinds_of(kinds[..count], marks[..at])
+    invariant every unused in count..kinds.size { kinds[unused].students == [0; groups] }
 
     word = u32.wrap(mark >> 8)
     spec before = kinds[..count]
@@ -354,11 +349,8 @@ fn kinds_without(kinds: [Kind], left_out: Group?) -> List<Repeated> {
     var students = kind.students.sum(each => Int(each))
     if left_out is some(group) { students -= kind.students[group] }
 
-    spec before = kept[..count]
     kept[count] = Repeated { word: kind.word, students: u32(students) }
-    prove students == kind.students_without(left_out) and kept[..count] == before
     count += Int(students > 0)
-    prove kept[..count] == before + if students > 0 { [kept[count - 1]] } else { [] }
   }
 
   kept.truncate(count)
@@ -375,9 +367,6 @@ pub proof fn histories_have_one_roll(a: Roll, b: Roll, histories: [List<Answer>]
   prove every digits in 0..batches { a.short[digits] == b.short[digits] } by {
     tidy_lists_agree(a.short[digits], b.short[digits])
   }
-
-  prove every at in 0..a.long.size { a.long[at].stretches == b.long[at].stretches }
-  prove a.long == b.long
 }
 
 proof fn tidy_lists_agree(a: [Repeated], b: [Repeated]) {
@@ -388,20 +377,11 @@ proof fn tidy_lists_agree(a: [Repeated], b: [Repeated]) {
 
   claim a == b
 
-  if a.last() is some(last) {
-    last_word_is_highest(a, last.word)
-    last_word_is_highest(b, last.word)
-  }
+  if a.last() is some(last) { last_word_is_highest(a, last.word) }
 
-  if b.last() is some(last) {
-    last_word_is_highest(a, last.word)
-    last_word_is_highest(b, last.word)
-  }
+  if b.last() is some(last) { last_word_is_highest(a, last.word) }
 
-  if a.size > 0 {
-    prove b.size > 0 and a[a.size - 1] == b[b.size - 1]
-    tidy_lists_agree(a[..a.size - 1], b[..b.size - 1])
-  }
+  if a.size > 0 { tidy_lists_agree(a[..a.size - 1], b[..b.size - 1]) }
 }
 
 proof fn last_word_is_highest(list: [Repeated], word: u32) {

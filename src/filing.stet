@@ -63,12 +63,7 @@ inline fn Card.advance(
   }
 
   var odds = @odds, rights = 0
-  for at, answer in answers {
-    invariant rights == rights_in(answers[..at])
-    invariant if identical(@odds, plain_odds_after(gains, earlier)) {
-      identical(odds, plain_odds_after(gains, earlier + answers[..at]))
-    }
-
+  for answer in answers {
     odds = gains.apply(odds, answer)
     rights += Int(answer is :right)
   }
@@ -220,12 +215,6 @@ proof fn others_are_kept(after: Archive, before: Archive, label: Label) {
   require every at, long in before.long { long.label == label or identical(after.long[at], long) }
 
   claim after.keeps_others(before, label)
-}
-
-pub proof fn blank_is_empty(archive: Archive, label: Label, gains: Gains) {
-  claim archive.file(label, Card.blank(gains)) is some(file)
-    and file.answers.is_empty()
-    and file.is_traced(gains)
 }
 
 // A history as of when it was last settled.

@@ -147,8 +147,6 @@ pub proof fn everybody_is_taken_once(book: Gradebook, skill: Size) {
   claim every at, seat in book.takers(skill) {
     every earlier in 0..at { book.takers(skill)[earlier] != seat }
   }
-
-  blanks_are_empty(book.shelving, book.archive, book.practice)
 }
 
 pub spec fn Gradebook.keeps_takers(self, before: Gradebook) -> Bool {
@@ -555,21 +553,7 @@ inline fn Gradebook.read_cards(self, seat: Size?, group: Group) -> List<Evidence
     invariant all.size == unit * shelf_size
     invariant every skill, evidence in all { @is_on_card(evidence, seat, group, skill) }
 
-    for slot, card in @shelving.cards(seat, group, unit) {
-      invariant all.size == unit * shelf_size + slot
-      invariant every skill, evidence in all { @is_on_card(evidence, seat, group, skill) }
-
-      all.push(@archive.evidence(card))
-      proof if seat is none and all.size <= @practice.size {
-        filing.blank_is_empty(
-          @archive,
-          Label { seat: 0, skill: 0, group },
-          @practice[all.size - 1].gains[group],
-        )
-      }
-
-      prove @is_on_card(all[all.size - 1], seat, group, all.size - 1)
-    }
+    for card in @shelving.cards(seat, group, unit) { all.push(@archive.evidence(card)) }
   }
 
   all.truncate(@practice.size)

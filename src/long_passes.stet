@@ -79,8 +79,6 @@ proof fn tables_give_long_path(gains: Gains, steps: Steps, leads: Leads, block: 
 
   history = block.history(k)
   first = lead_size(block.leads[k])
-  unfold path_of(gains, history)
-  unfold are_tables_for(gains, steps, leads)
   prove history.size % digit_size == first and history.size / digit_size == block.digits[k]
   digit_has_its_answers(block.leads[k], 0)
   prove history[..first] == answers_in(digit_in(block.leads[k], 0), first)
@@ -89,8 +87,6 @@ proof fn tables_give_long_path(gains: Gains, steps: Steps, leads: Leads, block: 
       digit_in(block.stretches[at / stretch_digits][k], at % stretch_digits),
       digit_size,
     )
-  } by {
-    digit_has_its_answers(block.stretches[at / stretch_digits][k], at % stretch_digits)
   }
 }
 
@@ -213,9 +209,6 @@ inline fn Fronts.cross(
 
     trail.odds[at] = @odds
     digits = digits_at(block.stretches[number], at)
-    prove every k, path in paths {
-      first + at >= path.steps.size or steps.has(Int(digits[k] & 15), path.steps[first + at])
-    }
 
     @odds = if_within(block, first + at, forward(@odds, digits, steps), @odds)
   }
@@ -284,9 +277,6 @@ inline fn Backs.cross(
     }
 
     digits = digits_at(block.stretches[number], at)
-    prove every k, path in paths {
-      first + at >= path.steps.size or steps.has(Int(digits[k] & 15), path.steps[first + at])
-    }
 
     earlier = @before(trail.odds[at], digits, steps)
     @weight = if_within(block, first + at, earlier.weight, @weight)

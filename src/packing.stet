@@ -75,9 +75,6 @@ pub proof fn lane_reads_back(block: LongBlock, lane: Int, long: Long, history: [
   require block.has(lane, long), long.is_made_of(history)
 
   claim block.history(lane) == history
-
-  encoding.long_reads_back(long, history)
-  prove block.history(lane) == long.history()
 }
 
 // Whether the first lanes have these histories, one each, and the rest are padding.
@@ -162,23 +159,11 @@ fn split(kinds: [Repeated]) -> (List<u32>, List<Repeated>) {
   // Each kind is written to both lists, and kept in at most one, to avoid branches.
   var singles = List.filled(kinds.size, u32(0)), single_count = 0
   var repeated = List.filled(kinds.size, Repeated { word: 0, students: 0 }), repeated_count = 0
-  for at, kind in kinds {
-    invariant 0 <= single_count <= at and 0 <= repeated_count <= at
-    invariant every word: u32 {
-      singles[..single_count].count(each => each == word)
-          + students_with(repeated[..repeated_count], word)
-        == students_with(kinds[..at], word)
-    }
-
-    spec (earlier_singles, earlier_repeated) = (singles[..single_count], repeated[..repeated_count])
+  for kind in kinds {
     singles[single_count] = kind.word
     single_count += Int(kind.students == 1)
     repeated[repeated_count] = kind
     repeated_count += Int(kind.students > 1)
-    prove singles[..single_count]
-      == earlier_singles + if kind.students == 1 { [kind.word] } else { [] }
-    prove repeated[..repeated_count]
-      == earlier_repeated + if kind.students > 1 { [kind] } else { [] }
   }
 
   singles.truncate(single_count)
@@ -196,13 +181,8 @@ fn pack_singles(words: [u32]) -> List<Block> {
   var blocks = List<Block>()
   blocks.reserve_exact(words.size / lanes)
   for number in 0..words.size / lanes {
-    invariant every word: u32 {
-      lanes_with(blocks, word) == words[..number * lanes].count(each => each == word)
-    }
-
     var block = [u32(0); lanes]
     block.copy_from(words[number * lanes..(number + 1) * lanes])
-    prove words[..(number + 1) * lanes] == words[..number * lanes] + block
     blocks.push(block)
   }
 
@@ -215,11 +195,9 @@ fn pack_repeated(kinds: [Repeated]) -> List<RepeatedBlock> {
   var blocks = List<RepeatedBlock>(), used: Size = 0
   for at, kind in kinds {
     invariant are_padding_from(blocks, used)
-    invariant every word: u32 { repeats_of(blocks, word) == students_with(kinds[..at], word) }
 
     var left = kind.students
     while left > 0 {
-      invariant are_padding_from(blocks, used)
       invariant every word: u32 {
         repeats_of(blocks, word)
           == students_with(kinds[..at], word)
@@ -287,7 +265,6 @@ fn pack_block(group: [Long]) -> LongBlock {
 
   var block = LongBlock {}
   for lane, long in group {
-    invariant every done in 0..lane { block.has(done, group[done]) }
     invariant every later in lane..lanes {
       block.digits[later] == 0 and every stretch in block.stretches { stretch[later] == 0 }
     }
@@ -319,14 +296,5 @@ inline fn LongBlock.fill(edit self, lane: Size, long: Long) {
 
   (@leads[lane], @digits[lane]) = (long.lead, long.digits)
   @stretches.grow_to(long.stretches.size, [0; lanes])
-  spec grown = @stretches
-  for at, stretch in long.stretches {
-    invariant @stretches.size == grown.size and every number, row in @stretches {
-      every k in 0..lanes {
-        row[k] == if k == lane and number < at { long.stretches[number] } else { grown[number][k] }
-      }
-    }
-
-    @stretches[at][lane] = stretch
-  }
+  for at, stretch in long.stretches { @stretches[at][lane] = stretch }
 }

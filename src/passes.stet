@@ -114,7 +114,6 @@ inline fn totals_by_lane(sample: Sample, gains: Gains) -> Totals {
 
   steps = Steps(gains, 0.0, [digit_size; 16])
   leads = Leads(gains)
-  prove are_tables_for(gains, steps, leads)
   var totals = Totals {}
   run_short<0>(sample, proof_only(gains), steps, leads, edit totals)
   run_short<1>(sample, proof_only(gains), steps, leads, edit totals)

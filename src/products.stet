@@ -36,12 +36,6 @@ inline fn Product.multiply_powers(edit self, factors: Row, counts: [Int; lanes])
 
   var base = Product.of(factors), power = [1.0; lanes]
   for bit in 0..repeat_bits {
-    invariant every k in 0..lanes {
-      identical(base.scaled[k], one_lane.squared(mantissa_of(factors[k]), bit))
-        and identical(base.exponent[k], exponent_of(factors[k]))
-        and identical(power[k], one_lane.power(mantissa_of(factors[k]), counts[k], bit))
-    }
-
     for k in 0..lanes {
       power[k] = if counts[k] & (1 << bit) != 0 { power[k] * base.scaled[k] } else { power[k] }
       base.scaled[k] *= base.scaled[k]

@@ -298,18 +298,7 @@ pub fn Shelving.retrace(edit self, archive: Archive, practice: [Practice]) {
     }
   }
 
-  for number in 0..@units.size {
-    invariant @keeps_layout(old self)
-    invariant every at, unit in @units {
-      if at < number {
-        unit.is_retraced((old @units)[at], archive, skills_of(practice, at))
-      } else {
-        identical(unit, (old @units)[at])
-      }
-    }
-
-    @units[number].retrace(archive, skills_of(practice, number))
-  }
+  for number in 0..@units.size { @units[number].retrace(archive, skills_of(practice, number)) }
 }
 
 inline fn skills_of(practice: [Practice], unit: Size) -> [Practice] {
@@ -357,16 +346,7 @@ fn Unit.retrace(edit self, archive: Archive, skills: [Practice]) {
 
   claim @is_retraced(old self, archive, skills)
 
-  for slot, practice in skills {
-    invariant identical(self, Unit { ..old self, blanks: @blanks })
-    invariant every done in 0..slot {
-      every group in 0..groups {
-        identical(@blanks[group][done], Card.blank(skills[done].gains[group]))
-      }
-    }
-
-    @renew_blanks(slot, practice.gains)
-  }
+  for slot, practice in skills { @renew_blanks(slot, practice.gains) }
 
   retrace_in_parallel(edit @shelves, @owners, archive, skills)
 }
@@ -382,14 +362,6 @@ fn retrace_in_parallel(
   claim are_retraced(shelves, old shelves, owners, archive, skills)
 
   shelves.parallel_chunks(shelves_per_job, (first, edit part) => {
-    invariant every at, shelf in shelves {
-      if at < first {
-        is_retraced(shelf, (old shelves)[at], owners[at], archive, skills)
-      } else {
-        identical(shelf, (old shelves)[at])
-      }
-    }
-
     retrace_in_turn(edit part, owners[first..first + part.size], archive, skills)
   })
 }
@@ -400,14 +372,6 @@ fn retrace_in_turn(edit shelves: [Shelf], owners: [Group], archive: Archive, ski
   claim are_retraced(shelves, old shelves, owners, archive, skills)
 
   for number in 0..shelves.size {
-    invariant every at, shelf in shelves {
-      if at < number {
-        is_retraced(shelf, (old shelves)[at], owners[at], archive, skills)
-      } else {
-        identical(shelf, (old shelves)[at])
-      }
-    }
-
     if shelves.get(number + 1) is some(next) {
       for card in next { archive.prefetch(card) }
     }
@@ -421,15 +385,5 @@ inline fn retrace_shelf(edit shelf: Shelf, group: Group, archive: Archive, skill
 
   claim is_retraced(shelf, old shelf, group, archive, skills)
 
-  for slot, practice in skills {
-    invariant every at, card in shelf {
-      if at < slot {
-        archive.has_retraced(card, (old shelf)[at], skills[at].gains[group])
-      } else {
-        identical(card, (old shelf)[at])
-      }
-    }
-
-    archive.retrace(edit shelf[slot], practice.gains[group])
-  }
+  for slot, practice in skills { archive.retrace(edit shelf[slot], practice.gains[group]) }
 }

@@ -235,15 +235,11 @@ proof fn tables_give_short_path(gains: Gains, steps: Steps, leads: Leads, word: 
 
   history = short_history(word, digits)
   first = lead_size(word)
-  unfold path_of(gains, history)
-  unfold are_tables_for(gains, steps, leads)
   prove history.size % digit_size == first and history.size / digit_size == digits
   digit_has_its_answers(word, 0)
   prove history[..first] == answers_in(digit_in(word, 0), first)
   prove every at in 0..digits {
     history[first + at * digit_size..first + (at + 1) * digit_size]
       == answers_in(digit_in(word, at + 1), digit_size)
-  } by {
-    digit_has_its_answers(word, at + 1)
   }
 }

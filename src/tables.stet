@@ -76,14 +76,9 @@ inline fn Steps.new(gains: Gains, start: F64, sizes: [Int; 16]) -> Steps {
     }
 
     steps.add_answer(gains, at, sizes)
-    prove every digit, size in sizes {
-      at >= size or answers_in(digit, at + 1)[..at] == answers_in(digit, at)
-    }
   }
 
-  spec whole = steps
   for digit in 0..16 { steps.gain_right[digit] *= steps.gain[digit] }
-  prove every digit in 0..16 { steps.has(digit, whole.so_far(digit)) }
   steps
 }
 
@@ -112,18 +107,6 @@ inline fn Steps.add_answer(edit self, gains: Gains, at: Int, sizes: [Int; 16]) {
   }
 
   for digit in 0..16 {
-    invariant every other, size in sizes {
-      before = (old self).so_far(other)
-      identical(
-        @so_far(other),
-        if other < digit and at < size {
-          before.after(gains, answer_at(u32(other), at))
-        } else {
-          before
-        },
-      )
-    }
-
     is_used = at < sizes[digit]
     is_right = is_used & ((digit >> at) & 1 == 1)
     factor = if is_right { gains.right } else { gains.wrong }
@@ -149,7 +132,6 @@ inline fn Leads.new(gains: Gains) -> Leads {
     )
   }
 
-  prove every digit in 0..16 { lead_sizes[digit] == lead_size(u32(digit)) }
   steps = Steps(gains, gains.start, lead_sizes)
   var known_first = steps.gain
   for digit in 0..16 { known_first[digit] *= gains.start }

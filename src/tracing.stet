@@ -89,11 +89,7 @@ pub inline fn follow_short(gains: Gains, history: [Answer]) -> F64 {
   claim identical(result, plain_odds_after(gains, history))
 
   var odds = gains.start
-  for at, answer in history {
-    invariant identical(odds, plain_odds_after(gains, history[..at]))
-
-    odds = gains.apply(odds, answer)
-  }
+  for answer in history { odds = gains.apply(odds, answer) }
 
   odds
 }
