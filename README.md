@@ -48,20 +48,40 @@ A call that names a skill fails with `UnknownSkill` if the course doesn't have i
 **Nobody is judged by rates that were fitted to their own answers.** Otherwise a right answer could raise the guess rate and cost a student their mastery. Students fall into five groups by name, and each group is judged by a fit to the other four. So two students with the same answers can have different chances, most of all in a small class.
 
 ## What's proved
-- `chance` comes from applying each answer in the student's history once, in order. That each step is the model's formula is only tested.
-- `record` fails only if the skill is unknown, and then changes nothing.
-- At the same rates, making any of a student's wrong answers right never lowers their chance, even by a rounding error, and never takes mastery away. Mastering more skills never locks one.
-- A chance that's worked out from a history is always from 0 to 1, and working it out never panics.
-- A suggested skill is a ready one, and a skill is ready only if its prerequisites are mastered, and theirs, all the way down. There's a suggestion unless every skill is mastered. Turning your list of skills into that graph is only tested.
+These are proved of the code that callers run, for any input. Each is about calls that return. `history` and `chance` are also proved never to panic, but the other calls are only tested for that.
 
-What's proved about chances is for tracing a whole history, as `chance` does. `progress` and `report` use odds that were kept from earlier, and it's only tested that those give the same chances.
+**Histories**
+- `record` puts the answers at the end of that student's history for that skill, and changes no other history and no rates. It fails only if the skill is unknown, and then changes nothing.
+- No other call changes a history or the list of students. `set_rates` changes only its own skill's rates.
+
+**Chances**
+- A chance comes from applying each answer in the student's history once, in order, at that student's rates. It's always from 0 to 1. That each step is the model's formula is only tested.
+- `progress` and `report` give exactly the chances that `chance` does, though they use odds that were kept from earlier. They count that history's answers, and `report` has each recorded student once.
+
+**Advice**
+- A skill is mastered just when its chance and its right answers both reach the bar. Any other is ready just when its prerequisites are mastered, and theirs, all the way down.
+- Those prerequisites are the ones in your list, with none dropped or added.
+- The next skill is the ready one with the highest chance, and the first if there's a tie. There is one unless every skill is mastered.
+
+**Fits**
+- Each group's rates are fitted to every history from the other groups, each once, and to none from their own. The skill's rates are fitted to everybody's, and `answers` counts them all.
+- Each of those histories is counted in exactly one lane, whole and in order. Equal short ones can share a lane, whose count says how many they are.
+- In each lane, the forward and backward passes each use every answer once, and padding changes nothing. A lane's totals are, to the last bit, those of a model that has no padding and no other lanes (src/one_lane.stet).
+
+That's where the proof of a fit stops. It doesn't say that the model's formulas are the right ones, or cover adding up the lanes and climbing to the best rates.
+
+**A right answer does no harm.** Take any series of calls of `record`, `fit` and `set_rates`, and make any of one student's wrong answers right. None of their chances falls, even by a rounding error, they lose no mastery, and no skill becomes locked (fairness.stet). This takes the other calls to stay the same, so it doesn't cover rates that you work out from the student's own answers and pass to `set_rates`.
 
 ## What's only tested
-- Recording puts answers at the end of that student's history for that skill, and changes no other history.
-- Each history is counted in exactly one lane, whole and in order, and the SIMD passes count each answer once and padding never. They're compared with a plain model that weighs every moment at which a student could have learned (src/plain.tests).
-- A fit leaves out the student's own answers, so a right answer does no harm through a fit either.
-- A fit finds the rates that simulated answers came from. It climbs from four starts, and could still miss the best rates.
-- `progress` and `report` give exactly the chances that `chance` does, count the right history's answers, and choose the ready skill with the highest chance. They're compared with a plain course that traces every history afresh (mastery.tests).
+- The formulas for a chance and for the passes, and the counts that a fit makes of the lanes' totals. They're compared with a plain model that weighs every moment at which a student could have learned (src/plain.tests).
+- A fit finds the rates that simulated answers came from, and `converged` says whether it settled. It climbs from four starts, and could still miss the best rates.
+- Names are spread evenly over the five groups.
+- A list of skills is accepted unless it has a duplicate, an unknown need or a cycle, and skills keep their order except that prerequisites move ahead.
+
+A whole course is also compared with a plain one that traces every history afresh (mastery.tests).
+
+## What's checked at run time
+Sorting the skills isn't proved. Making a course checks that the sort kept every skill and put each after its prerequisites, and panics if it didn't.
 
 The ranges of `Rates`, `Bar` and `FitOptions` are checked at run time, and building one that's out of range panics. Each rate is from 0.001 to 0.999, and guess and slip add up to less than 1.
 
