@@ -1,7 +1,6 @@
 # Notes
 
 ## Open questions
-- **Does "a right answer never leaves a student worse off" have to hold across a new fit?** It's taken to. If everyone shares one fit, it doesn't: in simulated classes of 30, making one wrong answer right lowered that student's chance 15% of the time. So each student is judged by a fit that leaves out their fifth of the class. The price is five times the work, and that students with the same answers can have different chances. A caller who prefers one set of rates can pass a fit's rates to `set_rates`, which gives up this part of the rule.
 - **What counts as mastered?** SPEC.md doesn't say. It's a chance of at least 0.95 and at least one right answer, and the caller can change both.
 - **Can a skill be forgotten?** SPEC.md names no rate for that, so the model has none. After a long run of right answers, it takes a long run of wrong ones to lose mastery.
 - **Does "keep every answer" in the tuning ticket include a fit's last digits?** It's taken not to. The fit climbs by the same steps as before, but adds up in another order. Of 3,000 generated fits, all but 12 had rates within 0.000001 of the old ones, and none was off by as much as 0.001. At the same rates, every chance is the same to the last bit.
@@ -9,7 +8,7 @@
 ## Rules that must always hold
 1. Every answer that I give is used exactly once, and in the order that I gave it.
 2. Padding never counts as an answer, whoever's history is in the lane beside mine.
-3. A right answer never leaves me worse off than a wrong one would.
+3. A right answer never leaves me worse off than a wrong one would, even after a new fit.
 4. I'm never told to practice a skill before I've mastered its prerequisites.
 5. I'm told to stop only when I've mastered every skill. Until then I have something to practice.
 6. My chance of mastery is a number from 0 to 1, however long or odd my history is.
