@@ -77,6 +77,23 @@ test "each skill is fitted to its own answers, and its chances follow the new ra
   expect course.fit() == fits
 }
 
+test "a lucky guess isn't mastery, even if the class seems to learn at once" {
+  // The first question is just harder than the rest, which a fit takes for very quick learning.
+  var course = arithmetic(), rng = random.new(1)
+  for student in 0..300 {
+    for at in 0..10 {
+      is_right = rng.chance(if at == 0 { 0.3 } else { 0.7 })
+      course.record("{student}", "count", [if is_right { :right } else { :wrong }])
+    }
+  }
+
+  course.record("ann", "count", answers(each("1000000000", "0000000001")))
+  course.record("bo", "count", answers("0111101110"))
+  course.fit()
+  expect course.progress("ann").next == "count"
+  expect course.progress("bo").next == "add"
+}
+
 // Ann's chance at counting, after a fit to her answers and her classmates'.
 fn chance_after_fit(own: [Answer], classmates: [List<Answer>]) -> F64 {
   var course = Course([Skill { name: "count" }])
