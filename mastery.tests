@@ -94,6 +94,49 @@ test "a lucky guess isn't mastery, even if the class seems to learn at once" {
   expect course.progress("bo").next == "add"
 }
 
+type Percent = Int where 1 <= it <= 99
+type FewAnswers = List<Answer> where it.size <= 40
+
+// A course in which Ann has given these answers at counting.
+fn counting_at(rates: Rates, bar: Percent, history: [Answer]) -> Course {
+  var course = Course([Skill { name: "count" }], Bar { chance: F64(bar) / 100.0 })
+  course.set_rates("count", rates)
+  course.record("ann", "count", history)
+  course
+}
+
+fn Course.lets_ann_stop(self) -> Bool { @progress("ann").next is none }
+
+test "a wrong answer never gives mastery to someone who does no better than guessing" (
+  bytes: [u8; 4],
+  bar: Percent,
+  history: FewAnswers,
+) {
+  rates = rates_from(bytes)
+  rights = history.count(answer => answer is :right)
+  var course = counting_at(rates, bar, history)
+  for answered in history.size + 1..=100 {
+    could_stop = course.lets_ann_stop()
+    course.record("ann", "count", [:wrong])
+    expect could_stop or not course.lets_ann_stop() or F64(rights) > rates.guess * F64(answered)
+  }
+}
+
+test "at any rates, enough right answers give mastery and enough wrong ones take it away" (
+  bytes: [u8; 4],
+  bar: Percent,
+  history: FewAnswers,
+  answer: Answer,
+) {
+  var course = counting_at(rates_from(bytes), bar, history), streak = 1
+  while course.lets_ann_stop() != (answer is :right) {
+    // Where guess and slip add up to nearly 1, an answer shows so little that it can take millions.
+    expect streak < 1 << 24
+    course.record("ann", "count", List.filled(streak, answer))
+    streak *= 2
+  }
+}
+
 // Ann's chance at counting, after a fit to her answers and her classmates'.
 fn chance_after_fit(own: [Answer], classmates: [List<Answer>]) -> F64 {
   var course = Course([Skill { name: "count" }])
