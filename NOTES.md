@@ -1,7 +1,8 @@
 # Notes
 
 ## Open questions
-- **What counts as mastered?** SPEC.md doesn't say. It's a chance of at least 0.95 and at least one right answer, and the caller can change both.
+- **What counts as mastered?** SPEC.md doesn't say. It's a chance of at least 0.95 and at least one right answer, and the caller can change both. Where wrong answers alone would reach that chance, it also takes a share of right answers (README.md). Elsewhere it doesn't, so at a learning rate of about 0.6 or more, one right answer after many wrong ones can be mastery. Asking for that share everywhere would stop this, but would hold back students who start slowly.
+- **Should a fit's learning rate have a limit?** It has none, so on a skill that most students seem to learn at once, someone who is always wrong can have a chance of nearly 1, though they don't count as having mastered it. A limit would lower that chance, but would understate the rate of a skill that really is learned at once.
 - **Can a skill be forgotten?** SPEC.md names no rate for that, so the model has none. After a long run of right answers, it takes a long run of wrong ones to lose mastery.
 - **Does "keep every answer" in the tuning ticket include a fit's last digits?** It's taken not to. The fit climbs by the same steps as before, but adds up in another order. Of 3,000 generated fits, all but 12 had rates within 0.000001 of the old ones, and none was off by as much as 0.001. At the same rates, every chance is the same to the last bit.
 
@@ -12,6 +13,7 @@
 4. I'm never told to practice a skill before I've mastered its prerequisites.
 5. I'm told to stop only when I've mastered every skill. Until then I have something to practice.
 6. My chance of mastery is a number from 0 to 1, however long or odd my history is.
+7. Enough wrong answers always take my mastery away, and a wrong answer never gives it to me if I've done no better than guessing. Only a bar that asks for no right answers lifts this.
 
 ## Other rules
 - A chance includes the chance of having learned from the latest answer, so even a wrong answer can raise it.

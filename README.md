@@ -47,6 +47,8 @@ A call that names a skill fails with `UnknownSkill` if the course doesn't have i
 
 **Nobody is judged by rates that were fitted to their own answers.** Otherwise a right answer could raise the guess rate and cost a student their mastery. Students fall into five groups by name, and each group is judged by a fit to the other four. So two students with the same answers can have different chances, most of all in a small class.
 
+**Wrong answers don't add up to mastery.** If a skill's learning rate is high enough, the model reads every wrong answer as a slip, and the chance reaches the bar for anyone who keeps going. That's when `learn * (1 - guess) / (1 - guess - slip)` reaches it, and a fit can give such rates just because a skill's first question is its hardest. At those rates a student is suspected of guessing, and hasn't mastered the skill, unless their share of right answers is at least halfway from `guess` to `1 - slip`. So go by `status` and not by `chance`. A `Bar` whose `right_answers` is 0 turns this off.
+
 ## What's proved
 These are proved of the code that callers run, for any input. Each is about calls that return. `history` and `chance` are also proved never to panic, but the other calls are only tested for that.
 
@@ -59,7 +61,7 @@ These are proved of the code that callers run, for any input. Each is about call
 - `progress` and `report` give exactly the chances that `chance` does, though they use odds that were kept from earlier. They count that history's answers, and `report` has each recorded student once.
 
 **Advice**
-- A skill is mastered just when its chance and its right answers both reach the bar. Any other is ready just when its prerequisites are mastered, and theirs, all the way down.
+- A skill is mastered just when its chance and its right answers both reach the bar, and the student isn't suspected of guessing. The formula for that suspicion is only tested. Any other skill is ready just when its prerequisites are mastered, and theirs, all the way down.
 - Those prerequisites are the ones in your list, with none dropped or added.
 - The next skill is the ready one with the highest chance, and the first if there's a tie. There is one unless every skill is mastered.
 
@@ -75,6 +77,7 @@ That's where the proof of a fit stops. It doesn't say that the model's formulas 
 ## What's only tested
 - The formulas for a chance and for the passes, and the counts that a fit makes of the lanes' totals. They're compared with a plain model that weighs every moment at which a student could have learned (src/plain.tests).
 - A fit finds the rates that simulated answers came from, and `converged` says whether it settled. It climbs from four starts, and could still miss the best rates.
+- At any rates, enough right answers give mastery, and enough wrong ones take it away. A wrong answer never gives it to someone who has done no better than guessing.
 - Names are spread evenly over the five groups.
 - A list of skills is accepted unless it has a duplicate, an unknown need or a cycle, and skills keep their order except that prerequisites move ahead.
 

@@ -238,8 +238,10 @@ pub fn Course.progress(self, student: Str) -> Progress {
   }
 
   evidence = @book.evidence(student)
-  skills = advising.standings(@syllabus, @bar, evidence)
-  prove evidence.map(item => item.meets(@bar))
+  group = grouping.group_of(student)
+  rates = @book.practice.map(practice => practice.group_rates[group])
+  skills = advising.standings(@syllabus, @bar, rates, evidence)
+  prove range_list(0, evidence.size).map(number => evidence[number].meets(@bar, rates[number]))
     == skills.map(standing => standing.status is :mastered)
   next = advising.choose(skills).map(number => skills[number].skill)
   Progress { student, skills, next }
@@ -255,12 +257,15 @@ spec fn Course.traced_chance(self, student: Str, number: Int) -> F64 {
   )
 }
 
-// Whether that chance and the student's right answers both reach the bar.
+// Whether that chance and the student's right answers both reach the bar, and not by guessing.
 spec fn Course.is_mastered(self, student: Str, number: Int) -> Bool {
   require 0 <= number < @book.practice.size
 
+  history = @book.given(student, number)
+  rights = model.rights_in(history)
   @traced_chance(student, number) >= @bar.chance
-    and model.rights_in(@book.given(student, number)) >= @bar.right_answers
+    and rights >= @bar.right_answers
+    and not @bar.suspects_guessing(@book.practice[number].rates_for(student), history.size, rights)
 }
 
 // All that a Progress says, in terms of the student's histories, their rates and the bar.

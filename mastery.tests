@@ -255,8 +255,13 @@ fn PlainCourse.expect_same(self, course: Course, student: Str) {
   })
 
   is_mastered = List.filled_by(names.size, number => {
-    rights = @history(student, names[number]).count(answer => answer is :right)
-    chances[number] >= course.bar.chance and rights >= course.bar.right_answers
+    history = @history(student, names[number])
+    rights = history.count(answer => answer is :right)
+    Rates { prior: _, learn, guess, slip } = course.rates_for(student, names[number])
+    is_guessing = course.bar.right_answers > 0
+      and learn / (1.0 - slip / (1.0 - guess)) >= course.bar.chance
+      and 2.0 * F64(rights) < (guess + (1.0 - slip)) * F64(history.size)
+    chances[number] >= course.bar.chance and rights >= course.bar.right_answers and not is_guessing
   })
 
   var is_open = List<Bool>()

@@ -9,9 +9,23 @@ pub data Bar {
   chance: F64 = 0.95,
 
   // If a skill's prior or learning rate is high, the chance alone can pass a student who has never
-  // once been right.
+  // once been right. With 0 here, the chance alone decides.
   right_answers: Size = 1,
 } where 0.0 < chance < 1.0
+
+// This is far more than rounding can move the chance that wrong answers lead to.
+const rounding_margin = 1e-9
+
+// A run of wrong answers leads to a chance of learn * (1 - guess) / (1 - guess - slip), or 1 if
+// that's less. Where that reaches the bar, the chance passes anyone who goes on for long enough.
+// Then a student is taken to be guessing if their share of right answers is nearer to a guesser's
+// than to that of someone who knows.
+pub inline fn Bar.suspects_guessing(self, rates: Rates, answers: Int, rights: Int) -> Bool {
+  Rates { prior: _, learn, guess, slip } = rates
+  passes_anyone = learn * (1.0 - guess) >= (@chance - rounding_margin) * (1.0 - guess - slip)
+  halfway = (guess + (1.0 - slip)) / 2.0
+  @right_answers > 0 and passes_anyone and F64(rights) < halfway * F64(answers)
+}
 
 // What one history shows.
 pub data Evidence { chance: F64, answers: Int, right_answers: Int }
@@ -34,22 +48,28 @@ pub fn Evidence.new(gains: Gains, history: [Answer]) -> Evidence {
   }
 }
 
-pub fn Evidence.meets(self, bar: Bar) -> Bool {
-  (@chance >= bar.chance) & (@right_answers >= bar.right_answers)
+pub fn Evidence.meets(self, bar: Bar, rates: Rates) -> Bool {
+  is_suspect = bar.suspects_guessing(rates, @answers, @right_answers)
+  (@chance >= bar.chance) & (@right_answers >= bar.right_answers) & (not is_suspect)
 }
 
 // Where a student stands on one skill. `chance` is their chance of having mastered it.
 pub data Standing { skill: Text, chance: F64, answers: Int, status: Status }
 
-// `evidence` has an item for each skill, in the syllabus's order, and so does the result.
-pub fn standings(syllabus: Syllabus, bar: Bar, evidence: [Evidence]) -> List<Standing> {
-  require evidence.size == syllabus.needs.size
+// `rates` and `evidence` have an item for each skill, in the syllabus's order, as does the result.
+pub fn standings(
+  syllabus: Syllabus,
+  bar: Bar,
+  rates: [Rates],
+  evidence: [Evidence],
+) -> List<Standing> {
+  require evidence.size == syllabus.needs.size, rates.size == evidence.size
 
-  spec met = evidence.map(item => item.meets(bar))
+  spec met = range_list(0, evidence.size).map(skill => evidence[skill].meets(bar, rates[skill]))
 
   claim result.size == evidence.size
   claim every skill, standing in result {
-    (standing.status is :mastered) == evidence[skill].meets(bar)
+    (standing.status is :mastered) == evidence[skill].meets(bar, rates[skill])
   }
 
   claim every skill, standing in result {
@@ -75,7 +95,7 @@ pub fn standings(syllabus: Syllabus, bar: Bar, evidence: [Evidence]) -> List<Sta
 
     is_open = are_all_set(is_solid, syllabus.needs[skill])
 
-    is_mastered = item.meets(bar)
+    is_mastered = item.meets(bar, rates[skill])
     is_solid[skill] = is_mastered & is_open
     all.push(Standing {
       skill: syllabus.names.key_at(skill),
@@ -182,7 +202,9 @@ pub proof fn right_answers_keep_mastery(
 ) {
   require tracing.is_as_good(better, history)
 
-  claim if Evidence(Gains(rates), history).meets(bar) { Evidence(Gains(rates), better).meets(bar) }
+  claim if Evidence(Gains(rates), history).meets(bar, rates) {
+    Evidence(Gains(rates), better).meets(bar, rates)
+  }
 
   tracing.right_answers_never_hurt(rates, better, history)
 }

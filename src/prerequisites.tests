@@ -1,9 +1,11 @@
 import ./advising { Bar, Evidence }
+import ./fitting { typical_rates }
 
 // Each skill's status, for a student who has mastered the flagged ones.
 fn Syllabus.statuses(self, is_mastered: [Bool]) -> List<Status> {
   evidence = is_mastered.map(flag => Evidence { chance: 1.0, answers: 1, right_answers: Int(flag) })
-  advising.standings(self, Bar {}, evidence).map(standing => standing.status)
+  rates = List.filled(evidence.size, typical_rates)
+  advising.standings(self, Bar {}, rates, evidence).map(standing => standing.status)
 }
 
 fn skill(name: Str, needs: Str = "") -> Skill {
