@@ -19,7 +19,7 @@
 - A chance includes the chance of having learned from the latest answer, so even a wrong answer can raise it.
 - Mastery isn't permanent. Wrong answers or a new fit can take it away, and lock the later skills that aren't mastered.
 - Answers to a locked skill count, and can master it.
-- Skills are reported in the order given, except that prerequisites move ahead. A tie for the next skill goes to the first.
+- Skills are reported in the order given, except that prerequisites move ahead, in the order of the `needs` that name them. A tie for the next skill goes to the first.
 - A student who was never recorded is a beginner, and isn't in the report. Recording no answers puts them in it.
 - Names are compared exactly. An answer has no id, so one that's recorded twice is two answers.
 - Until it's fitted, a skill has typical rates: prior 0.3, learn 0.1, guess 0.2 and slip 0.1. A fit gives each of those the weight of five observations, so a few answers can't make a rate extreme.

@@ -51,6 +51,11 @@ test "a skill that the course doesn't have is refused" {
   expect course.students().is_empty()
 }
 
+test "a new course judges everyone by typical rates" {
+  typical = Rates { prior: 0.3, learn: 0.1, guess: 0.2, slip: 0.1 }
+  expect arithmetic().rates("add") == typical and arithmetic().rates_for("ann", "add") == typical
+}
+
 test "a course with no skills has nothing to practice" {
   var course = Course([])
   expect course.fit().is_empty() and course.report().is_empty()

@@ -40,6 +40,12 @@ test "no nearby rates are better, by the plain model" {
   }
 }
 
+test "a fit finds a higher peak than the one nearest the typical rates" {
+  sample = sample_of(List.filled(20, answers("01110100")) + List.filled(20, answers("0111")))
+  nearest = climb(sample, typical_rates, FitOptions {})
+  expect Point(sample, fit(sample).rates).score() > nearest.score() + 20.0
+}
+
 type FewRounds = Int where 0 <= it < 8
 
 test "no round makes the fit worse" (histories: List<List<Answer>>, rounds: FewRounds) {
@@ -49,17 +55,47 @@ test "no round makes the fit worse" (histories: List<List<Answer>>, rounds: FewR
   expect after.score() >= before.score() - 1e-9
 }
 
-test "any answers give rates within the limits" (histories: List<List<Answer>>) {
-  found = fit_to(histories)
-  expect found.rates.guess <= 0.5 and found.rates.slip <= 0.3
+test "any answers give rates within the limits" (histories: List<List<Answer>>, bytes: [u8; 4]) {
+  limits = plain.rates_from(bytes)
+  options = each(FitOptions {}, FitOptions { max_guess: limits.guess, max_slip: limits.slip })
+  found = fit_to(histories, options)
+  expect found.rates.guess <= options.max_guess and found.rates.slip <= options.max_slip
   expect found.answers == histories.sum(history => history.size)
   expect found.log_likelihood.is_finite() and found.log_likelihood <= 0.0
+}
+
+test "a fit goes up to the caller's limits, and no further" {
+  options = each(
+    FitOptions { max_guess: 0.7, max_slip: 0.05 },
+    FitOptions { max_guess: 0.05, max_slip: 0.45 },
+  )
+
+  // Each class guesses and slips a little more than its options allow.
+  (guess, slip) = (options.max_guess + 0.1, options.max_slip + 0.1)
+  rates = fit_to(class_of(3000, Rates { prior: 0.3, learn: 0.2, guess, slip }), options).rates
+  expect rates.guess == options.max_guess and rates.slip == options.max_slip
+}
+
+test "a point hasn't settled while any one rate is moving" {
+  moving = Tally { times: 1.0, chances: 1.0 }
+  expected = each(
+    Expected { prior: moving },
+    Expected { learn: moving },
+    Expected { guess: moving },
+    Expected { slip: moving },
+  )
+
+  expect not Point { rates: typical_rates, expected }.has_settled(FitOptions {})
 }
 
 test "with no answers the rates are typical, and one answer hardly moves them" {
   expect fit_to([])
     == Fit { rates: typical_rates, answers: 0, log_likelihood: 0.0, converged: true }
   expect 0.3 < fit_to([answers("1")]).rates.prior < 0.4
+}
+
+test "the default limits are those in the README" {
+  expect FitOptions {} == FitOptions { max_guess: 0.5, max_slip: 0.3 }
 }
 
 test "a class that gets worse with practice doesn't turn the model upside down" {

@@ -15,6 +15,7 @@ fn skill(name: Str, needs: Str = "") -> Skill {
 test "skills keep their order, except that prerequisites move ahead" {
   expect Syllabus([skill("c"), skill("a", "c"), skill("b")]).names.keys() == ["c", "a", "b"]
   expect Syllabus([skill("a", "c"), skill("b"), skill("c")]).names.keys() == ["c", "a", "b"]
+  expect Syllabus([skill("a", "c b"), skill("b"), skill("c")]).names.keys() == ["c", "b", "a"]
   expect Syllabus([]).statuses([]).is_empty()
 }
 
