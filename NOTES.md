@@ -3,6 +3,7 @@
 ## Open questions
 - **What counts as mastered?** SPEC.md doesn't say. It's a chance of at least 0.95 and at least one right answer, and the caller can change both. Where wrong answers alone would reach that chance, it also takes a share of right answers (README.md). Elsewhere it doesn't, so at a learning rate of about 0.6 or more, one right answer after many wrong ones can be mastery. Asking for that share everywhere would stop this, but would hold back students who start slowly.
 - **Should a fit's learning rate have a limit?** It has none, so on a skill that most students seem to learn at once, someone who is always wrong can have a chance of nearly 1, though they don't count as having mastered it. A limit would lower that chance, but would understate the rate of a skill that really is learned at once.
+- **Should a fit be saved and restored?** There's no call for that, so a caller has to fit again. The obvious shortcut, `set_rates(skill, rates(skill))`, breaks rule 3: a lone student whose answers are `+---++-+` then has a chance of 0.71, and would have had 0.96 if the first were wrong. The package can't tell where a caller's rates came from. The alternative is a pair of calls that save and restore all five groups' rates.
 - **Can a skill be forgotten?** SPEC.md names no rate for that, so the model has none. After a long run of right answers, it takes a long run of wrong ones to lose mastery.
 - **Does "keep every answer" in the tuning ticket include a fit's last digits?** It's taken not to. The fit climbs by the same steps as before, but adds up in another order. Of 3,000 generated fits, all but 12 had rates within 0.000001 of the old ones, and none was off by as much as 0.001. At the same rates, every chance is the same to the last bit.
 

@@ -45,7 +45,9 @@ demo/main.stet takes a small class through a whole course. Build it with `stet b
 
 A call that names a skill fails with `UnknownSkill` if the course doesn't have it.
 
-**Nobody is judged by rates that were fitted to their own answers.** Otherwise a right answer could raise the guess rate and cost a student their mastery. Students fall into five groups by name, and each group is judged by a fit to the other four. So two students with the same answers can have different chances, most of all in a small class.
+**A fit judges nobody by rates that were fitted to their own answers.** Otherwise a right answer could raise the guess rate and cost a student their mastery. Students fall into five groups by name, and each group is judged by a fit to the other four. So two students with the same answers can have different chances, most of all in a small class, and a student who is alone in a course keeps the typical rates.
+
+`set_rates` has no such protection, so give it rates from other students, such as last term's. To restore a course after a restart, record its answers and `fit` again. Saving `rates(skill)` and setting them would judge students by their own answers.
 
 **Wrong answers don't add up to mastery.** If a skill's learning rate is high enough, the model reads every wrong answer as a slip, and the chance reaches the bar for anyone who keeps going. That's when `learn * (1 - guess) / (1 - guess - slip)` reaches it, and a fit can give such rates just because a skill's first question is its hardest. At those rates a student is suspected of guessing, and hasn't mastered the skill, unless their share of right answers is at least halfway from `guess` to `1 - slip`. So go by `status` and not by `chance`. A `Bar` whose `right_answers` is 0 turns this off.
 
@@ -70,7 +72,7 @@ These are proved of the code that callers run, for any input. Each is about call
 - Each of those histories is counted in exactly one lane, whole and in order. Equal short ones can share a lane, whose count says how many they are.
 - In each lane, the forward and backward passes each use every answer once, and padding changes nothing. A lane's totals are, to the last bit, those of a model that has no padding and no other lanes (src/one_lane.stet).
 
-That's where the proof of a fit stops. It doesn't say that the model's formulas are the right ones, or cover adding up the lanes and climbing to the best rates.
+That's where the proof of a fit stops. It doesn't say that the model's formulas are the right ones, or cover adding up the lanes and climbing to the best rates. Nor does it say that the climb runs the passes on all of the lanes that it's given.
 
 **A right answer does no harm.** Take any series of calls of `record`, `fit` and `set_rates`, and make any of one student's wrong answers right. None of their chances falls, even by a rounding error, they lose no mastery, and no skill becomes locked (fairness.stet). This takes the other calls to stay the same, so it doesn't cover rates that you work out from the student's own answers and pass to `set_rates`.
 
@@ -86,7 +88,7 @@ A whole course is also compared with a plain one that traces every history afres
 ## What's checked at run time
 Sorting the skills isn't proved. Making a course checks that the sort kept every skill and put each after its prerequisites, and panics if it didn't.
 
-The ranges of `Rates`, `Bar` and `FitOptions` are checked at run time, and building one that's out of range panics. Each rate is from 0.001 to 0.999, and guess and slip add up to less than 1.
+The ranges of `Rates`, `Bar` and `FitOptions` are checked at run time, and building one that's out of range panics. Each rate is from 0.001 to 0.999, and guess and slip add up to less than 1. The same goes for `max_guess` and `max_slip`, so a `max_guess` of 0.7 or more needs a lower `max_slip` than the default. A bar's `chance` is above 0 and below 1.
 
 ## Speed
 bench/term.stet is a term of a large course: 100,000 students, 60 skills and 40 million answers, recorded one at a time with the students interleaved. Build it with `stet build bench/term.stet -o tmp/term`, and run `tmp/term 100000`. On four cores with AVX-512:
