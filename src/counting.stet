@@ -340,6 +340,7 @@ fn kinds_without(kinds: [Kind], left_out: Group?) -> List<Repeated> {
   // Each kind is written, whether or not it's kept, to avoid a branch.
   var kept = List.filled(kinds.size, Repeated { word: 0, students: 0 }), count = 0
   for at, kind in kinds {
+    // What has been kept so far is tidy, and counts the kinds so far.
     invariant 0 <= count <= at and kept.size == kinds.size and is_tidy(kept[..count])
     invariant every done in 0..count { kept[done].word <= kinds[at - 1].word }
     invariant every word: u32 {

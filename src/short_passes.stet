@@ -237,6 +237,8 @@ proof fn tables_give_short_path(gains: Gains, steps: Steps, leads: Leads, word: 
   first = lead_size(word)
   prove history.size % digit_size == first and history.size / digit_size == digits
   digit_has_its_answers(word, 0)
+
+  // The lead has the first answers, and each digit has the next four.
   prove history[..first] == answers_in(digit_in(word, 0), first)
   prove every at in 0..digits {
     history[first + at * digit_size..first + (at + 1) * digit_size]
