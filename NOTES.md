@@ -1,7 +1,7 @@
 # Notes
 
 ## Open questions
-- **What counts as mastered?** SPEC.md doesn't say. It's a chance of at least 0.95 and at least one right answer, and the caller can change both. Where wrong answers alone would reach that chance, it also takes a share of right answers (README.md). Elsewhere it doesn't, so at a learning rate of about 0.6 or more, one right answer after many wrong ones can be mastery. Asking for that share everywhere would stop this, but would hold back students who start slowly.
+- **What counts as mastered?** SPEC.md doesn't say. It's a chance of at least 0.95 and at least one right answer, and the caller can change both. Where wrong answers alone would reach that chance, it also takes a share of right answers (README.md). Elsewhere it doesn't, so at a learning rate of 0.6 and a guess rate of 0.25, say, one right answer after many wrong ones is mastery. Asking for that share everywhere would stop this, but would hold back students who start slowly.
 - **Should a fit's learning rate have a limit?** It has none, so on a skill that most students seem to learn at once, someone who is always wrong can have a chance of nearly 1, though they don't count as having mastered it. A limit would lower that chance, but would understate the rate of a skill that really is learned at once.
 - **Should a fit be saved and restored?** There's no call for that, so a caller has to fit again. The obvious shortcut, `set_rates(skill, rates(skill))`, breaks rule 3: a lone student whose answers are `+---++-+` then has a chance of 0.71, and would have had 0.96 if the first were wrong. The package can't tell where a caller's rates came from. The alternative is a pair of calls that save and restore all five groups' rates.
 - **Can a skill be forgotten?** SPEC.md names no rate for that, so the model has none. After a long run of right answers, it takes a long run of wrong ones to lose mastery.
