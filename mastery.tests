@@ -99,6 +99,37 @@ test "a lucky guess isn't mastery, even if the class seems to learn at once" {
   expect course.progress("bo").next == "add"
 }
 
+// In these two classes, the first question is the hardest.
+const class_a: [Str] = ["10011111", "00111101", "01111111", "01110111", "01111110"]
+const class_b: [Str] = ["01110110", "01101101", "11011011"]
+
+// A course in which 300 students have taken these histories in turn, at counting.
+fn course_of(class: [Str]) -> Course {
+  var course = Course([Skill { name: "counting" }, Skill { name: "adding", needs: ["counting"] }])
+  for number in 0..300 {
+    course.record("s{number}", "counting", answers(class[number % class.size]))
+  }
+
+  course
+}
+
+test "after a default fit, one lucky guess after ten wrong answers isn't mastery" {
+  var course = course_of(class_a)
+  course.fit()
+  course.record("ann", "counting", answers("00000000001"))
+  progress = course.progress("ann")
+  expect progress.next == "counting"
+  expect progress.skills.map(standing => standing.status) == [:ready, :locked]
+  expect (course.chance("ann", "counting") - 0.755).abs() < 0.002
+}
+
+test "after a default fit, ten wrong answers don't show a chance of nearly 1" {
+  var course = course_of(class_b)
+  course.fit()
+  course.record("ann", "counting", answers("0000000000"))
+  expect (course.chance("ann", "counting") - 0.735).abs() < 0.002
+}
+
 type Percent = Int where 1 <= it <= 99
 type FewAnswers = List<Answer> where it.size <= 40
 
