@@ -173,6 +173,38 @@ test "at any rates, enough right answers give mastery and enough wrong ones take
   }
 }
 
+type ShortHistory = List<Answer> where it.size <= 12
+type FewHistories = List<ShortHistory> where 1 <= it.size <= 5
+
+// Ann's answers and her class's, then a default fit, and then a long run of wrong answers from her.
+fn after_wrong_run(class: FewHistories, own: FewAnswers) -> Course {
+  var course = Course([Skill { name: "count" }])
+  for number in 0..300 {
+    course.record("s{number}", "count", class[number % class.size])
+  }
+
+  course.record("ann", "count", own)
+  course.fit()
+  course.record("ann", "count", List.filled(60 + 10 * own.size, Answer.wrong))
+  course
+}
+
+test "whatever the class answered, a run of wrong answers brings a chance below 0.8" (
+  class: FewHistories,
+  own: FewAnswers,
+) {
+  expect after_wrong_run(class, own).chance("ann", "count") < 0.8
+}
+
+test "one right answer after such a run is mastery only where almost nobody guesses right" (
+  class: FewHistories,
+  own: FewAnswers,
+) {
+  var course = after_wrong_run(class, own)
+  course.record("ann", "count", [:right])
+  expect not course.lets_ann_stop() or course.rates_for("ann", "count").guess < 0.05
+}
+
 // Ann's chance at counting, after a fit to her answers and her classmates'.
 fn chance_after_fit(own: [Answer], classmates: [List<Answer>]) -> F64 {
   var course = Course([Skill { name: "count" }])
