@@ -3,8 +3,6 @@
 
 part of mastery
 
-import ./src/practicing
-
 // Every call that can change a course.
 type Call = record(Text, Text, List<Answer>) | set_rates(Text, Rates) | fit(FitOptions)
 

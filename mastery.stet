@@ -5,7 +5,7 @@
 
 pub module
 
-part fairness
+part fairness, wrong_runs
 
 import parallel
 import ./src/advising
@@ -14,6 +14,7 @@ import ./src/fitting
 import ./src/gradebook { Gradebook }
 import ./src/grouping
 import ./src/model { Gains }
+import ./src/practicing
 import ./src/prerequisites { Syllabus }
 import ./src/tracing
 
@@ -131,6 +132,9 @@ pub fn Course.fit(edit self, options: FitOptions = FitOptions {}) -> ignorable M
     practice.is_fitted_to((old @book).entries(number), options)
   }
 
+  // Every skill's rates are within the limits, and so are those that anyone is judged by.
+  claim every practice in @book.practice { practice.is_within(options) }
+
   // Each skill's fit has its new rates, and has counted each of its answers once.
   claim every number, practice in @book.practice {
     result.get(@syllabus.names.key_at(number)) is some(fit)
@@ -140,6 +144,10 @@ pub fn Course.fit(edit self, options: FitOptions = FitOptions {}) -> ignorable M
 
   var by_skill = Map<Text, Fit>()
   fits = @book.fit(options)
+  prove every number, practice in @book.practice { practice.is_within(options) } by {
+    practicing.limits_cover_every_group(practice, (old @book).entries(number), options)
+  }
+
   for number, fit in fits {
     invariant every done in 0..number {
       identical(by_skill.get(@syllabus.names.key_at(done)), fits[done])

@@ -33,6 +33,11 @@ pub data FitOptions {
   max_rounds: Size = 1000,
 } where max_guess + max_slip < 1.0 and tolerance >= 0.0
 
+// Whether these rates are within the limits.
+pub spec fn FitOptions.allows(self, rates: Rates) -> Bool {
+  rates.guess <= @max_guess and rates.slip <= @max_slip
+}
+
 pub data Fit {
   rates: Rates,
   answers: Int,         // How many answers the rates were fitted to.
@@ -45,6 +50,7 @@ type Point { rates: Rates, expected: Expected }
 
 pub fn fit(sample: Sample, options: FitOptions = FitOptions {}) -> Fit {
   claim result.answers == sample.rights + sample.wrongs
+  claim options.allows(result.rates)
 
   peaks = starts.map(start => climb(sample, start, options))
   best = peaks.max_by(peak => peak.score()) else panic("there is a peak for each start")
@@ -60,6 +66,8 @@ pub fn fit(sample: Sample, options: FitOptions = FitOptions {}) -> Fit {
 // steps ahead and leaps along the curve that they begin (SQUAREM, by Varadhan and Roland). It keeps
 // the leap only if that beats a plain step, so the score never falls.
 fn climb(sample: Sample, start: Rates, options: FitOptions) -> Point {
+  claim options.allows(result.rates)
+
   var point = Point(sample, nearest_allowed(as_vector(start), options)), reach = reach_growth
   for _ in 0..options.max_rounds {
     if point.has_settled(options) { break }

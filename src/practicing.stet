@@ -69,6 +69,28 @@ pub spec fn Practice.is_fitted_to(self, entries: [Entry], options: FitOptions) -
     }
 }
 
+// Whether the skill's rates and every group's are within a fit's limits.
+pub spec fn Practice.is_within(self, options: FitOptions) -> Bool {
+  options.allows(@rates) and every rates in @group_rates { options.allows(rates) }
+}
+
+pub proof fn limits_cover_every_group(practice: Practice, entries: [Entry], options: FitOptions) {
+  require practice.is_fitted_to(entries, options)
+
+  claim practice.is_within(options)
+
+  fitted_rates_are_allowed(practice.rates, histories_without(entries, none), options)
+  prove every group, rates in practice.group_rates { options.allows(rates) } by {
+    fitted_rates_are_allowed(rates, histories_without(entries, u8(group)), options)
+  }
+}
+
+proof fn fitted_rates_are_allowed(rates: Rates, histories: [List<Answer>], options: FitOptions) {
+  require are_fitted_to(rates, histories, options)
+
+  claim options.allows(rates)
+}
+
 // Nothing that a group's students answer can change the rates that they're judged by.
 pub proof fn own_group_has_no_say(
   a: Practice,

@@ -1,5 +1,7 @@
 // Follows one student's chance of knowing one skill through their answers.
 
+part falling
+
 import ./model { Answer, Gains, Rates, rights_in }
 
 // A few hundred right answers take the odds past what a float can hold, and enough wrong ones have
