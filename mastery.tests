@@ -83,7 +83,8 @@ test "each skill is fitted to its own answers, and its chances follow the new ra
 }
 
 test "a lucky guess isn't mastery, even if the class seems to learn at once" {
-  // The first question is just harder than the rest, which a fit takes for very quick learning.
+  // The first question is just harder than the rest, which a fit takes for learning that's as quick
+  // as it allows.
   var course = arithmetic(), rng = random.new(1)
   for student in 0..300 {
     for at in 0..10 {
@@ -94,14 +95,15 @@ test "a lucky guess isn't mastery, even if the class seems to learn at once" {
 
   course.record("ann", "count", answers(each("1000000000", "0000000001")))
   course.record("bo", "count", answers("0111101110"))
-  course.fit()
+  course.fit(FitOptions { max_learn: each(0.3, 0.999) })
   expect course.progress("ann").next == "count"
   expect course.progress("bo").next == "add"
 }
 
-// In these two classes, the first question is the hardest.
+// In classes A and B, the first question is the hardest.
 const class_a: [Str] = ["10011111", "00111101", "01111111", "01110111", "01111110"]
 const class_b: [Str] = ["01110110", "01101101", "11011011"]
+const class_c: [Str] = ["11110111", "01001111", "00001011", "00000100", "00100000"]
 
 // A course in which 300 students have taken these histories in turn, at counting.
 fn course_of(class: [Str]) -> Course {
@@ -128,6 +130,77 @@ test "after a default fit, ten wrong answers don't show a chance of nearly 1" {
   course.fit()
   course.record("ann", "counting", answers("0000000000"))
   expect (course.chance("ann", "counting") - 0.735).abs() < 0.002
+}
+
+test "a class that seems to learn at once still lets four right answers be mastery" {
+  var course = course_of(class_a)
+  course.fit()
+  course.record("ann", "counting", answers("111"))
+  expect (course.chance("ann", "counting") - 0.934).abs() < 0.002
+  expect course.progress("ann").next == "counting"
+
+  course.record("ann", "counting", [:right])
+  expect (course.chance("ann", "counting") - 0.986).abs() < 0.002
+  expect course.progress("ann").skills[0].status is :mastered
+  expect course.progress("ann").next == "adding"
+}
+
+fn expect_fit(class: [Str], options: FitOptions, rates: Rates) {
+  var course = course_of(class)
+  fit = course.fit(options)["counting"]
+  expect fit.converged and fit.answers == 2400
+  expect (fit.rates.prior - rates.prior).abs() < 0.002
+  expect (fit.rates.learn - rates.learn).abs() < 0.002
+  expect (fit.rates.guess - rates.guess).abs() < 0.002
+  expect (fit.rates.slip - rates.slip).abs() < 0.002
+}
+
+test "the other rates follow a learning rate that's held at its limit" {
+  expect_fit(class_a, FitOptions {}, Rates { prior: 0.007, learn: 0.3, guess: 0.259, slip: 0.106 })
+  expect_fit(class_b, FitOptions {}, Rates { prior: 0.65, learn: 0.3, guess: 0.5, slip: 0.3 })
+  expect_fit(
+    class_a,
+    FitOptions { max_learn: 0.5 },
+    Rates { prior: 0.007, learn: 0.5, guess: 0.194, slip: 0.109 },
+  )
+}
+
+test "a limit that isn't reached changes no rate" {
+  expect_fit(
+    class_a,
+    FitOptions { max_learn: 0.999 },
+    Rates { prior: 0.007, learn: 0.651, guess: 0.174, slip: 0.115 },
+  )
+  expect_fit(
+    class_c,
+    FitOptions { max_learn: each(0.3, 0.999) },
+    Rates { prior: 0.2, learn: 0.088, guess: 0.156, slip: 0.151 },
+  )
+}
+
+test "the limit on learning holds where there are no answers to fit" {
+  var course = arithmetic()
+  course.fit(FitOptions { max_learn: 0.05 })
+  limited = Rates { prior: 0.3, learn: 0.05, guess: 0.2, slip: 0.1 }
+  expect course.rates("count") == limited and course.rates_for("ann", "count") == limited
+}
+
+test "a caller's own rates have no limit on learning" {
+  var course = arithmetic()
+  quick = Rates { prior: 0.3, learn: 0.6, guess: 0.25, slip: 0.1 }
+  course.set_rates("count", quick)
+  expect course.rates_for("ann", "count") == quick
+
+  course.record("ann", "count", answers("0".repeat(20) + "1"))
+  expect (course.chance("ann", "count") - 0.956).abs() < 0.002
+  expect course.progress("ann").skills[0].status is :mastered
+}
+
+// The proof of this is about calls that return, so this shows that they do.
+test "a run that's as long as the proof asks for brings a chance below 0.8" {
+  var course = course_of(class_b)
+  more = answers("1".repeat(10) + "0".repeat(650 * 11))
+  expect chance_after_default_fit(edit course, "ann", "counting", more) < 0.8
 }
 
 type Percent = Int where 1 <= it <= 99

@@ -28,6 +28,10 @@ pub data FitOptions {
   max_guess: Rate = 0.5,
   max_slip: Rate = 0.3,
 
+  // Without this, a hard first question could be explained as learning so quick that wrong answers
+  // count for almost nothing.
+  max_learn: Rate = 0.3,
+
   // A climb ends once a round moves no rate by more than `tolerance`, or after `max_rounds`.
   tolerance: F64 = 1e-6,
   max_rounds: Size = 1000,
@@ -35,7 +39,7 @@ pub data FitOptions {
 
 // Whether these rates are within the limits.
 pub spec fn FitOptions.allows(self, rates: Rates) -> Bool {
-  rates.guess <= @max_guess and rates.slip <= @max_slip
+  rates.guess <= @max_guess and rates.slip <= @max_slip and rates.learn <= @max_learn
 }
 
 pub data Fit {
@@ -165,7 +169,7 @@ fn as_vector(rates: Rates) -> [F64; 4] { [rates.prior, rates.learn, rates.guess,
 fn nearest_allowed(vector: [F64; 4], options: FitOptions) -> Rates {
   Rates {
     prior: vector[0].clamp(min_rate, max_rate),
-    learn: vector[1].clamp(min_rate, max_rate),
+    learn: vector[1].clamp(min_rate, options.max_learn),
     guess: vector[2].clamp(min_rate, options.max_guess),
     slip: vector[3].clamp(min_rate, options.max_slip),
   }

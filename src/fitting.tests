@@ -25,7 +25,7 @@ test "it finds the rates that the answers came from" {
 
 test "no nearby rates are better, by the plain model" {
   histories = class_of(60, Rates { prior: 0.2, learn: 0.2, guess: 0.3, slip: 0.1 })
-  options = FitOptions { max_guess: each(0.5, 0.15) }
+  options = FitOptions { max_guess: each(0.5, 0.15), max_learn: each(0.3, 0.05) }
   found = fit_to(histories, options)
   peak = Point { rates: found.rates, expected: plain.expected(found.rates, histories) }
   expect (found.log_likelihood - peak.expected.log_likelihood).abs() < 1e-8
@@ -42,8 +42,17 @@ test "no nearby rates are better, by the plain model" {
 
 test "a fit finds a higher peak than the one nearest the typical rates" {
   sample = sample_of(List.filled(20, answers("01110100")) + List.filled(20, answers("0111")))
+  options = FitOptions { max_learn: max_rate }
+  nearest = climb(sample, typical_rates, options)
+  expect Point(sample, fit(sample, options).rates).score() > nearest.score() + 20.0
+}
+
+test "a fit finds a higher peak that lies on the limit of the learning rate" {
+  sample = sample_of(List.filled(20, answers("001101100")) + List.filled(20, answers("000")))
   nearest = climb(sample, typical_rates, FitOptions {})
-  expect Point(sample, fit(sample).rates).score() > nearest.score() + 20.0
+  found = fit(sample)
+  expect found.converged and found.rates.learn == 0.3
+  expect Point(sample, found.rates).score() > nearest.score() + 15.0
 }
 
 type FewRounds = Int where 0 <= it < 8
@@ -57,9 +66,13 @@ test "no round makes the fit worse" (histories: List<List<Answer>>, rounds: FewR
 
 test "any answers give rates within the limits" (histories: List<List<Answer>>, bytes: [u8; 4]) {
   limits = plain.rates_from(bytes)
-  options = each(FitOptions {}, FitOptions { max_guess: limits.guess, max_slip: limits.slip })
+  options = each(
+    FitOptions {},
+    FitOptions { max_guess: limits.guess, max_slip: limits.slip, max_learn: limits.learn },
+  )
   found = fit_to(histories, options)
   expect found.rates.guess <= options.max_guess and found.rates.slip <= options.max_slip
+  expect found.rates.learn <= options.max_learn
   expect found.answers == histories.sum(history => history.size)
   expect found.log_likelihood.is_finite() and found.log_likelihood <= 0.0
 }
@@ -74,6 +87,13 @@ test "a fit goes up to the caller's limits, and no further" {
   (guess, slip) = (options.max_guess + 0.1, options.max_slip + 0.1)
   rates = fit_to(class_of(3000, Rates { prior: 0.3, learn: 0.2, guess, slip }), options).rates
   expect rates.guess == options.max_guess and rates.slip == options.max_slip
+}
+
+test "a fit goes up to the caller's limit on learning, and has converged there" {
+  max_learn = each(0.001, 0.05, 0.3, 0.6)
+  truth = Rates { prior: 0.1, learn: max_learn + 0.1, guess: 0.2, slip: 0.1 }
+  found = fit_to(class_of(3000, truth), FitOptions { max_learn })
+  expect found.converged and found.rates.learn == max_learn
 }
 
 test "a point hasn't settled while any one rate is moving" {
@@ -95,7 +115,7 @@ test "with no answers the rates are typical, and one answer hardly moves them" {
 }
 
 test "the default limits are those in the README" {
-  expect FitOptions {} == FitOptions { max_guess: 0.5, max_slip: 0.3 }
+  expect FitOptions {} == FitOptions { max_guess: 0.5, max_slip: 0.3, max_learn: 0.3 }
 }
 
 test "a class that gets worse with practice doesn't turn the model upside down" {
