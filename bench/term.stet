@@ -2,7 +2,7 @@
 // There's a fit and a report after each quarter, and toward the end each answer is followed by its
 // student's progress. Only the course's calls are timed, and not making up the log.
 
-import mastery { Answer, Course, Progress, Rates, Skill }
+import mastery { Answer, Course, FitOptions, Progress, Rates, Skill }
 import random { Rng }
 
 const skill_count = 60
@@ -144,7 +144,7 @@ fn record_page(edit course: Course, page: Str, is_watched: Bool, edit digest: Di
   Clock.monotonic() - start
 }
 
-fn run_term(students: Size, order: Order, prefix: Str) {
+fn run_term(students: Size, order: Order, prefix: Str, options: FitOptions) {
   var term = Term(students, order), course = Course(syllabus())
   var times = Times {}, digest = Digest {}, done = 0
   first_watched = term.answers - term.answers / watched_share
@@ -163,7 +163,7 @@ fn run_term(students: Size, order: Order, prefix: Str) {
     }
 
     start = Clock.monotonic()
-    fits = course.fit()
+    fits = course.fit(options)
     fitted = Clock.monotonic()
     for progress in course.report() { digest.add(progress) }
     times.fit += fitted - start
@@ -186,15 +186,17 @@ fn main() -> u8 {
 
   order: Order = if arguments.any(word => word == "restless") { :restless } else { :steady }
   has_long_names = arguments.any(word => word == "long-names")
+  has_learn_limit = not arguments.any(word => word == "no-learn-limit")
   run_term(
     students,
     order,
     if has_long_names { "an.address.at.some.school.example/" } else { "student" },
+    if has_learn_limit { FitOptions {} } else { FitOptions { max_learn: 0.999 } },
   )
   0
 }
 
 fn usage() -> u8 {
-  Log.line("usage: term STUDENTS [restless] [long-names]")
+  Log.line("usage: term STUDENTS [restless] [long-names] [no-learn-limit]")
   2
 }
