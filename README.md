@@ -35,7 +35,7 @@ demo/main.stet takes a small class through a whole course. Build it with `stet b
 |-|-|
 | `Course(skills, bar)` | Fails with `DuplicateSkill`, `UnknownSkill` or `PrerequisiteCycle`. The optional `Bar` says what counts as mastered: by default, a `chance` of 0.95 and one right answer (`right_answers`). |
 | `record(student, skill, answers)` | Adds answers, oldest first. They count at once, with no need for a new fit. |
-| `fit(options)` | Fits every skill, and returns each one's `rates`, `answers`, `log_likelihood` and `converged`. The optional `FitOptions` has `max_guess` (0.5), `max_slip` (0.3), `tolerance` and `max_rounds`. |
+| `fit(options)` | Fits every skill, and returns each one's `rates`, `answers`, `log_likelihood` and `converged`. The optional `FitOptions` has `max_guess` (0.5), `max_slip` (0.3), `max_learn` (0.3), `tolerance` and `max_rounds`. |
 | `progress(student)` | Each skill's `chance` and `status` (`:locked`, `:ready` or `:mastered`), and the `next` skill, which is none when practice can stop. |
 | `report()`, `students()` | Every student's progress, or just their names. |
 | `chance(student, skill)`, `history(student, skill)` | One chance of mastery, and the answers behind it. |
@@ -45,11 +45,15 @@ demo/main.stet takes a small class through a whole course. Build it with `stet b
 
 A call that names a skill fails with `UnknownSkill` if the course doesn't have it.
 
-**A fit judges nobody by rates that were fitted to their own answers.** Otherwise a right answer could raise the guess rate and cost a student their mastery. Students fall into five groups by name, and each group is judged by a fit to the other four. So two students with the same answers can have different chances, most of all in a small class, and a student who is alone in a course keeps the typical rates.
+**A fit judges nobody by rates that were fitted to their own answers.** Otherwise a right answer could raise the guess rate and cost a student their mastery. Students fall into five groups by name, and each group is judged by a fit to the other four. So two students with the same answers can have different chances, most of all in a small class, and a student who is alone in a course keeps the typical rates, as far as the limits allow.
 
 `set_rates` has no such protection, so give it rates from other students, such as last term's. To restore a course after a restart, record its answers and `fit` again. Saving `rates(skill)` and setting them would judge students by their own answers.
 
-**Wrong answers don't add up to mastery.** If a skill's learning rate is high enough, the model reads every wrong answer as a slip, and the chance reaches the bar for anyone who keeps going. That's when `learn * (1 - guess) / (1 - guess - slip)` reaches it, and a fit can give such rates just because a skill's first question is its hardest. At those rates a student is suspected of guessing, and hasn't mastered the skill, unless their share of right answers is at least halfway from `guess` to `1 - slip`. So go by `status` and not by `chance`. A `Bar` whose `right_answers` is 0 turns this off.
+**A fit's learning rate has a limit.** Answers can't tell a hard first question from quick learning, and at a high learning rate wrong answers count for almost nothing. So a fit finds the best rates whose `learn` is at most `max_learn`, which is 0.3 by default. The price is that a skill that really is learned at once gets too low a learning rate and too high a guess rate, and takes a few more right answers. For such a skill, raise the limit, as in `course.fit(FitOptions { max_learn: 0.999 })`, which raises it for every skill in the course. `set_rates` takes any valid rates.
+
+A guesser can still pass by a lucky streak, or by one right answer where almost nobody guesses right. One right answer can also pass where almost everybody seems to know the skill beforehand, since a `prior` above about 0.97 can outlast ten wrong answers.
+
+**Wrong answers don't add up to mastery.** If a skill's learning rate is high enough, the model reads every wrong answer as a slip, and the chance reaches the bar for anyone who keeps going. That's when `learn * (1 - guess) / (1 - guess - slip)` reaches it. After a default fit that's at most 0.75, so it takes a lower bar, higher limits or your own rates. At those rates a student is suspected of guessing, and hasn't mastered the skill, unless their share of right answers is at least halfway from `guess` to `1 - slip`. So go by `status` and not by `chance`. A `Bar` whose `right_answers` is 0 turns this off.
 
 ## What's proved
 These are proved of the code that callers run, for any input. Each is about calls that return. `history` and `chance` are also proved never to panic, but the other calls are only tested for that.
@@ -69,6 +73,7 @@ These are proved of the code that callers run, for any input. Each is about call
 
 **Fits**
 - Each group's rates are fitted to every history from the other groups, each once, and to none from their own. The skill's rates are fitted to everybody's, and `answers` counts them all.
+- The skill's rates and every student's are within `max_guess`, `max_slip` and `max_learn`, even if there were no answers to fit.
 - Each of those histories is counted in exactly one lane, whole and in order. Equal short ones can share a lane, whose count says how many they are.
 - In each lane, the forward and backward passes each use every answer once, and padding changes nothing. A lane's totals are, to the last bit, those of a model that has no padding and no other lanes (src/one_lane.stet).
 
@@ -76,10 +81,13 @@ That's where the proof of a fit stops. It doesn't say that the model's formulas 
 
 **A right answer does no harm.** Take any series of calls of `record`, `fit` and `set_rates`, and make any of one student's wrong answers right. None of their chances falls, even by a rounding error, they lose no mastery, and no skill becomes locked (fairness.stet). This takes the other calls to stay the same, so it doesn't cover rates that you work out from the student's own answers and pass to `set_rates`.
 
+**Wrong answers bring a chance down.** After a fit with the default options, a long enough run of wrong answers takes a student's chance below 0.8, whatever they and their class answered before (wrong_runs.stet). The proof asks for a run of 650, and 650 more for each of their earlier answers. That a run of 60, and 10 more for each, is enough is only tested.
+
 ## What's only tested
 - The formulas for a chance and for the passes, and the counts that a fit makes of the lanes' totals. They're compared with a plain model that weighs every moment at which a student could have learned (src/plain.tests).
-- A fit finds the rates that simulated answers came from, and `converged` says whether it settled. It climbs from four starts, and could still miss the best rates.
+- A fit finds the rates that simulated answers came from, or the best within its limits, and `converged` says whether it settled. It climbs from four starts, and could still miss the best rates.
 - At any rates, enough right answers give mastery, and enough wrong ones take it away. A wrong answer never gives it to someone who has done no better than guessing.
+- After a default fit and a long run of wrong answers, one right answer doesn't reach the default bar unless the guess rate is below 0.05.
 - Names are spread evenly over the five groups.
 - A list of skills is accepted unless it has a duplicate, an unknown need or a cycle, and skills keep their order except that prerequisites move ahead.
 
@@ -88,22 +96,23 @@ A whole course is also compared with a plain one that traces every history afres
 ## What's checked at run time
 Sorting the skills isn't proved. Making a course checks that the sort kept every skill and put each after its prerequisites, and panics if it didn't.
 
-The ranges of `Rates`, `Bar` and `FitOptions` are checked at run time, and building one that's out of range panics. Each rate is from 0.001 to 0.999, and guess and slip add up to less than 1. The same goes for `max_guess` and `max_slip`, so a `max_guess` of 0.7 or more needs a lower `max_slip` than the default. A bar's `chance` is above 0 and below 1.
+The ranges of `Rates`, `Bar` and `FitOptions` are checked at run time, and building one that's out of range panics. Each rate and each limit on one is from 0.001 to 0.999, and guess and slip add up to less than 1. The same goes for `max_guess` and `max_slip`, so a `max_guess` of 0.7 or more needs a lower `max_slip` than the default. A bar's `chance` is above 0 and below 1.
 
 ## Speed
-bench/term.stet is a term of a large course: 100,000 students, 60 skills and 40 million answers, recorded one at a time with the students interleaved. Build it with `stet build bench/term.stet -o tmp/term`, and run `tmp/term 100000`. On four cores with AVX-512:
+bench/term.stet is a term of a large course: 100,000 students, 60 skills and 40 million answers, recorded one at a time with the students interleaved. Build it with `stet build bench/term.stet -o tmp/term`, and run `tmp/term 100000`. These are the medians of five runs, on four cores with AVX-512:
 
 | Part | Time |
 |-|-|
-| Recording 39 million answers | 3.1 s |
-| Four fits | 1.4 s |
-| Four reports, with reading and dropping them | 0.9 s |
-| The last million answers, each followed by `progress` | 2.4 s |
+| Recording 39 million answers | 2.7 s |
+| Four fits | 1.2 s |
+| Four reports, with reading and dropping them | 0.8 s |
+| The last million answers, each followed by `progress` | 2.3 s |
 
-Its peak is 545 MB, of which about 410 MB is one report. To do without that, call `progress` for each of `students()`.
+Its peak is about 540 MB, of which about 410 MB is one report. To do without that, call `progress` for each of `students()`.
 
-- Recording is quickest for the skill that the student began last, and for names of up to 15 bytes. It takes 11 s if students switch among all their skills at random (add `restless`), and 7 s with names of about 40 bytes (add `long-names`).
-- With only AVX2, the fits take 14 s.
+- Recording is quickest for the skill that the student began last, and for names of up to 15 bytes. It takes 8 s if students switch among all their skills at random (add `restless`), and 5 s with names of about 40 bytes (add `long-names`).
+- With only AVX2, the fits take 9 s.
+- The fits take about as long with a `max_learn` of 0.999 (add `no-learn-limit`).
 - If a skill already has answers, `set_rates` makes `progress` trace it afresh until the next fit, which is slower.
 
 bench/main.stet records whole histories, and says how near a fit comes to the true rates.
