@@ -27,7 +27,6 @@ pub proof fn long_run_lowers_chance(rates: Rates, history: [Answer]) {
 
   claim if ends_in_long_run(history) { traced_chance(Gains(rates), history) < 0.8 }
 
-  prove are_small(Gains(rates))
   prove every earlier in 0..history.size {
     if is_long_run_after(history, earlier) { odds_after(Gains(rates), history).is_within(0) }
   } by {

@@ -79,7 +79,10 @@ pub proof fn limits_cover_every_group(practice: Practice, entries: [Entry], opti
 
   claim practice.is_within(options)
 
+  // The skill's rates and each group's come from separate fits, which all have the same options.
   fitted_rates_are_allowed(practice.rates, histories_without(entries, none), options)
+
+  // A group's fit leaves out its own histories.
   prove every group, rates in practice.group_rates { options.allows(rates) } by {
     fitted_rates_are_allowed(rates, histories_without(entries, u8(group)), options)
   }
