@@ -1,7 +1,7 @@
 # Notes
 
 ## Open questions
-- **Should a high prior be able to outlast ten wrong answers?** In a large class that's right about 70% of the time throughout, a default fit can put learn, guess and slip at their limits and the prior above 0.97. Wrong answers then lower a chance only slowly. If 3,000 students take `++-` and `-++` in turn, ten wrong answers and one right give a chance of 0.952, which is mastery. With a `max_learn` of 0.999 it isn't, since the share of right answers is then asked for. It's allowed, because the fit is the best within the limits and the rule for mastery is settled. A limit on the prior would stop it.
+None.
 
 ## Rules that must always hold
 1. Every answer that I give is used exactly once, and in the order that I gave it.
@@ -13,6 +13,9 @@
 7. Enough wrong answers always take my mastery away, and a wrong answer never gives it to me if I've done no better than guessing. Only a bar that asks for no right answers lifts this.
 8. A fit never judges me by a learning rate above its limit.
 9. After a fit with the default options, a long enough run of wrong answers always brings my chance below 0.8, whatever the class answered.
+10. When I ask with a day, I'm told to stop only if I've mastered every skill and none is due.
+11. A right answer never gives me an earlier review day than a wrong one would, whatever I answer afterward.
+12. I'm never sent to review a skill before I've mastered its prerequisites.
 
 ## Other rules
 - A chance includes the chance of having learned from the latest answer, so even a wrong answer can raise it.
@@ -25,3 +28,10 @@
 - Names are compared exactly. An answer has no id, so one that's recorded twice is two answers.
 - Until it's fitted, a skill has typical rates: prior 0.3, learn 0.1, guess 0.2 and slip 0.1. A fit gives each of those the weight of five observations, so a few answers can't make a rate extreme.
 - A fit's last digits may change with the order of its sums.
+- A fit has no limit on the prior, and its limit on learning is one for all skills.
+- A day outside 0 to 10,000,000 panics, as a bad bar does, even with no answers. That goes for today's day too. A review day isn't cut short, so it can be later than 10,000,000.
+- An unknown skill is reported before a day that goes backward.
+- The caller's `run` is only for passes. A lapse always takes two wrong answers.
+- A run doesn't carry over from one day to the next, and an answer without a day neither breaks one nor adds to it.
+- The day to come back is today or earlier while anything is due.
+- A right answer can bring the day to come back nearer, by mastering a skill and so putting it, or a later one, under review.
