@@ -1,0 +1,26 @@
+// A slow and obvious version of the review day. It keeps every answer, and searches them afresh.
+
+import ./model { Answer }
+import ./scheduling { Spacing }
+
+pub data DatedAnswer { day: Int, answer: Answer }
+
+// The log has one student's answers for one skill, oldest first.
+pub fn review_day(spacing: Spacing, log: [DatedAnswer]) -> Int? {
+  first = try log.first()?.day
+  var passes = List<Int>(), lapses = List<Int>()
+  for day in Set.of(log.map(entry => entry.day)) {
+    sitting = log.filter(entry => entry.day == day).map(entry => entry.answer)
+    if sitting.last_items(spacing.run) == List.filled(spacing.run, Answer.right) {
+      passes.push(day)
+    }
+
+    if sitting.count(answer => answer is :wrong) >= 2 { lapses.push(day) }
+  }
+
+  pass = passes.max() else return first
+  since = lapses.filter(day => day <= pass).max() else first
+  planned = pass + min(max(2 * (pass - since), spacing.shortest_gap), spacing.longest_gap)
+  lapse = lapses.filter(day => day > pass).min() else return planned
+  if lapse < planned { lapse } else { planned }
+}
