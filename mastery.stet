@@ -10,12 +10,14 @@ part fairness, wrong_runs
 import parallel
 import ./src/advising
 import ./src/counting
+import ./src/diary { Diary }
 import ./src/fitting
 import ./src/gradebook { Gradebook }
 import ./src/grouping
 import ./src/model { Gains }
 import ./src/practicing
 import ./src/prerequisites { Syllabus }
+import ./src/scheduling
 import ./src/tracing
 
 pub type Answer = model.Answer
@@ -27,10 +29,13 @@ pub type Bar = advising.Bar
 pub type Standing = advising.Standing
 pub type Fit = fitting.Fit
 pub type FitOptions = fitting.FitOptions
+pub type Day = scheduling.Day
+pub type Spacing = scheduling.Spacing
 
 pub type UnknownSkill = prerequisites.UnknownSkill
 pub type DuplicateSkill = prerequisites.DuplicateSkill
 pub type PrerequisiteCycle = prerequisites.PrerequisiteCycle
+pub type EarlierDay = diary.EarlierDay
 
 pub data Progress {
   student: Text,
@@ -43,13 +48,13 @@ spec fn Progress.has_mastered(self, skill: Str) -> Bool {
 }
 
 // A course's skills, and all of its students' answers.
-pub type Course { syllabus: Syllabus, bar: Bar, book: Gradebook }
+pub type Course { syllabus: Syllabus, bar: Bar, book: Gradebook, diary: Diary }
   claim @book.practice.size == @syllabus.needs.size
   claim every method {
     identical(@syllabus, old @syllabus) and identical(@bar, old @bar)
   }
   // Only recording changes a history, and only these two change any rates.
-  claim every method except [record] {
+  claim every method except [record, record_on] {
     @keeps_histories(old self) and @book.keeps_takers(old @book)
   }
   claim every method except [fit, set_rates] { identical(@book.practice, old @book.practice) }
@@ -65,7 +70,7 @@ spec fn Course.keeps_histories(self, before: Course) -> Bool {
 
 // Fails if a skill is listed twice, needs one that isn't listed, or depends on itself. Every skill
 // has the same typical rates until you call `fit` or `set_rates`.
-pub fn Course.new(skills: [Skill], bar: Bar = Bar {}) -> Course
+pub fn Course.new(skills: [Skill], bar: Bar = Bar {}, spacing: Spacing = Spacing {}) -> Course
     fails DuplicateSkill | PrerequisiteCycle | UnknownSkill {
   claim if succeeds {
     result.syllabus.follows(skills) and identical(result.bar, bar)
@@ -74,7 +79,7 @@ pub fn Course.new(skills: [Skill], bar: Bar = Bar {}) -> Course
   claim if succeeds { result.book.students().is_empty() }
 
   syllabus = Syllabus(skills)
-  Course { syllabus, bar, book: Gradebook(syllabus.needs.size) }
+  Course { syllabus, bar, book: Gradebook(syllabus.needs.size), diary: Diary(spacing) }
 }
 
 // Adds answers, oldest first, after those that the student has already given for this skill.
@@ -110,6 +115,19 @@ pub fn Course.record(edit self, student: Str, skill: Str, answers: [Answer]) fai
   if known is some(seat) { @book.prefetch(seat) }
   number = @syllabus.number(skill)
   @book.record(known else @book.enroll(student, number), number, answers)
+}
+
+// Records answers as `record` does, and adds them to the student's sitting for that day. Fails if
+// they already have a later sitting for this skill. With no answers, the day is ignored.
+pub fn Course.record_on(edit self, student: Str, skill: Str, answers: [Answer], day: Day)
+    fails EarlierDay | UnknownSkill {
+  // A student who is new has no sittings, so a refusal never leaves one enrolled.
+  number = @syllabus.number(skill)
+  if not answers.is_empty() {
+    @diary.add(@book.enroll(student, number), number, answers, day)
+  }
+
+  @record(student, skill, answers)
 }
 
 // The student's answers for this skill, oldest first.

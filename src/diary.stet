@@ -1,0 +1,28 @@
+// The schedule for each skill on which a student has had a sitting. It takes no memory until an
+// answer comes with a day.
+
+import ./model { Answer }
+import ./scheduling { Day, Schedule, Spacing }
+
+// Answers were given for `day`, but the student already has some for that skill on `latest`.
+pub data EarlierDay { day: Int, latest: Int }
+
+EarlierDay is Shown {
+  fn text(self) -> Text {
+    "day {@day} is earlier than day {@latest}, the student's latest for this skill"
+  }
+}
+
+// Students and skills have the same numbers as in the gradebook.
+pub type Diary { pub readonly spacing: Spacing, pages: List<Map<Size, Schedule>> = [] }
+
+pub fn Diary.new(spacing: Spacing) -> Diary { Diary { spacing } }
+
+pub fn Diary.add(edit self, seat: Size, skill: Size, answers: [Answer], day: Day) fails EarlierDay {
+  require not answers.is_empty()
+
+  @pages.grow_to(seat + 1, Map())
+  edit schedule = @pages[seat].get_or_insert(skill, Schedule(day))
+  if day < schedule.latest_day { fail EarlierDay { day, latest: schedule.latest_day } }
+  schedule.add(@spacing, answers, day)
+}
