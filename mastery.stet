@@ -17,6 +17,7 @@ import ./src/grouping
 import ./src/model { Gains }
 import ./src/practicing
 import ./src/prerequisites { Syllabus }
+import ./src/reviewing { Agenda }
 import ./src/scheduling
 import ./src/tracing
 
@@ -45,6 +46,24 @@ pub data Progress {
 
 spec fn Progress.has_mastered(self, skill: Str) -> Bool {
   any standing in @skills { standing.skill == skill and standing.status is :mastered }
+}
+
+// A Standing on some day. A skill is under review if it has a review day, and it and everything
+// beneath it are mastered.
+pub data DatedStanding {
+  skill: Text,
+  chance: F64,
+  answers: Int,
+  status: Status,
+  review_day: Int?,  // None until the skill has had an answer with a day.
+  is_due: Bool,      // Whether it's under review, and that day has come.
+}
+
+pub data DatedProgress {
+  student: Text,
+  skills: List<DatedStanding>,  // In the same order as in a Progress.
+  next: Text?,                  // The skill to review or practice, or none if there's neither.
+  come_back: Int?,              // The earliest review day among the skills under review.
 }
 
 // A course's skills, and all of its students' answers.
@@ -332,4 +351,35 @@ pub fn Course.report(self) -> List<Progress> {
   claim every seat, progress in result { @is_progress_of(@book.students().key_at(seat), progress) }
 
   parallel.filled_by(@book.students().size, number => @progress(@book.students().key_at(number)))
+}
+
+// The student's progress, with their reviews as of today. Due skills come before ready ones. Every
+// recorded answer counts, even one from a later day.
+pub fn Course.progress_on(self, student: Str, today: Day) -> DatedProgress {
+  progress = @progress(student)
+  is_mastered = progress.skills.map(standing => standing.status is :mastered)
+  days = @diary.review_days(@book.students().position(student), is_mastered.size)
+  agenda = Agenda(@syllabus, is_mastered, days, today)
+  skills = List.filled_by(days.size, number => {
+    Standing { skill, chance, answers, status } = progress.skills[number]
+    DatedStanding {
+      skill,
+      chance,
+      answers,
+      status,
+      review_day: days[number],
+      is_due: agenda.is_due[number],
+    }
+  })
+
+  next = agenda.next.map(number => skills[number].skill) else progress.next
+  DatedProgress { student, skills, next, come_back: agenda.come_back }
+}
+
+// Every student's progress as of today, in the same order as `report`.
+pub fn Course.report_on(self, today: Day) -> List<DatedProgress> {
+  parallel.filled_by(
+    @book.students().size,
+    seat => @progress_on(@book.students().key_at(seat), today),
+  )
 }

@@ -26,3 +26,13 @@ pub fn Diary.add(edit self, seat: Size, skill: Size, answers: [Answer], day: Day
   if day < schedule.latest_day { fail EarlierDay { day, latest: schedule.latest_day } }
   schedule.add(@spacing, answers, day)
 }
+
+// The student's review day for each of the course's skills. One who was never recorded has no seat.
+pub fn Diary.review_days(self, seat: Size?, skills: Size) -> List<Int?> {
+  var days = List<Int?>.filled(skills, none)
+  if seat is some(own) and @pages.get(own) is some(page) {
+    for skill, schedule in page { days[skill] = schedule.review_day(@spacing) }
+  }
+
+  days
+}

@@ -1,6 +1,6 @@
 // Days and reviews, through the calls that a user has.
 
-import mastery { Bar, Course, EarlierDay, Skill, Spacing, UnknownSkill }
+import mastery { Bar, Course, DatedProgress, EarlierDay, Skill, Spacing, UnknownSkill }
 import ../src/plain { answers }
 
 fn new_course(spacing: Spacing = Spacing {}) -> Course {
@@ -17,6 +17,137 @@ fn give(edit course: Course, skill: Str, marks: Str, day: Int) {
   course.record_on("ann", skill, answers(marks), day)
 }
 
+// These are in the course's order: counting, adding and shapes.
+fn review_days(course: Course) -> List<Int?> {
+  course.progress_on("ann", 0).skills.map(standing => standing.review_day)
+}
+
+fn due_skills(progress: DatedProgress) -> Text {
+  progress.skills.filter(standing => standing.is_due).map(standing => standing.skill).join(" ")
+}
+
+test "gaps grow" {
+  var course = new_course()
+  give(edit course, "counting", "001111", 10)
+  expect review_days(course)[0] == 13
+  before = course.progress_on("ann", 12)
+  expect due_skills(before) == "" and before.next == "adding" and before.come_back == 13
+
+  due = course.progress_on("ann", 13)
+  expect due_skills(due) == "counting" and due.next == "counting"
+  expect due.skills[0].status is :mastered and due.skills[1].status is :ready
+
+  give(edit course, "counting", "1", 13)
+  expect due_skills(course.progress_on("ann", 13)) == "counting"
+  give(edit course, "counting", "1", 13)
+  expect review_days(course)[0] == 19 and course.progress_on("ann", 13).next == "adding"
+  give(edit course, "counting", "011", 19)
+  expect review_days(course)[0] == 37
+  give(edit course, "counting", "11", 137)
+  expect review_days(course)[0] == 317
+}
+
+test "a lapse brings a review forward" {
+  var course = new_course()
+  give(edit course, "counting", "1".repeat(20), 0)
+  expect review_days(course)[0] == 3
+  give(edit course, "counting", "11", 30)
+  expect review_days(course)[0] == 90
+  give(edit course, "counting", "1", 40)
+  expect review_days(course)[0] == 90
+
+  give(edit course, "counting", "010", 50)
+  expect review_days(course)[0] == 50
+  lapsed = course.progress_on("ann", 50)
+  expect lapsed.skills[0].status is :mastered and lapsed.skills[0].is_due
+  expect lapsed.next == "counting"
+  give(edit course, "counting", "11", 51)
+  expect review_days(course)[0] == 54
+}
+
+test "when several are due, the earliest comes first, but after its prerequisites" {
+  var course = new_course(), path = List<Text>()
+  for day, skill in ["adding", "shapes", "counting"] { give(edit course, skill, "111", day) }
+  expect review_days(course) == [5, 3, 4]
+  expect course.progress_on("ann", 2).next is none and course.progress_on("ann", 2).come_back == 3
+  expect course.progress_on("ann", 3).next == "adding"
+  expect due_skills(course.progress_on("ann", 5)) == "counting adding shapes"
+
+  for _ in 0..3 {
+    expect course.progress("ann").next is none
+    skill = try course.progress_on("ann", 5).next
+    give(edit course, skill, "11", 5)
+    path.push(skill)
+  }
+
+  expect path.join(" ") == "shapes counting adding"
+  expect review_days(course) == [11, 15, 13]
+  expect course.progress_on("ann", 5).next is none and course.progress_on("ann", 5).come_back == 11
+  expect course.progress("ann").next is none
+}
+
+test "a skill isn't under review while a prerequisite isn't mastered" {
+  var course = new_course()
+  give(edit course, "adding", "111", 0)
+  give(edit course, "counting", "01", 0)
+  progress = course.progress_on("ann", 9)
+  expect progress.skills.map(standing => standing.status) == [:ready, :mastered, :ready]
+  expect progress.skills.map(standing => standing.review_day) == [0, 3, none]
+  expect due_skills(progress) == "" and progress.next == "counting" and progress.come_back is none
+}
+
+test "prerequisites count all the way down" {
+  var course = Course([
+    Skill { name: "a" },
+    Skill { name: "b", needs: ["a"] },
+    Skill { name: "c", needs: ["b"] },
+  ])
+
+  give(edit course, "c", "111", 0)
+  give(edit course, "b", "111", 20)
+  expect due_skills(course.progress_on("ann", 9)) == ""
+
+  give(edit course, "a", "111", 1)
+  progress = course.progress_on("ann", 9)
+  expect due_skills(progress) == "a c" and progress.next == "a" and progress.come_back == 3
+}
+
+test "answers without a day play no part in sittings" {
+  var course = new_course()
+  course.record("ann", "counting", answers("111"))
+  progress = course.progress_on("ann", 1000)
+  expect progress.skills[0].status is :mastered and progress.skills[0].review_day is none
+  expect progress.next == "adding"
+
+  give(edit course, "counting", "1", 7)
+  course.record("ann", "counting", answers("00"))
+  give(edit course, "counting", "1", 7)
+  expect course.history("ann", "counting") == answers("1111001")
+  expect course.chance("ann", "counting").to_fixed(3) == "0.966"
+  expect review_days(course)[0] == 10
+}
+
+test "the caller chooses the gaps and the run" {
+  var course = new_course(Spacing { shortest_gap: 7, longest_gap: 10, run: 3 })
+  give(edit course, "counting", "1111", 0)
+  expect review_days(course)[0] == 7
+  give(edit course, "counting", "11", 7)
+  expect review_days(course)[0] == 7
+  give(edit course, "counting", "1", 7)
+  expect review_days(course)[0] == 17
+  give(edit course, "counting", "0", 7)
+  expect review_days(course)[0] == 7
+}
+
+test "a tie between due skills goes to the first, in a report too" {
+  var course = new_course()
+  give(edit course, "shapes", "111", 0)
+  give(edit course, "counting", "111", 0)
+  progress = course.progress_on("ann", 3)
+  expect due_skills(progress) == "counting shapes" and progress.next == "counting"
+  expect course.report_on(3) == [progress]
+}
+
 test "a day that goes backward is refused, unless it has no answers or is for another skill" {
   var course = new_course()
   give(edit course, "counting", "111", 5)
@@ -28,6 +159,7 @@ test "a day that goes backward is refused, unless it has no answers or is for an
   give(edit course, "counting", "1", 5)
   give(edit course, "shapes", "1", 4)
   expect course.history("ann", "counting") == answers("1111")
+  expect review_days(course) == [8, none, 4]
 }
 
 test "a refusal names both days" {
