@@ -1,6 +1,8 @@
 // Days and reviews, through the calls that a user has.
 
-import mastery { Bar, Course, DatedProgress, EarlierDay, Skill, Spacing, UnknownSkill }
+import mastery { Bar, Course, DatedProgress, Day, EarlierDay, Skill, Spacing, UnknownSkill }
+import sim
+import tasks
 import ../src/plain { answers }
 
 fn new_course(spacing: Spacing = Spacing {}) -> Course {
@@ -137,6 +139,25 @@ test "the caller chooses the gaps and the run" {
   expect review_days(course)[0] == 17
   give(edit course, "counting", "0", 7)
   expect review_days(course)[0] == 7
+}
+
+test "choices that are out of range are refused as a bad bar is" {
+  sim.allow_panics(1)
+  (shortest_gap, longest_gap, run) =
+    each((11, 10, 3), (0, 10, 3), (7, 10_001, 3), (7, 10, 0), (7, 10, 10_001))
+  expect tasks.isolated(() => Spacing { shortest_gap, longest_gap, run }) fails tasks.StopReport {
+    ..,
+  }
+}
+
+test "a day that's out of range is refused in the same way" {
+  sim.allow_panics(1)
+  day = each(-1, 10_000_001)
+  expect Day.of(day) is none
+  expect tasks.isolated(() => {
+    var course = new_course()
+    give(edit course, "counting", "1", day)
+  }) fails tasks.StopReport { .. }
 }
 
 test "a tie between due skills goes to the first, in a report too" {

@@ -1,0 +1,113 @@
+// Compares advice for a day with a plain version, which keeps every dated answer and follows the
+// prerequisites by name. It takes chances and statuses from a course that's never given a day.
+
+import mastery {
+  Answer, Bar, Course, DatedProgress, DatedStanding, EarlierDay, FitOptions, Skill, Spacing,
+}
+import random
+import ../src/plain { rates_from }
+import ../src/plain_reviews { DatedAnswer }
+
+type PlainDiary {
+  skills: List<Skill>,
+  spacing: Spacing,
+  undated: Course,
+  logs: Map<(Text, Text), List<DatedAnswer>> = Map(),
+}
+
+fn PlainDiary.log(self, student: Str, skill: Str) -> [DatedAnswer] {
+  if @logs.get(("{student}", "{skill}")) is some(log) { log } else { [] }
+}
+
+// The skill's prerequisites, direct or not.
+fn PlainDiary.beneath(self, name: Str) -> List<Text> {
+  skill = @skills.first_where(skill => skill.name == name) else panic("it's in the course")
+  skill.needs + skill.needs.flat_map(need => @beneath(need))
+}
+
+fn PlainDiary.progress_on(self, student: Str, today: Int) -> DatedProgress {
+  progress = @undated.progress(student)
+  mastered = progress.skills.filter(each => each.status is :mastered).map(each => each.skill)
+  var skills = List<DatedStanding>(), days_under_review = List<Int>()
+  for standing in progress.skills {
+    review_day = plain_reviews.review_day(@spacing, @log(student, standing.skill))
+    var is_due = false
+    if review_day is some(day)
+        and ([standing.skill] + @beneath(standing.skill)).all(name => mastered.has(name)) {
+      days_under_review.push(day)
+      is_due = day <= today
+    }
+
+    skills.push(DatedStanding {
+      skill: standing.skill,
+      chance: standing.chance,
+      answers: standing.answers,
+      status: standing.status,
+      review_day,
+      is_due,
+    })
+  }
+
+  due = skills.filter(each => each.is_due)
+  rest = due.filter(each => not due.any(other => @beneath(each.skill).has(other.skill)))
+  first = rest.sorted_by(each => each.review_day else panic("it's due")).first()?.skill
+  next = if due.is_empty() { progress.next } else { first }
+  DatedProgress { student, skills, next, come_back: days_under_review.min() }
+}
+
+test "advice for a day agrees with a plain version" (seed: u32) {
+  set_time_limit(120s)
+
+  var rng = random.new(seed)
+  var skills = List.filled_by(1 + rng.below(6), number => Skill {
+    name: "s{number}",
+    needs: List.filled_by(rng.below(min(number, 2) + 1), _ => "s{rng.below(number)}"),
+  })
+
+  rng.shuffle(edit skills)
+  shortest_gap = 1 + rng.below(3)
+  spacing = Spacing {
+    shortest_gap,
+    longest_gap: shortest_gap + rng.below(20),
+    run: 1 + rng.below(3),
+  }
+
+  var course = Course(skills, Bar {}, spacing)
+  var model = PlainDiary { skills, spacing, undated: Course(skills) }
+  for step in 0..80 {
+    (student, skill) = ("student{rng.below(2)}", "s{rng.below(skills.size)}")
+    given = List.filled_by(rng.below(5), _ => if rng.chance(0.8) { Answer.right } else { :wrong })
+    day = step / 4 + rng.below(3)
+    match rng.below(40) {
+      0 => expect course.fit(FitOptions { max_rounds: 0 })
+        == model.undated.fit(FitOptions { max_rounds: 0 })
+      1 => {
+        rates = rates_from(u32.wrap(rng.next()).le_bytes())
+        course.set_rates(skill, rates)
+        model.undated.set_rates(skill, rates)
+      }
+      2..=6 => {
+        course.record(student, skill, given)
+        model.undated.record(student, skill, given)
+      }
+      else => {
+        latest = model.log(student, skill).last()?.day else 0
+        if day < latest and not given.is_empty() {
+          expect course.record_on(student, skill, given, day) fails EarlierDay { day, latest }
+        } else {
+          course.record_on(student, skill, given, day)
+          model.undated.record(student, skill, given)
+          model.logs.get_or_insert((student, skill), [])
+            .extend(given.map(answer => DatedAnswer { day, answer }))
+        }
+      }
+    }
+
+    today = rng.below(40)
+    expect course.progress_on(student, today) == model.progress_on(student, today)
+  }
+
+  expect course.report() == model.undated.report()
+  expect course.report_on(25) == course.students().map(student => model.progress_on(student, 25))
+  expect course.progress_on("nobody", 25) == model.progress_on("nobody", 25)
+}
