@@ -102,7 +102,9 @@ pub fn Course.new(skills: [Skill], bar: Bar = Bar {}, spacing: Spacing = Spacing
 }
 
 // Adds answers, oldest first, after those that the student has already given for this skill.
-pub fn Course.record(edit self, student: Str, skill: Str, answers: [Answer]) fails UnknownSkill {
+// It's inline so that a caller's loop stays as quick when `record_on` calls it too.
+pub inline fn Course.record(edit self, student: Str, skill: Str, answers: [Answer])
+    fails UnknownSkill {
   claim fails == not @syllabus.names.has(skill)
   claim if fails { identical(self, old self) }
   claim if succeeds {
