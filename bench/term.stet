@@ -2,11 +2,14 @@
 // There's a fit and a report after each quarter, and toward the end each answer is followed by its
 // student's progress. Only the course's calls are timed, and not making up the log.
 
-import mastery { Answer, Course, FitOptions, Progress, Rates, Skill }
+import mastery { Answer, Course, DatedProgress, FitOptions, Progress, Rates, Skill }
 import random { Rng }
 
 const skill_count = 60
 const quarters = 4
+
+// In a dated term, the answers are spread evenly over this many days.
+const days = 100
 
 // The last one in 40 answers is followed by its student's progress.
 const watched_share = 40
@@ -125,6 +128,18 @@ fn Digest.add(edit self, progress: Progress) {
   @advice = @advice *% 31 +% advice
 }
 
+fn Digest.add_dated(edit self, progress: DatedProgress) {
+  var chances = 0.0, advice = u64((progress.next?.size else 0) + (progress.come_back else 0))
+  for standing in progress.skills {
+    chances += standing.chance
+    review = 2 * (standing.review_day else 0) + Int(standing.is_due)
+    advice = advice.rotate_left(3) ^ u64(standing.answers * 3 + Int(standing.status) + review)
+  }
+
+  @chances += chances
+  @advice = @advice *% 31 +% advice
+}
+
 type Times {
   record: Duration = 0s,
   fit: Duration = 0s,
@@ -144,9 +159,26 @@ fn record_page(edit course: Course, page: Str, is_watched: Bool, edit digest: Di
   Clock.monotonic() - start
 }
 
-fn run_term(students: Size, order: Order, prefix: Str, options: FitOptions) {
+fn record_page_on(
+  edit course: Course,
+  page: Str,
+  day: Int,
+  is_watched: Bool,
+  edit digest: Digest,
+) -> Duration {
+  lines = page.lines().map(line => read_line(line))
+  start = Clock.monotonic()
+  for line in lines {
+    course.record_on(line.student, line.skill, [line.answer], day)
+    if is_watched { digest.add_dated(course.progress_on(line.student, day)) }
+  }
+
+  Clock.monotonic() - start
+}
+
+fn run_term(students: Size, order: Order, prefix: Str, options: FitOptions, is_dated: Bool) {
   var term = Term(students, order), course = Course(syllabus())
-  var times = Times {}, digest = Digest {}, done = 0
+  var times = Times {}, digest = Digest {}, done = 0, today: Int? = none
   first_watched = term.answers - term.answers / watched_share
   for quarter in 1..=quarters {
     end = term.answers * quarter / quarters
@@ -157,7 +189,13 @@ fn run_term(students: Size, order: Order, prefix: Str, options: FitOptions) {
       batch = term.batch(count)
       for at in 0..count by page_lines {
         page = write_page(batch[at..].first_items(page_lines), prefix)
-        spent = record_page(edit course, page, is_watched, edit digest)
+        if is_dated { today = (done - count + at) * days / term.answers }
+        spent = if today is some(day) {
+          record_page_on(edit course, page, day, is_watched, edit digest)
+        } else {
+          record_page(edit course, page, is_watched, edit digest)
+        }
+
         if is_watched { times.watch += spent } else { times.record += spent }
       }
     }
@@ -165,7 +203,12 @@ fn run_term(students: Size, order: Order, prefix: Str, options: FitOptions) {
     start = Clock.monotonic()
     fits = course.fit(options)
     fitted = Clock.monotonic()
-    for progress in course.report() { digest.add(progress) }
+    if today is some(day) {
+      for progress in course.report_on(day) { digest.add_dated(progress) }
+    } else {
+      for progress in course.report() { digest.add(progress) }
+    }
+
     times.fit += fitted - start
     times.report += Clock.monotonic() - fitted
 
@@ -192,11 +235,12 @@ fn main() -> u8 {
     order,
     if has_long_names { "an.address.at.some.school.example/" } else { "student" },
     if has_learn_limit { FitOptions {} } else { FitOptions { max_learn: 0.999 } },
+    is_dated: arguments.any(word => word == "dated"),
   )
   0
 }
 
 fn usage() -> u8 {
-  Log.line("usage: term STUDENTS [restless] [long-names] [no-learn-limit]")
+  Log.line("usage: term STUDENTS [restless] [long-names] [no-learn-limit] [dated]")
   2
 }
