@@ -3,6 +3,7 @@
 
 import ./model { Answer }
 import ./scheduling { Day, Schedule, Spacing }
+import ./sittings { Sitting, review_day_of, with_answers }
 
 // Answers were given for `day`, but the student already has some for that skill on `latest`.
 pub data EarlierDay { day: Int, latest: Int }
@@ -15,11 +16,40 @@ EarlierDay is Shown {
 
 // Students and skills have the same numbers as in the gradebook.
 pub type Diary { pub readonly spacing: Spacing, pages: List<Map<Size, Schedule>> = [] }
+  claim every page in @pages {
+    every _, schedule in page { schedule.is_sound(@spacing) }
+  }
+
+pub spec fn Diary.sittings(self, seat: Int, skill: Size) -> [Sitting] {
+  if @pages.get(seat) is some(page) and page.get(skill) is some(schedule) {
+    schedule.sittings
+  } else {
+    []
+  }
+}
 
 pub fn Diary.new(spacing: Spacing) -> Diary { Diary { spacing } }
 
 pub fn Diary.add(edit self, seat: Size, skill: Size, answers: [Answer], day: Day) fails EarlierDay {
   require not answers.is_empty()
+
+  claim if (old self).sittings(seat, skill).last() is some(last) and day < last.day {
+    fails EarlierDay(refusal)
+      and refusal.day == day
+      and refusal.latest == last.day
+      and identical(self, old self)
+  } else {
+    succeeds
+      and @sittings(seat, skill) == with_answers((old self).sittings(seat, skill), answers, day)
+  }
+
+  claim identical(@spacing, old @spacing)
+  claim every other_seat: Int {
+    every other_skill: Size {
+      (other_seat == seat and other_skill == skill)
+        or @sittings(other_seat, other_skill) == (old self).sittings(other_seat, other_skill)
+    }
+  }
 
   @pages.grow_to(seat + 1, Map())
   edit schedule = @pages[seat].get_or_insert(skill, Schedule(day))
@@ -29,6 +59,11 @@ pub fn Diary.add(edit self, seat: Size, skill: Size, answers: [Answer], day: Day
 
 // The student's review day for each of the course's skills. One who was never recorded has no seat.
 pub fn Diary.review_days(self, seat: Size?, skills: Size) -> List<Int?> {
+  claim result.size == skills
+  claim every skill, day in result {
+    day == if seat is some(own) { review_day_of(@spacing, @sittings(own, skill)) } else { none }
+  }
+
   var days = List<Int?>.filled(skills, none)
   if seat is some(own) and @pages.get(own) is some(page) {
     for skill, schedule in page { days[skill] = schedule.review_day(@spacing) }

@@ -2,6 +2,7 @@
 // their answers for that skill on one day. No chance or rate plays any part.
 
 import ./model { Answer }
+import ./sittings { Sitting, are_in_order, review_day_of, since, with_answers }
 
 // The caller counts the days, from any start.
 pub type Day = Int where 0 <= it <= 10_000_000
@@ -26,22 +27,55 @@ pub type Schedule {
   pub readonly latest_day: u32,
   streak: u16,  // The right answers that end the latest sitting, counted as far as a pass.
   wrongs: u8,   // Its wrong answers, counted as far as a lapse.
+  pub readonly sittings: ProofOnly<List<Sitting>>,
+}
+
+// Whether what's kept is what the sittings come to.
+pub spec fn Schedule.is_sound(self, spacing: Spacing) -> Bool {
+  latest = @sittings.last() else return false
+  before = @sittings[..@sittings.size - 1]
+  are_in_order(@sittings)
+    and latest.day == @latest_day
+    and @earlier.since == (if before.is_empty() { latest.day } else { since(before) })
+    and @earlier.review_day == (review_day_of(spacing, before) else latest.day)
+    and are_counts_of(@streak, @wrongs, spacing, latest.answers)
+}
+
+spec fn are_counts_of(streak: Int, wrongs: Int, spacing: Spacing, answers: [Answer]) -> Bool {
+  start = answers.size - streak
+  wrongs == min(answers.count(answer => answer is :wrong), wrongs_in_lapse)
+    and 0 <= streak <= min(answers.size, spacing.run)
+    and (every at in start..answers.size { answers[at] is :right })
+    and (streak == spacing.run or start == 0 or answers[start - 1] is :wrong)
 }
 
 // Begins with a first sitting, whose answers are still to be added.
 pub fn Schedule.new(day: Day) -> Schedule {
+  claim result.sittings == with_answers([], [], day) and result.latest_day == day
+  claim every spacing: Spacing { result.is_sound(spacing) }
+
   earlier = Outcome { since: u32(day), review_day: u32(day) }
-  Schedule { earlier, latest_day: u32(day), streak: 0, wrongs: 0 }
+  spec first = Sitting { day, answers: [] }
+  Schedule { earlier, latest_day: u32(day), streak: 0, wrongs: 0, sittings: proof_only([first]) }
 }
 
 pub fn Schedule.add(edit self, spacing: Spacing, answers: [Answer], day: Day) {
   require day >= @latest_day
+  proved require @is_sound(spacing)
+
+  claim @is_sound(spacing) and @sittings == with_answers(old @sittings, answers, day)
 
   if day > @latest_day {
-    self = Schedule { earlier: @outcome(spacing), latest_day: u32(day), streak: 0, wrongs: 0 }
+    @earlier = @outcome(spacing)
+    (@latest_day, @streak, @wrongs) = (u32(day), 0, 0)
   }
 
-  for answer in answers {
+  spec begun = with_answers(@sittings, [], day)
+  spec so_far = begun[begun.size - 1].answers
+  @sittings = proof_only(with_answers(@sittings, answers, day))
+  for at, answer in answers {
+    invariant are_counts_of(@streak, @wrongs, spacing, so_far + answers[..at])
+
     match answer {
       :right => if @streak < spacing.run { @streak += 1 }
       :wrong => {
@@ -52,10 +86,21 @@ pub fn Schedule.add(edit self, spacing: Spacing, answers: [Answer], day: Day) {
   }
 }
 
-pub fn Schedule.review_day(self, spacing: Spacing) -> Int { @outcome(spacing).review_day }
+pub fn Schedule.review_day(self, spacing: Spacing) -> Int {
+  proved require @is_sound(spacing)
+
+  claim review_day_of(spacing, @sittings) == result
+
+  @outcome(spacing).review_day
+}
 
 // What all of the sittings come to, if the latest has no more answers.
 fn Schedule.outcome(self, spacing: Spacing) -> Outcome {
+  proved require @is_sound(spacing)
+
+  claim result.since == since(@sittings) and review_day_of(spacing, @sittings) == result.review_day
+
+  proof sittings.latest_sitting(spacing, @sittings)
   var outcome = @earlier
   if @wrongs == wrongs_in_lapse {
     outcome = Outcome { since: @latest_day, review_day: min(outcome.review_day, @latest_day) }

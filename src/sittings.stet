@@ -1,0 +1,70 @@
+// The rule for a review day, in terms of all of a student's sittings for a skill, oldest first.
+// It's only for proofs, since a Schedule works out the same day without keeping them.
+
+import ./model { Answer }
+import ./scheduling { Spacing }
+
+pub spec data Sitting { day: Int, answers: List<Answer> }
+
+pub spec fn Sitting.is_pass(self, spacing: Spacing) -> Bool {
+  @answers.size >= spacing.run
+    and every at in @answers.size - spacing.run..@answers.size { @answers[at] is :right }
+}
+
+pub spec fn Sitting.is_lapse(self) -> Bool { @answers.count(answer => answer is :wrong) >= 2 }
+
+// Answers join the latest sitting if it's on their day, and otherwise begin one.
+pub spec fn with_answers(sittings: [Sitting], answers: [Answer], day: Int) -> [Sitting] {
+  if sittings.last() is some(latest) and latest.day == day {
+    sittings[..sittings.size - 1] + [Sitting { day, answers: latest.answers + answers }]
+  } else {
+    sittings + [Sitting { day, answers }]
+  }
+}
+
+pub spec fn are_in_order(sittings: [Sitting]) -> Bool {
+  every at, sitting in sittings {
+    every earlier in 0..at { sittings[earlier].day < sitting.day }
+  }
+}
+
+pub spec fn review_day_of(spacing: Spacing, sittings: [Sitting]) -> Int? {
+  if sittings.is_empty() { return none }
+
+  pass = sittings.find_last_where(each => each.is_pass(spacing)) else return sittings[0].day
+  planned = sittings[pass].day + gap(spacing, sittings[pass].day - since(sittings[..pass + 1]))
+  later = sittings[pass + 1..]
+  lapse = later.find_where(each => each.is_lapse()) else return planned
+  min(later[lapse].day, planned)
+}
+
+// The day of the latest lapse, or else of the first sitting.
+pub spec fn since(sittings: [Sitting]) -> Int {
+  require not sittings.is_empty()
+
+  sittings[sittings.find_last_where(each => each.is_lapse()) else 0].day
+}
+
+pub spec fn gap(spacing: Spacing, days: Int) -> Int {
+  min(max(2 * days, spacing.shortest_gap), spacing.longest_gap)
+}
+
+// What the latest sitting does to the review day that the earlier ones give.
+pub proof fn latest_sitting(spacing: Spacing, sittings: [Sitting]) {
+  require are_in_order(sittings), not sittings.is_empty()
+
+  spec latest = sittings[sittings.size - 1]
+  spec earlier = sittings[..sittings.size - 1]
+  spec before = review_day_of(spacing, earlier) else latest.day
+
+  claim since(sittings)
+    == if latest.is_lapse() or earlier.is_empty() { latest.day } else { since(earlier) }
+  claim review_day_of(spacing, sittings)
+    == if latest.is_pass(spacing) {
+      latest.day + gap(spacing, latest.day - since(sittings))
+    } else if latest.is_lapse() {
+      min(before, latest.day)
+    } else {
+      before
+    }
+}
