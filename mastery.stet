@@ -19,6 +19,7 @@ import ./src/practicing
 import ./src/prerequisites { Syllabus }
 import ./src/reviewing { Agenda }
 import ./src/scheduling
+import ./src/sittings { Sitting, review_day_of, with_answers }
 import ./src/tracing
 
 pub type Answer = model.Answer
@@ -69,9 +70,14 @@ pub data DatedProgress {
 // A course's skills, and all of its students' answers.
 pub type Course { syllabus: Syllabus, bar: Bar, book: Gradebook, diary: Diary }
   claim @book.practice.size == @syllabus.needs.size
+  claim @diary.seats() <= @book.students().size
   claim every method {
-    identical(@syllabus, old @syllabus) and identical(@bar, old @bar)
+    identical(@syllabus, old @syllabus)
+      and identical(@bar, old @bar)
+      and identical(@diary.spacing, old @diary.spacing)
   }
+  // No fit, rates or answers without a day can change a sitting, or so move a review day.
+  claim every method except [record_on] { @keeps_sittings(old self) }
   // Only recording changes a history, and only these two change any rates.
   claim every method except [record, record_on] {
     @keeps_histories(old self) and @book.keeps_takers(old @book)
@@ -87,12 +93,26 @@ spec fn Course.keeps_histories(self, before: Course) -> Bool {
   }
 }
 
+spec fn Course.sittings(self, student: Str, number: Int) -> [Sitting] {
+  if @book.students().position(student) is some(seat) { @diary.sittings(seat, number) } else { [] }
+}
+
+spec fn Course.keeps_sittings(self, before: Course) -> Bool {
+  every student: Text {
+    every number in 0..@syllabus.names.size {
+      @sittings(student, number) == before.sittings(student, number)
+    }
+  }
+}
+
 // Fails if a skill is listed twice, needs one that isn't listed, or depends on itself. Every skill
 // has the same typical rates until you call `fit` or `set_rates`.
 pub fn Course.new(skills: [Skill], bar: Bar = Bar {}, spacing: Spacing = Spacing {}) -> Course
     fails DuplicateSkill | PrerequisiteCycle | UnknownSkill {
   claim if succeeds {
-    result.syllabus.follows(skills) and identical(result.bar, bar)
+    result.syllabus.follows(skills)
+      and identical(result.bar, bar)
+      and identical(result.diary.spacing, spacing)
   }
 
   claim if succeeds { result.book.students().is_empty() }
@@ -142,6 +162,20 @@ pub inline fn Course.record(edit self, student: Str, skill: Str, answers: [Answe
 // they already have a later sitting for this skill. With no answers, the day is ignored.
 pub fn Course.record_on(edit self, student: Str, skill: Str, answers: [Answer], day: Day)
     fails EarlierDay | UnknownSkill {
+  claim if @syllabus.names.position(skill) is some(number) {
+    if not answers.is_empty()
+        and (old self).sittings(student, number).last() is some(last)
+        and day < last.day {
+      fails EarlierDay(refusal) and refusal.day == day and refusal.latest == last.day
+    } else {
+      succeeds and @has_recorded(old self, student, number, answers, day)
+    }
+  } else {
+    fails UnknownSkill
+  }
+
+  claim if fails { identical(self, old self) }
+
   // A student who is new has no sittings, so a refusal never leaves one enrolled.
   number = @syllabus.number(skill)
   if not answers.is_empty() {
@@ -149,6 +183,30 @@ pub fn Course.record_on(edit self, student: Str, skill: Str, answers: [Answer], 
   }
 
   @record(student, skill, answers)
+}
+
+// Whether the answers are at the end of one history, and in its sitting for that day, and no other
+// history or sitting has changed.
+spec fn Course.has_recorded(
+  self,
+  before: Course,
+  student: Str,
+  skill: Int,
+  answers: [Answer],
+  day: Int,
+) -> Bool {
+  @book.has_enrolled(before.book, student)
+    and @book.students().position(student) is some(seat)
+    and @book.has_seated(before.book, seat, skill)
+    and every name: Text {
+      every number in 0..@syllabus.names.size {
+        added = if name == student and number == skill { answers } else { [] }
+        earlier = before.sittings(name, number)
+        @book.given(name, number) == before.book.given(name, number) + added
+          and @sittings(name, number)
+            == if added.is_empty() { earlier } else { with_answers(earlier, added, day) }
+      }
+    }
 }
 
 // The student's answers for this skill, oldest first.

@@ -15,12 +15,15 @@ EarlierDay is Shown {
 }
 
 // Students and skills have the same numbers as in the gradebook.
-pub type Diary { pub readonly spacing: Spacing, pages: List<Map<Size, Schedule>> = [] }
+pub type Diary { pub readonly spacing: Spacing, pages: List<Map<Int, Schedule>> = [] }
   claim every page in @pages {
     every _, schedule in page { schedule.is_sound(@spacing) }
   }
 
-pub spec fn Diary.sittings(self, seat: Int, skill: Size) -> [Sitting] {
+// Nobody with this number or a later one has a sitting.
+pub spec fn Diary.seats(self) -> Int { @pages.size }
+
+pub spec fn Diary.sittings(self, seat: Int, skill: Int) -> [Sitting] {
   if @pages.get(seat) is some(page) and page.get(skill) is some(schedule) {
     schedule.sittings
   } else {
@@ -43,9 +46,9 @@ pub fn Diary.add(edit self, seat: Size, skill: Size, answers: [Answer], day: Day
       and @sittings(seat, skill) == with_answers((old self).sittings(seat, skill), answers, day)
   }
 
-  claim identical(@spacing, old @spacing)
+  claim identical(@spacing, old @spacing) and @seats() == max((old self).seats(), seat + 1)
   claim every other_seat: Int {
-    every other_skill: Size {
+    every other_skill: Int {
       (other_seat == seat and other_skill == skill)
         or @sittings(other_seat, other_skill) == (old self).sittings(other_seat, other_skill)
     }
