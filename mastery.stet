@@ -67,6 +67,20 @@ pub data DatedProgress {
   come_back: Int?,              // The earliest review day among the skills under review.
 }
 
+spec fn DatedProgress.has_mastered(self, skill: Str) -> Bool {
+  any standing in @skills { standing.skill == skill and standing.status is :mastered }
+}
+
+// No skill is next or due while one that it needs isn't mastered.
+spec fn DatedProgress.respects(self, skills: [Skill]) -> Bool {
+  every skill in skills {
+    if @next == skill.name
+        or any standing in @skills { standing.skill == skill.name and standing.is_due } {
+      every need in skill.needs { @has_mastered(need) }
+    }
+  }
+}
+
 // A course's skills, and all of its students' answers.
 pub type Course { syllabus: Syllabus, bar: Bar, book: Gradebook, diary: Diary }
   claim @book.practice.size == @syllabus.needs.size
@@ -416,7 +430,23 @@ pub fn Course.report(self) -> List<Progress> {
 // The student's progress, with their reviews as of today. Due skills come before ready ones. Every
 // recorded answer counts, even one from a later day.
 pub fn Course.progress_on(self, student: Str, today: Day) -> DatedProgress {
+  claim @is_dated_progress_of(student, today, result)
+
+  // The student is told to stop only if everything is mastered, and no review day has come.
+  claim (result.next is none)
+    == every standing in result.skills { standing.status is :mastered and not standing.is_due }
+
+  claim if result.next is none {
+    every standing in result.skills { standing.review_day is not some(day) or day > today }
+  }
+
+  // This is in the words of the list that the course was made from.
+  claim every skills: List<Skill> {
+    if @syllabus.follows(skills) { result.respects(skills) }
+  }
+
   progress = @progress(student)
+  spec undated = progress
   is_mastered = progress.skills.map(standing => standing.status is :mastered)
   days = @diary.review_days(@book.students().position(student), is_mastered.size)
   agenda = Agenda(@syllabus, is_mastered, days, today)
@@ -433,11 +463,72 @@ pub fn Course.progress_on(self, student: Str, today: Day) -> DatedProgress {
   })
 
   next = agenda.next.map(number => skills[number].skill) else progress.next
-  DatedProgress { student, skills, next, come_back: agenda.come_back }
+  dated = DatedProgress { student, skills, next, come_back: agenda.come_back }
+  prove dated.skills.map(standing => standing.review_day) == days
+  prove @adds_reviews(undated, agenda, today, dated)
+  proof needs_by_name(@syllabus, dated)
+  dated
+}
+
+proof fn needs_by_name(syllabus: Syllabus, dated: DatedProgress) {
+  require dated.skills.size == syllabus.needs.size
+  require every number, standing in dated.skills { standing.skill == syllabus.names.key_at(number) }
+  require every number, standing in dated.skills {
+    if standing.is_due or dated.next == standing.skill {
+      every need in syllabus.needs[number] { dated.skills[need].status is :mastered }
+    }
+  }
+
+  claim every skills: List<Skill> {
+    if syllabus.follows(skills) { dated.respects(skills) }
+  }
+}
+
+// All that a DatedProgress says. It's what a Progress says, with the reviews that the student's
+// sittings call for.
+spec fn Course.is_dated_progress_of(self, student: Str, today: Int, dated: DatedProgress) -> Bool {
+  any progress: Progress {
+    @is_progress_of(student, progress)
+      and any agenda: Agenda { @adds_reviews(progress, agenda, today, dated) }
+  }
+}
+
+spec fn Course.adds_reviews(
+  self,
+  progress: Progress,
+  agenda: Agenda,
+  today: Int,
+  dated: DatedProgress,
+) -> Bool {
+  mastered = progress.skills.map(standing => standing.status is :mastered)
+  dated.student == progress.student
+    and dated.skills.size == progress.skills.size
+    and dated.skills.size == @syllabus.needs.size
+    and agenda.follows(@syllabus, mastered, dated.skills.map(each => each.review_day), today)
+    and (every number, standing in dated.skills {
+      Standing { skill, chance, answers, status } = progress.skills[number]
+      standing.skill == skill
+        and identical(standing.chance, chance)
+        and standing.answers == answers
+        and standing.status == status
+        and standing.review_day == review_day_of(@diary.spacing, @sittings(dated.student, number))
+        and standing.is_due == agenda.is_due[number]
+    })
+    and dated.come_back == agenda.come_back
+    and if agenda.next is some(number) {
+      dated.next == dated.skills[number].skill
+    } else {
+      dated.next == progress.next
+    }
 }
 
 // Every student's progress as of today, in the same order as `report`.
 pub fn Course.report_on(self, today: Day) -> List<DatedProgress> {
+  claim result.size == @book.students().size
+  claim every seat, progress in result {
+    @is_dated_progress_of(@book.students().key_at(seat), today, progress)
+  }
+
   parallel.filled_by(
     @book.students().size,
     seat => @progress_on(@book.students().key_at(seat), today),

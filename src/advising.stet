@@ -176,7 +176,7 @@ pub spec fn has_no_dead_end(standings: [Standing]) -> Bool {
     or any standing in standings { standing.status is :ready }
 }
 
-proof fn first_gap_is_unlocked(syllabus: Syllabus, is_mastered: [Bool]) {
+pub proof fn first_gap_is_unlocked(syllabus: Syllabus, is_mastered: [Bool]) {
   require is_mastered.size == syllabus.needs.size
 
   claim if is_mastered.find(false) is some(gap) { syllabus.is_unlocked(is_mastered, gap) }
@@ -184,7 +184,7 @@ proof fn first_gap_is_unlocked(syllabus: Syllabus, is_mastered: [Bool]) {
   if is_mastered.find(false) is some(gap) { unlocked_up_to(syllabus, is_mastered, gap) }
 }
 
-proof fn unlocked_up_to(syllabus: Syllabus, is_mastered: [Bool], last: Int) {
+pub proof fn unlocked_up_to(syllabus: Syllabus, is_mastered: [Bool], last: Int) {
   require is_mastered.size == syllabus.needs.size, 0 <= last < is_mastered.size
   require every skill in 0..last { is_mastered[skill] }
 
