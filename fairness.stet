@@ -1,10 +1,14 @@
-// Rule 3 for a whole course: whatever else happens, and however often it's fitted, a right answer
-// never leaves a student worse off than a wrong one would.
+// Rules 3 and 11 for a whole course: whatever else happens, and however often it's fitted, a right
+// answer never leaves a student worse off than a wrong one would, or gives an earlier review day.
 
 part of mastery
 
 // Every call that can change a course.
-type Call = record(Text, Text, List<Answer>) | set_rates(Text, Rates) | fit(FitOptions)
+type Call =
+  | record(Text, Text, List<Answer>)
+  | record_on(Text, Text, List<Answer>, Day)
+  | set_rates(Text, Rates)
+  | fit(FitOptions)
 
 // Whether these calls are the same, except that any of this student's wrong answers may be right.
 spec fn is_as_good(better: Call, call: Call, student: Str) -> Bool {
@@ -14,6 +18,13 @@ spec fn is_as_good(better: Call, call: Call, student: Str) -> Bool {
       and name == student
       and same_name == student
       and skill == same_skill
+      and tracing.is_as_good(improved, answers))
+    or (better is :record_on(name, skill, improved, day)
+      and call is :record_on(same_name, same_skill, answers, same_day)
+      and name == student
+      and same_name == student
+      and skill == same_skill
+      and day == same_day
       and tracing.is_as_good(improved, answers))
 }
 
@@ -29,6 +40,53 @@ fn progress_both_ways(
 
   claim is_no_worse(result.0, result.1)
 
+  (ahead, behind) = run_both_ways(course, better, calls, student)
+  (more, less) = (ahead.progress(student), behind.progress(student))
+  proof ahead_is_no_worse(ahead, more, behind, less, student)
+  (more, less)
+}
+
+// The same, but returns the student's progress for a day.
+fn reviews_both_ways(
+  course: Course,
+  better: [Call],
+  calls: [Call],
+  student: Str,
+  today: Day,
+) -> (DatedProgress, DatedProgress) {
+  proved require better.size == calls.size
+    and every at, call in calls { is_as_good(better[at], call, student) }
+
+  claim result.0.skills.size == result.1.skills.size
+  claim every number, standing in result.1.skills {
+    sittings.is_no_earlier(result.0.skills[number].review_day, standing.review_day)
+  }
+
+  // Nor does a right answer keep them working on a day when they could have stopped.
+  claim result.0.next is none or result.1.next is not none
+
+  (ahead, behind) = run_both_ways(course, better, calls, student)
+  (more, less) = (ahead.progress_on(student, today), behind.progress_on(student, today))
+  prove every number in 0..less.skills.size {
+    sittings.is_no_earlier(more.skills[number].review_day, less.skills[number].review_day)
+  } by {
+    sittings.right_answers_never_hasten(
+      behind.diary.spacing,
+      ahead.sittings(student, number),
+      behind.sittings(student, number),
+    )
+  }
+
+  proof ahead_is_no_worse(ahead, ahead.progress(student), behind, behind.progress(student), student)
+  (more, less)
+}
+
+fn run_both_ways(course: Course, better: [Call], calls: [Call], student: Str) -> (Course, Course) {
+  proved require better.size == calls.size
+    and every at, call in calls { is_as_good(better[at], call, student) }
+
+  claim result.0.is_ahead_of(result.1, student)
+
   var ahead = copy course, behind = copy course
   for at, call in calls {
     // The two courses never come to differ in anything else that this student is judged by.
@@ -37,9 +95,7 @@ fn progress_both_ways(
     run_both(edit ahead, better[at], edit behind, call, student)
   }
 
-  (more, less) = (ahead.progress(student), behind.progress(student))
-  proof ahead_is_no_worse(ahead, more, behind, less, student)
-  (more, less)
+  (ahead, behind)
 }
 
 // No chance is lower, no mastery is lost, and no skill is locked that wasn't.
@@ -58,6 +114,7 @@ spec fn Course.is_ahead_of(self, other: Course, student: Str) -> Bool {
   identical(@syllabus, other.syllabus)
     and identical(@bar, other.bar)
     and @book.has_students_of(other.book)
+    and @has_sittings_as_good_as(other)
     and every number in 0..@syllabus.needs.size {
       @book.takers(number) == other.book.takers(number)
         and identical(
@@ -71,6 +128,15 @@ spec fn Course.is_ahead_of(self, other: Course, student: Str) -> Bool {
     }
 }
 
+// Everybody has sittings on the same days in both courses, so both refuse the same calls.
+spec fn Course.has_sittings_as_good_as(self, other: Course) -> Bool {
+  identical(@diary.spacing, other.diary.spacing) and every name: Text {
+    every number in 0..@syllabus.needs.size {
+      sittings.are_as_good(@sittings(name, number), other.sittings(name, number))
+    }
+  }
+}
+
 fn run_both(edit ahead: Course, better: Call, edit behind: Course, call: Call, student: Str) {
   proved require ahead.is_ahead_of(behind, student) and is_as_good(better, call, student)
 
@@ -79,6 +145,8 @@ fn run_both(edit ahead: Course, better: Call, edit behind: Course, call: Call, s
   match (better, call) {
     (:record(name, skill, improved), :record(_, _, answers)) =>
       record_both(edit ahead, improved, edit behind, answers, name, skill, student)
+    (:record_on(name, skill, improved, day), :record_on(_, _, answers, _)) =>
+      record_both_on(edit ahead, improved, edit behind, answers, name, skill, day, student)
     (_, :set_rates(skill, rates)) => set_both(edit ahead, edit behind, skill, rates, student)
     (_, :fit(options)) => fit_both(edit ahead, edit behind, options, student)
     else => panic("the calls are of the same kind")
@@ -105,6 +173,46 @@ fn record_both(
   prove ahead.book.students().position(name) == behind.book.students().position(name)
   prove every number in 0..ahead.syllabus.needs.size {
     ahead.book.takers(number) == behind.book.takers(number)
+  }
+}
+
+fn record_both_on(
+  edit ahead: Course,
+  improved: [Answer],
+  edit behind: Course,
+  answers: [Answer],
+  name: Str,
+  skill: Str,
+  day: Day,
+  student: Str,
+) {
+  proved require ahead.is_ahead_of(behind, student)
+  proved require improved == answers or (name == student and tracing.is_as_good(improved, answers))
+
+  claim ahead.is_ahead_of(behind, student)
+
+  spec number = ahead.syllabus.names.position(skill) else 0
+  prove if ahead.syllabus.names.has(skill) {
+    sittings.are_as_good(
+      with_answers(ahead.sittings(name, number), improved, day),
+      with_answers(behind.sittings(name, number), answers, day),
+    )
+  } by {
+    sittings.adding_keeps_as_good(
+      ahead.sittings(name, number),
+      improved,
+      behind.sittings(name, number),
+      answers,
+      day,
+    )
+  }
+
+  ahead.record_on(name, skill, improved, day) catch _ {}
+  behind.record_on(name, skill, answers, day) catch _ {}
+  prove ahead.book.has_students_of(behind.book)
+  prove ahead.book.students().position(name) == behind.book.students().position(name)
+  prove every other in 0..ahead.syllabus.needs.size {
+    ahead.book.takers(other) == behind.book.takers(other)
   }
 }
 

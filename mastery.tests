@@ -330,6 +330,28 @@ test "right answers do no harm, whatever calls come between them" (actions: FewA
   }
 }
 
+type Early = Int where 0 <= it <= 12
+type DatedActions = List<(Action, Early?)> where it.size <= 30
+
+fn as_dated_calls(actions: DatedActions, is_improved: Bool) -> List<Call> {
+  actions.map(((action, today)) => match (as_call(action, is_improved), today) {
+    (:record(student, skill, given), some(day)) => Call.record_on(student, skill, given, day)
+    (call, _) => call
+  })
+}
+
+// The same goes for this proof.
+test "right answers bring no review forward, whatever calls come between them" (
+  actions: DatedActions,
+  today: Early,
+) {
+  (better, calls) = (as_dated_calls(actions, true), as_dated_calls(actions, false))
+  (more, less) = reviews_both_ways(arithmetic(), better, calls, "ann", today)
+  for number, standing in less.skills {
+    expect (more.skills[number].review_day else -1) >= (standing.review_day else -1)
+  }
+}
+
 data Entry { student: Text, skill: Text, answer: Answer }
 
 test "a course agrees with one plain log of answers" (actions: List<Action>) {

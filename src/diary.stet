@@ -3,7 +3,7 @@
 
 import ./model { Answer }
 import ./scheduling { Day, Schedule, Spacing }
-import ./sittings { Sitting, review_day_of, with_answers }
+import ./sittings { Sitting, are_in_order, review_day_of, with_answers }
 
 // Answers were given for `day`, but the student already has some for that skill on `latest`.
 pub data EarlierDay { day: Int, latest: Int }
@@ -24,6 +24,8 @@ pub type Diary { pub readonly spacing: Spacing, pages: List<Map<Int, Schedule>> 
 pub spec fn Diary.seats(self) -> Int { @pages.size }
 
 pub spec fn Diary.sittings(self, seat: Int, skill: Int) -> [Sitting] {
+  claim are_in_order(result)
+
   if @pages.get(seat) is some(page) and page.get(skill) is some(schedule) {
     schedule.sittings
   } else {

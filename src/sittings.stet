@@ -3,6 +3,7 @@
 
 import ./model { Answer }
 import ./scheduling { Spacing }
+import ./tracing
 
 pub spec data Sitting { day: Int, answers: List<Answer> }
 
@@ -67,4 +68,54 @@ pub proof fn latest_sitting(spacing: Spacing, sittings: [Sitting]) {
     } else {
       before
     }
+}
+
+// Whether these are the same sittings, except that any wrong answers may be right.
+pub spec fn are_as_good(better: [Sitting], sittings: [Sitting]) -> Bool {
+  better.size == sittings.size and every at, sitting in sittings {
+    better[at].day == sitting.day and tracing.is_as_good(better[at].answers, sitting.answers)
+  }
+}
+
+pub spec fn is_no_earlier(better: Int?, review_day: Int?) -> Bool {
+  if review_day is some(day) { better is some(later) and later >= day } else { better is none }
+}
+
+// A right answer can only make a pass or undo a lapse, and neither brings a review forward.
+pub proof fn right_answers_never_hasten(spacing: Spacing, better: [Sitting], sittings: [Sitting]) {
+  require are_in_order(sittings), are_as_good(better, sittings)
+
+  claim is_no_earlier(review_day_of(spacing, better), review_day_of(spacing, sittings))
+  claim sittings.is_empty() or since(better) <= since(sittings)
+
+  // Nor is a review later than a pass at the latest sitting would make it.
+  claim if sittings.last() is some(latest) and review_day_of(spacing, sittings) is some(day) {
+    day <= latest.day + gap(spacing, latest.day - since(sittings))
+  }
+
+  if not sittings.is_empty() {
+    last = sittings.size - 1
+    right_answers_never_hasten(spacing, better[..last], sittings[..last])
+    latest_sitting(spacing, better)
+    latest_sitting(spacing, sittings)
+    fewer_wrongs(better[last].answers, sittings[last].answers)
+  }
+}
+
+proof fn fewer_wrongs(better: [Answer], answers: [Answer]) {
+  require tracing.is_as_good(better, answers)
+
+  claim better.count(answer => answer is :wrong) <= answers.count(answer => answer is :wrong)
+}
+
+pub proof fn adding_keeps_as_good(
+  better: [Sitting],
+  improved: [Answer],
+  sittings: [Sitting],
+  answers: [Answer],
+  day: Int,
+) {
+  require are_as_good(better, sittings), tracing.is_as_good(improved, answers)
+
+  claim are_as_good(with_answers(better, improved, day), with_answers(sittings, answers, day))
 }
