@@ -9,6 +9,8 @@ fn main() {
   interleaved_log()
   long_streaks()
   deep_course()
+  deep_reviews()
+  many_sittings()
 }
 
 fn check(holds: Bool, what: Str) {
@@ -93,4 +95,34 @@ fn deep_course() {
   var course = Course(skills)
   course.fit()
   check(course.progress("ann").next == "99999", "a beginner starts at the bottom of a long chain")
+}
+
+fn deep_reviews() {
+  var skills = List.filled_by(100_000, number => Skill { name: "{number}" })
+  for number in 1..skills.size { skills[number].needs.push("{number - 1}") }
+
+  // The deeper a skill is, the later its review day.
+  var course = Course(skills)
+  for day, skill in skills.reversed() {
+    course.record_on("ann", skill.name, [Answer.right; 3], day)
+  }
+
+  progress = course.progress_on("ann", 50_003)
+  check(progress.skills.count(standing => standing.is_due) == 50_001, "half of a long chain is due")
+  check(progress.next == "49999" and progress.come_back == 3, "the deepest of those is next")
+}
+
+fn many_sittings() {
+  last = 10_000_000
+  var course = Course([Skill { name: "add" }])
+  for day in 0..=last { course.record_on("ann", "add", [:right, :right], day) }
+  for student in 0..100_000 {
+    course.record_on("{student}", "add", [Answer.right; 3], student)
+  }
+
+  report = course.report_on(last)
+  check(report[0].come_back == last + 180, "a pass on every day earns the longest gap")
+  for student, progress in report[1..] {
+    check(progress.come_back == student + 3 and progress.next == "add", "each has their own review")
+  }
 }
