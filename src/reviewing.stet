@@ -113,6 +113,7 @@ fn earliest(days: [Int?], is_included: [Bool]) -> Int? {
 
   var best: Int? = none, soonest = 0
   for skill, review_day in days {
+    // The best so far is the earliest of the skills before this one.
     invariant is_earliest(best, days[..skill], is_included[..skill])
     invariant if best is some(leader) { days[leader] == soonest }
 

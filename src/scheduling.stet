@@ -100,6 +100,7 @@ fn Schedule.outcome(self, spacing: Spacing) -> Outcome {
 
   claim result.since == since(@sittings) and review_day_of(spacing, @sittings) == result.review_day
 
+  // The rule looks back over every sitting, but it can be worked out one sitting at a time.
   proof sittings.latest_sitting(spacing, @sittings)
   var outcome = @earlier
   if @wrongs == wrongs_in_lapse {
