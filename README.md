@@ -1,5 +1,5 @@
 # mastery
-A Stet package that tells a lucky guess from real understanding. Give it each student's right and wrong answers by skill, and which skills depend on which. It returns each skill's guessing, slipping and learning rates, every student's chance of mastery, and what each should practice next.
+A Stet package that tells a lucky guess from real understanding. Give it each student's right and wrong answers by skill, and which skills depend on which. It returns each skill's guessing, slipping and learning rates, every student's chance of mastery, and what each should practice next. Give it the day of each answer too, and it brings mastered skills back for review.
 
 The method is Bayesian knowledge tracing: a hidden two-state model, fitted by forward and backward passes that run 8 histories at a time in SIMD lanes, on all cores. It uses no files, clock or network.
 
@@ -33,7 +33,7 @@ demo/main.stet takes a small class through a whole course. Build it with `stet b
 
 | Call | What it does |
 |-|-|
-| `Course(skills, bar)` | Fails with `DuplicateSkill`, `UnknownSkill` or `PrerequisiteCycle`. The optional `Bar` says what counts as mastered: by default, a `chance` of 0.95 and one right answer (`right_answers`). |
+| `Course(skills, bar, spacing)` | Fails with `DuplicateSkill`, `UnknownSkill` or `PrerequisiteCycle`. The optional `Bar` says what counts as mastered: by default, a `chance` of 0.95 and one right answer (`right_answers`). The optional `Spacing` is for reviews (see below). |
 | `record(student, skill, answers)` | Adds answers, oldest first. They count at once, with no need for a new fit. |
 | `fit(options)` | Fits every skill, and returns each one's `rates`, `answers`, `log_likelihood` and `converged`. The optional `FitOptions` has `max_guess` (0.5), `max_slip` (0.3), `max_learn` (0.3), `tolerance` and `max_rounds`. |
 | `progress(student)` | Each skill's `chance` and `status` (`:locked`, `:ready` or `:mastered`), and the `next` skill, which is none when practice can stop. |
@@ -55,11 +55,56 @@ A guesser can still pass by a lucky streak, or by one right answer where almost 
 
 **Wrong answers don't add up to mastery.** If a skill's learning rate is high enough, the model reads every wrong answer as a slip, and the chance reaches the bar for anyone who keeps going. That's when `learn * (1 - guess) / (1 - guess - slip)` reaches it. After a default fit that's at most 0.75, so it takes a lower bar, higher limits or your own rates. At those rates a student is suspected of guessing, and hasn't mastered the skill, unless their share of right answers is at least halfway from `guess` to `1 - slip`. So go by `status` and not by `chance`. A `Bar` whose `right_answers` is 0 turns this off.
 
+## Reviews
+To find out whether a skill has stuck, record answers with their day, and ask for progress with today's. A `Day` is a whole number from 0 to 10,000,000, which you count from any start.
+
+```stet
+import school/mastery { Course, Skill }
+
+fn main() {
+  var course = Course([Skill { name: "counting" }, Skill { name: "adding", needs: ["counting"] }])
+  course.record_on("ann", "counting", [:wrong, :wrong, :right, :right, :right, :right], day: 10)
+  show(course, today: 12)
+  show(course, today: 13)
+  course.record_on("ann", "counting", [:right, :right], day: 13)
+  show(course, today: 13)
+}
+
+fn show(course: Course, today: Int) {
+  progress = course.progress_on("ann", today)
+  come_back = if progress.come_back is some(day) { "day {day}" } else { "none" }
+  Console.print("day {today}: next {progress.next else "nothing"}, review {come_back}")
+}
+```
+```text
+day 12: next adding, review day 13
+day 13: next counting, review day 13
+day 13: next adding, review day 19
+```
+
+| Call | What it does |
+|-|-|
+| `record_on(student, skill, answers, day)` | Does what `record` does, and adds the answers to that day's sitting. If the student has a later day for that skill, it fails with `EarlierDay`, which has the `day` and the `latest`, and nothing changes. An empty list's day is ignored. |
+| `progress_on(student, today)` | What `progress` gives, with each skill's `review_day` and `is_due`, and the day to `come_back`. The `next` skill is a due one if there is any. Every recorded answer counts, even one from a later day. |
+| `report_on(today)` | The same for every student. |
+
+A student's answers for one skill on one day are a *sitting*. It's a *pass* if it ends in a run of two right answers, and a *lapse* if it has two or more wrong ones. It can be both, or neither. Answers without a day count toward histories, chances and fits, but play no part in sittings.
+
+Every skill on which a student has a sitting has a **review day**, mastered or not:
+- With no pass, it's the day of the first sitting.
+- Otherwise it's the day of the latest pass, plus a gap. Count the days to that pass from the latest lapse on or before it, or from the first sitting if there's no such lapse. The gap is twice that, but from 3 to 180 days.
+- The first lapse after that pass brings the review day forward to its own day, if that's earlier.
+
+You can choose the gaps and the run, as in `Course(skills, spacing: Spacing { shortest_gap: 7, longest_gap: 60, run: 3 })`.
+
+A skill is *under review* if it has a review day and is mastered, as are its prerequisites, all the way down. It's *due* if that day is today or earlier. Of the due skills that have no due prerequisite, direct or not, the next is the one with the earliest review day, and the first if there's a tie. The day to come back is the earliest review day among the skills under review. A review changes no chance or status, so it locks nothing, and `progress` and `report` ignore it.
+
 ## What's proved
 These are proved of the code that callers run, for any input. Each is about calls that return. `history` and `chance` are also proved never to panic, but the other calls are only tested for that.
 
 **Histories**
 - `record` puts the answers at the end of that student's history for that skill, and changes no other history and no rates. It fails only if the skill is unknown, and then changes nothing.
+- `record_on` does the same, and adds the answers to that day's sitting and no other. It fails only for an unknown skill, or for answers on a day before the latest, and then changes nothing.
 - No other call changes a history or the list of students. `set_rates` changes only its own skill's rates.
 
 **Chances**
@@ -71,6 +116,12 @@ These are proved of the code that callers run, for any input. Each is about call
 - Those prerequisites are the ones in your list, with none dropped or added.
 - The next skill is the ready one with the highest chance, and the first if there's a tie. There is one unless every skill is mastered.
 
+**Reviews**
+- A review day is the one that the rules above give for all of the student's sittings, though the sittings aren't kept (src/sittings.stet). Only `record_on` can change it, so no fit or rates can.
+- `progress_on` and `report_on` give the same chances and statuses as `progress`. What's due, what's next and the day to come back are as described above.
+- With a day, a student is told to stop just when every skill is mastered and none is due.
+- No skill is due or next until its prerequisites are mastered.
+
 **Fits**
 - Each group's rates are fitted to every history from the other groups, each once, and to none from their own. The skill's rates are fitted to everybody's, and `answers` counts them all.
 - The skill's rates and every student's are within `max_guess`, `max_slip` and `max_learn`, even if there were no answers to fit.
@@ -79,7 +130,7 @@ These are proved of the code that callers run, for any input. Each is about call
 
 That's where the proof of a fit stops. It doesn't say that the model's formulas are the right ones, or cover adding up the lanes and climbing to the best rates. Nor does it say that the climb runs the passes on all of the lanes that it's given.
 
-**A right answer does no harm.** Take any series of calls of `record`, `fit` and `set_rates`, and make any of one student's wrong answers right. None of their chances falls, even by a rounding error, they lose no mastery, and no skill becomes locked (fairness.stet). This takes the other calls to stay the same, so it doesn't cover rates that you work out from the student's own answers and pass to `set_rates`.
+**A right answer does no harm.** Take any series of calls of `record`, `record_on`, `fit` and `set_rates`, and make any of one student's wrong answers right. None of their chances falls, even by a rounding error, they lose no mastery, and no skill becomes locked. None of their review days comes earlier, and on any day when they'd have been told to stop, they still are (fairness.stet). This takes the other calls to stay the same, so it doesn't cover rates that you work out from the student's own answers and pass to `set_rates`.
 
 **Wrong answers bring a chance down.** After a fit with the default options, a long enough run of wrong answers takes a student's chance below 0.8, whatever they and their class answered before (wrong_runs.stet). The proof asks for a run of 650, and 650 more for each of their earlier answers. That a run of 60, and 10 more for each, is enough is only tested.
 
@@ -91,12 +142,12 @@ That's where the proof of a fit stops. It doesn't say that the model's formulas 
 - Names are spread evenly over the five groups.
 - A list of skills is accepted unless it has a duplicate, an unknown need or a cycle, and skills keep their order except that prerequisites move ahead.
 
-A whole course is also compared with a plain one that traces every history afresh (mastery.tests).
+A whole course is also compared with a plain one that traces every history afresh (mastery.tests), and its reviews with a plain version that searches every dated answer (tests/plain_diary.tests).
 
 ## What's checked at run time
 Sorting the skills isn't proved. Making a course checks that the sort kept every skill and put each after its prerequisites, and panics if it didn't.
 
-The ranges of `Rates`, `Bar` and `FitOptions` are checked at run time, and building one that's out of range panics. Each rate and each limit on one is from 0.001 to 0.999, and guess and slip add up to less than 1. The same goes for `max_guess` and `max_slip`, so a `max_guess` of 0.7 or more needs a lower `max_slip` than the default. A bar's `chance` is above 0 and below 1.
+The ranges of `Rates`, `Bar`, `FitOptions`, `Spacing` and `Day` are checked at run time, and building one that's out of range panics. Each rate and each limit on one is from 0.001 to 0.999, and guess and slip add up to less than 1. The same goes for `max_guess` and `max_slip`, so a `max_guess` of 0.7 or more needs a lower `max_slip` than the default. A bar's `chance` is above 0 and below 1. Each part of a `Spacing` is from 1 to 10,000, and the shortest gap can't exceed the longest. For a day from outside your program, `Day.of(number)` returns none if it's out of range.
 
 ## Speed
 bench/term.stet is a term of a large course: 100,000 students, 60 skills and 40 million answers, recorded one at a time with the students interleaved. Build it with `stet build bench/term.stet -o tmp/term`, and run `tmp/term 100000`. These are the medians of five runs, on four cores with AVX-512:
@@ -114,5 +165,17 @@ Its peak is about 540 MB, of which about 410 MB is one report. To do without tha
 - With only AVX2, the fits take 9 s.
 - The fits take about as long with a `max_learn` of 0.999 (add `no-learn-limit`).
 - If a skill already has answers, `set_rates` makes `progress` trace it afresh until the next fit, which is slower.
+
+`tmp/term 100000 dated` runs the same term with every answer dated, over 100 days, and asks for each report and progress with its day. These medians of five were taken in turn, when the machine was slower than for the table above:
+
+| Part | Without days | Every answer dated |
+|-|-|-|
+| Recording 39 million answers | 3.9 s | 23 s |
+| Four fits | 1.4 s | 1.4 s |
+| Four reports, with reading and dropping them | 0.9 s | 1.5 s |
+| The last million answers, each followed by the student's progress | 3.1 s | 7.1 s |
+| Peak memory | 540 MB | 770 MB |
+
+Days take memory for each skill that a student has dated answers for, and none for each further sitting.
 
 bench/main.stet records whole histories, and says how near a fit comes to the true rates.

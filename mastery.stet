@@ -1,7 +1,8 @@
 // Traces each student's chance of having mastered each skill, allowing for guesses and slips, and
 // says what they should practice next. The method is Bayesian knowledge tracing.
 //
-// Make a `Course`, `record` answers as they come, `fit` now and then, and ask for `progress`.
+// Make a `Course`, `record` answers as they come, `fit` now and then, and ask for `progress`. To
+// bring mastered skills back for review, give the day too, by `record_on` and `progress_on`.
 
 pub module
 
