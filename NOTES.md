@@ -1,7 +1,7 @@
 # Notes
 
 ## Open questions
-None.
+- What's next when every skill that could be chosen is set aside? Passing over them all would leave `next` empty, which tells the student to stop, against rules 5 and 10. So there, and only there, `next` is the skill that it would be with none set aside, and that skill still shows `is_set_aside`. Should "nothing more for today" be an answer of its own? That would change those two rules.
 
 ## Rules that must always hold
 1. Every answer that I give is used exactly once, and in the order that I gave it.
@@ -16,6 +16,8 @@ None.
 10. When I ask with a day, I'm told to stop only if I've mastered every skill and none is due.
 11. A right answer never gives me an earlier review day than a wrong one would, whatever I answer afterward.
 12. I'm never sent to review a skill before I've mastered its prerequisites.
+13. A right answer never gets my skill set aside when a wrong one wouldn't have.
+14. Having a skill set aside changes none of my chances, statuses or review days, nor what's due, nor my day to come back.
 
 ## Other rules
 - A chance includes the chance of having learned from the latest answer, so even a wrong answer can raise it.
@@ -31,7 +33,7 @@ None.
 - A fit has no limit on the prior, and its limit on learning is one for all skills.
 - A day outside 0 to 10,000,000 panics, as a bad bar does, even with no answers. That goes for today's day too. A review day isn't cut short, so it can be later than 10,000,000.
 - An unknown skill is reported before a day that goes backward.
-- The caller's `run` is only for passes. A lapse always takes two wrong answers.
+- The caller's `run` is only for passes. A lapse always takes two wrong answers, and setting a skill aside always takes five.
 - A run doesn't carry over from one day to the next, and an answer without a day neither breaks one nor adds to it.
 - The day to come back is today or earlier while anything is due.
 - A right answer can bring the day to come back nearer, by mastering a skill and so putting it, or a later one, under review.
