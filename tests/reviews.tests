@@ -1,32 +1,10 @@
 // Days and reviews, through the calls that a user has.
 
-import mastery { Bar, Course, DatedProgress, Day, EarlierDay, Skill, Spacing, UnknownSkill }
+import mastery { Course, Day, EarlierDay, Skill, Spacing, UnknownSkill }
 import sim
 import tasks
 import ../src/plain { answers }
-
-fn new_course(spacing: Spacing = Spacing {}) -> Course {
-  skills = [
-    Skill { name: "counting" },
-    Skill { name: "adding", needs: ["counting"] },
-    Skill { name: "shapes" },
-  ]
-
-  Course(skills, Bar {}, spacing)
-}
-
-fn give(edit course: Course, skill: Str, marks: Str, day: Int) {
-  course.record_on("ann", skill, answers(marks), day)
-}
-
-// These are in the course's order: counting, adding and shapes.
-fn review_days(course: Course) -> List<Int?> {
-  course.progress_on("ann", 0).skills.map(standing => standing.review_day)
-}
-
-fn due_skills(progress: DatedProgress) -> Text {
-  progress.skills.filter(standing => standing.is_due).map(standing => standing.skill).join(" ")
-}
+import ./small_course { due_skills, give, new_course, review_days }
 
 test "gaps grow" {
   var course = new_course()
