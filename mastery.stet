@@ -57,8 +57,9 @@ pub data DatedStanding {
   chance: F64,
   answers: Int,
   status: Status,
-  review_day: Int?,  // None until the skill has had an answer with a day.
-  is_due: Bool,      // Whether it's under review, and that day has come.
+  review_day: Int?,    // None until the skill has had an answer with a day.
+  is_due: Bool,        // Whether it's under review, and that day has come.
+  is_set_aside: Bool,  // Whether today's sitting went so badly that it should wait for tomorrow.
 }
 
 pub data DatedProgress {
@@ -449,7 +450,9 @@ pub fn Course.progress_on(self, student: Str, today: Day) -> DatedProgress {
   progress = @progress(student)
   spec undated = progress
   is_mastered = progress.skills.map(standing => standing.status is :mastered)
-  days = @diary.review_days(@book.students().position(student), is_mastered.size)
+  seat = @book.students().position(student)
+  days = @diary.review_days(seat, is_mastered.size)
+  is_set_aside = @diary.set_aside(seat, is_mastered.size, today)
   agenda = Agenda(@syllabus, is_mastered, days, today)
   skills = List.filled_by(days.size, number => {
     Standing { skill, chance, answers, status } = progress.skills[number]
@@ -460,6 +463,7 @@ pub fn Course.progress_on(self, student: Str, today: Day) -> DatedProgress {
       status,
       review_day: days[number],
       is_due: agenda.is_due[number],
+      is_set_aside: is_set_aside[number],
     }
   })
 

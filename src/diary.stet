@@ -76,3 +76,13 @@ pub fn Diary.review_days(self, seat: Size?, skills: Size) -> List<Int?> {
 
   days
 }
+
+// For each of the course's skills, whether it's set aside for the student today.
+pub fn Diary.set_aside(self, seat: Size?, skills: Size, today: Int) -> List<Bool> {
+  var flags = List.filled(skills, false)
+  if seat is some(own) and @pages.get(own) is some(page) {
+    for skill, schedule in page { flags[skill] = schedule.is_set_aside(@spacing, today) }
+  }
+
+  flags
+}

@@ -1,4 +1,5 @@
-// A slow and obvious version of the review day. It keeps every answer, and searches them afresh.
+// A slow and obvious version of the review day, and of setting a skill aside. It keeps every
+// answer, and searches them afresh.
 
 import ./model { Answer }
 import ./scheduling { Spacing }
@@ -23,4 +24,11 @@ pub fn review_day(spacing: Spacing, log: [DatedAnswer]) -> Int? {
   planned = pass + min(max(2 * (pass - since), spacing.shortest_gap), spacing.longest_gap)
   lapse = lapses.filter(day => day > pass).min() else return planned
   if lapse < planned { lapse } else { planned }
+}
+
+pub fn is_set_aside(spacing: Spacing, log: [DatedAnswer], today: Int) -> Bool {
+  sitting = log.filter(entry => entry.day == today).map(entry => entry.answer)
+  log.last()?.day == today
+    and sitting.count(answer => answer is :wrong) >= 5
+    and sitting.last_items(spacing.run) != List.filled(spacing.run, Answer.right)
 }

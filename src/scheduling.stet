@@ -1,5 +1,6 @@
-// Works out the day on which a student should review a skill, from their sittings. A sitting is
-// their answers for that skill on one day. No chance or rate plays any part.
+// Works out the day on which a student should review a skill, from their sittings, and whether
+// it's set aside. A sitting is their answers for that skill on one day. No chance or rate plays any
+// part.
 
 import ./model { Answer }
 import ./sittings { Sitting, are_in_order, review_day_of, since, with_answers }
@@ -17,6 +18,9 @@ pub data Spacing {
 // A sitting with this many wrong answers is a lapse, so one slip is forgiven.
 const wrongs_in_lapse = 2
 
+// A sitting with this many sets its skill aside for the day, unless it's a pass.
+const wrongs_to_set_aside = 5
+
 // What some sittings come to. `since` is the day of the latest lapse, or else of the first sitting.
 type Outcome { since: u32, review_day: u32 }
 
@@ -26,7 +30,7 @@ pub type Schedule {
   earlier: Outcome,
   pub readonly latest_day: u32,
   streak: u16,  // The right answers that end the latest sitting, counted as far as a pass.
-  wrongs: u8,   // Its wrong answers, counted as far as a lapse.
+  wrongs: u8,   // Its wrong answers, counted as far as setting the skill aside.
   pub readonly sittings: ProofOnly<List<Sitting>>,
 }
 
@@ -43,7 +47,7 @@ pub spec fn Schedule.is_sound(self, spacing: Spacing) -> Bool {
 
 spec fn are_counts_of(streak: Int, wrongs: Int, spacing: Spacing, answers: [Answer]) -> Bool {
   start = answers.size - streak
-  wrongs == min(answers.count(answer => answer is :wrong), wrongs_in_lapse)
+  wrongs == min(answers.count(answer => answer is :wrong), wrongs_to_set_aside)
     and 0 <= streak <= min(answers.size, spacing.run)
     and (every at in start..answers.size { answers[at] is :right })
     and (streak == spacing.run or start == 0 or answers[start - 1] is :wrong)
@@ -80,7 +84,7 @@ pub fn Schedule.add(edit self, spacing: Spacing, answers: [Answer], day: Day) {
       :right => if @streak < spacing.run { @streak += 1 }
       :wrong => {
         @streak = 0
-        if @wrongs < wrongs_in_lapse { @wrongs += 1 }
+        if @wrongs < wrongs_to_set_aside { @wrongs += 1 }
       }
     }
   }
@@ -94,6 +98,10 @@ pub fn Schedule.review_day(self, spacing: Spacing) -> Int {
   @outcome(spacing).review_day
 }
 
+pub fn Schedule.is_set_aside(self, spacing: Spacing, today: Int) -> Bool {
+  @latest_day == today and @wrongs == wrongs_to_set_aside and @streak < spacing.run
+}
+
 // What all of the sittings come to, if the latest has no more answers.
 fn Schedule.outcome(self, spacing: Spacing) -> Outcome {
   proved require @is_sound(spacing)
@@ -103,7 +111,7 @@ fn Schedule.outcome(self, spacing: Spacing) -> Outcome {
   // The rule looks back over every sitting, but it can be worked out one sitting at a time.
   proof sittings.latest_sitting(spacing, @sittings)
   var outcome = @earlier
-  if @wrongs == wrongs_in_lapse {
+  if @wrongs >= wrongs_in_lapse {
     outcome = Outcome { since: @latest_day, review_day: min(outcome.review_day, @latest_day) }
   }
 

@@ -57,3 +57,26 @@ test "a schedule agrees with a search of every answer" (choices: [Few; 3], steps
     expect schedule.review_day(spacing) == plain_reviews.review_day(spacing, log)
   }
 }
+
+test "setting aside agrees with a search of every answer" (run: Few, marks: [Answer; 14]) {
+  spacing = Spacing { run: 1 + run }
+  first_sitting = each(0, 3, 9)
+  var schedule = Schedule(7), log = List<DatedAnswer>()
+  for at, answer in marks {
+    day = if at < first_sitting { 7 } else { 8 }
+    schedule.add(spacing, [answer], day)
+    log.push(DatedAnswer { day, answer })
+    for today in 6..=9 {
+      expect schedule.is_set_aside(spacing, today)
+        == plain_reviews.is_set_aside(spacing, log, today)
+    }
+  }
+}
+
+test "any number of wrong answers from five on sets a skill aside, and is still a lapse" {
+  (spacing, wrongs) = (Spacing {}, each(5, 6, 256, 70_000))
+  var schedule = Schedule(0)
+  schedule.add(spacing, answers("11"), 0)
+  schedule.add(spacing, answers("0".repeat(wrongs)), 1)
+  expect schedule.is_set_aside(spacing, 1) and schedule.review_day(spacing) == 1
+}

@@ -45,6 +45,7 @@ fn PlainDiary.progress_on(self, student: Str, today: Int) -> DatedProgress {
       status: standing.status,
       review_day,
       is_due,
+      is_set_aside: plain_reviews.is_set_aside(@spacing, @log(student, standing.skill), today),
     })
   }
 
