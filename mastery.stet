@@ -364,7 +364,7 @@ pub fn Course.progress(self, student: Str) -> Progress {
   skills = advising.standings(@syllabus, @bar, rates, evidence)
   prove range_list(0, evidence.size).map(number => evidence[number].meets(@bar, rates[number]))
     == skills.map(standing => standing.status is :mastered)
-  next = advising.choose(skills).map(number => skills[number].skill)
+  next = advising.choose(skills, _ => false).map(number => skills[number].skill)
   Progress { student, skills, next }
 }
 
@@ -406,7 +406,7 @@ spec fn Course.is_progress_of(self, student: Str, progress: Progress) -> Bool {
       any number, standing in progress.skills {
         standing.skill == skill
           and standing.status is :ready
-          and advising.is_closest(progress.skills, number)
+          and advising.is_closest(progress.skills, _ => false, number)
       }
     } else {
       every is_mastered in mastered { is_mastered }
@@ -429,8 +429,9 @@ pub fn Course.report(self) -> List<Progress> {
   parallel.filled_by(@book.students().size, number => @progress(@book.students().key_at(number)))
 }
 
-// The student's progress, with their reviews as of today. Due skills come before ready ones. Every
-// recorded answer counts, even one from a later day.
+// The student's progress, with their reviews as of today. Due skills come before ready ones, and
+// one that's set aside is next only if nothing else can be. Every recorded answer counts, even one
+// from a later day.
 pub fn Course.progress_on(self, student: Str, today: Day) -> DatedProgress {
   claim @is_dated_progress_of(student, today, result)
 
@@ -453,7 +454,7 @@ pub fn Course.progress_on(self, student: Str, today: Day) -> DatedProgress {
   seat = @book.students().position(student)
   days = @diary.review_days(seat, is_mastered.size)
   is_set_aside = @diary.set_aside(seat, is_mastered.size, today)
-  agenda = Agenda(@syllabus, is_mastered, days, today)
+  agenda = Agenda(@syllabus, is_mastered, days, is_set_aside, today)
   skills = List.filled_by(days.size, number => {
     Standing { skill, chance, answers, status } = progress.skills[number]
     DatedStanding {
@@ -467,7 +468,12 @@ pub fn Course.progress_on(self, student: Str, today: Day) -> DatedProgress {
     }
   })
 
-  next = agenda.next.map(number => skills[number].skill) else progress.next
+  // Having no next skill means that practice can stop, so if there's nothing to choose but skills
+  // that are set aside, the choice is made as if none were.
+  chosen = agenda.next
+    else advising.choose(progress.skills, number => is_set_aside[number])
+    else agenda.first
+  next = chosen.map(number => skills[number].skill) else progress.next
   dated = DatedProgress { student, skills, next, come_back: agenda.come_back }
   prove dated.skills.map(standing => standing.review_day) == days
   prove @adds_reviews(undated, agenda, today, dated)
@@ -506,10 +512,17 @@ spec fn Course.adds_reviews(
   dated: DatedProgress,
 ) -> Bool {
   mastered = progress.skills.map(standing => standing.status is :mastered)
+  is_set_aside = dated.skills.map(standing => standing.is_set_aside)
   dated.student == progress.student
     and dated.skills.size == progress.skills.size
     and dated.skills.size == @syllabus.needs.size
-    and agenda.follows(@syllabus, mastered, dated.skills.map(each => each.review_day), today)
+    and agenda.follows(
+      @syllabus,
+      mastered,
+      dated.skills.map(each => each.review_day),
+      is_set_aside,
+      today,
+    )
     and (every number, standing in dated.skills {
       Standing { skill, chance, answers, status } = progress.skills[number]
       standing.skill == skill
@@ -521,6 +534,17 @@ spec fn Course.adds_reviews(
     })
     and dated.come_back == agenda.come_back
     and if agenda.next is some(number) {
+      dated.next == dated.skills[number].skill
+    } else if any number, standing in progress.skills {
+      standing.status is :ready and not is_set_aside[number]
+    } {
+      any number, standing in progress.skills {
+        dated.next == standing.skill
+          and standing.status is :ready
+          and not is_set_aside[number]
+          and advising.is_closest(progress.skills, other => is_set_aside[other], number)
+      }
+    } else if agenda.first is some(number) {
       dated.next == dated.skills[number].skill
     } else {
       dated.next == progress.next

@@ -123,15 +123,16 @@ fn status_of(is_mastered: Bool, is_open: Bool) -> Status {
 }
 
 // Picks the ready skill that's closest to being mastered, and the first of those if there's a tie.
-pub fn choose(standings: [Standing]) -> Int? {
+// It passes over any that are set aside.
+pub fn choose(standings: [Standing], is_set_aside: pure fn(Int) -> Bool) -> Int? {
   claim if result is some(skill) {
-    0 <= skill < standings.size and standings[skill].status is :ready
+    0 <= skill < standings.size and standings[skill].status is :ready and not is_set_aside(skill)
   } else {
-    every standing in standings { standing.status is not :ready }
+    every skill, standing in standings { standing.status is not :ready or is_set_aside(skill) }
   }
 
   claim if result is some(skill) and every standing in standings { standing.chance >= 0.0 } {
-    is_closest(standings, skill)
+    is_closest(standings, is_set_aside, skill)
   }
 
   // There's only one branch, and it's seldom taken.
@@ -140,10 +141,11 @@ pub fn choose(standings: [Standing]) -> Int? {
     invariant if best is some(leader) {
       0 <= leader < skill and identical(top, standings[leader].chance)
     } else {
-      every at in 0..skill { standings[at].status is not :ready }
+      every at in 0..skill { standings[at].status is not :ready or is_set_aside(at) }
     }
 
-    if (standing.status is :ready) & ((best is none) | (standing.chance > top)) {
+    is_offered = (standing.status is :ready) & (not is_set_aside(skill))
+    if is_offered & ((best is none) | (standing.chance > top)) {
       (best, top) = (skill, standing.chance)
     }
   }
@@ -151,10 +153,11 @@ pub fn choose(standings: [Standing]) -> Int? {
   best
 }
 
-// No ready skill has a higher chance than this one, and no earlier one ties with it.
-pub spec fn is_closest(standings: [Standing], skill: Int) -> Bool {
+// Of the ready skills that aren't set aside, none has a higher chance than this one, and no earlier
+// one ties with it.
+pub spec fn is_closest(standings: [Standing], is_set_aside: fn(Int) -> Bool, skill: Int) -> Bool {
   0 <= skill < standings.size and every other, standing in standings {
-    if standing.status is :ready {
+    if standing.status is :ready and not is_set_aside(other) {
       standing.chance <= standings[skill].chance
         and (other >= skill or standing.chance < standings[skill].chance)
     }

@@ -44,7 +44,7 @@ fn next_for(a: F64, b: F64, c: F64) -> Text? {
   syllabus = Syllabus([Skill { name: "a" }, Skill { name: "b" }, Skill { name: "c", needs: ["a"] }])
   evidence = [a, b, c].map(chance => Evidence { chance, answers: 1, right_answers: 1 })
   found = standings(syllabus, Bar {}, [typical_rates; 3], evidence)
-  found[try choose(found)].skill
+  found[try choose(found, _ => false)].skill
 }
 
 test next_for {

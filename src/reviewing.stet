@@ -3,18 +3,28 @@
 import ./advising
 import ./prerequisites { Syllabus }
 
-// `next` is the due skill to review first, and `come_back` is the earliest review day among the
-// skills that are under review.
-pub data Agenda { is_due: List<Bool>, next: Int?, come_back: Int? }
+pub data Agenda {
+  is_due: List<Bool>,
+  first: Int?,      // The due skill to review first, if none were set aside.
+  next: Int?,       // The one to review first, passing over those that are.
+  come_back: Int?,  // The earliest review day among the skills that are under review.
+}
 
-// `is_mastered` and `days` have an item for each skill, in the syllabus's order.
-pub fn Agenda.new(syllabus: Syllabus, is_mastered: [Bool], days: [Int?], today: Int) -> Agenda {
+// Each list has an item for each skill, in the syllabus's order.
+pub fn Agenda.new(
+  syllabus: Syllabus,
+  is_mastered: [Bool],
+  days: [Int?],
+  is_set_aside: [Bool],
+  today: Int,
+) -> Agenda {
   require is_mastered.size == syllabus.needs.size, days.size == is_mastered.size
+  require is_set_aside.size == days.size
 
-  claim result.follows(syllabus, is_mastered, days, today)
+  claim result.follows(syllabus, is_mastered, days, is_set_aside, today)
 
-  // Something that's due is never passed over.
-  claim result.next is not none or every due in result.is_due { not due }
+  // If anything is due, some skill comes first.
+  claim result.first is not none or every due in result.is_due { not due }
 
   // A due skill's prerequisites are mastered, and once everything is, no review day is missed.
   claim every skill, due in result.is_due {
@@ -39,12 +49,19 @@ pub fn Agenda.new(syllabus: Syllabus, is_mastered: [Bool], days: [Int?], today: 
   is_solid = List.filled_by(days.size, skill => is_mastered[skill] and is_open[skill])
   is_due = List.filled_by(days.size, skill => is_solid[skill] and has_come(days[skill], today))
 
-  // A due skill waits for any that are due beneath it.
+  // A due skill waits for any that are due beneath it, even if they're set aside.
   is_clear = hold_beneath(syllabus, is_due.map(due => not due))
-  next = earliest(days, List.filled_by(days.size, skill => is_due[skill] and is_clear[skill]))
+  is_first = List.filled_by(days.size, skill => is_due[skill] and is_clear[skill])
+  first = earliest(days, is_first)
+  next = if first is some(leader) and is_set_aside[leader] {
+    earliest(days, List.filled_by(days.size, skill => is_first[skill] and not is_set_aside[skill]))
+  } else {
+    first
+  }
+
   proof advising.first_gap_is_unlocked(syllabus, is_due.map(due => not due))
   come_back = if earliest(days, is_solid) is some(skill) { days[skill] } else { none }
-  Agenda { is_due, next, come_back }
+  Agenda { is_due, first, next, come_back }
 }
 
 // All that an Agenda says.
@@ -53,9 +70,11 @@ pub spec fn Agenda.follows(
   syllabus: Syllabus,
   is_mastered: [Bool],
   days: [Int?],
+  is_set_aside: [Bool],
   today: Int,
 ) -> Bool {
   require is_mastered.size == syllabus.needs.size, days.size == is_mastered.size
+  require is_set_aside.size == days.size
 
   skills = range_list(0, days.size)
   is_solid = skills.map(skill => is_mastered[skill] and syllabus.is_unlocked(is_mastered, skill))
@@ -63,7 +82,8 @@ pub spec fn Agenda.follows(
   is_first =
     skills.map(skill => is_due[skill] and syllabus.is_unlocked(is_due.map(due => not due), skill))
   @is_due == is_due
-    and is_earliest(@next, days, is_first)
+    and is_earliest(@first, days, is_first)
+    and is_earliest(@next, days, skills.map(skill => is_first[skill] and not is_set_aside[skill]))
     and (every skill, review_day in days {
       if is_solid[skill] and review_day is some(day) {
         @come_back is some(soonest) and soonest <= day

@@ -19,6 +19,12 @@ fn PlainDiary.log(self, student: Str, skill: Str) -> [DatedAnswer] {
   if @logs.get(("{student}", "{skill}")) is some(log) { log } else { [] }
 }
 
+fn PlainDiary.record_on(edit self, student: Str, skill: Str, given: [Answer], day: Int) {
+  @undated.record(student, skill, given)
+  @logs.get_or_insert(("{student}", "{skill}"), [])
+    .extend(given.map(answer => DatedAnswer { day, answer }))
+}
+
 // The skill's prerequisites, direct or not.
 fn PlainDiary.beneath(self, name: Str) -> List<Text> {
   skill = @skills.first_where(skill => skill.name == name) else panic("it's in the course")
@@ -51,21 +57,28 @@ fn PlainDiary.progress_on(self, student: Str, today: Int) -> DatedProgress {
 
   due = skills.filter(each => each.is_due)
   rest = due.filter(each => not due.any(other => @beneath(each.skill).has(other.skill)))
-  first = rest.sorted_by(each => each.review_day else panic("it's due")).first()?.skill
-  next = if due.is_empty() { progress.next } else { first }
+  ready = skills.filter(each => each.status is :ready)
+  in_order = rest.sorted_by(each => each.review_day else panic("it's due"))
+    + ready.sorted_by(each => -each.chance)
+  next = in_order.first_where(each => not each.is_set_aside)?.skill else in_order.first()?.skill
   DatedProgress { student, skills, next, come_back: days_under_review.min() }
 }
 
-test "advice for a day agrees with a plain version" (seed: u32) {
-  set_time_limit(120s)
-
-  var rng = random.new(seed)
+fn drawn_skills(edit rng: random.Rng) -> List<Skill> {
   var skills = List.filled_by(1 + rng.below(6), number => Skill {
     name: "s{number}",
     needs: List.filled_by(rng.below(min(number, 2) + 1), _ => "s{rng.below(number)}"),
   })
 
   rng.shuffle(edit skills)
+  skills
+}
+
+test "advice for a day agrees with a plain version" (seed: u32) {
+  set_time_limit(120s)
+
+  var rng = random.new(seed)
+  skills = drawn_skills(edit rng)
   shortest_gap = 1 + rng.below(3)
   spacing = Spacing {
     shortest_gap,
@@ -97,9 +110,7 @@ test "advice for a day agrees with a plain version" (seed: u32) {
           expect course.record_on(student, skill, given, day) fails EarlierDay { day, latest }
         } else {
           course.record_on(student, skill, given, day)
-          model.undated.record(student, skill, given)
-          model.logs.get_or_insert((student, skill), [])
-            .extend(given.map(answer => DatedAnswer { day, answer }))
+          model.record_on(student, skill, given, day)
         }
       }
     }
@@ -111,4 +122,30 @@ test "advice for a day agrees with a plain version" (seed: u32) {
   expect course.report() == model.undated.report()
   expect course.report_on(25) == course.students().map(student => model.progress_on(student, 25))
   expect course.progress_on("nobody", 25) == model.progress_on("nobody", 25)
+}
+
+// Five wrong answers in a sitting are rare above. Here a student masters most skills, and then has
+// days on which several go badly.
+test "advice on a bad day agrees with a plain version" (seed: u32) {
+  set_time_limit(120s)
+
+  var rng = random.new(seed)
+  (skills, spacing) = (drawn_skills(edit rng), Spacing { run: 1 + rng.below(3) })
+  var course = Course(skills, Bar {}, spacing)
+  var model = PlainDiary { skills, spacing, undated: Course(skills) }
+  for skill in skills {
+    if rng.chance(0.7) {
+      (given, day) = (List.filled(30, Answer.right), rng.below(3))
+      course.record_on("ann", skill.name, given, day)
+      model.record_on("ann", skill.name, given, day)
+    }
+  }
+
+  for step in 0..40 {
+    (skill, today) = ("s{rng.below(skills.size)}", 4 + step / 14)
+    given = List.filled_by(rng.below(8), _ => if rng.chance(0.35) { Answer.right } else { :wrong })
+    course.record_on("ann", skill, given, today)
+    model.record_on("ann", skill, given, today)
+    expect course.progress_on("ann", today) == model.progress_on("ann", today)
+  }
 }
