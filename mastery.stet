@@ -455,9 +455,22 @@ pub fn Course.progress_on(self, student: Str, today: Day) -> DatedProgress {
   days = @diary.review_days(seat, is_mastered.size)
   is_set_aside = @diary.set_aside(seat, is_mastered.size, today)
   agenda = Agenda(@syllabus, is_mastered, days, is_set_aside, today)
-  skills = List.filled_by(days.size, number => {
-    Standing { skill, chance, answers, status } = progress.skills[number]
-    DatedStanding {
+
+  // With nothing set aside, the progress already has the ready skill to choose.
+  chosen = if agenda.next is none and is_set_aside.has(true) {
+    // Having no next skill means that practice can stop, so if there's nothing to choose but skills
+    // that are set aside, the choice is made as if none were.
+    advising.choose(progress.skills, number => is_set_aside[number]) else agenda.first
+  } else {
+    agenda.next
+  }
+
+  // This moves the names, since a copy of each would allocate.
+  var skills = List<DatedStanding>()
+  skills.reserve_exact(days.size)
+  for number, standing in take progress.skills {
+    Standing { skill, chance, answers, status } = take standing
+    skills.push(DatedStanding {
       skill,
       chance,
       answers,
@@ -465,14 +478,9 @@ pub fn Course.progress_on(self, student: Str, today: Day) -> DatedProgress {
       review_day: days[number],
       is_due: agenda.is_due[number],
       is_set_aside: is_set_aside[number],
-    }
-  })
+    })
+  }
 
-  // Having no next skill means that practice can stop, so if there's nothing to choose but skills
-  // that are set aside, the choice is made as if none were.
-  chosen = agenda.next
-    else advising.choose(progress.skills, number => is_set_aside[number])
-    else agenda.first
   next = chosen.map(number => skills[number].skill) else progress.next
   dated = DatedProgress { student, skills, next, come_back: agenda.come_back }
   prove dated.skills.map(standing => standing.review_day) == days
