@@ -77,7 +77,7 @@ fn reviews_both_ways(
     )
   }
 
-  proof ahead_is_no_worse(ahead, ahead.progress(student), behind, behind.progress(student), student)
+  proof ahead_keeps_mastery(ahead, behind, student)
   (more, less)
 }
 
@@ -270,7 +270,24 @@ proof fn ahead_is_no_worse(
 
   claim is_no_worse(more, less)
 
-  prove every number in 0..more.skills.size {
+  ahead_keeps_mastery(ahead, behind, student)
+  advising.mastery_never_locks(
+    ahead.syllabus,
+    more.skills.map(standing => standing.status is :mastered),
+    less.skills.map(standing => standing.status is :mastered),
+    more.skills.size,
+  )
+}
+
+proof fn ahead_keeps_mastery(ahead: Course, behind: Course, student: Str) {
+  require ahead.is_ahead_of(behind, student)
+
+  claim every number in 0..ahead.syllabus.needs.size {
+    ahead.traced_chance(student, number) >= behind.traced_chance(student, number)
+      and (ahead.is_mastered(student, number) or not behind.is_mastered(student, number))
+  }
+
+  prove every number in 0..ahead.syllabus.needs.size {
     ahead.traced_chance(student, number) >= behind.traced_chance(student, number)
       and model.rights_in(ahead.book.given(student, number))
         >= model.rights_in(behind.book.given(student, number))
@@ -281,11 +298,4 @@ proof fn ahead_is_no_worse(
       behind.book.given(student, number),
     )
   }
-
-  advising.mastery_never_locks(
-    ahead.syllabus,
-    more.skills.map(standing => standing.status is :mastered),
-    less.skills.map(standing => standing.status is :mastered),
-    more.skills.size,
-  )
 }

@@ -20,7 +20,7 @@ import ./src/practicing
 import ./src/prerequisites { Syllabus }
 import ./src/reviewing { Agenda }
 import ./src/scheduling
-import ./src/sittings { Sitting, review_day_of, with_answers }
+import ./src/sittings { Sitting, review_day_of, sets_aside, with_answers }
 import ./src/tracing
 
 pub type Answer = model.Answer
@@ -439,8 +439,15 @@ pub fn Course.progress_on(self, student: Str, today: Day) -> DatedProgress {
   claim (result.next is none)
     == every standing in result.skills { standing.status is :mastered and not standing.is_due }
 
-  claim if result.next is none {
-    every standing in result.skills { standing.review_day is not some(day) or day > today }
+  claim (result.next is none) == every number, standing in result.skills {
+    @is_mastered(student, number) and (standing.review_day is not some(day) or day > today)
+  }
+
+  // The student isn't sent back to a skill that's set aside while they could learn another.
+  claim if any standing in result.skills {
+    result.next == standing.skill and standing.is_set_aside
+  } {
+    every standing in result.skills { standing.status is not :ready or standing.is_set_aside }
   }
 
   // This is in the words of the list that the course was made from.
@@ -484,6 +491,7 @@ pub fn Course.progress_on(self, student: Str, today: Day) -> DatedProgress {
   next = chosen.map(number => skills[number].skill) else progress.next
   dated = DatedProgress { student, skills, next, come_back: agenda.come_back }
   prove dated.skills.map(standing => standing.review_day) == days
+  prove dated.skills.map(standing => standing.is_set_aside) == is_set_aside
   prove @adds_reviews(undated, agenda, today, dated)
   proof needs_by_name(@syllabus, dated)
   dated
@@ -539,6 +547,8 @@ spec fn Course.adds_reviews(
         and standing.status == status
         and standing.review_day == review_day_of(@diary.spacing, @sittings(dated.student, number))
         and standing.is_due == agenda.is_due[number]
+        and standing.is_set_aside
+          == sets_aside(@diary.spacing, @sittings(dated.student, number), today)
     })
     and dated.come_back == agenda.come_back
     and if agenda.next is some(number) {

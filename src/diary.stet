@@ -3,7 +3,7 @@
 
 import ./model { Answer }
 import ./scheduling { Day, Schedule, Spacing }
-import ./sittings { Sitting, are_in_order, review_day_of, with_answers }
+import ./sittings { Sitting, are_in_order, review_day_of, sets_aside, with_answers }
 
 // Answers were given for `day`, but the student already has some for that skill on `latest`.
 pub data EarlierDay { day: Int, latest: Int }
@@ -79,6 +79,11 @@ pub fn Diary.review_days(self, seat: Size?, skills: Size) -> List<Int?> {
 
 // For each of the course's skills, whether it's set aside for the student today.
 pub fn Diary.set_aside(self, seat: Size?, skills: Size, today: Int) -> List<Bool> {
+  claim result.size == skills
+  claim every skill, flag in result {
+    flag == (seat is some(own) and sets_aside(@spacing, @sittings(own, skill), today))
+  }
+
   var flags = List.filled(skills, false)
   if seat is some(own) and @pages.get(own) is some(page) {
     for skill, schedule in page { flags[skill] = schedule.is_set_aside(@spacing, today) }

@@ -3,7 +3,7 @@
 // part.
 
 import ./model { Answer }
-import ./sittings { Sitting, are_in_order, review_day_of, since, with_answers }
+import ./sittings { Sitting, are_in_order, review_day_of, sets_aside, since, with_answers }
 
 // The caller counts the days, from any start.
 pub type Day = Int where 0 <= it <= 10_000_000
@@ -99,6 +99,10 @@ pub fn Schedule.review_day(self, spacing: Spacing) -> Int {
 }
 
 pub fn Schedule.is_set_aside(self, spacing: Spacing, today: Int) -> Bool {
+  proved require @is_sound(spacing)
+
+  claim result == sets_aside(spacing, @sittings, today)
+
   @latest_day == today and @wrongs == wrongs_to_set_aside and @streak < spacing.run
 }
 

@@ -1,5 +1,6 @@
-// The rule for a review day, in terms of all of a student's sittings for a skill, oldest first.
-// It's only for proofs, since a Schedule works out the same day without keeping them.
+// The rules for a review day and for setting a skill aside, in terms of all of a student's sittings
+// for a skill, oldest first. They're only for proofs, since a Schedule works out the same answers
+// without keeping the sittings.
 
 import ./model { Answer }
 import ./scheduling { Spacing }
@@ -48,6 +49,13 @@ pub spec fn since(sittings: [Sitting]) -> Int {
 
 pub spec fn gap(spacing: Spacing, days: Int) -> Int {
   min(max(2 * days, spacing.shortest_gap), spacing.longest_gap)
+}
+
+pub spec fn sets_aside(spacing: Spacing, sittings: [Sitting], today: Int) -> Bool {
+  sittings.last() is some(latest)
+    and latest.day == today
+    and latest.answers.count(answer => answer is :wrong) >= 5
+    and not latest.is_pass(spacing)
 }
 
 // What the latest sitting does to the review day that the earlier ones give.
