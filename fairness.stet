@@ -1,5 +1,6 @@
-// Rules 3 and 11 for a whole course: whatever else happens, and however often it's fitted, a right
-// answer never leaves a student worse off than a wrong one would, or gives an earlier review day.
+// Rules 3, 11 and 13 for a whole course: whatever else happens, and however often it's fitted, a
+// right answer never leaves a student worse off than a wrong one would, gives an earlier review day
+// or sets a skill aside.
 
 part of mastery
 
@@ -62,6 +63,10 @@ fn reviews_both_ways(
     sittings.is_no_earlier(result.0.skills[number].review_day, standing.review_day)
   }
 
+  claim every number, standing in result.1.skills {
+    standing.is_set_aside or not result.0.skills[number].is_set_aside
+  }
+
   // Nor does a right answer keep them working on a day when they could have stopped.
   claim result.0.next is none or result.1.next is not none
 
@@ -74,6 +79,17 @@ fn reviews_both_ways(
       behind.diary.spacing,
       ahead.sittings(student, number),
       behind.sittings(student, number),
+    )
+  }
+
+  prove every number in 0..less.skills.size {
+    less.skills[number].is_set_aside or not more.skills[number].is_set_aside
+  } by {
+    sittings.right_answers_never_set_aside(
+      behind.diary.spacing,
+      ahead.sittings(student, number),
+      behind.sittings(student, number),
+      today,
     )
   }
 

@@ -341,7 +341,7 @@ fn as_dated_calls(actions: DatedActions, is_improved: Bool) -> List<Call> {
 }
 
 // The same goes for this proof.
-test "right answers bring no review forward, whatever calls come between them" (
+test "right answers bring no review forward and set nothing aside, whatever calls come between them" (
   actions: DatedActions,
   today: Early,
 ) {
@@ -349,6 +349,7 @@ test "right answers bring no review forward, whatever calls come between them" (
   (more, less) = reviews_both_ways(arithmetic(), better, calls, "ann", today)
   for number, standing in less.skills {
     expect (more.skills[number].review_day else -1) >= (standing.review_day else -1)
+    expect standing.is_set_aside or not more.skills[number].is_set_aside
   }
 }
 

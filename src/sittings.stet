@@ -110,6 +110,23 @@ pub proof fn right_answers_never_hasten(spacing: Spacing, better: [Sitting], sit
   }
 }
 
+// A right answer can only make a pass or leave fewer wrong ones, and neither sets a skill aside.
+pub proof fn right_answers_never_set_aside(
+  spacing: Spacing,
+  better: [Sitting],
+  sittings: [Sitting],
+  today: Int,
+) {
+  require are_as_good(better, sittings)
+
+  claim sets_aside(spacing, sittings, today) or not sets_aside(spacing, better, today)
+
+  if not sittings.is_empty() {
+    last = sittings.size - 1
+    fewer_wrongs(better[last].answers, sittings[last].answers)
+  }
+}
+
 proof fn fewer_wrongs(better: [Answer], answers: [Answer]) {
   require tracing.is_as_good(better, answers)
 
