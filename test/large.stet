@@ -11,6 +11,7 @@ fn main() {
   deep_course()
   deep_reviews()
   many_sittings()
+  many_bad_sittings()
 }
 
 fn check(holds: Bool, what: Str) {
@@ -125,4 +126,24 @@ fn many_sittings() {
   for student, progress in report[1..] {
     check(progress.come_back == student + 3 and progress.next == "add", "each has their own review")
   }
+}
+
+fn many_bad_sittings() {
+  today = 10_000_000
+  skills = List.filled_by(100_000, number => Skill { name: "{number}" })
+  var course = Course(skills)
+  for skill in skills[..50_000] { course.record_on("ann", skill.name, [Answer.right; 20], 0) }
+  for skill in skills[..99_999] {
+    course.record_on("ann", skill.name, [Answer.wrong; 5], today)
+  }
+
+  progress = course.progress_on("ann", today)
+  check(
+    progress.skills.count(standing => standing.is_set_aside) == 99_999,
+    "all but one went badly",
+  )
+  check(progress.next == "99999", "that one comes before every due or ready skill that's set aside")
+
+  course.record_on("ann", "99999", List.filled(1_000_000, Answer.wrong), today)
+  check(course.report_on(today)[0].next == "0", "with all set aside, the first review is next")
 }
