@@ -85,7 +85,7 @@ day 13: next adding, review day 19
 | Call | What it does |
 |-|-|
 | `record_on(student, skill, answers, day)` | Does what `record` does, and adds the answers to that day's sitting. If the student has a later day for that skill, it fails with `EarlierDay`, which has the `day` and the `latest`, and nothing changes. An empty list's day is ignored. |
-| `progress_on(student, today)` | What `progress` gives, with each skill's `review_day` and `is_due`, and the day to `come_back`. The `next` skill is a due one if there is any. Every recorded answer counts, even one from a later day. |
+| `progress_on(student, today)` | What `progress` gives, with each skill's `review_day`, `is_due` and `is_set_aside`, and the day to `come_back`. For the `next` skill, due ones come before ready ones, and those that are set aside are passed over. Every recorded answer counts, even one from a later day. |
 | `report_on(today)` | The same for every student. |
 
 A student's answers for one skill on one day are a *sitting*. It's a *pass* if it ends in a run of two right answers, and a *lapse* if it has two or more wrong ones. It can be both, or neither. Answers without a day count toward histories, chances and fits, but play no part in sittings.
@@ -98,6 +98,16 @@ Every skill on which a student has a sitting has a **review day**, mastered or n
 You can choose the gaps and the run, as in `Course(skills, spacing: Spacing { shortest_gap: 7, longest_gap: 60, run: 3 })`.
 
 A skill is *under review* if it has a review day and is mastered, as are its prerequisites, all the way down. It's *due* if that day is today or earlier. Of the due skills that have no due prerequisite, direct or not, the next is the one with the earliest review day, and the first if there's a tie. The day to come back is the earliest review day among the skills under review. A review changes no chance or status, so it locks nothing, and `progress` and `report` ignore it.
+
+### After a bad sitting
+A skill is **set aside** for the day that you ask about if all of these are so, whatever its status:
+- The student's latest sitting for it is on that day.
+- That sitting has five or more wrong answers, in a row or not.
+- That sitting isn't a pass, by the course's `run`.
+
+The next skill is then chosen among the others, with due ones before ready ones and the same ties. A due skill that's set aside is still due, so the due skills that need it still wait for it. It locks nothing, and changes no chance, status or review day, nor the day to come back. Answers to it count as ever, so a student who keeps at it can still pass that day.
+
+If there's no other skill to choose, `next` is the one that it would be with none set aside, since no `next` means that practice can stop. To send the student home instead, look at that skill's `is_set_aside`.
 
 ## What's proved
 These are proved of the code that callers run, for any input. Each is about calls that return. `history` and `chance` are also proved never to panic, but the other calls are only tested for that.
@@ -119,7 +129,8 @@ These are proved of the code that callers run, for any input. Each is about call
 **Reviews**
 - A review day is the one that the rules above give for all of the student's sittings, though the sittings aren't kept (src/sittings.stet). Only `record_on` can change it, so no fit or rates can.
 - `progress_on` and `report_on` give the same chances and statuses as `progress`. What's due, what's next and the day to come back are as described above.
-- With a day, a student is told to stop just when every skill is mastered and none is due.
+- A skill is set aside just when the rule above says so. That changes no chance, status or review day, nor what's due, nor the day to come back. A skill that's set aside is next only if there's no other to choose.
+- With a day, a student is told to stop just when every skill is mastered and none is due, whatever is set aside.
 - No skill is due or next until its prerequisites are mastered.
 
 **Fits**
@@ -130,7 +141,7 @@ These are proved of the code that callers run, for any input. Each is about call
 
 That's where the proof of a fit stops. It doesn't say that the model's formulas are the right ones, or cover adding up the lanes and climbing to the best rates. Nor does it say that the climb runs the passes on all of the lanes that it's given.
 
-**A right answer does no harm.** Take any series of calls of `record`, `record_on`, `fit` and `set_rates`, and make any of one student's wrong answers right. None of their chances falls, even by a rounding error, they lose no mastery, and no skill becomes locked. None of their review days comes earlier, and on any day when they'd have been told to stop, they still are (fairness.stet). This takes the other calls to stay the same, so it doesn't cover rates that you work out from the student's own answers and pass to `set_rates`.
+**A right answer does no harm.** Take any series of calls of `record`, `record_on`, `fit` and `set_rates`, and make any of one student's wrong answers right. None of their chances falls, even by a rounding error, they lose no mastery, and no skill becomes locked. None of their review days comes earlier, no skill is set aside that wouldn't have been, and on any day when they'd have been told to stop, they still are (fairness.stet). This takes the other calls to stay the same, so it doesn't cover rates that you work out from the student's own answers and pass to `set_rates`.
 
 **Wrong answers bring a chance down.** After a fit with the default options, a long enough run of wrong answers takes a student's chance below 0.8, whatever they and their class answered before (wrong_runs.stet). The proof asks for a run of 650, and 650 more for each of their earlier answers. That a run of 60, and 10 more for each, is enough is only tested.
 
@@ -142,7 +153,7 @@ That's where the proof of a fit stops. It doesn't say that the model's formulas 
 - Names are spread evenly over the five groups.
 - A list of skills is accepted unless it has a duplicate, an unknown need or a cycle, and skills keep their order except that prerequisites move ahead.
 
-A whole course is also compared with a plain one that traces every history afresh (mastery.tests), and its reviews with a plain version that searches every dated answer (tests/plain_diary.tests).
+A whole course is also compared with a plain one that traces every history afresh (mastery.tests), and its reviews and bad days with a plain version that searches every dated answer (tests/plain_diary.tests).
 
 ## What's checked at run time
 Sorting the skills isn't proved. Making a course checks that the sort kept every skill and put each after its prerequisites, and panics if it didn't.
