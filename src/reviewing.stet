@@ -117,6 +117,7 @@ fn hold_beneath(syllabus: Syllabus, flags: [Bool]) -> List<Bool> {
 
   var holds = List.filled(flags.size, false)
   for skill, needs in syllabus.needs {
+    // Prerequisites come first, so one pass settles every skill.
     invariant every done in 0..skill { holds[done] == syllabus.is_unlocked(flags, done) }
 
     holds[skill] = needs.all(need => flags[need] and holds[need])

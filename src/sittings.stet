@@ -120,11 +120,6 @@ pub proof fn right_answers_never_set_aside(
   require are_as_good(better, sittings)
 
   claim sets_aside(spacing, sittings, today) or not sets_aside(spacing, better, today)
-
-  if not sittings.is_empty() {
-    last = sittings.size - 1
-    fewer_wrongs(better[last].answers, sittings[last].answers)
-  }
 }
 
 proof fn fewer_wrongs(better: [Answer], answers: [Answer]) {
