@@ -110,7 +110,7 @@ The next skill is then chosen among the others, with due ones before ready ones 
 If there's no other skill to choose, `next` is the one that it would be with none set aside, since no `next` means that practice can stop. To send the student home instead, look at that skill's `is_set_aside`.
 
 ## What's proved
-These are proved of the code that callers run, for any input. Each is about calls that return. `history` and `chance` are also proved never to panic, but the other calls are only tested for that.
+These are proved of the code that callers run, for any input, provided that the call returns. `history` and `chance` are also proved never to panic, but the other calls are only tested for that. The rules hold for whatever bar, spacing and rates a course has. That their defaults are the numbers above is only tested.
 
 **Histories**
 - `record` puts the answers at the end of that student's history for that skill, and changes no other history and no rates. It fails only if the skill is unknown, and then changes nothing.
@@ -119,36 +119,42 @@ These are proved of the code that callers run, for any input. Each is about call
 
 **Chances**
 - A chance comes from applying each answer in the student's history once, in order, at that student's rates. It's always from 0 to 1. That each step is the model's formula is only tested.
-- `progress` and `report` give exactly the chances that `chance` does, though they use odds that were kept from earlier. They count that history's answers, and `report` has each recorded student once.
+- `progress` and `report` give exactly the chances that `chance` does, and the right count of answers. `report` has each recorded student once.
 
 **Advice**
 - A skill is mastered just when its chance and its right answers both reach the bar, and the student isn't suspected of guessing. The formula for that suspicion is only tested. Any other skill is ready just when its prerequisites are mastered, and theirs, all the way down.
 - Those prerequisites are the ones in your list, with none dropped or added.
-- The next skill is the ready one with the highest chance, and the first if there's a tie. There is one unless every skill is mastered.
+- Without a day, the next skill is the ready one with the highest chance. A tie goes to the one that `progress` lists first. There's a next skill unless every skill is mastered.
 
 **Reviews**
-- A review day is the one that the rules above give for all of the student's sittings, though the sittings aren't kept (src/sittings.stet). Only `record_on` can change it, so no fit or rates can.
+- A review day is the one that the rules above give for all of the student's sittings (src/sittings.stet). Only `record_on` can change it.
 - `progress_on` and `report_on` give the same chances and statuses as `progress`. What's due, what's next and the day to come back are as described above.
-- A skill is set aside just when the rule above says so. That changes no chance, status or review day, nor what's due, nor the day to come back. A skill that's set aside is next only if there's no other to choose.
+- A skill is set aside just when the rule above says so. Being set aside changes no chance, status or review day, nor what's due, nor the day to come back.
+- A skill that's set aside can still be next, but only if every other ready skill is set aside too, and every other due one is set aside or waiting for a due prerequisite.
 - With a day, a student is told to stop just when every skill is mastered and none is due, whatever is set aside.
 - No skill is due or next until its prerequisites are mastered.
 
 **Fits**
-- Each group's rates are fitted to every history from the other groups, each once, and to none from their own. The skill's rates are fitted to everybody's, and `answers` counts them all.
-- The skill's rates and every student's are within `max_guess`, `max_slip` and `max_learn`, even if there were no answers to fit.
-- Each of those histories is counted in exactly one lane, whole and in order. Equal short ones can share a lane, whose count says how many they are.
-- In each lane, the forward and backward passes each use every answer once, and padding changes nothing. A lane's totals are, to the last bit, those of a model that has no padding and no other lanes (src/one_lane.stet).
+- The fit that a group is judged by is given every history from the other four groups, once, and none from its own. The fit for the skill's rates is given everybody's, and `answers` counts them all.
+- After a fit, the skill's rates and every student's are within `max_guess`, `max_slip` and `max_learn`, even if there were no answers.
+- Each history that a fit is given goes into one SIMD lane, whole and in order. Equal short ones can share a lane, which counts how many there are.
+- In each lane, the forward and backward passes each use every answer once. Padding and the other lanes make no difference to its totals (src/one_lane.stet).
 
-That's where the proof of a fit stops. It doesn't say that the model's formulas are the right ones, or cover adding up the lanes and climbing to the best rates. Nor does it say that the climb runs the passes on all of the lanes that it's given.
+It isn't proved that a fit finds good rates. That it runs the passes on all of its lanes, has the right formulas, adds up the totals and finds the best rates is only tested. So are its `log_likelihood` and `converged`.
 
-**A right answer does no harm.** Take any series of calls of `record`, `record_on`, `fit` and `set_rates`, and make any of one student's wrong answers right. None of their chances falls, even by a rounding error, they lose no mastery, and no skill becomes locked. None of their review days comes earlier, no skill is set aside that wouldn't have been, and on any day when they'd have been told to stop, they still are (fairness.stet). This takes the other calls to stay the same, so it doesn't cover rates that you work out from the student's own answers and pass to `set_rates`.
+**A right answer does no harm** (fairness.stet). Take any series of calls of `record`, `record_on`, `fit` and `set_rates`, and make any of one student's wrong answers right. For that student:
+- No chance falls, even by a rounding error, no mastery is lost, and no skill becomes locked.
+- No skill's review day comes earlier, and no skill is set aside that wouldn't have been.
+- On any day when they'd have been told to stop, they still are.
 
-**Wrong answers bring a chance down.** After a fit with the default options, a long enough run of wrong answers takes a student's chance below 0.8, whatever they and their class answered before (wrong_runs.stet). The proof asks for a run of 650, and 650 more for each of their earlier answers. That a run of 60, and 10 more for each, is enough is only tested.
+They can still be told to come back sooner, since mastering a skill puts it under review. And the other calls have to stay the same, so this doesn't cover rates that you work out from the student's own answers and pass to `set_rates`.
+
+**A long enough run of wrong answers brings a chance below 0.8** after a fit with the default options, whatever the student and their class answered before (wrong_runs.stet). That's proved only for a very long run: 650 wrong answers, and 650 more for each of the student's earlier answers. That 60, and 10 more for each, are enough is only tested. A single wrong answer can raise a chance, since the student may have learned from it.
 
 ## What's only tested
 - The formulas for a chance and for the passes, and the counts that a fit makes of the lanes' totals. They're compared with a plain model that weighs every moment at which a student could have learned (src/plain.tests).
 - A fit finds the rates that simulated answers came from, or the best within its limits, and `converged` says whether it settled. It climbs from four starts, and could still miss the best rates.
-- At any rates, enough right answers give mastery, and enough wrong ones take it away. A wrong answer never gives it to someone who has done no better than guessing.
+- At any rates, enough right answers give mastery, and enough wrong ones take it away. A wrong answer never gives it to someone who has done no better than guessing. The rules about wrong answers need a bar that asks for a right answer, as the default does.
 - After a default fit and a long run of wrong answers, one right answer doesn't reach the default bar unless the guess rate is below 0.05.
 - Names are spread evenly over the five groups.
 - A list of skills is accepted unless it has a duplicate, an unknown need or a cycle, and skills keep their order except that prerequisites move ahead.
