@@ -68,12 +68,35 @@ fn note(edit tally: Tally, happened: Bool, weight: F64) {
   if happened { tally.times += weight }
 }
 
-pub fn expected(rates: Rates, histories: [List<Answer>]) -> Expected {
-  var total = Expected {}
+// Each history that isn't empty, and how many students have it.
+fn kinds(histories: [List<Answer>]) -> Map<List<Answer>, Int> {
+  var students = Map<List<Answer>, Int>()
   for history in histories {
-    if history.is_empty() { continue }
-    total.log_likelihood += log_of_sum(explanations(rates, history))
-    for learned_after, weight in weights(rates, history) {
+    if not history.is_empty() { students.increment(history) }
+  }
+
+  students
+}
+
+// Every answer counts in full here.
+pub fn log_likelihood(rates: Rates, histories: [List<Answer>]) -> F64 {
+  var total = 0.0
+  for history, students in kinds(histories) {
+    total += F64(students) * log_of_sum(explanations(rates, history))
+  }
+
+  total
+}
+
+// No history counts for more answers here than a fit's limit.
+pub fn expected(rates: Rates, histories: [List<Answer>]) -> Expected {
+  limit = max(20, histories.count(history => not history.is_empty()) / 10)
+  var total = Expected {}
+  for history, students in kinds(histories) {
+    share = F64(students) * F64(min(history.size, limit)) / F64(history.size)
+    total.log_likelihood += share * log_of_sum(explanations(rates, history))
+    for learned_after, chance in weights(rates, history) {
+      weight = share * chance
       note(edit total.prior, learned_after == 0, weight)
       for at, answer in history {
         if at >= learned_after {
@@ -87,4 +110,11 @@ pub fn expected(rates: Rates, histories: [List<Answer>]) -> Expected {
   }
 
   total
+}
+
+// What a fit should make as high as it can. Each typical rate counts as five observations.
+pub fn score(rates: Rates, histories: [List<Answer>]) -> F64 {
+  pairs = [(rates.prior, 0.3), (rates.learn, 0.1), (rates.guess, 0.2), (rates.slip, 0.1)]
+  expected(rates, histories).log_likelihood
+    + pairs.sum(((rate, seen)) => 5.0 * (seen * rate.ln() + (1.0 - seen) * (1.0 - rate).ln()))
 }

@@ -1,6 +1,8 @@
 // What a fit gives weight to, through the calls that a user has.
 
-import mastery { Course, Rates, Skill }
+import mastery { Answer, Course, FitOptions, Rates, Skill }
+import random
+import ../src/grouping { group_of }
 import ../src/plain { answers }
 
 fn new_course() -> Course {
@@ -56,4 +58,61 @@ test "the limit grows with the class" {
     each((500, [0.117, 0.246, 0.386, 0.001]), (3000, [0.106, 0.249, 0.395, 0.001]))
   var course = class_with_zed(students, 200)
   expect_rates(course.fit()["counting"].rates, rates)
+}
+
+// Up to 500 students, who share a few histories. Some of those are empty, and the others fall on
+// both sides of the limit. One more student has a history of their own, which may be far over it.
+fn record_drawn_class(edit course: Course, edit rng: random.Rng, skill: Str) {
+  shared = List.filled_by(5, _ => drawn_history(edit rng, rng.choice([0, 10, 32, 55]) else 0))
+  for number in 0..rng.below(if rng.chance(0.5) { 20 } else { 500 }) {
+    course.record("s{number}", skill, shared[rng.below(shared.size)])
+  }
+
+  course.record("zed", skill, drawn_history(edit rng, 100))
+}
+
+fn drawn_history(edit rng: random.Rng, longest: Size) -> List<Answer> {
+  right_share = rng.float()
+  List.filled_by(rng.below(longest + 1), _ => if rng.chance(right_share) {
+    Answer.right
+  } else {
+    :wrong
+  })
+}
+
+// Checks that no nearby rates within the default limits are better, by the plain model.
+fn expect_best(rates: Rates, histories: [List<Answer>]) {
+  peak = plain.score(rates, histories)
+  for at, highest in [0.999, 0.3, 0.5, 0.3] {
+    for nudge in [-1e-4, 1e-4] {
+      var near = [rates.prior, rates.learn, rates.guess, rates.slip]
+      near[at] = (near[at] + nudge).clamp(0.001, highest)
+      nearby = Rates { prior: near[0], learn: near[1], guess: near[2], slip: near[3] }
+      expect plain.score(nearby, histories) <= peak
+    }
+  }
+}
+
+// Checks the skill's rates, and those of this student's group.
+fn expect_best_fits(course: Course, skill: Str, student: Str) {
+  everybody = course.students()
+  others = everybody.filter(name => group_of(name) != group_of(student))
+  expect_best(course.rates(skill), everybody.map(name => course.history(name, skill).list()))
+  expect_best(
+    course.rates_for(student, skill),
+    others.map(name => course.history(name, skill).list()),
+  )
+}
+
+test "no history weighs more than its fit's limit, in any class or group" (seed: u32) {
+  set_time_limit(120s)
+
+  var course = new_course(), rng = random.new(seed)
+  record_drawn_class(edit course, edit rng, "counting")
+  fit = course.fit(FitOptions { tolerance: 1e-8 })["counting"]
+  expect_best_fits(course, "counting", "s{rng.below(20)}")
+
+  histories = course.students().map(name => course.history(name, "counting").list())
+  expect fit.answers == histories.sum(history => history.size)
+  expect (fit.log_likelihood - plain.log_likelihood(fit.rates, histories)).abs() < 1e-7
 }
