@@ -18,6 +18,7 @@
 12. I'm never sent to review a skill before I've mastered its prerequisites.
 13. A right answer never gets my skill set aside when a wrong one wouldn't have.
 14. Having a skill set aside changes none of my chances, statuses or review days, nor what's due, nor my day to come back.
+15. No classmate's history weighs more in a fit than the limit, however long it is.
 
 ## Other rules
 - A chance includes the chance of having learned from the latest answer, so even a wrong answer can raise it.

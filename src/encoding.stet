@@ -30,6 +30,17 @@ pub spec fn lead_size(bits: u32) -> Int {
   if bits & 8 != 0 { 3 } else if bits & 4 != 0 { 2 } else if bits & 2 != 0 { 1 } else { 0 }
 }
 
+// How many answers a history has, if its lead is in these low bits.
+pub inline fn size_of(bits: u64, digits: Size) -> Int {
+  claim result == lead_size(u32(bits & 15)) + digits * digit_size
+
+  lead = bits & 15
+  Int(lead >= 2) + Int(lead >= 4) + Int(lead >= 8) + digits * digit_size
+}
+
+// Each 1 is a right answer, but for the one that ends the lead.
+pub fn rights_in_word(word: u32) -> Int { word.count_ones() - 1 }
+
 // Reads a short history, which is a lead with its digits above it.
 pub spec fn short_history(word: u32, digits: Int) -> [Answer] {
   require 0 <= digits <= max_short_digits
@@ -116,6 +127,10 @@ pub fn Long.new(history: [Answer]) -> Long {
   digits = history.size / digit_size
   stretches = List.filled_by(digits.ceil_div(stretch_digits), at => stretch_of(history, at))
   Long { lead: lead_of(history), digits, stretches }
+}
+
+pub fn Long.rights(self) -> Int {
+  rights_in_word(@lead) + @stretches.sum(stretch => stretch.count_ones())
 }
 
 fn lead_of(history: [Answer]) -> u8 {

@@ -1,9 +1,11 @@
 // Counts how often students are expected to have guessed, slipped and learned, if the rates are
 // right.
 
+import ./counting { Counts }
 import ./model { Gains, Rates }
 import ./packing { Sample }
 import ./passes
+import ./weighing { Weights }
 
 // Something happened `times` out of `chances`.
 pub data Tally { times: F64 = 0.0, chances: F64 = 0.0 }
@@ -16,9 +18,20 @@ pub data Expected {
   log_likelihood: F64 = 0.0,
 }
 
+// Each history counts by its weight in the fit, in the log likelihood too.
 pub fn expected(sample: Sample, rates: Rates) -> Expected {
-  sums = passes.run(sample, Gains(rates))
-  (histories, rights, wrongs) = (F64(sample.histories), F64(sample.rights), F64(sample.wrongs))
+  expected_by(sample.weights, sample, rates)
+}
+
+// The log of the chance of the sample's answers, with every one taken in full.
+pub fn log_likelihood(sample: Sample, rates: Rates) -> F64 {
+  counts = Counts { histories: sample.histories, rights: sample.rights, wrongs: sample.wrongs }
+  expected_by(Weights.full(counts), sample, rates).log_likelihood
+}
+
+fn expected_by(weights: Weights, sample: Sample, rates: Rates) -> Expected {
+  Weights { limit, histories, rights, wrongs, are_full: _ } = weights
+  sums = passes.run(sample, Gains(rates), limit)
   unknown = rights + wrongs - sums.known
 
   // No answer shows whether a student learned after their last one, so that chance isn't counted.

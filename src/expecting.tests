@@ -15,8 +15,10 @@ fn numbers(counts: Expected) -> List<F64> {
 }
 
 fn expect_agreement(rates: Rates, histories: [List<Answer>]) {
-  found = numbers(expected(sample_of(histories), rates))
-  for at, wanted in numbers(plain.expected(rates, histories)) {
+  sample = sample_of(histories)
+  found = numbers(expected(sample, rates)) + [log_likelihood(sample, rates)]
+  all_wanted = numbers(plain.expected(rates, histories)) + [plain.log_likelihood(rates, histories)]
+  for at, wanted in all_wanted {
     expect (found[at] - wanted).abs() <= 1e-9 * (1.0 + wanted.abs())
   }
 }
@@ -60,4 +62,22 @@ test "the longest short histories don't overflow, at the most extreme rates" {
   }
 
   expect_agreement(rates, histories)
+}
+
+test "every length has its weight, on both sides of each step in the limit" {
+  // Each length comes twice, so that short histories share a lane. The empty ones don't count.
+  varied = List.filled_by(80, at => answers("00101101".repeat(5)[..at / 2]))
+  count = 10 * each(20..=36) - each(0, 1)
+  expect_agreement(usual, varied + List.filled(count - 78, answers("1")))
+}
+
+test "a history of any length weighs just as much as the limit" {
+  history = answers(each("0", "1", "01").repeat(each(21, 32, 1000, 100_000)))
+  counts = expected(sample_of([history]), usual)
+  expect (counts.guess.chances + counts.slip.chances - 20.0).abs() < 1e-9
+}
+
+test "the lanes' logarithm agrees with the library's" (fraction: u32) {
+  x = (1.0 + F64(fraction) / 2.0.powi(32)) * 2.0.powi(each(0, 1, 60, 1000))
+  expect (passes.log2_of(x) - x.log2()).abs() <= 5e-16 * (1.0 + x.log2())
 }

@@ -61,7 +61,11 @@ pub fn fit(sample: Sample, options: FitOptions = FitOptions {}) -> Fit {
   Fit {
     rates: best.rates,
     answers: sample.rights + sample.wrongs,
-    log_likelihood: best.expected.log_likelihood,
+    log_likelihood: if sample.weights.are_full {
+      best.expected.log_likelihood
+    } else {
+      expecting.log_likelihood(sample, best.rates)
+    },
     converged: best.has_settled(options),
   }
 }
@@ -153,7 +157,8 @@ fn estimate(tally: Tally, typical: F64) -> F64 {
   (tally.times + typical_weight * typical) / (tally.chances + typical_weight)
 }
 
-// What a climb maximizes: the log of the chance of the answers, and of the typical observations.
+// What a climb maximizes: the log of the chance of the answers, by their weights, and of the
+// typical observations.
 fn Point.score(self) -> F64 {
   rates = as_vector(@rates)
   var score = @expected.log_likelihood

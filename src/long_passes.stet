@@ -16,17 +16,19 @@ type Trail {
   scale: Row = [0.0; lanes],  // What they were multiplied by after the last.
 }
 
-spec fn with_long(share: Share, blocks: [LongBlock], k: Int, gains: Gains) -> Share {
+spec fn with_long(share: Share, blocks: [LongBlock], k: Int, gains: Gains, limit: Limit) -> Share {
   require 0 <= k < lanes
 
   last = blocks.last() else return share
-  earlier = with_long(share, blocks[..blocks.size - 1], k, gains)
-  if last.digits[k] == 0 { earlier } else { earlier.plus_long(path_of(gains, last.history(k))) }
+  earlier = with_long(share, blocks[..blocks.size - 1], k, gains, limit)
+  if last.digits[k] == 0 { return earlier }
+  earlier.plus_long(path_of(gains, last.history(k)), weight_of(1, last.history(k).size, limit))
 }
 
 simd fn run_long(
   blocks: [LongBlock],
   gains: ProofOnly<Gains>,
+  limit: Limit,
   steps: Steps,
   leads: Leads,
   edit all: Totals,
@@ -34,7 +36,7 @@ simd fn run_long(
   proved require are_tables_for(gains, steps, leads)
 
   claim every k in 0..lanes {
-    identical(all.lane(k), with_long((old all).lane(k), blocks, k, gains))
+    identical(all.lane(k), with_long((old all).lane(k), blocks, k, gains, limit))
   }
 
   var longest: Size = 0
@@ -43,7 +45,7 @@ simd fn run_long(
   var totals = all, trails = List.filled(longest, Trail {})
   for done, block in blocks {
     invariant every k in 0..lanes {
-      identical(totals.lane(k), with_long(all.lane(k), blocks[..done], k, gains))
+      identical(totals.lane(k), with_long(all.lane(k), blocks[..done], k, gains, limit))
     }
 
     spec paths = range_list(0, lanes).map(k => path_of(gains, block.history(k)))
@@ -51,7 +53,7 @@ simd fn run_long(
       tables_give_long_path(gains, steps, leads, block, k)
     }
 
-    add_long(block, proof_only(paths), steps, leads, edit trails, edit totals)
+    add_long(block, proof_only(paths), limit, steps, leads, edit trails, edit totals)
   }
 
   all = totals
@@ -93,6 +95,7 @@ proof fn tables_give_long_path(gains: Gains, steps: Steps, leads: Leads, block: 
 inline fn add_long(
   block: LongBlock,
   paths: ProofOnly<List<Path>>,
+  limit: Limit,
   steps: Steps,
   leads: Leads,
   edit trails: [Trail],
@@ -102,12 +105,24 @@ inline fn add_long(
 
   claim every k, path in paths {
     share = (old totals).lane(k)
-    identical(totals.lane(k), if block.digits[k] == 0 { share } else { share.plus_long(path) })
+    weight = weight_of(1, block.history(k).size, limit)
+    identical(
+      totals.lane(k),
+      if block.digits[k] == 0 { share } else { share.plus_long(path, weight) },
+    )
   }
 
   var lead = [u64(0); lanes], fronts = Fronts { odds: [0.0; lanes], shifts: [0.0; lanes] }
   for k in 0..lanes { lead[k] = u64(block.leads[k]) }
   for k in 0..lanes { fronts.odds[k] = look_up(leads.odds, lead[k]) }
+
+  // In a large class, few blocks need these divisions.
+  var weights = [1.0; lanes]
+  if may_exceed(block.stretches.size * stretch_digits, limit) {
+    for k in 0..lanes {
+      weights[k] = weight_of(1, size_of(lead[k], block.digits[k]), limit)
+    }
+  }
 
   for number in 0..block.stretches.size {
     invariant fronts.are_after(number, paths)
@@ -117,7 +132,7 @@ inline fn add_long(
   }
 
   before = totals
-  var total = [0.0; lanes]
+  var total = [0.0; lanes], exponents = [0.0; lanes]
   var backs = Backs {
     weight: [0.0; lanes],
     known_first: totals.known_first,
@@ -127,12 +142,11 @@ inline fn add_long(
 
   for k in 0..lanes {
     total[k] = 1.0 + fronts.odds[k]
-    backs.weight[k] = 1.0 / total[k]
+    backs.weight[k] = weights[k] / total[k]
     totals.unknown_after[k] += backs.weight[k]
-    totals.product.exponent[k] += fronts.shifts[k] * shift_bits
+    exponents[k] = fronts.shifts[k] * shift_bits
   }
 
-  totals.product.multiply(total)
   spec last = backs
   for number in reverse 0..block.stretches.size {
     invariant backs.are_before(number, last, paths)
@@ -143,6 +157,9 @@ inline fn add_long(
   first = backs.before_lead(lead, leads)
   (totals.known_first, totals.known, totals.known_right) =
     (first.known_first, first.known, first.known_right)
+
+  // Any logarithm comes last, so that the next block can begin while it's worked out.
+  totals.product.multiply_long(total, exponents, weights)
   totals.ignore_padding(before, block.digits)
 }
 

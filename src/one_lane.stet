@@ -160,22 +160,13 @@ pub spec fn Running.times(self, factor: F64) -> Running {
   }
 }
 
-pub spec fn Running.times_power(self, factor: F64, count: u8) -> Running {
-  product = @times(power(passes.mantissa_of(factor), count, 8))
-  Running { ..product, exponent: passes.exponent_of(factor).mul_add(F64(count), product.exponent) }
+pub spec fn Running.times_power(self, factor: F64, exponent: F64, weight: F64) -> Running {
+  Running { ..self, exponent: weight.mul_add(passes.log2_of(factor) + exponent, @exponent) }
 }
 
-// The base to the power of the count's lowest bits.
-pub spec fn power(base: F64, count: Int, bits: Int) -> F64 {
-  require 0 <= bits <= 8, 0 <= count < 256
-
-  if bits == 0 { return 1.0 }
-  lower = power(base, count, bits - 1)
-  if count & (1 << (bits - 1)) != 0 { lower * squared(base, bits - 1) } else { lower }
-}
-
-pub spec fn squared(base: F64, times: Int) -> F64 {
-  if times <= 0 { base } else { squared(base, times - 1) * squared(base, times - 1) }
+pub spec fn Running.times_long(self, factor: F64, exponent: F64, weight: F64) -> Running {
+  if weight != 1.0 { return @times_power(factor, exponent, weight) }
+  Running { ..self, exponent: @exponent + exponent }.times(factor)
 }
 
 // One lane's totals.
@@ -188,8 +179,8 @@ pub data Share {
 }
 
 // Adds a short history to every total but the product.
-pub spec fn Share.plus_sums(self, path: Path, students: F64) -> Share {
-  share = students / path.total()
+pub spec fn Share.plus_sums(self, path: Path, weight: F64) -> Share {
+  share = weight / path.total()
   own = path.back(0).before_lead(path.start, path.lead)
   Share {
     known_first: share.mul_add(own.known_first, @known_first),
@@ -208,19 +199,19 @@ pub spec fn Share.plus_single(self, path: Path) -> Share {
   Share { ..@plus_sums(path, 1.0), product: @product.times(path.total()) }
 }
 
-pub spec fn Share.plus_repeated(self, path: Path, students: u8) -> Share {
+pub spec fn Share.plus_repeated(self, path: Path, weight: F64) -> Share {
   opaque
 
-  Share { ..@plus_sums(path, F64(students)), product: @product.times_power(path.total(), students) }
+  Share { ..@plus_sums(path, weight), product: @product.times_power(path.total(), 0.0, weight) }
 }
 
-pub spec fn Share.plus_long(self, path: Path) -> Share {
+pub spec fn Share.plus_long(self, path: Path, weight: F64) -> Share {
   opaque
 
   end = path.scaled(path.steps.size)
   total = 1.0 + end.odds
   last = Back {
-    weight: 1.0 / total,
+    weight: weight / total,
     known_first: @known_first,
     known: @known,
     known_right: @known_right,
@@ -232,8 +223,6 @@ pub spec fn Share.plus_long(self, path: Path) -> Share {
     unknown_after: @unknown_after + last.weight,
     known: first.known,
     known_right: first.known_right,
-    product: Running { ..@product, exponent: @product.exponent + end.shifts * shift_bits }.times(
-      total
-    ),
+    product: @product.times_long(total, end.shifts * shift_bits, weight),
   }
 }

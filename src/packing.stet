@@ -1,14 +1,14 @@
 // Lays separate histories side by side, one in each SIMD lane.
 
 import ./counting { Counts, Repeated, Roll, batches, has_word, students_with }
-import ./encoding { Long, long_history, stretch_digits }
+import ./encoding { Long, digit_size, long_history, stretch_digits }
 import ./model { Answer }
+import ./weighing { Weights }
 
 pub const lanes = 8
 
 // A history that's repeated more often than this takes several lanes.
-pub const repeat_bits = 8
-const max_repeats = (1 << repeat_bits) - 1
+const max_repeats = 255
 
 // Each lane has a short history's lead, with its digits above that.
 pub type Block = [u32; lanes]
@@ -42,6 +42,7 @@ pub data Sample {
   histories: Int = 0,
   rights: Int = 0,
   wrongs: Int = 0,
+  weights: Weights,
 }
 
 // How many students the lanes with this word stand for.
@@ -95,8 +96,13 @@ spec fn hold_each_once(blocks: [LongBlock], longs: [Long]) -> Bool {
 }
 
 // Whether each of these histories is counted in exactly one lane, and no lane counts anything else.
+// The limit on a history's weight comes from these histories alone, and no single is over it.
 pub spec fn Sample.holds(self, histories: [List<Answer>]) -> Bool {
   Counts { histories: @histories, rights: @rights, wrongs: @wrongs }.are_of(histories)
+    and @weights.limit == max(20, histories.count(history => history.size > 0) / 10)
+    and (every digits, batch in @batches {
+      batch.blocks.is_empty() or (digits + 1) * digit_size - 1 <= @weights.limit
+    })
     and (every digits, batch in @batches {
       every word: u32 {
         batch.students_with(word) == histories.count(history => has_word(history, digits, word))
@@ -113,6 +119,7 @@ pub fn pack(take roll: Roll) -> Sample {
     if roll.is_of(histories) { result.holds(histories) }
   }
 
+  weights = Weights.limited(roll)
   var short = [Batch {}; batches]
   for digits in 0..batches {
     invariant every done in 0..digits {
@@ -121,11 +128,16 @@ pub fn pack(take roll: Roll) -> Sample {
       }
     }
 
-    short[digits] = pack_short(roll.short[digits])
+    // The passes give a single its full weight, so those that may get less go with the repeated.
+    short[digits] = if weighing.may_exceed(digits, weights.limit) {
+      Batch { repeated: pack_repeated(roll.short[digits]) }
+    } else {
+      pack_short(roll.short[digits])
+    }
   }
 
   Counts { histories, rights, wrongs } = roll.counts
-  Sample { batches: short, long: pack_long(take roll.long), histories, rights, wrongs }
+  Sample { batches: short, long: pack_long(take roll.long), histories, rights, wrongs, weights }
 }
 
 fn pack_short(kinds: [Repeated]) -> Batch {

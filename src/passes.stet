@@ -12,18 +12,20 @@
 
 part tables, short_passes, long_passes, products
 
+import arrays
 import ./counting { batches }
 import ./encoding {
-  answer_at, digit_size, lead_size, max_short_digits, short_history, stretch_digits,
+  answer_at, digit_size, lead_size, max_short_digits, short_history, size_of, stretch_digits,
 }
 import ./model { Answer, Gains }
 import ./one_lane { Back, Path, Running, Scaled, Share, Step, path_of, step_of }
-import ./packing { Batch, Block, LongBlock, RepeatedBlock, Sample, lanes, repeat_bits }
+import ./packing { Batch, Block, LongBlock, RepeatedBlock, Sample, lanes }
+import ./weighing { Limit, may_exceed, weight_of }
 
 type Row = [F64; lanes]
 type Digits = [u64; lanes]  // Each lane's next digit is in its low bits.
 
-// Each of these is a total over histories.
+// Each of these is a total over histories, with each multiplied by its weight in the fit.
 pub data Sums {
   known_first: F64,    // The chance of knowing before the first answer.
   unknown_after: F64,  // The chance of not knowing after the last.
@@ -81,49 +83,50 @@ inline fn unless_zero(counts: [Int; lanes], row: Row, otherwise: Row) -> Row {
 }
 
 // What one lane's totals should come to, from each of its histories in turn.
-spec fn share_of(sample: Sample, k: Int, gains: Gains) -> Share {
+spec fn share_of(sample: Sample, k: Int, gains: Gains, limit: Limit) -> Share {
   require 0 <= k < lanes
 
-  with_long(with_batches(sample, batches, k, gains), sample.long, k, gains)
+  with_long(with_batches(sample, batches, k, gains, limit), sample.long, k, gains, limit)
 }
 
-spec fn with_batches(sample: Sample, count: Int, k: Int, gains: Gains) -> Share {
+spec fn with_batches(sample: Sample, count: Int, k: Int, gains: Gains, limit: Limit) -> Share {
   require 0 <= count <= batches, 0 <= k < lanes
 
   if count == 0 { return Share {} }
   with_batch(
-    with_batches(sample, count - 1, k, gains),
+    with_batches(sample, count - 1, k, gains, limit),
     sample.batches[count - 1],
     count - 1,
     k,
     gains,
+    limit,
   )
 }
 
-pub simd fn run(sample: Sample, gains: Gains) -> Sums {
+pub simd fn run(sample: Sample, gains: Gains, limit: Limit) -> Sums {
   claim any totals: Totals {
     identical(result, totals.sums())
-      and every k in 0..lanes { identical(totals.lane(k), share_of(sample, k, gains)) }
+      and every k in 0..lanes { identical(totals.lane(k), share_of(sample, k, gains, limit)) }
   }
 
-  totals_by_lane(sample, gains).sums()
+  totals_by_lane(sample, gains, limit).sums()
 }
 
-inline fn totals_by_lane(sample: Sample, gains: Gains) -> Totals {
-  claim every k in 0..lanes { identical(result.lane(k), share_of(sample, k, gains)) }
+inline fn totals_by_lane(sample: Sample, gains: Gains, limit: Limit) -> Totals {
+  claim every k in 0..lanes { identical(result.lane(k), share_of(sample, k, gains, limit)) }
 
   steps = Steps(gains, 0.0, [digit_size; 16])
   leads = Leads(gains)
   var totals = Totals {}
-  run_short<0>(sample, proof_only(gains), steps, leads, edit totals)
-  run_short<1>(sample, proof_only(gains), steps, leads, edit totals)
-  run_short<2>(sample, proof_only(gains), steps, leads, edit totals)
-  run_short<3>(sample, proof_only(gains), steps, leads, edit totals)
-  run_short<4>(sample, proof_only(gains), steps, leads, edit totals)
-  run_short<5>(sample, proof_only(gains), steps, leads, edit totals)
-  run_short<6>(sample, proof_only(gains), steps, leads, edit totals)
-  run_short<7>(sample, proof_only(gains), steps, leads, edit totals)
-  run_long(sample.long, proof_only(gains), steps, leads, edit totals)
+  run_short<0>(sample, proof_only(gains), limit, steps, leads, edit totals)
+  run_short<1>(sample, proof_only(gains), limit, steps, leads, edit totals)
+  run_short<2>(sample, proof_only(gains), limit, steps, leads, edit totals)
+  run_short<3>(sample, proof_only(gains), limit, steps, leads, edit totals)
+  run_short<4>(sample, proof_only(gains), limit, steps, leads, edit totals)
+  run_short<5>(sample, proof_only(gains), limit, steps, leads, edit totals)
+  run_short<6>(sample, proof_only(gains), limit, steps, leads, edit totals)
+  run_short<7>(sample, proof_only(gains), limit, steps, leads, edit totals)
+  run_long(sample.long, proof_only(gains), limit, steps, leads, edit totals)
   totals
 }
 

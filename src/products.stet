@@ -2,7 +2,7 @@
 
 part of passes
 
-// A running product in each lane, as scaled * 2^exponent. It saves a logarithm for each history.
+// A running product in each lane, as scaled * 2^exponent. It saves a logarithm for most histories.
 type Product { scaled: Row = [1.0; lanes], exponent: Row = [0.0; lanes] }
 
 spec fn Product.lane(self, k: Int) -> Running {
@@ -26,26 +26,57 @@ inline fn Product.multiply(edit self, factors: Row) {
 pub const product_top = 2.0.powi(350)
 pub const product_shift = 2.0.powi(-700)
 
-// Each count is below 2^repeat_bits, so a mantissa to that power is still a small enough factor.
-inline fn Product.multiply_powers(edit self, factors: Row, counts: [Int; lanes]) {
-  proved require every count in counts { 0 <= count < 1 << repeat_bits }
-
+// Multiplies each lane by its factor * 2^exponent, to the power of its weight.
+inline fn Product.multiply_powers(edit self, factors: Row, exponents: Row, weights: Row) {
   claim every k in 0..lanes {
-    identical(@lane(k), (old self).lane(k).times_power(factors[k], u8(counts[k])))
+    identical(@lane(k), (old self).lane(k).times_power(factors[k], exponents[k], weights[k]))
   }
 
-  var base = Product.of(factors), power = [1.0; lanes]
-  for bit in 0..repeat_bits {
-    for k in 0..lanes {
-      power[k] = if counts[k] & (1 << bit) != 0 { power[k] * base.scaled[k] } else { power[k] }
-      base.scaled[k] *= base.scaled[k]
-    }
-  }
-
-  @multiply(power)
   for k in 0..lanes {
-    @exponent[k] = base.exponent[k].mul_add(F64(counts[k]), @exponent[k])
+    @exponent[k] = weights[k].mul_add(log2_of(factors[k]) + exponents[k], @exponent[k])
   }
+}
+
+// The same, but a lane whose weight is 1 takes no logarithm, and in a large class that's nearly
+// all.
+inline fn Product.multiply_long(edit self, factors: Row, exponents: Row, weights: Row) {
+  claim every k in 0..lanes {
+    identical(@lane(k), (old self).lane(k).times_long(factors[k], exponents[k], weights[k]))
+  }
+
+  var powers = copy self, is_any_partial = false
+  for k in 0..lanes { @exponent[k] += exponents[k] }
+  @multiply(factors)
+  for k in 0..lanes { is_any_partial |= weights[k] != 1.0 }
+  if not is_any_partial { return }
+
+  powers.multiply_powers(factors, exponents, weights)
+  for k in 0..lanes {
+    @scaled[k] = if weights[k] != 1.0 { powers.scaled[k] } else { @scaled[k] }
+    @exponent[k] = if weights[k] != 1.0 { powers.exponent[k] } else { @exponent[k] }
+  }
+}
+
+const root_two = 2.0.sqrt()
+
+// The series for log2((1 + z) / (1 - z)) has these times z, z^3, z^5 and so on. Here z is within
+// 0.18 of 0, so the later terms are too small to matter.
+const log_terms =
+  arrays.map([1, 3, 5, 7, 9, 11, 13, 15, 17, 19], odd => 2.0 / (F64(odd) * 2.0.ln()))
+
+// The logarithm of a finite number that's 1 or more. Unlike `F64.log2`, this runs in SIMD lanes.
+pub inline fn log2_of(x: F64) -> F64 {
+  mantissa = mantissa_of(x)
+  z = (mantissa - root_two) / (mantissa + root_two)
+  square = z * z
+
+  // Taking two terms at a time halves the wait for the sum.
+  var sum = 0.0
+  for pair in reverse 0..log_terms.size / 2 {
+    sum = sum.mul_add(square * square, square.mul_add(log_terms[2 * pair + 1], log_terms[2 * pair]))
+  }
+
+  sum.mul_add(z, exponent_of(x) + 0.5)
 }
 
 const fraction_bits = 52
@@ -69,9 +100,9 @@ inline fn Product.of(row: Row) -> Product {
   split
 }
 
-pub inline fn mantissa_of(x: F64) -> F64 { F64.from_bits((x.bits() & fraction_mask) | 1.0.bits()) }
+inline fn mantissa_of(x: F64) -> F64 { F64.from_bits((x.bits() & fraction_mask) | 1.0.bits()) }
 
-pub inline fn exponent_of(x: F64) -> F64 { F64(Int(x.bits() >> fraction_bits) - exponent_bias) }
+inline fn exponent_of(x: F64) -> F64 { F64(Int(x.bits() >> fraction_bits) - exponent_bias) }
 
 // The logarithm of all the lanes' products together.
 inline fn Product.ln(self) -> F64 {

@@ -17,16 +17,33 @@ spec fn with_repeated(
   digits: Int,
   k: Int,
   gains: Gains,
+  limit: Limit,
 ) -> Share {
   require 0 <= digits <= max_short_digits, 0 <= k < lanes
 
   last = blocks.last() else return share
-  earlier = with_repeated(share, blocks[..blocks.size - 1], digits, k, gains)
+  earlier = with_repeated(share, blocks[..blocks.size - 1], digits, k, gains, limit)
   if last.repeats[k] == 0 { return earlier }
-  earlier.plus_repeated(short_path(gains, last.words[k], digits), last.repeats[k])
+  earlier.plus_repeated(
+    short_path(gains, last.words[k], digits),
+    repeated_weight(last, digits, k, limit),
+  )
 }
 
-spec fn with_batch(share: Share, batch: Batch, digits: Int, k: Int, gains: Gains) -> Share {
+spec fn repeated_weight(block: RepeatedBlock, digits: Int, k: Int, limit: Limit) -> F64 {
+  require 0 <= digits <= max_short_digits, 0 <= k < lanes
+
+  weight_of(block.repeats[k], short_history(block.words[k], digits).size, limit)
+}
+
+spec fn with_batch(
+  share: Share,
+  batch: Batch,
+  digits: Int,
+  k: Int,
+  gains: Gains,
+  limit: Limit,
+) -> Share {
   require 0 <= digits <= max_short_digits, 0 <= k < lanes
 
   with_repeated(
@@ -35,6 +52,7 @@ spec fn with_batch(share: Share, batch: Batch, digits: Int, k: Int, gains: Gains
     digits,
     k,
     gains,
+    limit,
   )
 }
 
@@ -48,17 +66,18 @@ spec fn short_path(gains: Gains, word: u32, digits: Int) -> Path {
 simd fn run_short<digits>(
   sample: Sample,
   gains: ProofOnly<Gains>,
+  limit: Limit,
   steps: Steps,
   leads: Leads,
   edit all: Totals,
 ) {
   proved require digits <= max_short_digits and are_tables_for(gains, steps, leads)
   proved require every k in 0..lanes {
-    identical(all.lane(k), with_batches(sample, digits, k, gains))
+    identical(all.lane(k), with_batches(sample, digits, k, gains, limit))
   }
 
   claim every k in 0..lanes {
-    identical(all.lane(k), with_batches(sample, digits + 1, k, gains))
+    identical(all.lane(k), with_batches(sample, digits + 1, k, gains, limit))
   }
 
   batch = sample.batches[digits]
@@ -76,11 +95,11 @@ simd fn run_short<digits>(
     invariant every k in 0..lanes {
       identical(
         totals.lane(k),
-        with_repeated(after_singles.lane(k), batch.repeated[..done], digits, k, gains),
+        with_repeated(after_singles.lane(k), batch.repeated[..done], digits, k, gains, limit),
       )
     }
 
-    add_repeated<digits>(block, gains, steps, leads, edit totals)
+    add_repeated<digits>(block, gains, limit, steps, leads, edit totals)
   }
 
   all = totals
@@ -105,6 +124,7 @@ inline fn add_singles<digits>(
 inline fn add_repeated<digits>(
   block: RepeatedBlock,
   gains: ProofOnly<Gains>,
+  limit: Limit,
   steps: Steps,
   leads: Leads,
   edit totals: Totals,
@@ -118,7 +138,10 @@ inline fn add_repeated<digits>(
       if students == 0 {
         share
       } else {
-        share.plus_repeated(short_path(gains, block.words[k], digits), students)
+        share.plus_repeated(
+          short_path(gains, block.words[k], digits),
+          repeated_weight(block, digits, k, limit),
+        )
       },
     )
   }
@@ -126,17 +149,22 @@ inline fn add_repeated<digits>(
   var repeats = [0; lanes], weights = [0.0; lanes]
   for k in 0..lanes { repeats[k] = Int(block.repeats[k]) }
   for k in 0..lanes { weights[k] = F64(repeats[k]) }
+  if may_exceed(digits, limit) {
+    for k in 0..lanes {
+      weights[k] = weight_of(repeats[k], size_of(block.words[k], digits), limit)
+    }
+  }
 
   before = totals
   total = pass_short<digits>(block.words, weights, gains, steps, leads, edit totals)
-  totals.product.multiply_powers(total, repeats)
+  totals.product.multiply_powers(total, [0.0; lanes], weights)
   totals.ignore_padding(before, repeats)
 }
 
 // Returns 1 + the final odds. An answer multiplies them by under 2^20, so they can't overflow.
 inline fn pass_short<digits>(
   block: Block,
-  repeats: Row,
+  weights: Row,
   gains: ProofOnly<Gains>,
   steps: Steps,
   leads: Leads,
@@ -153,7 +181,7 @@ inline fn pass_short<digits>(
   claim every k in 0..lanes {
     identical(
       totals.lane(k),
-      (old totals).lane(k).plus_sums(short_path(gains, block[k], digits), repeats[k]),
+      (old totals).lane(k).plus_sums(short_path(gains, block[k], digits), weights[k]),
     )
   }
 
@@ -187,10 +215,10 @@ inline fn pass_short<digits>(
   var total = [0.0; lanes], share = [0.0; lanes]
   for k in 0..lanes {
     total[k] = 1.0 + odds[k]
-    share[k] = repeats[k] / total[k]
+    share[k] = weights[k] / total[k]
   }
 
-  // The weights are only divided by the total at the end, so that the pass needn't wait for that.
+  // The backward pass only takes its share at the end, so that it needn't wait for the division.
   var own = Backs {
     weight: [1.0; lanes],
     known_first: [0.0; lanes],
