@@ -49,6 +49,8 @@ A call that names a skill fails with `UnknownSkill` if the course doesn't have i
 
 `set_rates` has no such protection, so give it rates from other students, such as last term's. To restore a course after a restart, record its answers and `fit` again. Saving `rates(skill)` and setting them would judge students by their own answers.
 
+**One history's weight in a fit has a limit.** It's 20 answers, or if it's more, a tenth of the number of histories that the fit is given, rounded down. Empty histories don't count, and each group's fit counts for itself. A longer history is still used whole and in order, but all that it contributes is multiplied by the limit over its length. A fit finds the best rates by those weights. Its `answers`, its `log_likelihood` and all chances take every answer in full. One student can still sway a small class, where 20 answers are a large share.
+
 **A fit's learning rate has a limit.** Answers can't tell a hard first question from quick learning, and at a high learning rate wrong answers count for almost nothing. So a fit finds the best rates whose `learn` is at most `max_learn`, which is 0.3 by default. The price is that a skill that really is learned at once gets too low a learning rate and too high a guess rate, and takes a few more right answers. For such a skill, raise the limit, as in `course.fit(FitOptions { max_learn: 0.999 })`, which raises it for every skill in the course. `set_rates` takes any valid rates.
 
 A guesser can still pass by a lucky streak, or by one right answer where almost nobody guesses right. One right answer can also pass where almost everybody seems to know the skill beforehand, since a `prior` above about 0.97 can outlast ten wrong answers.
@@ -139,8 +141,9 @@ These are proved of the code that callers run, for any input, provided that the 
 - After a fit, the skill's rates and every student's are within `max_guess`, `max_slip` and `max_learn`, even if there were no answers.
 - Each history that a fit is given goes into one SIMD lane, whole and in order. Equal short ones can share a lane, which counts how many there are.
 - In each lane, the forward and backward passes each use every answer once. Padding and the other lanes make no difference to its totals (src/one_lane.stet).
+- A fit's limit on weight is the one above, for the histories that it's given. With that limit, the passes weigh each history as much as its answers or the limit, whichever is less, apart from rounding.
 
-It isn't proved that a fit finds good rates. That it runs the passes on all of its lanes, has the right formulas, adds up the totals and finds the best rates is only tested. So are its `log_likelihood` and `converged`.
+It isn't proved that a fit finds good rates. That it runs the passes on all of its lanes and with its limit, has the right formulas, weighs its counts of answers as the passes do, adds up the totals and finds the best rates is only tested. So are its `log_likelihood` and `converged`.
 
 **A right answer does no harm** (fairness.stet). Take any series of calls of `record`, `record_on`, `fit` and `set_rates`, and make any of one student's wrong answers right. For that student:
 - No chance falls, even by a rounding error, no mastery is lost, and no skill becomes locked.
@@ -153,7 +156,7 @@ They can still be told to come back sooner, since mastering a skill puts it unde
 
 ## What's only tested
 - The formulas for a chance and for the passes, and the counts that a fit makes of the lanes' totals. They're compared with a plain model that weighs every moment at which a student could have learned (src/plain.tests).
-- A fit finds the rates that simulated answers came from, or the best within its limits, and `converged` says whether it settled. It climbs from four starts, and could still miss the best rates.
+- A fit finds the rates that simulated answers came from, or the best within its limits, and `converged` says whether it settled. In drawn classes, no nearby rates are better by the plain model's weights, for the skill or for a group (tests/fits.tests). A fit climbs from four starts, and could still miss the best rates.
 - At any rates, enough right answers give mastery, and enough wrong ones take it away. A wrong answer never gives it to someone who has done no better than guessing. The rules about wrong answers need a bar that asks for a right answer, as the default does.
 - After a default fit and a long run of wrong answers, one right answer doesn't reach the default bar unless the guess rate is below 0.05.
 - Names are spread evenly over the five groups.

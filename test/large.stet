@@ -8,6 +8,7 @@ fn main() {
   large_class()
   interleaved_log()
   long_streaks()
+  endless_classmate()
   deep_course()
   deep_reviews()
   many_sittings()
@@ -87,6 +88,25 @@ fn long_streaks() {
 
   fit = course.fit()["add"]
   check(fit.converged and fit.log_likelihood.is_finite(), "such a history can be fitted")
+}
+
+fn endless_classmate() {
+  var course = Course([Skill { name: "add" }])
+  for student in 0..30 {
+    marks = ["111", "01111", "0010111", "1001001111"][student % 4]
+    history = marks.bytes.map(mark => if mark == '1' { Answer.right } else { :wrong })
+    course.record("s{student}", "add", history)
+  }
+
+  course.record("ann", "add", [:right])
+  course.record("zed", "add", List.filled(2000, Answer.wrong))
+  course.fit()
+  before = course.chance("ann", "add")
+
+  course.record("zed", "add", List.filled(5_000_000, Answer.wrong))
+  check(course.fit()["add"].converged, "a fit settles with one history far over the limit")
+  check((course.chance("ann", "add") - before).abs() < 0.002, "millions more answers add no weight")
+  check(course.progress("ann").next == "add", "a classmate's one right answer isn't mastery")
 }
 
 fn deep_course() {
