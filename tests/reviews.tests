@@ -45,6 +45,33 @@ test "a lapse brings a review forward" {
   expect review_days(course)[0] == 54
 }
 
+test "a placement test starts the count only if it's passed" {
+  (marks, review_day) = each(("00", 93), ("0", 93), ("11", 270))
+  var course = new_course()
+  give(edit course, "counting", marks, 0)
+  give(edit course, "counting", "1111", 90)
+  expect review_days(course)[0] == review_day
+}
+
+test "after a failed placement test, gaps grow from the first pass" {
+  var course = new_course()
+  give(edit course, "counting", "00", 0)
+  give(edit course, "counting", "1111", 90)
+  give(edit course, "counting", "11", 93)
+  expect review_days(course)[0] == 99
+}
+
+test "after a lapse, gaps grow from the day that the skill is learned again" {
+  var course = new_course()
+  give(edit course, "counting", "1".repeat(20), 0)
+  give(edit course, "counting", "010", 50)
+  give(edit course, "counting", "11", 140)
+  expect review_days(course)[0] == 143
+  give(edit course, "counting", "1", 145)
+  give(edit course, "counting", "11", 150)
+  expect review_days(course)[0] == 170
+}
+
 test "when several are due, the earliest comes first, but after its prerequisites" {
   var course = new_course(), path = List<Text>()
   for day, skill in ["adding", "shapes", "counting"] { give(edit course, skill, "111", day) }
