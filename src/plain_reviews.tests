@@ -20,7 +20,8 @@ pub fn review_day(spacing: Spacing, log: [DatedAnswer]) -> Int? {
   }
 
   pass = passes.max() else return first
-  since = lapses.filter(day => day <= pass).max() else first
+  lapsed = lapses.filter(day => day <= pass).max() else first
+  since = passes.filter(day => day >= lapsed).min() else panic("the latest pass is one")
   planned = pass + min(max(2 * (pass - since), spacing.shortest_gap), spacing.longest_gap)
   lapse = lapses.filter(day => day > pass).min() else return planned
   if lapse < planned { lapse } else { planned }

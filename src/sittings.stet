@@ -78,6 +78,26 @@ pub proof fn latest_sitting(spacing: Spacing, sittings: [Sitting]) {
     }
 }
 
+// Whether the student passed at this sitting, and has had no lapse at a later one.
+spec fn has_held_since(spacing: Spacing, sittings: [Sitting], at: Int) -> Bool {
+  0 <= at < sittings.size
+    and sittings[at].is_pass(spacing)
+    and every later in at + 1..sittings.size { not sittings[later].is_lapse() }
+}
+
+// Only days of remembering put a review off. Once there's a pass, a review is never later than the
+// gap that's earned by the days from one pass to another, with no lapse in between.
+pub proof fn gaps_are_earned(spacing: Spacing, sittings: [Sitting]) {
+  require are_in_order(sittings)
+
+  claim if sittings.find_last_where(each => each.is_pass(spacing)) is some(last) {
+    review_day_of(spacing, sittings) is some(day) and any first in 0..=last {
+      has_held_since(spacing, sittings[..last + 1], first)
+        and day <= sittings[last].day + gap(spacing, sittings[last].day - sittings[first].day)
+    }
+  }
+}
+
 // Whether these are the same sittings, except that any wrong answers may be right.
 pub spec fn are_as_good(better: [Sitting], sittings: [Sitting]) -> Bool {
   better.size == sittings.size and every at, sitting in sittings {
