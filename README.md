@@ -94,8 +94,10 @@ A student's answers for one skill on one day are a *sitting*. It's a *pass* if i
 
 Every skill on which a student has a sitting has a **review day**, mastered or not:
 - With no pass, it's the day of the first sitting.
-- Otherwise it's the day of the latest pass, plus a gap. Count the days to that pass from the latest lapse on or before it, or from the first sitting if there's no such lapse. The gap is twice that, but from 3 to 180 days.
+- Otherwise it's the day of the latest pass, plus a gap. Take the latest lapse on or before that pass, and count the days from the first pass on or after that lapse. With no such lapse, count from the first pass of all. The gap is twice that, but from 3 to 180 days.
 - The first lapse after that pass brings the review day forward to its own day, if that's earlier.
+
+So the days before a skill was learned don't put its review off. But a dated placement test that's passed still starts the count. If it shouldn't, record it without a day.
 
 You can choose the gaps and the run, as in `Course(skills, spacing: Spacing { shortest_gap: 7, longest_gap: 60, run: 3 })`.
 
@@ -130,6 +132,7 @@ These are proved of the code that callers run, for any input, provided that the 
 
 **Reviews**
 - A review day is the one that the rules above give for all of the student's sittings (src/sittings.stet). Only `record_on` can change it.
+- A gap is never longer than the days from one pass to another have earned, with no lapse in between.
 - `progress_on` and `report_on` give the same chances and statuses as `progress`. What's due, what's next and the day to come back are as described above.
 - A skill is set aside just when the rule above says so. Being set aside changes no chance, status or review day, nor what's due, nor the day to come back.
 - A skill that's set aside can still be next, but only if every other ready skill is set aside too, and every other due one is set aside or waiting for a due prerequisite.

@@ -21,14 +21,17 @@ const wrongs_in_lapse = 2
 // A sitting with this many sets its skill aside for the day, unless it's a pass.
 const wrongs_to_set_aside = 5
 
-// What some sittings come to. `since` is the day of the latest lapse, or else of the first sitting.
-type Outcome { since: u32, review_day: u32 }
+// A Day in four bytes.
+type SmallDay = u32 where it <= 10_000_000
+
+// What some sittings come to. `since` is the day of the first pass that no later lapse has undone.
+type Outcome { since: SmallDay?, review_day: u32 }
 
 // All that's kept of one student's sittings for one skill. The latest isn't part of the outcome
 // yet, since more answers on its day could make it a pass, or undo that.
 pub type Schedule {
   earlier: Outcome,
-  pub readonly latest_day: u32,
+  pub readonly latest_day: SmallDay,
   streak: u16,  // The right answers that end the latest sitting, counted as far as a pass.
   wrongs: u8,   // Its wrong answers, counted as far as setting the skill aside.
   pub readonly sittings: ProofOnly<List<Sitting>>,
@@ -40,7 +43,7 @@ pub spec fn Schedule.is_sound(self, spacing: Spacing) -> Bool {
   before = @sittings[..@sittings.size - 1]
   are_in_order(@sittings)
     and latest.day == @latest_day
-    and @earlier.since == (if before.is_empty() { latest.day } else { since(before) })
+    and @earlier.since == since(spacing, before)
     and @earlier.review_day == (review_day_of(spacing, before) else latest.day)
     and are_counts_of(@streak, @wrongs, spacing, latest.answers)
 }
@@ -58,7 +61,7 @@ pub fn Schedule.new(day: Day) -> Schedule {
   claim result.sittings == with_answers([], [], day) and result.latest_day == day
   claim every spacing: Spacing { result.is_sound(spacing) }
 
-  earlier = Outcome { since: u32(day), review_day: u32(day) }
+  earlier = Outcome { since: none, review_day: u32(day) }
   spec first = Sitting { day, answers: [] }
   Schedule { earlier, latest_day: u32(day), streak: 0, wrongs: 0, sittings: proof_only([first]) }
 }
@@ -110,18 +113,20 @@ pub fn Schedule.is_set_aside(self, spacing: Spacing, today: Int) -> Bool {
 fn Schedule.outcome(self, spacing: Spacing) -> Outcome {
   proved require @is_sound(spacing)
 
-  claim result.since == since(@sittings) and review_day_of(spacing, @sittings) == result.review_day
+  claim result.since == since(spacing, @sittings)
+    and review_day_of(spacing, @sittings) == result.review_day
 
   // The rule looks back over every sitting, but it can be worked out one sitting at a time.
   proof sittings.latest_sitting(spacing, @sittings)
   var outcome = @earlier
   if @wrongs >= wrongs_in_lapse {
-    outcome = Outcome { since: @latest_day, review_day: min(outcome.review_day, @latest_day) }
+    outcome = Outcome { since: none, review_day: min(outcome.review_day, @latest_day) }
   }
 
   if @streak == spacing.run {
-    gap = (2 * (Int(@latest_day) - outcome.since)).clamp(spacing.shortest_gap, spacing.longest_gap)
-    outcome.review_day = u32(@latest_day + gap)
+    first_pass = outcome.since else @latest_day
+    gap = (2 * (Int(@latest_day) - first_pass)).clamp(spacing.shortest_gap, spacing.longest_gap)
+    outcome = Outcome { since: first_pass, review_day: u32(@latest_day + gap) }
   }
 
   outcome

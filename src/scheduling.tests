@@ -13,11 +13,19 @@ test "with no pass, the review day is that of the first sitting" {
   expect default_review_day([(5, "1"), (6, "1"), (9, "00"), (12, "110")]) == 5
 }
 
-test "the gap is twice the days since the latest lapse, within its limits" {
+test "the gap is twice the days since the first pass after the latest lapse, within its limits" {
+  expect default_review_day([(5, "11"), (6, "11")]) == 9
+  expect default_review_day([(5, "11"), (7, "11")]) == 11
+  expect default_review_day([(5, "11"), (8, "00"), (9, "00"), (10, "11"), (20, "011")]) == 40
+  expect default_review_day([(5, "11"), (10, "0011"), (20, "011")]) == 40
+  expect default_review_day([(5, "11"), (96, "11")]) == 276
+}
+
+test "a first pass earns the shortest gap, however long ago the sittings before it were" {
   expect default_review_day([(5, "1"), (6, "11")]) == 9
-  expect default_review_day([(5, "1"), (7, "11")]) == 11
-  expect default_review_day([(5, "1"), (8, "00"), (10, "00"), (20, "011")]) == 40
-  expect default_review_day([(5, "1"), (96, "11")]) == 276
+  expect default_review_day([(5, "1"), (7, "11")]) == 10
+  expect default_review_day([(5, "1"), (8, "00"), (10, "00"), (20, "011")]) == 23
+  expect default_review_day([(5, "1"), (96, "11")]) == 99
 }
 
 test "a sitting that's both a lapse and a pass starts again from the shortest gap" {
@@ -33,7 +41,9 @@ test "the largest choices work up to the last day" {
   widest = Spacing { shortest_gap: 1, longest_gap: 10_000, run: 10_000 }
   last = 10_000_000
   expect review_day_after(widest, [(0, "0"), (last, "1".repeat(9_999))]) == 0
-  expect review_day_after(widest, [(0, "0"), (last, "1".repeat(70_000))]) == last + 10_000
+  expect review_day_after(widest, [(0, "0"), (last, "1".repeat(70_000))]) == last + 1
+  expect review_day_after(widest, [(0, "1".repeat(10_000)), (last, "1".repeat(70_000))])
+    == last + 10_000
   expect review_day_after(widest, [(0, "0"), (last, "0".repeat(256) + "1".repeat(10_000))])
     == last + 1
 }

@@ -34,17 +34,25 @@ pub spec fn review_day_of(spacing: Spacing, sittings: [Sitting]) -> Int? {
   if sittings.is_empty() { return none }
 
   pass = sittings.find_last_where(each => each.is_pass(spacing)) else return sittings[0].day
-  planned = sittings[pass].day + gap(spacing, sittings[pass].day - since(sittings[..pass + 1]))
+  planned = planned_after(spacing, sittings[..pass + 1])
   later = sittings[pass + 1..]
   lapse = later.find_where(each => each.is_lapse()) else return planned
   min(later[lapse].day, planned)
 }
 
-// The day of the latest lapse, or else of the first sitting.
-pub spec fn since(sittings: [Sitting]) -> Int {
+// The review day that the latest sitting gives, if it's a pass.
+pub spec fn planned_after(spacing: Spacing, sittings: [Sitting]) -> Int {
   require not sittings.is_empty()
 
-  sittings[sittings.find_last_where(each => each.is_lapse()) else 0].day
+  day = sittings[sittings.size - 1].day
+  day + gap(spacing, day - (since(spacing, sittings) else day))
+}
+
+// The day of the first pass on or after the latest lapse, or with no lapse, of the first of all.
+pub spec fn since(spacing: Spacing, sittings: [Sitting]) -> Int? {
+  rest = sittings[(sittings.find_last_where(each => each.is_lapse()) else 0)..]
+  pass = rest.find_where(each => each.is_pass(spacing)) else return none
+  rest[pass].day
 }
 
 pub spec fn gap(spacing: Spacing, days: Int) -> Int {
@@ -65,12 +73,13 @@ pub proof fn latest_sitting(spacing: Spacing, sittings: [Sitting]) {
   spec latest = sittings[sittings.size - 1]
   spec earlier = sittings[..sittings.size - 1]
   spec before = review_day_of(spacing, earlier) else latest.day
+  spec held = if latest.is_lapse() { none } else { since(spacing, earlier) }
 
-  claim since(sittings)
-    == if latest.is_lapse() or earlier.is_empty() { latest.day } else { since(earlier) }
+  claim since(spacing, sittings)
+    == if held is none and latest.is_pass(spacing) { latest.day } else { held }
   claim review_day_of(spacing, sittings)
     == if latest.is_pass(spacing) {
-      latest.day + gap(spacing, latest.day - since(sittings))
+      planned_after(spacing, sittings)
     } else if latest.is_lapse() {
       min(before, latest.day)
     } else {
@@ -114,12 +123,12 @@ pub proof fn right_answers_never_hasten(spacing: Spacing, better: [Sitting], sit
   require are_in_order(sittings), are_as_good(better, sittings)
 
   claim is_no_earlier(review_day_of(spacing, better), review_day_of(spacing, sittings))
-  claim sittings.is_empty() or since(better) <= since(sittings)
+  claim if since(spacing, sittings) is some(day) {
+    since(spacing, better) is some(earlier) and earlier <= day
+  }
 
   // Nor is a review later than a pass at the latest sitting would make it.
-  claim if sittings.last() is some(latest) and review_day_of(spacing, sittings) is some(day) {
-    day <= latest.day + gap(spacing, latest.day - since(sittings))
-  }
+  claim if review_day_of(spacing, sittings) is some(day) { day <= planned_after(spacing, sittings) }
 
   if not sittings.is_empty() {
     last = sittings.size - 1
