@@ -116,3 +116,39 @@ test "no history weighs more than its fit's limit, in any class or group" (seed:
   expect fit.answers == histories.sum(history => history.size)
   expect (fit.log_likelihood - plain.log_likelihood(fit.rates, histories)).abs() < 1e-7
 }
+
+const true_or_false = Rates { prior: 0.1, learn: 0.05, guess: 0.5, slip: 0.1 }
+
+test "a fit keeps the rates that were set for a skill that nobody has begun" {
+  var course = class_with_zed(30, 20)
+  course.set_rates("adding", true_or_false)
+  course.fit()
+  expect course.rates("adding") == true_or_false
+  expect course.rates_for("ann", "adding") == true_or_false
+
+  course.record("ann", "adding", answers("111"))
+  expect_near(course.chance("ann", "adding"), 0.523)
+}
+
+test "a fit with no answers gives the rates that were last set, within its limits" {
+  var course = new_course()
+  quick = Rates { prior: 0.3, learn: 0.6, guess: 0.25, slip: 0.1 }
+  course.set_rates("adding", true_or_false)
+  course.set_rates("adding", quick)
+  expect course.fit()["adding"].rates == Rates { ..quick, learn: 0.3 }
+  expect course.fit(FitOptions { max_learn: 0.999 })["adding"].rates == quick
+}
+
+test "set rates count as five observations in each fit, and fitted rates don't replace them" {
+  var course = new_course()
+  course.set_rates("adding", true_or_false)
+  course.record("bo", "adding", answers("0101"))
+  fits = course.fit()
+  expect_rates(course.rates("adding"), [0.086, 0.048, 0.494, 0.110])
+  expect_rates(course.rates_for("ann", "adding"), [0.086, 0.048, 0.494, 0.110])
+  expect course.rates_for("bo", "adding") == true_or_false
+  expect course.fit() == fits
+
+  course.record("ann", "adding", answers("111"))
+  expect_near(course.chance("ann", "adding"), 0.491)
+}
