@@ -112,9 +112,9 @@ pub fn expected(rates: Rates, histories: [List<Answer>]) -> Expected {
   total
 }
 
-// What a fit should make as high as it can. Each typical rate counts as five observations.
-pub fn score(rates: Rates, histories: [List<Answer>]) -> F64 {
-  pairs = [(rates.prior, 0.3), (rates.learn, 0.1), (rates.guess, 0.2), (rates.slip, 0.1)]
+// What a fit should make as high as it can. Each baseline rate counts as five observations.
+pub fn score(rates: Rates, histories: [List<Answer>], baseline: Rates) -> F64 {
+  pairs = [(rates.prior, baseline.prior), (rates.learn, baseline.learn), (rates.guess, baseline.guess), (rates.slip, baseline.slip)]
   expected(rates, histories).log_likelihood
     + pairs.sum(((rate, seen)) => 5.0 * (seen * rate.ln() + (1.0 - seen) * (1.0 - rate).ln()))
 }

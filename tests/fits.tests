@@ -3,7 +3,9 @@
 import mastery { Answer, Course, FitOptions, Rates, Skill }
 import random
 import ../src/grouping { group_of }
-import ../src/plain { answers }
+import ../src/plain { answers, rates_from }
+
+const typical = Rates { prior: 0.3, learn: 0.1, guess: 0.2, slip: 0.1 }
 
 fn new_course() -> Course {
   Course([Skill { name: "counting" }, Skill { name: "adding", needs: ["counting"] }])
@@ -81,26 +83,31 @@ fn drawn_history(edit rng: random.Rng, longest: Size) -> List<Answer> {
 }
 
 // Checks that no nearby rates within the default limits are better, by the plain model.
-fn expect_best(rates: Rates, histories: [List<Answer>]) {
-  peak = plain.score(rates, histories)
+fn expect_best(rates: Rates, histories: [List<Answer>], baseline: Rates) {
+  peak = plain.score(rates, histories, baseline)
   for at, highest in [0.999, 0.3, 0.5, 0.3] {
     for nudge in [-1e-4, 1e-4] {
       var near = [rates.prior, rates.learn, rates.guess, rates.slip]
       near[at] = (near[at] + nudge).clamp(0.001, highest)
       nearby = Rates { prior: near[0], learn: near[1], guess: near[2], slip: near[3] }
-      expect plain.score(nearby, histories) <= peak
+      expect plain.score(nearby, histories, baseline) <= peak
     }
   }
 }
 
 // Checks the skill's rates, and those of this student's group.
-fn expect_best_fits(course: Course, skill: Str, student: Str) {
+fn expect_best_fits(course: Course, skill: Str, student: Str, baseline: Rates) {
   everybody = course.students()
   others = everybody.filter(name => group_of(name) != group_of(student))
-  expect_best(course.rates(skill), everybody.map(name => course.history(name, skill).list()))
+  expect_best(
+    course.rates(skill),
+    everybody.map(name => course.history(name, skill).list()),
+    baseline,
+  )
   expect_best(
     course.rates_for(student, skill),
     others.map(name => course.history(name, skill).list()),
+    baseline,
   )
 }
 
@@ -110,7 +117,7 @@ test "no history weighs more than its fit's limit, in any class or group" (seed:
   var course = new_course(), rng = random.new(seed)
   record_drawn_class(edit course, edit rng, "counting")
   fit = course.fit(FitOptions { tolerance: 1e-8 })["counting"]
-  expect_best_fits(course, "counting", "s{rng.below(20)}")
+  expect_best_fits(course, "counting", "s{rng.below(20)}", typical)
 
   histories = course.students().map(name => course.history(name, "counting").list())
   expect fit.answers == histories.sum(history => history.size)
@@ -151,4 +158,32 @@ test "set rates count as five observations in each fit, and fitted rates don't r
 
   course.record("ann", "adding", answers("111"))
   expect_near(course.chance("ann", "adding"), 0.491)
+}
+
+type Topic = counting | adding
+type Student = ann | bo | cy
+type FewAnswers = List<Answer> where it.size <= 6
+type Action = record(Student, Topic, FewAnswers) | set_rates(Topic, [u8; 4]) | fit
+type FewActions = List<Action> where it.size <= 20
+
+test "whatever calls came before, a fit goes by each skill's last set rates" (
+  actions: FewActions,
+  asker: Student,
+) {
+  var course = new_course(), last_set = Map<Topic, Rates>()
+  for action in actions {
+    match action {
+      :record(student, topic, given) => course.record(student.name, topic.name, given)
+      :set_rates(topic, bytes) => {
+        course.set_rates(topic.name, rates_from(bytes))
+        last_set[topic] = rates_from(bytes)
+      }
+      :fit => course.fit()
+    }
+  }
+
+  course.fit(FitOptions { tolerance: 1e-8 })
+  for topic in Topic.all {
+    expect_best_fits(course, topic.name, asker.name, last_set.get(topic) else typical)
+  }
 }
