@@ -29,7 +29,8 @@
 - Skills are reported in the order given, except that prerequisites move ahead, in the order of the `needs` that name them. A tie for the next skill goes to the first.
 - A student who was never recorded is a beginner, and isn't in the report. Recording no answers puts them in it.
 - Names are compared exactly. An answer has no id, so one that's recorded twice is two answers.
-- Until it's fitted, a skill has typical rates: prior 0.3, learn 0.1, guess 0.2 and slip 0.1. A fit gives each of those the weight of five observations, so a few answers can't make a rate extreme.
+- Until it's fitted or given rates, a skill has typical ones: prior 0.3, learn 0.1, guess 0.2 and slip 0.1. To take back rates that were set, set those.
+- A set rate that's above a fit's limit still counts as five observations at its own value. Only the fitted rate is held to the limit.
 - A fit's last digits may change with the order of its sums.
 - A fit has no limit on the prior, and its limit on learning is one for all skills.
 - A day outside 0 to 10,000,000 panics, as a bad bar does, even with no answers. That goes for today's day too. A review day isn't cut short, so it can be later than 10,000,000.

@@ -41,13 +41,15 @@ demo/main.stet takes a small class through a whole course. Build it with `stet b
 | `chance(student, skill)`, `history(student, skill)` | One chance of mastery, and the answers behind it. |
 | `rates(skill)` | Its `guess`, `slip` and `learn` rates, and the `prior` chance of knowing it beforehand. |
 | `rates_for(student, skill)` | The rates that this student is judged by (see below). |
-| `set_rates(skill, rates)` | Judges everyone by your own rates until the next fit. `Rates.checked` makes them from untrusted numbers. |
+| `set_rates(skill, rates)` | Judges everyone by your own rates until the next fit, and every later fit leans toward them (see below). `Rates.checked` makes them from untrusted numbers. |
 
 A call that names a skill fails with `UnknownSkill` if the course doesn't have it.
 
-**A fit judges nobody by rates that were fitted to their own answers.** Otherwise a right answer could raise the guess rate and cost a student their mastery. Students fall into five groups by name, and each group is judged by a fit to the other four. So two students with the same answers can have different chances, most of all in a small class, and a student who is alone in a course keeps the typical rates, as far as the limits allow.
+**A fit judges nobody by rates that were fitted to their own answers.** Otherwise a right answer could raise the guess rate and cost a student their mastery. Students fall into five groups by name, and each group is judged by a fit to the other four. So two students with the same answers can have different chances, most of all in a small class, and a student who is alone in a course keeps the rates that you set, or else the typical ones, as far as the limits allow.
 
-`set_rates` has no such protection, so give it rates from other students, such as last term's. To restore a course after a restart, record its answers and `fit` again. Saving `rates(skill)` and setting them would judge students by their own answers.
+**Rates that you set carry over to later fits.** A fit counts the typical rates as five observations of each rate. The ones that you last set for a skill take their place in all of its later fits, each group's too. So a fit with no answers gives your rates, as far as its limits allow. Fitted rates never take that place by themselves.
+
+`set_rates` leaves nobody's answers out, so give it rates from other students, such as last term's. To restore a course after a restart, record its answers and `fit` again. Saving `rates(skill)` and setting them would judge students by their own answers.
 
 **One history's weight in a fit has a limit.** It's 20 answers, or if it's more, a tenth of the number of histories that the fit is given, rounded down. Empty histories don't count, and each group's fit counts for itself. A longer history is still used whole and in order, but all that it contributes is multiplied by the limit over its length. A fit finds the best rates by those weights. Its `answers`, its `log_likelihood` and all chances take every answer in full. One student can still sway a small class, where 20 answers are a large share.
 
@@ -141,6 +143,7 @@ These are proved of the code that callers run, for any input, provided that the 
 
 **Fits**
 - The fit that a group is judged by is given every history from the other four groups, once, and none from its own. The fit for the skill's rates is given everybody's, and `answers` counts them all.
+- Each of those fits is given the rates that were last set for its skill, and no other call replaces them. That they count as five observations is only tested.
 - After a fit, the skill's rates and every student's are within `max_guess`, `max_slip` and `max_learn`, even if there were no answers.
 - Each history that a fit is given goes into one SIMD lane, whole and in order. Equal short ones can share a lane, which counts how many there are.
 - In each lane, the forward and backward passes each use every answer once. Padding and the other lanes make no difference to its totals (src/one_lane.stet).

@@ -133,6 +133,7 @@ spec fn Course.is_ahead_of(self, other: Course, student: Str) -> Bool {
     and @has_sittings_as_good_as(other)
     and every number in 0..@syllabus.needs.size {
       @book.takers(number) == other.book.takers(number)
+        and identical(@book.practice[number].baseline, other.book.practice[number].baseline)
         and identical(
           @book.practice[number].rates_for(student),
           other.book.practice[number].rates_for(student),

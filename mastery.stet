@@ -99,6 +99,12 @@ pub type Course { syllabus: Syllabus, bar: Bar, book: Gradebook, diary: Diary }
     @keeps_histories(old self) and @book.keeps_takers(old @book)
   }
   claim every method except [fit, set_rates] { identical(@book.practice, old @book.practice) }
+  // Nothing but `set_rates` changes what a fit leans toward, so set rates are never thrown away.
+  claim every method except [set_rates] {
+    every number, practice in @book.practice {
+      identical(practice.baseline, (old @book.practice)[number].baseline)
+    }
+  }
 
 // Whether the same students have the same histories.
 spec fn Course.keeps_histories(self, before: Course) -> Bool {
@@ -238,7 +244,8 @@ pub fn Course.history(self, student: Str, skill: Str) -> [Answer] fails UnknownS
 }
 
 // Fits each skill's rates to its answers, which changes every chance. Returns the fits by skill.
-// They don't depend on the earlier rates, or on how many cores do the work.
+// They lean toward the rates that were last set, but don't depend on an earlier fit, or on how many
+// cores do the work. No history's weight is over a limit, which README.md gives.
 pub fn Course.fit(edit self, options: FitOptions = FitOptions {}) -> ignorable Map<Text, Fit> {
   // Each group's rates are fitted to every history from the other groups, and none from their own.
   claim every number, practice in @book.practice {
@@ -293,13 +300,18 @@ pub fn Course.rates_for(self, student: Str, skill: Str) -> Rates fails UnknownSk
   @book.practice[@syllabus.number(skill)].rates_for(student)
 }
 
-// Judges every student by these rates, such as last term's, until the next `fit`.
+// Judges every student by these rates, such as last term's, until the next `fit`. In every later
+// fit, they take the place of the typical rates.
 pub fn Course.set_rates(edit self, skill: Str, rates: Rates) fails UnknownSkill {
   claim fails == not @syllabus.names.has(skill)
   claim if fails { identical(self, old self) }
   claim if succeeds {
     identical(@rates(skill), rates)
       and every student: Text { identical(@rates_for(student, skill), rates) }
+  }
+
+  claim if @syllabus.names.position(skill) is some(number) {
+    identical(@book.practice[number].baseline, rates)
   }
 
   // No other skill's rates change.

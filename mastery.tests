@@ -395,7 +395,11 @@ test "a course agrees with one plain log of answers" (actions: List<Action>) {
 }
 
 // A course with nothing clever in it. It keeps a list for each history, and traces them all afresh.
-type PlainCourse { syllabus: Syllabus, histories: Map<(Text, Text), List<Answer>> = Map() }
+type PlainCourse {
+  syllabus: Syllabus,
+  histories: Map<(Text, Text), List<Answer>> = Map(),
+  last_set: Map<Text, Rates> = Map(),
+}
 
 fn PlainCourse.history(self, student: Str, skill: Str) -> [Answer] {
   if @histories.get(("{student}", "{skill}")) is some(history) { history } else { [] }
@@ -407,7 +411,7 @@ fn PlainCourse.fit(self, skill: Str, left_out: u8?, options: FitOptions) -> Fit 
     if topic == skill and grouping.group_of(student) != left_out { history.list() } else { none }
   })
 
-  fitting.fit(plain.sample_of(kept), options)
+  fitting.fit(plain.sample_of(kept), @last_set.get(skill) else fitting.typical_rates, options)
 }
 
 // Checks all that the course says about a student, to the last bit, at the course's own rates.
@@ -477,7 +481,11 @@ test "a course agrees with a plain one, as students move among many skills" (see
         expect course.rates_for(student, skill)
           == model.fit(skill, grouping.group_of(student), options).rates
       }
-      1..=2 => course.set_rates(skill, rates_from(u32.wrap(rng.next()).le_bytes()))
+      1..=2 => {
+        rates = rates_from(u32.wrap(rng.next()).le_bytes())
+        course.set_rates(skill, rates)
+        model.last_set[skill] = rates
+      }
       else => {
         size = rng.choice([0, 1, 1, 1, 2, 15, 30, 31, 32]) else 0
         right_share = rng.float()

@@ -5,20 +5,22 @@ import ./expecting { Expected, Tally }
 import ./model { Rate, Rates, max_rate, min_rate }
 import ./packing { Sample }
 
-// The rates of a skill that nobody has practiced.
+// A skill's baseline, until the caller sets rates for it.
 pub const typical_rates = Rates { prior: 0.3, learn: 0.1, guess: 0.2, slip: 0.1 }
 
-// Each rate is fitted as if it had been seen this many more times, at its typical value. Otherwise
+// Each rate is fitted as if it had been seen this many more times, at its baseline value. Otherwise
 // a skill's only answer, if right, would show that everybody knows it already.
-const typical_weight = 5.0
+const baseline_weight = 5.0
 
 // A climb can end on a peak that isn't the highest, so there are several.
-const starts = [
-  typical_rates,
-  Rates { prior: 0.8, learn: 0.02, guess: 0.05, slip: 0.25 },
-  Rates { prior: 0.05, learn: 0.02, guess: 0.45, slip: 0.02 },
-  Rates { prior: 0.1, learn: 0.6, guess: 0.1, slip: 0.25 },
-]
+fn starts(baseline: Rates) -> [Rates; 4] {
+  [
+    baseline,
+    Rates { prior: 0.8, learn: 0.02, guess: 0.05, slip: 0.25 },
+    Rates { prior: 0.05, learn: 0.02, guess: 0.45, slip: 0.02 },
+    Rates { prior: 0.1, learn: 0.6, guess: 0.1, slip: 0.25 },
+  ]
+}
 
 // How much further a climb may leap after a good leap, and how much less far after a bad one.
 const reach_growth = 4.0
@@ -49,14 +51,14 @@ pub data Fit {
   converged: Bool,      // This is false if the rates were still moving at `max_rounds`.
 }
 
-// Some rates, and what the passes found with them.
-type Point { rates: Rates, expected: Expected }
+// Some rates, what the passes found with them, and the baseline that they're scored against.
+type Point { rates: Rates, expected: Expected, baseline: Rates }
 
-pub fn fit(sample: Sample, options: FitOptions = FitOptions {}) -> Fit {
+pub fn fit(sample: Sample, baseline: Rates, options: FitOptions = FitOptions {}) -> Fit {
   claim result.answers == sample.rights + sample.wrongs
   claim options.allows(result.rates)
 
-  peaks = starts.map(start => climb(sample, start, options))
+  peaks = starts(baseline).map(start => climb(sample, baseline, start, options))
   best = peaks.max_by(peak => peak.score()) else panic("there is a peak for each start")
   Fit {
     rates: best.rates,
@@ -73,20 +75,21 @@ pub fn fit(sample: Sample, options: FitOptions = FitOptions {}) -> Fit {
 // Plain steps crawl along a ridge when the histories are short or noisy. So each round looks two
 // steps ahead and leaps along the curve that they begin (SQUAREM, by Varadhan and Roland). It keeps
 // the leap only if that beats a plain step, so the score never falls.
-fn climb(sample: Sample, start: Rates, options: FitOptions) -> Point {
+fn climb(sample: Sample, baseline: Rates, start: Rates, options: FitOptions) -> Point {
   claim options.allows(result.rates)
 
-  var point = Point(sample, nearest_allowed(as_vector(start), options)), reach = reach_growth
+  var point = Point(sample, baseline, nearest_allowed(as_vector(start), options))
+  var reach = reach_growth
   for _ in 0..options.max_rounds {
     if point.has_settled(options) { break }
 
-    next = Point(sample, point.better_rates(options))
+    next = Point(sample, baseline, point.better_rates(options))
     curve = Curve(point.rates, next.rates, next.better_rates(options))
     length = curve.leap_length(reach)
-    landing = Point(sample, nearest_allowed(curve.at(length), options))
+    landing = Point(sample, baseline, nearest_allowed(curve.at(length), options))
 
     // A leap lands beside the ridge, and a plain step brings it back.
-    steadied = Point(sample, landing.better_rates(options))
+    steadied = Point(sample, baseline, landing.better_rates(options))
     if steadied.score() >= next.score() {
       point = steadied
       reach = max(reach, length * reach_growth)
@@ -127,8 +130,8 @@ fn Curve.leap_length(self, reach: F64) -> F64 {
   if slope >= bend * reach { reach } else { max(1.0, slope / bend) }
 }
 
-fn Point.new(sample: Sample, rates: Rates) -> Point {
-  Point { rates, expected: expecting.expected(sample, rates) }
+fn Point.new(sample: Sample, baseline: Rates, rates: Rates) -> Point {
+  Point { rates, expected: expecting.expected(sample, rates), baseline }
 }
 
 fn Point.has_settled(self, options: FitOptions) -> Bool {
@@ -144,26 +147,27 @@ fn Point.has_settled(self, options: FitOptions) -> Bool {
 // so the best one that's allowed is the nearest.
 fn Point.better_rates(self, options: FitOptions) -> Rates {
   best = [
-    estimate(@expected.prior, typical_rates.prior),
-    estimate(@expected.learn, typical_rates.learn),
-    estimate(@expected.guess, typical_rates.guess),
-    estimate(@expected.slip, typical_rates.slip),
+    estimate(@expected.prior, @baseline.prior),
+    estimate(@expected.learn, @baseline.learn),
+    estimate(@expected.guess, @baseline.guess),
+    estimate(@expected.slip, @baseline.slip),
   ]
 
   nearest_allowed(best, options)
 }
 
-fn estimate(tally: Tally, typical: F64) -> F64 {
-  (tally.times + typical_weight * typical) / (tally.chances + typical_weight)
+// With no chances, this is exactly the baseline.
+fn estimate(tally: Tally, baseline: F64) -> F64 {
+  baseline + (tally.times - tally.chances * baseline) / (tally.chances + baseline_weight)
 }
 
 // What a climb maximizes: the log of the chance of the answers, by their weights, and of the
-// typical observations.
+// baseline's observations.
 fn Point.score(self) -> F64 {
   rates = as_vector(@rates)
   var score = @expected.log_likelihood
-  for i, typical in as_vector(typical_rates) {
-    score += typical_weight * (typical * rates[i].ln() + (1.0 - typical) * (1.0 - rates[i]).ln())
+  for i, seen in as_vector(@baseline) {
+    score += baseline_weight * (seen * rates[i].ln() + (1.0 - seen) * (1.0 - rates[i]).ln())
   }
 
   score

@@ -4,7 +4,7 @@ import ./plain { answers, sample_of }
 import ./simulating
 
 fn fit_to(histories: [List<Answer>], options: FitOptions = FitOptions {}) -> Fit {
-  fit(sample_of(histories), options)
+  fit(sample_of(histories), typical_rates, options)
 }
 
 fn class_of(students: Size, rates: Rates) -> List<List<Answer>> {
@@ -27,7 +27,12 @@ test "no nearby rates are better, by the plain model" {
   histories = class_of(60, Rates { prior: 0.2, learn: 0.2, guess: 0.3, slip: 0.1 })
   options = FitOptions { max_guess: each(0.5, 0.15), max_learn: each(0.3, 0.05) }
   found = fit_to(histories, options)
-  peak = Point { rates: found.rates, expected: plain.expected(found.rates, histories) }
+  peak = Point {
+    rates: found.rates,
+    expected: plain.expected(found.rates, histories),
+    baseline: typical_rates,
+  }
+
   expect (found.log_likelihood - peak.expected.log_likelihood).abs() < 1e-8
 
   for i in 0..4 {
@@ -35,7 +40,11 @@ test "no nearby rates are better, by the plain model" {
       var vector = as_vector(found.rates)
       vector[i] += nudge
       rates = nearest_allowed(vector, options)
-      expect Point { rates, expected: plain.expected(rates, histories) }.score() <= peak.score()
+      expect Point {
+        rates,
+        expected: plain.expected(rates, histories),
+        baseline: typical_rates,
+      }.score() <= peak.score()
     }
   }
 }
@@ -43,24 +52,26 @@ test "no nearby rates are better, by the plain model" {
 test "a fit finds a higher peak than the one nearest the typical rates" {
   sample = sample_of(List.filled(20, answers("01110100")) + List.filled(20, answers("0111")))
   options = FitOptions { max_learn: max_rate }
-  nearest = climb(sample, typical_rates, options)
-  expect Point(sample, fit(sample, options).rates).score() > nearest.score() + 20.0
+  nearest = climb(sample, typical_rates, typical_rates, options)
+  expect Point(sample, typical_rates, fit(sample, typical_rates, options).rates).score()
+    > nearest.score() + 20.0
 }
 
 test "a fit finds a higher peak that lies on the limit of the learning rate" {
   sample = sample_of(List.filled(20, answers("001101100")) + List.filled(20, answers("000")))
-  nearest = climb(sample, typical_rates, FitOptions {})
-  found = fit(sample)
+  nearest = climb(sample, typical_rates, typical_rates, FitOptions {})
+  found = fit(sample, typical_rates)
   expect found.converged and found.rates.learn == 0.3
-  expect Point(sample, found.rates).score() > nearest.score() + 15.0
+  expect Point(sample, typical_rates, found.rates).score() > nearest.score() + 15.0
 }
 
 type FewRounds = Int where 0 <= it < 8
 
 test "no round makes the fit worse" (histories: List<List<Answer>>, rounds: FewRounds) {
   sample = sample_of(histories)
-  before = climb(sample, starts[1], FitOptions { max_rounds: rounds })
-  after = climb(sample, starts[1], FitOptions { max_rounds: rounds + 1 })
+  before = climb(sample, typical_rates, starts(typical_rates)[1], FitOptions { max_rounds: rounds })
+  after =
+    climb(sample, typical_rates, starts(typical_rates)[1], FitOptions { max_rounds: rounds + 1 })
   expect after.score() >= before.score() - 1e-9
 }
 
@@ -105,13 +116,25 @@ test "a point hasn't settled while any one rate is moving" {
     Expected { slip: moving },
   )
 
-  expect not Point { rates: typical_rates, expected }.has_settled(FitOptions {})
+  expect not Point { rates: typical_rates, expected, baseline: typical_rates }.has_settled(
+    FitOptions {}
+  )
 }
 
 test "with no answers the rates are typical, and one answer hardly moves them" {
   expect fit_to([])
     == Fit { rates: typical_rates, answers: 0, log_likelihood: 0.0, converged: true }
   expect 0.3 < fit_to([answers("1")]).rates.prior < 0.4
+}
+
+test "with no answers the rates are exactly the baseline, as far as the limits allow" (
+  bytes: [u8; 4],
+) {
+  Rates { prior, learn, guess, slip } = plain.rates_from(bytes)
+  found = fit(sample_of([]), plain.rates_from(bytes), FitOptions { max_rounds: each(0, 1000) })
+  expect found.converged
+  expect found.rates
+    == Rates { prior, learn: min(learn, 0.3), guess: min(guess, 0.5), slip: min(slip, 0.3) }
 }
 
 test "the default limits are those in the README" {

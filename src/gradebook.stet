@@ -588,6 +588,7 @@ pub fn Gradebook.fit(edit self, options: FitOptions) -> List<Fit> {
   claim result.size == @practice.size
   claim every skill, practice in @practice {
     practice.is_fitted_to((old self).entries(skill), options)
+      and identical(practice.baseline, (old @practice)[skill].baseline)
       and identical(result[skill].rates, practice.rates)
       and result[skill].answers == counting.answers_in((old self).entries(skill))
   }
@@ -632,10 +633,11 @@ fn Gradebook.refit(self, skill: Size, options: FitOptions) -> Refit {
   proved require skill < @practice.size and every seat in 0..@students().size { @is_settled(seat) }
 
   claim result.practice.is_fitted_to(@entries(skill), options)
+  claim identical(result.practice.baseline, @practice[skill].baseline)
   claim identical(result.overall.rates, result.practice.rates)
   claim result.overall.answers == counting.answers_in(@entries(skill))
 
-  practicing.refit(@census(skill), options)
+  practicing.refit(@census(skill), @practice[skill].baseline, options)
 }
 
 fn Gradebook.census(self, skill: Size) -> Census {

@@ -114,7 +114,12 @@ pub fn expected(rates: Rates, histories: [List<Answer>]) -> Expected {
 
 // What a fit should make as high as it can. Each baseline rate counts as five observations.
 pub fn score(rates: Rates, histories: [List<Answer>], baseline: Rates) -> F64 {
-  pairs = [(rates.prior, baseline.prior), (rates.learn, baseline.learn), (rates.guess, baseline.guess), (rates.slip, baseline.slip)]
+  pairs = [
+    (rates.prior, baseline.prior),
+    (rates.learn, baseline.learn),
+    (rates.guess, baseline.guess),
+    (rates.slip, baseline.slip),
+  ]
   expected(rates, histories).log_likelihood
     + pairs.sum(((rate, seen)) => 5.0 * (seen * rate.ln() + (1.0 - seen) * (1.0 - rate).ln()))
 }

@@ -13,42 +13,54 @@ import ./model { Answer, Gains, Rates }
 import ./packing
 
 pub type Practice {
+  // The rates that were last set, or else the typical ones. Each fit leans toward them.
+  pub readonly baseline: Rates,
+
   pub readonly rates: Rates,
   pub readonly group_rates: [Rates; groups],
   pub readonly gains: [Gains; groups],
 }
   claim every group, rates in @group_rates { identical(@gains[group], Gains(rates)) }
 
-// Judges everyone by the same rates.
+// Judges everyone by the same rates, and makes them the baseline.
 pub fn Practice.new(rates: Rates) -> Practice {
-  Practice { rates, group_rates: [rates; groups], gains: [Gains(rates); groups] }
+  Practice { baseline: rates, rates, group_rates: [rates; groups], gains: [Gains(rates); groups] }
 }
 
 pub fn Practice.rates_for(self, student: Str) -> Rates { @group_rates[group_of(student)] }
 
 pub data Refit { overall: Fit, practice: Practice }
 
-// Whether these rates come from a fit that was given each of these histories once, and nothing
-// else.
-pub spec fn are_fitted_to(rates: Rates, histories: [List<Answer>], options: FitOptions) -> Bool {
+// Whether these rates come from a fit that was given this baseline and each of these histories
+// once, and nothing else.
+pub spec fn are_fitted_to(
+  rates: Rates,
+  histories: [List<Answer>],
+  baseline: Rates,
+  options: FitOptions,
+) -> Bool {
   opaque
 
-  any roll: Roll { roll.is_of(histories) and is_fit_to(rates, roll, options) }
+  any roll: Roll {
+    roll.is_of(histories) and is_fit_to(rates, roll, baseline, options)
+  }
 }
 
-spec fn is_fit_to(rates: Rates, roll: Roll, options: FitOptions) -> Bool {
+spec fn is_fit_to(rates: Rates, roll: Roll, baseline: Rates, options: FitOptions) -> Bool {
   packing.pack(roll) returns _
-    and fitting.fit(packing.pack(roll), options) returns _
-    and identical(rates, fitting.fit(packing.pack(roll), options).rates)
+    and fitting.fit(packing.pack(roll), baseline, options) returns _
+    and identical(rates, fitting.fit(packing.pack(roll), baseline, options).rates)
 }
 
 proof fn same_histories_give_same_rates(
   a: Rates,
   b: Rates,
   histories: [List<Answer>],
+  baseline: Rates,
   options: FitOptions,
 ) {
-  require are_fitted_to(a, histories, options), are_fitted_to(b, histories, options)
+  require are_fitted_to(a, histories, baseline, options),
+    are_fitted_to(b, histories, baseline, options)
 
   claim identical(a, b)
 
@@ -63,9 +75,9 @@ proof fn same_histories_give_same_rates(
 
 // Whether each group's rates are fitted to all the other groups, and the skill's to everybody.
 pub spec fn Practice.is_fitted_to(self, entries: [Entry], options: FitOptions) -> Bool {
-  are_fitted_to(@rates, histories_without(entries, none), options)
+  are_fitted_to(@rates, histories_without(entries, none), @baseline, options)
     and every group, rates in @group_rates {
-      are_fitted_to(rates, histories_without(entries, u8(group)), options)
+      are_fitted_to(rates, histories_without(entries, u8(group)), @baseline, options)
     }
 }
 
@@ -80,16 +92,31 @@ pub proof fn limits_cover_every_group(practice: Practice, entries: [Entry], opti
   claim practice.is_within(options)
 
   // The skill's rates and each group's come from separate fits, which all have the same options.
-  fitted_rates_are_allowed(practice.rates, histories_without(entries, none), options)
+  fitted_rates_are_allowed(
+    practice.rates,
+    histories_without(entries, none),
+    practice.baseline,
+    options,
+  )
 
   // A group's fit leaves out its own histories.
   prove every group, rates in practice.group_rates { options.allows(rates) } by {
-    fitted_rates_are_allowed(rates, histories_without(entries, u8(group)), options)
+    fitted_rates_are_allowed(
+      rates,
+      histories_without(entries, u8(group)),
+      practice.baseline,
+      options,
+    )
   }
 }
 
-proof fn fitted_rates_are_allowed(rates: Rates, histories: [List<Answer>], options: FitOptions) {
-  require are_fitted_to(rates, histories, options)
+proof fn fitted_rates_are_allowed(
+  rates: Rates,
+  histories: [List<Answer>],
+  baseline: Rates,
+  options: FitOptions,
+) {
+  require are_fitted_to(rates, histories, baseline, options)
 
   claim options.allows(rates)
 }
@@ -104,7 +131,7 @@ pub proof fn own_group_has_no_say(
   options: FitOptions,
 ) {
   require a.is_fitted_to(a_entries, options), b.is_fitted_to(b_entries, options)
-  require counting.differ_only_in(a_entries, b_entries, group)
+  require counting.differ_only_in(a_entries, b_entries, group), identical(a.baseline, b.baseline)
 
   claim identical(a.group_rates[group], b.group_rates[group])
 
@@ -113,13 +140,15 @@ pub proof fn own_group_has_no_say(
     a.group_rates[group],
     b.group_rates[group],
     histories_without(a_entries, group),
+    a.baseline,
     options,
   )
 }
 
 // Each fit starts afresh. Starting from the overall rates, or from the last ones, would be faster,
 // but would let a student's own answers back in.
-pub fn refit(take census: Census, options: FitOptions) -> Refit {
+pub fn refit(take census: Census, baseline: Rates, options: FitOptions) -> Refit {
+  claim identical(result.practice.baseline, baseline)
   claim result.practice.is_fitted_to(census.entries, options)
   claim identical(result.overall.rates, result.practice.rates)
   claim result.overall.answers == counting.answers_in(census.entries)
@@ -127,28 +156,30 @@ pub fn refit(take census: Census, options: FitOptions) -> Refit {
   sorted = census.sorted()
 
   // The last fit leaves nobody out.
-  fits =
-    parallel.filled_by(groups + 1, left_out => fit_without(sorted, Group.of(left_out), options))
+  fits = parallel.filled_by(
+    groups + 1,
+    left_out => fit_without(sorted, Group.of(left_out), baseline, options),
+  )
 
   // Students are judged by the groups' fits, so the caller has to hear if one was cut short.
   overall = Fit { ..fits[groups], converged: fits.all(fit => fit.converged) }
-  practice = Practice.by_group(overall.rates, fits[..groups])
-  prove are_fitted_to(practice.rates, histories_without(sorted.entries, none), options)
+  practice = Practice.by_group(baseline, overall.rates, fits[..groups])
+  prove are_fitted_to(practice.rates, histories_without(sorted.entries, none), baseline, options)
   prove every group, rates in practice.group_rates {
-    are_fitted_to(rates, histories_without(sorted.entries, u8(group)), options)
+    are_fitted_to(rates, histories_without(sorted.entries, u8(group)), baseline, options)
   }
 
   prove practice.is_fitted_to(sorted.entries, options)
   Refit { overall, practice }
 }
 
-fn Practice.by_group(rates: Rates, fits: [Fit]) -> Practice {
+fn Practice.by_group(baseline: Rates, rates: Rates, fits: [Fit]) -> Practice {
   require fits.size == groups
 
-  claim identical(result.rates, rates)
+  claim identical(result.baseline, baseline) and identical(result.rates, rates)
   claim every group, own in result.group_rates { identical(own, fits[group].rates) }
 
-  var practice = Practice(rates)
+  var practice = Practice { ..Practice(rates), baseline }
   for group, fit in fits {
     practice.group_rates[group] = fit.rates
     practice.gains[group] = Gains(fit.rates)
@@ -157,8 +188,8 @@ fn Practice.by_group(rates: Rates, fits: [Fit]) -> Practice {
   practice
 }
 
-fn fit_without(sorted: Sorted, left_out: Group?, options: FitOptions) -> Fit {
-  claim are_fitted_to(result.rates, histories_without(sorted.entries, left_out), options)
+fn fit_without(sorted: Sorted, left_out: Group?, baseline: Rates, options: FitOptions) -> Fit {
+  claim are_fitted_to(result.rates, histories_without(sorted.entries, left_out), baseline, options)
 
   claim result.answers == histories_without(sorted.entries, left_out).sum(history => history.size)
 
@@ -167,5 +198,5 @@ fn fit_without(sorted: Sorted, left_out: Group?, options: FitOptions) -> Fit {
     roll.counts,
     histories_without(sorted.entries, left_out),
   )
-  fitting.fit(packing.pack(roll), options)
+  fitting.fit(packing.pack(roll), baseline, options)
 }

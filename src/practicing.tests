@@ -3,7 +3,7 @@ import ./plain { answers, sample_of }
 test "a student's answers go into every group's rates but their own" {
   var census = Census()
   census.add(group_of("ann"), answers("00111"))
-  practice = refit(census, FitOptions {}).practice
+  practice = refit(census, fitting.typical_rates, FitOptions {}).practice
   expect practice.rates != fitting.typical_rates
   expect practice.rates_for("ann") == fitting.typical_rates
   expect practice.group_rates.count(rates => rates == practice.rates) == groups - 1
@@ -19,11 +19,15 @@ test "a skill has converged only if each group's fit has too" {
   // Together these two answers move no rate by 0.02, but the right one alone moves the prior by
   // 0.06.
   options = FitOptions { tolerance: 0.03, max_rounds: 0 }
-  expect fitting.fit(sample_of([answers("1"), answers("0")]), options).converged
+  expect fitting.fit(
+    sample_of([answers("1"), answers("0")]),
+    fitting.typical_rates,
+    options,
+  ).converged
   expect group_of("ann") != group_of("bo")
 
   var census = Census()
   census.add(group_of("ann"), answers("1"))
   census.add(group_of("bo"), answers("0"))
-  expect not refit(census, options).overall.converged
+  expect not refit(census, fitting.typical_rates, options).overall.converged
 }
