@@ -93,7 +93,7 @@ pub type Course { syllabus: Syllabus, bar: Bar, book: Gradebook, diary: Diary }
       and identical(@diary.spacing, old @diary.spacing)
   }
   // No fit, rates or answers without a day can change a sitting, or so move a review day.
-  claim every method except [record_on] { @keeps_sittings(old self) }
+  claim every method except [record_on, restart_reviews] { @keeps_sittings(old self) }
   // Only recording changes a history, and only these two change any rates.
   claim every method except [record, record_on] {
     @keeps_histories(old self) and @book.keeps_takers(old @book)
@@ -229,6 +229,33 @@ spec fn Course.has_recorded(
             == if added.is_empty() { earlier } else { with_answers(earlier, added, day) }
       }
     }
+}
+
+// Replaces all of the student's sittings for this skill with an empty one on that day, which is
+// then its review day. Use it to put a mistyped day right. If they have no sitting, nothing
+// changes.
+pub fn Course.restart_reviews(edit self, student: Str, skill: Str, day: Day) fails UnknownSkill {
+  claim fails == not @syllabus.names.has(skill)
+  claim if fails { identical(self, old self) }
+
+  // Histories, chances and statuses all come from the gradebook.
+  claim identical(@book, old @book)
+
+  claim every name: Text {
+    every number in 0..@syllabus.names.size {
+      earlier = (old self).sittings(name, number)
+      is_named = name == student and @syllabus.names.position(skill) == number
+      @sittings(name, number) == if is_named { sittings.restarted(earlier, day) } else { earlier }
+    }
+  }
+
+  // Whatever days were recorded, none of them now holds back a review, or answers from that day on.
+  claim if @syllabus.names.position(skill) is some(number)
+      and @sittings(student, number).last() is some(latest) {
+    latest.day == day and review_day_of(@diary.spacing, @sittings(student, number)) == day
+  }
+
+  _ = @syllabus.number(skill)
 }
 
 // The student's answers for this skill, oldest first.

@@ -4,14 +4,15 @@
 import ./model { Answer }
 import ./scheduling { Spacing }
 
-pub data DatedAnswer { day: Int, answer: Answer }
+// An entry with no answer stands for the empty sitting that a restart leaves.
+pub data DatedAnswer { day: Int, answer: Answer? }
 
 // The log has one student's answers for one skill, oldest first.
 pub fn review_day(spacing: Spacing, log: [DatedAnswer]) -> Int? {
   first = try log.first()?.day
   var passes = List<Int>(), lapses = List<Int>()
   for day in Set.of(log.map(entry => entry.day)) {
-    sitting = log.filter(entry => entry.day == day).map(entry => entry.answer)
+    sitting = log.filter(entry => entry.day == day).filter_map(entry => entry.answer)
     if sitting.last_items(spacing.run) == List.filled(spacing.run, Answer.right) {
       passes.push(day)
     }
@@ -28,7 +29,7 @@ pub fn review_day(spacing: Spacing, log: [DatedAnswer]) -> Int? {
 }
 
 pub fn is_set_aside(spacing: Spacing, log: [DatedAnswer], today: Int) -> Bool {
-  sitting = log.filter(entry => entry.day == today).map(entry => entry.answer)
+  sitting = log.filter(entry => entry.day == today).filter_map(entry => entry.answer)
   log.last()?.day == today
     and sitting.count(answer => answer is :wrong) >= 5
     and sitting.last_items(spacing.run) != List.filled(spacing.run, Answer.right)

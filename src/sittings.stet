@@ -24,6 +24,10 @@ pub spec fn with_answers(sittings: [Sitting], answers: [Answer], day: Int) -> [S
   }
 }
 
+pub spec fn restarted(sittings: [Sitting], day: Int) -> [Sitting] {
+  if sittings.is_empty() { [] } else { [Sitting { day, answers: [] }] }
+}
+
 pub spec fn are_in_order(sittings: [Sitting]) -> Bool {
   every at, sitting in sittings {
     every earlier in 0..at { sittings[earlier].day < sitting.day }

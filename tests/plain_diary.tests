@@ -25,6 +25,12 @@ fn PlainDiary.record_on(edit self, student: Str, skill: Str, given: [Answer], da
     .extend(given.map(answer => DatedAnswer { day, answer }))
 }
 
+fn PlainDiary.restart_reviews(edit self, student: Str, skill: Str, day: Int) {
+  if not @log(student, skill).is_empty() {
+    @logs[("{student}", "{skill}")] = [DatedAnswer { day, answer: none }]
+  }
+}
+
 // The skill's prerequisites, direct or not.
 fn PlainDiary.beneath(self, name: Str) -> List<Text> {
   skill = @skills.first_where(skill => skill.name == name) else panic("it's in the course")
@@ -103,6 +109,11 @@ test "advice for a day agrees with a plain version" (seed: u32) {
       2..=6 => {
         course.record(student, skill, given)
         model.undated.record(student, skill, given)
+      }
+      7..=8 => {
+        restart_day = rng.below(day + 4)
+        course.restart_reviews(student, skill, restart_day)
+        model.restart_reviews(student, skill, restart_day)
       }
       else => {
         latest = model.log(student, skill).last()?.day else 0
