@@ -91,6 +91,7 @@ day 13: next adding, review day 19
 | `record_on(student, skill, answers, day)` | Does what `record` does, and adds the answers to that day's sitting. If the student has a later day for that skill, it fails with `EarlierDay`, which has the `day` and the `latest`, and nothing changes. An empty list's day is ignored. |
 | `progress_on(student, today)` | What `progress` gives, with each skill's `review_day`, `is_due` and `is_set_aside`, and the day to `come_back`. For the `next` skill, due ones come before ready ones, and those that are set aside are passed over. Every recorded answer counts, even one from a later day. |
 | `report_on(today)` | The same for every student. |
+| `restart_reviews(student, skill, day)` | Replaces all of the student's sittings for that skill with one empty sitting on any day that you give, which is then the review day. Later answers on that day join it, and earlier days are refused. Use it to put a mistyped day right. It changes no history, chance, status or other review day, and if they have no sitting for that skill, it changes nothing. |
 
 A student's answers for one skill on one day are a *sitting*. It's a *pass* if it ends in a run of two right answers, and a *lapse* if it has two or more wrong ones. It can be both, or neither. Answers without a day count toward histories, chances and fits, but play no part in sittings.
 
@@ -133,7 +134,8 @@ These are proved of the code that callers run, for any input, provided that the 
 - Without a day, the next skill is the ready one with the highest chance. A tie goes to the one that `progress` lists first. There's a next skill unless every skill is mastered.
 
 **Reviews**
-- A review day is the one that the rules above give for all of the student's sittings (src/sittings.stet). Only `record_on` can change it.
+- A review day is the one that the rules above give for all of the student's sittings (src/sittings.stet). Only `record_on` and `restart_reviews` can change it.
+- `restart_reviews` replaces just that student's sittings for that skill, if they have any, and its day is then the review day. It changes no history, chance, status or other review day. It fails only if the skill is unknown, and then changes nothing.
 - A gap is never longer than the days from one pass to another have earned, with no lapse in between.
 - `progress_on` and `report_on` give the same chances and statuses as `progress`. What's due, what's next and the day to come back are as described above.
 - A skill is set aside just when the rule above says so. Being set aside changes no chance, status or review day, nor what's due, nor the day to come back.

@@ -255,7 +255,8 @@ pub fn Course.restart_reviews(edit self, student: Str, skill: Str, day: Day) fai
     latest.day == day and review_day_of(@diary.spacing, @sittings(student, number)) == day
   }
 
-  _ = @syllabus.number(skill)
+  number = @syllabus.number(skill)
+  if @book.students().position(student) is some(seat) { @diary.restart(seat, number, day) }
 }
 
 // The student's answers for this skill, oldest first.

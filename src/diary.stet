@@ -62,6 +62,19 @@ pub fn Diary.add(edit self, seat: Size, skill: Size, answers: [Answer], day: Day
   schedule.add(@spacing, answers, day)
 }
 
+pub fn Diary.restart(edit self, seat: Size, skill: Size, day: Day) {
+  claim identical(@spacing, old @spacing) and @seats() == (old self).seats()
+  claim @sittings(seat, skill) == sittings.restarted((old self).sittings(seat, skill), day)
+  claim every other_seat: Int {
+    every other_skill: Int {
+      (other_seat == seat and other_skill == skill)
+        or @sittings(other_seat, other_skill) == (old self).sittings(other_seat, other_skill)
+    }
+  }
+
+  if edit @pages.get(seat) is some(page) and page.has(skill) { page[skill] = Schedule(day) }
+}
+
 // The student's review day for each of the course's skills. One who was never recorded has no seat.
 pub fn Diary.review_days(self, seat: Size?, skills: Size) -> List<Int?> {
   claim result.size == skills
