@@ -153,7 +153,7 @@ These are proved of the code that callers run, for any input, provided that the 
 
 It isn't proved that a fit finds good rates. That it runs the passes on all of its lanes and with its limit, has the right formulas, weighs its counts of answers as the passes do, adds up the totals and finds the best rates is only tested. So are its `log_likelihood` and `converged`.
 
-**A right answer does no harm** (fairness.stet). Take any series of calls of `record`, `record_on`, `fit` and `set_rates`, and make any of one student's wrong answers right. For that student:
+**A right answer does no harm** (fairness.stet). Take any series of calls of `record`, `record_on`, `restart_reviews`, `fit` and `set_rates`, and make any of one student's wrong answers right. For that student:
 - No chance falls, even by a rounding error, no mastery is lost, and no skill becomes locked.
 - No skill's review day comes earlier, and no skill is set aside that wouldn't have been.
 - On any day when they'd have been told to stop, they still are.

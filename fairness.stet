@@ -8,6 +8,7 @@ part of mastery
 type Call =
   | record(Text, Text, List<Answer>)
   | record_on(Text, Text, List<Answer>, Day)
+  | restart_reviews(Text, Text, Day)
   | set_rates(Text, Rates)
   | fit(FitOptions)
 
@@ -164,6 +165,8 @@ fn run_both(edit ahead: Course, better: Call, edit behind: Course, call: Call, s
       record_both(edit ahead, improved, edit behind, answers, name, skill, student)
     (:record_on(name, skill, improved, day), :record_on(_, _, answers, _)) =>
       record_both_on(edit ahead, improved, edit behind, answers, name, skill, day, student)
+    (_, :restart_reviews(name, skill, day)) =>
+      restart_both(edit ahead, edit behind, name, skill, day, student)
     (_, :set_rates(skill, rates)) => set_both(edit ahead, edit behind, skill, rates, student)
     (_, :fit(options)) => fit_both(edit ahead, edit behind, options, student)
     else => panic("the calls are of the same kind")
@@ -231,6 +234,22 @@ fn record_both_on(
   prove every other in 0..ahead.syllabus.needs.size {
     ahead.book.takers(other) == behind.book.takers(other)
   }
+}
+
+fn restart_both(
+  edit ahead: Course,
+  edit behind: Course,
+  name: Str,
+  skill: Str,
+  day: Day,
+  student: Str,
+) {
+  proved require ahead.is_ahead_of(behind, student)
+
+  claim ahead.is_ahead_of(behind, student)
+
+  ahead.restart_reviews(name, skill, day) catch _ {}
+  behind.restart_reviews(name, skill, day) catch _ {}
 }
 
 fn set_both(edit ahead: Course, edit behind: Course, skill: Str, rates: Rates, student: Str) {

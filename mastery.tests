@@ -331,12 +331,17 @@ test "right answers do no harm, whatever calls come between them" (actions: FewA
 }
 
 type Early = Int where 0 <= it <= 12
-type DatedActions = List<(Action, Early?)> where it.size <= 30
+type DatedAction = undated(Action) | dated(Action, Early) | restart(Student, Topic, Early)
+type DatedActions = List<DatedAction> where it.size <= 30
 
 fn as_dated_calls(actions: DatedActions, is_improved: Bool) -> List<Call> {
-  actions.map(((action, today)) => match (as_call(action, is_improved), today) {
-    (:record(student, skill, given), some(day)) => Call.record_on(student, skill, given, day)
-    (call, _) => call
+  actions.map(each => match each {
+    :undated(action) => as_call(action, is_improved)
+    :dated(action, day) => match as_call(action, is_improved) {
+      :record(student, skill, given) => Call.record_on(student, skill, given, day)
+      call => call
+    }
+    :restart(student, topic, day) => Call.restart_reviews(student.name, topic.name, day)
   })
 }
 
