@@ -146,6 +146,9 @@ fn many_sittings() {
   for student, progress in report[1..] {
     check(progress.come_back == student + 3 and progress.next == "add", "each has their own review")
   }
+
+  for student in course.students() { course.restart_reviews(student, "add", 1) }
+  check(course.report_on(1).all(progress => progress.come_back == 1), "each can be restarted")
 }
 
 fn many_bad_sittings() {
