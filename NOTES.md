@@ -1,7 +1,7 @@
 # Notes
 
 ## Open questions
-- What's next when every skill that could be chosen is set aside? Passing over them all would leave `next` empty, which tells the student to stop, against rules 5 and 10. So there, and only there, `next` is the skill that it would be with none set aside, and that skill still shows `is_set_aside`. Should "nothing more for today" be an answer of its own? That would change those two rules.
+None.
 
 ## Rules that must always hold
 1. Every answer that I give is used exactly once, and in the order that I gave it.
