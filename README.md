@@ -38,7 +38,7 @@ demo/main.stet takes a small class through a whole course. Build it with `stet b
 | `fit(options)` | Fits every skill, and returns each one's `rates`, `answers`, `log_likelihood` and `converged`. The optional `FitOptions` has `max_guess` (0.5), `max_slip` (0.3), `max_learn` (0.3), `tolerance` and `max_rounds`. |
 | `progress(student)` | Each skill's `chance` and `status` (`:locked`, `:ready` or `:mastered`), and the `next` skill, which is none when practice can stop. |
 | `report()`, `students()` | Every student's progress, or just their names. |
-| `chance(student, skill)`, `history(student, skill)` | One chance of mastery, and the answers behind it. |
+| `chance(student, skill)`, `history(student, skill)` | One chance of mastery, and the answers behind it, without their days. |
 | `rates(skill)` | Its `guess`, `slip` and `learn` rates, and the `prior` chance of knowing it beforehand. |
 | `rates_for(student, skill)` | The rates that this student is judged by (see below). |
 | `set_rates(skill, rates)` | Judges everyone by your own rates until the next fit, and every later fit leans toward them (see below). `Rates.checked` makes them from untrusted numbers. |
@@ -49,7 +49,9 @@ A call that names a skill fails with `UnknownSkill` if the course doesn't have i
 
 **Rates that you set carry over to later fits.** A fit counts the typical rates as five observations of each rate. The ones that you last set for a skill take their place in all of its later fits, each group's too. So a fit with no answers gives your rates, as far as its limits allow. Fitted rates never take that place by themselves.
 
-`set_rates` leaves nobody's answers out, so give it rates from other students, such as last term's. To restore a course after a restart, record its answers and `fit` again. Saving `rates(skill)` and setting them would judge students by their own answers.
+`set_rates` leaves nobody's answers out, so give it rates from other students, such as last term's. Saving `rates(skill)` and setting them would judge students by their own answers, in later fits too.
+
+**To restore a course, keep your own log and replay it in order.** Histories have no days, and no call returns the days. So a course that's rebuilt from `history` has no reviews, and can tell a student to stop while skills are due. Log the answers with their days, the rates that you set and the restarts of reviews. Log your fits too, since their place among the other calls decides the rates. Then make a new course in the same way, and repeat those calls.
 
 **One history's weight in a fit has a limit.** It's 20 answers, or if it's more, a tenth of the number of histories that the fit is given, rounded down. Empty histories don't count, and each group's fit counts for itself. A longer history is still used whole and in order, but all that it contributes is multiplied by the limit over its length. A fit finds the best rates by those weights. Its `answers`, its `log_likelihood` and all chances take every answer in full. One student can still sway a small class, where 20 answers are a large share.
 

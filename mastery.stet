@@ -259,7 +259,8 @@ pub fn Course.restart_reviews(edit self, student: Str, skill: Str, day: Day) fai
   if @book.students().position(student) is some(seat) { @diary.restart(seat, number, day) }
 }
 
-// The student's answers for this skill, oldest first.
+// The student's answers for this skill, oldest first. They have no days, so they can't restore a
+// course's reviews. For that, keep your own log of calls, and replay it in order.
 pub fn Course.history(self, student: Str, skill: Str) -> [Answer] fails UnknownSkill {
   claim fails == not @syllabus.names.has(skill)
   claim if succeeds and @syllabus.names.position(skill) is some(number) {
