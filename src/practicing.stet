@@ -194,6 +194,8 @@ fn fit_without(sorted: Sorted, left_out: Group?, baseline: Rates, options: FitOp
   claim result.answers == histories_without(sorted.entries, left_out).sum(history => history.size)
 
   roll = sorted.without(left_out)
+
+  // A fit counts right and wrong answers, which add up to the histories' sizes.
   proof counting.answers_are_right_or_wrong(
     roll.counts,
     histories_without(sorted.entries, left_out),
