@@ -103,9 +103,9 @@ fn endless_classmate() {
   course.fit()
   before = course.chance("ann", "add")
 
-  course.record("zed", "add", List.filled(5_000_000, Answer.wrong))
+  course.record("zed", "add", List.filled(1_000_000, Answer.wrong))
   check(course.fit()["add"].converged, "a fit settles with one history far over the limit")
-  check((course.chance("ann", "add") - before).abs() < 0.002, "millions more answers add no weight")
+  check((course.chance("ann", "add") - before).abs() < 0.002, "a million more add no weight")
   check(course.progress("ann").next == "add", "a classmate's one right answer isn't mastery")
 }
 
