@@ -138,7 +138,7 @@ These are proved of the code that callers run, for any input, provided that the 
 **Reviews**
 - A review day is the one that the rules above give for all of the student's sittings (src/sittings.stet). Only `record_on` and `restart_reviews` can change it.
 - `restart_reviews` replaces just that student's sittings for that skill, if they have any, and its day is then the review day. It changes no history, chance, status or other review day. It fails only if the skill is unknown, and then changes nothing.
-- A gap is never longer than the days from one pass to another have earned, with no lapse in between.
+- Only days from one pass to another, with no lapse in between, can make a gap longer than the shortest.
 - `progress_on` and `report_on` give the same chances and statuses as `progress`. What's due, what's next and the day to come back are as described above.
 - A skill is set aside just when the rule above says so. Being set aside changes no chance, status or review day, nor what's due, nor the day to come back.
 - A skill that's set aside can still be next, but only if every other ready skill is set aside too, and every other due one is set aside or waiting for a due prerequisite.
@@ -194,6 +194,7 @@ Its peak is about 540 MB, of which about 410 MB is one report. To do without tha
 - Recording is quickest for the skill that the student began last, and for names of up to 15 bytes. It takes 8 s if students switch among all their skills at random (add `restless`), and 5 s with names of about 40 bytes (add `long-names`).
 - With only AVX2, the fits take 9 s.
 - The fits take about as long with a `max_learn` of 0.999 (add `no-learn-limit`).
+- In a small class where many histories are over the limit on weight, weighing them adds up to 20% to a fit.
 - If a skill already has answers, `set_rates` makes `progress` trace it afresh until the next fit, which is slower.
 
 `tmp/term 100000 dated` runs the same term with every answer dated, over 100 days, and asks for each report and progress with its day. These medians of five were taken in turn, when the machine was slower than for the table above:
