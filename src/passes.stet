@@ -12,7 +12,6 @@
 
 part tables, short_passes, long_passes, products
 
-import arrays
 import ./counting { batches }
 import ./encoding {
   answer_at, digit_size, lead_size, max_short_digits, short_history, size_of, stretch_digits,

@@ -61,8 +61,13 @@ const root_two = 2.0.sqrt()
 
 // The series for log2((1 + z) / (1 - z)) has these times z, z^3, z^5 and so on. Here z is within
 // 0.18 of 0, so the later terms are too small to matter.
-const log_terms =
-  arrays.map([1, 3, 5, 7, 9, 11, 13, 15, 17, 19], odd => 2.0 / (F64(odd) * 2.0.ln()))
+const log_terms = log_series()
+
+fn log_series() -> [F64; 10] {
+  var terms = [0.0; 10]
+  for at in 0..terms.size { terms[at] = 2.0 / (F64(2 * at + 1) * 2.0.ln()) }
+  terms
+}
 
 // The logarithm of a finite number that's 1 or more. Unlike `F64.log2`, this runs in SIMD lanes.
 pub inline fn log2_of(x: F64) -> F64 {
