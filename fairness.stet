@@ -1,6 +1,6 @@
-// Rules 3, 11 and 13 for a whole course: whatever else happens, and however often it's fitted, a
-// right answer never leaves a student worse off than a wrong one would, gives an earlier review day
-// or sets a skill aside.
+// Proves that whatever else happens in a course, and however often it's fitted, a right answer
+// never leaves a student worse off than a wrong one would, gives an earlier review day or sets a
+// skill aside.
 
 part of mastery
 

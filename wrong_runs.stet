@@ -1,5 +1,5 @@
-// Rule 9 for a whole course: after a fit with the default options, a long enough run of wrong
-// answers brings a student's chance below 0.8, whatever anybody answered before it.
+// Proves that after a course is fitted with the default options, a long enough run of wrong answers
+// brings a student's chance below 0.8, whatever anybody answered before it.
 
 part of mastery
 
