@@ -1,17 +1,10 @@
 // What a fit gives weight to, through the calls that a user has.
 
-import mastery { Answer, Course, FitOptions, Rates, Skill }
+import mastery { Answer, Course, FitOptions, Rates }
 import random
 import ../src/grouping { group_of }
 import ../src/plain { answers, rates_from }
-
-const typical = Rates { prior: 0.3, learn: 0.1, guess: 0.2, slip: 0.1 }
-
-fn new_course() -> Course {
-  Course([Skill { name: "counting" }, Skill { name: "adding", needs: ["counting"] }])
-}
-
-fn expect_near(found: F64, wanted: F64) { expect (found - wanted).abs() < 0.002 }
+import ./small_course { expect_near, new_course, true_or_false, typical }
 
 // The wanted rates are in the order prior, learn, guess and slip.
 fn expect_rates(rates: Rates, wanted: [F64; 4]) {
@@ -124,8 +117,6 @@ test "no history weighs more than its fit's limit, in any class or group" (seed:
   expect (fit.log_likelihood - plain.log_likelihood(fit.rates, histories)).abs() < 1e-7
 }
 
-const true_or_false = Rates { prior: 0.1, learn: 0.05, guess: 0.5, slip: 0.1 }
-
 test "a fit keeps the rates that were set for a skill that nobody has begun" {
   var course = class_with_zed(30, 20)
   course.set_rates("adding", true_or_false)
@@ -158,6 +149,31 @@ test "set rates count as five observations in each fit, and fitted rates don't r
 
   course.record("ann", "adding", answers("111"))
   expect_near(course.chance("ann", "adding"), 0.491)
+}
+
+test "set rates meet the limit on weight, and can be taken back" {
+  var course = class_with_zed(30, 0)
+  course.record("s30", "counting", answers("0".repeat(200)))
+  course.set_rates("counting", true_or_false)
+  var taken_back = copy course
+
+  fit = course.fit()["counting"]
+  expect_rates(fit.rates, [0.170, 0.211, 0.309, 0.015])
+  expect fit.answers == 383 and (fit.log_likelihood + 223.4).abs() < 0.1
+
+  taken_back.set_rates("counting", typical)
+  expect_rates(taken_back.fit()["counting"].rates, [0.222, 0.214, 0.279, 0.016])
+}
+
+test "a set rate above the limit counts at its own value" {
+  (learn, fitted) = each((0.6, [0.188, 0.095, 0.036, 0.108]), (0.3, [0.188, 0.047, 0.036, 0.104]))
+  var course = new_course()
+  for number in 0..3 {
+    course.record("s{number}", "counting", answers("0".repeat(10)))
+  }
+
+  course.set_rates("counting", Rates { prior: 0.3, learn, guess: 0.25, slip: 0.1 })
+  expect_rates(course.fit()["counting"].rates, fitted)
 }
 
 type Topic = counting | adding

@@ -38,6 +38,31 @@ test "a restart can be on any day, and is for one student and one skill" {
   expect course.progress_on("bo", 0).come_back == 33
 }
 
+test "gaps grow afresh after a restart" {
+  var course = new_course()
+  give(edit course, "counting", "1".repeat(20), 0)
+  give(edit course, "counting", "11", 30)
+  expect review_days(course)[0] == 90
+
+  course.restart_reviews("ann", "counting", 40)
+  give(edit course, "counting", "11", 100)
+  expect review_days(course)[0] == 103
+  give(edit course, "counting", "11", 110)
+  expect review_days(course)[0] == 130
+}
+
+test "after a restart on a later day, a due skill no longer waits for that prerequisite" {
+  var course = new_course()
+  give(edit course, "counting", "111", 0)
+  give(edit course, "adding", "111", 0)
+  before = course.progress_on("ann", 3)
+  expect due_skills(before) == "counting adding" and before.next == "counting"
+
+  course.restart_reviews("ann", "counting", 50)
+  after = course.progress_on("ann", 3)
+  expect due_skills(after) == "adding" and after.next == "adding" and after.come_back == 3
+}
+
 test "a restart empties that day's sitting too" {
   var course = new_course()
   give(edit course, "counting", "000001", 5)

@@ -4,7 +4,9 @@ import mastery { Course, Day, EarlierDay, Skill, Spacing, UnknownSkill }
 import sim
 import tasks
 import ../src/plain { answers }
-import ./small_course { due_skills, give, new_course, review_days }
+import ./small_course {
+  due_skills, expect_near, give, new_course, review_days, true_or_false, typical,
+}
 
 test "gaps grow" {
   var course = new_course()
@@ -103,6 +105,36 @@ test "a skill isn't under review while a prerequisite isn't mastered" {
   expect due_skills(progress) == "" and progress.next == "counting" and progress.come_back is none
 }
 
+test "new rates that take a prerequisite's mastery away stop the reviews, until it's back" {
+  var course = new_course()
+  give(edit course, "counting", "111", 0)
+  give(edit course, "adding", "111", 0)
+  course.set_rates("counting", true_or_false)
+  lost = course.progress_on("ann", 5)
+  expect lost.skills[0].status is :ready and lost.skills[1].status is :mastered
+  expect_near(lost.skills[0].chance, 0.523)
+  expect review_days(course) == [3, 3, none]
+  expect due_skills(lost) == "" and lost.next == "counting" and lost.come_back is none
+
+  course.set_rates("counting", typical)
+  back = course.progress_on("ann", 5)
+  expect due_skills(back) == "counting adding" and back.next == "counting" and back.come_back == 3
+}
+
+test "a right answer that masters a skill can bring the day to come back nearer" {
+  var course = new_course()
+  give(edit course, "shapes", "111", 0)
+  give(edit course, "shapes", "11", 30)
+  give(edit course, "counting", "11", 30)
+  before = course.progress_on("ann", 30)
+  expect before.skills[0].status is :ready and before.next == "counting" and before.come_back == 90
+  expect_near(before.skills[0].chance, 0.919)
+
+  give(edit course, "counting", "1", 30)
+  after = course.progress_on("ann", 30)
+  expect after.skills[0].status is :mastered and after.next == "adding" and after.come_back == 33
+}
+
 test "prerequisites count all the way down" {
   var course = Course([
     Skill { name: "a" },
@@ -144,6 +176,16 @@ test "the caller chooses the gaps and the run" {
   expect review_days(course)[0] == 17
   give(edit course, "counting", "0", 7)
   expect review_days(course)[0] == 7
+}
+
+test "one answer a day passes a review only if the run is 1" {
+  (spacing, review_day, due, next) =
+    each((Spacing {}, 0, "counting", "counting"), (Spacing { run: 1 }, 87, "", "adding"))
+  var course = new_course(spacing)
+  for day in 0..30 { give(edit course, "counting", "1", day) }
+  progress = course.progress_on("ann", 29)
+  expect progress.skills[0].status is :mastered and progress.skills[0].review_day == review_day
+  expect due_skills(progress) == due and progress.next == next
 }
 
 test "choices that are out of range are refused as a bad bar is" {

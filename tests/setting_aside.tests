@@ -110,6 +110,18 @@ test "when everything is set aside, due still comes before ready" {
   expect advice(course, 3) == ("counting adding shapes", "counting")
 }
 
+test "when everything is set aside and two are due, the earlier review is next" {
+  var course = new_course()
+  give(edit course, "shapes", "1".repeat(20), 0)
+  give(edit course, "counting", "1".repeat(20), 1)
+  for skill in ["counting", "adding", "shapes"] { give(edit course, skill, "00000", 4) }
+  expect advice(course, 4) == ("counting adding shapes", "shapes")
+
+  progress = course.progress_on("ann", 4)
+  expect due_skills(progress) == "counting shapes" and progress.skills[1].status is :ready
+  expect review_days(course)[0] == 4 and review_days(course)[2] == 3 and progress.come_back == 3
+}
+
 test "a later sitting ends it, even when the earlier day is asked for" {
   var course = new_course()
   give(edit course, "counting", "000001", 0)

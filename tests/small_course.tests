@@ -1,7 +1,10 @@
-// A course of three skills with one student, ann, for tests of the calls that take a day.
+// A course of three skills, and helpers for testing it. The student is ann unless another is named.
 
-import mastery { Bar, Course, DatedProgress, Skill, Spacing }
+import mastery { Bar, Course, DatedProgress, Rates, Skill, Spacing }
 import ../src/plain { answers }
+
+pub const typical = Rates { prior: 0.3, learn: 0.1, guess: 0.2, slip: 0.1 }
+pub const true_or_false = Rates { prior: 0.1, learn: 0.05, guess: 0.5, slip: 0.1 }
 
 pub fn new_course(spacing: Spacing = Spacing {}) -> Course {
   skills = [
@@ -25,3 +28,5 @@ pub fn review_days(course: Course) -> List<Int?> {
 pub fn due_skills(progress: DatedProgress) -> Text {
   progress.skills.filter(standing => standing.is_due).map(standing => standing.skill).join(" ")
 }
+
+pub fn expect_near(found: F64, wanted: F64) { expect (found - wanted).abs() < 0.002 }
