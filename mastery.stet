@@ -338,12 +338,7 @@ pub fn Course.progress(self, student: Str) -> Progress {
     }
   }
 
-  evidence = @book.evidence(student)
-  group = grouping.group_of(student)
-  rates = @book.practice.map(practice => practice.group_rates[group])
-  skills = advising.standings(@syllabus, @bar, rates, evidence)
-  prove range_list(0, evidence.size).map(number => evidence[number].meets(@bar, rates[number]))
-    == skills.map(standing => standing.status is :mastered)
+  skills = @standings(student)
   next = advising.choose(skills, _ => false).map(number => skills[number].skill)
   Progress { student, skills, next }
 }
@@ -390,44 +385,19 @@ pub fn Course.progress_on(self, student: Str, today: Day) -> DatedProgress {
     if @syllabus.follows(skills) { result.respects(skills) }
   }
 
-  progress = @progress(student)
-  spec undated = progress
-  is_mastered = progress.skills.map(standing => standing.status is :mastered)
+  standings = @standings(student)
+  is_mastered = standings.map(standing => standing.status is :mastered)
   seat = @book.students().position(student)
-  days = @diary.review_days(seat, is_mastered.size)
-  is_set_aside = @diary.set_aside(seat, is_mastered.size, today)
-  agenda = Agenda(@syllabus, is_mastered, days, is_set_aside, today)
+  agenda = Agenda(@syllabus, is_mastered, @diary.review_days(seat, standings.size), today)
+  is_set_aside = @diary.set_aside(seat, standings.size, today)
+  next = agenda.next(standings, is_set_aside).map(number => standings[number].skill)
 
-  // With nothing set aside, the progress already has the ready skill to choose.
-  chosen = if agenda.next is none and is_set_aside.has(true) {
-    // Having no next skill means that practice can stop, so if there's nothing to choose but skills
-    // that are set aside, the choice is made as if none were.
-    advising.choose(progress.skills, number => is_set_aside[number]) else agenda.first
-  } else {
-    agenda.next
-  }
-
-  // This moves the names, since a copy of each would allocate.
-  var skills = List<DatedStanding>()
-  skills.reserve_exact(days.size)
-  for number, standing in take progress.skills {
-    Standing { skill, chance, answers, status } = take standing
-    skills.push(DatedStanding {
-      skill,
-      chance,
-      answers,
-      status,
-      review_day: days[number],
-      is_due: agenda.is_due[number],
-      is_set_aside: is_set_aside[number],
-    })
-  }
-
-  next = chosen.map(number => skills[number].skill) else progress.next
+  spec undated = standings
+  skills = with_reviews(standings, agenda, is_set_aside)
   dated = DatedProgress { student, skills, next, come_back: agenda.come_back }
-  prove dated.skills.map(standing => standing.review_day) == days
+  prove identical(dated.standings(), undated)
   prove dated.skills.map(standing => standing.is_set_aside) == is_set_aside
-  prove @adds_reviews(undated, agenda, today, dated)
+  prove @has_reviews(dated, agenda, today)
   proof needs_by_name(@syllabus, dated)
   dated
 }
@@ -443,4 +413,55 @@ pub fn Course.report_on(self, today: Day) -> List<DatedProgress> {
     @book.students().size,
     seat => @progress_on(@book.students().key_at(seat), today),
   )
+}
+
+// Where the student stands on each skill, in the syllabus's order. This and `advising.standings`
+// are inline because `progress` is a little quicker that way.
+inline fn Course.standings(self, student: Str) -> List<Standing> {
+  claim @are_standings_of(student, result)
+  claim advising.respects_prerequisites(@syllabus, result) and advising.has_no_dead_end(result)
+
+  evidence = @book.evidence(student)
+  group = grouping.group_of(student)
+  rates = @book.practice.map(practice => practice.group_rates[group])
+  prove every number, own in evidence {
+    own.meets(@bar, rates[number]) == @is_mastered(student, number)
+  }
+
+  standings = advising.standings(@syllabus, @bar, rates, evidence)
+  prove range_list(0, evidence.size).map(number => evidence[number].meets(@bar, rates[number]))
+    == standings.map(standing => standing.status is :mastered)
+  standings
+}
+
+// This takes the standings so that it can move their names, since a copy of each would allocate.
+fn with_reviews(
+  take standings: List<Standing>,
+  agenda: Agenda,
+  is_set_aside: [Bool],
+) -> List<DatedStanding> {
+  claim result.size == standings.size
+  claim every number, dated in result {
+    identical(dated.undated(), standings[number])
+      and dated.review_day == agenda.days[number]
+      and dated.is_due == agenda.is_due[number]
+      and dated.is_set_aside == is_set_aside[number]
+  }
+
+  var all = List<DatedStanding>()
+  all.reserve_exact(standings.size)
+  for number, standing in take standings {
+    Standing { skill, chance, answers, status } = take standing
+    all.push(DatedStanding {
+      skill,
+      chance,
+      answers,
+      status,
+      review_day: agenda.days[number],
+      is_due: agenda.is_due[number],
+      is_set_aside: is_set_aside[number],
+    })
+  }
+
+  all
 }

@@ -68,19 +68,23 @@ spec fn Course.is_mastered(self, student: Str, number: Int) -> Bool {
     and not @bar.suspects_guessing(@book.practice[number].rates_for(student), history.size, rights)
 }
 
-// All that a Progress says, in terms of the student's histories, their rates and the bar.
+// All that some standings say, in terms of the student's histories, their rates and the bar.
+spec fn Course.are_standings_of(self, student: Str, standings: [Standing]) -> Bool {
+  mastered = standings.map(standing => standing.status is :mastered)
+  standings.size == @syllabus.needs.size and every number, standing in standings {
+    standing.skill == @syllabus.names.key_at(number)
+      and standing.answers == @book.given(student, number).size
+      and identical(standing.chance, @traced_chance(student, number))
+      and mastered[number] == @is_mastered(student, number)
+      and (standing.status is :ready)
+        == (not mastered[number] and @syllabus.is_unlocked(mastered, number))
+  }
+}
+
+// All that a Progress says.
 spec fn Course.is_progress_of(self, student: Str, progress: Progress) -> Bool {
-  mastered = progress.skills.map(standing => standing.status is :mastered)
   progress.student == student
-    and progress.skills.size == @syllabus.needs.size
-    and (every number, standing in progress.skills {
-      standing.skill == @syllabus.names.key_at(number)
-        and standing.answers == @book.given(student, number).size
-        and identical(standing.chance, @traced_chance(student, number))
-        and mastered[number] == @is_mastered(student, number)
-        and (standing.status is :ready)
-          == (not mastered[number] and @syllabus.is_unlocked(mastered, number))
-    })
+    and @are_standings_of(student, progress.skills)
     and if progress.next is some(skill) {
       any number, standing in progress.skills {
         standing.skill == skill
@@ -88,65 +92,41 @@ spec fn Course.is_progress_of(self, student: Str, progress: Progress) -> Bool {
           and advising.is_closest(progress.skills, _ => false, number)
       }
     } else {
-      every is_mastered in mastered { is_mastered }
+      every standing in progress.skills { standing.status is :mastered }
     }
 }
 
-// All that a DatedProgress says. It's what a Progress says, with the reviews that the student's
-// sittings call for.
-spec fn Course.is_dated_progress_of(self, student: Str, today: Int, dated: DatedProgress) -> Bool {
-  any progress: Progress {
-    @is_progress_of(student, progress)
-      and any agenda: Agenda { @adds_reviews(progress, agenda, today, dated) }
-  }
+spec fn DatedStanding.undated(self) -> Standing {
+  Standing { skill: @skill, chance: @chance, answers: @answers, status: @status }
 }
 
-spec fn Course.adds_reviews(
-  self,
-  progress: Progress,
-  agenda: Agenda,
-  today: Int,
-  dated: DatedProgress,
-) -> Bool {
-  mastered = progress.skills.map(standing => standing.status is :mastered)
+spec fn DatedProgress.standings(self) -> [Standing] { @skills.map(each => each.undated()) }
+
+// All that a DatedProgress says. It has the same standings as a Progress, with the reviews that the
+// student's sittings call for.
+spec fn Course.is_dated_progress_of(self, student: Str, today: Int, dated: DatedProgress) -> Bool {
+  dated.student == student
+    and @are_standings_of(student, dated.standings())
+    and any agenda: Agenda { @has_reviews(dated, agenda, today) }
+}
+
+spec fn Course.has_reviews(self, dated: DatedProgress, agenda: Agenda, today: Int) -> Bool {
+  standings = dated.standings()
   is_set_aside = dated.skills.map(standing => standing.is_set_aside)
-  dated.student == progress.student
-    and dated.skills.size == progress.skills.size
-    and dated.skills.size == @syllabus.needs.size
-    and agenda.follows(
-      @syllabus,
-      mastered,
-      dated.skills.map(each => each.review_day),
-      is_set_aside,
-      today,
-    )
+  standings.size == @syllabus.needs.size
+    and agenda.is_for(standings)
+    and agenda.follows(@syllabus, standings.map(standing => standing.status is :mastered), today)
     and (every number, standing in dated.skills {
-      Standing { skill, chance, answers, status } = progress.skills[number]
-      standing.skill == skill
-        and identical(standing.chance, chance)
-        and standing.answers == answers
-        and standing.status == status
-        and standing.review_day == review_day_of(@diary.spacing, @sittings(dated.student, number))
+      own = @sittings(dated.student, number)
+      standing.review_day == review_day_of(@diary.spacing, own)
+        and standing.review_day == agenda.days[number]
         and standing.is_due == agenda.is_due[number]
-        and standing.is_set_aside
-          == sets_aside(@diary.spacing, @sittings(dated.student, number), today)
+        and standing.is_set_aside == sets_aside(@diary.spacing, own, today)
     })
     and dated.come_back == agenda.come_back
-    and if agenda.next is some(number) {
-      dated.next == dated.skills[number].skill
-    } else if any number, standing in progress.skills {
-      standing.status is :ready and not is_set_aside[number]
-    } {
-      any number, standing in progress.skills {
-        dated.next == standing.skill
-          and standing.status is :ready
-          and not is_set_aside[number]
-          and advising.is_closest(progress.skills, other => is_set_aside[other], number)
-      }
-    } else if agenda.first is some(number) {
-      dated.next == dated.skills[number].skill
-    } else {
-      dated.next == progress.next
+    and any chosen: Int? {
+      agenda.is_next(chosen, standings, is_set_aside)
+        and dated.next == if chosen is some(number) { standings[number].skill } else { none }
     }
 }
 

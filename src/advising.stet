@@ -57,7 +57,7 @@ pub fn Evidence.meets(self, bar: Bar, rates: Rates) -> Bool {
 pub data Standing { skill: Text, chance: F64, answers: Int, status: Status }
 
 // `rates` and `evidence` have an item for each skill, in the syllabus's order, as does the result.
-pub fn standings(
+pub inline fn standings(
   syllabus: Syllabus,
   bar: Bar,
   rates: [Rates],
