@@ -47,17 +47,20 @@ pub spec fn has_word(history: [Answer], digits: Int, word: u32) -> Bool {
     and word_of(history) == word
 }
 
-pub data Counts { histories: Int = 0, rights: Int = 0, wrongs: Int = 0 }
+// How many histories and answers there are. These are Ints, or F64s once each has its weight.
+pub data Counts<Number: Plain> { histories: Number, rights: Number, wrongs: Number }
+
+const no_counts = Counts<Int> { histories: 0, rights: 0, wrongs: 0 }
 
 // Whether these count each history that isn't empty once, and each answer once.
-pub spec fn Counts.are_of(self, histories: [List<Answer>]) -> Bool {
-  @histories == histories.count(history => history.size > 0)
-    and @rights == histories.sum(history => rights_in(history))
-    and @wrongs == histories.sum(history => history.size - rights_in(history))
+pub spec fn are_counts_of(counts: Counts<Int>, histories: [List<Answer>]) -> Bool {
+  counts.histories == histories.count(history => history.size > 0)
+    and counts.rights == histories.sum(history => rights_in(history))
+    and counts.wrongs == histories.sum(history => history.size - rights_in(history))
 }
 
-pub proof fn answers_are_right_or_wrong(counts: Counts, histories: [List<Answer>]) {
-  require counts.are_of(histories)
+pub proof fn answers_are_right_or_wrong(counts: Counts<Int>, histories: [List<Answer>]) {
+  require are_counts_of(counts, histories)
 
   claim counts.rights + counts.wrongs == histories.sum(history => history.size)
 }
@@ -73,7 +76,7 @@ spec fn is_mark_of(mark: Mark, word: u32, left_out: Group?) -> Bool {
 pub type Census {
   short: [List<Mark>; batches],
   long: List<(Group, Long)>,
-  counts: [Counts; groups],
+  counts: [Counts<Int>; groups],
   pub readonly entries: ProofOnly<List<Entry>>,
 }
   claim every marks in @short {
@@ -104,8 +107,12 @@ pub spec fn are_made_of(longs: [Long], histories: [List<Answer>]) -> Bool {
   longs.size == wanted.size and every at, long in longs { long.is_made_of(wanted[at]) }
 }
 
-spec fn add_up_to(counts: [Counts; groups], left_out: Group?, histories: [List<Answer>]) -> Bool {
-  own = if left_out is some(group) { counts[group] } else { Counts {} }
+spec fn add_up_to(
+  counts: [Counts<Int>; groups],
+  left_out: Group?,
+  histories: [List<Answer>],
+) -> Bool {
+  own = if left_out is some(group) { counts[group] } else { no_counts }
   counts.sum(each => each.histories) - own.histories == histories.count(history => history.size > 0)
     and counts.sum(each => each.rights) - own.rights == histories.sum(history => rights_in(history))
     and counts.sum(each => each.wrongs) - own.wrongs
@@ -118,7 +125,7 @@ pub fn Census.new() -> Census {
   Census {
     short: [List(); batches],
     long: [],
-    counts: [Counts {}; groups],
+    counts: [no_counts; groups],
     entries: proof_only([]),
   }
 }
@@ -176,7 +183,7 @@ spec fn are_in_order(kinds: [Kind]) -> Bool {
 pub type Sorted {
   short: [List<Kind>; batches],
   long: List<(Group, Long)>,
-  counts: [Counts; groups],
+  counts: [Counts<Int>; groups],
   pub readonly entries: ProofOnly<List<Entry>>,
 }
   claim every kinds in @short { are_in_order(kinds) }
@@ -286,15 +293,17 @@ spec fn is_tidy(list: [Repeated]) -> Bool {
 }
 
 // All that a fit is given.
-pub data Roll { short: [List<Repeated>; batches], long: List<Long>, counts: Counts }
+pub data Roll { short: [List<Repeated>; batches], long: List<Long>, counts: Counts<Int> }
 
 // Whether the roll has each of these histories once, and nothing else.
 pub spec fn Roll.is_of(self, histories: [List<Answer>]) -> Bool {
-  @counts.are_of(histories) and are_made_of(@long, histories) and every digits, list in @short {
-    is_tidy(list) and every word: u32 {
-      students_with(list, word) == histories.count(history => has_word(history, digits, word))
+  are_counts_of(@counts, histories)
+    and are_made_of(@long, histories)
+    and every digits, list in @short {
+      is_tidy(list) and every word: u32 {
+        students_with(list, word) == histories.count(history => has_word(history, digits, word))
+      }
     }
-  }
 }
 
 // Every history but those of one group.
@@ -312,7 +321,7 @@ pub fn Sorted.without(self, left_out: Group?) -> Roll {
     short[digits] = kinds_without(@short[digits], left_out)
   }
 
-  own = if left_out is some(group) { @counts[group] } else { Counts {} }
+  own = if left_out is some(group) { @counts[group] } else { no_counts }
   counts = Counts {
     histories: @counts.sum(each => each.histories) - own.histories,
     rights: @counts.sum(each => each.rights) - own.rights,

@@ -5,7 +5,7 @@ import ./counting { Counts }
 import ./model { Gains, Rates }
 import ./packing { Sample }
 import ./passes
-import ./weighing { Weights }
+import ./weighing { Limit, no_limit }
 
 // Something happened `times` out of `chances`.
 pub data Tally { times: F64 = 0.0, chances: F64 = 0.0 }
@@ -20,17 +20,17 @@ pub data Expected {
 
 // Each history counts by its weight in the fit, in the log likelihood too.
 pub fn expected(sample: Sample, rates: Rates) -> Expected {
-  expected_by(sample.weights, sample, rates)
+  expected_by(sample, rates, sample.weighed.limit, sample.weighed.counts)
 }
 
 // The log of the chance of the sample's answers, with every one taken in full.
 pub fn log_likelihood(sample: Sample, rates: Rates) -> F64 {
-  counts = Counts { histories: sample.histories, rights: sample.rights, wrongs: sample.wrongs }
-  expected_by(Weights.full(counts), sample, rates).log_likelihood
+  expected_by(sample, rates, no_limit, weighing.in_full(sample.counts)).log_likelihood
 }
 
-fn expected_by(weights: Weights, sample: Sample, rates: Rates) -> Expected {
-  Weights { limit, histories, rights, wrongs, are_full: _ } = weights
+// The counts have to be the sample's, weighed by this limit.
+fn expected_by(sample: Sample, rates: Rates, limit: Limit, counts: Counts<F64>) -> Expected {
+  Counts { histories, rights, wrongs } = counts
   sums = passes.run(sample, Gains(rates), limit)
   unknown = rights + wrongs - sums.known
 

@@ -55,18 +55,18 @@ pub data Fit {
 type Point { rates: Rates, expected: Expected, baseline: Rates }
 
 pub fn fit(sample: Sample, baseline: Rates, options: FitOptions = FitOptions {}) -> Fit {
-  claim result.answers == sample.rights + sample.wrongs
+  claim result.answers == sample.counts.rights + sample.counts.wrongs
   claim options.allows(result.rates)
 
   peaks = starts(baseline).map(start => climb(sample, baseline, start, options))
   best = peaks.max_by(peak => peak.score()) else panic("there is a peak for each start")
   Fit {
     rates: best.rates,
-    answers: sample.rights + sample.wrongs,
-    log_likelihood: if sample.weights.are_full {
-      best.expected.log_likelihood
-    } else {
+    answers: sample.counts.rights + sample.counts.wrongs,
+    log_likelihood: if sample.weighed.is_any_over {
       expecting.log_likelihood(sample, best.rates)
+    } else {
+      best.expected.log_likelihood
     },
     converged: best.has_settled(options),
   }

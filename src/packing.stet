@@ -3,7 +3,7 @@
 import ./counting { Counts, Repeated, Roll, batches, has_word, students_with }
 import ./encoding { Long, digit_size, long_history, stretch_digits }
 import ./model { Answer }
-import ./weighing { Weights }
+import ./weighing { Weighing }
 
 pub const lanes = 8
 
@@ -39,10 +39,8 @@ pub data Sample {
   batches: [Batch; batches] = [Batch {}; batches],
 
   long: List<LongBlock> = [],
-  histories: Int = 0,
-  rights: Int = 0,
-  wrongs: Int = 0,
-  weights: Weights,
+  counts: Counts<Int>,
+  weighed: Weighing,
 }
 
 // How many students the lanes with this word stand for.
@@ -98,10 +96,10 @@ spec fn hold_each_once(blocks: [LongBlock], longs: [Long]) -> Bool {
 // Whether each of these histories is counted in exactly one lane, and no lane counts anything else.
 // The limit on a history's weight comes from these histories alone, and no single is over it.
 pub spec fn Sample.holds(self, histories: [List<Answer>]) -> Bool {
-  Counts { histories: @histories, rights: @rights, wrongs: @wrongs }.are_of(histories)
-    and @weights.limit == max(20, histories.count(history => history.size > 0) / 10)
+  counting.are_counts_of(@counts, histories)
+    and @weighed.limit == max(20, histories.count(history => history.size > 0) / 10)
     and (every digits, batch in @batches {
-      batch.blocks.is_empty() or (digits + 1) * digit_size - 1 <= @weights.limit
+      batch.blocks.is_empty() or (digits + 1) * digit_size - 1 <= @weighed.limit
     })
     and (every digits, batch in @batches {
       every word: u32 {
@@ -114,12 +112,12 @@ pub spec fn Sample.holds(self, histories: [List<Answer>]) -> Bool {
 }
 
 pub fn pack(take roll: Roll) -> Sample {
-  claim result.rights == roll.counts.rights and result.wrongs == roll.counts.wrongs
+  claim result.counts == roll.counts
   claim every histories: List<List<Answer>> {
     if roll.is_of(histories) { result.holds(histories) }
   }
 
-  weights = Weights.limited(roll)
+  weighed = Weighing(roll)
   var short = [Batch {}; batches]
   for digits in 0..batches {
     invariant every done in 0..digits {
@@ -129,15 +127,14 @@ pub fn pack(take roll: Roll) -> Sample {
     }
 
     // The passes give a single its full weight, so those that may get less go with the repeated.
-    short[digits] = if weighing.may_exceed(digits, weights.limit) {
+    short[digits] = if weighing.may_exceed(digits, weighed.limit) {
       Batch { repeated: pack_repeated(roll.short[digits]) }
     } else {
       pack_short(roll.short[digits])
     }
   }
 
-  Counts { histories, rights, wrongs } = roll.counts
-  Sample { batches: short, long: pack_long(take roll.long), histories, rights, wrongs, weights }
+  Sample { batches: short, long: pack_long(take roll.long), counts: roll.counts, weighed }
 }
 
 fn pack_short(kinds: [Repeated]) -> Batch {

@@ -47,9 +47,9 @@ fn expect_round_trip(histories: [List<Answer>]) {
   given = histories.filter(history => not history.is_empty()).map(history => marks(history))
   sample = sample_of(histories)
   expect unpack(sample).sorted() == given.sorted()
-  expect sample.histories == given.size
-  expect sample.rights == given.sum(history => history.count("1"))
-  expect sample.wrongs == given.sum(history => history.count("0"))
+  expect sample.counts.histories == given.size
+  expect sample.counts.rights == given.sum(history => history.count("1"))
+  expect sample.counts.wrongs == given.sum(history => history.count("0"))
 }
 
 fn coin_flips(edit rng: random.Rng, count: Size) -> List<Answer> {

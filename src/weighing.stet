@@ -9,6 +9,10 @@ pub type Limit = Int where it >= min_limit
 
 const min_limit = 20
 
+// No history is this long, so with this limit every answer counts in full, and the passes need no
+// separate case for that.
+pub const no_limit = Int.max_value()
+
 // In a large class, the limit is one answer for this many histories.
 const histories_per_answer = 10
 
@@ -28,51 +32,44 @@ pub inline fn may_exceed(digits: Size, limit: Limit) -> Bool {
   (digits + 1) * digit_size - 1 > limit
 }
 
-// A limit, and what some histories and their answers come to when each has its weight.
-pub data Weights {
-  limit: Limit,
-  histories: F64,
-  rights: F64,
-  wrongs: F64,
-  are_full: Bool = true,  // Whether no history is over the limit.
-}
-
-// Takes every answer in full.
-pub fn Weights.full(counts: Counts) -> Weights {
-  Weights {
-    limit: Int.max_value(),
+// The counts as they are when no history is over the limit.
+pub fn in_full(counts: Counts<Int>) -> Counts<F64> {
+  Counts {
     histories: F64(counts.histories),
     rights: F64(counts.rights),
     wrongs: F64(counts.wrongs),
   }
 }
 
-pub fn Weights.limited(roll: Roll) -> Weights {
+// A fit's limit, and what its counts come to when each history has its weight.
+pub data Weighing { limit: Limit, counts: Counts<F64>, is_any_over: Bool }
+
+pub fn Weighing.new(roll: Roll) -> Weighing {
   claim result.limit == max(20, roll.counts.histories / 10)
 
   limit = max(min_limit, roll.counts.histories / histories_per_answer)
-  var weights = Weights { ..Weights.full(roll.counts), limit }
+  var weighed = Weighing { limit, counts: in_full(roll.counts), is_any_over: false }
   for digits, kinds in roll.short {
     if not may_exceed(digits, limit) { continue }
     for Repeated { word, students } in kinds {
-      weights.drop_excess(students, size_of(word, digits), encoding.rights_in_word(word))
+      weighed.drop_excess(students, size_of(word, digits), encoding.rights_in_word(word))
     }
   }
 
   for long in roll.long {
-    weights.drop_excess(1, size_of(long.lead, long.digits), long.rights())
+    weighed.drop_excess(1, size_of(long.lead, long.digits), long.rights())
   }
 
-  weights
+  weighed
 }
 
 // Takes back the part of a history that doesn't count.
-fn Weights.drop_excess(edit self, students: Int, size: Int, rights: Int) {
+fn Weighing.drop_excess(edit self, students: Int, size: Int, rights: Int) {
   if size <= @limit { return }
 
-  @are_full = false
+  @is_any_over = true
   excess = F64(students) - weight_of(students, size, @limit)
-  @histories -= excess
-  @rights -= excess * F64(rights)
-  @wrongs -= excess * F64(size - rights)
+  @counts.histories -= excess
+  @counts.rights -= excess * F64(rights)
+  @counts.wrongs -= excess * F64(size - rights)
 }
