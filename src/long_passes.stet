@@ -134,16 +134,17 @@ inline fn add_long(
   before = totals
   var total = [0.0; lanes], exponents = [0.0; lanes]
   var backs = Backs {
-    weight: [0.0; lanes],
+    hindsight: [0.0; lanes],
     known_first: totals.known_first,
     known: totals.known,
     known_right: totals.known_right,
   }
 
+  // Starting the hindsight from the history's weight multiplies all of its sums by that weight.
   for k in 0..lanes {
     total[k] = 1.0 + fronts.odds[k]
-    backs.weight[k] = weights[k] / total[k]
-    totals.unknown_after[k] += backs.weight[k]
+    backs.hindsight[k] = weights[k] / total[k]
+    totals.unknown_after[k] += backs.hindsight[k]
     exponents[k] = fronts.shifts[k] * shift_bits
   }
 
@@ -279,9 +280,9 @@ inline fn Backs.cross(
   claim @are_before(number, last, paths)
 
   first = number * stretch_digits
-  var weight = copy @weight
-  for k in 0..lanes { weight[k] *= trail.scale[k] }
-  @weight = if_within(block, first, weight, @weight)
+  var hindsight = copy @hindsight
+  for k in 0..lanes { hindsight[k] *= trail.scale[k] }
+  @hindsight = if_within(block, first, hindsight, @hindsight)
 
   for at in reverse 0..stretch_digits {
     invariant every k, path in paths {
@@ -296,7 +297,7 @@ inline fn Backs.cross(
     digits = digits_at(block.stretches[number], at)
 
     earlier = @before(trail.odds[at], digits, steps)
-    @weight = if_within(block, first + at, earlier.weight, @weight)
+    @hindsight = if_within(block, first + at, earlier.hindsight, @hindsight)
     @known = if_within(block, first + at, earlier.known, @known)
     @known_right = if_within(block, first + at, earlier.known_right, @known_right)
   }

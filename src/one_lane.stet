@@ -54,14 +54,14 @@ pub spec fn Path.odds(self, steps: Int) -> F64 {
 }
 
 // What the backward pass carries.
-pub data Back { weight: F64, known_first: F64, known: F64, known_right: F64 }
+pub data Back { hindsight: F64, known_first: F64, known: F64, known_right: F64 }
 
 pub spec fn Back.before(self, odds: F64, step: Step) -> Back {
   Back {
-    weight: @weight * step.gain,
+    hindsight: @hindsight * step.gain,
     known_first: @known_first,
-    known: @weight.mul_add(odds.mul_add(step.gain, step.known), @known),
-    known_right: @weight.mul_add(
+    known: @hindsight.mul_add(odds.mul_add(step.gain, step.known), @known),
+    known_right: @hindsight.mul_add(
       odds.mul_add(step.rights * step.gain, step.known_right),
       @known_right,
     ),
@@ -70,10 +70,10 @@ pub spec fn Back.before(self, odds: F64, step: Step) -> Back {
 
 pub spec fn Back.before_lead(self, start: F64, lead: Step) -> Back {
   Back {
-    weight: @weight,
-    known_first: @weight.mul_add(lead.gain * start, @known_first),
-    known: @weight.mul_add(lead.known, @known),
-    known_right: @weight.mul_add(lead.known_right, @known_right),
+    hindsight: @hindsight,
+    known_first: @hindsight.mul_add(lead.gain * start, @known_first),
+    known: @hindsight.mul_add(lead.known, @known),
+    known_right: @hindsight.mul_add(lead.known_right, @known_right),
   }
 }
 
@@ -83,7 +83,7 @@ pub spec fn Path.back(self, left: Int) -> Back {
   decreases @steps.size - left
 
   if left == @steps.size {
-    return Back { weight: 1.0, known_first: 0.0, known: -0.0, known_right: -0.0 }
+    return Back { hindsight: 1.0, known_first: 0.0, known: -0.0, known_right: -0.0 }
   }
 
   @back(left + 1).before(@odds(left), @steps[left])
@@ -142,7 +142,7 @@ pub spec fn Path.unwound(self, back: Back, steps: Int) -> Back {
   require 0 <= steps <= @steps.size
 
   if @ends_stretch(steps) {
-    Back { ..back, weight: back.weight * @unscaled(steps).scale() }
+    Back { ..back, hindsight: back.hindsight * @unscaled(steps).scale() }
   } else {
     back
   }
@@ -211,7 +211,7 @@ pub spec fn Share.plus_long(self, path: Path, weight: F64) -> Share {
   end = path.scaled(path.steps.size)
   total = 1.0 + end.odds
   last = Back {
-    weight: weight / total,
+    hindsight: weight / total,
     known_first: @known_first,
     known: @known,
     known_right: @known_right,
@@ -220,7 +220,7 @@ pub spec fn Share.plus_long(self, path: Path, weight: F64) -> Share {
   first = path.long_back(last, 0).before_lead(path.start, path.lead)
   Share {
     known_first: first.known_first,
-    unknown_after: @unknown_after + last.weight,
+    unknown_after: @unknown_after + last.hindsight,
     known: first.known,
     known_right: first.known_right,
     product: @product.times_long(total, end.shifts * shift_bits, weight),

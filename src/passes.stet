@@ -1,12 +1,15 @@
 // The forward and backward passes, with a separate history in each SIMD lane.
 //
 // The forward pass finds the odds of knowing before each answer, given the earlier ones. The
-// backward pass finds a weight for each answer, such that odds * weight is the chance of knowing at
-// that answer, given the whole history. Nothing is forgotten, so the weight is just the product of
-// the gains from there on, over 1 + the final odds. Neither pass divides for each answer.
+// backward pass finds each answer's *hindsight*, such that odds * hindsight is the chance of
+// knowing at that answer, given the whole history. Nothing is forgotten, so the hindsight is just
+// the product of the gains from there on, over 1 + the final odds. Neither pass divides for each
+// answer.
 //
 // Both take a digit of four answers at a time, and look up what it does in tables of 16 floats,
 // which is a single instruction with AVX-512.
+//
+// A *weight* is always a history's weight in the fit, from weighing.stet.
 //
 // Each lane is proved to do just what one_lane.stet says, whatever is in the lanes beside it.
 
@@ -167,14 +170,14 @@ inline fn forward(odds: Row, digits: Digits, steps: Steps) -> Row {
   after
 }
 
-// What the backward pass carries: each lane's weight, and its sums for the answers so far.
-type Backs { weight: Row, known_first: Row, known: Row, known_right: Row }
+// What the backward pass carries: each lane's hindsight, and its sums for the answers so far.
+type Backs { hindsight: Row, known_first: Row, known: Row, known_right: Row }
 
 spec fn Backs.lane(self, k: Int) -> Back {
   require 0 <= k < lanes
 
   Back {
-    weight: @weight[k],
+    hindsight: @hindsight[k],
     known_first: @known_first[k],
     known: @known[k],
     known_right: @known_right[k],
@@ -198,9 +201,9 @@ inline fn Backs.before(self, odds: Row, digits: Digits, steps: Steps) -> Backs {
     known = odds[k].mul_add(gain, look_up(steps.known, digits[k]))
     known_right =
       odds[k].mul_add(look_up(steps.gain_right, digits[k]), look_up(steps.known_right, digits[k]))
-    earlier.known[k] = @weight[k].mul_add(known, @known[k])
-    earlier.known_right[k] = @weight[k].mul_add(known_right, @known_right[k])
-    earlier.weight[k] = @weight[k] * gain
+    earlier.known[k] = @hindsight[k].mul_add(known, @known[k])
+    earlier.known_right[k] = @hindsight[k].mul_add(known_right, @known_right[k])
+    earlier.hindsight[k] = @hindsight[k] * gain
   }
 
   earlier
@@ -219,10 +222,10 @@ inline fn Backs.before_lead(self, digits: Digits, leads: Leads) -> Backs {
 
   var first = self
   for k in 0..lanes {
-    (weight, lead) = (@weight[k], digits[k])
-    first.known_first[k] = weight.mul_add(look_up(leads.known_first, lead), @known_first[k])
-    first.known[k] = weight.mul_add(look_up(leads.known, lead), @known[k])
-    first.known_right[k] = weight.mul_add(look_up(leads.known_right, lead), @known_right[k])
+    (hindsight, lead) = (@hindsight[k], digits[k])
+    first.known_first[k] = hindsight.mul_add(look_up(leads.known_first, lead), @known_first[k])
+    first.known[k] = hindsight.mul_add(look_up(leads.known, lead), @known[k])
+    first.known_right[k] = hindsight.mul_add(look_up(leads.known_right, lead), @known_right[k])
   }
 
   first

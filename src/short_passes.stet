@@ -220,7 +220,7 @@ inline fn pass_short<digits>(
 
   // The backward pass only takes its share at the end, so that it needn't wait for the division.
   var own = Backs {
-    weight: [1.0; lanes],
+    hindsight: [1.0; lanes],
     known_first: [0.0; lanes],
     known: [-0.0; lanes],
     known_right: [-0.0; lanes],

@@ -6,9 +6,9 @@ type Table = [F64; 16]
 
 inline fn look_up(table: Table, digits: u64) -> F64 { table[Int(digits & 15)] }
 
-// What each digit does. It takes odds of x to x * gain + lift. With a weight of w after it, the
-// chances of knowing at its answers add up to w * (x * gain + known) * digit_size, and at its right
-// ones to w * (x * gain_right + known_right).
+// What each digit does. It takes odds of x to x * gain + lift. With a hindsight of h after it, the
+// chances of knowing at its answers add up to h * (x * gain + known) * digit_size, and at its right
+// ones to h * (x * gain_right + known_right).
 type Steps { gain: Table, lift: Table, known: Table, gain_right: Table, known_right: Table }
 
 // The same for each lead. The odds before it are always the starting ones, so they're included.
