@@ -1,18 +1,9 @@
 import random
 import ./src/plain { answers, rates_from }
 import ./src/grouping
-import ./src/simulating
-
-// The skills are listed out of order, so that a mix-up of their numbers would show.
-fn arithmetic(bar: Bar = Bar {}) -> Course {
-  skills = [
-    Skill { name: "multiply", needs: ["add"] },
-    Skill { name: "count" },
-    Skill { name: "add", needs: ["count"] },
-  ]
-
-  Course(skills, bar)
-}
+import ./src/simulating { drawn_answers }
+import ./tests/courses { arithmetic, typical }
+import ./tests/drawing { Action, AtMost, Student, Topic, drawn_skills }
 
 test "a student who keeps answering right is led through the course, and then told to stop" {
   var course = arithmetic(), path = List<Text>()
@@ -52,7 +43,6 @@ test "a skill that the course doesn't have is refused" {
 }
 
 test "a new course judges everyone by typical rates" {
-  typical = Rates { prior: 0.3, learn: 0.1, guess: 0.2, slip: 0.1 }
   expect arithmetic().rates("add") == typical and arithmetic().rates_for("ann", "add") == typical
 }
 
@@ -87,10 +77,8 @@ test "a lucky guess isn't mastery, even if the class seems to learn at once" {
   // as it allows.
   var course = arithmetic(), rng = random.new(1)
   for student in 0..300 {
-    for at in 0..10 {
-      is_right = rng.chance(if at == 0 { 0.3 } else { 0.7 })
-      course.record("{student}", "count", [if is_right { :right } else { :wrong }])
-    }
+    course.record("{student}", "count", drawn_answers(edit rng, 1, 0.3))
+    course.record("{student}", "count", drawn_answers(edit rng, 9, 0.7))
   }
 
   course.record("ann", "count", answers(each("1000000000", "0000000001")))
@@ -204,7 +192,7 @@ test "a run that's as long as the proof asks for brings a chance below 0.8" {
 }
 
 type Percent = Int where 1 <= it <= 99
-type FewAnswers = List<Answer> where it.size <= 40
+type FewAnswers = AtMost<Answer, 40>
 
 // A course in which Ann has given these answers at counting.
 fn counting_at(rates: Rates, bar: Percent, history: [Answer]) -> Course {
@@ -246,8 +234,7 @@ test "at any rates, enough right answers give mastery and enough wrong ones take
   }
 }
 
-type ShortHistory = List<Answer> where it.size <= 12
-type FewHistories = List<ShortHistory> where 1 <= it.size <= 5
+type FewHistories = List<AtMost<Answer, 12>> where 1 <= it.size <= 5
 
 // Ann's answers and her class's, then a default fit, and then a long run of wrong answers from her.
 fn after_wrong_run(class: FewHistories, own: FewAnswers) -> Course {
@@ -301,11 +288,7 @@ test "a lucky first answer doesn't cost a student their mastery" {
   expect chance_after_fit(answers("10001101"), []) >= chance_after_fit(answers("00001101"), [])
 }
 
-type Student = ann | bo
-type Topic = count | add | multiply
-type Action = record(Student, Topic, List<Answer>) | set_rates(Topic, [u8; 4]) | fit
-
-fn as_call(action: Action, is_improved: Bool) -> Call {
+fn as_call(action: Action<List<Answer>>, is_improved: Bool) -> Call {
   match action {
     :record(student, topic, given) => {
       var own = copy given
@@ -317,10 +300,10 @@ fn as_call(action: Action, is_improved: Bool) -> Call {
   }
 }
 
-type FewActions = List<Action> where it.size <= 30
-
 // The proof of this is about calls that return, so this shows that they do.
-test "right answers do no harm, whatever calls come between them" (actions: FewActions) {
+test "right answers do no harm, whatever calls come between them" (
+  actions: AtMost<Action<List<Answer>>, 30>,
+) {
   (better, calls) =
     (actions.map(each => as_call(each, true)), actions.map(each => as_call(each, false)))
   (more, less) = progress_both_ways(arithmetic(), better, calls, "ann")
@@ -331,10 +314,13 @@ test "right answers do no harm, whatever calls come between them" (actions: FewA
 }
 
 type Early = Int where 0 <= it <= 12
-type DatedAction = undated(Action) | dated(Action, Early) | restart(Student, Topic, Early)
-type DatedActions = List<DatedAction> where it.size <= 30
 
-fn as_dated_calls(actions: DatedActions, is_improved: Bool) -> List<Call> {
+type DatedAction =
+  | undated(Action<List<Answer>>)
+  | dated(Action<List<Answer>>, Early)
+  | restart(Student, Topic, Early)
+
+fn as_dated_calls(actions: [DatedAction], is_improved: Bool) -> List<Call> {
   actions.map(each => match each {
     :undated(action) => as_call(action, is_improved)
     :dated(action, day) => match as_call(action, is_improved) {
@@ -347,7 +333,7 @@ fn as_dated_calls(actions: DatedActions, is_improved: Bool) -> List<Call> {
 
 // The same goes for this proof.
 test "right answers bring no review forward and set nothing aside, whatever calls come between them" (
-  actions: DatedActions,
+  actions: AtMost<DatedAction, 30>,
   today: Early,
 ) {
   (better, calls) = (as_dated_calls(actions, true), as_dated_calls(actions, false))
@@ -360,7 +346,7 @@ test "right answers bring no review forward and set nothing aside, whatever call
 
 data Entry { student: Text, skill: Text, answer: Answer }
 
-test "a course agrees with one plain log of answers" (actions: List<Action>) {
+test "a course agrees with one plain log of answers" (actions: List<Action<List<Answer>>>) {
   var course = arithmetic(), log = List<Entry>(), students = List<Text>()
   for action in actions {
     match action {
@@ -467,11 +453,8 @@ test "a course agrees with a plain one, as students move among many skills" (see
   set_time_limit(120s)
 
   var rng = random.new(seed)
-  skills = List.filled_by(if rng.chance(0.1) { 80 } else { 1 + rng.below(20) }, number => Skill {
-    name: "s{number}",
-    needs: List.filled_by(rng.below(min(number, 3) + 1), _ => "s{rng.below(number)}"),
-  })
-
+  skills =
+    drawn_skills(edit rng, if rng.chance(0.1) { 80 } else { 1 + rng.below(20) }, most_needs: 3)
   bar = Bar { chance: 0.05 + 0.9 * rng.float(), right_answers: rng.below(4) }
   var course = Course(skills, bar), model = PlainCourse { syllabus: Syllabus(skills) }
   favorites = List.filled_by(1 + rng.below(12), _ => "s{rng.below(skills.size)}")
@@ -493,9 +476,7 @@ test "a course agrees with a plain one, as students move among many skills" (see
       }
       else => {
         size = rng.choice([0, 1, 1, 1, 2, 15, 30, 31, 32]) else 0
-        right_share = rng.float()
-        given =
-          List.filled_by(size, _ => if rng.chance(right_share) { Answer.right } else { :wrong })
+        given = drawn_answers(edit rng, size, rng.float())
         course.record(student, skill, given)
         model.histories.get_or_insert((student, skill), []).extend(given)
       }

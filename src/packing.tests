@@ -3,6 +3,7 @@ import ./counting { Census }
 import ./encoding { digit_size }
 import ./model { Answer }
 import ./plain { sample_of }
+import ./simulating { drawn_answers }
 
 fn marks(history: [Answer]) -> Text {
   history.map(answer => if answer is :right { "1" } else { "0" }).join("")
@@ -52,10 +53,6 @@ fn expect_round_trip(histories: [List<Answer>]) {
   expect sample.counts.wrongs == given.sum(history => history.count("0"))
 }
 
-fn coin_flips(edit rng: random.Rng, count: Size) -> List<Answer> {
-  List.filled_by(count, _ => if rng.chance(0.5) { Answer.right } else { :wrong })
-}
-
 test "each history is counted in exactly one lane, whole and in order" (
   histories: List<List<Answer>>,
 ) {
@@ -66,7 +63,7 @@ test "no history is lost at the edge of a block" {
   var rng = random.new(1), histories = List<List<Answer>>()
   (shortest, sizes) = each((1, 40), (1, 3), (28, 4), (32, 40))
   for _ in 0..each(0, 1, 7, 8, 9, 15, 16, 17, 32, 33, 900) {
-    histories.push(coin_flips(edit rng, shortest + rng.below(sizes)))
+    histories.push(drawn_answers(edit rng, shortest + rng.below(sizes), 0.5))
   }
 
   expect_round_trip(histories)
@@ -81,7 +78,7 @@ test "leaving a group out gives exactly the lanes that its absence would" {
   var rng = random.new(2), all = Census(), others = Census()
   longest = each(1, 12, 60)
   for _ in 0..900 {
-    (group, history) = (u8(rng.below(3)), coin_flips(edit rng, 1 + rng.below(longest)))
+    (group, history) = (u8(rng.below(3)), drawn_answers(edit rng, 1 + rng.below(longest), 0.5))
     all.add(group, history)
     if group != 1 { others.add(group, history) }
   }

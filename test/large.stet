@@ -60,7 +60,7 @@ fn interleaved_log() {
 
       student = if number % 2 == 0 { "s{number}" } else { "someone.at.a.school.example/{number}" }
       skill = "skill{current[number]}"
-      answer: Answer = if rng.chance(F64(number) / F64(students)) { :right } else { :wrong }
+      answer = simulating.drawn_answer(edit rng, F64(number) / F64(students))
       course.record(student, skill, [answer])
       given.get_or_insert((student, skill), []).push(answer)
     }

@@ -4,7 +4,9 @@ import mastery { Answer, Course, FitOptions, Rates }
 import random
 import ../src/grouping { group_of }
 import ../src/plain { answers, rates_from }
-import ./small_course { expect_near, new_course, true_or_false, typical }
+import ../src/simulating { drawn_answers }
+import ./drawing { Action, AtMost, Student, Topic }
+import ./courses { arithmetic, expect_near, small_course, true_or_false, typical }
 
 // The wanted rates are in the order prior, learn, guess and slip.
 fn expect_rates(rates: Rates, wanted: [F64; 4]) {
@@ -17,7 +19,7 @@ const class_d: [Str] = ["111", "01111", "0010111", "1001001111"]
 
 // The students take class D's histories in turn, at counting, and Zed gives only wrong answers.
 fn class_with_zed(students: Size, wrongs: Size) -> Course {
-  var course = new_course()
+  var course = small_course()
   for number in 0..students {
     course.record("s{number}", "counting", answers(class_d[number % class_d.size]))
   }
@@ -58,21 +60,16 @@ test "the limit grows with the class" {
 // Up to 500 students, who share a few histories. Some of those are empty, and the others fall on
 // both sides of the limit. One more student has a history of their own, which may be far over it.
 fn record_drawn_class(edit course: Course, edit rng: random.Rng, skill: Str) {
-  shared = List.filled_by(5, _ => drawn_history(edit rng, rng.choice([0, 10, 32, 55]) else 0))
+  shared = List.filled_by(5, _ => {
+    longest = rng.choice([0, 10, 32, 55]) else 0
+    drawn_answers(edit rng, rng.below(longest + 1), rng.float())
+  })
+
   for number in 0..rng.below(if rng.chance(0.5) { 20 } else { 500 }) {
     course.record("s{number}", skill, shared[rng.below(shared.size)])
   }
 
-  course.record("zed", skill, drawn_history(edit rng, 100))
-}
-
-fn drawn_history(edit rng: random.Rng, longest: Size) -> List<Answer> {
-  right_share = rng.float()
-  List.filled_by(rng.below(longest + 1), _ => if rng.chance(right_share) {
-    Answer.right
-  } else {
-    :wrong
-  })
+  course.record("zed", skill, drawn_answers(edit rng, rng.below(101), rng.float()))
 }
 
 // Checks that no nearby rates within the default limits are better, by the plain model.
@@ -107,7 +104,7 @@ fn expect_best_fits(course: Course, skill: Str, student: Str, baseline: Rates) {
 test "no history weighs more than its fit's limit, in any class or group" (seed: u32) {
   set_time_limit(120s)
 
-  var course = new_course(), rng = random.new(seed)
+  var course = small_course(), rng = random.new(seed)
   record_drawn_class(edit course, edit rng, "counting")
   fit = course.fit(FitOptions { tolerance: 1e-8 })["counting"]
   expect_best_fits(course, "counting", "s{rng.below(20)}", typical)
@@ -129,7 +126,7 @@ test "a fit keeps the rates that were set for a skill that nobody has begun" {
 }
 
 test "a fit with no answers gives the rates that were last set, within its limits" {
-  var course = new_course()
+  var course = small_course()
   quick = Rates { prior: 0.3, learn: 0.6, guess: 0.25, slip: 0.1 }
   course.set_rates("adding", true_or_false)
   course.set_rates("adding", quick)
@@ -138,7 +135,7 @@ test "a fit with no answers gives the rates that were last set, within its limit
 }
 
 test "set rates count as five observations in each fit, and fitted rates don't replace them" {
-  var course = new_course()
+  var course = small_course()
   course.set_rates("adding", true_or_false)
   course.record("bo", "adding", answers("0101"))
   fits = course.fit()
@@ -167,7 +164,7 @@ test "set rates meet the limit on weight, and can be taken back" {
 
 test "a set rate above the limit counts at its own value" {
   (learn, fitted) = each((0.6, [0.188, 0.095, 0.036, 0.108]), (0.3, [0.188, 0.047, 0.036, 0.104]))
-  var course = new_course()
+  var course = small_course()
   for number in 0..3 {
     course.record("s{number}", "counting", answers("0".repeat(10)))
   }
@@ -176,17 +173,11 @@ test "a set rate above the limit counts at its own value" {
   expect_rates(course.fit()["counting"].rates, fitted)
 }
 
-type Topic = counting | adding
-type Student = ann | bo | cy
-type FewAnswers = List<Answer> where it.size <= 6
-type Action = record(Student, Topic, FewAnswers) | set_rates(Topic, [u8; 4]) | fit
-type FewActions = List<Action> where it.size <= 20
-
 test "whatever calls came before, a fit goes by each skill's last set rates" (
-  actions: FewActions,
+  actions: AtMost<Action<AtMost<Answer, 6>>, 20>,
   asker: Student,
 ) {
-  var course = new_course(), last_set = Map<Topic, Rates>()
+  var course = arithmetic(), last_set = Map<Topic, Rates>()
   for action in actions {
     match action {
       :record(student, topic, given) => course.record(student.name, topic.name, given)

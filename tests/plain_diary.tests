@@ -7,6 +7,8 @@ import mastery {
 import random
 import ../src/plain { rates_from }
 import ../src/plain_reviews { DatedAnswer }
+import ../src/simulating { drawn_answers }
+import ./drawing { drawn_skills }
 
 type PlainDiary {
   skills: List<Skill>,
@@ -70,12 +72,8 @@ fn PlainDiary.progress_on(self, student: Str, today: Int) -> DatedProgress {
   DatedProgress { student, skills, next, come_back: days_under_review.min() }
 }
 
-fn drawn_skills(edit rng: random.Rng) -> List<Skill> {
-  var skills = List.filled_by(1 + rng.below(6), number => Skill {
-    name: "s{number}",
-    needs: List.filled_by(rng.below(min(number, 2) + 1), _ => "s{rng.below(number)}"),
-  })
-
+fn shuffled_skills(edit rng: random.Rng) -> List<Skill> {
+  var skills = drawn_skills(edit rng, 1 + rng.below(6), most_needs: 2)
   rng.shuffle(edit skills)
   skills
 }
@@ -84,7 +82,7 @@ test "advice for a day agrees with a plain version" (seed: u32) {
   set_time_limit(120s)
 
   var rng = random.new(seed)
-  skills = drawn_skills(edit rng)
+  skills = shuffled_skills(edit rng)
   shortest_gap = 1 + rng.below(3)
   spacing = Spacing {
     shortest_gap,
@@ -96,7 +94,7 @@ test "advice for a day agrees with a plain version" (seed: u32) {
   var model = PlainDiary { skills, spacing, undated: Course(skills) }
   for step in 0..80 {
     (student, skill) = ("student{rng.below(2)}", "s{rng.below(skills.size)}")
-    given = List.filled_by(rng.below(5), _ => if rng.chance(0.8) { Answer.right } else { :wrong })
+    given = drawn_answers(edit rng, rng.below(5), 0.8)
     day = step / 4 + rng.below(3)
     match rng.below(40) {
       0 => expect course.fit(FitOptions { max_rounds: 0 })
@@ -141,7 +139,7 @@ test "advice on a bad day agrees with a plain version" (seed: u32) {
   set_time_limit(120s)
 
   var rng = random.new(seed)
-  (skills, spacing) = (drawn_skills(edit rng), Spacing { run: 1 + rng.below(3) })
+  (skills, spacing) = (shuffled_skills(edit rng), Spacing { run: 1 + rng.below(3) })
   var course = Course(skills, Bar {}, spacing)
   var model = PlainDiary { skills, spacing, undated: Course(skills) }
   for skill in skills {
@@ -154,7 +152,7 @@ test "advice on a bad day agrees with a plain version" (seed: u32) {
 
   for step in 0..40 {
     (skill, today) = ("s{rng.below(skills.size)}", 4 + step / 14)
-    given = List.filled_by(rng.below(8), _ => if rng.chance(0.35) { Answer.right } else { :wrong })
+    given = drawn_answers(edit rng, rng.below(8), 0.35)
     course.record_on("ann", skill, given, today)
     model.record_on("ann", skill, given, today)
     expect course.progress_on("ann", today) == model.progress_on("ann", today)

@@ -4,11 +4,11 @@ import mastery { Course, EarlierDay, UnknownSkill }
 import sim
 import tasks
 import ../src/plain { answers }
-import ./small_course { due_skills, give, new_course, review_days }
+import ./courses { due_skills, give, small_course, review_days }
 
 // Day 1100 was typed for day 11.
 fn mistyped() -> Course {
-  var course = new_course()
+  var course = small_course()
   give(edit course, "counting", "111", 10)
   give(edit course, "counting", "11", 1100)
   course
@@ -39,7 +39,7 @@ test "a restart can be on any day, and is for one student and one skill" {
 }
 
 test "gaps grow afresh after a restart" {
-  var course = new_course()
+  var course = small_course()
   give(edit course, "counting", "1".repeat(20), 0)
   give(edit course, "counting", "11", 30)
   expect review_days(course)[0] == 90
@@ -52,7 +52,7 @@ test "gaps grow afresh after a restart" {
 }
 
 test "after a restart on a later day, a due skill no longer waits for that prerequisite" {
-  var course = new_course()
+  var course = small_course()
   give(edit course, "counting", "111", 0)
   give(edit course, "adding", "111", 0)
   before = course.progress_on("ann", 3)
@@ -64,7 +64,7 @@ test "after a restart on a later day, a due skill no longer waits for that prere
 }
 
 test "a restart empties that day's sitting too" {
-  var course = new_course()
+  var course = small_course()
   give(edit course, "counting", "000001", 5)
   expect course.progress_on("ann", 5).skills[0].is_set_aside
   course.restart_reviews("ann", "counting", 5)
@@ -74,7 +74,7 @@ test "a restart empties that day's sitting too" {
 }
 
 test "with no sitting, there's nothing to restart" {
-  var course = new_course()
+  var course = small_course()
   course.record("ann", "counting", answers("111"))
   give(edit course, "shapes", each("", "1"), 0)
   course.restart_reviews("ann", "counting", 5)

@@ -2,7 +2,7 @@
 
 import mastery { Answer, Course, Day, Rates }
 import ../src/plain { answers }
-import ./small_course { due_skills, new_course, review_days }
+import ./courses { due_skills, small_course, review_days }
 
 type Logged = answered(Text, List<Answer>, Day) | set(Text, Rates) | restarted(Text, Day) | fitted
 
@@ -19,7 +19,7 @@ const log: List<Logged> = [
 ]
 
 fn replayed() -> Course {
-  var course = new_course()
+  var course = small_course()
   for entry in log {
     match entry {
       :answered(skill, given, day) => course.record_on("ann", skill, given, day)
@@ -40,7 +40,7 @@ test "a log that's replayed in order brings back reviews, restarts and set rates
 }
 
 test "histories alone bring back no reviews" {
-  var rebuilt = new_course()
+  var rebuilt = small_course()
   for skill in ["counting", "adding", "shapes"] {
     rebuilt.record("ann", skill, replayed().history("ann", skill))
   }

@@ -4,12 +4,12 @@ import mastery { Course, Day, EarlierDay, Skill, Spacing, UnknownSkill }
 import sim
 import tasks
 import ../src/plain { answers }
-import ./small_course {
-  due_skills, expect_near, give, new_course, review_days, true_or_false, typical,
+import ./courses {
+  due_skills, expect_near, give, small_course, review_days, true_or_false, typical,
 }
 
 test "gaps grow" {
-  var course = new_course()
+  var course = small_course()
   give(edit course, "counting", "001111", 10)
   expect review_days(course)[0] == 13
   before = course.progress_on("ann", 12)
@@ -30,7 +30,7 @@ test "gaps grow" {
 }
 
 test "a lapse brings a review forward" {
-  var course = new_course()
+  var course = small_course()
   give(edit course, "counting", "1".repeat(20), 0)
   expect review_days(course)[0] == 3
   give(edit course, "counting", "11", 30)
@@ -49,14 +49,14 @@ test "a lapse brings a review forward" {
 
 test "a placement test starts the count only if it's passed" {
   (marks, review_day) = each(("00", 93), ("0", 93), ("11", 270))
-  var course = new_course()
+  var course = small_course()
   give(edit course, "counting", marks, 0)
   give(edit course, "counting", "1111", 90)
   expect review_days(course)[0] == review_day
 }
 
 test "after a failed placement test, gaps grow from the first pass" {
-  var course = new_course()
+  var course = small_course()
   give(edit course, "counting", "00", 0)
   give(edit course, "counting", "1111", 90)
   give(edit course, "counting", "11", 93)
@@ -64,7 +64,7 @@ test "after a failed placement test, gaps grow from the first pass" {
 }
 
 test "after a lapse, gaps grow from the day that the skill is learned again" {
-  var course = new_course()
+  var course = small_course()
   give(edit course, "counting", "1".repeat(20), 0)
   give(edit course, "counting", "010", 50)
   give(edit course, "counting", "11", 140)
@@ -75,7 +75,7 @@ test "after a lapse, gaps grow from the day that the skill is learned again" {
 }
 
 test "when several are due, the earliest comes first, but after its prerequisites" {
-  var course = new_course(), path = List<Text>()
+  var course = small_course(), path = List<Text>()
   for day, skill in ["adding", "shapes", "counting"] { give(edit course, skill, "111", day) }
   expect review_days(course) == [5, 3, 4]
   expect course.progress_on("ann", 2).next is none and course.progress_on("ann", 2).come_back == 3
@@ -96,7 +96,7 @@ test "when several are due, the earliest comes first, but after its prerequisite
 }
 
 test "a skill isn't under review while a prerequisite isn't mastered" {
-  var course = new_course()
+  var course = small_course()
   give(edit course, "adding", "111", 0)
   give(edit course, "counting", "01", 0)
   progress = course.progress_on("ann", 9)
@@ -106,7 +106,7 @@ test "a skill isn't under review while a prerequisite isn't mastered" {
 }
 
 test "new rates that take a prerequisite's mastery away stop the reviews, until it's back" {
-  var course = new_course()
+  var course = small_course()
   give(edit course, "counting", "111", 0)
   give(edit course, "adding", "111", 0)
   course.set_rates("counting", true_or_false)
@@ -122,7 +122,7 @@ test "new rates that take a prerequisite's mastery away stop the reviews, until 
 }
 
 test "a right answer that masters a skill can bring the day to come back nearer" {
-  var course = new_course()
+  var course = small_course()
   give(edit course, "shapes", "111", 0)
   give(edit course, "shapes", "11", 30)
   give(edit course, "counting", "11", 30)
@@ -152,7 +152,7 @@ test "prerequisites count all the way down" {
 }
 
 test "answers without a day play no part in sittings" {
-  var course = new_course()
+  var course = small_course()
   course.record("ann", "counting", answers("111"))
   progress = course.progress_on("ann", 1000)
   expect progress.skills[0].status is :mastered and progress.skills[0].review_day is none
@@ -167,7 +167,7 @@ test "answers without a day play no part in sittings" {
 }
 
 test "the caller chooses the gaps and the run" {
-  var course = new_course(Spacing { shortest_gap: 7, longest_gap: 10, run: 3 })
+  var course = small_course(Spacing { shortest_gap: 7, longest_gap: 10, run: 3 })
   give(edit course, "counting", "1111", 0)
   expect review_days(course)[0] == 7
   give(edit course, "counting", "11", 7)
@@ -181,7 +181,7 @@ test "the caller chooses the gaps and the run" {
 test "one answer a day passes a review only if the run is 1" {
   (spacing, review_day, due, next) =
     each((Spacing {}, 0, "counting", "counting"), (Spacing { run: 1 }, 87, "", "adding"))
-  var course = new_course(spacing)
+  var course = small_course(spacing)
   for day in 0..30 { give(edit course, "counting", "1", day) }
   progress = course.progress_on("ann", 29)
   expect progress.skills[0].status is :mastered and progress.skills[0].review_day == review_day
@@ -202,13 +202,13 @@ test "a day that's out of range is refused in the same way" {
   day = each(-1, 10_000_001)
   expect Day.of(day) is none
   expect tasks.isolated(() => {
-    var course = new_course()
+    var course = small_course()
     give(edit course, "counting", "1", day)
   }) fails tasks.StopReport { .. }
 }
 
 test "a tie between due skills goes to the first, in a report too" {
-  var course = new_course()
+  var course = small_course()
   give(edit course, "shapes", "111", 0)
   give(edit course, "counting", "111", 0)
   progress = course.progress_on("ann", 3)
@@ -217,7 +217,7 @@ test "a tie between due skills goes to the first, in a report too" {
 }
 
 test "a day that goes backward is refused, unless it has no answers or is for another skill" {
-  var course = new_course()
+  var course = small_course()
   give(edit course, "counting", "111", 5)
   expect give(edit course, "counting", "0", 4) fails EarlierDay { day: 4, latest: 5 }
   expect course.history("ann", "counting") == answers("111")
@@ -236,14 +236,14 @@ test "a refusal names both days" {
 }
 
 test "one student's days don't hold back another's" {
-  var course = new_course()
+  var course = small_course()
   course.record("bo", "counting", [:right])
   give(edit course, "counting", "1", 10_000_000)
   expect course.record_on("bo", "counting", [:right], 0) succeeds
 }
 
 test "with a day too, an unknown skill is refused, and no answers put a student in the report" {
-  var course = new_course()
+  var course = small_course()
   expect give(edit course, "dividing", each("", "1"), 4) fails UnknownSkill { name: "dividing" }
   expect course.students().is_empty()
   give(edit course, "counting", "", 4)
@@ -251,7 +251,7 @@ test "with a day too, an unknown skill is refused, and no answers put a student 
 }
 
 test "answers count toward histories, chances and fits alike, with a day or without" {
-  var dated = new_course(), undated = new_course()
+  var dated = small_course(), undated = small_course()
   for day in 0..200 {
     (student, given) = ("s{day % 23}", answers(["011", "0", "1101", "00"][day % 4]))
     dated.record_on(student, "counting", given, day)

@@ -2,7 +2,7 @@
 
 import mastery { Course, DatedProgress, Spacing }
 import ../src/plain { answers }
-import ./small_course { due_skills, give, new_course, review_days }
+import ./courses { due_skills, give, small_course, review_days }
 
 fn set_aside(progress: DatedProgress) -> Text {
   progress.skills.filter(each => each.is_set_aside).map(each => each.skill).join(" ")
@@ -10,7 +10,7 @@ fn set_aside(progress: DatedProgress) -> Text {
 
 // The student has given twenty right answers for counting, on day 0.
 fn well_begun(spacing: Spacing = Spacing {}) -> Course {
-  var course = new_course(spacing)
+  var course = small_course(spacing)
   give(edit course, "counting", "1".repeat(20), 0)
   course
 }
@@ -49,7 +49,7 @@ test "a student who keeps at it can still pass that day" {
 }
 
 test "a ready skill is passed over too, but only when asked with that day" {
-  var course = new_course()
+  var course = small_course()
   give(edit course, "counting", "000001", 0)
   counting = course.progress_on("ann", 0).skills[0]
   expect counting.status is :ready and counting.chance.to_fixed(3) == "0.431"
@@ -89,7 +89,7 @@ test "a pass takes the caller's run" {
 }
 
 test "a student isn't told to stop because every ready skill is set aside" {
-  var course = new_course()
+  var course = small_course()
   give(edit course, "counting", "00000", 0)
   give(edit course, "shapes", "000001", 0)
   expect advice(course, 0) == ("counting shapes", "shapes")
@@ -111,7 +111,7 @@ test "when everything is set aside, due still comes before ready" {
 }
 
 test "when everything is set aside and two are due, the earlier review is next" {
-  var course = new_course()
+  var course = small_course()
   give(edit course, "shapes", "1".repeat(20), 0)
   give(edit course, "counting", "1".repeat(20), 1)
   for skill in ["counting", "adding", "shapes"] { give(edit course, skill, "00000", 4) }
@@ -123,7 +123,7 @@ test "when everything is set aside and two are due, the earlier review is next" 
 }
 
 test "a later sitting ends it, even when the earlier day is asked for" {
-  var course = new_course()
+  var course = small_course()
   give(edit course, "counting", "000001", 0)
   expect set_aside(course.progress_on("ann", 0)) == "counting"
 
@@ -133,7 +133,7 @@ test "a later sitting ends it, even when the earlier day is asked for" {
 }
 
 test "a locked skill can be set aside" {
-  var course = new_course()
+  var course = small_course()
   give(edit course, "adding", "00000", 0)
   progress = course.progress_on("ann", 0)
   expect set_aside(progress) == "adding" and progress.skills[1].status is :locked
@@ -141,14 +141,14 @@ test "a locked skill can be set aside" {
 }
 
 test "right answers without a day don't bring a skill back" {
-  var course = new_course()
+  var course = small_course()
   give(edit course, "counting", "00000", 0)
   course.record("ann", "counting", answers("11"))
   expect set_aside(course.progress_on("ann", 0)) == "counting"
 }
 
 test "a report shows whose skill is set aside" {
-  var course = new_course()
+  var course = small_course()
   course.record_on("bo", "counting", answers("0000"), 2)
   give(edit course, "counting", "00000", 2)
   course.record("cy", "counting", answers("00000"))

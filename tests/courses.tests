@@ -1,4 +1,4 @@
-// A course of three skills, and helpers for testing it. The student is ann unless another is named.
+// The courses that the tests share, and helpers for them. The student is ann unless one is named.
 
 import mastery { Bar, Course, DatedProgress, Rates, Skill, Spacing }
 import ../src/plain { answers }
@@ -6,7 +6,7 @@ import ../src/plain { answers }
 pub const typical = Rates { prior: 0.3, learn: 0.1, guess: 0.2, slip: 0.1 }
 pub const true_or_false = Rates { prior: 0.1, learn: 0.05, guess: 0.5, slip: 0.1 }
 
-pub fn new_course(spacing: Spacing = Spacing {}) -> Course {
+pub fn small_course(spacing: Spacing = Spacing {}) -> Course {
   skills = [
     Skill { name: "counting" },
     Skill { name: "adding", needs: ["counting"] },
@@ -14,6 +14,17 @@ pub fn new_course(spacing: Spacing = Spacing {}) -> Course {
   ]
 
   Course(skills, Bar {}, spacing)
+}
+
+// A single chain. The skills are listed out of order, so that a mix-up of their numbers would show.
+pub fn arithmetic(bar: Bar = Bar {}) -> Course {
+  skills = [
+    Skill { name: "multiply", needs: ["add"] },
+    Skill { name: "count" },
+    Skill { name: "add", needs: ["count"] },
+  ]
+
+  Course(skills, bar)
 }
 
 pub fn give(edit course: Course, skill: Str, marks: Str, day: Int) {
