@@ -2,7 +2,7 @@ import random
 import ./src/plain { answers, rates_from }
 import ./src/grouping
 import ./src/simulating { drawn_answers }
-import ./tests/courses { arithmetic, typical }
+import ./tests/courses { arithmetic, class_b, course_of, typical }
 import ./tests/drawing { Action, AtMost, Student, Topic, drawn_skills }
 
 test "a student who keeps answering right is led through the course, and then told to stop" {
@@ -50,138 +50,6 @@ test "a course with no skills has nothing to practice" {
   var course = Course([])
   expect course.fit().is_empty() and course.report().is_empty()
   expect course.progress("ann").next is none
-}
-
-test "each skill is fitted to its own answers, and its chances follow the new rates" {
-  var course = arithmetic(), rng = random.new(3)
-  for (skill, guess) in [("count", 0.45), ("multiply", 0.05)] {
-    truth = Rates { prior: 0.2, learn: 0.1, guess, slip: 0.1 }
-    for student, history in simulating.histories(edit rng, truth, 1000, 20) {
-      course.record("{student}", skill, history)
-    }
-
-    course.record("ann", skill, answers("011"))
-  }
-
-  fits = course.fit()
-  expect (fits["count"].rates.guess - 0.45).abs() < 0.05
-  expect (fits["multiply"].rates.guess - 0.05).abs() < 0.05
-  expect fits["add"].answers == 0
-  expect fits.all((skill, fit) => course.rates(skill) == fit.rates)
-  expect course.chance("ann", "count") < 0.6 and course.chance("ann", "multiply") > 0.95
-  expect course.fit() == fits
-}
-
-test "a lucky guess isn't mastery, even if the class seems to learn at once" {
-  // The first question is just harder than the rest, which a fit takes for learning that's as quick
-  // as it allows.
-  var course = arithmetic(), rng = random.new(1)
-  for student in 0..300 {
-    course.record("{student}", "count", drawn_answers(edit rng, 1, 0.3))
-    course.record("{student}", "count", drawn_answers(edit rng, 9, 0.7))
-  }
-
-  course.record("ann", "count", answers(each("1000000000", "0000000001")))
-  course.record("bo", "count", answers("0111101110"))
-  course.fit(FitOptions { max_learn: each(0.3, 0.999) })
-  expect course.progress("ann").next == "count"
-  expect course.progress("bo").next == "add"
-}
-
-// In classes A and B, the first question is the hardest.
-const class_a: [Str] = ["10011111", "00111101", "01111111", "01110111", "01111110"]
-const class_b: [Str] = ["01110110", "01101101", "11011011"]
-const class_c: [Str] = ["11110111", "01001111", "00001011", "00000100", "00100000"]
-
-// A course in which 300 students have taken these histories in turn, at counting.
-fn course_of(class: [Str]) -> Course {
-  var course = Course([Skill { name: "counting" }, Skill { name: "adding", needs: ["counting"] }])
-  for number in 0..300 {
-    course.record("s{number}", "counting", answers(class[number % class.size]))
-  }
-
-  course
-}
-
-test "after a default fit, one lucky guess after ten wrong answers isn't mastery" {
-  var course = course_of(class_a)
-  course.fit()
-  course.record("ann", "counting", answers("00000000001"))
-  progress = course.progress("ann")
-  expect progress.next == "counting"
-  expect progress.skills.map(standing => standing.status) == [:ready, :locked]
-  expect (course.chance("ann", "counting") - 0.755).abs() < 0.002
-}
-
-test "after a default fit, ten wrong answers don't show a chance of nearly 1" {
-  var course = course_of(class_b)
-  course.fit()
-  course.record("ann", "counting", answers("0000000000"))
-  expect (course.chance("ann", "counting") - 0.735).abs() < 0.002
-}
-
-test "a class that seems to learn at once still lets four right answers be mastery" {
-  var course = course_of(class_a)
-  course.fit()
-  course.record("ann", "counting", answers("111"))
-  expect (course.chance("ann", "counting") - 0.934).abs() < 0.002
-  expect course.progress("ann").next == "counting"
-
-  course.record("ann", "counting", [:right])
-  expect (course.chance("ann", "counting") - 0.986).abs() < 0.002
-  expect course.progress("ann").skills[0].status is :mastered
-  expect course.progress("ann").next == "adding"
-}
-
-fn expect_fit(class: [Str], options: FitOptions, rates: Rates) {
-  var course = course_of(class)
-  fit = course.fit(options)["counting"]
-  expect fit.converged and fit.answers == 2400
-  expect (fit.rates.prior - rates.prior).abs() < 0.002
-  expect (fit.rates.learn - rates.learn).abs() < 0.002
-  expect (fit.rates.guess - rates.guess).abs() < 0.002
-  expect (fit.rates.slip - rates.slip).abs() < 0.002
-}
-
-test "the other rates follow a learning rate that's held at its limit" {
-  expect_fit(class_a, FitOptions {}, Rates { prior: 0.007, learn: 0.3, guess: 0.259, slip: 0.106 })
-  expect_fit(class_b, FitOptions {}, Rates { prior: 0.65, learn: 0.3, guess: 0.5, slip: 0.3 })
-  expect_fit(
-    class_a,
-    FitOptions { max_learn: 0.5 },
-    Rates { prior: 0.007, learn: 0.5, guess: 0.194, slip: 0.109 },
-  )
-}
-
-test "a limit that isn't reached changes no rate" {
-  expect_fit(
-    class_a,
-    FitOptions { max_learn: 0.999 },
-    Rates { prior: 0.007, learn: 0.651, guess: 0.174, slip: 0.115 },
-  )
-  expect_fit(
-    class_c,
-    FitOptions { max_learn: each(0.3, 0.999) },
-    Rates { prior: 0.2, learn: 0.088, guess: 0.156, slip: 0.151 },
-  )
-}
-
-test "the limit on learning holds where there are no answers to fit" {
-  var course = arithmetic()
-  course.fit(FitOptions { max_learn: 0.05 })
-  limited = Rates { prior: 0.3, learn: 0.05, guess: 0.2, slip: 0.1 }
-  expect course.rates("count") == limited and course.rates_for("ann", "count") == limited
-}
-
-test "a caller's own rates have no limit on learning" {
-  var course = arithmetic()
-  quick = Rates { prior: 0.3, learn: 0.6, guess: 0.25, slip: 0.1 }
-  course.set_rates("count", quick)
-  expect course.rates_for("ann", "count") == quick
-
-  course.record("ann", "count", answers("0".repeat(20) + "1"))
-  expect (course.chance("ann", "count") - 0.956).abs() < 0.002
-  expect course.progress("ann").skills[0].status is :mastered
 }
 
 // The proof of this is about calls that return, so this shows that they do.
@@ -238,14 +106,10 @@ type FewHistories = List<AtMost<Answer, 12>> where 1 <= it.size <= 5
 
 // Ann's answers and her class's, then a default fit, and then a long run of wrong answers from her.
 fn after_wrong_run(class: FewHistories, own: FewAnswers) -> Course {
-  var course = Course([Skill { name: "count" }])
-  for number in 0..300 {
-    course.record("s{number}", "count", class[number % class.size])
-  }
-
-  course.record("ann", "count", own)
+  var course = course_of(class)
+  course.record("ann", "counting", own)
   course.fit()
-  course.record("ann", "count", List.filled(60 + 10 * own.size, Answer.wrong))
+  course.record("ann", "counting", List.filled(60 + 10 * own.size, Answer.wrong))
   course
 }
 
@@ -253,7 +117,7 @@ test "whatever the class answered, a run of wrong answers brings a chance below 
   class: FewHistories,
   own: FewAnswers,
 ) {
-  expect after_wrong_run(class, own).chance("ann", "count") < 0.8
+  expect after_wrong_run(class, own).chance("ann", "counting") < 0.8
 }
 
 test "one right answer after such a run is mastery only where almost nobody guesses right" (
@@ -261,8 +125,9 @@ test "one right answer after such a run is mastery only where almost nobody gues
   own: FewAnswers,
 ) {
   var course = after_wrong_run(class, own)
-  course.record("ann", "count", [:right])
-  expect not course.lets_ann_stop() or course.rates_for("ann", "count").guess < 0.05
+  course.record("ann", "counting", [:right])
+  expect course.progress("ann").skills[0].status is not :mastered
+    or course.rates_for("ann", "counting").guess < 0.05
 }
 
 // Ann's chance at counting, after a fit to her answers and her classmates'.
