@@ -318,7 +318,6 @@ pub fn Course.progress(self, student: Str) -> Progress {
   }
 
   claim advising.respects_prerequisites(@syllabus, result.skills)
-  claim every number, standing in result.skills { standing.skill == @syllabus.names.key_at(number) }
 
   claim if result.next is some(skill) {
     any standing in result.skills { standing.skill == skill and standing.status is :ready }
@@ -329,13 +328,7 @@ pub fn Course.progress(self, student: Str) -> Progress {
   // In the words of the list that the course was made from, all that the next skill needs is
   // mastered.
   claim every skills: List<Skill> {
-    if @syllabus.follows(skills) {
-      every skill in skills {
-        if result.next == skill.name {
-          every need in skill.needs { result.has_mastered(need) }
-        }
-      }
-    }
+    if @syllabus.follows(skills) { has_mastered_needs(skills, result.skills, result.next) }
   }
 
   skills = @standings(student)

@@ -130,21 +130,21 @@ spec fn Course.has_reviews(self, dated: DatedProgress, agenda: Agenda, today: In
     }
 }
 
-spec fn Progress.has_mastered(self, skill: Str) -> Bool {
-  any standing in @skills { standing.skill == skill and standing.status is :mastered }
-}
-
-spec fn DatedProgress.has_mastered(self, skill: Str) -> Bool {
-  any standing in @skills { standing.skill == skill and standing.status is :mastered }
+// Whether everything that the skill with this name needs is mastered, going by the caller's list.
+spec fn has_mastered_needs(skills: [Skill], standings: [Standing], name: Text?) -> Bool {
+  every skill in skills {
+    if name == skill.name {
+      every need in skill.needs {
+        any standing in standings { standing.skill == need and standing.status is :mastered }
+      }
+    }
+  }
 }
 
 // No skill is next or due while one that it needs isn't mastered.
 spec fn DatedProgress.respects(self, skills: [Skill]) -> Bool {
-  every skill in skills {
-    if @next == skill.name
-        or any standing in @skills { standing.skill == skill.name and standing.is_due } {
-      every need in skill.needs { @has_mastered(need) }
-    }
+  has_mastered_needs(skills, @standings(), @next) and every standing in @skills {
+    if standing.is_due { has_mastered_needs(skills, @standings(), standing.skill) }
   }
 }
 

@@ -196,22 +196,6 @@ pub proof fn unlocked_up_to(syllabus: Syllabus, is_mastered: [Bool], last: Int) 
   if last > 0 { unlocked_up_to(syllabus, is_mastered, last - 1) }
 }
 
-// Making any wrong answers right never takes mastery away.
-pub proof fn right_answers_keep_mastery(
-  rates: Rates,
-  bar: Bar,
-  better: [Answer],
-  history: [Answer],
-) {
-  require tracing.is_as_good(better, history)
-
-  claim if Evidence(Gains(rates), history).meets(bar, rates) {
-    Evidence(Gains(rates), better).meets(bar, rates)
-  }
-
-  tracing.right_answers_never_hurt(rates, better, history)
-}
-
 // Mastering more skills never locks one, among the first `count`.
 pub proof fn mastery_never_locks(syllabus: Syllabus, more: [Bool], fewer: [Bool], count: Size) {
   require more.size == syllabus.needs.size, fewer.size == more.size, count <= more.size

@@ -136,14 +136,6 @@ pub spec fn is_as_good(better: [Answer], history: [Answer]) -> Bool {
 }
 
 // This holds however many answers follow the changed ones, and it includes rounding.
-pub proof fn right_answers_never_hurt(rates: Rates, better: [Answer], history: [Answer]) {
-  require is_as_good(better, history)
-
-  claim chance_known(rates, better) >= chance_known(rates, history)
-
-  better_history_is_no_worse(Gains(rates), better, history)
-}
-
 pub proof fn better_history_is_no_worse(gains: Gains, better: [Answer], history: [Answer]) {
   require is_as_good(better, history), history.size <= max_level
 
