@@ -65,31 +65,12 @@ pub proof fn answers_are_right_or_wrong(counts: Counts<Int>, histories: [List<An
   claim counts.rights + counts.wrongs == histories.sum(history => history.size)
 }
 
-// A short history's word, with its student's group in the byte below.
-type Mark = u64
-
-spec fn is_mark_of(mark: Mark, word: u32, left_out: Group?) -> Bool {
-  mark >> 8 == word and mark & 0xff != left_out
-}
-
-// One skill's histories as digits, each with its student's group.
-pub type Census {
-  short: [List<Mark>; batches],
+// The part of a census that sorting leaves as it is: the long histories, and each group's counts.
+type Ledger {
   long: List<(Group, Long)>,
   counts: [Counts<Int>; groups],
-  pub readonly entries: ProofOnly<List<Entry>>,
+  entries: ProofOnly<List<Entry>>,
 }
-  claim every marks in @short {
-    every mark in marks { mark >> 40 == 0 and mark & 0xff < groups }
-  }
-  claim every digits, marks in @short {
-    every word: u32 {
-      every left_out: Group? {
-        marks.count(mark => is_mark_of(mark, word, left_out))
-          == histories_without(@entries, left_out).count(history => has_word(history, digits, word))
-      }
-    }
-  }
   claim every left_out: Group? {
     are_made_of(longs_without(@long, left_out), histories_without(@entries, left_out))
   }
@@ -119,38 +100,67 @@ spec fn add_up_to(
       == histories.sum(history => history.size - rights_in(history))
 }
 
-pub fn Census.new() -> Census {
-  claim result.entries.is_empty()
-
-  Census {
-    short: [List(); batches],
-    long: [],
-    counts: [no_counts; groups],
-    entries: proof_only([]),
-  }
-}
-
-pub fn Census.add(edit self, group: Group, history: [Answer]) {
+inline fn Ledger.add(edit self, group: Group, history: [Answer]) {
   claim @entries == old @entries + [Entry { group, history }]
 
   @entries = proof_only(@entries + [Entry { group, history }])
-  prove every left_out: Group? {
-    histories_without(@entries, left_out)
-      == histories_without(old @entries, left_out) + if group == left_out { [] } else { [history] }
-  }
-
+  proof one_more_entry(old @entries, Entry { group, history })
   if history.is_empty() { return }
 
   rights = history.count(answer => answer is :right)
   @counts[group].histories += 1
   @counts[group].rights += rights
   @counts[group].wrongs += history.size - rights
+  if history.size / digit_size > max_short_digits { @long.push((group, Long(history))) }
+}
 
+proof fn one_more_entry(entries: [Entry], entry: Entry) {
+  claim every left_out: Group? {
+    histories_without(entries + [entry], left_out)
+      == histories_without(entries, left_out)
+        + if entry.group == left_out { [] } else { [entry.history] }
+  }
+}
+
+// A short history's word, with its student's group in the byte below.
+type Mark = u64
+
+spec fn is_mark_of(mark: Mark, word: u32, left_out: Group?) -> Bool {
+  mark >> 8 == word and mark & 0xff != left_out
+}
+
+// One skill's histories as digits, each with its student's group.
+pub type Census { short: [List<Mark>; batches], ledger: Ledger }
+  claim every marks in @short {
+    every mark in marks { mark >> 40 == 0 and mark & 0xff < groups }
+  }
+  claim every digits, marks in @short {
+    every word: u32 {
+      every left_out: Group? {
+        marks.count(mark => is_mark_of(mark, word, left_out))
+          == histories_without(@entries(), left_out)
+            .count(history => has_word(history, digits, word))
+      }
+    }
+  }
+
+pub spec fn Census.entries(self) -> [Entry] { @ledger.entries }
+
+pub fn Census.new() -> Census {
+  claim result.entries().is_empty()
+
+  ledger = Ledger { long: [], counts: [no_counts; groups], entries: proof_only([]) }
+  Census { short: [List(); batches], ledger }
+}
+
+pub fn Census.add(edit self, group: Group, history: [Answer]) {
+  claim @entries() == (old self).entries() + [Entry { group, history }]
+
+  proof one_more_entry(@entries(), Entry { group, history })
+  @ledger.add(group, history)
   digits = history.size / digit_size
-  if digits <= max_short_digits {
+  if not history.is_empty() and digits <= max_short_digits {
     @short[digits].push(mark_of(word_of(history), group))
-  } else {
-    @long.push((group, Long(history)))
   }
 }
 
@@ -180,35 +190,26 @@ spec fn are_in_order(kinds: [Kind]) -> Bool {
 }
 
 // A census whose equal histories have been counted.
-pub type Sorted {
-  short: [List<Kind>; batches],
-  long: List<(Group, Long)>,
-  counts: [Counts<Int>; groups],
-  pub readonly entries: ProofOnly<List<Entry>>,
-}
+pub type Sorted { short: [List<Kind>; batches], ledger: Ledger }
   claim every kinds in @short { are_in_order(kinds) }
   claim every digits, kinds in @short {
     every word: u32 {
       every left_out: Group? {
-        students_of(kinds, word, left_out)
-          == histories_without(@entries, left_out).count(history => has_word(history, digits, word))
+        students_of(kinds, word, left_out) == histories_without(@entries(), left_out)
+          .count(history => has_word(history, digits, word))
       }
     }
   }
-  claim every left_out: Group? {
-    are_made_of(longs_without(@long, left_out), histories_without(@entries, left_out))
-  }
-  claim every left_out: Group? {
-    add_up_to(@counts, left_out, histories_without(@entries, left_out))
-  }
+
+pub spec fn Sorted.entries(self) -> [Entry] { @ledger.entries }
 
 pub fn Census.sorted(take self) -> Sorted {
-  claim identical(result.entries, @entries)
+  claim identical(result.entries(), @entries())
 
   var short = [List<Kind>(); batches]
   for digits in 0..batches { short[digits] = kinds_of(@short[digits]) }
 
-  Sorted { short, long: @long, counts: @counts, entries: @entries }
+  Sorted { short, ledger: @ledger }
 }
 
 spec fn are_kinds_of(kinds: [Kind], marks: [Mark]) -> Bool {
@@ -308,7 +309,7 @@ pub spec fn Roll.is_of(self, histories: [List<Answer>]) -> Bool {
 
 // Every history but those of one group.
 pub fn Sorted.without(self, left_out: Group?) -> Roll {
-  claim result.is_of(histories_without(@entries, left_out))
+  claim result.is_of(histories_without(@entries(), left_out))
 
   var short = [List<Repeated>(); batches]
   for digits in 0..batches {
@@ -321,16 +322,16 @@ pub fn Sorted.without(self, left_out: Group?) -> Roll {
     short[digits] = kinds_without(@short[digits], left_out)
   }
 
-  own = if left_out is some(group) { @counts[group] } else { no_counts }
+  own = if left_out is some(group) { @ledger.counts[group] } else { no_counts }
   counts = Counts {
-    histories: @counts.sum(each => each.histories) - own.histories,
-    rights: @counts.sum(each => each.rights) - own.rights,
-    wrongs: @counts.sum(each => each.wrongs) - own.wrongs,
+    histories: @ledger.counts.sum(each => each.histories) - own.histories,
+    rights: @ledger.counts.sum(each => each.rights) - own.rights,
+    wrongs: @ledger.counts.sum(each => each.wrongs) - own.wrongs,
   }
 
   var long = List<Long>()
-  for at, pair in @long {
-    invariant long == longs_without(@long[..at], left_out)
+  for at, pair in @ledger.long {
+    invariant long == longs_without(@ledger.long[..at], left_out)
 
     if pair.0 != left_out { long.push(pair.1) }
   }

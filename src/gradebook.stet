@@ -643,13 +643,13 @@ fn Gradebook.refit(self, skill: Size, options: FitOptions) -> Refit {
 fn Gradebook.census(self, skill: Size) -> Census {
   proved require skill < @practice.size and every seat in 0..@students().size { @is_settled(seat) }
 
-  claim result.entries == @entries(skill)
+  claim result.entries() == @entries(skill)
 
   unit = @shelving.units[skill / shelf_size]
   slot = skill % shelf_size
   var census = Census()
   for number, shelf in unit.shelves {
-    invariant census.entries == @entries(skill)[..number]
+    invariant census.entries() == @entries(skill)[..number]
 
     if unit.shelves.get(number + 2 * look_ahead) is some(far) { far.prefetch(slot) }
     if unit.shelves.get(number + look_ahead) is some(near) { @archive.prefetch(near[slot]) }

@@ -149,9 +149,9 @@ pub proof fn own_group_has_no_say(
 // but would let a student's own answers back in.
 pub fn refit(take census: Census, baseline: Rates, options: FitOptions) -> Refit {
   claim identical(result.practice.baseline, baseline)
-  claim result.practice.is_fitted_to(census.entries, options)
+  claim result.practice.is_fitted_to(census.entries(), options)
   claim identical(result.overall.rates, result.practice.rates)
-  claim result.overall.answers == counting.answers_in(census.entries)
+  claim result.overall.answers == counting.answers_in(census.entries())
 
   sorted = census.sorted()
 
@@ -164,12 +164,12 @@ pub fn refit(take census: Census, baseline: Rates, options: FitOptions) -> Refit
   // Students are judged by the groups' fits, so the caller has to hear if one was cut short.
   overall = Fit { ..fits[groups], converged: fits.all(fit => fit.converged) }
   practice = Practice.by_group(baseline, overall.rates, fits[..groups])
-  prove are_fitted_to(practice.rates, histories_without(sorted.entries, none), baseline, options)
+  prove are_fitted_to(practice.rates, histories_without(sorted.entries(), none), baseline, options)
   prove every group, rates in practice.group_rates {
-    are_fitted_to(rates, histories_without(sorted.entries, u8(group)), baseline, options)
+    are_fitted_to(rates, histories_without(sorted.entries(), u8(group)), baseline, options)
   }
 
-  prove practice.is_fitted_to(sorted.entries, options)
+  prove practice.is_fitted_to(sorted.entries(), options)
   Refit { overall, practice }
 }
 
@@ -189,16 +189,21 @@ fn Practice.by_group(baseline: Rates, rates: Rates, fits: [Fit]) -> Practice {
 }
 
 fn fit_without(sorted: Sorted, left_out: Group?, baseline: Rates, options: FitOptions) -> Fit {
-  claim are_fitted_to(result.rates, histories_without(sorted.entries, left_out), baseline, options)
+  claim are_fitted_to(
+    result.rates,
+    histories_without(sorted.entries(), left_out),
+    baseline,
+    options,
+  )
 
-  claim result.answers == histories_without(sorted.entries, left_out).sum(history => history.size)
+  claim result.answers == histories_without(sorted.entries(), left_out).sum(history => history.size)
 
   roll = sorted.without(left_out)
 
   // A fit counts right and wrong answers, which add up to the histories' sizes.
   proof counting.answers_are_right_or_wrong(
     roll.counts,
-    histories_without(sorted.entries, left_out),
+    histories_without(sorted.entries(), left_out),
   )
   fitting.fit(packing.pack(roll), baseline, options)
 }
