@@ -134,7 +134,7 @@ pub inline fn Course.record(edit self, student: Str, skill: Str, answers: [Answe
 
   // Usually the student is known, and is going on with the skill that they began last.
   known = @book.quick_seat(student)
-  if known is some(seat) and @syllabus.names.key_at(@book.open_skill(seat)) == skill {
+  if known is some(seat) and @syllabus.names.key_at(@book.skill_at_desk(seat)) == skill {
     if @book.record_at_desk(seat, answers) { return }
   }
 

@@ -93,15 +93,15 @@ pub inline fn standings(
   for skill, item in evidence {
     invariant every i in 0..skill { is_solid[i] == (met[i] and syllabus.is_unlocked(met, i)) }
 
-    is_open = are_all_set(is_solid, syllabus.needs[skill])
+    is_unlocked = are_all_set(is_solid, syllabus.needs[skill])
 
     is_mastered = item.meets(bar, rates[skill])
-    is_solid[skill] = is_mastered & is_open
+    is_solid[skill] = is_mastered & is_unlocked
     all.push(Standing {
       skill: syllabus.names.key_at(skill),
       chance: item.chance,
       answers: item.answers,
-      status: status_of(is_mastered, is_open),
+      status: status_of(is_mastered, is_unlocked),
     })
   }
 
@@ -118,8 +118,8 @@ fn are_all_set(flags: [Bool], places: [Int]) -> Bool {
 }
 
 // This looks the status up, because a branch would be hard to predict.
-fn status_of(is_mastered: Bool, is_open: Bool) -> Status {
-  [Status.locked, :ready, :mastered, :mastered][2 * Int(is_mastered) + Int(is_open)]
+fn status_of(is_mastered: Bool, is_unlocked: Bool) -> Status {
+  [Status.locked, :ready, :mastered, :mastered][2 * Int(is_mastered) + Int(is_unlocked)]
 }
 
 // Picks the ready skill that's closest to being mastered, and the first of those if there's a tie.

@@ -1,7 +1,7 @@
 // Gathers one skill's histories, counts those that are equal, and leaves out a group's.
 
 import sorted/numbers
-import ./encoding { Long, digit_size, is_long, max_short_digits, word_of }
+import ./encoding { LongHistory, digit_size, is_long, max_short_digits, word_of }
 import ./grouping { Group, groups }
 import ./model { Answer, rights_in }
 
@@ -67,7 +67,7 @@ pub proof fn answers_are_right_or_wrong(counts: Counts<Int>, histories: [List<An
 
 // The part of a census that sorting leaves as it is: the long histories, and each group's counts.
 type Ledger {
-  long: List<(Group, Long)>,
+  long: List<(Group, LongHistory)>,
   counts: [Counts<Int>; groups],
   entries: ProofOnly<List<Entry>>,
 }
@@ -78,12 +78,12 @@ type Ledger {
     add_up_to(@counts, left_out, histories_without(@entries, left_out))
   }
 
-spec fn longs_without(longs: [(Group, Long)], left_out: Group?) -> [Long] {
+spec fn longs_without(longs: [(Group, LongHistory)], left_out: Group?) -> [LongHistory] {
   longs.filter(pair => pair.0 != left_out).map(pair => pair.1)
 }
 
 // Whether these are the long ones among those histories, in order.
-pub spec fn are_made_of(longs: [Long], histories: [List<Answer>]) -> Bool {
+pub spec fn are_made_of(longs: [LongHistory], histories: [List<Answer>]) -> Bool {
   wanted = histories.filter(history => is_long(history))
   longs.size == wanted.size and every at, long in longs { long.is_made_of(wanted[at]) }
 }
@@ -111,7 +111,7 @@ inline fn Ledger.add(edit self, group: Group, history: [Answer]) {
   @counts[group].histories += 1
   @counts[group].rights += rights
   @counts[group].wrongs += history.size - rights
-  if history.size / digit_size > max_short_digits { @long.push((group, Long(history))) }
+  if history.size / digit_size > max_short_digits { @long.push((group, LongHistory(history))) }
 }
 
 proof fn one_more_entry(entries: [Entry], entry: Entry) {
@@ -294,7 +294,7 @@ spec fn is_tidy(list: [Repeated]) -> Bool {
 }
 
 // All that a fit is given.
-pub data Roll { short: [List<Repeated>; batches], long: List<Long>, counts: Counts<Int> }
+pub data Roll { short: [List<Repeated>; batches], long: List<LongHistory>, counts: Counts<Int> }
 
 // Whether the roll has each of these histories once, and nothing else.
 pub spec fn Roll.is_of(self, histories: [List<Answer>]) -> Bool {
@@ -329,7 +329,7 @@ pub fn Sorted.without(self, left_out: Group?) -> Roll {
     wrongs: @ledger.counts.sum(each => each.wrongs) - own.wrongs,
   }
 
-  var long = List<Long>()
+  var long = List<LongHistory>()
   for at, pair in @ledger.long {
     invariant long == longs_without(@ledger.long[..at], left_out)
 

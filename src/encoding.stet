@@ -104,32 +104,32 @@ fn bits_of(answers: [Answer]) -> u32 {
   bits
 }
 
-pub type Long {
+pub type LongHistory {
   pub readonly lead: u8,
   pub readonly digits: Size,
   pub readonly stretches: List<u16>,
 }
   claim @stretches.size == @digits.ceil_div(stretch_digits)
 
-pub spec fn Long.history(self) -> [Answer] { long_history(@lead, @digits, @stretches) }
+pub spec fn LongHistory.history(self) -> [Answer] { long_history(@lead, @digits, @stretches) }
 
-// Whether this is just what `Long.new` makes of the history.
-pub spec fn Long.is_made_of(self, history: [Answer]) -> Bool {
+// Whether this is just what `LongHistory.new` makes of the history.
+pub spec fn LongHistory.is_made_of(self, history: [Answer]) -> Bool {
   @lead == lead_of(history)
     and @digits == history.size / digit_size
     and @stretches.size == @digits.ceil_div(stretch_digits)
     and every at, stretch in @stretches { stretch == stretch_of(history, at) }
 }
 
-pub fn Long.new(history: [Answer]) -> Long {
+pub fn LongHistory.new(history: [Answer]) -> LongHistory {
   claim result.is_made_of(history)
 
   digits = history.size / digit_size
   stretches = List.filled_by(digits.ceil_div(stretch_digits), at => stretch_of(history, at))
-  Long { lead: lead_of(history), digits, stretches }
+  LongHistory { lead: lead_of(history), digits, stretches }
 }
 
-pub fn Long.rights(self) -> Int {
+pub fn LongHistory.rights(self) -> Int {
   rights_in_word(@lead) + @stretches.sum(stretch => stretch.count_ones())
 }
 
@@ -159,7 +159,7 @@ fn stretch_of(history: [Answer], number: Size) -> u16 {
   u16.wrap(bits_of(history[start..min(start + stretch_size, history.size)]))
 }
 
-pub proof fn long_reads_back(long: Long, history: [Answer]) {
+pub proof fn long_reads_back(long: LongHistory, history: [Answer]) {
   require long.is_made_of(history)
 
   claim long.history() == history

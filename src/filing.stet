@@ -19,13 +19,14 @@ fn block_size(answers: Size) -> Size {
 
 // Most students never come back to a skill. So when a short history is closed, it gives up its
 // block and is `snug`, with no room to spare. If it's added to again, it's `roomy` for good.
-type Room = unfiled | roomy | snug | long
+type Storage = unfiled | roomy | snug | long
 
 // This is 16 bytes, so that a student's cards are quick to read. A long history's card only has
-// the number of its Long, as its place.
+// the number of its LongCard, as its place.
 pub type Card {
   odds: F64,
-  bits: u64,  // From the low end, six bits each for the size and the rights, then room and place.
+  // From the low end, six bits each for the size and the rights, then storage and place.
+  bits: u64,
 }
 
 pub fn Card.blank(gains: Gains) -> Card { Card { odds: gains.start, bits: 0 } }
@@ -34,16 +35,16 @@ pub fn Card.is_blank(self) -> Bool { @bits == 0 }
 
 fn Card.size(self) -> Size { Int(@bits & 63) }
 fn Card.rights(self) -> Size { Int((@bits >> 6) & 63) }
-fn Card.room(self) -> Int { Int((@bits >> 12) & 15) }
-fn Card.has(self, room: Room) -> Bool { @room() == Int(room) }
+fn Card.storage(self) -> Int { Int((@bits >> 12) & 15) }
+fn Card.has(self, storage: Storage) -> Bool { @storage() == Int(storage) }
 fn Card.place(self) -> Size { Int(@bits >> 16) }
 
-fn Card.move_to(edit self, room: Room, place: Size) {
-  claim @has(room) and @place() == place
+fn Card.move_to(edit self, storage: Storage, place: Size) {
+  claim @has(storage) and @place() == place
   claim @size() == (old self).size() and @rights() == (old self).rights()
   claim identical(@odds, old @odds)
 
-  @bits = (@bits & 0xfff) | u64(Int(room) << 12) | (u64(place) << 16)
+  @bits = (@bits & 0xfff) | u64(Int(storage) << 12) | (u64(place) << 16)
 }
 
 // Takes account of a short history's next answers, which follow the `earlier` ones.
@@ -56,7 +57,7 @@ inline fn Card.advance(
   require @size() + answers.size < min_block
   proved require @size() == earlier.size and @rights() == rights_in(earlier)
 
-  claim @room() == (old self).room() and @place() == (old self).place()
+  claim @storage() == (old self).storage() and @place() == (old self).place()
   claim @size() == earlier.size + answers.size and @rights() == rights_in(earlier + answers)
   claim if identical(old @odds, plain_odds_after(gains, earlier)) {
     identical(@odds, plain_odds_after(gains, earlier + answers))
@@ -75,7 +76,7 @@ inline fn Card.advance(
 inline fn Card.count(edit self, answers: Size, rights: Size) {
   proved require @size() + answers < 64 and @rights() + rights < 64
 
-  claim @room() == (old self).room() and @place() == (old self).place()
+  claim @storage() == (old self).storage() and @place() == (old self).place()
   claim @size() == (old self).size() + answers and @rights() == (old self).rights() + rights
   claim identical(@odds, old @odds)
 
@@ -86,14 +87,19 @@ inline fn Card.evidence(self) -> Evidence {
   Evidence { chance: tracing.plain_chance(@odds), answers: @size(), right_answers: @rights() }
 }
 
-// A long history, in a block that has `room` for more than its size.
-type Long { label: Label, place: Size, room: Size, size: Size, rights: Size, odds: Odds }
+// A long history, in a block whose `capacity` is more than its size.
+type LongCard { label: Label, place: Size, capacity: Size, size: Size, rights: Size, odds: Odds }
 
-fn Long.after(self, gains: Gains, earlier: ProofOnly<List<Answer>>, answers: [Answer]) -> Long {
+fn LongCard.after(
+  self,
+  gains: Gains,
+  earlier: ProofOnly<List<Answer>>,
+  answers: [Answer],
+) -> LongCard {
   proved require @size == earlier.size and @rights == rights_in(earlier)
   proved require earlier.size + answers.size <= max_level
 
-  claim result.label == @label and result.place == @place and result.room == @room
+  claim result.label == @label and result.place == @place and result.capacity == @capacity
   claim result.size == @size + answers.size and result.rights == rights_in(earlier + answers)
   claim if identical(@odds, odds_after(gains, earlier)) {
     identical(result.odds, odds_after(gains, earlier + answers))
@@ -109,14 +115,14 @@ fn Long.after(self, gains: Gains, earlier: ProofOnly<List<Answer>>, answers: [An
   }
 
   rights = @rights + answers.count(answer => answer is :right)
-  Long { ..self, size: @size + answers.size, rights, odds }
+  LongCard { ..self, size: @size + answers.size, rights, odds }
 }
 
-fn Long.evidence(self) -> Evidence {
+fn LongCard.evidence(self) -> Evidence {
   Evidence { chance: @odds.chance(), answers: @size, right_answers: @rights }
 }
 
-pub type Archive { snug: List<Answer>, pool: Pool, long: List<Long> }
+pub type Archive { snug: List<Answer>, pool: Pool, long: List<LongCard> }
 
 pub fn Archive.new() -> Archive { Archive { snug: [], pool: Pool(), long: [] } }
 
@@ -145,7 +151,7 @@ pub spec fn File.extends(self, before: File, answers: [Answer], gains: Gains) ->
   @answers == before.answers + answers and (@is_traced(gains) or not before.is_traced(gains))
 }
 
-// The history that a card stands for. This is none if the card's counts are wrong, or if its room
+// The history that a card stands for. This is none if the card's counts are wrong, or if its block
 // is anybody else's.
 pub spec fn Archive.file(self, label: Label, card: Card) -> File? {
   opaque
@@ -161,9 +167,9 @@ pub spec fn Archive.file(self, label: Label, card: Card) -> File? {
     loan = try @pool.loans.get(long.place)
     is_valid = long.label == label
       and loan.label == label
-      and loan.size == long.room
-      and long.room % min_block == 0
-      and min_block <= long.size <= loan.answers.size < long.room
+      and loan.size == long.capacity
+      and long.capacity % min_block == 0
+      and min_block <= long.size <= loan.answers.size < long.capacity
       and long.rights == rights_in(loan.answers[..long.size])
     if not is_valid { return none }
     return File {
@@ -482,14 +488,22 @@ fn Archive.make_long(edit self, label: Label, edit card: Card, answers: [Answer]
   claim @has_added(card, old self, old card, label, answers, gains)
 
   size = card.size() + answers.size
-  room = block_size(size)
-  place = @pool.enlarge(card.place(), min_block, card.size(), room, label)
+  capacity = block_size(size)
+  place = @pool.enlarge(card.place(), min_block, card.size(), capacity, label)
   @pool.append(proof_only(place), place + card.size(), answers)
 
   history = @pool.cells[place..place + size]
   prove history == @pool.loans[place].answers
   rights = history.count(answer => answer is :right)
-  @long.push(Long { label, place, room, size, rights, odds: tracing.follow(gains, history) })
+  @long.push(LongCard {
+    label,
+    place,
+    capacity,
+    size,
+    rights,
+    odds: tracing.follow(gains, history),
+  })
+
   card.move_to(:long, @long.size - 1)
   proof others_are_kept(self, old self, label)
 }
@@ -501,10 +515,10 @@ fn Archive.add_to_long(edit self, label: Label, card: Card, answers: [Answer], g
 
   edit long = @long[card.place()]
   spec earlier = @pool.loans[long.place].answers
-  if long.size + answers.size >= long.room {
-    room = block_size(long.size + answers.size)
-    long.place = @pool.enlarge(long.place, long.room, long.size, room, label)
-    long.room = room
+  if long.size + answers.size >= long.capacity {
+    capacity = block_size(long.size + answers.size)
+    long.place = @pool.enlarge(long.place, long.capacity, long.size, capacity, label)
+    long.capacity = capacity
   }
 
   @pool.append(proof_only(long.place), long.place + long.size, answers)
@@ -552,7 +566,10 @@ pub fn Archive.retrace_long(edit self, practice: [Practice]) {
 
   @long = parallel.map(@long, long => {
     gains = practice[long.label.skill].gains[long.label.group]
-    Long { ..long, odds: tracing.follow(gains, @pool.cells[long.place..long.place + long.size]) }
+    LongCard {
+      ..long,
+      odds: tracing.follow(gains, @pool.cells[long.place..long.place + long.size]),
+    }
   })
 }
 

@@ -196,27 +196,28 @@ pub inline fn Gradebook.quick_seat(self, student: Str) -> Size? {
   @desks.quick_number(student)
 }
 
-pub inline fn Gradebook.open_skill(self, seat: Size) -> Size { @desks.at(seat).skill }
+pub inline fn Gradebook.skill_at_desk(self, seat: Size) -> Size { @desks.at(seat).skill }
 
-// Adds answers for the student's open skill, or returns false if that would take any more work.
+// Adds answers to the student's open history, or returns false if that would take any more work.
 pub inline fn Gradebook.record_at_desk(edit self, seat: Size, answers: [Answer]) -> Bool {
   proved require seat < @students().size
 
   claim if result {
-    @has_added(old self, seat, (old self).open_skill(seat), answers)
+    @has_added(old self, seat, (old self).skill_at_desk(seat), answers)
   } else {
     identical(self, old self)
   }
 
-  claim @has_seated(old self, seat, (old self).open_skill(seat)) and @keeps_takers(old self)
-  claim identical(@practice, old @practice) and @open_skill(seat) == (old self).open_skill(seat)
+  claim @has_seated(old self, seat, (old self).skill_at_desk(seat)) and @keeps_takers(old self)
+  claim identical(@practice, old @practice)
+    and @skill_at_desk(seat) == (old self).skill_at_desk(seat)
 
-  spec label = label_of(@shelving, seat, @open_skill(seat))
+  spec label = label_of(@shelving, seat, @skill_at_desk(seat))
   spec card = @shelving.card(seat, label.skill)
   @archive.add_to_open(proof_only(label), proof_only(card), edit @desks.at(seat).end, answers)
 }
 
-// Returns the student's number. A student who is new begins with this skill open.
+// Returns the student's number. A student who is new begins with an open history for this skill.
 pub fn Gradebook.enroll(edit self, student: Str, skill: Size) -> Size {
   proved require skill < @practice.size
 
@@ -318,7 +319,7 @@ pub inline fn Gradebook.record(edit self, seat: Size, skill: Size, answers: [Ans
     @archive.prefetch_open(desk.end)
   }
 
-  if @open_skill(seat) != skill and @shelving.shelf(seat, skill / shelf_size) is some(shelf) {
+  if @skill_at_desk(seat) != skill and @shelving.shelf(seat, skill / shelf_size) is some(shelf) {
     if not @shelving.get(shelf, skill).is_blank() {
       label = Label { seat, skill, group: @shelving.owner(shelf, skill) }
       add(edit @shelving, edit @archive, label, shelf, answers, @practice[skill].gains[label.group])
@@ -329,14 +330,14 @@ pub inline fn Gradebook.record(edit self, seat: Size, skill: Size, answers: [Ans
   @record_in_open(seat, skill, answers)
 }
 
-// The skill is the student's open one, or one that they haven't begun.
+// The skill is the one at the student's desk, or one that they haven't begun.
 fn Gradebook.record_in_open(edit self, seat: Size, skill: Size, answers: [Answer]) {
   proved require @has(seat, skill)
 
   claim @has_added(old self, seat, skill, answers) and identical(@practice, old @practice)
   claim @has_seated(old self, seat, skill)
 
-  if @open_skill(seat) != skill { @begin(seat, skill) }
+  if @skill_at_desk(seat) != skill { @begin(seat, skill) }
   if @record_at_desk(seat, answers) { return }
 
   @settle(seat)
@@ -344,7 +345,7 @@ fn Gradebook.record_in_open(edit self, seat: Size, skill: Size, answers: [Answer
 }
 
 inline fn Gradebook.record_in_settled(edit self, seat: Size, skill: Size, answers: [Answer]) {
-  proved require @has(seat, skill) and @open_skill(seat) == skill and @is_settled(seat)
+  proved require @has(seat, skill) and @skill_at_desk(seat) == skill and @is_settled(seat)
 
   claim @has_added(old self, seat, skill, answers) and identical(@practice, old @practice)
   claim @keeps_takers(old self)
@@ -411,7 +412,7 @@ spec fn keeps_other_files(
 spec fn Gradebook.is_settled(self, seat: Int) -> Bool {
   require 0 <= seat < @desks.names.size
 
-  file_at(@shelving, @archive, seat, @open_skill(seat)) is some(file) and file.is_settled()
+  file_at(@shelving, @archive, seat, @skill_at_desk(seat)) is some(file) and file.is_settled()
 }
 
 // Brings the card of the student's open history up to date.
@@ -442,11 +443,11 @@ inline fn Gradebook.settle(edit self, seat: Size) {
 
 // Closes the student's open history, and opens a new one for this skill.
 fn Gradebook.begin(edit self, seat: Size, skill: Size) {
-  proved require @has(seat, skill) and @open_skill(seat) != skill
+  proved require @has(seat, skill) and @skill_at_desk(seat) != skill
 
   claim @keeps_histories(old self)
     and identical(@practice, old @practice)
-    and @open_skill(seat) == skill
+    and @skill_at_desk(seat) == skill
   claim @has_seated(old self, seat, skill)
 
   desk = @desks.at(seat)
@@ -539,7 +540,7 @@ spec fn Gradebook.is_on_card(
   @has(own, skill) and @archive.shows(@shelving.card(own, skill), evidence)
 }
 
-// What the student's cards say, which is out of date for a skill that's open or stale.
+// What the student's cards say, which is out of date for an open history or a stale skill.
 inline fn Gradebook.read_cards(self, seat: Size?, group: Group) -> List<Evidence> {
   proved require seat is not some(own)
     or (own < @students().size and group == @shelving.seat_groups[own])

@@ -1,7 +1,7 @@
 // Lays separate histories side by side, one in each SIMD lane.
 
 import ./counting { Counts, Repeated, Roll, batches, has_word, students_with }
-import ./encoding { Long, digit_size, long_history, stretch_digits }
+import ./encoding { LongHistory, digit_size, long_history, stretch_digits }
 import ./model { Answer }
 import ./weighing { Weighing }
 
@@ -61,7 +61,7 @@ spec fn RepeatedBlock.repeats_of(self, word: u32) -> Int {
 }
 
 // Whether this lane has the whole of a long history in order, and then only padding.
-pub spec fn LongBlock.has(self, lane: Int, long: Long) -> Bool {
+pub spec fn LongBlock.has(self, lane: Int, long: LongHistory) -> Bool {
   0 <= lane < lanes
     and @leads[lane] == long.lead
     and @digits[lane] == long.digits
@@ -70,14 +70,14 @@ pub spec fn LongBlock.has(self, lane: Int, long: Long) -> Bool {
 }
 
 // So the history that the passes read from a lane is the one that was put there.
-pub proof fn lane_reads_back(block: LongBlock, lane: Int, long: Long, history: [Answer]) {
+pub proof fn lane_reads_back(block: LongBlock, lane: Int, long: LongHistory, history: [Answer]) {
   require block.has(lane, long), long.is_made_of(history)
 
   claim block.history(lane) == history
 }
 
 // Whether the first lanes have these histories, one each, and the rest are padding.
-spec fn have_in_turn(blocks: [LongBlock], longs: [Long]) -> Bool {
+spec fn have_in_turn(blocks: [LongBlock], longs: [LongHistory]) -> Bool {
   blocks.size == longs.size.ceil_div(lanes) and every number, block in blocks {
     every lane in 0..lanes {
       if longs.get(number * lanes + lane) is some(long) {
@@ -89,8 +89,8 @@ spec fn have_in_turn(blocks: [LongBlock], longs: [Long]) -> Bool {
   }
 }
 
-spec fn hold_each_once(blocks: [LongBlock], longs: [Long]) -> Bool {
-  any order: List<Long> { is_permutation(order, longs) and have_in_turn(blocks, order) }
+spec fn hold_each_once(blocks: [LongBlock], longs: [LongHistory]) -> Bool {
+  any order: List<LongHistory> { is_permutation(order, longs) and have_in_turn(blocks, order) }
 }
 
 // Whether each of these histories is counted in exactly one lane, and no lane counts anything else.
@@ -106,7 +106,7 @@ pub spec fn Sample.holds(self, histories: [List<Answer>]) -> Bool {
         batch.students_with(word) == histories.count(history => has_word(history, digits, word))
       }
     })
-    and any longs: List<Long> {
+    and any longs: List<LongHistory> {
       counting.are_made_of(longs, histories) and hold_each_once(@long, longs)
     }
 }
@@ -256,7 +256,7 @@ inline fn RepeatedBlock.fill(edit self, lane: Size, word: u32, repeats: u8) {
 }
 
 // Histories of like length share a block, so that there's little padding.
-fn pack_long(take longs: List<Long>) -> List<LongBlock> {
+fn pack_long(take longs: List<LongHistory>) -> List<LongBlock> {
   claim hold_each_once(result, longs)
 
   longs.sort_by_int(long => -long.digits)
@@ -265,7 +265,7 @@ fn pack_long(take longs: List<Long>) -> List<LongBlock> {
   })
 }
 
-fn pack_block(group: [Long]) -> LongBlock {
+fn pack_block(group: [LongHistory]) -> LongBlock {
   require group.size <= lanes
 
   claim every lane in 0..lanes {
@@ -284,7 +284,7 @@ fn pack_block(group: [Long]) -> LongBlock {
   block
 }
 
-inline fn LongBlock.fill(edit self, lane: Size, long: Long) {
+inline fn LongBlock.fill(edit self, lane: Size, long: LongHistory) {
   proved require lane < lanes
 
   claim @leads == (old @leads).with_item_at(lane, long.lead)

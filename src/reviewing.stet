@@ -44,8 +44,8 @@ pub fn Agenda.new(
     }
   }
 
-  is_open = hold_beneath(syllabus, is_mastered)
-  is_solid = List.filled_by(days.size, skill => is_mastered[skill] and is_open[skill])
+  is_unlocked = hold_beneath(syllabus, is_mastered)
+  is_solid = List.filled_by(days.size, skill => is_mastered[skill] and is_unlocked[skill])
   is_due = List.filled_by(days.size, skill => is_solid[skill] and has_come(days[skill], today))
 
   // A due skill waits for any that are due beneath it, even if they're set aside.

@@ -23,20 +23,20 @@ type Bucket = [u32; bucket_size]
 const vacant = u32.max_value()
 
 // The value is beside the key, so that one read from memory brings both.
-type Entry<T: Plain> { key: Key, value: T }
+type Member<T: Plain> { key: Key, value: T }
 
 pub type Roster<T: Plain> {
   pub readonly names: Set<Text>,
-  entries: List<Entry<T>>,
+  members: List<Member<T>>,
   buckets: List<Bucket>,
   number_mask: u32,  // A slot's low bits.
 }
   // The buckets are left out, since whatever they suggest is checked against its key.
-  claim @entries.size == @names.size
-  claim every number, entry in @entries { entry.key.fits(@names.key_at(number)) }
+  claim @members.size == @names.size
+  claim every number, member in @members { member.key.fits(@names.key_at(number)) }
 
 pub fn Roster.new() -> Roster<T> {
-  Roster { names: Set(), entries: [], buckets: [], number_mask: 0 }
+  Roster { names: Set(), members: [], buckets: [], number_mask: 0 }
 }
 
 // Returns the name's number if it's quick to find. If not, the name may still be on the roster.
@@ -50,9 +50,9 @@ pub inline fn Roster.quick_number(self, name: Str) -> Size? {
 
     // This clears the high bits of a slot that has the same tag, which makes it the smallest.
     number = Int(min(min(slots[0] ^ tag, slots[1] ^ tag), min(slots[2] ^ tag, slots[3] ^ tag)))
-    entry = @entries.get(number) else continue
+    member = @members.get(number) else continue
     proof keys_tell_names_apart(key, name, @names.key_at(number))
-    is_same = entry.key == key and (name.size <= max_packed or @names.key_at(number) == name)
+    is_same = member.key == key and (name.size <= max_packed or @names.key_at(number) == name)
     return if is_same { number } else { none }
   }
 
@@ -65,7 +65,7 @@ pub fn Roster.number(self, name: Str) -> Size? {
   @quick_number(name) else @names.position(name)
 }
 
-pub inline fn Roster.at(self, number: Size) -> edit T { @entries[number].value }
+pub inline fn Roster.at(self, number: Size) -> edit T { @members[number].value }
 
 // Adds a new name, and returns its number.
 pub fn Roster.add(edit self, name: Str, value: T) -> Size {
@@ -79,20 +79,20 @@ pub fn Roster.add(edit self, name: Str, value: T) -> Size {
   }
 
   @names.add(name)
-  @entries.push(Entry { key: Key(name), value })
-  if @entries.size * slots_per_name <= @buckets.size * bucket_size {
-    @place(@entries.size - 1)
+  @members.push(Member { key: Key(name), value })
+  if @members.size * slots_per_name <= @buckets.size * bucket_size {
+    @place(@members.size - 1)
   } else {
     @buckets = List.filled(max(1, 2 * @buckets.size), [vacant; bucket_size])
     @number_mask = u32(@buckets.size * bucket_size / slots_per_name - 1)
-    for number in 0..@entries.size { @place(number) }
+    for number in 0..@members.size { @place(number) }
   }
 
-  @entries.size - 1
+  @members.size - 1
 }
 
 fn Roster.place(edit self, number: Size) {
-  (bucket, tag) = @home(@entries[number].key)
+  (bucket, tag) = @home(@members[number].key)
   for probe in 0..min(probes, @buckets.size) {
     if edit @buckets[bucket ^ probe].first_where(slot => slot == vacant) is some(slot) {
       slot = tag | u32(number)

@@ -27,7 +27,7 @@ test "names that differ in one byte, or only in size, are told apart" {
 test "a long name isn't mistaken for another with the same key" {
   var roster = Roster<Int>()
   _ = roster.add("a name of over 15 bytes", 0)
-  roster.entries[0].key = Key("another of over 15 bytes")
+  roster.members[0].key = Key("another of over 15 bytes")
   roster.place(0)
   expect roster.number("another of over 15 bytes") is none
 }

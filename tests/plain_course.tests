@@ -92,9 +92,9 @@ fn PlainCourse.expect_same(self, course: Course, student: Str) {
     chances[number] >= @bar.chance and rights >= @bar.right_answers and not is_guessing
   })
 
-  var is_open = List<Bool>()
+  var is_unlocked = List<Bool>()
   for needs in @syllabus.needs {
-    is_open.push(needs.all(need => is_mastered[need] and is_open[need]))
+    is_unlocked.push(needs.all(need => is_mastered[need] and is_unlocked[need]))
   }
 
   skills = List.filled_by(names.size, number => Standing {
@@ -103,7 +103,7 @@ fn PlainCourse.expect_same(self, course: Course, student: Str) {
     answers: @history(student, names[number]).size,
     status: if is_mastered[number] {
       :mastered
-    } else if is_open[number] {
+    } else if is_unlocked[number] {
       :ready
     } else {
       :locked
