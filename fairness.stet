@@ -134,10 +134,10 @@ spec fn Course.is_ahead_of(self, other: Course, student: Str) -> Bool {
     and @has_sittings_as_good_as(other)
     and every number in 0..@syllabus.needs.size {
       @book.takers(number) == other.book.takers(number)
-        and identical(@book.practice[number].baseline, other.book.practice[number].baseline)
+        and identical(@book.calibrations[number].baseline, other.book.calibrations[number].baseline)
         and identical(
-          @book.practice[number].rates_for(student),
-          other.book.practice[number].rates_for(student),
+          @book.calibrations[number].rates_for(student),
+          other.book.calibrations[number].rates_for(student),
         )
         and tracing.is_as_good(@book.given(student, number), other.book.given(student, number))
         and every name: Text {
@@ -279,14 +279,14 @@ fn fit_both(edit ahead: Course, edit behind: Course, options: FitOptions, studen
   behind.fit(options)
   prove every number in 0..ahead.syllabus.needs.size {
     identical(
-      ahead.book.practice[number].rates_for(student),
-      behind.book.practice[number].rates_for(student),
+      ahead.book.calibrations[number].rates_for(student),
+      behind.book.calibrations[number].rates_for(student),
     )
   } by {
-    practicing.own_group_has_no_say(
-      ahead.book.practice[number],
+    calibrating.own_group_has_no_say(
+      ahead.book.calibrations[number],
       (old ahead).book.entries(number),
-      behind.book.practice[number],
+      behind.book.calibrations[number],
       (old behind).book.entries(number),
       grouping.group_of(student),
       options,
@@ -329,7 +329,7 @@ proof fn ahead_keeps_mastery(ahead: Course, behind: Course, student: Str) {
         >= model.rights_in(behind.book.given(student, number))
   } by {
     tracing.better_history_is_no_worse(
-      Gains(ahead.book.practice[number].rates_for(student)),
+      Gains(ahead.book.calibrations[number].rates_for(student)),
       ahead.book.given(student, number),
       behind.book.given(student, number),
     )

@@ -18,7 +18,7 @@ import ./src/fitting
 import ./src/gradebook { Gradebook }
 import ./src/grouping
 import ./src/model { Gains }
-import ./src/practicing
+import ./src/calibrating
 import ./src/prerequisites { Syllabus }
 import ./src/reviewing { Agenda }
 import ./src/scheduling
@@ -69,7 +69,7 @@ pub data DatedProgress {
 
 // A course's skills, and all of its students' answers.
 pub type Course { syllabus: Syllabus, bar: Bar, book: Gradebook, diary: Diary }
-  claim @book.practice.size == @syllabus.needs.size
+  claim @book.calibrations.size == @syllabus.needs.size
   claim @diary.seats() <= @book.students().size
   claim every method {
     identical(@syllabus, old @syllabus)
@@ -82,11 +82,13 @@ pub type Course { syllabus: Syllabus, bar: Bar, book: Gradebook, diary: Diary }
   claim every method except [record, record_on] {
     @keeps_histories(old self) and @book.keeps_takers(old @book)
   }
-  claim every method except [fit, set_rates] { identical(@book.practice, old @book.practice) }
+  claim every method except [fit, set_rates] {
+    identical(@book.calibrations, old @book.calibrations)
+  }
   // Nothing but `set_rates` changes what a fit leans toward, so set rates are never thrown away.
   claim every method except [set_rates] {
-    every number, practice in @book.practice {
-      identical(practice.baseline, (old @book.practice)[number].baseline)
+    every number, calibration in @book.calibrations {
+      identical(calibration.baseline, (old @book.calibrations)[number].baseline)
     }
   }
 
@@ -216,24 +218,24 @@ pub fn Course.history(self, student: Str, skill: Str) -> [Answer] fails UnknownS
 // cores do the work. No history's weight is over a limit, which README.md gives.
 pub fn Course.fit(edit self, options: FitOptions = FitOptions {}) -> ignorable Map<Text, Fit> {
   // Each group's rates are fitted to every history from the other groups, and none from their own.
-  claim every number, practice in @book.practice {
-    practice.is_fitted_to((old @book).entries(number), options)
+  claim every number, calibration in @book.calibrations {
+    calibration.is_fitted_to((old @book).entries(number), options)
   }
 
   // Every skill's rates are within the limits, and so are those that anyone is judged by.
-  claim every practice in @book.practice { practice.is_within(options) }
+  claim every calibration in @book.calibrations { calibration.is_within(options) }
 
   // Each skill's fit has its new rates, and has counted each of its answers once.
-  claim every number, practice in @book.practice {
+  claim every number, calibration in @book.calibrations {
     result.get(@syllabus.names.key_at(number)) is some(fit)
-      and identical(fit.rates, practice.rates)
+      and identical(fit.rates, calibration.rates)
       and fit.answers == counting.answers_in((old @book).entries(number))
   }
 
   var by_skill = Map<Text, Fit>()
   fits = @book.fit(options)
-  prove every number, practice in @book.practice { practice.is_within(options) } by {
-    practicing.limits_cover_every_group(practice, (old @book).entries(number), options)
+  prove every number, calibration in @book.calibrations { calibration.is_within(options) } by {
+    calibrating.limits_cover_every_group(calibration, (old @book).entries(number), options)
   }
 
   for number, fit in fits {
@@ -251,10 +253,10 @@ pub fn Course.fit(edit self, options: FitOptions = FitOptions {}) -> ignorable M
 pub fn Course.rates(self, skill: Str) -> Rates fails UnknownSkill {
   claim fails == not @syllabus.names.has(skill)
   claim if succeeds and @syllabus.names.position(skill) is some(number) {
-    identical(result, @book.practice[number].rates)
+    identical(result, @book.calibrations[number].rates)
   }
 
-  @book.practice[@syllabus.number(skill)].rates
+  @book.calibrations[@syllabus.number(skill)].rates
 }
 
 // The rates that this student is judged by. After a `fit` they're near the skill's, but leave out
@@ -262,10 +264,10 @@ pub fn Course.rates(self, skill: Str) -> Rates fails UnknownSkill {
 pub fn Course.rates_for(self, student: Str, skill: Str) -> Rates fails UnknownSkill {
   claim fails == not @syllabus.names.has(skill)
   claim if succeeds and @syllabus.names.position(skill) is some(number) {
-    identical(result, @book.practice[number].group_rates[grouping.group_of(student)])
+    identical(result, @book.calibrations[number].group_rates[grouping.group_of(student)])
   }
 
-  @book.practice[@syllabus.number(skill)].rates_for(student)
+  @book.calibrations[@syllabus.number(skill)].rates_for(student)
 }
 
 // Judges every student by these rates, such as last term's, until the next `fit`. In every later
@@ -279,12 +281,13 @@ pub fn Course.set_rates(edit self, skill: Str, rates: Rates) fails UnknownSkill 
   }
 
   claim if @syllabus.names.position(skill) is some(number) {
-    identical(@book.practice[number].baseline, rates)
+    identical(@book.calibrations[number].baseline, rates)
   }
 
   // No other skill's rates change.
-  claim every number, practice in @book.practice {
-    @syllabus.names.position(skill) == number or identical(practice, (old @book.practice)[number])
+  claim every number, calibration in @book.calibrations {
+    @syllabus.names.position(skill) == number
+      or identical(calibration, (old @book.calibrations)[number])
   }
 
   @book.set_rates(@syllabus.number(skill), rates)
@@ -416,7 +419,7 @@ inline fn Course.standings(self, student: Str) -> List<Standing> {
 
   evidence = @book.evidence(student)
   group = grouping.group_of(student)
-  rates = @book.practice.map(practice => practice.group_rates[group])
+  rates = @book.calibrations.map(calibration => calibration.group_rates[group])
   prove every number, own in evidence {
     own.meets(@bar, rates[number]) == @is_mastered(student, number)
   }

@@ -49,23 +49,27 @@ spec fn Course.has_recorded(
 
 // The chance that comes from tracing the student's whole history for a skill, at their rates.
 spec fn Course.traced_chance(self, student: Str, number: Int) -> F64 {
-  require 0 <= number < @book.practice.size
+  require 0 <= number < @book.calibrations.size
 
   tracing.traced_chance(
-    Gains(@book.practice[number].rates_for(student)),
+    Gains(@book.calibrations[number].rates_for(student)),
     @book.given(student, number),
   )
 }
 
 // Whether that chance and the student's right answers both reach the bar, and not by guessing.
 spec fn Course.is_mastered(self, student: Str, number: Int) -> Bool {
-  require 0 <= number < @book.practice.size
+  require 0 <= number < @book.calibrations.size
 
   history = @book.given(student, number)
   rights = model.rights_in(history)
   @traced_chance(student, number) >= @bar.chance
     and rights >= @bar.right_answers
-    and not @bar.suspects_guessing(@book.practice[number].rates_for(student), history.size, rights)
+    and not @bar.suspects_guessing(
+      @book.calibrations[number].rates_for(student),
+      history.size,
+      rights,
+    )
 }
 
 // All that some standings say, in terms of the student's histories, their rates and the bar.

@@ -7,7 +7,7 @@ import parallel
 import ./advising { Evidence }
 import ./lending { Label, Pool, appears_in, min_block }
 import ./model { Answer, Gains, rights_in }
-import ./practicing { Practice }
+import ./calibrating { Calibration }
 import ./tracing { Odds, max_level, odds_after, plain_odds_after }
 
 // A history that has room to grow is in a block, whose size is a power of two.
@@ -553,19 +553,19 @@ pub spec fn Archive.is_ready_to_retrace(self, label: Label, card: Card, gains: G
 }
 
 // Works out what the long histories show at new rates. Their cards needn't change.
-pub fn Archive.retrace_long(edit self, practice: [Practice]) {
+pub fn Archive.retrace_long(edit self, calibrations: [Calibration]) {
   claim every label: Label {
     every card: Card {
-      if (old self).file(label, card) is some(before) and label.skill < practice.size {
+      if (old self).file(label, card) is some(before) and label.skill < calibrations.size {
         @file(label, card) is some(file)
           and file.is_retraced(before)
-          and @is_ready_to_retrace(label, card, practice[label.skill].gains[label.group])
+          and @is_ready_to_retrace(label, card, calibrations[label.skill].gains[label.group])
       }
     }
   }
 
   @long = parallel.map(@long, long => {
-    gains = practice[long.label.skill].gains[long.label.group]
+    gains = calibrations[long.label.skill].gains[long.label.group]
     LongCard {
       ..long,
       odds: tracing.follow(gains, @pool.cells[long.place..long.place + long.size]),

@@ -12,7 +12,7 @@ import ./fitting { Fit, FitOptions }
 import ./grouping { Group, group_of }
 import ./lending { Label }
 import ./model { Answer, Gains, Rates }
-import ./practicing { Practice, Refit }
+import ./calibrating { Calibration, Refit }
 import ./roster { Roster }
 import ./shelving { Shelving, shelf_size }
 import ./tracing
@@ -24,7 +24,7 @@ const look_ahead = 8
 type Desk { end: Size, skill: u32, shelf: u32 }
 
 pub type Gradebook {
-  pub readonly practice: List<Practice>,
+  pub readonly calibrations: List<Calibration>,
   shelving: Shelving,
   archive: Archive,
   desks: Roster<Desk>,
@@ -35,15 +35,17 @@ pub type Gradebook {
 // Whether each history has one card and a place of its own, and each card's counts and odds are
 // right.
 spec fn Gradebook.is_sound(self) -> Bool {
-  @practice.size <= @shelving.skills()
+  @calibrations.size <= @shelving.skills()
     and @shelving.seat_groups.size == @desks.names.size
     and (every seat, group in @shelving.seat_groups {
       group == group_of(@desks.names.key_at(seat))
     })
-    and (every skill, practice in @practice { @shelving.has_blanks(skill, practice.gains) })
+    and (every skill, calibration in @calibrations {
+      @shelving.has_blanks(skill, calibration.gains)
+    })
     and (every seat in 0..@desks.names.size { @is_sound_desk(seat) })
     and every seat in 0..@desks.names.size {
-      every skill in 0..@practice.size { @is_sound_file(seat, skill) }
+      every skill in 0..@calibrations.size { @is_sound_file(seat, skill) }
     }
 }
 
@@ -51,7 +53,7 @@ spec fn Gradebook.is_sound_desk(self, seat: Int) -> Bool {
   require 0 <= seat < @desks.names.size
 
   Desk { end: _, skill, shelf } = @desks.at(seat)
-  skill < @practice.size
+  skill < @calibrations.size
     and @shelving.has(seat, skill)
     and @shelving.shelf_for(seat, skill) == shelf
 }
@@ -64,7 +66,8 @@ spec fn Gradebook.is_sound_file(self, seat: Int, skill: Int) -> Bool {
   desk = @desks.at(seat)
   file_at(@shelving, @archive, seat, skill) is some(file)
     and (if desk.skill == skill { file.end == desk.end } else { file.is_settled() })
-    and (@stale.has(skill) or file.is_traced(@practice[skill].gains[@shelving.seat_groups[seat]]))
+    and (@stale.has(skill)
+      or file.is_traced(@calibrations[skill].gains[@shelving.seat_groups[seat]]))
 }
 
 spec fn label_of(shelving: Shelving, seat: Int, skill: Int) -> Label {
@@ -81,7 +84,7 @@ spec fn file_at(shelving: Shelving, archive: Archive, seat: Int, skill: Int) -> 
 }
 
 pub spec fn Gradebook.has(self, seat: Int, skill: Int) -> Bool {
-  0 <= seat < @desks.names.size and 0 <= skill < @practice.size and @shelving.has(seat, skill)
+  0 <= seat < @desks.names.size and 0 <= skill < @calibrations.size and @shelving.has(seat, skill)
 }
 
 spec fn Gradebook.answers_at(self, seat: Int, skill: Int) -> [Answer] {
@@ -104,9 +107,9 @@ pub spec fn Gradebook.has_added(
   answers: [Answer],
 ) -> Bool {
   identical(@desks.names, before.desks.names)
-    and @practice.size == before.practice.size
+    and @calibrations.size == before.calibrations.size
     and every other_seat in 0..@desks.names.size {
-      every other_skill in 0..@practice.size {
+      every other_skill in 0..@calibrations.size {
         @answers_at(other_seat, other_skill)
           == before.answers_at(other_seat, other_skill)
             + if other_seat == seat and other_skill == skill { answers } else { [] }
@@ -120,7 +123,7 @@ pub spec fn Gradebook.keeps_histories(self, before: Gradebook) -> Bool {
 
 // The students who have a card for this skill, in the order that a fit takes them.
 pub spec fn Gradebook.takers(self, skill: Int) -> [Size] {
-  if 0 <= skill < @practice.size { @shelving.takers(skill) } else { [] }
+  if 0 <= skill < @calibrations.size { @shelving.takers(skill) } else { [] }
 }
 
 // What a fit of this skill is given.
@@ -138,7 +141,7 @@ pub spec fn Gradebook.entries(self, skill: Int) -> [Entry] {
 
 // So a fit is given every student who has any answers, and each just once.
 pub proof fn everybody_is_taken_once(book: Gradebook, skill: Size) {
-  require skill < book.practice.size
+  require skill < book.calibrations.size
 
   claim every seat in 0..book.students().size {
     book.given(book.students().key_at(seat), skill).is_empty() or book.takers(skill).has(seat)
@@ -174,11 +177,11 @@ pub spec fn Gradebook.has_enrolled(self, before: Gradebook, student: Str) -> Boo
 }
 
 pub fn Gradebook.new(skills: Size) -> Gradebook {
-  claim result.practice.size == skills and result.students().is_empty()
+  claim result.calibrations.size == skills and result.students().is_empty()
 
-  typical = Practice(fitting.typical_rates)
+  typical = Calibration(fitting.typical_rates)
   Gradebook {
-    practice: List.filled(skills, typical),
+    calibrations: List.filled(skills, typical),
     shelving: Shelving(skills, typical.gains[0]),
     archive: Archive(),
     desks: Roster(),
@@ -209,7 +212,7 @@ pub inline fn Gradebook.record_at_desk(edit self, seat: Size, answers: [Answer])
   }
 
   claim @has_seated(old self, seat, (old self).skill_at_desk(seat)) and @keeps_takers(old self)
-  claim identical(@practice, old @practice)
+  claim identical(@calibrations, old @calibrations)
     and @skill_at_desk(seat) == (old self).skill_at_desk(seat)
 
   spec label = label_of(@shelving, seat, @skill_at_desk(seat))
@@ -219,23 +222,25 @@ pub inline fn Gradebook.record_at_desk(edit self, seat: Size, answers: [Answer])
 
 // Returns the student's number. A student who is new begins with an open history for this skill.
 pub fn Gradebook.enroll(edit self, student: Str, skill: Size) -> Size {
-  proved require skill < @practice.size
+  proved require skill < @calibrations.size
 
   claim @has_enrolled(old self, student)
   claim identical(self, old self) or @has_seated(old self, result, skill)
-  claim @students().position(student) == result and identical(@practice, old @practice)
+  claim @students().position(student) == result and identical(@calibrations, old @calibrations)
   claim every other: Text {
-    every number in 0..@practice.size { @given(other, number) == (old self).given(other, number) }
+    every number in 0..@calibrations.size {
+      @given(other, number) == (old self).given(other, number)
+    }
   }
 
   if @desks.number(student) is some(known) { return known }
 
   label = Label { seat: @desks.names.size, skill, group: group_of(student) }
   @shelving.add_student(proof_only(label.group))
-  proof blanks_are_empty(@shelving, @archive, @practice)
+  proof blanks_are_empty(@shelving, @archive, @calibrations)
   seat = @desks.add(student, open(edit @shelving, edit @archive, label))
   prove every other_seat in 0..=seat {
-    every number in 0..@practice.size {
+    every number in 0..@calibrations.size {
       @answers_at(other_seat, number)
         == if other_seat == seat { [] } else { (old self).answers_at(other_seat, number) }
     }
@@ -249,11 +254,11 @@ pub fn Gradebook.enroll(edit self, student: Str, skill: Size) -> Size {
   seat
 }
 
-proof fn blanks_are_empty(shelving: Shelving, archive: Archive, practice: [Practice]) {
-  require every skill, own in practice { shelving.has_blanks(skill, own.gains) }
+proof fn blanks_are_empty(shelving: Shelving, archive: Archive, calibrations: [Calibration]) {
+  require every skill, own in calibrations { shelving.has_blanks(skill, own.gains) }
 
   claim every seat, group in shelving.seat_groups {
-    every skill, own in practice {
+    every skill, own in calibrations {
       if shelving.shelf_for(seat, skill) is none {
         file_at(shelving, archive, seat, skill) is some(file)
           and file.answers.is_empty()
@@ -309,7 +314,7 @@ pub inline fn Gradebook.prefetch(self, seat: Size) { @shelving.prefetch_numbers(
 pub inline fn Gradebook.record(edit self, seat: Size, skill: Size, answers: [Answer]) {
   proved require @has(seat, skill)
 
-  claim @has_added(old self, seat, skill, answers) and identical(@practice, old @practice)
+  claim @has_added(old self, seat, skill, answers) and identical(@calibrations, old @calibrations)
   claim @has_seated(old self, seat, skill)
 
   // A student who moves on to the next skill closes their open history.
@@ -322,7 +327,14 @@ pub inline fn Gradebook.record(edit self, seat: Size, skill: Size, answers: [Ans
   if @skill_at_desk(seat) != skill and @shelving.shelf(seat, skill / shelf_size) is some(shelf) {
     if not @shelving.get(shelf, skill).is_blank() {
       label = Label { seat, skill, group: @shelving.owner(shelf, skill) }
-      add(edit @shelving, edit @archive, label, shelf, answers, @practice[skill].gains[label.group])
+      add(
+        edit @shelving,
+        edit @archive,
+        label,
+        shelf,
+        answers,
+        @calibrations[skill].gains[label.group],
+      )
       return
     }
   }
@@ -334,7 +346,7 @@ pub inline fn Gradebook.record(edit self, seat: Size, skill: Size, answers: [Ans
 fn Gradebook.record_in_open(edit self, seat: Size, skill: Size, answers: [Answer]) {
   proved require @has(seat, skill)
 
-  claim @has_added(old self, seat, skill, answers) and identical(@practice, old @practice)
+  claim @has_added(old self, seat, skill, answers) and identical(@calibrations, old @calibrations)
   claim @has_seated(old self, seat, skill)
 
   if @skill_at_desk(seat) != skill { @begin(seat, skill) }
@@ -347,12 +359,12 @@ fn Gradebook.record_in_open(edit self, seat: Size, skill: Size, answers: [Answer
 inline fn Gradebook.record_in_settled(edit self, seat: Size, skill: Size, answers: [Answer]) {
   proved require @has(seat, skill) and @skill_at_desk(seat) == skill and @is_settled(seat)
 
-  claim @has_added(old self, seat, skill, answers) and identical(@practice, old @practice)
+  claim @has_added(old self, seat, skill, answers) and identical(@calibrations, old @calibrations)
   claim @keeps_takers(old self)
 
   shelf = @desks.at(seat).shelf
   label = Label { seat, skill, group: @shelving.owner(shelf, skill) }
-  add(edit @shelving, edit @archive, label, shelf, answers, @practice[skill].gains[label.group])
+  add(edit @shelving, edit @archive, label, shelf, answers, @calibrations[skill].gains[label.group])
   @desks.at(seat).end = @archive.end(@shelving.get(shelf, skill))
 }
 
@@ -420,7 +432,7 @@ inline fn Gradebook.settle(edit self, seat: Size) {
   proved require seat < @students().size
 
   claim @keeps_histories(old self)
-    and identical(@practice, old @practice)
+    and identical(@calibrations, old @calibrations)
     and identical(@desks, old @desks)
   claim @keeps_takers(old self)
   claim every other in 0..@students().size {
@@ -429,7 +441,7 @@ inline fn Gradebook.settle(edit self, seat: Size) {
 
   Desk { end, skill, shelf } = @desks.at(seat)
   var card = @shelving.get(shelf, skill)
-  gains = @practice[skill].gains[@shelving.owner(shelf, skill)]
+  gains = @calibrations[skill].gains[@shelving.owner(shelf, skill)]
   spec label = label_of(@shelving, seat, skill)
   @archive.settle(proof_only(label), edit card, end, gains)
   @shelving.put(proof_only(seat), shelf, skill, card)
@@ -446,13 +458,13 @@ fn Gradebook.begin(edit self, seat: Size, skill: Size) {
   proved require @has(seat, skill) and @skill_at_desk(seat) != skill
 
   claim @keeps_histories(old self)
-    and identical(@practice, old @practice)
+    and identical(@calibrations, old @calibrations)
     and @skill_at_desk(seat) == skill
   claim @has_seated(old self, seat, skill)
 
   desk = @desks.at(seat)
   label = Label { seat, skill: desk.skill, group: @shelving.owner(desk.shelf, desk.skill) }
-  close(edit @shelving, edit @archive, label, desk, @practice[desk.skill].gains[label.group])
+  close(edit @shelving, edit @archive, label, desk, @calibrations[desk.skill].gains[label.group])
   next = open(edit @shelving, edit @archive, Label { ..label, skill })
   @desks.at(seat) = next
 }
@@ -480,12 +492,12 @@ inline fn close(
 }
 
 pub fn Gradebook.history(self, student: Str, skill: Size) -> [Answer] {
-  require skill < @practice.size
+  require skill < @calibrations.size
 
   claim result == @given(student, skill)
   claim never panics
 
-  proof blanks_are_empty(@shelving, @archive, @practice)
+  proof blanks_are_empty(@shelving, @archive, @calibrations)
   seat = @desks.number(student) else return []
   shelf = @shelving.shelf(seat, skill / shelf_size) else return []
   card = @shelving.get(shelf, skill)
@@ -500,9 +512,9 @@ pub fn Gradebook.history(self, student: Str, skill: Size) -> [Answer] {
 
 // What each of a student's histories shows, in order of skill.
 pub fn Gradebook.evidence(self, student: Str) -> List<Evidence> {
-  claim result.size == @practice.size
+  claim result.size == @calibrations.size
   claim every skill, evidence in result {
-    evidence.is_from(@practice[skill].gains[group_of(student)], @given(student, skill))
+    evidence.is_from(@calibrations[skill].gains[group_of(student)], @given(student, skill))
   }
 
   seat = @desks.number(student)
@@ -514,15 +526,17 @@ pub fn Gradebook.evidence(self, student: Str) -> List<Evidence> {
     Desk { end, skill, shelf } = @desks.at(number)
     spec label = Label { seat: number, skill, group }
     card = @shelving.get(shelf, skill)
-    all[skill] = @archive.open_evidence(proof_only(label), card, end, @practice[skill].gains[group])
+    all[skill] =
+      @archive.open_evidence(proof_only(label), card, end, @calibrations[skill].gains[group])
   }
 
   for skill in @stale {
-    invariant all.size == @practice.size and every number, evidence in all {
-      _rest.has(number) or evidence.is_from(@practice[number].gains[group], @given(student, number))
+    invariant all.size == @calibrations.size and every number, evidence in all {
+      _rest.has(number)
+        or evidence.is_from(@calibrations[number].gains[group], @given(student, number))
     }
 
-    all[skill] = Evidence(@practice[skill].gains[group], @history(student, skill))
+    all[skill] = Evidence(@calibrations[skill].gains[group], @history(student, skill))
   }
 
   all
@@ -535,8 +549,8 @@ spec fn Gradebook.is_on_card(
   group: Group,
   skill: Int,
 ) -> Bool {
-  if not (0 <= skill < @practice.size) { return true }
-  own = seat else return evidence.is_from(@practice[skill].gains[group], [])
+  if not (0 <= skill < @calibrations.size) { return true }
+  own = seat else return evidence.is_from(@calibrations[skill].gains[group], [])
   @has(own, skill) and @archive.shows(@shelving.card(own, skill), evidence)
 }
 
@@ -545,7 +559,7 @@ inline fn Gradebook.read_cards(self, seat: Size?, group: Group) -> List<Evidence
   proved require seat is not some(own)
     or (own < @students().size and group == @shelving.seat_groups[own])
 
-  claim result.size == @practice.size
+  claim result.size == @calibrations.size
   claim every skill, evidence in result { @is_on_card(evidence, seat, group, skill) }
 
   var all = List<Evidence>()
@@ -557,21 +571,21 @@ inline fn Gradebook.read_cards(self, seat: Size?, group: Group) -> List<Evidence
     for card in @shelving.cards(seat, group, unit) { all.push(@archive.evidence(card)) }
   }
 
-  all.truncate(@practice.size)
+  all.truncate(@calibrations.size)
   all
 }
 
 // This takes no time for each student, since it leaves their cards stale until the next fit.
 pub fn Gradebook.set_rates(edit self, skill: Size, rates: Rates) {
   claim @keeps_histories(old self) and @keeps_takers(old self)
-  claim identical(@practice, (old @practice).with_item_at(skill, Practice(rates)))
+  claim identical(@calibrations, (old @calibrations).with_item_at(skill, Calibration(rates)))
 
-  proof blanks_are_empty(@shelving, @archive, @practice)
-  @practice[skill] = Practice(rates)
-  @shelving.renew_blanks(skill, @practice[skill].gains)
-  proof blanks_are_empty(@shelving, @archive, @practice)
+  proof blanks_are_empty(@shelving, @archive, @calibrations)
+  @calibrations[skill] = Calibration(rates)
+  @shelving.renew_blanks(skill, @calibrations[skill].gains)
+  proof blanks_are_empty(@shelving, @archive, @calibrations)
   prove every seat in 0..@desks.names.size {
-    every other in 0..@practice.size {
+    every other in 0..@calibrations.size {
       (other == skill and @shelving.shelf_for(seat, other) is none)
         or identical(
           file_at(@shelving, @archive, seat, other),
@@ -586,11 +600,11 @@ pub fn Gradebook.set_rates(edit self, skill: Size, rates: Rates) {
 // Fits every skill, and returns the fits to all of its students' answers.
 pub fn Gradebook.fit(edit self, options: FitOptions) -> List<Fit> {
   claim @keeps_histories(old self) and @keeps_takers(old self)
-  claim result.size == @practice.size
-  claim every skill, practice in @practice {
-    practice.is_fitted_to((old self).entries(skill), options)
-      and identical(practice.baseline, (old @practice)[skill].baseline)
-      and identical(result[skill].rates, practice.rates)
+  claim result.size == @calibrations.size
+  claim every skill, calibration in @calibrations {
+    calibration.is_fitted_to((old self).entries(skill), options)
+      and identical(calibration.baseline, (old @calibrations)[skill].baseline)
+      and identical(result[skill].rates, calibration.rates)
       and result[skill].answers == counting.answers_in((old self).entries(skill))
   }
 
@@ -601,26 +615,28 @@ pub fn Gradebook.fit(edit self, options: FitOptions) -> List<Fit> {
     @settle(seat)
   }
 
-  prove every skill in 0..@practice.size { @entries(skill) == (old self).entries(skill) }
-  refits = parallel.filled_by(@practice.size, skill => @refit(skill, options))
-  @adopt(refits.map(refit => refit.practice))
+  prove every skill in 0..@calibrations.size { @entries(skill) == (old self).entries(skill) }
+  refits = parallel.filled_by(@calibrations.size, skill => @refit(skill, options))
+  @adopt(refits.map(refit => refit.calibration))
   refits.map(refit => refit.overall)
 }
 
 // Judges everyone by new rates, and works out every card again.
-fn Gradebook.adopt(edit self, take practice: List<Practice>) {
-  proved require practice.size == @practice.size
+fn Gradebook.adopt(edit self, take calibrations: List<Calibration>) {
+  proved require calibrations.size == @calibrations.size
 
-  claim @keeps_histories(old self) and @keeps_takers(old self) and identical(@practice, practice)
+  claim @keeps_histories(old self)
+    and @keeps_takers(old self)
+    and identical(@calibrations, calibrations)
 
-  proof blanks_are_empty(@shelving, @archive, @practice)
-  @practice = practice
-  @archive.retrace_long(@practice)
-  @shelving.retrace(@archive, @practice)
+  proof blanks_are_empty(@shelving, @archive, @calibrations)
+  @calibrations = calibrations
+  @archive.retrace_long(@calibrations)
+  @shelving.retrace(@archive, @calibrations)
   @stale.clear()
-  proof blanks_are_empty(@shelving, @archive, @practice)
+  proof blanks_are_empty(@shelving, @archive, @calibrations)
   prove every seat, group in @shelving.seat_groups {
-    every skill, own in @practice {
+    every skill, own in @calibrations {
       @shelving.shelf_for(seat, skill) is none
         or (file_at(old @shelving, old @archive, seat, skill) is some(before)
           and file_at(@shelving, @archive, seat, skill) is some(file)
@@ -631,18 +647,20 @@ fn Gradebook.adopt(edit self, take practice: List<Practice>) {
 }
 
 fn Gradebook.refit(self, skill: Size, options: FitOptions) -> Refit {
-  proved require skill < @practice.size and every seat in 0..@students().size { @is_settled(seat) }
+  proved require skill < @calibrations.size
+    and every seat in 0..@students().size { @is_settled(seat) }
 
-  claim result.practice.is_fitted_to(@entries(skill), options)
-  claim identical(result.practice.baseline, @practice[skill].baseline)
-  claim identical(result.overall.rates, result.practice.rates)
+  claim result.calibration.is_fitted_to(@entries(skill), options)
+  claim identical(result.calibration.baseline, @calibrations[skill].baseline)
+  claim identical(result.overall.rates, result.calibration.rates)
   claim result.overall.answers == counting.answers_in(@entries(skill))
 
-  practicing.refit(@census(skill), @practice[skill].baseline, options)
+  calibrating.refit(@census(skill), @calibrations[skill].baseline, options)
 }
 
 fn Gradebook.census(self, skill: Size) -> Census {
-  proved require skill < @practice.size and every seat in 0..@students().size { @is_settled(seat) }
+  proved require skill < @calibrations.size
+    and every seat in 0..@students().size { @is_settled(seat) }
 
   claim result.entries() == @entries(skill)
 

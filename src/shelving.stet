@@ -3,7 +3,7 @@
 import ./filing { Archive, Card }
 import ./grouping { Group, groups }
 import ./model { Gains }
-import ./practicing { Practice }
+import ./calibrating { Calibration }
 
 pub const shelf_size = 8
 
@@ -286,33 +286,37 @@ fn Unit.renew_blanks(edit self, slot: Size, gains: [Gains; groups]) {
 }
 
 // Works out every card again, at its skill's new rates.
-pub fn Shelving.retrace(edit self, archive: Archive, practice: [Practice]) {
-  proved require practice.size <= @skills()
+pub fn Shelving.retrace(edit self, archive: Archive, calibrations: [Calibration]) {
+  proved require calibrations.size <= @skills()
 
   claim @keeps_layout(old self)
-  claim every skill, own in practice { @has_blanks(skill, own.gains) }
+  claim every skill, own in calibrations { @has_blanks(skill, own.gains) }
   claim every seat, group in @seat_groups {
-    every skill, own in practice {
+    every skill, own in calibrations {
       @shelf_for(seat, skill) is none
         or archive.has_retraced(@card(seat, skill), (old self).card(seat, skill), own.gains[group])
     }
   }
 
-  for number in 0..@units.size { @units[number].retrace(archive, skills_of(practice, number)) }
+  for number in 0..@units.size {
+    @units[number].retrace(archive, skills_of(calibrations, number))
+  }
 }
 
-inline fn skills_of(practice: [Practice], unit: Size) -> [Practice] {
-  practice[min(unit * shelf_size, practice.size)..min((unit + 1) * shelf_size, practice.size)]
+inline fn skills_of(calibrations: [Calibration], unit: Size) -> [Calibration] {
+  calibrations[
+    min(unit * shelf_size, calibrations.size)..min((unit + 1) * shelf_size, calibrations.size)
+  ]
 }
 
-spec fn Unit.is_retraced(self, before: Unit, archive: Archive, skills: [Practice]) -> Bool {
+spec fn Unit.is_retraced(self, before: Unit, archive: Archive, skills: [Calibration]) -> Bool {
   @owners == before.owners
     and @seats == before.seats
     and skills.size <= shelf_size
     and are_retraced(@shelves, before.shelves, @owners, archive, skills)
-    and every slot, practice in skills {
+    and every slot, calibration in skills {
       every group in 0..groups {
-        identical(@blanks[group][slot], Card.blank(practice.gains[group]))
+        identical(@blanks[group][slot], Card.blank(calibration.gains[group]))
       }
     }
 }
@@ -322,7 +326,7 @@ spec fn are_retraced(
   before: [Shelf],
   owners: [Group],
   archive: Archive,
-  skills: [Practice],
+  skills: [Calibration],
 ) -> Bool {
   shelves.size == before.size and shelves.size == owners.size and every number, shelf in shelves {
     is_retraced(shelf, before[number], owners[number], archive, skills)
@@ -334,19 +338,19 @@ spec fn is_retraced(
   before: Shelf,
   group: Group,
   archive: Archive,
-  skills: [Practice],
+  skills: [Calibration],
 ) -> Bool {
-  skills.size <= shelf_size and every slot, practice in skills {
-    archive.has_retraced(shelf[slot], before[slot], practice.gains[group])
+  skills.size <= shelf_size and every slot, calibration in skills {
+    archive.has_retraced(shelf[slot], before[slot], calibration.gains[group])
   }
 }
 
-fn Unit.retrace(edit self, archive: Archive, skills: [Practice]) {
+fn Unit.retrace(edit self, archive: Archive, skills: [Calibration]) {
   proved require skills.size <= shelf_size and @owners.size == @shelves.size
 
   claim @is_retraced(old self, archive, skills)
 
-  for slot, practice in skills { @renew_blanks(slot, practice.gains) }
+  for slot, calibration in skills { @renew_blanks(slot, calibration.gains) }
 
   retrace_in_parallel(edit @shelves, @owners, archive, skills)
 }
@@ -355,7 +359,7 @@ fn retrace_in_parallel(
   edit shelves: [Shelf],
   owners: [Group],
   archive: Archive,
-  skills: [Practice],
+  skills: [Calibration],
 ) {
   proved require skills.size <= shelf_size and owners.size == shelves.size
 
@@ -366,7 +370,12 @@ fn retrace_in_parallel(
   })
 }
 
-fn retrace_in_turn(edit shelves: [Shelf], owners: [Group], archive: Archive, skills: [Practice]) {
+fn retrace_in_turn(
+  edit shelves: [Shelf],
+  owners: [Group],
+  archive: Archive,
+  skills: [Calibration],
+) {
   proved require skills.size <= shelf_size and owners.size == shelves.size
 
   claim are_retraced(shelves, old shelves, owners, archive, skills)
@@ -380,10 +389,10 @@ fn retrace_in_turn(edit shelves: [Shelf], owners: [Group], archive: Archive, ski
   }
 }
 
-inline fn retrace_shelf(edit shelf: Shelf, group: Group, archive: Archive, skills: [Practice]) {
+inline fn retrace_shelf(edit shelf: Shelf, group: Group, archive: Archive, skills: [Calibration]) {
   proved require skills.size <= shelf_size
 
   claim is_retraced(shelf, old shelf, group, archive, skills)
 
-  for slot, practice in skills { archive.retrace(edit shelf[slot], practice.gains[group]) }
+  for slot, calibration in skills { archive.retrace(edit shelf[slot], calibration.gains[group]) }
 }

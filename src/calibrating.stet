@@ -12,7 +12,8 @@ import ./grouping { Group, group_of, groups }
 import ./model { Answer, Gains, Rates }
 import ./packing
 
-pub type Practice {
+// One skill's rates: its baseline, its rates for the whole class, and each group's.
+pub type Calibration {
   // The rates that were last set, or else the typical ones. Each fit leans toward them.
   pub readonly baseline: Rates,
 
@@ -23,13 +24,18 @@ pub type Practice {
   claim every group, rates in @group_rates { identical(@gains[group], Gains(rates)) }
 
 // Judges everyone by the same rates, and makes them the baseline.
-pub fn Practice.new(rates: Rates) -> Practice {
-  Practice { baseline: rates, rates, group_rates: [rates; groups], gains: [Gains(rates); groups] }
+pub fn Calibration.new(rates: Rates) -> Calibration {
+  Calibration {
+    baseline: rates,
+    rates,
+    group_rates: [rates; groups],
+    gains: [Gains(rates); groups],
+  }
 }
 
-pub fn Practice.rates_for(self, student: Str) -> Rates { @group_rates[group_of(student)] }
+pub fn Calibration.rates_for(self, student: Str) -> Rates { @group_rates[group_of(student)] }
 
-pub data Refit { overall: Fit, practice: Practice }
+pub data Refit { overall: Fit, calibration: Calibration }
 
 // Whether these rates come from a fit that was given this baseline and each of these histories
 // once, and nothing else.
@@ -74,7 +80,7 @@ proof fn same_histories_give_same_rates(
 }
 
 // Whether each group's rates are fitted to all the other groups, and the skill's to everybody.
-pub spec fn Practice.is_fitted_to(self, entries: [Entry], options: FitOptions) -> Bool {
+pub spec fn Calibration.is_fitted_to(self, entries: [Entry], options: FitOptions) -> Bool {
   are_fitted_to(@rates, histories_without(entries, none), @baseline, options)
     and every group, rates in @group_rates {
       are_fitted_to(rates, histories_without(entries, u8(group)), @baseline, options)
@@ -82,29 +88,33 @@ pub spec fn Practice.is_fitted_to(self, entries: [Entry], options: FitOptions) -
 }
 
 // Whether the skill's rates and every group's are within a fit's limits.
-pub spec fn Practice.is_within(self, options: FitOptions) -> Bool {
+pub spec fn Calibration.is_within(self, options: FitOptions) -> Bool {
   options.allows(@rates) and every rates in @group_rates { options.allows(rates) }
 }
 
-pub proof fn limits_cover_every_group(practice: Practice, entries: [Entry], options: FitOptions) {
-  require practice.is_fitted_to(entries, options)
+pub proof fn limits_cover_every_group(
+  calibration: Calibration,
+  entries: [Entry],
+  options: FitOptions,
+) {
+  require calibration.is_fitted_to(entries, options)
 
-  claim practice.is_within(options)
+  claim calibration.is_within(options)
 
   // The skill's rates and each group's come from separate fits, which all have the same options.
   fitted_rates_are_allowed(
-    practice.rates,
+    calibration.rates,
     histories_without(entries, none),
-    practice.baseline,
+    calibration.baseline,
     options,
   )
 
   // A group's fit leaves out its own histories.
-  prove every group, rates in practice.group_rates { options.allows(rates) } by {
+  prove every group, rates in calibration.group_rates { options.allows(rates) } by {
     fitted_rates_are_allowed(
       rates,
       histories_without(entries, u8(group)),
-      practice.baseline,
+      calibration.baseline,
       options,
     )
   }
@@ -123,9 +133,9 @@ proof fn fitted_rates_are_allowed(
 
 // Nothing that a group's students answer can change the rates that they're judged by.
 pub proof fn own_group_has_no_say(
-  a: Practice,
+  a: Calibration,
   a_entries: [Entry],
-  b: Practice,
+  b: Calibration,
   b_entries: [Entry],
   group: Group,
   options: FitOptions,
@@ -148,9 +158,9 @@ pub proof fn own_group_has_no_say(
 // Each fit starts afresh. Starting from the overall rates, or from the last ones, would be faster,
 // but would let a student's own answers back in.
 pub fn refit(take census: Census, baseline: Rates, options: FitOptions) -> Refit {
-  claim identical(result.practice.baseline, baseline)
-  claim result.practice.is_fitted_to(census.entries(), options)
-  claim identical(result.overall.rates, result.practice.rates)
+  claim identical(result.calibration.baseline, baseline)
+  claim result.calibration.is_fitted_to(census.entries(), options)
+  claim identical(result.overall.rates, result.calibration.rates)
   claim result.overall.answers == counting.answers_in(census.entries())
 
   sorted = census.sorted()
@@ -163,29 +173,34 @@ pub fn refit(take census: Census, baseline: Rates, options: FitOptions) -> Refit
 
   // Students are judged by the groups' fits, so the caller has to hear if one was cut short.
   overall = Fit { ..fits[groups], converged: fits.all(fit => fit.converged) }
-  practice = Practice.by_group(baseline, overall.rates, fits[..groups])
-  prove are_fitted_to(practice.rates, histories_without(sorted.entries(), none), baseline, options)
-  prove every group, rates in practice.group_rates {
+  calibration = Calibration.by_group(baseline, overall.rates, fits[..groups])
+  prove are_fitted_to(
+    calibration.rates,
+    histories_without(sorted.entries(), none),
+    baseline,
+    options,
+  )
+  prove every group, rates in calibration.group_rates {
     are_fitted_to(rates, histories_without(sorted.entries(), u8(group)), baseline, options)
   }
 
-  prove practice.is_fitted_to(sorted.entries(), options)
-  Refit { overall, practice }
+  prove calibration.is_fitted_to(sorted.entries(), options)
+  Refit { overall, calibration }
 }
 
-fn Practice.by_group(baseline: Rates, rates: Rates, fits: [Fit]) -> Practice {
+fn Calibration.by_group(baseline: Rates, rates: Rates, fits: [Fit]) -> Calibration {
   require fits.size == groups
 
   claim identical(result.baseline, baseline) and identical(result.rates, rates)
   claim every group, own in result.group_rates { identical(own, fits[group].rates) }
 
-  var practice = Practice { ..Practice(rates), baseline }
+  var calibration = Calibration { ..Calibration(rates), baseline }
   for group, fit in fits {
-    practice.group_rates[group] = fit.rates
-    practice.gains[group] = Gains(fit.rates)
+    calibration.group_rates[group] = fit.rates
+    calibration.gains[group] = Gains(fit.rates)
   }
 
-  practice
+  calibration
 }
 
 fn fit_without(sorted: Sorted, left_out: Group?, baseline: Rates, options: FitOptions) -> Fit {

@@ -3,10 +3,10 @@ import ./plain { answers, sample_of }
 test "a student's answers go into every group's rates but their own" {
   var census = Census()
   census.add(group_of("ann"), answers("00111"))
-  practice = refit(census, fitting.typical_rates, FitOptions {}).practice
-  expect practice.rates != fitting.typical_rates
-  expect practice.rates_for("ann") == fitting.typical_rates
-  expect practice.group_rates.count(rates => rates == practice.rates) == groups - 1
+  calibration = refit(census, fitting.typical_rates, FitOptions {}).calibration
+  expect calibration.rates != fitting.typical_rates
+  expect calibration.rates_for("ann") == fitting.typical_rates
+  expect calibration.group_rates.count(rates => rates == calibration.rates) == groups - 1
 }
 
 test "numbered students are spread evenly over the groups" {
