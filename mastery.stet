@@ -78,10 +78,11 @@ pub type Course { syllabus: Syllabus, bar: Bar, book: Gradebook, diary: Diary }
   }
   // No fit, rates or answers without a day can change a sitting, or so move a review day.
   claim every method except [record_on, restart_reviews] { @keeps_sittings(old self) }
-  // Only recording changes a history, and only these two change any rates.
+  // Only recording changes a history.
   claim every method except [record, record_on] {
     @keeps_histories(old self) and @book.keeps_takers(old @book)
   }
+  // Only these two change any rates.
   claim every method except [fit, set_rates] {
     identical(@book.calibrations, old @book.calibrations)
   }

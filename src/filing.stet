@@ -5,7 +5,7 @@
 
 import parallel
 import ./advising { Evidence }
-import ./lending { Label, Pool, appears_in, min_block }
+import ./lending { Label, Pool, min_block }
 import ./model { Answer, Gains, rights_in }
 import ./calibrating { Calibration }
 import ./tracing { Odds, max_level, odds_after, plain_odds_after }

@@ -117,6 +117,8 @@ pub spec fn Gradebook.has_added(
     }
 }
 
+// Whether the same students have the same histories. Adding no answers changes nothing, whichever
+// history they're added to, so the seat and the skill here could be any numbers.
 pub spec fn Gradebook.keeps_histories(self, before: Gradebook) -> Bool {
   @has_added(before, 0, 0, [])
 }

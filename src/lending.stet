@@ -54,7 +54,7 @@ spec fn are_free(
   }
 }
 
-pub spec fn appears_in(cells: [Answer], place: Int, answers: [Answer]) -> Bool {
+spec fn appears_in(cells: [Answer], place: Int, answers: [Answer]) -> Bool {
   0 <= place <= cells.size - answers.size
     and every at, answer in answers { cells[place + at] == answer }
 }

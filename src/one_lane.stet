@@ -5,7 +5,7 @@
 
 import ./encoding { digit_size, stretch_digits }
 import ./model { Answer, Gains }
-import ./passes { high, low, product_shift, product_top, shift, shift_bits }
+import ./passes { high, low, product_shift, product_shift_bits, product_top, shift, shift_bits }
 
 // What a few answers do together. See `Steps` in tables.stet.
 pub data Step { gain: F64, odds: F64, known: F64, known_right: F64, rights: F64 }
@@ -154,7 +154,7 @@ pub data Running { scaled: F64 = 1.0, exponent: F64 = 0.0 }
 pub spec fn Running.times(self, factor: F64) -> Running {
   scaled = @scaled * factor
   if scaled > product_top {
-    Running { scaled: scaled * product_shift, exponent: @exponent + 700.0 }
+    Running { scaled: scaled * product_shift, exponent: @exponent + product_shift_bits }
   } else {
     Running { scaled, exponent: @exponent }
   }

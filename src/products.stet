@@ -2,6 +2,11 @@
 
 part of passes
 
+// A scaled product that passes the top is brought down by this many bits, which its exponent gains.
+pub const product_top = 2.0.powi(350)
+pub const product_shift_bits = 700
+pub const product_shift = 2.0.powi(-product_shift_bits)
+
 // A running product in each lane, as scaled * 2^exponent. It saves a logarithm for most histories.
 type Product { scaled: Row = [1.0; lanes], exponent: Row = [0.0; lanes] }
 
@@ -19,12 +24,9 @@ inline fn Product.multiply(edit self, factors: Row) {
     scaled = @scaled[k] * factors[k]
     is_high = scaled > product_top
     @scaled[k] = if is_high { scaled * product_shift } else { scaled }
-    @exponent[k] = if is_high { @exponent[k] + 700.0 } else { @exponent[k] }
+    @exponent[k] = if is_high { @exponent[k] + product_shift_bits } else { @exponent[k] }
   }
 }
-
-pub const product_top = 2.0.powi(350)
-pub const product_shift = 2.0.powi(-700)
 
 // Multiplies each lane by its factor * 2^exponent, to the power of its weight.
 inline fn Product.multiply_powers(edit self, factors: Row, exponents: Row, weights: Row) {

@@ -34,12 +34,13 @@ fn large_class() {
   check((fit.rates.learn - truth.learn).abs() < 0.005, "the learning rate is found")
   check((fit.rates.guess - truth.guess).abs() < 0.005, "the guess rate is found")
   check((fit.rates.slip - truth.slip).abs() < 0.005, "the slip rate is found")
-  check(is_as_before_tuning(fit), "the fit is what passes over single answers gave")
+  check(matches_reference_fit(fit), "the fit matches the reference")
   check(course.fit() == fits, "a second fit gives exactly the same numbers")
   check(course.report().size == 100_000, "every student is reported")
 }
 
-fn is_as_before_tuning(fit: Fit) -> Bool {
+// These numbers came from passes that took one answer at a time, and not a digit of four.
+fn matches_reference_fit(fit: Fit) -> Bool {
   fit.rates.prior.is_near(0.15103145492266143, 1e-7)
     and fit.rates.learn.is_near(0.08054922158970823, 1e-7)
     and fit.rates.guess.is_near(0.3293545880627494, 1e-7)
