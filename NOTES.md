@@ -22,7 +22,6 @@ None.
 - Prerequisites that move ahead in the order of skills do so in the order of the `needs` that name them.
 - A student who was never recorded is a beginner, and isn't in the report. Recording no answers puts them in it.
 - Names are compared exactly. An answer has no id, so one that's recorded twice is two answers.
-- Until it's fitted or given rates, a skill has typical ones: prior 0.3, learn 0.1, guess 0.2 and slip 0.1. To take back rates that were set, set those.
 - A set rate that's above a fit's limit still counts as five observations at its own value. Only the fitted rate is held to the limit.
 - A fit's last digits may change with the order of its sums.
 - A day that's out of range panics even in a call with no answers, or with nothing to restart. A review day isn't cut short, so it can be later than 10,000,000.
